@@ -1,0 +1,28 @@
+# Notes
+
+## Open questions
+SPEC.md is a brief, so the formats in README.md are our own. These choices change the figures, and the owner should confirm them.
+
+- **What does a day with a conflict hold?** No value. The period names the field as in conflict, and the command exits with 1. Picking a side would put a guess in a pension.
+- **Is a disagreement that a later correction covers still a conflict?** No. Only the most recent entries on a day can conflict.
+- **Is a period split where only the source of a value changes?** No, since identical values are joined. So the sources have a file of their own.
+- **Does a correction replace the whole entry that it corrects?** No. It wins only on its own days, and only for its own field. An entry can't be withdrawn, since the output has to cover every day that the input does.
+- **Does the end of a membership end the salary?** No. The three fields are independent, and a membership's value is just a label.
+- **Is a day that has a salary but no hours a gap?** It's covered, so it's in a period. The hours are listed as `missing`, and `gap` is kept for days with no entry at all.
+
+## Rules that always hold
+1. On any day, I get the value that was recorded last, whatever order the files and rows came in.
+2. If the most recent entries for a day disagree, I'm told, and neither is passed off as the value.
+3. A member's periods never overlap, and cover exactly the days that the member's entries do.
+4. Two periods that touch never have the same values.
+5. Every value can be traced to a line of input that gives it, and every gap is listed.
+6. The result doesn't depend on how much memory or how many cores the command had.
+7. I never get a result that looks whole and isn't: a bad row, a full disk or a crash leaves the old result, or no periods.csv.
+
+## Other rules
+- Members are compared byte for byte, so `007` and `7` are two members, and so are `a1` and `A1`.
+- A `recorded` date with no time counts as 00:00 UTC, so it loses to a later time on the same day. Times are compared to the microsecond.
+- If equally recent entries agree, the source is the first of them, in the order of the command line and then of the lines.
+- A conflict names two of its entries: those whose values come first and last in byte order. A new row starts when either changes.
+- Two periods that touch are joined if the same fields are in conflict in both and the other values match, whatever the disputed values are.
+- Blank lines and a byte-order mark are skipped. A file with only a header is fine, but an empty one is refused.
