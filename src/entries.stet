@@ -1,0 +1,136 @@
+// Reads the rows of an input file as dated entries.
+import time
+import ./cells
+
+pub type Field = salary | hours | membership
+
+// A count of days from 1970-01-01. The last one is the day after 9999-12-31.
+pub type Day = Int where earliest_day <= it <= open_end
+
+pub const earliest_day = -719_528
+pub const open_end = 2_932_897
+const micros_per_day = 86_400_000_000
+
+// A line of input. `file` is the file's position on the command line.
+pub data Source { file: Size, line: Size }
+
+Source is Ordered
+
+// Says that a member's field had a value from `start` up to, but not including, `stop`.
+pub data Entry {
+  member: [u8],
+  field: Field,
+  start: Day,
+  stop: Day,
+  value: [u8],
+  recorded: Int,  // Microseconds from 1970.
+} where start < stop
+
+pub table Problem  | message: Str {
+  bad_header       | "the header needs each of member, field, from, to, value and recorded once"
+  bad_quote        | "a quote has to enclose a whole cell, on one line"
+  wrong_cell_count | "the row doesn't have as many cells as the header"
+  bad_member       | "member can't be empty, have control characters, or begin or end with a space"
+  bad_field        | "field has to be salary, hours or membership"
+  bad_from         | "from has to be a date such as 2020-01-31"
+  bad_to           | "to has to be empty, or a date such as 2020-01-31"
+  backward         | "to is before from"
+  bad_number       | "value has to be a number such as 1250 or 37.5"
+  bad_label        | "value can't be empty, have control characters, or begin or end with a space"
+  bad_recorded     | "recorded has to be a date, or a time such as 2020-01-31T09:30:00Z"
+}
+
+// The position of each column in a file's rows, and how many cells a row has.
+pub type Layout {
+  member: Size,
+  field: Size,
+  from: Size,
+  to: Size,
+  value: Size,
+  recorded: Size,
+  width: Size,
+}
+
+pub fn Layout.of_header(line: [u8]) -> Layout {
+  var spans = List<cells.Span>()
+  cells.split(line, edit spans) catch _ { fail Problem.bad_quote }
+  names = spans.map(span => line[span.start..span.end])
+  Layout {
+    member: column(names, "member"),
+    field: column(names, "field"),
+    from: column(names, "from"),
+    to: column(names, "to"),
+    value: column(names, "value"),
+    recorded: column(names, "recorded"),
+    width: names.size,
+  }
+}
+
+fn column(names: [[u8]], name: [u8]) -> Size {
+  position = names.find(name) else fail Problem.bad_header
+  if names[position + 1..].has(name) { fail Problem.bad_header }
+  position
+}
+
+// `spans` is scratch space, which saves an allocation for each row.
+pub fn Layout.read_row(self, line: [u8], edit spans: List<cells.Span>) -> Entry {
+  cells.split(line, edit spans) catch _ { fail Problem.bad_quote }
+  if spans.size != @width { fail Problem.wrong_cell_count }
+
+  member = cell(line, spans[@member])
+  if not is_label(member) { fail Problem.bad_member }
+  field = parse_field(cell(line, spans[@field])) else fail Problem.bad_field
+
+  start = parse_day(cell(line, spans[@from])) else fail Problem.bad_from
+  to = cell(line, spans[@to])
+  stop = if to.is_empty() { open_end } else { 1 + (parse_day(to) else fail Problem.bad_to) }
+  if stop <= start { fail Problem.backward }
+
+  value = parse_value(field, cell(line, spans[@value]))
+  recorded = parse_recorded(cell(line, spans[@recorded])) else fail Problem.bad_recorded
+  Entry { member, field, start, stop, value, recorded }
+}
+
+fn cell(line: [u8], span: cells.Span) -> [u8] { line[span.start..span.end] }
+
+fn parse_field(text: [u8]) -> Field? { Field.all.first_where(field => field.name.bytes == text) }
+
+fn parse_day(text: [u8]) -> time.DayNumber? { (try time.Date.parse(text)).day_number() }
+
+fn parse_recorded(text: [u8]) -> Int? {
+  if parse_day(text) is some(day) { day * micros_per_day } else { (try time.parse(text)).micros() }
+}
+
+fn parse_value(field: Field, text: [u8]) -> [u8] {
+  match field {
+    :salary | :hours => shortest_number(text) else fail Problem.bad_number
+    :membership => if is_label(text) { text } else { fail Problem.bad_label }
+  }
+}
+
+// Padding is refused because it would silently make one member into two.
+fn is_label(text: [u8]) -> Bool {
+  inside = if text.starts_with("\"") { text[1..text.size - 1] } else { text }
+  not inside.is_empty()
+    and inside[0] != ' '
+    and inside[inside.size - 1] != ' '
+    and inside.all(byte => byte >= ' ' and byte != 0x7f)
+}
+
+// Drops the zeros that don't count, so that equal numbers have equal bytes.
+fn shortest_number(text: [u8]) -> [u8]? {
+  (whole, fraction) = text.cut('.')
+  if not is_digits(whole) { return none }
+
+  var start = 0, end = text.size
+  while start < whole.size - 1 and text[start] == '0' { start += 1 }
+  if fraction is some(digits) {
+    if not is_digits(digits) { return none }
+    while text[end - 1] == '0' { end -= 1 }
+    if text[end - 1] == '.' { end -= 1 }
+  }
+
+  text[start..end]
+}
+
+fn is_digits(text: [u8]) -> Bool { not text.is_empty() and text.all(byte => byte.is_digit()) }
