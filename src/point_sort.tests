@@ -1,0 +1,46 @@
+import random
+import ./entries { Entry, Source }
+
+// Members made of these often tie for a whole word or more.
+table Piece | text: Str {
+  a         | "a"
+  b         | "b"
+  zero      | "\u{0}"
+  high      | "é"
+  word      | "aaaaaaa"
+}
+
+fn unpack(packed: [u8]) -> List<points.Point> {
+  var list = List<points.Point>(), at: Size = 0
+  while at < packed.size {
+    point = points.read_point(packed, at)
+    list.push(points.Point { ..point, next: 0 })
+    at = point.next
+  }
+
+  list
+}
+
+fn expect_plain_order(rows: [(Text, u8)]) {
+  var packed = List<u8>()
+  for line, (member, day) in rows {
+    start = Int(day) - 3
+    entry = Entry { member, field: :hours, start, stop: start + 2, value: "1", recorded: 0 }
+    points.add_entry(edit packed, entry, Source { file: 0, line })
+  }
+
+  expect unpack(sorted(packed))
+    == unpack(packed).sorted_by(point => (point.key.member, point.key.day))
+}
+
+test "points come out as from a plain stable sort" (rows: List<(List<Piece>, u8)>) {
+  expect_plain_order(rows.map(((pieces, day)) => (pieces.map(piece => piece.text).join(""), day)))
+}
+
+test "so do thousands of points" {
+  var rng = random.new(1)
+  prefix = each("", "NL-FUND-")
+  expect_plain_order(List.filled_by(3000, _ => {
+    ("{prefix}{rng.below(30)}-------{rng.below(30)}", u8(rng.below(256)))
+  }))
+}
