@@ -1,0 +1,89 @@
+// Sweeps through sorted points, and reports each stretch of a member's history as it ends.
+import ./entries { Day, Field }
+import ./in_force { Candidate, InForce, Verdict, Witness }
+import ./points { Point }
+import ./report { Cell, FileNames, Period, Report }
+import ./timeline { Timeline }
+
+// One field of the current member. Its verdict is none on days that no entry of any field covers.
+type Track { held: InForce = InForce.new(), verdicts: Timeline<Verdict?> = Timeline.new(0, none) }
+
+// `day` is the day whose points are being applied, and is none between members.
+pub type Sweep {
+  member: List<u8> = [],
+  day: Day? = none,
+  tracks: [Track; 3] = [Track {}, Track {}, Track {}],
+  periods: Timeline<Period> = Timeline.new(0, :outside),
+}
+
+pub fn Sweep.new() -> Sweep { Sweep {} }
+
+// Takes the next of the sorted points. A member's points, or a day's, may span several calls.
+pub fn Sweep.add_points(edit self, packed: [u8], files: FileNames, edit out: Report) {
+  var at: Size = 0
+  while at < packed.size {
+    point = points.read_point(packed, at)
+    if @day is some(day) and point.key.member == @member {
+      if point.key.day != day { @close_day(day, files, edit out) }
+    } else {
+      @finish_member(files, edit out)
+      @begin_member(point.key)
+    }
+
+    @apply(point)
+    at = point.next
+  }
+}
+
+// Reports the rest of the current member, whose points must all have been added.
+pub fn Sweep.finish_member(edit self, files: FileNames, edit out: Report) {
+  day = @day.take() else return
+  if @is_covered() { panic("every entry has an end point") }
+  @close_day(day, files, edit out)
+}
+
+fn Sweep.begin_member(edit self, first: points.Key) {
+  @member.clear()
+  @member.extend(first.member)
+  @periods = Timeline.new(first.day - 1, :outside)
+  for edit track in @tracks { track.verdicts = Timeline.new(first.day - 1, none) }
+}
+
+fn Sweep.apply(edit self, point: Point) {
+  @day = point.key.day
+  edit held = @tracks[Int(point.field)].held
+  if point.start() is some(start) {
+    witness = Witness { value: start.value, source: start.source }
+    held.start(Candidate { witness, recorded: start.recorded, stop: start.stop })
+  } else {
+    held.end()
+  }
+}
+
+fn Sweep.is_covered(self) -> Bool { @tracks.any(track => not track.held.is_empty()) }
+
+// Works out what holds from `day` on, and reports the stretches that this brings to an end.
+fn Sweep.close_day(edit self, day: Day, files: FileNames, edit out: Report) {
+  is_covered = @is_covered()
+  var cells = [Cell.blank, :blank, :blank]
+  for field in Field.all {
+    edit track = @tracks[Int(field)]
+    verdict = track.held.verdict(day)
+    cells[Int(field)] = cell_of(verdict)
+    if track.verdicts.advance(day, if is_covered { verdict } else { none }) is some(ended) {
+      out.add_verdict(@member, field, ended, files)
+    }
+  }
+
+  if @periods.advance(day, if is_covered { :covered(cells) } else { :gap }) is some(ended) {
+    out.add_period(@member, ended)
+  }
+}
+
+fn cell_of(verdict: Verdict) -> Cell {
+  match verdict {
+    :missing => :blank
+    :settled(witness) => :value(witness.value)
+    :disputed(_, _) => :conflict
+  }
+}

@@ -1,0 +1,62 @@
+import ./cells
+import ./entries { Layout, Source }
+import ./point_sort
+
+// Sweeps rows that are given from line 1 of a file called f.
+fn sweep_rows(rows: [Text]) -> Report {
+  layout = Layout.of_header("member,field,from,to,value,recorded")
+  var packed = List<u8>(), spans = List<cells.Span>()
+  for i, row in rows {
+    points.add_entry(edit packed, layout.read_row(row, edit spans), Source { file: 0, line: i + 1 })
+  }
+
+  var sweep = Sweep.new(), out = Report {}
+  sweep.add_points(point_sort.sorted(packed), ["f"], edit out)
+  sweep.finish_member(["f"], edit out)
+  out
+}
+
+test "a correction wins on its own days, and the earlier entry comes back after it" {
+  out = sweep_rows([
+    "m,salary,2020-02-01,2020-02-29,200,2021-01-01",
+    "m,salary,2020-01-01,,100,2020-01-01",
+  ])
+  expect out.periods.utf8_lossy().lines() == [
+    "m,2020-01-01,2020-01-31,100,,,",
+    "m,2020-02-01,2020-02-29,200,,,",
+    "m,2020-03-01,,100,,,",
+  ]
+}
+
+test "equal values are joined, and each keeps its source" {
+  out = sweep_rows([
+    "m,hours,2020-01-01,2020-12-31,40,2020-01-01",
+    "m,hours,2021-01-01,2021-12-31,40.0,2021-01-01",
+  ])
+  expect out.periods.utf8_lossy().lines() == ["m,2020-01-01,2021-12-31,,40,,"]
+  expect out.sources.utf8_lossy().lines()
+    == ["m,2020-01-01,2020-12-31,hours,40,f,1", "m,2021-01-01,2021-12-31,hours,40,f,2"]
+}
+
+test "a gap of one day is listed, and isn't joined over" {
+  out = sweep_rows([
+    "m,hours,0000-01-01,2020-02-28,40,2020-01-01",
+    "m,hours,2020-03-01,9999-12-30,40,2020-01-01",
+  ])
+  expect out.periods.utf8_lossy().lines()
+    == ["m,0000-01-01,2020-02-28,,40,,", "m,2020-03-01,9999-12-30,,40,,"]
+  expect out.issues.contains("m,2020-02-29,2020-02-29,gap,,,,,,,\n")
+  expect out.counts == report.Counts { periods: 2, gaps: 1, missing: 4 }
+}
+
+test "a tie that disagrees has no value until a later entry settles it" {
+  out = sweep_rows([
+    "m,salary,2020-01-01,2020-12-31,200,2020-01-01",
+    "m,salary,2020-01-01,2020-12-31,100,2020-01-01",
+    "m,salary,2020-07-01,2020-12-31,150,2020-01-01T00:00:01Z",
+  ])
+  expect out.periods.utf8_lossy().lines()
+    == ["m,2020-01-01,2020-06-30,,,,salary", "m,2020-07-01,2020-12-31,150,,,"]
+  expect out.issues.starts_with("m,2020-01-01,2020-06-30,conflict,salary,100,f,2,200,f,1\n")
+  expect out.counts.conflicts == 1
+}
