@@ -1,5 +1,7 @@
 // These tests run the real main on a simulated machine.
+import random
 import server/scenarios { CommandResult, read_file, run_command, write_file }
+import ./model
 
 const header = "member,field,from,to,value,recorded\n"
 
@@ -107,4 +109,41 @@ test "bad input is named, and leaves the old result" with scenarios {
       == refusal("out/periods.csv: the result would overwrite this input")
     expect output.file_names.map(name => rows_of(name)) == before
   })
+}
+
+fn expect_like_model(files: [[model.Row]]) {
+  expected = model.expected(files)
+  has_conflict = expected.issues.any(row => row.contains(",conflict,"))
+  with_tool(() => {
+    var arguments = "--out out"
+    for i, rows in files {
+      write_file("{i}.csv", model.file_text(rows))
+      arguments += " {i}.csv"
+    }
+
+    expect run_command(arguments).exit_code == Int(has_conflict)
+    expect rows_of("periods.csv") == expected.periods
+    expect rows_of("sources.csv") == expected.sources
+    expect rows_of("issues.csv") == expected.issues
+  })
+}
+
+test "the result is the model's" (first: List<model.Row>, second: List<model.Row>) with scenarios {
+  expect_like_model([first, second])
+}
+
+fn random_rows(count: Size, seed: u64) -> List<model.Row> {
+  var rng = random.new(seed)
+  List.filled_by(count, _ => model.Row {
+    member: model.Member.all[rng.below(4)],
+    kind: model.Kind.all[rng.below(3)],
+    first: rng.below(9),
+    extra_days: rng.below(4),
+    value: model.Value.all[rng.below(4)],
+    recorded: model.Recorded.all[rng.below(4)],
+  })
+}
+
+test "so is that of crowded histories" (count: u8, seed: u64) with scenarios {
+  expect_like_model([random_rows(count, seed), random_rows(30, ~seed)])
 }
