@@ -3,13 +3,14 @@
 // Lines up dated entries into one history for each member. README.md has the formats.
 import cli
 import io
+import settings
 import system
+import ./budget { Budget }
 import ./cells
-import ./input { BadLine, Input }
+import ./input { BadLine }
 import ./output
-import ./point_sort
-import ./report { Counts, Report }
-import ./sweep { Sweep }
+import ./report { Counts }
+import ./stages
 
 // Lines up dated salaries, hours and memberships into one history for each member.
 // Each FILE is CSV with the columns member, field, from, to, value and recorded.
@@ -17,11 +18,31 @@ import ./sweep { Sweep }
 data Options {
   files: Files,
   out: cli.File,  // the folder for periods.csv, sources.csv and issues.csv
+  temp: cli.File?,  // the folder to sort in (default: the --out folder)
+  memory: Memory = Memory { bytes: 1 << 30 },  // about how much memory to use, such as 256M
+}
+
+data Memory { bytes: Size }
+
+Memory is Shown {
+  fn text(self) -> Text {
+    if @bytes % (1 << 30) == 0 { "{@bytes >> 30}G" } else { "{@bytes}" }
+  }
+}
+
+Memory is FromText {
+  misfit = "must be a size such as 256M or 4G"
+
+  fn read(text: Str) -> Memory? {
+    Memory { bytes: try Size.of(try settings.SizeBase.binary.parse_size(text)) }
+  }
 }
 
 type Files = List<cli.FileOrDash> where it.size > 0
 
-Options is cli.Cli { files as "FILE", out as "-o --out FOLDER" }
+Options is cli.Cli {
+  files as "FILE", out as "-o --out FOLDER", temp as "--temp FOLDER", memory as "--memory SIZE"
+}
 
 data OverwritesInput { name: Text }
 
@@ -39,16 +60,12 @@ fn run(options: Options) -> Counts {
   io.make_folders(folder)
   refuse_overwriting(options.files, folder)
 
-  var source = Input.new(options.files.map(file => file.path()), 1 << 20), packed = List<u8>()
-  while source.next_chunk() is some(chunk) { packed.append(chunk.to_points()) }
-
+  temp = if options.temp is some(named) { named.path() } else { folder }
+  budget = Budget.of(options.memory.bytes, 1)
   names = options.files.map(file => cells.escape(system.raw_name_bytes(file.text())))
   output.save(folder, (take out) => {
-    var sweep = Sweep.new(), rows = Report {}
-    sweep.add_points(point_sort.sorted(packed), names, edit rows)
-    sweep.finish_member(names, edit rows)
-    out.add(rows)
-    out
+    spilled = stages.sort_input(options.files.map(file => file.path()), temp, budget)
+    stages.sweep_runs(spilled, names, budget, out)
   })
 }
 

@@ -101,9 +101,11 @@ test "bad input is named, and leaves the old result" with scenarios {
     before = output.file_names.map(name => rows_of(name))
 
     write_file("bad.csv", "{corrections}\nm,hours,2020-01-02,2020-01-01,8,2020-01-01\n")
-    expect run_command("payroll.csv bad.csv -o out") == refusal("bad.csv:6: to is before from")
+    expect run_command("payroll.csv bad.csv -o out --memory {each("1", "4K", "1G")}")
+      == refusal("bad.csv:6: to is before from")
     expect run_command("- -o out", input: "")
       == refusal("-:1: the header needs each of member, field, from, to, value and recorded once")
+    expect run_command("payroll.csv -o out --temp none") == refusal("none: no such file or folder")
     expect run_command("none.csv -o out") == refusal("none.csv: no such file or folder")
     expect run_command("out/periods.csv -o out")
       == refusal("out/periods.csv: the result would overwrite this input")
@@ -111,11 +113,19 @@ test "bad input is named, and leaves the old result" with scenarios {
   })
 }
 
-fn expect_like_model(files: [[model.Row]]) {
+// From a run for each line and many rounds of merging, up to one run for each file.
+table Allowance | size: Str {
+  least         | "1"
+  tiny          | "8K"
+  small         | "64K"
+  plenty        | "1G"
+}
+
+fn expect_like_model(files: [[model.Row]], memory: Allowance) {
   expected = model.expected(files)
   has_conflict = expected.issues.any(row => row.contains(",conflict,"))
   with_tool(() => {
-    var arguments = "--out out"
+    var arguments = "--out out --memory {memory.size}"
     for i, rows in files {
       write_file("{i}.csv", model.file_text(rows))
       arguments += " {i}.csv"
@@ -128,8 +138,12 @@ fn expect_like_model(files: [[model.Row]]) {
   })
 }
 
-test "the result is the model's" (first: List<model.Row>, second: List<model.Row>) with scenarios {
-  expect_like_model([first, second])
+test "the result is the model's" (
+  first: List<model.Row>,
+  second: List<model.Row>,
+  memory: Allowance,
+) with scenarios {
+  expect_like_model([first, second], memory)
 }
 
 fn random_rows(count: Size, seed: u64) -> List<model.Row> {
@@ -144,6 +158,6 @@ fn random_rows(count: Size, seed: u64) -> List<model.Row> {
   })
 }
 
-test "so is that of crowded histories" (count: u8, seed: u64) with scenarios {
-  expect_like_model([random_rows(count, seed), random_rows(30, ~seed)])
+test "so is that of crowded histories" (count: u8, seed: u64, memory: Allowance) with scenarios {
+  expect_like_model([random_rows(count, seed), random_rows(30, ~seed)], memory)
 }
