@@ -2,6 +2,7 @@
 //
 // Lines up dated entries into one history for each member. README.md has the formats.
 import cli
+import cores
 import io
 import settings
 import system
@@ -11,6 +12,9 @@ import ./input { BadLine }
 import ./output
 import ./report { Counts }
 import ./stages
+
+// Reading and writing take one core each, so more cores than this would only divide the memory.
+const most_cores = 8
 
 // Lines up dated salaries, hours and memberships into one history for each member.
 // Each FILE is CSV with the columns member, field, from, to, value and recorded.
@@ -61,7 +65,7 @@ fn run(options: Options) -> Counts {
   refuse_overwriting(options.files, folder)
 
   temp = if options.temp is some(named) { named.path() } else { folder }
-  budget = Budget.of(options.memory.bytes, 1)
+  budget = Budget.of(options.memory.bytes, cores.count())
   names = options.files.map(file => cells.escape(system.raw_name_bytes(file.text())))
   output.save(folder, (take out) => {
     spilled = stages.sort_input(options.files.map(file => file.path()), temp, budget)
@@ -78,6 +82,7 @@ fn summary(counts: Counts) -> Text {
 }
 
 fn main() -> u8 {
+  cores.at_most(most_cores)
   options = cli.read<Options>("lineup") catch e { return cli.report(e) }
   counts = run(options) catch e {
     message = match e {

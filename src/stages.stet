@@ -1,20 +1,29 @@
 // The command's stages: sort the input into runs, merge those until they're few, and sweep.
+// Each stage reads and writes in order, and does the work in between on every core.
+import cores
 import ./budget { Budget }
 import ./input { Input }
 import ./output { Output }
 import ./point_sort
 import ./report { FileNames, Report }
 import ./spill { Merge, Spill }
-import ./sweep { Sweep }
+import ./sweep { Sweep, SweptBatch }
 
 // Returns the points of every entry, in few enough runs to merge at once.
 pub fn sort_input(take paths: List<Path?>, temp: Path, budget: Budget) -> Spill {
-  var source = Input.new(paths, budget.chunk_bytes), spilled = Spill.new(temp)
-  while source.next_chunk() is some(chunk) {
-    spilled.begin_run()
-    spilled.extend_run(point_sort.sorted(chunk.to_points()))
-  }
+  (first_runs, _) = cores.fold_stream(
+    Input.new(paths, budget.chunk_bytes),
+    Input.next_chunk,
+    :in_order,
+    Spill.new(temp),
+    chunk => point_sort.sorted(chunk.to_points()),
+    (edit spilled, take run) => {
+      spilled.begin_run()
+      spilled.extend_run(run)
+    },
+  )
 
+  var spilled = first_runs
   while spilled.runs.size > budget.fan_in { spilled = merge_round(spilled, temp, budget) }
   spilled
 }
@@ -24,13 +33,36 @@ fn merge_round(take from: Spill, temp: Path, budget: Budget) -> Spill {
   runs = copy from.runs
   var to = Spill.new(temp)
   for group in runs.chunks(budget.fan_in) {
-    var merge = Merge.new(from, group, budget.block_bytes)
     to.begin_run()
-    while merge.next_batch() is some(batch) { to.extend_run(point_sort.sorted(batch)) }
+    (extended, merge) = cores.fold_stream(
+      Merge.new(from, group, budget.block_bytes),
+      Merge.next_batch,
+      :in_order,
+      to,
+      batch => point_sort.sorted(batch),
+      (edit spilled, take batch) => spilled.extend_run(batch),
+    )
+
+    to = extended
     from = merge.into_spill()
   }
 
   to
+}
+
+// `across` sweeps the members that may span batches.
+type Progress { across: Sweep, out: Output }
+
+fn Progress.add(edit self, batch: SweptBatch, files: FileNames) {
+  var rows = Report {}
+  @across.add_points(batch.first_member, files, edit rows)
+  if not batch.last_member.is_empty() { @across.finish_member(files, edit rows) }
+  @out.add(rows)
+  @out.add(batch.between)
+
+  rows = Report {}
+  @across.add_points(batch.last_member, files, edit rows)
+  @out.add(rows)
 }
 
 pub fn sweep_runs(
@@ -40,15 +72,17 @@ pub fn sweep_runs(
   take out: Output,
 ) -> Output {
   runs = copy spilled.runs
-  var merge = Merge.new(spilled, runs, budget.block_bytes), sweeper = Sweep.new()
-  while merge.next_batch() is some(batch) {
-    var rows = Report {}
-    sweeper.add_points(point_sort.sorted(batch), files, edit rows)
-    out.add(rows)
-  }
+  (swept, _) = cores.fold_stream(
+    Merge.new(spilled, runs, budget.block_bytes),
+    Merge.next_batch,
+    :in_order,
+    Progress { across: Sweep.new(), out },
+    batch => SweptBatch.of(point_sort.sorted(batch), files),
+    (edit progress, take batch) => progress.add(batch, files),
+  )
 
-  var rows = Report {}
-  sweeper.finish_member(files, edit rows)
-  out.add(rows)
-  out
+  var progress = swept, rows = Report {}
+  progress.across.finish_member(files, edit rows)
+  progress.out.add(rows)
+  take progress.out
 }

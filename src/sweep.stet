@@ -87,3 +87,35 @@ fn cell_of(verdict: Verdict) -> Cell {
     :disputed(_, _) => :conflict
   }
 }
+
+// A batch of sorted points, swept as far as it can be without the other batches. Its first and last
+// members may have points in those too, so they're left as points. If the batch has only one
+// member, `last_member` is empty.
+pub data SweptBatch { first_member: List<u8>, between: Report, last_member: List<u8> }
+
+pub fn SweptBatch.of(packed: [u8], files: FileNames) -> SweptBatch {
+  first_end = end_of_member(packed, 0)
+  var sweep = Sweep.new(), between = Report {}, start = first_end
+  while start < packed.size {
+    end = end_of_member(packed, start)
+    if end == packed.size { break }
+    sweep.add_points(packed[start..end], files, edit between)
+    start = end
+  }
+
+  sweep.finish_member(files, edit between)
+  SweptBatch { first_member: packed[..first_end], between, last_member: packed[start..] }
+}
+
+// Returns where the points end that have the same member as the one at `start`.
+fn end_of_member(packed: [u8], start: Size) -> Size {
+  first = points.read_point(packed, start)
+  var at = first.next
+  while at < packed.size {
+    point = points.read_point(packed, at)
+    if point.key.member != first.key.member { break }
+    at = point.next
+  }
+
+  at
+}
