@@ -1,8 +1,9 @@
 // Holds the entries in force for one field of one member, and says which of them wins.
 import ./entries { Day, Source }
+import ./value { Value }
 
 // A value, and the line that gave it.
-pub data Witness { value: List<u8>, source: Source }
+pub data Witness { value: Value, source: Source }
 
 pub data Candidate { witness: Witness, recorded: Int, stop: Day }
 

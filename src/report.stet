@@ -1,8 +1,9 @@
 // The rows of the three output files.
-import time
+import ./dates { add_date }
 import ./entries { Field, open_end }
 import ./in_force { Verdict, Witness }
 import ./timeline { Stretch }
+import ./value { Value }
 
 pub const periods_header = "member,from,to,salary,hours,membership,conflicts\n"
 pub const sources_header = "member,from,to,field,value,file,line\n"
@@ -11,7 +12,7 @@ pub const issues_header =
   "member,from,to,issue,field,value,file,line,other_value,other_file,other_line\n"
 
 // What a period shows for one field.
-pub type Cell = blank | value(List<u8>) | conflict
+pub type Cell = blank | value(Value) | conflict
 
 // What's known of a member on some days. `:outside` is before the member's first entry.
 pub type Period = outside | gap | covered([Cell; 3])
@@ -96,13 +97,9 @@ fn begin_row<T>(edit out: List<u8>, member: [u8], stretch: Stretch<T>) {
   out.push(',')
 }
 
-fn add_date(edit out: List<u8>, day: time.DayNumber) {
-  out.extend("{time.Date.from_day_number(day)}")
-}
-
 fn add_cells(edit out: List<u8>, cells: [Cell; 3]) {
   for cell in cells {
-    if cell is :value(value) { out.extend(value) }
+    if cell is :value(shown) { shown.write(edit out) }
     out.push(',')
   }
 
@@ -118,7 +115,7 @@ fn add_cells(edit out: List<u8>, cells: [Cell; 3]) {
 
 fn add_witness(edit out: List<u8>, witness: Witness, files: FileNames) {
   out.push(',')
-  out.extend(witness.value)
+  witness.value.write(edit out)
   out.push(',')
   out.extend(files[witness.source.file])
   out.push(',')

@@ -1,12 +1,18 @@
 // Sweeps through sorted points, and reports each stretch of a member's history as it ends.
+import arrays
 import ./entries { Day, Field }
 import ./in_force { Candidate, InForce, Verdict, Witness }
 import ./points { Point }
 import ./report { Cell, FileNames, Period, Report }
 import ./timeline { Timeline }
+import ./value { Value }
 
 // One field of the current member. Its verdict is none on days that no entry of any field covers.
-type Track { held: InForce = InForce.new(), verdicts: Timeline<Verdict?> = Timeline.new(0, none) }
+type Track {
+  held: InForce = InForce.new(),
+  has_new_points: Bool = false,
+  verdicts: Timeline<Verdict?> = Timeline.new(0, none),
+}
 
 // `day` is the day whose points are being applied, and is none between members.
 pub type Sweep {
@@ -51,12 +57,13 @@ fn Sweep.begin_member(edit self, first: points.Key) {
 
 fn Sweep.apply(edit self, point: Point) {
   @day = point.key.day
-  edit held = @tracks[Int(point.field)].held
+  edit track = @tracks[Int(point.field)]
+  track.has_new_points = true
   if point.start() is some(start) {
-    witness = Witness { value: start.value, source: start.source }
-    held.start(Candidate { witness, recorded: start.recorded, stop: start.stop })
+    witness = Witness { value: Value.of(start.value), source: start.source }
+    track.held.start(Candidate { witness, recorded: start.recorded, stop: start.stop })
   } else {
-    held.end()
+    track.held.end()
   }
 }
 
@@ -65,22 +72,24 @@ fn Sweep.is_covered(self) -> Bool { @tracks.any(track => not track.held.is_empty
 // Works out what holds from `day` on, and reports the stretches that this brings to an end.
 fn Sweep.close_day(edit self, day: Day, files: FileNames, edit out: Report) {
   is_covered = @is_covered()
-  var cells = [Cell.blank, :blank, :blank]
   for field in Field.all {
     edit track = @tracks[Int(field)]
+    was_covered = track.verdicts.state is not none
+    if not track.has_new_points and is_covered == was_covered { continue }
+
+    track.has_new_points = false
     verdict = track.held.verdict(day)
-    cells[Int(field)] = cell_of(verdict)
     if track.verdicts.advance(day, if is_covered { verdict } else { none }) is some(ended) {
       out.add_verdict(@member, field, ended, files)
     }
   }
 
-  if @periods.advance(day, if is_covered { :covered(cells) } else { :gap }) is some(ended) {
-    out.add_period(@member, ended)
-  }
+  period: Period = if is_covered { :covered(arrays.map(@tracks, cell_of)) } else { :gap }
+  if @periods.advance(day, period) is some(ended) { out.add_period(@member, ended) }
 }
 
-fn cell_of(verdict: Verdict) -> Cell {
+fn cell_of(track: Track) -> Cell {
+  verdict = track.verdicts.state else panic("every field has a verdict on a covered day")
   match verdict {
     :missing => :blank
     :settled(witness) => :value(witness.value)
