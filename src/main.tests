@@ -1,6 +1,8 @@
 // These tests run the real main on a simulated machine.
 import random
-import server/scenarios { CommandResult, read_file, run_command, write_file }
+import server/scenarios {
+  CommandResult, check_concurrent, power_loss, read_file, run_command, write_file,
+}
 import ./model
 
 const header = "member,field,from,to,value,recorded\n"
@@ -160,4 +162,35 @@ fn random_rows(count: Size, seed: u64) -> List<model.Row> {
 
 test "so is that of crowded histories" (count: u8, seed: u64, memory: Allowance) with scenarios {
   expect_like_model([random_rows(count, seed), random_rows(30, ~seed)], memory)
+}
+
+fn result_in(folder: Str) -> List<Text?> {
+  ["periods.csv", "sources.csv", "issues.csv"].map(name => read_file("{folder}/{name}"))
+}
+
+test "whatever fails, periods.csv is part of a whole result" with scenarios {
+  set_time_limit(120s)
+  with_tool(() => {
+    expect run_command("payroll.csv -o out").exit_code == 0
+    expect run_command("payroll.csv corrections.csv -o reference").exit_code == 1
+    (old_result, new_result) = (result_in("out"), result_in("reference"))
+
+    // This little memory takes several rounds of merging.
+    command = "payroll.csv corrections.csv -o out --memory 2K"
+    outcome = simulate(() => run_command(command))
+    found = result_in("out")
+    expect found[0] is none or found == old_result or found == new_result
+    if outcome.exit_code <= 1 {
+      power_loss()
+      expect outcome.exit_code == 1 and result_in("out") == new_result
+    }
+
+    expect run_command(command).exit_code == 1
+    expect result_in("out") == new_result
+  })
+}
+
+test "two runs into one folder act as if one ran after the other" with scenarios {
+  set_time_limit(120s)
+  with_tool(() => check_concurrent("payroll.csv -o out", "corrections.csv -o out"))
 }

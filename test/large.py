@@ -1,0 +1,92 @@
+#!/usr/bin/env python3
+# Runs inputs that are much larger than --memory through the built program, on real cores and a real
+# disk, and checks every period against a day-by-day painting of the same entries.
+import datetime
+import filecmp
+import itertools
+import os
+import random
+import subprocess
+
+PROGRAM = os.environ["PROGRAM"]
+HEADER = "member,field,from,to,value,recorded\n"
+FIELDS = ["salary", "hours", "membership"]
+RESULTS = ["periods.csv", "sources.csv", "issues.csv"]
+DATES = [str(datetime.date(1900, 1, 1) + datetime.timedelta(day)) for day in range(300_000)]
+
+
+def write_input(name, entries):
+    with open(name, "w") as file:
+        file.write(HEADER)
+        for member, field, first, last, value, recorded in entries:
+            file.write(f"{member},{field},{DATES[first]},{DATES[last]},{value},{DATES[recorded]}\n")
+
+
+def run(name, out, memory, cores, exit_code):
+    command = [PROGRAM, name, "--out", out, "--memory", memory]
+    done = subprocess.run(command, env={**os.environ, "STET_CORES": str(cores)}, timeout=120)
+    assert done.returncode == exit_code, (command, done.returncode)
+
+
+def periods_in(out):
+    with open(f"{out}/periods.csv") as file:
+        return file.read().splitlines()[1:]
+
+
+def painted_periods(member, entries):
+    latest = {}
+    for _, field, first, last, value, recorded in entries:
+        for day in range(first, last + 1):
+            fields = latest.setdefault(day, {})
+            if field not in fields or fields[field][0] < recorded:
+                fields[field] = (recorded, {value})
+            elif fields[field][0] == recorded:
+                fields[field][1].add(value)
+
+    def cells_on(day):
+        if day not in latest:
+            return None
+        values = [latest[day][field][1] if field in latest[day] else {""} for field in FIELDS]
+        conflicts = " ".join(field for field, tied in zip(FIELDS, values) if len(tied) > 1)
+        return ",".join([min(tied) if len(tied) == 1 else "" for tied in values] + [conflicts])
+
+    for cells, days in itertools.groupby(range(min(latest), max(latest) + 1), cells_on):
+        if cells is not None:
+            days = list(days)
+            yield f"{member},{DATES[days[0]]},{DATES[days[-1]]},{cells}"
+
+
+def random_entry(rng, member, day_count):
+    first = rng.randrange(day_count)
+    value = rng.choice(["8", "37.5", "123456789.25", "123456789.75"])
+    return member, rng.choice(FIELDS), first, first + rng.randrange(12), value, rng.randrange(6)
+
+
+def check_shuffled_fund():
+    rng = random.Random(1)
+    members = {f"NL-{i}": [random_entry(rng, f"NL-{i}", 60) for _ in range(20)] for i in range(20_000)}
+
+    # This member's points fill many batches.
+    members["NL-5x"] = [random_entry(rng, "NL-5x", 200_000) for _ in range(100_000)]
+    entries = [entry for history in members.values() for entry in history]
+    rng.shuffle(entries)
+    write_input("fund.csv", entries)
+
+    run("fund.csv", "roomy", "1G", cores=1, exit_code=1)
+    expected = [row for name in sorted(members) for row in painted_periods(name, members[name])]
+    assert periods_in("roomy") == expected
+
+    for memory in ["16M", "1M"]:
+        run("fund.csv", memory, memory, cores=4, exit_code=1)
+        assert filecmp.cmpfiles("roomy", memory, RESULTS, shallow=False)[0] == RESULTS
+
+
+# This would take hours if each day looked at every entry in force.
+def check_deep_overlap():
+    write_input("deep.csv", (("m", "hours", day, 299_999, 40, 0) for day in range(300_000)))
+    run("deep.csv", "deep", "16M", cores=4, exit_code=0)
+    assert periods_in("deep") == [f"m,{DATES[0]},{DATES[-1]},,40,,"]
+
+
+check_shuffled_fund()
+check_deep_overlap()
