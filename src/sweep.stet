@@ -52,7 +52,10 @@ fn Sweep.begin_member(edit self, first: points.Key) {
   @member.clear()
   @member.extend(first.member)
   @periods = Timeline.new(first.day - 1, :outside)
-  for edit track in @tracks { track.verdicts = Timeline.new(first.day - 1, none) }
+  for edit track in @tracks {
+    track.held.clear()
+    track.verdicts = Timeline.new(first.day - 1, none)
+  }
 }
 
 fn Sweep.apply(edit self, point: Point) {
