@@ -28,6 +28,7 @@ pub data Entry {
 
 pub table Problem  | message: Str {
   bad_header       | "the header needs each of member, field, from, to, value and recorded once"
+  bare_return      | "lines have to end in LF or CR LF"
   bad_quote        | "a quote has to enclose a whole cell, on one line"
   wrong_cell_count | "the row doesn't have as many cells as the header"
   bad_member       | "member can't be empty, have control characters, or begin or end with a space"
@@ -52,6 +53,9 @@ pub type Layout {
 }
 
 pub fn Layout.of_header(line: [u8]) -> Layout {
+  // Otherwise a whole file with such line endings could pass for a header with many columns.
+  if line.has('\r') { fail Problem.bare_return }
+
   var spans = List<cells.Span>()
   cells.split(line, edit spans) catch _ { fail Problem.bad_quote }
   names = spans.map(span => line[span.start..span.end])

@@ -50,9 +50,11 @@ Options is cli.Cli {
 
 data OverwritesInput { name: Text }
 
-fn refuse_overwriting(files: Files, folder: Path) {
+// Finds a mistyped name now, and not after the files before it have been sorted.
+fn check_inputs(files: Files, folder: Path) {
   for file in files {
     path = file.path() else continue
+    if io.stat(path) is none { fail io.error(path, :missing) }
     if output.file_names.any(name => io.is_same_file(path, "{folder}/{name}")) {
       fail OverwritesInput { name: file.text() }
     }
@@ -61,8 +63,8 @@ fn refuse_overwriting(files: Files, folder: Path) {
 
 fn run(options: Options) -> Counts {
   folder = options.out.path()
+  check_inputs(options.files, folder)
   io.make_folders(folder)
-  refuse_overwriting(options.files, folder)
 
   temp = if options.temp is some(named) { named.path() } else { folder }
   budget = Budget.of(options.memory.bytes, cores.count())

@@ -164,6 +164,20 @@ test "so is that of crowded histories" (count: u8, seed: u64, memory: Allowance)
   expect_like_model([random_rows(count, seed), random_rows(30, ~seed)], memory)
 }
 
+test "a file whose lines end in CR alone isn't taken for an empty one" with scenarios {
+  input = "\n{header.trim()},note\rm,hours,2020-01-01,,8,2020-01-01,\r"
+  with_tool(() => {
+    expect run_command("- -o out", input) == refusal("-:2: lines have to end in LF or CR LF")
+  })
+}
+
+test "a missing file is noticed before any is read" with scenarios {
+  with_tool(() => {
+    expect run_command("- none.csv -o out", input: "not a header")
+      == refusal("none.csv: no such file or folder")
+  })
+}
+
 fn result_in(folder: Str) -> List<Text?> {
   ["periods.csv", "sources.csv", "issues.csv"].map(name => read_file("{folder}/{name}"))
 }
