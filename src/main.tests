@@ -6,28 +6,12 @@ import server/scenarios {
 import ./model
 
 const header = "member,field,from,to,value,recorded\n"
-
-const payroll = """
-  member,field,from,to,value,recorded
-  ann,salary,2020-01-01,2020-12-31,50000,2020-01-05
-  ann,salary,2021-01-01,2021-12-31,50000.00,2021-01-05
-  ann,hours,2020-01-01,2021-12-31,37.5,2020-01-05
-  ann,membership,2020-01-01,2021-12-31,active,2020-01-05
-  ann,membership,2022-03-01,,deferred,2022-03-01
-
-  """
-
-const corrections = """
-  member,field,from,to,value,recorded
-  ann,salary,2021-07-01,2021-12-31,52000,2022-02-01
-  ann,hours,2021-12-01,2021-12-31,30,2022-02-01
-  ann,hours,2021-12-01,2021-12-31,32,2022-02-01
-
-  """
+const payroll: [u8] = embed "../example/payroll.csv"
+const corrections: [u8] = embed "../example/corrections.csv"
 
 fn with_tool(scene: fn()) {
   files = [("payroll.csv", payroll), ("corrections.csv", corrections)]
-  scenarios.run(main, autostart: false, files: files.map(x => (x.0, x.1.bytes)), scene)
+  scenarios.run(main, autostart: false, files: files, scene)
 }
 
 // The lines of a result file after its header.
@@ -102,7 +86,10 @@ test "bad input is named, and leaves the old result" with scenarios {
     expect run_command("payroll.csv -o out").exit_code == 0
     before = output.file_names.map(name => rows_of(name))
 
-    write_file("bad.csv", "{corrections}\nm,hours,2020-01-02,2020-01-01,8,2020-01-01\n")
+    write_file(
+      "bad.csv",
+      "{corrections.utf8_lossy()}\nm,hours,2020-01-02,2020-01-01,8,2020-01-01\n",
+    )
     expect run_command("payroll.csv bad.csv -o out --memory {each("1", "4K", "1G")}")
       == refusal("bad.csv:6: to is before from")
     expect run_command("- -o out", input: "")
