@@ -1,5 +1,4 @@
 // Sweeps through sorted points, and reports each stretch of a member's history as it ends.
-import arrays
 import ./entries { Day, Field }
 import ./in_force { Candidate, InForce, Verdict, Witness }
 import ./points { Point }
@@ -87,8 +86,12 @@ fn Sweep.close_day(edit self, day: Day, files: FileNames, edit out: Report) {
     }
   }
 
-  period: Period = if is_covered { :covered(arrays.map(@tracks, cell_of)) } else { :gap }
+  period: Period = if is_covered { :covered(@cells()) } else { :gap }
   if @periods.advance(day, period) is some(ended) { out.add_period(@member, ended) }
+}
+
+fn Sweep.cells(self) -> [Cell; 3] {
+  [cell_of(@tracks[0]), cell_of(@tracks[1]), cell_of(@tracks[2])]
 }
 
 fn cell_of(track: Track) -> Cell {
