@@ -12,7 +12,13 @@ pub const open_end = 2_932_897
 const micros_per_day = 86_400_000_000
 
 // A line of input. `file` is the file's position on the command line.
-pub data Source { file: Size, line: Size }
+pub data Place { file: Size, line: Size }
+
+pub fn Place.after(self, line_count: Size) -> Place { Place { ..self, line: @line + line_count } }
+
+// A line of a chunk, counted from 0. Chunks are read at the same time, so its Place isn't known
+// until later. Sources are in the same order as their places.
+pub data Source { chunk: u32, line: u32 }
 
 Source is Ordered
 

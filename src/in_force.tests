@@ -6,7 +6,7 @@ data Row { start: Early, extra_days: Early, value: Few, recorded: Few }
 fn Row.stop(self) -> Int { @start + 1 + @extra_days }
 
 fn Row.witness(self, line: Size) -> Witness {
-  Witness { value: Value.of("{@value}"), source: Source { file: 0, line } }
+  Witness { value: Value.of("{@value}"), source: Source { chunk: 0, line: u32(line) } }
 }
 
 fn plain_verdict(rows: [Row], day: Int) -> Verdict {

@@ -1,21 +1,44 @@
-// Reads the input files in chunks of whole lines, and turns a chunk into packed points.
+// Divides the input files into chunks of whole lines, and turns a chunk into packed points.
 import io
 import ./cells
-import ./entries { Layout, Problem, Source }
+import ./entries { Layout, Place, Problem, Source }
 import ./points
 
-pub data BadLine { source: Source, problem: Problem }
+// A core reads this much at a time, so that the text is still in its cache when it's parsed.
+const piece_bytes = 128 << 10
 
-// Whole lines of one file. `first` is the place of the first of them.
-pub data Chunk { text: List<u8>, layout: Layout, first: Source }
+pub data BadLine { place: Place, problem: Problem }
 
-type OpenFile { reader: io.Reader, layout: Layout, next_line: Source }
+// A file that each core can open for itself.
+data Regular { path: Path, stat: io.Stat }
+
+fn Regular.of(path: Path?) -> Regular? {
+  named = try path
+  stat = try io.stat(named)
+  if stat.kind == :file { Regular { path: named, stat } } else { none }
+}
+
+fn Regular.open(self) -> io.File {
+  file = io.open(@path)
+  if not file.stat().is_same_file(@stat) { fail file.error(:changed) }
+  file
+}
+
+// A regular file's lines are left for the core that takes the chunk to read.
+type Lines = in_memory(List<u8>) | in_file(file: Regular, start: Size, end: Size)
+
+// Whole lines of one file. Only a file's first chunk knows its `first` line's place.
+pub type Chunk { number: u32, lines: Lines, layout: Layout, first: Place? }
+
+// `regular` is none for a stream. `first` is the place after the header, until a chunk takes it.
+type OpenFile { reader: io.Reader, regular: Regular?, layout: Layout, first: Place? }
 
 // A path of none is standard input.
 pub type Input {
   paths: List<Path?>,
   chunk_bytes: Size,
   opened: Size = 0,
+  chunk_count: u32 = 0,
   current: OpenFile? = none,
 }
 
@@ -29,7 +52,10 @@ pub fn Input.new(take paths: List<Path?>, chunk_bytes: Size) -> Input {
 pub fn Input.next_chunk(edit self) -> Chunk? {
   loop {
     if edit @current is some(file) and file.reader.fill(1) > 0 {
-      return file.read_chunk(@chunk_bytes)
+      lines = file.next_lines(@chunk_bytes)
+      number = @chunk_count
+      @chunk_count += 1
+      return Chunk { number, lines, layout: file.layout, first: file.first.take() }
     }
 
     if @opened == @paths.size { return none }
@@ -38,54 +64,105 @@ pub fn Input.next_chunk(edit self) -> Chunk? {
   }
 }
 
-// Opens a file and reads its header.
 fn open(path: Path?, file: Size) -> OpenFile {
-  var reader = io.reader_or_stdin(path), source = Source { file, line: 1 }
+  regular = Regular.of(path)
+  var reader = io.reader_or_stdin(path), place = Place { file, line: 1 }
   while reader.read_line() is some(line) {
     if not line.is_empty() {
-      layout = Layout.of_header(line) catch problem { fail BadLine { source, problem } }
-      return OpenFile { reader, layout, next_line: Source { file, line: source.line + 1 } }
+      layout = Layout.of_header(line) catch problem { fail BadLine { place, problem } }
+      return OpenFile { reader, regular, layout, first: place.after(1) }
     }
 
-    source.line += 1
+    place.line += 1
   }
 
-  fail BadLine { source, problem: :bad_header }
+  fail BadLine { place, problem: :bad_header }
 }
 
-fn OpenFile.read_chunk(edit self, chunk_bytes: Size) -> Chunk {
-  var text = List<u8>(), line_count = 0
-  while text.size < chunk_bytes and @reader.fill(1) > 0 {
-    piece = @reader.buffered().first_items(chunk_bytes - text.size)
+fn OpenFile.next_lines(edit self, size: Size) -> Lines {
+  file = @regular else return :in_memory(read_lines(edit @reader, size))
+  file_size = @reader.size() else return :in_memory(read_lines(edit @reader, size))
+  start = @reader.position()
+  if not @reader.seek(min(start + size, file_size) - 1) { fail io.error(file.path, :busy) }
+  _ = @reader.read_until('\n')
+  :in_file(file, start, @reader.position())
+}
+
+fn read_lines(edit reader: io.Reader, size: Size) -> List<u8> {
+  var text = List<u8>()
+  while text.size < size and reader.fill(1) > 0 {
+    piece = reader.buffered().first_items(size - text.size)
     text.extend(piece)
-    line_count += count_newlines(piece)
-    @reader.skip(piece.size)
+    reader.skip(piece.size)
   }
 
-  if not text.ends_with("\n") {
-    if @reader.read_until('\n') is some(rest) { text.extend(rest) }
-    line_count += 1
-  }
-
-  first = @next_line
-  @next_line.line += line_count
-  Chunk { text, layout: @layout, first }
+  if not text.ends_with("\n") and reader.read_until('\n') is some(rest) { text.extend(rest) }
+  text
 }
 
-simd fn count_newlines(text: [u8]) -> Int { text.count(byte => byte == '\n') }
+// Passes on a range of the file in pieces of whole lines.
+fn each_piece<E>(
+  file: io.File,
+  start: Size,
+  end: Size,
+  piece_size: Size,
+  use: fn([u8]) fails E | io.Error,
+) {
+  var buffer = List.filled(min(piece_size, end - start), u8(0)), at = start
+  while at < end {
+    buffer.truncate(end - at)
+    if file.read_at(at, edit buffer) < buffer.size { fail file.error(:busy) }
+    last = if at + buffer.size == end { buffer.size - 1 } else { buffer.find_last('\n') }
+    if last is some(position) {
+      use(buffer[..position + 1])
+      at += position + 1
+    } else {
+      buffer.grow_by(buffer.size, 0)
+    }
+  }
+}
 
-// Returns the points of the chunk's entries, in the order of its lines.
-pub fn Chunk.to_points(self) -> List<u8> {
-  var packed = List<u8>(), spans = List<cells.Span>(), source = @first
-  for raw_line in @text.split('\n') {
+// How many of a chunk's lines were read, and what's wrong with the next one if that isn't all.
+pub type Tally { first: Place?, line_count: u32, problem: Problem? }
+
+// Adds the points of the chunk's entries, in the order of its lines.
+pub fn Chunk.pack(self, edit packed: List<u8>) -> Tally {
+  var source = Source { chunk: @number, line: 0 }, problem: Problem? = none
+  {
+    match @lines {
+      :in_memory(text) => pack_lines(text, @layout, edit source, edit packed)
+      :in_file(file, start, end) => each_piece(file.open(), start, end, piece_bytes, text => {
+        pack_lines(text, @layout, edit source, edit packed)
+      })
+    }
+  } catch Problem(found) {
+    problem = found
+  }
+
+  Tally { first: @first, line_count: source.line, problem }
+}
+
+fn pack_lines(text: [u8], layout: Layout, edit source: Source, edit packed: List<u8>) {
+  var spans = List<cells.Span>()
+  for raw_line in (text.strip_suffix("\n") else text).split('\n') {
     line = raw_line.strip_suffix("\r") else raw_line
     if not line.is_empty() {
-      entry = @layout.read_row(line, edit spans) catch problem { fail BadLine { source, problem } }
-      points.add_entry(edit packed, entry, source)
+      points.add_entry(edit packed, layout.read_row(line, edit spans), source)
     }
 
     source.line += 1
   }
+}
 
-  packed
+// Numbers the lines of chunks that were read apart. `firsts` has each chunk's first line.
+pub type Numbering { pub readonly firsts: List<Place>, next: Place }
+
+pub fn Numbering.new() -> Numbering { Numbering { firsts: [], next: Place { file: 0, line: 1 } } }
+
+// Takes the chunks in order, and fails at the first with a bad line.
+pub fn Numbering.add(edit self, tally: Tally) {
+  first = tally.first else @next
+  @firsts.push(first)
+  @next = first.after(tally.line_count)
+  if tally.problem is some(problem) { fail BadLine { place: @next, problem } }
 }

@@ -10,7 +10,7 @@ import ./budget { Budget }
 import ./cells
 import ./input { BadLine }
 import ./output
-import ./report { Counts }
+import ./report { Counts, Origins }
 import ./stages
 
 // Reading and writing take one core each, so more cores than this would only divide the memory.
@@ -70,8 +70,9 @@ fn run(options: Options) -> Counts {
   budget = Budget.of(options.memory.bytes, cores.count())
   names = options.files.map(file => cells.escape(system.raw_name_bytes(file.text())))
   output.save(folder, (take out) => {
-    spilled = stages.sort_input(options.files.map(file => file.path()), temp, budget)
-    stages.sweep_runs(spilled, names, budget, out)
+    sorted = stages.sort_input(options.files.map(file => file.path()), temp, budget)
+    origins = Origins { names, firsts: sorted.lines.firsts }
+    stages.sweep_runs(take sorted.spilled, origins, budget, out)
   })
 }
 
@@ -89,7 +90,7 @@ fn main() -> u8 {
   counts = run(options) catch e {
     message = match e {
       BadLine(bad) => {
-        "{options.files[bad.source.file].text()}:{bad.source.line}: {bad.problem.message}"
+        "{options.files[bad.place.file].text()}:{bad.place.line}: {bad.problem.message}"
       }
       OverwritesInput(file) => "{file.name}: the result would overwrite this input"
       io.Error(error) => error.unquoted()

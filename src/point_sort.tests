@@ -26,7 +26,7 @@ fn expect_plain_order(rows: [(Text, u8)]) {
   for line, (member, day) in rows {
     start = Int(day) - 3
     entry = Entry { member, field: :hours, start, stop: start + 2, value: "1", recorded: 0 }
-    points.add_entry(edit packed, entry, Source { file: 0, line })
+    points.add_entry(edit packed, entry, Source { chunk: 0, line: u32(line) })
   }
 
   expect unpack(sorted(packed))

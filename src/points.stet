@@ -8,7 +8,7 @@
 // An end point has no more. A start point goes on:
 //   u32      the day of its end point
 //   i64      when it was recorded
-//   varints  its file and line
+//   u32s     its chunk and line
 //   bytes    its value
 import leb128
 import ./entries { Day, Entry, Field, Source, earliest_day }
@@ -26,12 +26,12 @@ pub data Start { stop: Day, recorded: Int, source: Source, value: [u8] }
 
 // Appends the entry's two points. The end point is on the first day that the entry doesn't cover.
 pub fn add_entry(edit packed: List<u8>, entry: Entry, source: Source) {
-  details_size = 12 + varint_size(source.file) + varint_size(source.line) + entry.value.size
+  details_size = 20 + entry.value.size
   add_head(edit packed, entry, entry.start, details_size)
   packed.put_le32(u32(entry.stop - earliest_day))
   packed.put_le_i64(entry.recorded)
-  leb128.put(edit packed, u64(source.file))
-  leb128.put(edit packed, u64(source.line))
+  packed.put_le32(source.chunk)
+  packed.put_le32(source.line)
   packed.extend(entry.value)
 
   add_head(edit packed, entry, entry.stop, 0)
@@ -76,13 +76,10 @@ pub inline fn read_point(packed: [u8], position: Size) -> Point {
 // Returns none for an end point.
 pub inline fn Point.start(self) -> Start? {
   if @details.is_empty() { return none }
-  var at = 12
-  file = read_size(@details, edit at)
-  line = read_size(@details, edit at)
   Start {
     stop: Int(@details.load_le32(0)) + earliest_day,
     recorded: Int.wrap(@details.load_le64(4)),
-    source: Source { file, line },
-    value: @details[at..],
+    source: Source { chunk: @details.load_le32(12), line: @details.load_le32(16) },
+    value: @details[20..],
   }
 }

@@ -1,6 +1,6 @@
 // The rows of the three output files.
 import ./dates { add_date }
-import ./entries { Field, open_end }
+import ./entries { Field, Place, open_end }
 import ./in_force { Verdict, Witness }
 import ./timeline { Stretch }
 import ./value { Value }
@@ -34,8 +34,8 @@ pub data Report {
   counts: Counts = Counts {},
 }
 
-// The name of each input file, as a cell of CSV.
-pub type FileNames = List<List<u8>>
+// The name of each input file, as a cell of CSV, and the place of each chunk's first line.
+pub data Origins { names: List<List<u8>>, firsts: List<Place> }
 
 pub fn Report.add_period(edit self, member: [u8], stretch: Stretch<Period>) {
   match stretch.state {
@@ -59,14 +59,14 @@ pub fn Report.add_verdict(
   member: [u8],
   field: Field,
   stretch: Stretch<Verdict?>,
-  files: FileNames,
+  origins: Origins,
 ) {
   verdict = stretch.state else return
   match verdict {
     :settled(witness) => {
       begin_row(edit @sources, member, stretch)
       @sources.extend(field.name)
-      add_witness(edit @sources, witness, files)
+      add_witness(edit @sources, witness, origins)
       @sources.push('\n')
     }
     :missing => {
@@ -80,8 +80,8 @@ pub fn Report.add_verdict(
       begin_row(edit @issues, member, stretch)
       @issues.extend("conflict,")
       @issues.extend(field.name)
-      add_witness(edit @issues, low, files)
-      add_witness(edit @issues, high, files)
+      add_witness(edit @issues, low, origins)
+      add_witness(edit @issues, high, origins)
       @issues.push('\n')
       @counts.conflicts += 1
     }
@@ -113,11 +113,12 @@ fn add_cells(edit out: List<u8>, cells: [Cell; 3]) {
   out.push('\n')
 }
 
-fn add_witness(edit out: List<u8>, witness: Witness, files: FileNames) {
+fn add_witness(edit out: List<u8>, witness: Witness, origins: Origins) {
+  place = origins.firsts[witness.source.chunk].after(witness.source.line)
   out.push(',')
   witness.value.write(edit out)
   out.push(',')
-  out.extend(files[witness.source.file])
+  out.extend(origins.names[place.file])
   out.push(',')
-  out.extend_number(witness.source.line, 10)
+  out.extend_number(place.line, 10)
 }

@@ -10,12 +10,12 @@ type BlockBytes = Int where 1 <= it <= 300
 // `member` gives a member's length, so that some points are longer than a block.
 data Row { member: Small, day: Small }
 
-fn packed_rows(rows: [Row], file: Size) -> List<u8> {
+fn packed_rows(rows: [Row], chunk: Size) -> List<u8> {
   var packed = List<u8>()
   for line, row in rows {
     member = "m".repeat(1 + row.member * 50)
     entry = Entry { member, field: :hours, start: row.day, stop: 4, value: "1", recorded: 0 }
-    points.add_entry(edit packed, entry, Source { file, line })
+    points.add_entry(edit packed, entry, Source { chunk: u32(chunk), line: u32(line) })
   }
 
   packed
@@ -34,8 +34,8 @@ fn split_points(packed: [u8]) -> List<[u8]> {
 
 test "a merge gives every point once, in order" (runs: List<List<Row>>, block_bytes: BlockBytes) {
   var spill = Spill.new("."), spilled = List<u8>()
-  for file, rows in runs {
-    packed = point_sort.sorted(packed_rows(rows, file))
+  for chunk, rows in runs {
+    packed = point_sort.sorted(packed_rows(rows, chunk))
     spill.begin_run()
     spill.extend_run(packed)
     spilled.extend(packed)

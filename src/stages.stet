@@ -2,30 +2,37 @@
 // Each stage reads and writes in order, and does the work in between on every core.
 import cores
 import ./budget { Budget }
-import ./input { Input }
+import ./input { Input, Numbering }
 import ./output { Output }
 import ./point_sort
-import ./report { FileNames, Report }
+import ./report { Origins, Report }
 import ./spill { Merge, Spill }
 import ./sweep { Sweep, SweptBatch }
 
+pub data Sorted { spilled: Spill, lines: Numbering }
+
 // Returns the points of every entry, in few enough runs to merge at once.
-pub fn sort_input(take paths: List<Path?>, temp: Path, budget: Budget) -> Spill {
+pub fn sort_input(take paths: List<Path?>, temp: Path, budget: Budget) -> Sorted {
   (first_runs, _) = cores.fold_stream(
     Input.new(paths, budget.chunk_bytes),
     Input.next_chunk,
     :in_order,
-    Spill.new(temp),
-    chunk => point_sort.sorted(chunk.to_points()),
-    (edit spilled, take run) => {
-      spilled.begin_run()
-      spilled.extend_run(run)
+    Sorted { spilled: Spill.new(temp), lines: Numbering.new() },
+    chunk => {
+      var packed = List<u8>()
+      tally = chunk.pack(edit packed)
+      (tally, point_sort.sorted(packed))
+    },
+    (edit sorted, (tally, run)) => {
+      sorted.lines.add(tally)
+      sorted.spilled.begin_run()
+      sorted.spilled.extend_run(run)
     },
   )
 
-  var spilled = first_runs
+  var spilled = take first_runs.spilled
   while spilled.runs.size > budget.fan_in { spilled = merge_round(spilled, temp, budget) }
-  spilled
+  Sorted { spilled, lines: first_runs.lines }
 }
 
 // Merges each group of runs into one run of a new file.
@@ -53,21 +60,21 @@ fn merge_round(take from: Spill, temp: Path, budget: Budget) -> Spill {
 // `across` sweeps the members that may span batches.
 type Progress { across: Sweep, out: Output }
 
-fn Progress.add(edit self, batch: SweptBatch, files: FileNames) {
+fn Progress.add(edit self, batch: SweptBatch, origins: Origins) {
   var rows = Report {}
-  @across.add_points(batch.first_member, files, edit rows)
-  if not batch.last_member.is_empty() { @across.finish_member(files, edit rows) }
+  @across.add_points(batch.first_member, origins, edit rows)
+  if not batch.last_member.is_empty() { @across.finish_member(origins, edit rows) }
   @out.add(rows)
   @out.add(batch.between)
 
   rows = Report {}
-  @across.add_points(batch.last_member, files, edit rows)
+  @across.add_points(batch.last_member, origins, edit rows)
   @out.add(rows)
 }
 
 pub fn sweep_runs(
   take spilled: Spill,
-  files: FileNames,
+  origins: Origins,
   budget: Budget,
   take out: Output,
 ) -> Output {
@@ -77,12 +84,12 @@ pub fn sweep_runs(
     Merge.next_batch,
     :in_order,
     Progress { across: Sweep.new(), out },
-    batch => SweptBatch.of(point_sort.sorted(batch), files),
-    (edit progress, take batch) => progress.add(batch, files),
+    batch => SweptBatch.of(point_sort.sorted(batch), origins),
+    (edit progress, take batch) => progress.add(batch, origins),
   )
 
   var progress = swept, rows = Report {}
-  progress.across.finish_member(files, edit rows)
+  progress.across.finish_member(origins, edit rows)
   progress.out.add(rows)
   take progress.out
 }

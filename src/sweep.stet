@@ -2,7 +2,7 @@
 import ./entries { Day, Field }
 import ./in_force { Candidate, InForce, Verdict, Witness }
 import ./points { Point }
-import ./report { Cell, FileNames, Period, Report }
+import ./report { Cell, Origins, Period, Report }
 import ./timeline { Timeline }
 import ./value { Value }
 
@@ -24,14 +24,14 @@ pub type Sweep {
 pub fn Sweep.new() -> Sweep { Sweep {} }
 
 // Takes the next of the sorted points. A member's points, or a day's, may span several calls.
-pub fn Sweep.add_points(edit self, packed: [u8], files: FileNames, edit out: Report) {
+pub fn Sweep.add_points(edit self, packed: [u8], origins: Origins, edit out: Report) {
   var at: Size = 0
   while at < packed.size {
     point = points.read_point(packed, at)
     if @day is some(day) and point.key.member == @member {
-      if point.key.day != day { @close_day(day, files, edit out) }
+      if point.key.day != day { @close_day(day, origins, edit out) }
     } else {
-      @finish_member(files, edit out)
+      @finish_member(origins, edit out)
       @begin_member(point.key)
     }
 
@@ -41,10 +41,10 @@ pub fn Sweep.add_points(edit self, packed: [u8], files: FileNames, edit out: Rep
 }
 
 // Reports the rest of the current member, whose points must all have been added.
-pub fn Sweep.finish_member(edit self, files: FileNames, edit out: Report) {
+pub fn Sweep.finish_member(edit self, origins: Origins, edit out: Report) {
   day = @day.take() else return
   if @is_covered() { panic("every entry has an end point") }
-  @close_day(day, files, edit out)
+  @close_day(day, origins, edit out)
 }
 
 fn Sweep.begin_member(edit self, first: points.Key) {
@@ -72,7 +72,7 @@ fn Sweep.apply(edit self, point: Point) {
 fn Sweep.is_covered(self) -> Bool { @tracks.any(track => not track.held.is_empty()) }
 
 // Works out what holds from `day` on, and reports the stretches that this brings to an end.
-fn Sweep.close_day(edit self, day: Day, files: FileNames, edit out: Report) {
+fn Sweep.close_day(edit self, day: Day, origins: Origins, edit out: Report) {
   is_covered = @is_covered()
   for field in Field.all {
     edit track = @tracks[Int(field)]
@@ -82,7 +82,7 @@ fn Sweep.close_day(edit self, day: Day, files: FileNames, edit out: Report) {
     track.has_new_points = false
     verdict = track.held.verdict(day)
     if track.verdicts.advance(day, if is_covered { verdict } else { none }) is some(ended) {
-      out.add_verdict(@member, field, ended, files)
+      out.add_verdict(@member, field, ended, origins)
     }
   }
 
@@ -108,17 +108,17 @@ fn cell_of(track: Track) -> Cell {
 // member, `last_member` is empty.
 pub data SweptBatch { first_member: List<u8>, between: Report, last_member: List<u8> }
 
-pub fn SweptBatch.of(packed: [u8], files: FileNames) -> SweptBatch {
+pub fn SweptBatch.of(packed: [u8], origins: Origins) -> SweptBatch {
   first_end = end_of_member(packed, 0)
   var sweep = Sweep.new(), between = Report {}, start = first_end
   while start < packed.size {
     end = end_of_member(packed, start)
     if end == packed.size { break }
-    sweep.add_points(packed[start..end], files, edit between)
+    sweep.add_points(packed[start..end], origins, edit between)
     start = end
   }
 
-  sweep.finish_member(files, edit between)
+  sweep.finish_member(origins, edit between)
   SweptBatch { first_member: packed[..first_end], between, last_member: packed[start..] }
 }
 

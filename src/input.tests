@@ -1,0 +1,28 @@
+import system { FakeDisk }
+
+with Fs, Disk, FileInfo, FileControl = FakeDisk.new()
+
+type PieceSize = Int where 1 <= it <= 20
+
+test "a range is read in pieces of whole lines" (newlines: List<Bool>, size: PieceSize) {
+  text = newlines.map(is_newline => if is_newline { u8('\n') } else { 'a' })
+  io.save("in.csv", concat(["before\n", text, "after"]))
+
+  var pieces = List<List<u8>>()
+  each_piece(io.open("in.csv"), 7, 7 + text.size, size, piece => pieces.push(piece))
+  expect pieces.flatten() == text
+  pieces.pop()
+  expect pieces.all(piece => piece.ends_with("\n"))
+}
+
+test "a file that has become shorter is refused" {
+  io.save("in.csv", "a\nb\n")
+  expect each_piece(io.open("in.csv"), 0, 6, 2, _ => {}) fails io.Error { reason: :busy, .. }
+}
+
+test "so is one that another has replaced" {
+  io.save("in.csv", "a\n")
+  regular = Regular.of("in.csv") else panic("it's a regular file")
+  io.save("in.csv", "b\n")
+  expect regular.open() fails io.Error { reason: :changed, .. }
+}
