@@ -20,24 +20,24 @@ fn plain_verdict(rows: [Row], day: Int) -> Verdict {
 }
 
 test "each day's verdict is that of looking at every entry" (rows: List<Row>) {
-  var held = InForce.new()
+  var held = InForce.new(), most_in_force = 0
   for day in 0..16 {
     for line, row in rows {
-      if row.stop() == day { held.end() }
-      if row.start == day {
-        held.start(Candidate {
-          witness: row.witness(line),
-          recorded: row.recorded,
-          stop: row.stop(),
-        })
-      }
+      if row.start != day { continue }
+      witness = row.witness(line)
+      held.start(day, Candidate { witness, recorded: row.recorded, stop: row.stop() })
     }
 
-    expect held.verdict(day) == plain_verdict(rows, day)
+    next_end = held.move_to(day)
+    expect held.verdict() == plain_verdict(rows, day)
+    if next_end > day + 1 and rows.all(row => row.start != day + 1) {
+      expect held.verdict() == plain_verdict(rows, day + 1)
+    }
 
     // Entries that have ended don't pile up below a later one.
     in_force = rows.count(row => row.start <= day < row.stop())
-    expect held.is_empty() == (in_force == 0)
-    expect held.lowest.size <= 2 * in_force and held.highest.size <= 2 * in_force
+    most_in_force = max(most_in_force, in_force)
+    expect next_end > day and (next_end == no_day) == (in_force == 0)
+    expect held.lowest.size <= 2 * most_in_force and held.highest.size <= 2 * most_in_force
   }
 }

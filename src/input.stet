@@ -1,8 +1,8 @@
-// Divides the input files into chunks of whole lines, and turns a chunk into packed points.
+// Divides the input files into chunks of whole lines, and turns a chunk into packed records.
 import io
 import ./cells
 import ./entries { Layout, Place, Problem, Source }
-import ./points
+import ./records
 
 // A core reads this much at a time, so that the text is still in its cache when it's parsed.
 const piece_bytes = 128 << 10
@@ -125,7 +125,7 @@ fn each_piece<E>(
 // How many of a chunk's lines were read, and what's wrong with the next one if that isn't all.
 pub type Tally { first: Place?, line_count: u32, problem: Problem? }
 
-// Adds the points of the chunk's entries, in the order of its lines.
+// Adds the records of the chunk's entries, in the order of its lines.
 pub fn Chunk.pack(self, edit packed: List<u8>) -> Tally {
   var source = Source { chunk: @number, line: 0 }, problem: Problem? = none
   {
@@ -147,7 +147,7 @@ fn pack_lines(text: [u8], layout: Layout, edit source: Source, edit packed: List
   for raw_line in (text.strip_suffix("\n") else text).split('\n') {
     line = raw_line.strip_suffix("\r") else raw_line
     if not line.is_empty() {
-      points.add_entry(edit packed, layout.read_row(line, edit spans), source)
+      records.add(edit packed, layout.read_row(line, edit spans), source)
     }
 
     source.line += 1

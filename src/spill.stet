@@ -1,9 +1,9 @@
-// Keeps sorted runs of points in a temporary file, and merges them.
+// Keeps sorted runs of records in a temporary file, and merges them.
 import file_changes
 import io
-import ./points { Key }
+import ./records { Key, Record }
 
-// A range of the file that holds sorted points.
+// A range of the file that holds sorted records.
 pub data Run { start: Size, end: Size }
 
 // The file has no name, so even a crash leaves nothing behind.
@@ -13,7 +13,7 @@ pub fn Spill.new(folder: Path) -> Spill { Spill { file: file_changes.create_unna
 
 pub fn Spill.begin_run(edit self) { @runs.push(Run { start: @size, end: @size }) }
 
-// Adds sorted points to the last run. None of them may come before a point that it already has.
+// Adds sorted records to the last run. None of them may come before a record that it already has.
 pub fn Spill.extend_run(edit self, packed: [u8]) {
   require not @runs.is_empty()
 
@@ -23,14 +23,14 @@ pub fn Spill.extend_run(edit self, packed: [u8]) {
 }
 
 // Reads a run a block at a time. `rest` is the part of the run from the block's start on.
-// `starts` has the position of each whole point in the block, of which `taken` have been used.
+// `starts` has the position of each whole record in the block, of which `taken` have been used.
 type Cursor { rest: Run, block: List<u8> = [], starts: List<Size> = [], taken: Size = 0 }
 
 fn Cursor.position(self) -> Size { @starts.get(@taken) else @block.size }
 
 fn Cursor.has_more_on_disk(self) -> Bool { @rest.start + @block.size < @rest.end }
 
-// Reads a new block once half of this one is used. If the run has any points left, the block then
+// Reads a new block once half of this one is used. If the run has any records left, the block then
 // has at least one of them, however long it is.
 fn Cursor.top_up(edit self, file: io.File, block_bytes: Size) {
   if not @has_more_on_disk() or @block.size - @position() > block_bytes / 2 { return }
@@ -46,20 +46,20 @@ fn Cursor.top_up(edit self, file: io.File, block_bytes: Size) {
     if file.read_at(@rest.start, edit @block) < size { fail file.error(:changed) }
 
     var at: Size = 0
-    while points.end_of(@block, at) is some(end) {
+    while records.end_of(@block, at) is some(end) {
       @starts.push(at)
       at = end
     }
 
-    if at == 0 and size < wanted { panic("a run ends with a whole point") }
+    if at == 0 and size < wanted { panic("a run ends with a whole record") }
     @block.truncate(at)
     wanted *= 2
   }
 }
 
-fn Cursor.key_at(self, start: Size) -> Key { points.read_point(@block, start).key }
+fn Cursor.key_at(self, start: Size) -> Key { Record.at(@block, start).key(@block) }
 
-// Hands out the points of several runs in batches. No point comes before one in an earlier batch,
+// Hands out the records of several runs in batches. No record comes before one in an earlier batch,
 // so sorting each batch, which any core can do, completes the merge.
 pub type Merge { spill: Spill, cursors: List<Cursor>, block_bytes: Size }
 
@@ -86,7 +86,7 @@ pub fn Merge.next_batch(edit self) -> List<u8>? {
   if batch.is_empty() { none } else { batch }
 }
 
-// Returns how many of each cursor's points can't be preceded by one that's still on disk.
+// Returns how many of each cursor's records can't be preceded by one that's still on disk.
 fn ready_counts(cursors: [Cursor]) -> List<Int> {
   limit = cursors
     .filter_map(cursor => {

@@ -1,13 +1,13 @@
 import system { FakeDisk }
 import ./entries { Entry, Source }
-import ./point_sort
+import ./record_sort
 
 with Fs, Disk, FileInfo, FileControl = FakeDisk.new()
 
 type Small = Int where 0 <= it < 4
 type BlockBytes = Int where 1 <= it <= 300
 
-// `member` gives a member's length, so that some points are longer than a block.
+// `member` gives a member's length, so that some records are longer than a block.
 data Row { member: Small, day: Small }
 
 fn packed_rows(rows: [Row], chunk: Size) -> List<u8> {
@@ -15,15 +15,15 @@ fn packed_rows(rows: [Row], chunk: Size) -> List<u8> {
   for line, row in rows {
     member = "m".repeat(1 + row.member * 50)
     entry = Entry { member, field: :hours, start: row.day, stop: 4, value: "1", recorded: 0 }
-    points.add_entry(edit packed, entry, Source { chunk: u32(chunk), line: u32(line) })
+    records.add(edit packed, entry, Source { chunk: u32(chunk), line: u32(line) })
   }
 
   packed
 }
 
-fn split_points(packed: [u8]) -> List<[u8]> {
+fn split_records(packed: [u8]) -> List<[u8]> {
   var list = List<[u8]>(), at: Size = 0
-  while points.end_of(packed, at) is some(end) {
+  while records.end_of(packed, at) is some(end) {
     list.push(packed[at..end])
     at = end
   }
@@ -32,10 +32,10 @@ fn split_points(packed: [u8]) -> List<[u8]> {
   list
 }
 
-test "a merge gives every point once, in order" (runs: List<List<Row>>, block_bytes: BlockBytes) {
+test "a merge gives every record once, in order" (runs: List<List<Row>>, block_bytes: BlockBytes) {
   var spill = Spill.new("."), spilled = List<u8>()
   for chunk, rows in runs {
-    packed = point_sort.sorted(packed_rows(rows, chunk))
+    packed = record_sort.sorted(packed_rows(rows, chunk))
     spill.begin_run()
     spill.extend_run(packed)
     spilled.extend(packed)
@@ -43,8 +43,8 @@ test "a merge gives every point once, in order" (runs: List<List<Row>>, block_by
 
   all_runs = copy spill.runs
   var merge = Merge.new(spill, all_runs, block_bytes), merged = List<u8>()
-  while merge.next_batch() is some(batch) { merged.append(point_sort.sorted(batch)) }
+  while merge.next_batch() is some(batch) { merged.append(record_sort.sorted(batch)) }
 
-  expect split_points(merged).is_sorted_by(point => points.read_point(point, 0).key)
-  expect split_points(merged).sorted() == split_points(spilled).sorted()
+  expect split_records(merged).is_sorted_by(record => Record.at(record, 0).key(record))
+  expect split_records(merged).sorted() == split_records(spilled).sorted()
 }

@@ -4,14 +4,14 @@ import cores
 import ./budget { Budget }
 import ./input { Input, Numbering }
 import ./output { Output }
-import ./point_sort
+import ./record_sort
 import ./report { Origins, Report }
 import ./spill { Merge, Spill }
 import ./sweep { Sweep, SweptBatch }
 
 pub data Sorted { spilled: Spill, lines: Numbering }
 
-// Returns the points of every entry, in few enough runs to merge at once.
+// Returns the record of every entry, in few enough runs to merge at once.
 pub fn sort_input(take paths: List<Path?>, temp: Path, budget: Budget) -> Sorted {
   (first_runs, _) = cores.fold_stream(
     Input.new(paths, budget.chunk_bytes),
@@ -21,7 +21,7 @@ pub fn sort_input(take paths: List<Path?>, temp: Path, budget: Budget) -> Sorted
     chunk => {
       var packed = List<u8>()
       tally = chunk.pack(edit packed)
-      (tally, point_sort.sorted(packed))
+      (tally, record_sort.sorted(packed))
     },
     (edit sorted, (tally, run)) => {
       sorted.lines.add(tally)
@@ -46,7 +46,7 @@ fn merge_round(take from: Spill, temp: Path, budget: Budget) -> Spill {
       Merge.next_batch,
       :in_order,
       to,
-      batch => point_sort.sorted(batch),
+      batch => record_sort.sorted(batch),
       (edit spilled, take batch) => spilled.extend_run(batch),
     )
 
@@ -62,13 +62,13 @@ type Progress { across: Sweep, out: Output }
 
 fn Progress.add(edit self, batch: SweptBatch, origins: Origins) {
   var rows = Report {}
-  @across.add_points(batch.first_member, origins, edit rows)
+  @across.add_records(batch.first_member, origins, edit rows)
   if not batch.last_member.is_empty() { @across.finish_member(origins, edit rows) }
   @out.add(rows)
   @out.add(batch.between)
 
   rows = Report {}
-  @across.add_points(batch.last_member, origins, edit rows)
+  @across.add_records(batch.last_member, origins, edit rows)
   @out.add(rows)
 }
 
@@ -84,7 +84,7 @@ pub fn sweep_runs(
     Merge.next_batch,
     :in_order,
     Progress { across: Sweep.new(), out },
-    batch => SweptBatch.of(point_sort.sorted(batch), origins),
+    batch => SweptBatch.of(record_sort.sorted(batch), origins),
     (edit progress, take batch) => progress.add(batch, origins),
   )
 

@@ -1,87 +1,87 @@
-// Sweeps through sorted points, and reports each stretch of a member's history as it ends.
+// Sweeps through the start and end points of sorted records, and reports each stretch of a member's
+// history as it ends. The start points come in order, and the entries in force give the end points.
 import ./entries { Day, Field }
-import ./in_force { Candidate, InForce, Verdict, Witness }
-import ./points { Point }
+import ./in_force { Candidate, InForce, Verdict, Witness, no_day }
+import ./records { Record }
 import ./report { Cell, Origins, Period, Report }
 import ./timeline { Timeline }
 import ./value { Value }
 
 // One field of the current member. Its verdict is none on days that no entry of any field covers.
+// `due` is the day of its next point that hasn't been judged.
 type Track {
   held: InForce = InForce.new(),
-  has_new_points: Bool = false,
+  due: Int = no_day,
   verdicts: Timeline<Verdict?> = Timeline.new(0, none),
 }
 
-// `day` is the day whose points are being applied, and is none between members.
+// `member` is empty before the first record.
 pub type Sweep {
   member: List<u8> = [],
-  day: Day? = none,
   tracks: [Track; 3] = [Track {}, Track {}, Track {}],
   periods: Timeline<Period> = Timeline.new(0, :outside),
 }
 
 pub fn Sweep.new() -> Sweep { Sweep {} }
 
-// Takes the next of the sorted points. A member's points, or a day's, may span several calls.
-pub fn Sweep.add_points(edit self, packed: [u8], origins: Origins, edit out: Report) {
+// Takes the next of the sorted records. A member's records, or a day's, may span several calls.
+pub fn Sweep.add_records(edit self, packed: [u8], origins: Origins, edit out: Report) {
   var at: Size = 0
   while at < packed.size {
-    point = points.read_point(packed, at)
-    if @day is some(day) and point.key.member == @member {
-      if point.key.day != day { @close_day(day, origins, edit out) }
+    record = Record.at(packed, at)
+    start = record.start()
+    if record.member(packed) == @member {
+      @close_days_before(start, origins, edit out)
     } else {
       @finish_member(origins, edit out)
-      @begin_member(point.key)
+      @begin_member(record.member(packed), start)
     }
 
-    @apply(point)
-    at = point.next
+    witness = Witness { value: Value.of(record.value(packed)), source: record.source(packed) }
+    candidate = Candidate { witness, recorded: record.recorded(packed), stop: record.stop() }
+    edit track = @tracks[Int(record.field())]
+    track.held.start(start, candidate)
+    track.due = start
+    at = record.end
   }
 }
 
-// Reports the rest of the current member, whose points must all have been added.
+// Reports the rest of the current member, whose records must all have been added.
 pub fn Sweep.finish_member(edit self, origins: Origins, edit out: Report) {
-  day = @day.take() else return
-  if @is_covered() { panic("every entry has an end point") }
-  @close_day(day, origins, edit out)
+  @close_days_before(no_day, origins, edit out)
 }
 
-fn Sweep.begin_member(edit self, first: points.Key) {
+fn Sweep.begin_member(edit self, member: [u8], first_day: Day) {
   @member.clear()
-  @member.extend(first.member)
-  @periods = Timeline.new(first.day - 1, :outside)
+  @member.extend(member)
+  @periods = Timeline.new(first_day - 1, :outside)
   for edit track in @tracks {
     track.held.clear()
-    track.verdicts = Timeline.new(first.day - 1, none)
+    track.verdicts = Timeline.new(first_day - 1, none)
   }
 }
 
-fn Sweep.apply(edit self, point: Point) {
-  @day = point.key.day
-  edit track = @tracks[Int(point.field)]
-  track.has_new_points = true
-  if point.start() is some(start) {
-    witness = Witness { value: Value.of(start.value), source: start.source }
-    track.held.start(Candidate { witness, recorded: start.recorded, stop: start.stop })
-  } else {
-    track.held.end()
-  }
-}
+inline fn Sweep.next_due(self) -> Int { min(@tracks[0].due, min(@tracks[1].due, @tracks[2].due)) }
 
-fn Sweep.is_covered(self) -> Bool { @tracks.any(track => not track.held.is_empty()) }
+inline fn Sweep.close_days_before(edit self, limit: Int, origins: Origins, edit out: Report) {
+  while @next_due() < limit { @close_day(@next_due(), origins, edit out) }
+}
 
 // Works out what holds from `day` on, and reports the stretches that this brings to an end.
 fn Sweep.close_day(edit self, day: Day, origins: Origins, edit out: Report) {
-  is_covered = @is_covered()
-  for field in Field.all {
-    edit track = @tracks[Int(field)]
-    was_covered = track.verdicts.state is not none
-    if not track.has_new_points and is_covered == was_covered { continue }
+  var has_points = [false; 3]
+  for i, edit track in @tracks {
+    has_points[i] = track.due == day
+    if has_points[i] { track.due = track.held.move_to(day) }
+  }
 
-    track.has_new_points = false
-    verdict = track.held.verdict(day)
-    if track.verdicts.advance(day, if is_covered { verdict } else { none }) is some(ended) {
+  is_covered = @next_due() != no_day
+  was_covered = @periods.state is :covered(_)
+  for i, field in Field.all {
+    if not has_points[i] and is_covered == was_covered { continue }
+    edit track = @tracks[i]
+    verdict: Verdict? = if is_covered { track.held.verdict() } else { none }
+    if track.verdicts.advance(day, verdict) is some(ended) {
       out.add_verdict(@member, field, ended, origins)
     }
   }
@@ -103,8 +103,8 @@ fn cell_of(track: Track) -> Cell {
   }
 }
 
-// A batch of sorted points, swept as far as it can be without the other batches. Its first and last
-// members may have points in those too, so they're left as points. If the batch has only one
+// A batch of sorted records, swept as far as it can be without the other batches. Its first and
+// last members may have records in those too, so they're left as records. If the batch has only one
 // member, `last_member` is empty.
 pub data SweptBatch { first_member: List<u8>, between: Report, last_member: List<u8> }
 
@@ -114,7 +114,7 @@ pub fn SweptBatch.of(packed: [u8], origins: Origins) -> SweptBatch {
   while start < packed.size {
     end = end_of_member(packed, start)
     if end == packed.size { break }
-    sweep.add_points(packed[start..end], origins, edit between)
+    sweep.add_records(packed[start..end], origins, edit between)
     start = end
   }
 
@@ -122,14 +122,14 @@ pub fn SweptBatch.of(packed: [u8], origins: Origins) -> SweptBatch {
   SweptBatch { first_member: packed[..first_end], between, last_member: packed[start..] }
 }
 
-// Returns where the points end that have the same member as the one at `start`.
+// Returns where the records end that have the same member as the one at `start`.
 fn end_of_member(packed: [u8], start: Size) -> Size {
-  first = points.read_point(packed, start)
-  var at = first.next
+  member = Record.at(packed, start).member(packed)
+  var at = start
   while at < packed.size {
-    point = points.read_point(packed, at)
-    if point.key.member != first.key.member { break }
-    at = point.next
+    record = Record.at(packed, at)
+    if record.member(packed) != member { break }
+    at = record.end
   }
 
   at

@@ -1,15 +1,16 @@
-// Sorts packed points by member and day.
+// Sorts packed records by member and day.
 //
-// It's a radix sort of small handles, on seven bytes of the member at a time, so the points
+// It's a radix sort of small handles, on seven bytes of the member at a time, so the records
 // themselves move only once.
 import ./entries { earliest_day }
-import ./points
+import ./records { Record }
 
 const word_bytes = 7
 const position_bits = 40
 const prefetch_distance = 16
 
-// `word` is from `member_word`. `place` is the point's day, above its position in the packed bytes.
+// `word` is from `member_word`. `place` is the record's day, above its position in the packed
+// bytes.
 data Handle { word: Int, place: Int }
 
 fn Handle.position(self) -> Size { @place & ((1 << position_bits) - 1) }
@@ -22,9 +23,9 @@ pub fn sorted(packed: [u8]) -> List<u8> {
 
   var handles = List<Handle>(), at: Size = 0
   while at < packed.size {
-    point = points.read_point(packed, at)
-    handles.push(Handle { word: 0, place: ((point.key.day - earliest_day) << position_bits) | at })
-    at = point.next
+    record = Record.at(packed, at)
+    handles.push(Handle { word: 0, place: ((record.start() - earliest_day) << position_bits) | at })
+    at = record.end
   }
 
   sort_handles(packed, edit handles)
@@ -33,7 +34,7 @@ pub fn sorted(packed: [u8]) -> List<u8> {
   result_bytes.reserve_exact(packed.size)
   for i, handle in handles {
     if handles.get(i + prefetch_distance) is some(later) { packed.prefetch(later.position()) }
-    end = points.end_of(packed, handle.position()) else panic("the points are whole")
+    end = records.end_of(packed, handle.position()) else panic("the records are whole")
     result_bytes.extend(packed[handle.position()..end])
   }
 
@@ -81,7 +82,7 @@ fn load_words(packed: [u8], edit handles: [Handle], known_depth: Size) -> Size {
 }
 
 inline fn member_of(packed: [u8], handle: Handle) -> [u8] {
-  points.read_point(packed, handle.position()).key.member
+  Record.at(packed, handle.position()).member(packed)
 }
 
 // Packs the first seven bytes above four bits for the size, so that words sort as their bytes do.

@@ -10,12 +10,12 @@ table Piece | text: Str {
   word      | "aaaaaaa"
 }
 
-fn unpack(packed: [u8]) -> List<points.Point> {
-  var list = List<points.Point>(), at: Size = 0
+fn unpack(packed: [u8]) -> List<[u8]> {
+  var list = List<[u8]>(), at: Size = 0
   while at < packed.size {
-    point = points.read_point(packed, at)
-    list.push(points.Point { ..point, next: 0 })
-    at = point.next
+    end = Record.at(packed, at).end
+    list.push(packed[at..end])
+    at = end
   }
 
   list
@@ -26,18 +26,18 @@ fn expect_plain_order(rows: [(Text, u8)]) {
   for line, (member, day) in rows {
     start = Int(day) - 3
     entry = Entry { member, field: :hours, start, stop: start + 2, value: "1", recorded: 0 }
-    points.add_entry(edit packed, entry, Source { chunk: 0, line: u32(line) })
+    records.add(edit packed, entry, Source { chunk: 0, line: u32(line) })
   }
 
   expect unpack(sorted(packed))
-    == unpack(packed).sorted_by(point => (point.key.member, point.key.day))
+    == unpack(packed).sorted_by(record => Record.at(record, 0).key(record))
 }
 
-test "points come out as from a plain stable sort" (rows: List<(List<Piece>, u8)>) {
+test "records come out as from a plain stable sort" (rows: List<(List<Piece>, u8)>) {
   expect_plain_order(rows.map(((pieces, day)) => (pieces.map(piece => piece.text).join(""), day)))
 }
 
-test "so do thousands of points" {
+test "so do thousands of records" {
   var rng = random.new(1)
   prefix = each("", "NL-FUND-")
   expect_plain_order(List.filled_by(3000, _ => {

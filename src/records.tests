@@ -1,0 +1,39 @@
+test "an entry comes back from its record" (
+  member: List<u8>,
+  field: Field,
+  days: (Day, Day),
+  value: List<u8>,
+  recorded: Int,
+  source: Source,
+  repeats: u8,
+) {
+  (start, stop) = (min(days.0, days.1), max(days.0, days.1))
+  if start == stop { return }
+  long_member = member.repeat(repeats)  // Often long enough for a long record.
+  expect_round_trip(Entry { member: long_member, field, start, stop, value, recorded }, source)
+}
+
+test "so does one on either side of the longest short record" {
+  member = "m".repeat(each(228..234))
+  entry = Entry { member, field: :membership, start: 0, stop: 1, value: "v", recorded: -1 }
+  expect_round_trip(entry, Source { chunk: 1, line: 2 })
+}
+
+fn expect_round_trip(entry: Entry, source: Source) {
+  var packed = List<u8>()
+  add(edit packed, entry, source)
+
+  record = Record.at(packed, 0)
+  expect record.source(packed) == source
+  expect entry == Entry {
+    member: record.member(packed),
+    field: record.field(),
+    start: record.start(),
+    stop: record.stop(),
+    value: record.value(packed),
+    recorded: record.recorded(packed),
+  }
+
+  expect end_of(packed, 0) == packed.size
+  for size in 0..packed.size { expect end_of(packed[..size], 0) is none }
+}
