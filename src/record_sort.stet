@@ -1,94 +1,181 @@
-// Sorts packed records by member and day.
+// Sorts packed records by member and first day.
 //
-// It's a radix sort of small handles, on seven bytes of the member at a time, so the records
-// themselves move only once.
-import ./entries { earliest_day }
+// It's a radix sort of *handles*, each of which is a short key above a record's position. A key
+// has only what varies among the records, so eight digits and a day of the year take 36 bits.
+// Where that can't tell records apart, they're sorted again by the next bytes of their members.
+import ./entries { Day, earliest_day, open_end }
+import ./radix
 import ./records { Record }
 
-const word_bytes = 7
-const position_bits = 40
-const prefetch_distance = 16
+// How many bytes of a member are looked at together.
+const window_bytes = 16
+type Window = [u8; window_bytes]
 
-// `word` is from `member_word`. `place` is the record's day, above its position in the packed
-// bytes.
-data Handle { word: Int, place: Int }
+// Up to this many records are sorted by comparing them.
+const few_records = 12
 
-fn Handle.position(self) -> Size { @place & ((1 << position_bits) - 1) }
-
-// Handles whose members are known to share their first `depth` bytes.
+// Positions of records whose members are known to share their first `depth` bytes.
 data Group { start: Size, end: Size, depth: Size }
 
-pub fn sorted(packed: [u8]) -> List<u8> {
-  require packed.size < 1 << position_bits
+// Returns the records' positions in sorted order. No member may have a zero byte.
+pub fn order(packed: [u8]) -> List<Int> {
+  // This leaves a key enough bits for any day, or any byte.
+  require packed.size < 1 << 40
 
-  var handles = List<Handle>(), at: Size = 0
-  while at < packed.size {
-    record = Record.at(packed, at)
-    handles.push(Handle { word: 0, place: ((record.start() - earliest_day) << position_bits) | at })
-    at = record.end
+  var positions = List<Int>()
+  whole = list_positions(packed, edit positions)
+
+  // These are a list and not a recursion, since a member can be any length.
+  var pending: List<Group> = [Group { start: 0, end: positions.size, depth: 0 }]
+  while pending.pop() is some(group) {
+    edit part = positions[group.start..group.end]
+    if part.size <= few_records {
+      part.sort_by(position => Record.at(packed, position).key(packed))
+    } else {
+      spread = if group.depth == 0 { whole } else { Spread.of(packed, part, group.depth) }
+      sort_group(packed, edit part, group, spread, edit pending)
+    }
   }
 
-  sort_handles(packed, edit handles)
-
-  var result_bytes = List<u8>()
-  result_bytes.reserve_exact(packed.size)
-  for i, handle in handles {
-    if handles.get(i + prefetch_distance) is some(later) { packed.prefetch(later.position()) }
-    end = records.end_of(packed, handle.position()) else panic("the records are whole")
-    result_bytes.extend(packed[handle.position()..end])
-  }
-
-  result_bytes
+  positions
 }
 
-// Uses a list of pending groups and not recursion, since a member can be any length.
-fn sort_handles(packed: [u8], edit handles: [Handle]) {
-  if handles.is_empty() { return }
-  var pending: List<Group> = [Group { start: 0, end: handles.size, depth: 0 }]
-  while pending.pop() is some(group) {
-    depth = load_words(packed, edit handles[group.start..group.end], group.depth)
-    handles[group.start..group.end].sort_by_int(handle => handle.word)
+pub fn sorted(packed: [u8]) -> List<u8> { records.gather(packed, order(packed)) }
 
-    var start = group.start
-    while start < group.end {
-      word = handles[start].word
-      var end = start + 1
-      while end < group.end and handles[end].word == word { end += 1 }
-      if goes_on(word) {
-        pending.push(Group { start, end, depth: depth + word_bytes })
-      } else {
-        handles[start..end].sort_by_int(handle => handle.place)
+// Adds the records that it leaves tied to `pending`.
+fn sort_group(
+  packed: [u8],
+  edit handles: [Int],
+  group: Group,
+  spread: Spread,
+  edit pending: List<Group>,
+) {
+  position_bits = Int(u64(packed.size).bit_width())
+  scale = Scale.of(spread, 1 << (63 - position_bits))
+  add_keys(packed, edit handles, group.depth, scale, position_bits)
+  radix.sort(edit handles, position_bits, Int(u64(scale.key_count - 1).bit_width()))
+
+  if not scale.has_day {
+    var start = 0
+    for end in 1..=handles.size {
+      if end < handles.size and (handles[end] ^ handles[start]) >> position_bits == 0 { continue }
+      if end - start > 1 {
+        depth = group.depth + scale.width
+        pending.push(Group { start: group.start + start, end: group.start + end, depth })
       }
 
       start = end
     }
   }
+
+  position_mask = (1 << position_bits) - 1
+  for edit handle in handles { handle &= position_mask }
 }
 
-// Gives each handle the word that follows what all their members share, and returns its depth.
-fn load_words(packed: [u8], edit handles: [Handle], known_depth: Size) -> Size {
-  var shared = member_of(packed, handles[0])[known_depth..]
-  for handle in handles {
-    if shared.is_empty() { break }
-    shared = shared.common_prefix(member_of(packed, handle)[known_depth..])
+// A window of ones, and then one of zeros.
+const window_masks =
+  List.filled_by(2 * window_bytes, i => if i < window_bytes { u8(255) } else { 0 })
+
+// The member's bytes from `depth` on, padded with zeros.
+inline fn window_of(packed: [u8], record: Record, depth: Size) -> Window {
+  at = min(record.member_at + depth, record.value_at)
+  bytes = packed[at..at + window_bytes]
+  mask = window_masks[window_bytes - min(record.value_at - at, window_bytes)..][..window_bytes]
+  var window = [u8(0); window_bytes]
+  for k in 0..window_bytes { window[k] = bytes[k] & mask[k] }
+  window
+}
+
+// How far some records' windows and first days range. `longest` is the most bytes that a member has
+// from its window's start on.
+data Spread {
+  lowest: Window = [255; window_bytes],
+  highest: Window = [0; window_bytes],
+  longest: Int = 0,
+  first_day: Day = open_end,
+  last_day: Day = earliest_day,
+}
+
+inline fn Spread.add(edit self, packed: [u8], record: Record, depth: Size) {
+  window = window_of(packed, record, depth)
+  for k in 0..window_bytes { @lowest[k] = min(@lowest[k], window[k]) }
+  for k in 0..window_bytes { @highest[k] = max(@highest[k], window[k]) }
+  @longest = max(@longest, record.value_at - record.member_at - depth)
+  @first_day = min(@first_day, record.start())
+  @last_day = max(@last_day, record.start())
+}
+
+simd fn Spread.of(packed: [u8], positions: [Int], depth: Size) -> Spread {
+  var spread = Spread {}
+  for position in positions { spread.add(packed, Record.at(packed, position), depth) }
+  spread
+}
+
+// Returns the spread of all the records, which costs little while each position waits for the last.
+simd fn list_positions(packed: [u8], edit positions: List<Int>) -> Spread {
+  var spread = Spread {}, at: Size = 0
+  while at < packed.size {
+    record = Record.at(packed, at)
+    spread.add(packed, record, 0)
+    positions.push(at)
+    at = record.end
   }
 
-  depth = known_depth + shared.size
+  spread
+}
+
+// Makes keys below `key_count`. The first `width` bytes of a window are a key's digits, each with a
+// base of its own. The first day is one more, if the members end within those bytes and it fits.
+data Scale {
+  lowest: Window,
+  weights: [u32; window_bytes],
+  width: Size,
+  has_day: Bool,
+  first_day: Day,
+  day_count: u32,
+  key_count: Int,
+}
+
+fn Scale.of(spread: Spread, most_keys: Int) -> Scale {
+  var weights = [u32(0); window_bytes], width = 0, count = 1
+  while width < window_bytes {
+    base = Int(spread.highest[width] - spread.lowest[width]) + 1
+    if count * base > min(most_keys, 1 << 31) { break }
+    for k in 0..width { weights[k] *= u32(base) }
+    weights[width] = 1
+    count *= base
+    width += 1
+  }
+
+  day_count = spread.last_day - spread.first_day + 1
+  has_day = width >= spread.longest and count * day_count <= most_keys
+  Scale {
+    lowest: spread.lowest,
+    weights,
+    width,
+    has_day,
+    first_day: spread.first_day,
+    day_count: u32(day_count),
+    key_count: if has_day { count * day_count } else { count },
+  }
+}
+
+// Turns positions into handles.
+simd fn add_keys(packed: [u8], edit handles: [Int], depth: Size, scale: Scale, position_bits: Int) {
+  require 0 <= position_bits <= 40
+
   for edit handle in handles {
-    handle.word = member_word(member_of(packed, handle)[depth..])
+    record = Record.at(packed, handle)
+    window = window_of(packed, record, depth)
+    var key = 0
+    for k in 0..window_bytes {
+      key += Int(window[k] - scale.lowest[k]) * Int(scale.weights[k])
+    }
+
+    if scale.has_day {
+      key = key * scale.day_count + (record.start() - scale.first_day)
+    }
+
+    handle |= key << position_bits
   }
-
-  depth
 }
-
-inline fn member_of(packed: [u8], handle: Handle) -> [u8] {
-  Record.at(packed, handle.position()).member(packed)
-}
-
-// Packs the first seven bytes above four bits for the size, so that words sort as their bytes do.
-fn member_word(rest: [u8]) -> Int {
-  (Int(rest.load_le64_padded().swap_bytes() >> 8) << 4) | min(rest.size, word_bytes + 1)
-}
-
-// Whether the member has more bytes than those in this word.
-fn goes_on(word: Int) -> Bool { (word & 15) > word_bytes }

@@ -1,11 +1,11 @@
 import random
 import ./entries { Entry, Source }
 
-// Members made of these often tie for a whole word or more.
+// Members made of these often tie for a whole window or more.
 table Piece | text: Str {
   a         | "a"
   b         | "b"
-  zero      | "\u{0}"
+  low       | "\u{1}"
   high      | "é"
   word      | "aaaaaaa"
 }
@@ -43,4 +43,21 @@ test "so do thousands of records" {
   expect_plain_order(List.filled_by(3000, _ => {
     ("{prefix}{rng.below(30)}-------{rng.below(30)}", u8(rng.below(256)))
   }))
+}
+
+test "so do records whose members and days are too varied for one key" (seed: u64, variety: u8) {
+  var rng = random.new(seed), packed = List<u8>()
+  members = List.filled_by(1 + variety % 20, _ => {
+    List.filled_by(rng.below(1 + variety / 20), _ => Piece.all[rng.below(5)].text).join("")
+  })
+
+  for line in 0..200 {
+    member = members[rng.below(members.size)]
+    start = earliest_day + rng.below(open_end - earliest_day)
+    entry = Entry { member, field: :hours, start, stop: open_end, value: "1", recorded: 0 }
+    records.add(edit packed, entry, Source { chunk: 0, line: u32(line) })
+  }
+
+  expect unpack(sorted(packed))
+    == unpack(packed).sorted_by(record => Record.at(record, 0).key(record))
 }

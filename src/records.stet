@@ -17,6 +17,8 @@ const long_head_bytes = 24
 const trailer_bytes = 16
 const most_short_bytes = 255
 
+const prefetch_distance = 24
+
 const day_bits = 22
 const start_shift = 16
 const stop_shift = start_shift + day_bits
@@ -52,6 +54,30 @@ pub inline fn end_of(packed: [u8], position: Size) -> Size? {
   if position > packed.size - long_head_bytes { return none }
   end = Record.at(packed, position).end
   if end <= packed.size { end } else { none }
+}
+
+// Returns the records at the given positions, in that order.
+pub simd fn gather(packed: [u8], positions: [Int]) -> List<u8> {
+  var gathered = List<u8>()
+  for i, position in positions {
+    if positions.get(i + prefetch_distance) is some(later) {
+      packed.prefetch(later)
+      packed.prefetch(later + 47)
+    }
+
+    end = Record.at(packed, position).end
+    size = gathered.size + end - position
+
+    // A copy of a fixed size needs no call.
+    if end <= position + 48 <= packed.size {
+      gathered.extend(packed[position..position + 48])
+      gathered.truncate(size)
+    } else {
+      gathered.extend(packed[position..end])
+    }
+  }
+
+  gathered
 }
 
 // Where the parts of one record are. Its methods take the bytes that it was found in.

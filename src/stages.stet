@@ -62,13 +62,13 @@ type Progress { across: Sweep, out: Output }
 
 fn Progress.add(edit self, batch: SweptBatch, origins: Origins) {
   var rows = Report {}
-  @across.add_records(batch.first_member, origins, edit rows)
+  @across.add_records(batch.first_member, record_sort.order(batch.first_member), origins, edit rows)
   if not batch.last_member.is_empty() { @across.finish_member(origins, edit rows) }
   @out.add(rows)
   @out.add(batch.between)
 
   rows = Report {}
-  @across.add_records(batch.last_member, origins, edit rows)
+  @across.add_records(batch.last_member, record_sort.order(batch.last_member), origins, edit rows)
   @out.add(rows)
 }
 
@@ -84,7 +84,7 @@ pub fn sweep_runs(
     Merge.next_batch,
     :in_order,
     Progress { across: Sweep.new(), out },
-    batch => SweptBatch.of(record_sort.sorted(batch), origins),
+    batch => SweptBatch.of(batch, origins),
     (edit progress, take batch) => progress.add(batch, origins),
   )
 

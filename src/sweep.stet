@@ -2,6 +2,7 @@
 // history as it ends. The start points come in order, and the entries in force give the end points.
 import ./entries { Day, Field }
 import ./in_force { Candidate, InForce, Verdict, Witness, no_day }
+import ./record_sort
 import ./records { Record }
 import ./report { Cell, Origins, Period, Report }
 import ./timeline { Timeline }
@@ -24,11 +25,17 @@ pub type Sweep {
 
 pub fn Sweep.new() -> Sweep { Sweep {} }
 
-// Takes the next of the sorted records. A member's records, or a day's, may span several calls.
-pub fn Sweep.add_records(edit self, packed: [u8], origins: Origins, edit out: Report) {
-  var at: Size = 0
-  while at < packed.size {
-    record = Record.at(packed, at)
+// Takes the next records, by their sorted positions. A member's records, or a day's, may span
+// several calls.
+pub fn Sweep.add_records(
+  edit self,
+  packed: [u8],
+  order: [Int],
+  origins: Origins,
+  edit out: Report,
+) {
+  for position in order {
+    record = Record.at(packed, position)
     start = record.start()
     if record.member(packed) == @member {
       @close_days_before(start, origins, edit out)
@@ -42,7 +49,6 @@ pub fn Sweep.add_records(edit self, packed: [u8], origins: Origins, edit out: Re
     edit track = @tracks[Int(record.field())]
     track.held.start(start, candidate)
     track.due = start
-    at = record.end
   }
 }
 
@@ -103,34 +109,26 @@ fn cell_of(track: Track) -> Cell {
   }
 }
 
-// A batch of sorted records, swept as far as it can be without the other batches. Its first and
+// A batch of records, swept as far as it can be without the other batches. Its first and
 // last members may have records in those too, so they're left as records. If the batch has only one
 // member, `last_member` is empty.
 pub data SweptBatch { first_member: List<u8>, between: Report, last_member: List<u8> }
 
 pub fn SweptBatch.of(packed: [u8], origins: Origins) -> SweptBatch {
-  first_end = end_of_member(packed, 0)
-  var sweep = Sweep.new(), between = Report {}, start = first_end
-  while start < packed.size {
-    end = end_of_member(packed, start)
-    if end == packed.size { break }
-    sweep.add_records(packed[start..end], origins, edit between)
-    start = end
-  }
+  order = record_sort.order(packed)
+  first = member_at(packed, order[0])
+  last = member_at(packed, order[order.size - 1])
+  start = order.partition_point(position => member_at(packed, position) == first)
+  end = max(start, order.partition_point(position => member_at(packed, position) != last))
 
+  var sweep = Sweep.new(), between = Report {}
+  sweep.add_records(packed, order[start..end], origins, edit between)
   sweep.finish_member(origins, edit between)
-  SweptBatch { first_member: packed[..first_end], between, last_member: packed[start..] }
-}
-
-// Returns where the records end that have the same member as the one at `start`.
-fn end_of_member(packed: [u8], start: Size) -> Size {
-  member = Record.at(packed, start).member(packed)
-  var at = start
-  while at < packed.size {
-    record = Record.at(packed, at)
-    if record.member(packed) != member { break }
-    at = record.end
+  SweptBatch {
+    first_member: records.gather(packed, order[..start]),
+    between,
+    last_member: records.gather(packed, order[end..]),
   }
-
-  at
 }
+
+fn member_at(packed: [u8], position: Size) -> [u8] { Record.at(packed, position).member(packed) }

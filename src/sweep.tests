@@ -1,6 +1,5 @@
 import ./cells
 import ./entries { Layout, Place, Source }
-import ./record_sort
 
 // Sweeps rows that are given from line 1 of a file called f.
 fn sweep_rows(rows: [Text]) -> Report {
@@ -12,7 +11,7 @@ fn sweep_rows(rows: [Text]) -> Report {
 
   origins = Origins { names: ["f"], firsts: [Place { file: 0, line: 1 }] }
   var sweep = Sweep.new(), out = Report {}
-  sweep.add_records(record_sort.sorted(packed), origins, edit out)
+  sweep.add_records(packed, record_sort.order(packed), origins, edit out)
   sweep.finish_member(origins, edit out)
   out
 }
