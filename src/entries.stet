@@ -9,7 +9,7 @@ pub type Day = Int where earliest_day <= it <= open_end
 
 pub const earliest_day = -719_528
 pub const open_end = 2_932_897
-const micros_per_day = 86_400_000_000
+pub const micros_per_day = 86_400_000_000
 
 // A line of input. `file` is the file's position on the command line.
 pub data Place { file: Size, line: Size }
@@ -74,6 +74,20 @@ pub fn Layout.of_header(line: [u8]) -> Layout {
     recorded: column(names, "recorded"),
     width: names.size,
   }
+}
+
+pub type Column = member | field | from | to | value | recorded | ignored
+
+// What each cell of a row holds.
+pub fn Layout.columns(self) -> List<Column> {
+  var columns = List.filled(@width, Column.ignored)
+  columns[@member] = :member
+  columns[@field] = :field
+  columns[@from] = :from
+  columns[@to] = :to
+  columns[@value] = :value
+  columns[@recorded] = :recorded
+  columns
 }
 
 fn column(names: [[u8]], name: [u8]) -> Size {

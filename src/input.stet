@@ -1,7 +1,9 @@
 // Divides the input files into chunks of whole lines, and turns a chunk into packed records.
 import io
+import ./buffer { Buffer }
 import ./cells
 import ./entries { Layout, Place, Problem, Source }
+import ./quick_rows
 import ./records
 
 // A core reads this much at a time, so that the text is still in its cache when it's parsed.
@@ -125,8 +127,15 @@ fn each_piece<E>(
 // How many of a chunk's lines were read, and what's wrong with the next one if that isn't all.
 pub type Tally { first: Place?, line_count: u32, problem: Problem? }
 
+pub fn Chunk.byte_count(self) -> Size {
+  match @lines {
+    :in_memory(text) => text.size
+    :in_file(_, start, end) => end - start
+  }
+}
+
 // Adds the records of the chunk's entries, in the order of its lines.
-pub fn Chunk.pack(self, edit packed: List<u8>) -> Tally {
+pub fn Chunk.pack(self, edit packed: Buffer) -> Tally {
   var source = Source { chunk: @number, line: 0 }, problem: Problem? = none
   {
     match @lines {
@@ -142,15 +151,21 @@ pub fn Chunk.pack(self, edit packed: List<u8>) -> Tally {
   Tally { first: @first, line_count: source.line, problem }
 }
 
-fn pack_lines(text: [u8], layout: Layout, edit source: Source, edit packed: List<u8>) {
-  var spans = List<cells.Span>()
-  for raw_line in (text.strip_suffix("\n") else text).split('\n') {
+fn pack_lines(text: [u8], layout: Layout, edit source: Source, edit packed: Buffer) {
+  columns = layout.columns()
+  var spans = List<cells.Span>(), at = 0
+  while at < text.size {
+    at += quick_rows.pack(text[at..], columns, edit source, edit packed)
+    if at == text.size { return }
+
+    (raw_line, _) = text[at..].cut('\n')
     line = raw_line.strip_suffix("\r") else raw_line
     if not line.is_empty() {
       records.add(edit packed, layout.read_row(line, edit spans), source)
     }
 
     source.line += 1
+    at += raw_line.size + 1
   }
 }
 

@@ -1,4 +1,5 @@
 import random
+import ./buffer { Buffer }
 import ./entries { Entry, Source }
 
 // Members made of these often tie for a whole window or more.
@@ -21,16 +22,20 @@ fn unpack(packed: [u8]) -> List<[u8]> {
   list
 }
 
+fn expect_like_plain_sort(packed: [u8]) {
+  expect unpack(sorted(packed))
+    == unpack(packed).sorted_by(record => Record.at(record, 0).key(record))
+}
+
 fn expect_plain_order(rows: [(Text, u8)]) {
-  var packed = List<u8>()
+  var packed = Buffer.new()
   for line, (member, day) in rows {
     start = Int(day) - 3
     entry = Entry { member, field: :hours, start, stop: start + 2, value: "1", recorded: 0 }
     records.add(edit packed, entry, Source { chunk: 0, line: u32(line) })
   }
 
-  expect unpack(sorted(packed))
-    == unpack(packed).sorted_by(record => Record.at(record, 0).key(record))
+  expect_like_plain_sort(packed.contents())
 }
 
 test "records come out as from a plain stable sort" (rows: List<(List<Piece>, u8)>) {
@@ -46,7 +51,7 @@ test "so do thousands of records" {
 }
 
 test "so do records whose members and days are too varied for one key" (seed: u64, variety: u8) {
-  var rng = random.new(seed), packed = List<u8>()
+  var rng = random.new(seed), packed = Buffer.new()
   members = List.filled_by(1 + variety % 20, _ => {
     List.filled_by(rng.below(1 + variety / 20), _ => Piece.all[rng.below(5)].text).join("")
   })
@@ -58,6 +63,5 @@ test "so do records whose members and days are too varied for one key" (seed: u6
     records.add(edit packed, entry, Source { chunk: 0, line: u32(line) })
   }
 
-  expect unpack(sorted(packed))
-    == unpack(packed).sorted_by(record => Record.at(record, 0).key(record))
+  expect_like_plain_sort(packed.contents())
 }

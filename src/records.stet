@@ -10,6 +10,7 @@
 //
 // So 16 bytes can be loaded from anywhere in a member or a value, without leaving the record.
 import hint
+import ./buffer { Buffer }
 import ./entries { Day, Entry, Field, Source, earliest_day }
 
 const head_bytes = 8
@@ -29,28 +30,80 @@ pub data Key { member: [u8], start: Day }
 
 Key is Ordered
 
-pub fn add(edit packed: List<u8>, entry: Entry, source: Source) {
-  head = (u64(entry.start - earliest_day) << start_shift)
-    | (u64(entry.stop - earliest_day) << stop_shift)
-    | (u64(Int(entry.field)) << field_shift)
-  rest = entry.member.size + entry.value.size + trailer_bytes
-  if head_bytes + rest <= most_short_bytes {
-    packed.put_le64(head | u64(entry.member.size << 8) | u64(head_bytes + rest))
+// A head without its sizes.
+pub inline fn head_of(field: Field, start: Day, stop: Day) -> u64 {
+  (u64(start - earliest_day) << start_shift)
+    | (u64(stop - earliest_day) << stop_shift)
+    | (u64(Int(field)) << field_shift)
+}
+
+pub fn add(edit packed: Buffer, entry: Entry, source: Source) {
+  head = head_of(entry.field, entry.start, entry.stop)
+  add_parts(edit packed, head, entry.member, entry.value, entry.recorded, source)
+}
+
+fn add_parts(
+  edit packed: Buffer,
+  head: u64,
+  member: [u8],
+  value: [u8],
+  recorded: Int,
+  source: Source,
+) {
+  hint.no_inline()
+  rest = member.size + value.size + trailer_bytes
+  is_short = head_bytes + rest <= most_short_bytes
+  size = rest + if is_short { head_bytes } else { long_head_bytes }
+  edit room = packed.room(size)
+  if is_short {
+    room.store_le64(0, head | u64(member.size << 8) | u64(size))
   } else {
-    packed.put_le64(head)
-    packed.put_le_i64(long_head_bytes + rest)
-    packed.put_le_i64(entry.member.size)
+    room.store_le64(0, head)
+    room.store_le64(8, u64(size))
+    room.store_le64(16, u64(member.size))
   }
 
-  packed.extend(entry.member)
-  packed.extend(entry.value)
-  packed.put_le_i64(entry.recorded)
-  packed.put_le32(source.chunk)
-  packed.put_le32(source.line)
+  room[size - rest..][..member.size].copy_from(member)
+  room[size - rest + member.size..][..value.size].copy_from(value)
+  put_trailer(edit room, size, recorded, source)
+  packed.keep(size)
+}
+
+// Adds a record whose member and value are in `text`, each at a position and with a size.
+// At least 32 bytes of the text have to start at each position.
+pub inline fn add_from(
+  edit packed: Buffer,
+  head: u64,
+  text: [u8],
+  member: (Int, Int),
+  value: (Int, Int),
+  recorded: Int,
+  source: Source,
+) {
+  ((member_at, member_size), (value_at, value_size)) = (member, value)
+  if not (0 <= member_size <= 32 and 0 <= value_size <= 32) {
+    hint.cold_path()
+    (long_member, long_value) = (text[member_at..][..member_size], text[value_at..][..value_size])
+    return add_parts(edit packed, head, long_member, long_value, recorded, source)
+  }
+
+  size = head_bytes + member_size + value_size + trailer_bytes
+  edit room = packed.room(head_bytes + 32 + 32 + trailer_bytes)
+  room.store_le64(0, head | u64(member_size << 8) | u64(size))
+  room[head_bytes..][..32].copy_from(text[member_at..member_at + 32])
+  room[head_bytes + member_size..][..32].copy_from(text[value_at..value_at + 32])
+  put_trailer(edit room, size, recorded, source)
+  packed.keep(size)
+}
+
+inline fn put_trailer(edit room: [u8], end: Int, recorded: Int, source: Source) {
+  room.store_le64(end - 16, u64.wrap(recorded))
+  room.store_le32(end - 8, source.chunk)
+  room.store_le32(end - 4, source.line)
 }
 
 // Returns where the record at `position` ends, or none if it's cut short.
-pub inline fn end_of(packed: [u8], position: Size) -> Size? {
+pub inline fn end_of(packed: [u8], position: Int) -> Int? {
   if position > packed.size - long_head_bytes { return none }
   end = Record.at(packed, position).end
   if end <= packed.size { end } else { none }
@@ -81,16 +134,16 @@ pub simd fn gather(packed: [u8], positions: [Int]) -> List<u8> {
 }
 
 // Where the parts of one record are. Its methods take the bytes that it was found in.
-pub data Record { head: u64, member_at: Size, value_at: Size, end: Size }
+pub data Record { head: u64, member_at: Int, value_at: Int, end: Int }
 
-pub inline fn Record.at(packed: [u8], position: Size) -> Record {
+pub inline fn Record.at(packed: [u8], position: Int) -> Record {
   head = packed.load_le64(position)
-  var size: Size = u8.wrap(head), member_size: Size = u8.wrap(head >> 8)
+  var size: Int = u8.wrap(head), member_size: Int = u8.wrap(head >> 8)
   var member_at = position + head_bytes
   if size == 0 {
     hint.cold_path()
-    size = Size(packed.load_le64(position + 8))
-    member_size = Size(packed.load_le64(position + 16))
+    size = Int(packed.load_le64(position + 8))
+    member_size = Int(packed.load_le64(position + 16))
     member_at = position + long_head_bytes
   }
 

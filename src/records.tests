@@ -20,8 +20,9 @@ test "so does one on either side of the longest short record" {
 }
 
 fn expect_round_trip(entry: Entry, source: Source) {
-  var packed = List<u8>()
-  add(edit packed, entry, source)
+  var buffer = Buffer.new()
+  add(edit buffer, entry, source)
+  packed = buffer.contents()
 
   record = Record.at(packed, 0)
   expect record.source(packed) == source

@@ -1,4 +1,5 @@
 import system { FakeDisk }
+import ./buffer { Buffer }
 import ./entries { Entry, Source }
 import ./record_sort
 
@@ -11,14 +12,14 @@ type BlockBytes = Int where 1 <= it <= 300
 data Row { member: Small, day: Small }
 
 fn packed_rows(rows: [Row], chunk: Size) -> List<u8> {
-  var packed = List<u8>()
+  var packed = Buffer.new()
   for line, row in rows {
     member = "m".repeat(1 + row.member * 50)
     entry = Entry { member, field: :hours, start: row.day, stop: 4, value: "1", recorded: 0 }
     records.add(edit packed, entry, Source { chunk: u32(chunk), line: u32(line) })
   }
 
-  packed
+  packed.contents()
 }
 
 fn split_records(packed: [u8]) -> List<[u8]> {

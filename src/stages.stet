@@ -2,6 +2,7 @@
 // Each stage reads and writes in order, and does the work in between on every core.
 import cores
 import ./budget { Budget }
+import ./buffer { Buffer }
 import ./input { Input, Numbering }
 import ./output { Output }
 import ./record_sort
@@ -19,9 +20,9 @@ pub fn sort_input(take paths: List<Path?>, temp: Path, budget: Budget) -> Sorted
     :in_order,
     Sorted { spilled: Spill.new(temp), lines: Numbering.new() },
     chunk => {
-      var packed = List<u8>()
+      var packed = Buffer.new(chunk.byte_count())
       tally = chunk.pack(edit packed)
-      (tally, record_sort.sorted(packed))
+      (tally, record_sort.sorted(packed.contents()))
     },
     (edit sorted, (tally, run)) => {
       sorted.lines.add(tally)

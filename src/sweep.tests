@@ -1,17 +1,18 @@
 import ./cells
+import ./buffer { Buffer }
 import ./entries { Layout, Place, Source }
 
 // Sweeps rows that are given from line 1 of a file called f.
 fn sweep_rows(rows: [Text]) -> Report {
   layout = Layout.of_header("member,field,from,to,value,recorded")
-  var packed = List<u8>(), spans = List<cells.Span>()
+  var packed = Buffer.new(), spans = List<cells.Span>()
   for i, row in rows {
     records.add(edit packed, layout.read_row(row, edit spans), Source { chunk: 0, line: u32(i) })
   }
 
   origins = Origins { names: ["f"], firsts: [Place { file: 0, line: 1 }] }
   var sweep = Sweep.new(), out = Report {}
-  sweep.add_records(packed, record_sort.order(packed), origins, edit out)
+  sweep.add_records(packed.contents(), record_sort.order(packed.contents()), origins, edit out)
   sweep.finish_member(origins, edit out)
   out
 }

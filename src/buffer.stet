@@ -1,0 +1,46 @@
+// A list of bytes with room past its end, so that short texts can be added by copies of a fixed
+// size.
+import hint
+
+// Room is zeroed this much at a time, so that it's still in the cache when it's written.
+const step_bytes = 8 << 10
+
+pub type Buffer { bytes: List<u8>, size: Int }
+
+// Takes more memory only once it's past `capacity`.
+pub fn Buffer.new(capacity: Size = 0) -> Buffer {
+  var bytes = List<u8>()
+  if capacity > 0 { bytes.reserve_exact(capacity + 2 * step_bytes) }
+  Buffer { bytes, size: 0 }
+}
+
+// The next `size` bytes. What's written there counts only once it's kept.
+pub inline fn Buffer.room(edit self, size: Int) -> edit [u8] {
+  if @size > @bytes.size - size { @grow(size) }
+  @bytes[@size..@size + size]
+}
+
+fn Buffer.grow(edit self, size: Int) {
+  hint.no_inline()
+  @bytes.grow_to(@size + size + min(@size, step_bytes), 0)
+}
+
+// Adds the first `size` bytes of the room.
+pub inline fn Buffer.keep(edit self, size: Int) { @size += size }
+
+pub fn Buffer.add(edit self, text: [u8]) {
+  @room(text.size).copy_from(text)
+  @keep(text.size)
+}
+
+pub fn Buffer.contents(self) -> [u8] { @bytes[..@size] }
+
+test "it holds just what was kept" (texts: List<List<u8>>) {
+  var buffer = Buffer.new()
+  for text in texts {
+    buffer.add(text)
+    buffer.room(5).fill('x')
+  }
+
+  expect buffer.contents() == texts.flatten()
+}

@@ -1,0 +1,218 @@
+// Packs the usual kind of row in one pass: one with no quotes, and no zeros before a number.
+// It stops at any other row, good or bad, and leaves that to `entries`, which has the last word.
+import hint
+import masks
+import time
+import ./buffer { Buffer }
+import ./dates
+import ./entries { Column, Day, Field, Source, micros_per_day, open_end }
+import ./records
+
+// A cell is read through a window of this size, so the last row or so of a text is never usual.
+const window_bytes = 32
+
+// The cells of a row, as far as they've been read.
+data Row {
+  member_at: Int = 0,
+  member_size: Int = 0,
+  field: Field = :salary,
+  start: Day = 0,
+  stop: Day = 0,
+  value_at: Int = 0,
+  value_size: Int = 0,
+  recorded: Int = 0,
+}
+
+// Packs the usual rows at the start of `text`, and returns where they end.
+pub simd fn pack(text: [u8], columns: [Column], edit source: Source, edit packed: Buffer) -> Int {
+  if columns == [:member, :field, :from, :to, :value, :recorded] {
+    pack_by(text, edit source, edit packed, (at, edit row) => read_in_order(text, at, edit row))
+  } else {
+    pack_by(
+      text,
+      edit source,
+      edit packed,
+      (at, edit row) => read_in_any_order(text, at, columns, edit row),
+    )
+  }
+}
+
+// Here and below, a reader takes where its cells begin. It returns where they end, if they're
+// usual.
+inline fn pack_by(
+  text: [u8],
+  edit source: Source,
+  edit packed: Buffer,
+  read_cells: fn(Int, edit Row) -> Int?,
+) -> Int {
+  var at = 0
+  loop {
+    var row = Row {}
+    var end = read_cells(at, edit row) else return at
+    if text[end] != '\n' {
+      if text[end] != '\r' or text.get(end + 1) != '\n' { return at }
+      end += 1
+    }
+
+    if row.stop <= row.start { return at }
+    value_size = row.kept_value_size(text) else return at
+    records.add_from(
+      edit packed,
+      records.head_of(row.field, row.start, row.stop),
+      text,
+      (row.member_at, row.member_size),
+      (row.value_at, value_size),
+      row.recorded,
+      source,
+    )
+
+    source.line += 1
+    at = end + 1
+  }
+}
+
+inline fn read_in_any_order(text: [u8], start: Int, columns: [Column], edit row: Row) -> Int? {
+  var end = start - 1
+  for i, column in columns {
+    if i > 0 and text[end] != ',' { return none }
+    end = try read_cell(text, end + 1, column, edit row)
+  }
+
+  end
+}
+
+// The same with its loop unrolled, for columns in the order that the README lists them.
+inline fn read_in_order(text: [u8], start: Int, edit row: Row) -> Int? {
+  var end = try read_cell(text, start, :member, edit row)
+  end = try read_after_comma(text, end, :field, edit row)
+  end = try read_after_comma(text, end, :from, edit row)
+  end = try read_after_comma(text, end, :to, edit row)
+  end = try read_after_comma(text, end, :value, edit row)
+  read_after_comma(text, end, :recorded, edit row)
+}
+
+inline fn read_after_comma(text: [u8], comma_at: Int, column: Column, edit row: Row) -> Int? {
+  if text[comma_at] != ',' { return none }
+  read_cell(text, comma_at + 1, column, edit row)
+}
+
+inline fn read_cell(text: [u8], at: Int, column: Column, edit row: Row) -> Int? {
+  if not (0 <= at <= text.size - window_bytes) { return none }
+  window = text[at..at + window_bytes]
+  match column {
+    :member => {
+      row.member_at = at
+      row.member_size = try label_size(text, at)
+      at + row.member_size
+    }
+    :field => at + try read_field(window, edit row)
+    :from => {
+      row.start = try dates.parse(window[..10])
+      at + 10
+    }
+    :to => if window[0].is_digit() {
+      row.stop = 1 + try dates.parse(window[..10])
+      at + 10
+    } else {
+      row.stop = open_end
+      at
+    }
+    :value => {
+      row.value_at = at
+      row.value_size = try plain_size(text, at)
+      at + row.value_size
+    }
+    :recorded => at + try read_recorded(text, at, edit row)
+    :ignored => at + try plain_size(text, at)
+  }
+}
+
+// How many bytes come before the next comma, quote or control character.
+inline fn plain_size(text: [u8], start: Int) -> Int? {
+  var size = 0
+  loop {
+    window = text[start + size..start + size + window_bytes]
+    stops = masks.bitmask_x32(k => {
+      (window[k] == ',') | (window[k] == '"') | (window[k] < ' ') | (window[k] == 0x7f)
+    })
+
+    if stops != 0 { return size + stops.trailing_zeros() }
+    hint.cold_path()
+    size += window_bytes
+    if start + size > text.size - window_bytes { return none }
+  }
+}
+
+inline fn label_size(text: [u8], at: Int) -> Int? {
+  size = try plain_size(text, at)
+  if is_unpadded(text, at, size) { size } else { none }
+}
+
+inline fn is_unpadded(text: [u8], at: Int, size: Int) -> Bool {
+  size > 0 and text[at] != ' ' and text[at + size - 1] != ' '
+}
+
+// The size of the value as it's kept. This needs the field, which may come later in the row.
+inline fn Row.kept_value_size(self, text: [u8]) -> Int? {
+  if @field is :membership {
+    if is_unpadded(text, @value_at, @value_size) { @value_size } else { none }
+  } else {
+    number_size(text[@value_at..@value_at + window_bytes], @value_size)
+  }
+}
+
+// The size of a number without the zeros that end its fraction.
+inline fn number_size(window: [u8], size: Int) -> Int? {
+  require window.size == window_bytes
+
+  if not (0 < size < window_bytes) { return none }
+  cell = (u32(1) << size) - 1
+  others = cell & ~masks.bitmask_x32(k => ('0' <= window[k]) & (window[k] <= '9'))
+  if window[0] == '0' and window[1].is_digit() { return none }
+  if others == 0 { return size }
+
+  point = Int(others.trailing_zeros())
+  if others & (others - 1) != 0 or not (0 < point < size - 1) or window[point] != '.' {
+    return none
+  }
+
+  kept = Int((cell & ~masks.bitmask_x32(k => window[k] == '0')).bit_width())
+  kept - Int(kept == point + 1)
+}
+
+inline fn read_field(window: [u8], edit row: Row) -> Int? {
+  require window.size == window_bytes
+
+  if window[..6] == "salary" {
+    row.field = :salary
+    6
+  } else if window[..5] == "hours" {
+    row.field = :hours
+    5
+  } else if window[..10] == "membership" {
+    row.field = :membership
+    10
+  } else {
+    none
+  }
+}
+
+// Returns the cell's size.
+inline fn read_recorded(text: [u8], at: Int, edit row: Row) -> Int? {
+  window = text[at..at + window_bytes]
+  midnight = (try dates.parse(window[..10])) * micros_per_day
+  if window[10] == 'T'
+      and window[19] == 'Z'
+      and dates.parse_clock(window[11..19]) is some(seconds) {
+    row.recorded = midnight + seconds * 1_000_000
+    20
+  } else if window[10] is '\n' | ',' | '\r' {
+    row.recorded = midnight
+    10
+  } else {
+    hint.cold_path()
+    size = try plain_size(text, at)
+    row.recorded = (try time.parse(text[at..at + size])).micros()
+    size
+  }
+}
