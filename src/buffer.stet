@@ -33,7 +33,25 @@ pub fn Buffer.add(edit self, text: [u8]) {
   @keep(text.size)
 }
 
+pub inline fn Buffer.push(edit self, byte: u8) {
+  @room(1)[0] = byte
+  @keep(1)
+}
+
 pub fn Buffer.contents(self) -> [u8] { @bytes[..@size] }
+
+// Copies `size` bytes from `start` in `from` to `at` in `to`, and returns where they end there.
+// It copies whole blocks of `n` bytes, so both need that many more after them.
+pub inline fn put_blocks<n>(edit to: [u8], at: Int, from: [u8], start: Int, size: Int) -> Int {
+  to[at..at + n].copy_from(from[start..start + n])
+  var done = n
+  while done < size {
+    to[at + done..at + done + n].copy_from(from[start + done..start + done + n])
+    done += n
+  }
+
+  at + size
+}
 
 test "it holds just what was kept" (texts: List<List<u8>>) {
   var buffer = Buffer.new()

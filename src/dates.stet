@@ -6,21 +6,29 @@ import time
 const first_listed = -10_958
 const listed_count = 51_135
 
-const listed_dates = List.filled_by(listed_count, i => date_text(first_listed + i))
+// Each is followed by a comma. There's one too many, so that 16 bytes can be copied from the last.
+const listed_dates =
+  List.filled_by(listed_count + 1, i => "{date_text(first_listed + i)},").join("")
 
-fn date_text(day: time.DayNumber) -> [u8; 10] {
-  var text = [u8(0); 10]
-  text[..].copy_from("{time.Date.from_day_number(day)}")
-  text
+fn date_text(day: time.DayNumber) -> Text { "{time.Date.from_day_number(day)}" }
+
+// Begins the room with the day as YYYY-MM-DD, and a comma.
+pub inline fn put(edit room: [u8], day: Int) {
+  require room.size == 16
+
+  if first_listed <= day < first_listed + listed_count {
+    at = (day - first_listed) * 11
+    room.copy_from(listed_dates.bytes[at..at + 16])
+  } else {
+    hint.cold_path()
+    put_unlisted(edit room, day)
+  }
 }
 
-// Appends the day as YYYY-MM-DD.
-pub fn add_date(edit out: List<u8>, day: time.DayNumber) {
-  if listed_dates.get(day - first_listed) is some(text) {
-    out.extend(text)
-  } else {
-    out.extend(date_text(day))
-  }
+fn put_unlisted(edit room: [u8], day: time.DayNumber) {
+  hint.no_inline()
+  room[..10].copy_from(date_text(day))
+  room[10] = ','
 }
 
 // `text` is the eight bytes of "YYYY-MM-".
@@ -37,7 +45,7 @@ fn list_months() -> [Month; month_count] {
   for i, edit month in months {
     first_day = first_day_of(first_month + i)
     month = Month {
-      text: date_text(first_day).load_le64(0),
+      text: date_text(first_day).bytes.load_le64(0),
       first_day: i32(first_day),
       day_count: u8(first_day_of(first_month + i + 1) - first_day),
     }
@@ -115,8 +123,8 @@ test "a clock is read only within its ranges" {
 
 test "dates in and around the table are written as the time library writes them" {
   for day in first_listed - 10..first_listed + listed_count + 10 {
-    var out = List<u8>()
-    add_date(edit out, day)
-    expect out == "{time.Date.from_day_number(day)}".bytes
+    var room = [u8(0); 16]
+    put(edit room, day)
+    expect room[..11] == "{time.Date.from_day_number(day)},".bytes
   }
 }

@@ -1,3 +1,6 @@
+import ./buffer { Buffer }
+import ./entries { Entry, Source }
+
 type Few = Int where 0 <= it < 3
 type Early = Int where 0 <= it < 8
 
@@ -5,8 +8,26 @@ data Row { start: Early, extra_days: Early, value: Few, recorded: Few }
 
 fn Row.stop(self) -> Int { @start + 1 + @extra_days }
 
-fn Row.witness(self, line: Size) -> Witness {
-  Witness { value: Value.of("{@value}"), source: Source { chunk: 0, line: u32(line) } }
+// Every row's record has this size.
+const record_bytes = 26
+
+fn packed_rows(rows: [Row]) -> List<u8> {
+  var packed = Buffer.new()
+  for line, row in rows {
+    value = "{row.value}"
+    entry = Entry {
+      member: "m",
+      field: :hours,
+      start: row.start,
+      stop: row.stop(),
+      value,
+      recorded: row.recorded,
+    }
+
+    records.add(edit packed, entry, Source { chunk: 0, line: u32(line) })
+  }
+
+  packed.contents()
 }
 
 fn plain_verdict(rows: [Row], day: Int) -> Verdict {
@@ -15,23 +36,24 @@ fn plain_verdict(rows: [Row], day: Int) -> Verdict {
   tied = covering.filter(i => rows[i].recorded == latest)
   low = tied.sorted_by(i => rows[i].value)[0]
   high = tied.sorted_by(i => -rows[i].value)[0]
-  if tied.all(i => rows[i].value == rows[low].value) { return :settled(rows[low].witness(low)) }
-  :disputed(rows[low].witness(low), rows[high].witness(high))
+  if tied.all(i => rows[i].value == rows[low].value) { return :settled(low * record_bytes) }
+  :disputed(low * record_bytes, high * record_bytes)
 }
 
 test "each day's verdict is that of looking at every entry" (rows: List<Row>) {
+  packed = packed_rows(rows)
   var held = InForce.new(), most_in_force = 0
   for day in 0..16 {
     for line, row in rows {
       if row.start != day { continue }
-      witness = row.witness(line)
-      held.start(day, Candidate { witness, recorded: row.recorded, stop: row.stop() })
+      position = line * record_bytes
+      held.start(day, Candidate { position, recorded: row.recorded, stop: row.stop() }, packed)
     }
 
-    next_end = held.move_to(day)
-    expect held.verdict() == plain_verdict(rows, day)
+    next_end = held.move_to(day, packed)
+    expect held.verdict(packed) == plain_verdict(rows, day)
     if next_end > day + 1 and rows.all(row => row.start != day + 1) {
-      expect held.verdict() == plain_verdict(rows, day + 1)
+      expect held.verdict(packed) == plain_verdict(rows, day + 1)
     }
 
     // Entries that have ended don't pile up below a later one.

@@ -71,7 +71,7 @@ fn run(options: Options) -> Counts {
   names = options.files.map(file => cells.escape(system.raw_name_bytes(file.text())))
   output.save(folder, (take out) => {
     sorted = stages.sort_input(options.files.map(file => file.path()), temp, budget)
-    origins = Origins { names, firsts: sorted.lines.firsts }
+    origins = Origins.new(names, sorted.lines.firsts)
     stages.sweep_runs(take sorted.spilled, origins, budget, out)
   })
 }

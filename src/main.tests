@@ -66,6 +66,15 @@ test "a spreadsheet's export is read, and quotes are kept where they're needed" 
   })
 }
 
+test "a long file name is written whole" with scenarios {
+  name = "n".repeat(each(30, 31, 200))
+  with_tool(() => {
+    write_file(name, "{header}m,hours,2020-01-01,,8,2020-01-01")
+    expect run_command("{name} -o out").exit_code == 0
+    expect rows_of("sources.csv") == ["m,2020-01-01,,hours,8,{name},2"]
+  })
+}
+
 test "standard input is read, and needs no last newline" with scenarios {
   with_tool(() => {
     expect run_command("- -o out", input: "{header}m,hours,2020-01-01,,8,2020-01-01").exit_code == 0

@@ -8,9 +8,9 @@ pub const file_names = ["periods.csv", "sources.csv", "issues.csv"]
 pub type Output { periods: Writer, sources: Writer, issues: Writer, counts: Counts = Counts {} }
 
 pub fn Output.add(edit self, rows: Report) {
-  @periods.add(rows.periods)
-  @sources.add(rows.sources)
-  @issues.add(rows.issues)
+  @periods.add(rows.periods.contents())
+  @sources.add(rows.sources.contents())
+  @issues.add(rows.issues.contents())
   @counts.add(rows.counts)
 }
 

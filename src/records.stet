@@ -10,6 +10,7 @@
 //
 // So 16 bytes can be loaded from anywhere in a member or a value, without leaving the record.
 import hint
+import masks
 import ./buffer { Buffer }
 import ./entries { Day, Entry, Field, Source, earliest_day }
 
@@ -171,3 +172,49 @@ pub inline fn Record.recorded(self, packed: [u8]) -> Int { Int.wrap(packed.load_
 pub inline fn Record.source(self, packed: [u8]) -> Source {
   Source { chunk: packed.load_le32(@end - 8), line: packed.load_le32(@end - 4) }
 }
+
+pub inline fn Record.member_size(self) -> Int { @value_at - @member_at }
+
+pub inline fn Record.value_size(self) -> Int { @end - trailer_bytes - @value_at }
+
+// These two return where their text ends in `row`, and may change the 16 bytes after it.
+pub inline fn Record.put_member(self, packed: [u8], edit row: [u8], at: Int) -> Int {
+  buffer.put_blocks<16>(edit row, at, packed, @member_at, @member_size())
+}
+
+pub inline fn Record.put_value(self, packed: [u8], edit row: [u8], at: Int) -> Int {
+  buffer.put_blocks<16>(edit row, at, packed, @value_at, @value_size())
+}
+
+pub inline fn Record.has_member_of(self, other: Record, packed: [u8]) -> Bool {
+  @member_size() == other.member_size()
+    and are_same(packed, @member_at, other.member_at, @member_size())
+}
+
+pub inline fn have_same_value(packed: [u8], position: Int, other_position: Int) -> Bool {
+  (a, b) = (Record.at(packed, position), Record.at(packed, other_position))
+  a.value_size() == b.value_size() and are_same(packed, a.value_at, b.value_at, a.value_size())
+}
+
+inline fn are_same(packed: [u8], at: Int, other_at: Int, size: Int) -> Bool {
+  (a, b) = (packed[at..at + 16], packed[other_at..other_at + 16])
+  shared = masks.bitmask_x16(k => a[k] != b[k]).trailing_zeros()
+  shared >= size or (shared == 16 and packed[at..at + size] == packed[other_at..other_at + size])
+}
+
+// Copies some of a list's records to a new one, each only once.
+pub type Move { pub readonly kept: List<u8> = [], positions: Map<Int, Int> = Map() }
+
+pub fn Move.new() -> Move { Move {} }
+
+// Returns the record's position in `kept`.
+pub fn Move.keep(edit self, packed: [u8], position: Int) -> Int {
+  moved = copy @positions.get_or_insert(position, @kept.size)
+  if moved == @kept.size {
+    @kept.extend(packed[position..Record.at(packed, position).end])
+  }
+
+  moved
+}
+
+pub fn Move.into_kept(take self) -> List<u8> { take @kept }

@@ -1,9 +1,15 @@
 // The rows of the three output files.
-import ./dates { add_date }
-import ./entries { Field, Place, open_end }
-import ./in_force { Verdict, Witness }
+//
+// A row is written into room that's larger than it needs. Each `put` there returns where its text
+// ends, and may leave a few stray bytes after that, which the next one covers.
+import hint
+import ./buffer { Buffer }
+import ./dates
+import ./digits
+import ./entries { Field, Place, Source, open_end }
+import ./in_force { Verdict }
+import ./records { Record }
 import ./timeline { Stretch }
-import ./value { Value }
 
 pub const periods_header = "member,from,to,salary,hours,membership,conflicts\n"
 pub const sources_header = "member,from,to,field,value,file,line\n"
@@ -11,8 +17,8 @@ pub const sources_header = "member,from,to,field,value,file,line\n"
 pub const issues_header =
   "member,from,to,issue,field,value,file,line,other_value,other_file,other_line\n"
 
-// What a period shows for one field.
-pub type Cell = blank | value(Value) | conflict
+// What a period shows for one field. A value is known by the position of a record that has it.
+pub type Cell = blank | value(Int) | conflict
 
 // What's known of a member on some days. `:outside` is before the member's first entry.
 pub type Period = outside | gap | covered([Cell; 3])
@@ -26,99 +32,204 @@ pub fn Counts.add(edit self, more: Counts) {
   @conflicts += more.conflicts
 }
 
+// Room for all of a row but its member, values and file names, and for the stray bytes after it.
+const row_bytes = 160
+
+const name_block_bytes = 32
+
+// A file's name between commas, followed by a block of padding.
+data Name { padded: List<u8>, size: Size }
+
+// Each input file's name, and the place of each chunk's first line.
+pub type Origins { names: List<Name>, longest_name: Size, firsts: List<Place> }
+
+// The names have to be cells of CSV.
+pub fn Origins.new(names: [List<u8>], take firsts: List<Place>) -> Origins {
+  padding = [u8(0); name_block_bytes]
+  Origins {
+    names: names.map(name => Name {
+      padded: concat([",", name, ",", padding]),
+      size: name.size + 2,
+    }),
+    longest_name: names.map(name => name.size).max() else 0,
+    firsts,
+  }
+}
+
 // Rows that are waiting to be written.
 pub data Report {
-  periods: List<u8> = [],
-  sources: List<u8> = [],
-  issues: List<u8> = [],
+  periods: Buffer = Buffer.new(),
+  sources: Buffer = Buffer.new(),
+  issues: Buffer = Buffer.new(),
   counts: Counts = Counts {},
 }
 
-// The name of each input file, as a cell of CSV, and the place of each chunk's first line.
-pub data Origins { names: List<List<u8>>, firsts: List<Place> }
+// Most entries make one row of sources.csv, of about their record's size with a file's name.
+pub fn Report.for_entries(count: Size, record_bytes: Size, origins: Origins) -> Report {
+  Report { sources: Buffer.new(count * (record_bytes + 20 + origins.longest_name)) }
+}
 
-pub fn Report.add_period(edit self, member: [u8], stretch: Stretch<Period>) {
+// `member` is any record of the member's.
+pub inline fn Report.add_period(edit self, member: Record, stretch: Stretch<Period>, packed: [u8]) {
+  days = (stretch.start, stretch.stop)
   match stretch.state {
     :outside => {}
     :gap => {
-      begin_row(edit @issues, member, stretch)
-      @issues.extend("gap,,,,,,,\n")
+      begin_row(edit @issues, member, days, packed)
+      @issues.add("gap,,,,,,,\n")
       @counts.gaps += 1
     }
     :covered(cells) => {
-      begin_row(edit @periods, member, stretch)
-      add_cells(edit @periods, cells)
+      begin_row(edit @periods, member, days, packed)
+      add_cells(edit @periods, cells, packed)
       @counts.periods += 1
     }
   }
 }
 
-// A verdict of none is for days that no entry covers, which `add_period` reports.
-pub fn Report.add_verdict(
-  edit self,
-  member: [u8],
-  field: Field,
-  stretch: Stretch<Verdict?>,
-  origins: Origins,
-) {
-  verdict = stretch.state else return
-  match verdict {
-    :settled(witness) => {
-      begin_row(edit @sources, member, stretch)
-      @sources.extend(field.name)
-      add_witness(edit @sources, witness, origins)
-      @sources.push('\n')
-    }
-    :missing => {
-      begin_row(edit @issues, member, stretch)
-      @issues.extend("missing,")
-      @issues.extend(field.name)
-      @issues.extend(",,,,,,\n")
-      @counts.missing += 1
-    }
-    :disputed(low, high) => {
-      begin_row(edit @issues, member, stretch)
-      @issues.extend("conflict,")
-      @issues.extend(field.name)
-      add_witness(edit @issues, low, origins)
-      add_witness(edit @issues, high, origins)
-      @issues.push('\n')
-      @counts.conflicts += 1
-    }
-  }
-}
-
-fn begin_row<T>(edit out: List<u8>, member: [u8], stretch: Stretch<T>) {
-  out.extend(member)
-  out.push(',')
-  add_date(edit out, stretch.start)
-  out.push(',')
-  if stretch.stop != open_end { add_date(edit out, stretch.stop - 1) }
-  out.push(',')
-}
-
-fn add_cells(edit out: List<u8>, cells: [Cell; 3]) {
+inline fn add_cells(edit out: Buffer, cells: [Cell; 3], packed: [u8]) {
+  var has_conflict = false
   for cell in cells {
-    if cell is :value(shown) { shown.write(edit out) }
+    if cell is :value(position) { add_value(edit out, Record.at(packed, position), packed) }
+    if cell is :conflict { has_conflict = true }
     out.push(',')
   }
 
-  start = out.size
-  for field in Field.all {
-    if cells[Int(field)] is not :conflict { continue }
-    if out.size > start { out.push(' ') }
-    out.extend(field.name)
-  }
-
+  if has_conflict { add_conflict_names(edit out, cells) }
   out.push('\n')
 }
 
-fn add_witness(edit out: List<u8>, witness: Witness, origins: Origins) {
-  place = origins.firsts[witness.source.chunk].after(witness.source.line)
-  out.push(',')
-  witness.value.write(edit out)
-  out.push(',')
-  out.extend(origins.names[place.file])
-  out.push(',')
-  out.extend_number(place.line, 10)
+fn add_conflict_names(edit out: Buffer, cells: [Cell; 3]) {
+  var separator: Str = ""
+  for field in Field.all {
+    if cells[Int(field)] is not :conflict { continue }
+    out.add(separator)
+    out.add(field.name)
+    separator = " "
+  }
+}
+
+// A verdict of none is for days that no entry covers, which `add_period` reports.
+pub inline fn Report.add_verdict(
+  edit self,
+  member: Record,
+  field: Field,
+  stretch: Stretch<Verdict?>,
+  packed: [u8],
+  origins: Origins,
+) {
+  days = (stretch.start, stretch.stop)
+  match stretch.state else return {
+    :settled(winner) => @add_source(winner, days, packed, origins)
+    :missing => @add_missing(member, field, days, packed)
+    :disputed(low, high) => @add_conflict(member, field, days, [low, high], packed, origins)
+  }
+}
+
+simd fn Report.add_source(
+  edit self,
+  winner: Int,
+  days: (Int, Int),
+  packed: [u8],
+  origins: Origins,
+) {
+  hint.no_inline()
+  record = Record.at(packed, winner)
+  edit row = @sources.room(row_bytes + (record.end - winner) + origins.longest_name)
+  var at = put_member_and_days(edit row, record, days, packed)
+  at = put_field(edit row, at, record.field())
+  at = record.put_value(packed, edit row, at)
+  at = put_place(edit row, at, record.source(packed), origins)
+  row[at] = '\n'
+  @sources.keep(at + 1)
+}
+
+fn Report.add_missing(edit self, member: Record, field: Field, days: (Int, Int), packed: [u8]) {
+  hint.no_inline()
+  begin_row(edit @issues, member, days, packed)
+  @issues.add("missing,")
+  @issues.add(field.name)
+  @issues.add(",,,,,,\n")
+  @counts.missing += 1
+}
+
+fn Report.add_conflict(
+  edit self,
+  member: Record,
+  field: Field,
+  days: (Int, Int),
+  rivals: [Int; 2],
+  packed: [u8],
+  origins: Origins,
+) {
+  hint.no_inline()
+  begin_row(edit @issues, member, days, packed)
+  @issues.add("conflict,")
+  @issues.add(field.name)
+  for position in rivals {
+    rival = Record.at(packed, position)
+    @issues.push(',')
+    add_value(edit @issues, rival, packed)
+    edit room = @issues.room(row_bytes + origins.longest_name)
+    size = put_place(edit room, 0, rival.source(packed), origins)
+    @issues.keep(size)
+  }
+
+  @issues.push('\n')
+  @counts.conflicts += 1
+}
+
+inline fn begin_row(edit out: Buffer, member: Record, days: (Int, Int), packed: [u8]) {
+  edit row = out.room(row_bytes + member.member_size())
+  size = put_member_and_days(edit row, member, days, packed)
+  out.keep(size)
+}
+
+inline fn add_value(edit out: Buffer, record: Record, packed: [u8]) {
+  edit room = out.room(row_bytes + record.value_size())
+  size = record.put_value(packed, edit room, 0)
+  out.keep(size)
+}
+
+inline fn put_member_and_days(
+  edit row: [u8],
+  member: Record,
+  days: (Int, Int),
+  packed: [u8],
+) -> Int {
+  (start, stop) = days
+  at = member.put_member(packed, edit row, 0)
+  edit rest = row[at..at + 32]
+  rest[0] = ','
+  dates.put(edit rest[1..17], start)
+  if stop == open_end {
+    rest[12] = ','
+    return at + 13
+  }
+
+  dates.put(edit rest[12..28], stop - 1)
+  at + 23
+}
+
+data FieldCell { padded: [u8; 16], size: u8 }
+
+const field_cells = [field_cell(:salary), field_cell(:hours), field_cell(:membership)]
+
+fn field_cell(field: Field) -> FieldCell {
+  var padded = [u8(','); 16]
+  padded[..field.name.size].copy_from(field.name)
+  FieldCell { padded, size: u8(field.name.size + 1) }
+}
+
+inline fn put_field(edit row: [u8], at: Int, field: Field) -> Int {
+  row[at..at + 16].copy_from(field_cells[Int(field)].padded)
+  at + field_cells[Int(field)].size
+}
+
+// Puts a comma, the file's name, a comma and the line.
+inline fn put_place(edit row: [u8], at: Int, source: Source, origins: Origins) -> Int {
+  first = origins.firsts[source.chunk]
+  name = origins.names[first.file]
+  end = buffer.put_blocks<name_block_bytes>(edit row, at, name.padded, 0, name.size)
+  end + digits.put(edit row[end..end + digits.most_bytes], first.line + source.line)
 }

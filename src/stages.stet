@@ -1,6 +1,7 @@
 // The command's stages: sort the input into runs, merge those until they're few, and sweep.
 // Each stage reads and writes in order, and does the work in between on every core.
 import cores
+import ./batches { Edges, SweptBatch }
 import ./budget { Budget }
 import ./buffer { Buffer }
 import ./input { Input, Numbering }
@@ -8,7 +9,6 @@ import ./output { Output }
 import ./record_sort
 import ./report { Origins, Report }
 import ./spill { Merge, Spill }
-import ./sweep { Sweep, SweptBatch }
 
 pub data Sorted { spilled: Spill, lines: Numbering }
 
@@ -58,19 +58,14 @@ fn merge_round(take from: Spill, temp: Path, budget: Budget) -> Spill {
   to
 }
 
-// `across` sweeps the members that may span batches.
-type Progress { across: Sweep, out: Output }
+type Progress { edges: Edges, out: Output }
 
 fn Progress.add(edit self, batch: SweptBatch, origins: Origins) {
-  var rows = Report {}
-  @across.add_records(batch.first_member, record_sort.order(batch.first_member), origins, edit rows)
-  if not batch.last_member.is_empty() { @across.finish_member(origins, edit rows) }
+  var rows = @edges.add(batch.first_member, origins)
+  if not batch.last_member.is_empty() { @edges.finish_member(origins, edit rows) }
   @out.add(rows)
   @out.add(batch.between)
-
-  rows = Report {}
-  @across.add_records(batch.last_member, record_sort.order(batch.last_member), origins, edit rows)
-  @out.add(rows)
+  @out.add(@edges.add(batch.last_member, origins))
 }
 
 pub fn sweep_runs(
@@ -84,13 +79,13 @@ pub fn sweep_runs(
     Merge.new(spilled, runs, budget.block_bytes),
     Merge.next_batch,
     :in_order,
-    Progress { across: Sweep.new(), out },
+    Progress { edges: Edges.new(), out },
     batch => SweptBatch.of(batch, origins),
     (edit progress, take batch) => progress.add(batch, origins),
   )
 
   var progress = swept, rows = Report {}
-  progress.across.finish_member(origins, edit rows)
+  progress.edges.finish_member(origins, edit rows)
   progress.out.add(rows)
   take progress.out
 }

@@ -1,24 +1,26 @@
 // Sweeps through the start and end points of sorted records, and reports each stretch of a member's
 // history as it ends. The start points come in order, and the entries in force give the end points.
-import ./entries { Day, Field }
-import ./in_force { Candidate, InForce, Verdict, Witness, no_day }
-import ./record_sort
-import ./records { Record }
+import hint
+import ./entries { Field }
+import ./in_force { Candidate, InForce, Verdict, no_day }
+import ./records { Move, Record }
 import ./report { Cell, Origins, Period, Report }
 import ./timeline { Timeline }
-import ./value { Value }
 
 // One field of the current member. Its verdict is none on days that no entry of any field covers.
-// `due` is the day of its next point that hasn't been judged.
+// `due` is the day of its next point that hasn't been judged. `cell` keeps its position for as long
+// as the value is the same, so that periods with equal values are equal.
 type Track {
   held: InForce = InForce.new(),
   due: Int = no_day,
   verdicts: Timeline<Verdict?> = Timeline.new(0, none),
+  cell: Cell = :blank,
 }
 
-// `member` is empty before the first record.
+// A sweep holds positions, so each call's `packed` has to begin with that of the last call.
+// `member` is the position of the current member's first record.
 pub type Sweep {
-  member: List<u8> = [],
+  member: Int? = none,
   tracks: [Track; 3] = [Track {}, Track {}, Track {}],
   periods: Timeline<Period> = Timeline.new(0, :outside),
 }
@@ -27,108 +29,146 @@ pub fn Sweep.new() -> Sweep { Sweep {} }
 
 // Takes the next records, by their sorted positions. A member's records, or a day's, may span
 // several calls.
-pub fn Sweep.add_records(
+pub simd fn Sweep.add_records(
   edit self,
   packed: [u8],
   order: [Int],
   origins: Origins,
   edit out: Report,
 ) {
-  for position in order {
-    record = Record.at(packed, position)
-    start = record.start()
-    if record.member(packed) == @member {
-      @close_days_before(start, origins, edit out)
-    } else {
-      @finish_member(origins, edit out)
-      @begin_member(record.member(packed), start)
+  var taken = 0
+  while taken < order.size {
+    first = Record.at(packed, order[taken])
+    if not (@member is some(current) and first.has_member_of(Record.at(packed, current), packed)) {
+      @finish_member(packed, origins, edit out)
+      @begin_member(order[taken], first.start())
     }
 
-    witness = Witness { value: Value.of(record.value(packed)), source: record.source(packed) }
-    candidate = Candidate { witness, recorded: record.recorded(packed), stop: record.stop() }
+    taken += @add_member_records(first, packed, order[taken..], origins, edit out)
+  }
+}
+
+// Takes the records that have the member of the `first`, and returns how many those are.
+simd fn Sweep.add_member_records(
+  edit self,
+  first: Record,
+  packed: [u8],
+  order: [Int],
+  origins: Origins,
+  edit out: Report,
+) -> Int {
+  for i, position in order {
+    record = Record.at(packed, position)
+    if not record.has_member_of(first, packed) { return i }
+
+    start = record.start()
+    while @next_due() < start { @close_day(@next_due(), first, packed, origins, edit out) }
+
     edit track = @tracks[Int(record.field())]
-    track.held.start(start, candidate)
+    candidate = Candidate { position, recorded: record.recorded(packed), stop: record.stop() }
+    track.held.start(start, candidate, packed)
     track.due = start
   }
+
+  order.size
 }
 
 // Reports the rest of the current member, whose records must all have been added.
-pub fn Sweep.finish_member(edit self, origins: Origins, edit out: Report) {
-  @close_days_before(no_day, origins, edit out)
+pub simd fn Sweep.finish_member(edit self, packed: [u8], origins: Origins, edit out: Report) {
+  first = Record.at(packed, @member.take() else return)
+  while @next_due() < no_day { @close_day(@next_due(), first, packed, origins, edit out) }
 }
 
-fn Sweep.begin_member(edit self, member: [u8], first_day: Day) {
-  @member.clear()
-  @member.extend(member)
+fn Sweep.begin_member(edit self, position: Int, first_day: Int) {
+  @member = position
   @periods = Timeline.new(first_day - 1, :outside)
-  for edit track in @tracks {
-    track.held.clear()
-    track.verdicts = Timeline.new(first_day - 1, none)
-  }
+  for edit track in @tracks { track.verdicts = Timeline.new(first_day - 1, none) }
 }
 
 inline fn Sweep.next_due(self) -> Int { min(@tracks[0].due, min(@tracks[1].due, @tracks[2].due)) }
 
-inline fn Sweep.close_days_before(edit self, limit: Int, origins: Origins, edit out: Report) {
-  while @next_due() < limit { @close_day(@next_due(), origins, edit out) }
-}
-
 // Works out what holds from `day` on, and reports the stretches that this brings to an end.
-fn Sweep.close_day(edit self, day: Day, origins: Origins, edit out: Report) {
-  var has_points = [false; 3]
-  for i, edit track in @tracks {
-    has_points[i] = track.due == day
-    if has_points[i] { track.due = track.held.move_to(day) }
+inline fn Sweep.close_day(
+  edit self,
+  day: Int,
+  member: Record,
+  packed: [u8],
+  origins: Origins,
+  edit out: Report,
+) {
+  // This has a bit for each field whose verdict may change.
+  var to_judge: u32 = 0
+  for i in 0..3 {
+    if @tracks[i].due != day { continue }
+    @tracks[i].due = @tracks[i].held.move_to(day, packed)
+    to_judge |= 1 << i
   }
 
   is_covered = @next_due() != no_day
-  was_covered = @periods.state is :covered(_)
-  for i, field in Field.all {
-    if not has_points[i] and is_covered == was_covered { continue }
-    edit track = @tracks[i]
-    verdict: Verdict? = if is_covered { track.held.verdict() } else { none }
-    if track.verdicts.advance(day, verdict) is some(ended) {
-      out.add_verdict(@member, field, ended, origins)
-    }
+  var is_new_period = is_covered != (@periods.state is :covered(_))
+  if is_new_period { to_judge = 0b111 }
+
+  while to_judge != 0 {
+    field = Field.all[to_judge.trailing_zeros()]
+    to_judge &= to_judge - 1
+    edit track = @tracks[Int(field)]
+    verdict = track.held.verdict(packed)
+    ended = track.verdicts.advance(day, if is_covered { verdict } else { none }) else continue
+    out.add_verdict(member, field, ended, packed, origins)
+    if track.show(verdict, packed) { is_new_period = true }
   }
 
+  if is_new_period { @begin_period(day, is_covered, member, packed, edit out) }
+}
+
+simd fn Sweep.begin_period(
+  edit self,
+  day: Int,
+  is_covered: Bool,
+  member: Record,
+  packed: [u8],
+  edit out: Report,
+) {
+  hint.no_inline()
   period: Period = if is_covered { :covered(@cells()) } else { :gap }
-  if @periods.advance(day, period) is some(ended) { out.add_period(@member, ended) }
+  if @periods.advance(day, period) is some(ended) { out.add_period(member, ended, packed) }
 }
 
-fn Sweep.cells(self) -> [Cell; 3] {
-  [cell_of(@tracks[0]), cell_of(@tracks[1]), cell_of(@tracks[2])]
-}
+inline fn Sweep.cells(self) -> [Cell; 3] { [@tracks[0].cell, @tracks[1].cell, @tracks[2].cell] }
 
-fn cell_of(track: Track) -> Cell {
-  verdict = track.verdicts.state else panic("every field has a verdict on a covered day")
-  match verdict {
+// Makes the cell show the verdict, and returns whether that's a change.
+inline fn Track.show(edit self, verdict: Verdict, packed: [u8]) -> Bool {
+  cell: Cell = match verdict {
+    :settled(winner) => {
+      if @cell is :value(shown) and records.have_same_value(packed, shown, winner) { return false }
+      :value(winner)
+    }
     :missing => :blank
-    :settled(witness) => :value(witness.value)
     :disputed(_, _) => :conflict
   }
+
+  replace(edit @cell, cell) != cell
 }
 
-// A batch of records, swept as far as it can be without the other batches. Its first and
-// last members may have records in those too, so they're left as records. If the batch has only one
-// member, `last_member` is empty.
-pub data SweptBatch { first_member: List<u8>, between: Report, last_member: List<u8> }
+// Returns just the records that the sweep still needs, which are its `packed` from now on.
+pub fn Sweep.compact(edit self, packed: [u8]) -> List<u8> {
+  var move = Move.new()
+  @member = @member.map(position => move.keep(packed, position))
+  for edit track in @tracks {
+    track.held.relocate(edit move, packed)
+    if edit track.cell is :value(shown) { shown = move.keep(packed, shown) }
+    verdict = track.verdicts.state.map(verdict => relocated(verdict, edit move, packed))
+    track.verdicts = Timeline.new(track.verdicts.since, verdict)
+  }
 
-pub fn SweptBatch.of(packed: [u8], origins: Origins) -> SweptBatch {
-  order = record_sort.order(packed)
-  first = member_at(packed, order[0])
-  last = member_at(packed, order[order.size - 1])
-  start = order.partition_point(position => member_at(packed, position) == first)
-  end = max(start, order.partition_point(position => member_at(packed, position) != last))
+  if @periods.state is :covered(_) { @periods = Timeline.new(@periods.since, :covered(@cells())) }
+  move.into_kept()
+}
 
-  var sweep = Sweep.new(), between = Report {}
-  sweep.add_records(packed, order[start..end], origins, edit between)
-  sweep.finish_member(origins, edit between)
-  SweptBatch {
-    first_member: records.gather(packed, order[..start]),
-    between,
-    last_member: records.gather(packed, order[end..]),
+fn relocated(verdict: Verdict, edit move: Move, packed: [u8]) -> Verdict {
+  match verdict {
+    :missing => :missing
+    :settled(winner) => :settled(move.keep(packed, winner))
+    :disputed(low, high) => :disputed(move.keep(packed, low), move.keep(packed, high))
   }
 }
-
-fn member_at(packed: [u8], position: Size) -> [u8] { Record.at(packed, position).member(packed) }

@@ -1,6 +1,7 @@
 import ./cells
 import ./buffer { Buffer }
 import ./entries { Layout, Place, Source }
+import ./record_sort
 
 // Sweeps rows that are given from line 1 of a file called f.
 fn sweep_rows(rows: [Text]) -> Report {
@@ -10,10 +11,10 @@ fn sweep_rows(rows: [Text]) -> Report {
     records.add(edit packed, layout.read_row(row, edit spans), Source { chunk: 0, line: u32(i) })
   }
 
-  origins = Origins { names: ["f"], firsts: [Place { file: 0, line: 1 }] }
+  origins = Origins.new(["f"], [Place { file: 0, line: 1 }])
   var sweep = Sweep.new(), out = Report {}
   sweep.add_records(packed.contents(), record_sort.order(packed.contents()), origins, edit out)
-  sweep.finish_member(origins, edit out)
+  sweep.finish_member(packed.contents(), origins, edit out)
   out
 }
 
@@ -22,7 +23,7 @@ test "a correction wins on its own days, and the earlier entry comes back after 
     "m,salary,2020-02-01,2020-02-29,200,2021-01-01",
     "m,salary,2020-01-01,,100,2020-01-01",
   ])
-  expect out.periods.utf8_lossy().lines() == [
+  expect out.periods.contents().utf8_lossy().lines() == [
     "m,2020-01-01,2020-01-31,100,,,",
     "m,2020-02-01,2020-02-29,200,,,",
     "m,2020-03-01,,100,,,",
@@ -34,8 +35,8 @@ test "equal values are joined, and each keeps its source" {
     "m,hours,2020-01-01,2020-12-31,40,2020-01-01",
     "m,hours,2021-01-01,2021-12-31,40.0,2021-01-01",
   ])
-  expect out.periods.utf8_lossy().lines() == ["m,2020-01-01,2021-12-31,,40,,"]
-  expect out.sources.utf8_lossy().lines()
+  expect out.periods.contents().utf8_lossy().lines() == ["m,2020-01-01,2021-12-31,,40,,"]
+  expect out.sources.contents().utf8_lossy().lines()
     == ["m,2020-01-01,2020-12-31,hours,40,f,1", "m,2021-01-01,2021-12-31,hours,40,f,2"]
 }
 
@@ -44,9 +45,9 @@ test "a gap of one day is listed, and isn't joined over" {
     "m,hours,0000-01-01,2020-02-28,40,2020-01-01",
     "m,hours,2020-03-01,9999-12-30,40,2020-01-01",
   ])
-  expect out.periods.utf8_lossy().lines()
+  expect out.periods.contents().utf8_lossy().lines()
     == ["m,0000-01-01,2020-02-28,,40,,", "m,2020-03-01,9999-12-30,,40,,"]
-  expect out.issues.contains("m,2020-02-29,2020-02-29,gap,,,,,,,\n")
+  expect out.issues.contents().contains("m,2020-02-29,2020-02-29,gap,,,,,,,\n")
   expect out.counts == report.Counts { periods: 2, gaps: 1, missing: 4 }
 }
 
@@ -56,8 +57,28 @@ test "a tie that disagrees has no value until a later entry settles it" {
     "m,salary,2020-01-01,2020-12-31,100,2020-01-01",
     "m,salary,2020-07-01,2020-12-31,150,2020-01-01T00:00:01Z",
   ])
-  expect out.periods.utf8_lossy().lines()
+  expect out.periods.contents().utf8_lossy().lines()
     == ["m,2020-01-01,2020-06-30,,,,salary", "m,2020-07-01,2020-12-31,150,,,"]
-  expect out.issues.starts_with("m,2020-01-01,2020-06-30,conflict,salary,100,f,2,200,f,1\n")
+  expect out.issues.contents()
+    .starts_with("m,2020-01-01,2020-06-30,conflict,salary,100,f,2,200,f,1\n")
   expect out.counts.conflicts == 1
+}
+
+test "members and values of any length are told apart by their last byte, and written whole" {
+  stem = "x".repeat(each(14, 15, 16, 31, 32, 300))
+  (a, b) = ("{stem}a", "{stem}b")
+  out = sweep_rows([
+    "{a},membership,2020-01-01,2020-12-31,{a},2020-01-01",
+    "{a},membership,2021-01-01,2021-12-31,{a},2020-01-01",
+    "{a},membership,2022-01-01,,{b},2020-01-01",
+    "{b},membership,2020-01-01,,{b},2020-01-01",
+    "{b},membership,2020-01-01,,{a},2020-01-01",
+  ])
+  expect out.periods.contents().utf8_lossy().lines() == [
+    "{a},2020-01-01,2021-12-31,,,{a},",
+    "{a},2022-01-01,,,,{b},",
+    "{b},2020-01-01,,,,,membership",
+  ]
+  expect out.sources.contents().ends_with("\n{a},2022-01-01,,membership,{b},f,3\n")
+  expect out.issues.contents().ends_with("\n{b},2020-01-01,,conflict,membership,{a},f,5,{b},f,4\n")
 }

@@ -8,7 +8,7 @@ pub type Timeline<T> { pub readonly since: Int, pub readonly state: T }
 pub fn Timeline.new<T>(since: Int, take state: T) -> Timeline<T> { Timeline { since, state } }
 
 // Gives the state from `day` on. If that's a change, this returns the stretch that it ends.
-pub fn Timeline.advance<T: Equal>(edit self, day: Int, take state: T) -> Stretch<T>? {
+pub inline fn Timeline.advance<T: Equal>(edit self, day: Int, take state: T) -> Stretch<T>? {
   require @since < day
 
   // A stretch ends exactly when the state changes, so equal neighbors are always joined.

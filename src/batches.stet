@@ -1,0 +1,59 @@
+// Sweeps batches of records apart, and then joins the members that span them.
+import ./record_sort
+import ./records { Record }
+import ./report { Origins, Report }
+import ./sweep { Sweep }
+
+// A batch, swept as far as it can be without the others. Its first and last members may have
+// records in those too, so they're left as sorted records. If the batch has only one member,
+// `last_member` is empty.
+pub data SweptBatch { first_member: List<u8>, between: Report, last_member: List<u8> }
+
+pub fn SweptBatch.of(packed: [u8], origins: Origins) -> SweptBatch {
+  order = record_sort.order(packed)
+  first = member_at(packed, order[0])
+  last = member_at(packed, order[order.size - 1])
+  start = order.partition_point(position => member_at(packed, position) == first)
+  end = max(start, order.partition_point(position => member_at(packed, position) != last))
+
+  var sweep = Sweep.new()
+  var between = Report.for_entries(end - start, packed.size / order.size, origins)
+  sweep.add_records(packed, order[start..end], origins, edit between)
+  sweep.finish_member(packed, origins, edit between)
+  SweptBatch {
+    first_member: records.gather(packed, order[..start]),
+    between,
+    last_member: records.gather(packed, order[end..]),
+  }
+}
+
+fn member_at(packed: [u8], position: Int) -> [u8] { Record.at(packed, position).member(packed) }
+
+// Sweeps the members at the edges of batches. `packed` has the records that its sweep needs, and is
+// cut down to those whenever it has doubled. So a member of any size takes little memory.
+pub type Edges { sweep: Sweep = Sweep.new(), packed: List<u8> = [], compact_size: Size = 0 }
+
+pub fn Edges.new() -> Edges { Edges {} }
+
+// Takes the next of the sorted records, and returns the rows that they bring to an end.
+pub fn Edges.add(edit self, sorted: [u8], origins: Origins) -> Report {
+  var order = List<Int>(), at = @packed.size, rows = Report {}
+  @packed.extend(sorted)
+  while at < @packed.size {
+    order.push(at)
+    at = Record.at(@packed, at).end
+  }
+
+  @sweep.add_records(@packed, order, origins, edit rows)
+  if @packed.size > 2 * @compact_size {
+    @packed = @sweep.compact(@packed)
+    @compact_size = @packed.size
+  }
+
+  rows
+}
+
+// Adds the rest of the current member's rows.
+pub fn Edges.finish_member(edit self, origins: Origins, edit rows: Report) {
+  @sweep.finish_member(@packed, origins, edit rows)
+}
