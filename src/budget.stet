@@ -1,35 +1,73 @@
-// Shares out the memory that the command may use.
+// Chooses the sizes that the command works in. They're as small as is fast, since small ones stay
+// in the processor's caches, and they grow with the input only as far as the memory allows.
 
-const full_block_bytes = 16 << 10
+// The input is cut into about this many chunks, each of which makes a run.
+const usual_run_count = 192
+const least_chunk_bytes = 1 << 20
+const most_chunk_bytes = 64 << 20
 
-// Larger chunks would only make the sort miss the cache more.
-const largest_chunk_bytes = 64 << 20
+const usual_batch_bytes = 1 << 20
 
-// What's in memory for each core, as a multiple of the size of a chunk or a batch. A core works on
-// one, and up to four of its results can be waiting to be written.
-const copies_of_chunk = 8
+// Smaller blocks would take too many reads.
+const least_block_bytes = 4 << 10
+
+const spill_file_bytes = 32 << 20
+const most_spill_files = 32
+
+// What may be in memory for each core, as a multiple of the size of a chunk or a batch. A core
+// works on one, and the rows of up to four batches can be waiting to be written.
+const copies_of_chunk = 4
 const copies_of_batch = 20
 
-// - `chunk_bytes`: how much input makes one run.
-// - `block_bytes`: how much of each run a merge holds.
-// - `fan_in`: how many runs are merged at once.
-pub data Budget { chunk_bytes: Size, block_bytes: Size, fan_in: Size }
+// The largest chunk and batch that the memory allows.
+pub type Budget { chunk_limit: Size, batch_limit: Size } where chunk_limit >= 1 and batch_limit >= 2
 
 pub fn Budget.of(memory: Size, core_count: Int) -> Budget {
   require core_count > 0
 
-  // With any amount of memory, reading makes progress, and each round of merges leaves fewer runs.
-  claim result.chunk_bytes >= 1 and result.block_bytes >= 1 and result.fan_in >= 2
-
   share = memory / core_count
-  batch_bytes = max(share / copies_of_batch, 2)
-  block_bytes = min(batch_bytes / 2, full_block_bytes)
   Budget {
-    chunk_bytes: (share / copies_of_chunk).clamp(1, largest_chunk_bytes),
-    block_bytes,
-    fan_in: batch_bytes / block_bytes,
+    chunk_limit: (share / copies_of_chunk).clamp(1, most_chunk_bytes),
+    batch_limit: max(share / copies_of_batch, 2),
   }
 }
 
-expect Budget.of(1 << 30, 4) == Budget { chunk_bytes: 32 << 20, block_bytes: 16 << 10, fan_in: 819 }
-expect Budget.of(0, 4) == Budget { chunk_bytes: 1, block_bytes: 1, fan_in: 2 }
+// How much of an input of this size makes one run.
+pub fn Budget.chunk_bytes(self, input_bytes: Size) -> Size {
+  // With any amount of memory, reading makes progress.
+  claim result >= 1
+
+  min(max(input_bytes / usual_run_count, least_chunk_bytes), @chunk_limit)
+}
+
+// How many runs may be merged at once.
+pub fn Budget.fan_in(self) -> Size {
+  // Each round of merges leaves fewer runs.
+  claim result >= 2
+
+  max(@batch_limit / least_block_bytes, 2)
+}
+
+// How much of each run a merge holds. `spilled_bytes` is the size of them all.
+pub fn Budget.block_bytes(self, run_count: Size, spilled_bytes: Size) -> Size {
+  claim result >= 1
+
+  // Runs that are too large for the system's cache come from the disk, which needs larger reads.
+  batch_bytes = max(max(usual_batch_bytes, spilled_bytes / 2048), run_count * least_block_bytes)
+  max(min(batch_bytes, @batch_limit) / max(run_count, 1), 1)
+}
+
+pub fn spill_file_count(input_bytes: Size) -> Size {
+  (input_bytes / spill_file_bytes).clamp(1, most_spill_files)
+}
+
+test "sizes grow with the input, within the memory" {
+  budget = Budget.of(1 << 30, 4)
+  expect budget.chunk_bytes(0) == 1 << 20 and budget.chunk_bytes(1 << 40) == 64 << 20
+  expect budget.fan_in() == 3276 and budget.block_bytes(3276, 1 << 40) == 4097
+}
+
+test "no memory still makes progress" {
+  budget = Budget.of(0, 4)
+  expect (budget.chunk_bytes(100), budget.block_bytes(2, 100), budget.fan_in()) == (1, 1, 2)
+}

@@ -1,5 +1,6 @@
 // Divides the input files into chunks of whole lines, and turns a chunk into packed records.
 import io
+import ./budget { Budget }
 import ./buffer { Buffer }
 import ./cells
 import ./entries { Layout, Place, Problem, Source }
@@ -35,26 +36,29 @@ pub type Chunk { number: u32, lines: Lines, layout: Layout, first: Place? }
 // `regular` is none for a stream. `first` is the place after the header, until a chunk takes it.
 type OpenFile { reader: io.Reader, regular: Regular?, layout: Layout, first: Place? }
 
-// A path of none is standard input.
+// A path of none is standard input. `known_bytes` is the size of the files that aren't streams.
 pub type Input {
   paths: List<Path?>,
-  chunk_bytes: Size,
+  budget: Budget,
+  pub readonly known_bytes: Size,
+  taken_bytes: Size = 0,
   opened: Size = 0,
   chunk_count: u32 = 0,
   current: OpenFile? = none,
 }
 
-pub fn Input.new(take paths: List<Path?>, chunk_bytes: Size) -> Input {
-  require chunk_bytes > 0
-
-  Input { paths, chunk_bytes }
+pub fn Input.new(take paths: List<Path?>, budget: Budget) -> Input {
+  known_bytes = paths.filter_map(path => Regular.of(path)).sum(file => file.stat.size)
+  Input { paths, budget, known_bytes }
 }
 
-// Returns about `chunk_bytes` of lines, or none when every file has been read.
+// Returns none when every file has been read.
 pub fn Input.next_chunk(edit self) -> Chunk? {
   loop {
     if edit @current is some(file) and file.reader.fill(1) > 0 {
-      lines = file.next_lines(@chunk_bytes)
+      size = @budget.chunk_bytes(max(@known_bytes, @taken_bytes))
+      @taken_bytes += size
+      lines = file.next_lines(size)
       number = @chunk_count
       @chunk_count += 1
       return Chunk { number, lines, layout: file.layout, first: file.first.take() }

@@ -72,7 +72,7 @@ fn run(options: Options) -> Counts {
   output.save(folder, (take out) => {
     sorted = stages.sort_input(options.files.map(file => file.path()), temp, budget)
     origins = Origins.new(names, sorted.lines.firsts)
-    stages.sweep_runs(take sorted.spilled, origins, budget, out)
+    stages.sweep_runs(sorted, origins, budget, out)
   })
 }
 

@@ -110,9 +110,21 @@ pub inline fn end_of(packed: [u8], position: Int) -> Int? {
   if end <= packed.size { end } else { none }
 }
 
+// Replaces `bounds` with where each whole record starts, and where the last of them ends.
+pub fn list_bounds(packed: [u8], edit bounds: List<Int>) {
+  hint.no_inline()
+  bounds.clear()
+  var at = 0
+  loop {
+    bounds.push(at)
+    at = end_of(packed, at) else return
+  }
+}
+
 // Returns the records at the given positions, in that order.
 pub simd fn gather(packed: [u8], positions: [Int]) -> List<u8> {
   var gathered = List<u8>()
+  gathered.reserve_exact(48 * (positions.size + 1))
   for i, position in positions {
     if positions.get(i + prefetch_distance) is some(later) {
       packed.prefetch(later)

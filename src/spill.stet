@@ -1,102 +1,102 @@
-// Keeps sorted runs of records in a temporary file, and merges them.
+// Keeps sorted runs of records in temporary files.
+//
+// Each run is spread over all the files, with its lowest records in the first. So cores seldom wait
+// to write to the same file, and a merge can give each file's space back while it goes on with the
+// rest. The files have no names, so even a crash leaves nothing behind.
 import file_changes
 import io
-import ./records { Key, Record }
+import ./records
 
-// A range of the file that holds sorted records.
-pub data Run { start: Size, end: Size }
+// A range of one of the files.
+data Extent { file: Size, start: Size, end: Size }
 
-// The file has no name, so even a crash leaves nothing behind.
-pub type Spill { file: io.File, size: Size = 0, pub readonly runs: List<Run> = [] }
+// Where a run's bytes are, in order.
+pub type Run { extents: List<Extent>, pub readonly byte_count: Size }
 
-pub fn Spill.new(folder: Path) -> Spill { Spill { file: file_changes.create_unnamed(folder) } }
+pub fn Run.new() -> Run { Run { extents: [], byte_count: 0 } }
 
-pub fn Spill.begin_run(edit self) { @runs.push(Run { start: @size, end: @size }) }
+pub fn Run.is_empty(self) -> Bool { @extents.is_empty() }
 
-// Adds sorted records to the last run. None of them may come before a record that it already has.
-pub fn Spill.extend_run(edit self, packed: [u8]) {
-  require not @runs.is_empty()
-
-  @file.write_at(@size, packed)
-  @size += packed.size
-  @runs[@runs.size - 1].end = @size
-}
-
-// Reads a run a block at a time. `rest` is the part of the run from the block's start on.
-// `starts` has the position of each whole record in the block, of which `taken` have been used.
-type Cursor { rest: Run, block: List<u8> = [], starts: List<Size> = [], taken: Size = 0 }
-
-fn Cursor.position(self) -> Size { @starts.get(@taken) else @block.size }
-
-fn Cursor.has_more_on_disk(self) -> Bool { @rest.start + @block.size < @rest.end }
-
-// Reads a new block once half of this one is used. If the run has any records left, the block then
-// has at least one of them, however long it is.
-fn Cursor.top_up(edit self, file: io.File, block_bytes: Size) {
-  if not @has_more_on_disk() or @block.size - @position() > block_bytes / 2 { return }
-  @rest.start += @position()
-  @taken = 0
-  @starts.clear()
-
-  var wanted = block_bytes
-  while @starts.is_empty() {
-    size = min(wanted, @rest.end - @rest.start)
-    @block.grow_to(size, 0)
-    @block.truncate(size)
-    if file.read_at(@rest.start, edit @block) < size { fail file.error(:changed) }
-
-    var at: Size = 0
-    while records.end_of(@block, at) is some(end) {
-      @starts.push(at)
-      at = end
+// None of the records of `more` may come before one that this run already has.
+pub fn Run.append(edit self, more: Run) {
+  @byte_count += more.byte_count
+  for extent in more.extents {
+    if edit @extents.last() is some(last) and (last.file, last.end) == (extent.file, extent.start) {
+      last.end = extent.end
+    } else {
+      @extents.push(extent)
     }
-
-    if at == 0 and size < wanted { panic("a run ends with a whole record") }
-    @block.truncate(at)
-    wanted *= 2
   }
 }
 
-fn Cursor.key_at(self, start: Size) -> Key { Record.at(@block, start).key(@block) }
+// Shares out the files among the cores that write to them.
+pub locked port Space = FileSizes
 
-// Hands out the records of several runs in batches. No record comes before one in an earlier batch,
-// so sorting each batch, which any core can do, completes the merge.
-pub type Merge { spill: Spill, cursors: List<Cursor>, block_bytes: Size }
+pub port type FileSizes { sizes: List<Size> }
 
-pub fn Merge.new(take spill: Spill, runs: [Run], block_bytes: Size) -> Merge {
-  require block_bytes > 0
-
-  Merge { spill, cursors: runs.map(run => Cursor { rest: run }), block_bytes }
+internal fn FileSizes.take_extent(edit self, file: Size, size: Size) -> Extent {
+  @sizes[file] += size
+  Extent { file, start: @sizes[file] - size, end: @sizes[file] }
 }
 
-pub fn Merge.into_spill(take self) -> Spill { take @spill }
+// Files that runs are being written to.
+pub type Spill { files: List<io.File> }
 
-// Returns at most a block from each run, or none when they're all used up.
-pub fn Merge.next_batch(edit self) -> List<u8>? {
-  for edit cursor in @cursors { cursor.top_up(@spill.file, @block_bytes) }
+pub fn Spill.new(folder: Path, file_count: Size) -> Spill {
+  require file_count > 0
 
-  counts = ready_counts(@cursors)
-  var batch = List<u8>()
-  for i, edit cursor in @cursors {
-    start = cursor.position()
-    cursor.taken += counts[i]
-    batch.extend(cursor.block[start..cursor.position()])
+  Spill { files: List.filled_by(file_count, _ => file_changes.create_unnamed(folder)) }
+}
+
+// Provide one of these as `Space`, around all the calls of `write`.
+pub fn Spill.empty_space(self) -> FileSizes { FileSizes { sizes: List.filled(@files.size, 0) } }
+
+// Writes the records at the given positions as a run.
+pub fn Spill.write(self, packed: [u8], order: [Int]) -> Run {
+  var run = Run.new()
+  for file, part in order.chunks(max(order.size.ceil_div(@files.size), 1)).list() {
+    run.append(@write_to(file, records.gather(packed, part)))
   }
 
-  if batch.is_empty() { none } else { batch }
+  run
 }
 
-// Returns how many of each cursor's records can't be preceded by one that's still on disk.
-fn ready_counts(cursors: [Cursor]) -> List<Int> {
-  limit = cursors
-    .filter_map(cursor => {
-      if cursor.has_more_on_disk() { cursor.key_at(try cursor.starts.last()) } else { none }
-    })
-    .min()
+pub fn Spill.write_to(self, file: Size, sorted: [u8]) -> Run {
+  extent = Space.take_extent(file, sorted.size)
+  @files[file].write_at(extent.start, sorted)
+  Run { extents: [extent], byte_count: sorted.size }
+}
 
-  cursors.map(cursor => {
-    waiting = cursor.starts[cursor.taken..]
-    highest = limit else return waiting.size
-    waiting.partition_point(start => cursor.key_at(start) <= highest)
-  })
+// Files whose runs are being read back, once. Each is closed when it has no bytes `unread`.
+pub type Spilled { files: List<io.File?>, unread: List<Size> }
+
+// `runs` has to be all that was written.
+pub fn Spill.finish(take self, runs: [Run]) -> Spilled {
+  var spilled = Spilled { files: [], unread: List.filled(@files.size, 0) }
+  for file in take @files { spilled.files.push(file) }
+  for run in runs {
+    for extent in run.extents { spilled.unread[extent.file] += extent.end - extent.start }
+  }
+
+  spilled
+}
+
+// Moves the run's next bytes to `into`, and returns their number, which is short only at its end.
+pub fn Spilled.read(edit self, edit run: Run, edit into: [u8]) -> Size {
+  var done = 0
+  while done < into.size and not run.is_empty() {
+    edit extent = run.extents[0]
+    size = min(into.size - done, extent.end - extent.start)
+    file = @files[extent.file] else panic("a file stays open until it has been read")
+    if file.read_at(extent.start, edit into[done..done + size]) < size { fail file.error(:changed) }
+
+    done += size
+    extent.start += size
+    @unread[extent.file] -= size
+    if @unread[extent.file] == 0 { @files[extent.file] = none }
+    if extent.start == extent.end { run.extents.remove(0) }
+  }
+
+  run.byte_count -= done
+  done
 }

@@ -2,60 +2,73 @@
 // Each stage reads and writes in order, and does the work in between on every core.
 import cores
 import ./batches { Edges, SweptBatch }
-import ./budget { Budget }
+import ./budget { Budget, spill_file_count }
 import ./buffer { Buffer }
 import ./input { Input, Numbering }
+import ./merge { Merge }
 import ./output { Output }
 import ./record_sort
 import ./report { Origins, Report }
-import ./spill { Merge, Spill }
+import ./spill { Run, Space, Spill, Spilled }
 
-pub data Sorted { spilled: Spill, lines: Numbering }
+pub data Sorted { spilled: Spilled, runs: List<Run>, lines: Numbering }
 
 // Returns the record of every entry, in few enough runs to merge at once.
 pub fn sort_input(take paths: List<Path?>, temp: Path, budget: Budget) -> Sorted {
-  (first_runs, _) = cores.fold_stream(
-    Input.new(paths, budget.chunk_bytes),
-    Input.next_chunk,
-    :in_order,
-    Sorted { spilled: Spill.new(temp), lines: Numbering.new() },
-    chunk => {
-      var packed = Buffer.new(chunk.byte_count())
-      tally = chunk.pack(edit packed)
-      (tally, record_sort.sorted(packed.contents()))
-    },
-    (edit sorted, (tally, run)) => {
-      sorted.lines.add(tally)
-      sorted.spilled.begin_run()
-      sorted.spilled.extend_run(run)
-    },
-  )
+  var sorted = spill_runs(Input.new(paths, budget), temp)
+  while sorted.runs.size > budget.fan_in() { sorted = merge_round(sorted, temp, budget) }
+  sorted
+}
 
-  var spilled = take first_runs.spilled
-  while spilled.runs.size > budget.fan_in { spilled = merge_round(spilled, temp, budget) }
-  Sorted { spilled, lines: first_runs.lines }
+// Sorts each chunk into a run.
+fn spill_runs(take chunks: Input, temp: Path) -> Sorted {
+  to = Spill.new(temp, spill_file_count(chunks.known_bytes))
+  ((runs, lines), _) = with Space = to.empty_space() {
+    cores.fold_stream(
+      chunks,
+      Input.next_chunk,
+      :in_order,
+      (List<Run>(), Numbering.new()),
+      chunk => {
+        var packed = Buffer.new(chunk.byte_count())
+        tally = chunk.pack(edit packed)
+        (to.write(packed.contents(), record_sort.order(packed.contents())), tally)
+      },
+      (edit done, (run, tally)) => {
+        done.0.push(run)
+        done.1.add(tally)
+      },
+    )
+  }
+
+  Sorted { spilled: to.finish(runs), runs, lines }
 }
 
 // Merges each group of runs into one run of a new file.
-fn merge_round(take from: Spill, temp: Path, budget: Budget) -> Spill {
-  runs = copy from.runs
-  var to = Spill.new(temp)
-  for group in runs.chunks(budget.fan_in) {
-    to.begin_run()
-    (extended, merge) = cores.fold_stream(
-      Merge.new(from, group, budget.block_bytes),
-      Merge.next_batch,
-      :in_order,
-      to,
-      batch => record_sort.sorted(batch),
-      (edit spilled, take batch) => spilled.extend_run(batch),
-    )
+fn merge_round(take sorted: Sorted, temp: Path, budget: Budget) -> Sorted {
+  to = Spill.new(temp, 1)
+  var from = take sorted.spilled, runs = List<Run>()
+  with Space = to.empty_space() {
+    for group in sorted.runs.chunks(budget.fan_in()) {
+      (run, merged) = cores.fold_stream(
+        merge_of(from, group, budget),
+        Merge.next_batch,
+        :in_order,
+        Run.new(),
+        batch => record_sort.sorted(batch),
+        (edit run, take batch) => run.append(to.write_to(0, batch)),
+      )
 
-    to = extended
-    from = merge.into_spill()
+      runs.push(run)
+      from = merged.into_spilled()
+    }
   }
 
-  to
+  Sorted { spilled: to.finish(runs), runs, lines: sorted.lines }
+}
+
+fn merge_of(take spilled: Spilled, runs: [Run], budget: Budget) -> Merge {
+  Merge.new(spilled, runs, budget.block_bytes(runs.size, runs.sum(run => run.byte_count)))
 }
 
 type Progress { edges: Edges, out: Output }
@@ -69,14 +82,13 @@ fn Progress.add(edit self, batch: SweptBatch, origins: Origins) {
 }
 
 pub fn sweep_runs(
-  take spilled: Spill,
+  take sorted: Sorted,
   origins: Origins,
   budget: Budget,
   take out: Output,
 ) -> Output {
-  runs = copy spilled.runs
   (swept, _) = cores.fold_stream(
-    Merge.new(spilled, runs, budget.block_bytes),
+    merge_of(take sorted.spilled, sorted.runs, budget),
     Merge.next_batch,
     :in_order,
     Progress { edges: Edges.new(), out },

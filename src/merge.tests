@@ -2,6 +2,7 @@ import system { FakeDisk }
 import ./buffer { Buffer }
 import ./entries { Entry, Source }
 import ./record_sort
+import ./spill { Space, Spill }
 
 with Fs, Disk, FileInfo, FileControl = FakeDisk.new()
 
@@ -33,19 +34,20 @@ fn split_records(packed: [u8]) -> List<[u8]> {
   list
 }
 
-test "a merge gives every record once, in order" (runs: List<List<Row>>, block_bytes: BlockBytes) {
-  var spill = Spill.new("."), spilled = List<u8>()
-  for chunk, rows in runs {
-    packed = record_sort.sorted(packed_rows(rows, chunk))
-    spill.begin_run()
-    spill.extend_run(packed)
-    spilled.extend(packed)
+test "a merge gives every record once, in order" (
+  runs: List<List<Row>>,
+  block_bytes: BlockBytes,
+  extra_files: Small,
+) {
+  to = Spill.new(".", 1 + extra_files)
+  chunks = List.filled_by(runs.size, i => packed_rows(runs[i], i))
+  written = with Space = to.empty_space() {
+    chunks.map(packed => to.write(packed, record_sort.order(packed)))
   }
 
-  all_runs = copy spill.runs
-  var merge = Merge.new(spill, all_runs, block_bytes), merged = List<u8>()
+  var merge = Merge.new(to.finish(written), written, block_bytes), merged = List<u8>()
   while merge.next_batch() is some(batch) { merged.append(record_sort.sorted(batch)) }
 
   expect split_records(merged).is_sorted_by(record => Record.at(record, 0).key(record))
-  expect split_records(merged).sorted() == split_records(spilled).sorted()
+  expect split_records(merged).sorted() == split_records(chunks.flatten()).sorted()
 }
