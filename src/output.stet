@@ -1,11 +1,38 @@
 // Saves the three result files, so that periods.csv is only ever beside those of its own run.
-import file_changes { Writer }
+import file_changes { SaveOptions }
 import io
+import system { Disk, FileId }
+import tasks
 import ./report { Counts, Report }
 
 pub const file_names = ["periods.csv", "sources.csv", "issues.csv"]
 
-pub type Output { periods: Writer, sources: Writer, issues: Writer, counts: Counts = Counts {} }
+const sync_interval = 10ms
+
+// A result file that doesn't have its name yet.
+data Draft { file: FileId, path: Path, size: Size = 0 }
+
+fn Draft.add(edit self, text: [u8]) {
+  if text.is_empty() { return }
+  @file.write_at(@size, text) catch reason { fail io.error(@path, reason) }
+  @size += text.size
+}
+
+fn Draft.sync(self) {
+  @file.sync() catch reason { fail io.error(@path, reason) }
+}
+
+// Gives the draft its name, unless `fill` fails.
+fn with_draft<E>(folder: Path, name: Str, fill: fn(Draft) -> Counts fails E | io.Error) -> Counts {
+  opened = io.Folder.open_to_edit(folder)
+  file_changes.with_uncommitted_file_in(opened, name, SaveOptions { mode: 0o666 }, pending => {
+    counts = fill(Draft { file: pending.file, path: "{folder}/{name}" })
+    pending.commit()
+    counts
+  })
+}
+
+pub type Output { periods: Draft, sources: Draft, issues: Draft, counts: Counts = Counts {} }
 
 pub fn Output.add(edit self, rows: Report) {
   @periods.add(rows.periods.contents())
@@ -20,36 +47,38 @@ pub fn Output.add(edit self, rows: Report) {
 // are safely on disk, and the new one, whose save is the outermost, gets its name last.
 pub fn save<E>(folder: Path, fill: fn(take Output) -> Output fails E | io.Error) -> Counts {
   _lock = io.lock("{folder}/")
-  var counts = Counts {}
-  file_changes.save_by_writer("{folder}/periods.csv", (edit periods) => {
-    file_changes.save_by_writer("{folder}/sources.csv", (edit sources) => {
-      file_changes.save_by_writer("{folder}/issues.csv", (edit issues) => {
-        counts = write_all(edit periods, edit sources, edit issues, fill)
+  with_draft(folder, "periods.csv", periods => {
+    with_draft(folder, "sources.csv", sources => {
+      with_draft(folder, "issues.csv", issues => {
+        counts = write_all(Output { periods, sources, issues }, fill)
         io.remove("{folder}/periods.csv")
+        counts
       })
     })
   })
-
-  counts
 }
 
-fn write_all<E>(
-  edit periods: Writer,
-  edit sources: Writer,
-  edit issues: Writer,
-  fill: fn(take Output) -> Output fails E | io.Error,
-) -> Counts {
-  periods.add(report.periods_header)
-  sources.add(report.sources_header)
-  issues.add(report.issues_header)
+fn write_all<E>(take out: Output, fill: fn(take Output) -> Output fails E | io.Error) -> Counts {
+  out.periods.add(report.periods_header)
+  out.sources.add(report.sources_header)
+  out.issues.add(report.issues_header)
 
-  filled = fill(Output { periods: periods.take(), sources: sources.take(), issues: issues.take() })
-  periods = take filled.periods
-  sources = take filled.sources
-  issues = take filled.issues
-
-  periods.sync()
-  sources.sync()
-  issues.sync()
+  drafts = [copy out.periods, copy out.sources, copy out.issues]
+  filled = tasks.cancel_when(() => fill(out), () => sync_as_they_grow(drafts))
+  for draft in drafts { draft.sync() }
   filled.counts
+}
+
+// Keeps the disk busy while the cores are, so that little is left for the last syncs. A failure
+// here isn't lost, since every later write or sync of that file fails too.
+fn sync_as_they_grow(drafts: [Draft]) {
+  var synced_sizes = List.filled(drafts.size, 0)
+  while tasks.sleep(sync_interval) is :woke {
+    for i, draft in drafts {
+      if Disk.size(draft.file) is :ok(size) and size > synced_sizes[i] {
+        synced_sizes[i] = size
+        _ = tasks.uncanceled(forever, () => Disk.sync_yielding(draft.file, false))
+      }
+    }
+  }
 }
