@@ -41,7 +41,7 @@ pub fn Edges.add(edit self, sorted: [u8], origins: Origins) -> Report {
   @packed.extend(sorted)
   while at < @packed.size {
     order.push(at)
-    at = Record.at(@packed, at).end
+    at = Record.at(@packed, at).end()
   }
 
   @sweep.add_records(@packed, order, origins, edit rows)

@@ -41,13 +41,13 @@ pub inline fn Buffer.push(edit self, byte: u8) {
 pub fn Buffer.contents(self) -> [u8] { @bytes[..@size] }
 
 // Copies `size` bytes from `start` in `from` to `at` in `to`, and returns where they end there.
-// It copies whole blocks of `n` bytes, so both need that many more after them.
-pub inline fn put_blocks<n>(edit to: [u8], at: Int, from: [u8], start: Int, size: Int) -> Int {
-  to[at..at + n].copy_from(from[start..start + n])
-  var done = n
-  while done < size {
-    to[at + done..at + done + n].copy_from(from[start + done..start + done + n])
-    done += n
+// It copies at least `n` bytes, which needs no call, so both have to have that many.
+pub inline fn put<n>(edit to: [u8], at: Int, from: [u8], start: Int, size: Int) -> Int {
+  if size <= n {
+    to[at..at + n].copy_from(from[start..start + n])
+  } else {
+    hint.cold_path()
+    to[at..at + size].copy_from(from[start..start + size])
   }
 
   at + size

@@ -3,6 +3,15 @@ import hint
 
 pub const most_bytes = 20
 
+// The text of each group of four digits.
+const groups = list_groups()
+
+fn list_groups() -> [u32; 10_000] {
+  var texts = [u32(0); 10_000]
+  for number, edit text in texts { text = number.zero_pad(4).bytes.load_le32(0) }
+  texts
+}
+
 // Writes the number at the start of `room`, and returns how many digits it has.
 pub inline fn put(edit room: [u8], number: Int) -> Int {
   require room.size == most_bytes
@@ -12,15 +21,9 @@ pub inline fn put(edit room: [u8], number: Int) -> Int {
     return put_any(edit room, number)
   }
 
-  // Each step divides every part of the word at once, into parts of four digits, two and then one.
-  fours = u64(u32(number) / 10_000) | (u64(u32(number) % 10_000) << 32)
-  hundreds = ((fours *% 10_486) >> 20) & 0x0000_007f_0000_007f
-  twos = hundreds | ((fours -% hundreds *% 100) <<% 16)
-  tens = ((twos *% 103) >> 10) & 0x000f_000f_000f_000f
-  ones = tens | ((twos -% tens *% 10) <<% 8)
-
-  zero_bits = Int(ones.trailing_zeros()) & 56
-  room.store_le64(0, (ones | 0x3030_3030_3030_3030) >> zero_bits)
+  padded = u64(groups[u32(number) / 10_000]) | (u64(groups[u32(number) % 10_000]) << 32)
+  zero_bits = Int((padded & 0x0f0f_0f0f_0f0f_0f0f).trailing_zeros()) & 56
+  room.store_le64(0, padded >> zero_bits)
   8 - (zero_bits >> 3)
 }
 

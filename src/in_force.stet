@@ -31,15 +31,28 @@ pub type InForce {
 pub fn InForce.new() -> InForce { InForce {} }
 
 // Adds an entry whose first day is `day`. Days have to come in order, here and in `move_to`.
-pub inline fn InForce.start(edit self, day: Int, candidate: Candidate, packed: [u8]) {
+// Returns false if the entry can never win, and so changes nothing.
+pub inline fn InForce.start(edit self, day: Int, candidate: Candidate, packed: [u8]) -> Bool {
   if @leader is some(leader) and leader.stop > day {
-    if candidate.recorded < leader.recorded and candidate.stop <= leader.stop { return }
+    if candidate.recorded < leader.recorded and candidate.stop <= leader.stop { return false }
     @challenge(leader, candidate, packed)
   } else if @lowest.peek() is some(top) and candidate.recorded <= top.recorded {
     @leader = none
     @set_aside(candidate, packed)
   } else {
     @leader = candidate
+  }
+
+  true
+}
+
+// If only one entry is held and it stops on `day`, this puts the candidate in its place, and
+// returns the position of the one that ended.
+pub inline fn InForce.hand_over(edit self, day: Int, candidate: Candidate) -> Int? {
+  if edit @leader is some(leader) and leader.stop == day and @lowest.is_empty() {
+    replace(edit leader, candidate).position
+  } else {
+    none
   }
 }
 

@@ -47,7 +47,7 @@ test "each day's verdict is that of looking at every entry" (rows: List<Row>) {
     for line, row in rows {
       if row.start != day { continue }
       position = line * record_bytes
-      held.start(day, Candidate { position, recorded: row.recorded, stop: row.stop() }, packed)
+      _ = held.start(day, Candidate { position, recorded: row.recorded, stop: row.stop() }, packed)
     }
 
     next_end = held.move_to(day, packed)

@@ -78,9 +78,11 @@ const window_masks =
 
 // The member's bytes from `depth` on, padded with zeros.
 inline fn window_of(packed: [u8], record: Record, depth: Size) -> Window {
-  at = min(record.member_at + depth, record.value_at)
+  skipped = min(depth, record.member_size)
+  at = record.member_at + skipped
   bytes = packed[at..at + window_bytes]
-  mask = window_masks[window_bytes - min(record.value_at - at, window_bytes)..][..window_bytes]
+  mask =
+    window_masks[window_bytes - min(record.member_size - skipped, window_bytes)..][..window_bytes]
   var window = [u8(0); window_bytes]
   for k in 0..window_bytes { window[k] = bytes[k] & mask[k] }
   window
@@ -100,7 +102,7 @@ inline fn Spread.add(edit self, packed: [u8], record: Record, depth: Size) {
   window = window_of(packed, record, depth)
   for k in 0..window_bytes { @lowest[k] = min(@lowest[k], window[k]) }
   for k in 0..window_bytes { @highest[k] = max(@highest[k], window[k]) }
-  @longest = max(@longest, record.value_at - record.member_at - depth)
+  @longest = max(@longest, record.member_size - depth)
   @first_day = min(@first_day, record.start())
   @last_day = max(@last_day, record.start())
 }
@@ -118,7 +120,7 @@ simd fn list_positions(packed: [u8], edit positions: List<Int>) -> Spread {
     record = Record.at(packed, at)
     spread.add(packed, record, 0)
     positions.push(at)
-    at = record.end
+    at = record.end()
   }
 
   spread

@@ -14,7 +14,7 @@ table Piece | text: Str {
 fn unpack(packed: [u8]) -> List<[u8]> {
   var list = List<[u8]>(), at: Size = 0
   while at < packed.size {
-    end = Record.at(packed, at).end
+    end = Record.at(packed, at).end()
     list.push(packed[at..end])
     at = end
   }

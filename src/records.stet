@@ -1,8 +1,9 @@
 // Entries in the form that's sorted and spilled. One record has an entry's start and end points.
 //
 // Records are packed one after another in a list of bytes. Each has:
-//   u64      its head: from the lowest bits up, its size, the member's size, two days and the field
-//   2 u64s   only in a long record, whose head has zeros for them: the two sizes
+//   u64      its head: from the lowest bits up, the size of its *text* (the member and the value),
+//            the size of the member, two days and the field
+//   2 u64s   only in a long record, whose head has `long_mark` for the member's size: the two sizes
 //   bytes    the member
 //   bytes    the value
 //   i64      when it was recorded
@@ -17,7 +18,7 @@ import ./entries { Day, Entry, Field, Source, earliest_day }
 const head_bytes = 8
 const long_head_bytes = 24
 const trailer_bytes = 16
-const most_short_bytes = 255
+const long_mark = 255
 
 const prefetch_distance = 24
 
@@ -52,15 +53,16 @@ fn add_parts(
   source: Source,
 ) {
   hint.no_inline()
-  rest = member.size + value.size + trailer_bytes
-  is_short = head_bytes + rest <= most_short_bytes
+  text_size = member.size + value.size
+  rest = text_size + trailer_bytes
+  is_short = text_size < long_mark
   size = rest + if is_short { head_bytes } else { long_head_bytes }
   edit room = packed.room(size)
   if is_short {
-    room.store_le64(0, head | u64(member.size << 8) | u64(size))
+    room.store_le64(0, head | u64(member.size << 8) | u64(text_size))
   } else {
-    room.store_le64(0, head)
-    room.store_le64(8, u64(size))
+    room.store_le64(0, head | (long_mark << 8))
+    room.store_le64(8, u64(text_size))
     room.store_le64(16, u64(member.size))
   }
 
@@ -90,7 +92,7 @@ pub inline fn add_from(
 
   size = head_bytes + member_size + value_size + trailer_bytes
   edit room = packed.room(head_bytes + 32 + 32 + trailer_bytes)
-  room.store_le64(0, head | u64(member_size << 8) | u64(size))
+  room.store_le64(0, head | u64(member_size << 8) | u64(member_size + value_size))
   room[head_bytes..][..32].copy_from(text[member_at..member_at + 32])
   room[head_bytes + member_size..][..32].copy_from(text[value_at..value_at + 32])
   put_trailer(edit room, size, recorded, source)
@@ -106,7 +108,7 @@ inline fn put_trailer(edit room: [u8], end: Int, recorded: Int, source: Source) 
 // Returns where the record at `position` ends, or none if it's cut short.
 pub inline fn end_of(packed: [u8], position: Int) -> Int? {
   if position > packed.size - long_head_bytes { return none }
-  end = Record.at(packed, position).end
+  end = Record.at(packed, position).end()
   if end <= packed.size { end } else { none }
 }
 
@@ -126,12 +128,8 @@ pub simd fn gather(packed: [u8], positions: [Int]) -> List<u8> {
   var gathered = List<u8>()
   gathered.reserve_exact(48 * (positions.size + 1))
   for i, position in positions {
-    if positions.get(i + prefetch_distance) is some(later) {
-      packed.prefetch(later)
-      packed.prefetch(later + 47)
-    }
-
-    end = Record.at(packed, position).end
+    prefetch_ahead(packed, positions, i)
+    end = Record.at(packed, position).end()
     size = gathered.size + end - position
 
     // A copy of a fixed size needs no call.
@@ -146,66 +144,100 @@ pub simd fn gather(packed: [u8], positions: [Int]) -> List<u8> {
   gathered
 }
 
-// Where the parts of one record are. Its methods take the bytes that it was found in.
-pub data Record { head: u64, member_at: Int, value_at: Int, end: Int }
-
-pub inline fn Record.at(packed: [u8], position: Int) -> Record {
-  head = packed.load_le64(position)
-  var size: Int = u8.wrap(head), member_size: Int = u8.wrap(head >> 8)
-  var member_at = position + head_bytes
-  if size == 0 {
-    hint.cold_path()
-    size = Int(packed.load_le64(position + 8))
-    member_size = Int(packed.load_le64(position + 16))
-    member_at = position + long_head_bytes
-  }
-
-  Record { head, member_at, value_at: member_at + member_size, end: position + size }
+// Readies a record that comes some way after the one at `positions[i]`.
+pub inline fn prefetch_ahead(packed: [u8], positions: [Int], i: Int) {
+  later = positions.get(i + prefetch_distance) else return
+  packed.prefetch(later)
+  packed.prefetch(later + 40)
 }
 
+// A position or a size. No list of records is this long, as `record_sort` requires too.
+pub type Offset = Int where 0 <= it < 1 << 41
+
+// Where the parts of one record are. Its methods take the bytes that it was found in.
+pub data Record { head: u64, member_at: Offset, member_size: Offset, text_size: Offset }
+
+pub inline fn Record.at(packed: [u8], position: Int) -> Record {
+  require 0 <= position < 1 << 40
+
+  head = packed.load_le64(position)
+  member_size = u8.wrap(head >> 8)
+  if member_size != long_mark {
+    return Record {
+      head,
+      member_at: position + head_bytes,
+      member_size,
+      text_size: packed[position],
+    }
+  }
+
+  hint.cold_path()
+  Record {
+    head,
+    member_at: position + long_head_bytes,
+    member_size: Int(packed.load_le64(position + 16)),
+    text_size: Int(packed.load_le64(position + 8)),
+  }
+}
+
+pub inline fn Record.value_at(self) -> Int { @member_at + @member_size }
+
+inline fn Record.trailer_at(self) -> Int { @member_at + @text_size }
+
+pub inline fn Record.end(self) -> Int { @trailer_at() + trailer_bytes }
+
 pub inline fn Record.start(self) -> Day { day_in(@head >> start_shift) }
+
+pub inline fn start_at(packed: [u8], position: Int) -> Day {
+  day_in(packed.load_le64(position) >> start_shift)
+}
 
 pub inline fn Record.stop(self) -> Day { day_in(@head >> stop_shift) }
 
 inline fn day_in(bits: u64) -> Day { Int(bits & ((1 << day_bits) - 1)) + earliest_day }
 
-pub inline fn Record.field(self) -> Field { Field.all[Int(@head >> field_shift)] }
+pub inline fn Record.field(self) -> Field {
+  match @head >> field_shift {
+    0 => :salary
+    1 => :hours
+    else => :membership
+  }
+}
 
-pub inline fn Record.member(self, packed: [u8]) -> [u8] { packed[@member_at..@value_at] }
+pub inline fn Record.member(self, packed: [u8]) -> [u8] { packed[@member_at..@value_at()] }
 
 pub inline fn Record.key(self, packed: [u8]) -> Key {
   Key { member: @member(packed), start: @start() }
 }
 
-pub inline fn Record.value(self, packed: [u8]) -> [u8] { packed[@value_at..@end - trailer_bytes] }
+pub inline fn Record.value(self, packed: [u8]) -> [u8] { packed[@value_at()..@trailer_at()] }
 
-pub inline fn Record.recorded(self, packed: [u8]) -> Int { Int.wrap(packed.load_le64(@end - 16)) }
-
-pub inline fn Record.source(self, packed: [u8]) -> Source {
-  Source { chunk: packed.load_le32(@end - 8), line: packed.load_le32(@end - 4) }
+pub inline fn Record.recorded(self, packed: [u8]) -> Int {
+  Int.wrap(packed.load_le64(@trailer_at()))
 }
 
-pub inline fn Record.member_size(self) -> Int { @value_at - @member_at }
+pub inline fn Record.source(self, packed: [u8]) -> Source {
+  Source { chunk: packed.load_le32(@trailer_at() + 8), line: packed.load_le32(@trailer_at() + 12) }
+}
 
-pub inline fn Record.value_size(self) -> Int { @end - trailer_bytes - @value_at }
+pub inline fn Record.value_size(self) -> Int { @text_size - @member_size }
 
 // These two return where their text ends in `row`, and may change the 16 bytes after it.
 pub inline fn Record.put_member(self, packed: [u8], edit row: [u8], at: Int) -> Int {
-  buffer.put_blocks<16>(edit row, at, packed, @member_at, @member_size())
+  buffer.put<16>(edit row, at, packed, @member_at, @member_size)
 }
 
 pub inline fn Record.put_value(self, packed: [u8], edit row: [u8], at: Int) -> Int {
-  buffer.put_blocks<16>(edit row, at, packed, @value_at, @value_size())
+  buffer.put<16>(edit row, at, packed, @value_at(), @value_size())
 }
 
 pub inline fn Record.has_member_of(self, other: Record, packed: [u8]) -> Bool {
-  @member_size() == other.member_size()
-    and are_same(packed, @member_at, other.member_at, @member_size())
+  @member_size == other.member_size and are_same(packed, @member_at, other.member_at, @member_size)
 }
 
 pub inline fn have_same_value(packed: [u8], position: Int, other_position: Int) -> Bool {
   (a, b) = (Record.at(packed, position), Record.at(packed, other_position))
-  a.value_size() == b.value_size() and are_same(packed, a.value_at, b.value_at, a.value_size())
+  a.value_size() == b.value_size() and are_same(packed, a.value_at(), b.value_at(), a.value_size())
 }
 
 inline fn are_same(packed: [u8], at: Int, other_at: Int, size: Int) -> Bool {
@@ -223,7 +255,7 @@ pub fn Move.new() -> Move { Move {} }
 pub fn Move.keep(edit self, packed: [u8], position: Int) -> Int {
   moved = copy @positions.get_or_insert(position, @kept.size)
   if moved == @kept.size {
-    @kept.extend(packed[position..Record.at(packed, position).end])
+    @kept.extend(packed[position..Record.at(packed, position).end()])
   }
 
   moved

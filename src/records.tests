@@ -14,7 +14,7 @@ test "an entry comes back from its record" (
 }
 
 test "so does one on either side of the longest short record" {
-  member = "m".repeat(each(228..234))
+  member = "m".repeat(each(251..258))
   entry = Entry { member, field: :membership, start: 0, stop: 1, value: "v", recorded: -1 }
   expect_round_trip(entry, Source { chunk: 1, line: 2 })
 }

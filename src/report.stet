@@ -35,7 +35,7 @@ pub fn Counts.add(edit self, more: Counts) {
 // Room for all of a row but its member, values and file names, and for the stray bytes after it.
 const row_bytes = 160
 
-const name_block_bytes = 32
+const name_block_bytes = 64
 
 // A file's name between commas, followed by a block of padding.
 data Name { padded: List<u8>, size: Size }
@@ -56,6 +56,12 @@ pub fn Origins.new(names: [List<u8>], take firsts: List<Place>) -> Origins {
   }
 }
 
+// Returns the file's name, and the line in it.
+inline fn Origins.find(self, source: Source) -> (read Name, Int) {
+  first = @firsts[source.chunk]
+  (@names[first.file], first.line + source.line)
+}
+
 // Rows that are waiting to be written.
 pub data Report {
   periods: Buffer = Buffer.new(),
@@ -69,8 +75,8 @@ pub fn Report.for_entries(count: Size, record_bytes: Size, origins: Origins) -> 
   Report { sources: Buffer.new(count * (record_bytes + 20 + origins.longest_name)) }
 }
 
-// `member` is any record of the member's.
-pub inline fn Report.add_period(edit self, member: Record, stretch: Stretch<Period>, packed: [u8]) {
+// `member` is the position of any of the member's records.
+pub inline fn Report.add_period(edit self, member: Int, stretch: Stretch<Period>, packed: [u8]) {
   days = (stretch.start, stretch.stop)
   match stretch.state {
     :outside => {}
@@ -112,7 +118,7 @@ fn add_conflict_names(edit out: Buffer, cells: [Cell; 3]) {
 // A verdict of none is for days that no entry covers, which `add_period` reports.
 pub inline fn Report.add_verdict(
   edit self,
-  member: Record,
+  member: Int,
   field: Field,
   stretch: Stretch<Verdict?>,
   packed: [u8],
@@ -126,7 +132,25 @@ pub inline fn Report.add_verdict(
   }
 }
 
-simd fn Report.add_source(
+// The usual row gets a copy of the code in which every size is known to be small.
+pub inline fn Report.add_source(
+  edit self,
+  winner: Int,
+  days: (Int, Int),
+  packed: [u8],
+  origins: Origins,
+) {
+  record = Record.at(packed, winner)
+  (name, line) = origins.find(record.source(packed))
+  if record.member_size <= 16 and 0 <= record.value_size() <= 16 and name.size <= name_block_bytes {
+    add_source_row(edit @sources, 32 + name_block_bytes, record, days, packed, name, line)
+  } else {
+    hint.cold_path()
+    @add_long_source(winner, days, packed, origins)
+  }
+}
+
+fn Report.add_long_source(
   edit self,
   winner: Int,
   days: (Int, Int),
@@ -135,16 +159,29 @@ simd fn Report.add_source(
 ) {
   hint.no_inline()
   record = Record.at(packed, winner)
-  edit row = @sources.room(row_bytes + (record.end - winner) + origins.longest_name)
+  (name, line) = origins.find(record.source(packed))
+  add_source_row(edit @sources, record.text_size + name.size, record, days, packed, name, line)
+}
+
+inline fn add_source_row(
+  edit out: Buffer,
+  text_bytes: Int,
+  record: Record,
+  days: (Int, Int),
+  packed: [u8],
+  name: Name,
+  line: Int,
+) {
+  edit row = out.room(row_bytes + text_bytes)
   var at = put_member_and_days(edit row, record, days, packed)
   at = put_field(edit row, at, record.field())
   at = record.put_value(packed, edit row, at)
-  at = put_place(edit row, at, record.source(packed), origins)
+  at = put_place(edit row, at, name, line)
   row[at] = '\n'
-  @sources.keep(at + 1)
+  out.keep(at + 1)
 }
 
-fn Report.add_missing(edit self, member: Record, field: Field, days: (Int, Int), packed: [u8]) {
+fn Report.add_missing(edit self, member: Int, field: Field, days: (Int, Int), packed: [u8]) {
   hint.no_inline()
   begin_row(edit @issues, member, days, packed)
   @issues.add("missing,")
@@ -155,7 +192,7 @@ fn Report.add_missing(edit self, member: Record, field: Field, days: (Int, Int),
 
 fn Report.add_conflict(
   edit self,
-  member: Record,
+  member: Int,
   field: Field,
   days: (Int, Int),
   rivals: [Int; 2],
@@ -170,8 +207,9 @@ fn Report.add_conflict(
     rival = Record.at(packed, position)
     @issues.push(',')
     add_value(edit @issues, rival, packed)
-    edit room = @issues.room(row_bytes + origins.longest_name)
-    size = put_place(edit room, 0, rival.source(packed), origins)
+    (name, line) = origins.find(rival.source(packed))
+    edit room = @issues.room(row_bytes + name.size)
+    size = put_place(edit room, 0, name, line)
     @issues.keep(size)
   }
 
@@ -179,9 +217,10 @@ fn Report.add_conflict(
   @counts.conflicts += 1
 }
 
-inline fn begin_row(edit out: Buffer, member: Record, days: (Int, Int), packed: [u8]) {
-  edit row = out.room(row_bytes + member.member_size())
-  size = put_member_and_days(edit row, member, days, packed)
+inline fn begin_row(edit out: Buffer, member: Int, days: (Int, Int), packed: [u8]) {
+  record = Record.at(packed, member)
+  edit row = out.room(row_bytes + record.member_size)
+  size = put_member_and_days(edit row, record, days, packed)
   out.keep(size)
 }
 
@@ -193,12 +232,12 @@ inline fn add_value(edit out: Buffer, record: Record, packed: [u8]) {
 
 inline fn put_member_and_days(
   edit row: [u8],
-  member: Record,
+  record: Record,
   days: (Int, Int),
   packed: [u8],
 ) -> Int {
   (start, stop) = days
-  at = member.put_member(packed, edit row, 0)
+  at = record.put_member(packed, edit row, 0)
   edit rest = row[at..at + 32]
   rest[0] = ','
   dates.put(edit rest[1..17], start)
@@ -227,9 +266,7 @@ inline fn put_field(edit row: [u8], at: Int, field: Field) -> Int {
 }
 
 // Puts a comma, the file's name, a comma and the line.
-inline fn put_place(edit row: [u8], at: Int, source: Source, origins: Origins) -> Int {
-  first = origins.firsts[source.chunk]
-  name = origins.names[first.file]
-  end = buffer.put_blocks<name_block_bytes>(edit row, at, name.padded, 0, name.size)
-  end + digits.put(edit row[end..end + digits.most_bytes], first.line + source.line)
+inline fn put_place(edit row: [u8], at: Int, name: Name, line: Int) -> Int {
+  end = buffer.put<name_block_bytes>(edit row, at, name.padded, 0, name.size)
+  end + digits.put(edit row[end..end + digits.most_bytes], line)
 }

@@ -44,40 +44,71 @@ pub simd fn Sweep.add_records(
       @begin_member(order[taken], first.start())
     }
 
-    taken += @add_member_records(first, packed, order[taken..], origins, edit out)
+    count = count_member(first, packed, order[taken..])
+    @add_member_records(count, packed, order[taken..], origins, edit out)
+    taken += count
   }
 }
 
-// Takes the records that have the member of the `first`, and returns how many those are.
+// How many of the records have the member of the first. It looks at only a few.
+inline fn count_member(first: Record, packed: [u8], order: [Int]) -> Int {
+  var known = 1
+  while order.get(2 * known) is some(position)
+      and Record.at(packed, position).has_member_of(first, packed) {
+    known *= 2
+  }
+
+  unknown = order[known..].first_items(known)
+  known
+    + unknown.partition_point(position => Record.at(packed, position).has_member_of(first, packed))
+}
+
+// Takes the first `count` records, which are the current member's.
 simd fn Sweep.add_member_records(
   edit self,
-  first: Record,
+  count: Int,
   packed: [u8],
   order: [Int],
   origins: Origins,
   edit out: Report,
-) -> Int {
-  for i, position in order {
+) {
+  hint.no_inline()
+  for i, position in order[..count] {
+    records.prefetch_ahead(packed, order, i)
     record = Record.at(packed, position)
-    if not record.has_member_of(first, packed) { return i }
-
     start = record.start()
-    while @next_due() < start { @close_day(@next_due(), first, packed, origins, edit out) }
+    while @next_due() < start { @close_day(packed, origins, edit out) }
 
-    edit track = @tracks[Int(record.field())]
+    field = Int(record.field())
     candidate = Candidate { position, recorded: record.recorded(packed), stop: record.stop() }
-    track.held.start(start, candidate, packed)
-    track.due = start
-  }
 
-  order.size
+    // On most days, all that happens is that one entry follows another. That needs no `close_day`.
+    is_whole_day = @is_only_one_due(start)
+      and i + 1 < order.size
+      and records.start_at(packed, order[i + 1]) != start
+    if is_whole_day and @tracks[field].held.hand_over(start, candidate) is some(ended) {
+      edit track = @tracks[field]
+      out.add_source(ended, (track.verdicts.since, start), packed, origins)
+      track.verdicts = Timeline.new(start, :settled(position))
+      track.due = candidate.stop
+      if track.show(:settled(position), packed) { @begin_period(start, true, packed, edit out) }
+    } else if @tracks[field].held.start(start, candidate, packed) {
+      @tracks[field].due = start
+    }
+  }
+}
+
+inline fn Sweep.is_only_one_due(self, day: Int) -> Bool {
+  Int(@tracks[0].due == day) + Int(@tracks[1].due == day) + Int(@tracks[2].due == day) == 1
 }
 
 // Reports the rest of the current member, whose records must all have been added.
 pub simd fn Sweep.finish_member(edit self, packed: [u8], origins: Origins, edit out: Report) {
-  first = Record.at(packed, @member.take() else return)
-  while @next_due() < no_day { @close_day(@next_due(), first, packed, origins, edit out) }
+  while @next_due() < no_day { @close_day(packed, origins, edit out) }
+  @member = none
 }
+
+inline fn Sweep.current_member(self) -> Int { @member else panic("only a member has days") }
 
 fn Sweep.begin_member(edit self, position: Int, first_day: Int) {
   @member = position
@@ -87,15 +118,12 @@ fn Sweep.begin_member(edit self, position: Int, first_day: Int) {
 
 inline fn Sweep.next_due(self) -> Int { min(@tracks[0].due, min(@tracks[1].due, @tracks[2].due)) }
 
-// Works out what holds from `day` on, and reports the stretches that this brings to an end.
-inline fn Sweep.close_day(
-  edit self,
-  day: Int,
-  member: Record,
-  packed: [u8],
-  origins: Origins,
-  edit out: Report,
-) {
+// Works out what holds from the next day that's due, and reports the stretches that this ends.
+simd fn Sweep.close_day(edit self, packed: [u8], origins: Origins, edit out: Report) {
+  hint.no_inline()
+  day = @next_due()
+  member = @current_member()
+
   // This has a bit for each field whose verdict may change.
   var to_judge: u32 = 0
   for i in 0..3 {
@@ -118,20 +146,15 @@ inline fn Sweep.close_day(
     if track.show(verdict, packed) { is_new_period = true }
   }
 
-  if is_new_period { @begin_period(day, is_covered, member, packed, edit out) }
+  if is_new_period { @begin_period(day, is_covered, packed, edit out) }
 }
 
-simd fn Sweep.begin_period(
-  edit self,
-  day: Int,
-  is_covered: Bool,
-  member: Record,
-  packed: [u8],
-  edit out: Report,
-) {
+simd fn Sweep.begin_period(edit self, day: Int, is_covered: Bool, packed: [u8], edit out: Report) {
   hint.no_inline()
   period: Period = if is_covered { :covered(@cells()) } else { :gap }
-  if @periods.advance(day, period) is some(ended) { out.add_period(member, ended, packed) }
+  if @periods.advance(day, period) is some(ended) {
+    out.add_period(@current_member(), ended, packed)
+  }
 }
 
 inline fn Sweep.cells(self) -> [Cell; 3] { [@tracks[0].cell, @tracks[1].cell, @tracks[2].cell] }
