@@ -1,5 +1,4 @@
 // Sweeps batches of records apart, and then joins the members that span them.
-import ./record_sort
 import ./records { Record }
 import ./report { Origins, Report }
 import ./sweep { Sweep }
@@ -9,8 +8,7 @@ import ./sweep { Sweep }
 // `last_member` is empty.
 pub data SweptBatch { first_member: List<u8>, between: Report, last_member: List<u8> }
 
-pub fn SweptBatch.of(packed: [u8], origins: Origins) -> SweptBatch {
-  order = record_sort.order(packed)
+pub fn SweptBatch.of(packed: [u8], order: [Int], origins: Origins) -> SweptBatch {
   first = member_at(packed, order[0])
   last = member_at(packed, order[order.size - 1])
   start = order.partition_point(position => member_at(packed, position) == first)

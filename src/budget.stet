@@ -8,7 +8,7 @@ const most_chunk_bytes = 64 << 20
 
 const usual_batch_bytes = 1 << 20
 
-// Smaller blocks would take too many reads.
+// A batch has a block of each run. Smaller ones would take too many reads.
 const least_block_bytes = 4 << 10
 
 const spill_file_bytes = 32 << 20
@@ -48,13 +48,15 @@ pub fn Budget.fan_in(self) -> Size {
   max(@batch_limit / least_block_bytes, 2)
 }
 
-// How much of each run a merge holds. `spilled_bytes` is the size of them all.
-pub fn Budget.block_bytes(self, run_count: Size, spilled_bytes: Size) -> Size {
+// How much a merge of these runs reads at a time.
+pub fn Budget.batch_bytes(self, run_count: Size, spilled_bytes: Size) -> Size {
   claim result >= 1
 
   // Runs that are too large for the system's cache come from the disk, which needs larger reads.
-  batch_bytes = max(max(usual_batch_bytes, spilled_bytes / 2048), run_count * least_block_bytes)
-  max(min(batch_bytes, @batch_limit) / max(run_count, 1), 1)
+  min(
+    max(max(usual_batch_bytes, spilled_bytes / 2048), run_count * least_block_bytes),
+    @batch_limit,
+  )
 }
 
 pub fn spill_file_count(input_bytes: Size) -> Size {
@@ -64,10 +66,10 @@ pub fn spill_file_count(input_bytes: Size) -> Size {
 test "sizes grow with the input, within the memory" {
   budget = Budget.of(1 << 30, 4)
   expect budget.chunk_bytes(0) == 1 << 20 and budget.chunk_bytes(1 << 40) == 64 << 20
-  expect budget.fan_in() == 3276 and budget.block_bytes(3276, 1 << 40) == 4097
+  expect budget.fan_in() == 3276 and budget.batch_bytes(3276, 1 << 40) == (1 << 30) / 80
 }
 
 test "no memory still makes progress" {
   budget = Budget.of(0, 4)
-  expect (budget.chunk_bytes(100), budget.block_bytes(2, 100), budget.fan_in()) == (1, 1, 2)
+  expect (budget.chunk_bytes(100), budget.batch_bytes(2, 100), budget.fan_in()) == (1, 2, 2)
 }

@@ -1,97 +1,104 @@
 // Merges spilled runs, a batch at a time.
-import ./records { Key, Record }
+import ./records
 import ./spill { Run, Spilled }
 
-// Reads a run a block at a time. `rest` is the part of the run after the `filled` bytes of the
-// block. `bounds` has where each whole record there starts, and where the last one ends. The first
-// `taken` records have been used.
-type Cursor {
-  rest: Run,
-  block: List<u8> = [],
-  filled: Size = 0,
-  bounds: List<Int> = [0],
-  taken: Size = 0,
-}
+// Records at some `positions`. The bytes between them mean nothing.
+pub data Batch { packed: List<u8> = [], positions: List<Int> = [] }
 
-fn Cursor.position(self) -> Int { @bounds[@taken] }
+// `rest` is what's left of a run, of which the next batch reads `share` bytes.
+type Cursor { rest: Run, share: Size }
 
-// The positions of the whole records that haven't been used.
-fn Cursor.waiting(self) -> [Int] { @bounds[@taken..@bounds.size - 1] }
-
-// Fills the block again once half of it is used. If the run has any records left, the block then
-// has at least one of them, however long it is.
-fn Cursor.top_up(edit self, edit spilled: Spilled, block_bytes: Size) {
-  if @rest.is_empty() { return }
-  if @filled - @position() > block_bytes / 2 and not @waiting().is_empty() { return }
-  @filled -= @position()
-  @block.copy_items(@position(), 0, @filled)
-  @taken = 0
-
-  var wanted = min(max(block_bytes, @filled), @filled + @rest.byte_count)
-  loop {
-    @block.grow_to(wanted, 0)
-    @filled += spilled.read(edit @rest, edit @block[@filled..wanted])
-    records.list_bounds(@block[..@filled], edit @bounds)
-    if not @waiting().is_empty() { return }
-    if @rest.is_empty() { panic("a run ends with a whole record") }
-    wanted *= 2
-  }
-}
-
-inline fn Cursor.key_at(self, position: Int) -> Key { Record.at(@block, position).key(@block) }
+// The range of a batch's positions that came from one run, and whether that has more on disk.
+data Block { start: Size, end: Size, has_more: Bool }
 
 // Hands out the records of several runs in batches. No record comes before one in an earlier batch,
 // so sorting each batch, which any core can do, completes the merge.
-pub type Merge { spilled: Spilled, cursors: List<Cursor>, block_bytes: Size }
+pub type Merge { spilled: Spilled, cursors: List<Cursor>, batch_bytes: Size }
 
-pub fn Merge.new(take spilled: Spilled, runs: [Run], block_bytes: Size) -> Merge {
-  require block_bytes > 0
-
-  Merge { spilled, cursors: runs.map(run => Cursor { rest: run }), block_bytes }
+pub fn Merge.new(take spilled: Spilled, runs: [Run], batch_bytes: Size) -> Merge {
+  cursors = runs.map(run => Cursor { rest: run, share: batch_bytes / runs.size })
+  Merge { spilled, cursors, batch_bytes }
 }
 
 pub fn Merge.into_spilled(take self) -> Spilled { take @spilled }
 
-// Returns about a block for each run, or none when they're all used up.
-pub fn Merge.next_batch(edit self) -> List<u8>? {
-  full_size = @cursors.size * @block_bytes
-  var batch = List<u8>()
-  batch.reserve_exact(full_size)
+// Reads a block of each run, and returns the records that can't be preceded by one that's still on
+// disk. The others are read again next time, which is cheaper than keeping them.
+pub fn Merge.next_batch(edit self) -> Batch? {
+  @cursors.retain(cursor => not cursor.rest.is_empty())
+  if @cursors.is_empty() { return none }
 
-  // One round is enough, unless the runs hardly overlap, as when the input was sorted already.
+  least_share = @batch_bytes / @cursors.size / 32 + 1
+  var batch = Batch {}, blocks = List<Block>()
+  batch.packed.reserve_exact(
+    @cursors.sum(cursor => min(cursor.share + least_share, cursor.rest.byte_count))
+  )
+  for cursor in @cursors {
+    blocks.push(batch.add_block(@spilled, cursor.rest, cursor.share + least_share))
+  }
+
+  @advance(batch.keep_ready(blocks))
+  batch
+}
+
+// Reads about `size` bytes of the run, but at least one record, however long it is.
+fn Batch.add_block(edit self, spilled: Spilled, run: Run, size: Size) -> Block {
+  (at, start) = (@packed.size, @positions.size)
+  var wanted = min(size, run.byte_count)
   loop {
-    size_before = batch.size
-    @add_ready(edit batch)
-    if batch.size == size_before or batch.size >= full_size / 4 { break }
-  }
+    @packed.grow_to(at + wanted, 0)
+    spilled.peek(run, edit @packed[at..])
+    @packed.truncate(records.list_positions(@packed, at, edit @positions))
+    if @packed.size > at {
+      return Block { start, end: @positions.size, has_more: @packed.size - at < run.byte_count }
+    }
 
-  if batch.is_empty() { none } else { batch }
+    if wanted == run.byte_count { panic("a run ends with a whole record") }
+    wanted = min(2 * wanted, run.byte_count)
+  }
 }
 
-// Moves to the batch those records that can't be preceded by one that's still on disk.
-fn Merge.add_ready(edit self, edit batch: List<u8>) {
-  for edit cursor in @cursors { cursor.top_up(edit @spilled, @block_bytes) }
+// Drops the records that have to wait, and returns how many bytes of each block are left.
+simd fn Batch.keep_ready(edit self, blocks: [Block]) -> List<Size> {
+  limit = @lowest_last(blocks)
+  var sizes = List<Size>(), kept = 0
+  for block in blocks {
+    var count = block.end - block.start
+    if limit is some(highest) {
+      found = @positions[block.start..block.end]
+      count = found.partition_point(position => not records.precedes(@packed, highest, position))
+    }
 
-  counts = ready_counts(@cursors)
+    end = @positions.get(block.start + count) else @packed.size
+    sizes.push(end - @positions[block.start])
+    @positions.copy_items(block.start, kept, count)
+    kept += count
+  }
+
+  @positions.truncate(kept)
+  sizes
+}
+
+// The position of the lowest record that has one on disk right after it.
+inline fn Batch.lowest_last(self, blocks: [Block]) -> Int? {
+  var lowest: Int? = none
+  for block in blocks {
+    if not block.has_more { continue }
+    last = @positions[block.end - 1]
+    if lowest is some(so_far) and records.precedes(@packed, so_far, last) { continue }
+    lowest = last
+  }
+
+  lowest
+}
+
+// Each run's share moves toward its part of this batch. So few bytes are read twice even if the
+// runs hardly overlap, as when the input was sorted already.
+fn Merge.advance(edit self, used_sizes: [Size]) {
+  total = used_sizes.sum()
   for i, edit cursor in @cursors {
-    if counts[i] == 0 { continue }
-    start = cursor.position()
-    cursor.taken += counts[i]
-    batch.extend(cursor.block[start..cursor.position()])
+    @spilled.skip(edit cursor.rest, used_sizes[i])
+    part = Int(i128(@batch_bytes) * used_sizes[i] / total)
+    cursor.share = (7 * cursor.share + part) / 8
   }
-}
-
-fn ready_counts(cursors: [Cursor]) -> List<Int> {
-  limit = cursors
-    .filter_map(cursor => {
-      if cursor.rest.is_empty() { none } else { cursor.key_at(try cursor.waiting().last()) }
-    })
-    .min()
-
-  cursors.map(cursor => {
-    waiting = cursor.waiting()
-    highest = limit else return waiting.size
-    if waiting.first() is some(first) and cursor.key_at(first) > highest { return 0 }
-    waiting.partition_point(position => cursor.key_at(position) <= highest)
-  })
 }

@@ -2,12 +2,13 @@ import system { FakeDisk }
 import ./buffer { Buffer }
 import ./entries { Entry, Source }
 import ./record_sort
+import ./records { Record }
 import ./spill { Space, Spill }
 
 with Fs, Disk, FileInfo, FileControl = FakeDisk.new()
 
 type Small = Int where 0 <= it < 4
-type BlockBytes = Int where 1 <= it <= 300
+type BatchBytes = Int where 1 <= it <= 3000
 
 // `member` gives a member's length, so that some records are longer than a block.
 data Row { member: Small, day: Small }
@@ -36,7 +37,7 @@ fn split_records(packed: [u8]) -> List<[u8]> {
 
 test "a merge gives every record once, in order" (
   runs: List<List<Row>>,
-  block_bytes: BlockBytes,
+  batch_bytes: BatchBytes,
   extra_files: Small,
 ) {
   to = Spill.new(".", 1 + extra_files)
@@ -45,8 +46,11 @@ test "a merge gives every record once, in order" (
     chunks.map(packed => to.write(packed, record_sort.order(packed)))
   }
 
-  var merge = Merge.new(to.finish(written), written, block_bytes), merged = List<u8>()
-  while merge.next_batch() is some(batch) { merged.append(record_sort.sorted(batch)) }
+  var merge = Merge.new(to.finish(written), written, batch_bytes), merged = List<u8>()
+  while merge.next_batch() is some(batch) {
+    order = batch.positions.sorted_by(at => Record.at(batch.packed, at).key(batch.packed))
+    merged.append(records.gather(batch.packed, order))
+  }
 
   expect split_records(merged).is_sorted_by(record => Record.at(record, 0).key(record))
   expect split_records(merged).sorted() == split_records(chunks.flatten()).sorted()

@@ -17,13 +17,22 @@ const few_records = 12
 // Positions of records whose members are known to share their first `depth` bytes.
 data Group { start: Size, end: Size, depth: Size }
 
-// Returns the records' positions in sorted order. No member may have a zero byte.
+// Returns the positions of all the records, in sorted order. No member may have a zero byte.
 pub fn order(packed: [u8]) -> List<Int> {
+  var positions = List<Int>()
+  spread = list_positions(packed, edit positions)
+  sort_within(spread, packed, edit positions)
+  positions
+}
+
+// The same for some of the records.
+pub fn sort(packed: [u8], edit positions: [Int]) {
+  sort_within(Spread.of(packed, positions, 0), packed, edit positions)
+}
+
+fn sort_within(whole: Spread, packed: [u8], edit positions: [Int]) {
   // This leaves a key enough bits for any day, or any byte.
   require packed.size < 1 << 40
-
-  var positions = List<Int>()
-  whole = list_positions(packed, edit positions)
 
   // These are a list and not a recursion, since a member can be any length.
   var pending: List<Group> = [Group { start: 0, end: positions.size, depth: 0 }]
@@ -36,11 +45,7 @@ pub fn order(packed: [u8]) -> List<Int> {
       sort_group(packed, edit part, group, spread, edit pending)
     }
   }
-
-  positions
 }
-
-pub fn sorted(packed: [u8]) -> List<u8> { records.gather(packed, order(packed)) }
 
 // Adds the records that it leaves tied to `pending`.
 fn sort_group(

@@ -23,7 +23,7 @@ fn unpack(packed: [u8]) -> List<[u8]> {
 }
 
 fn expect_like_plain_sort(packed: [u8]) {
-  expect unpack(sorted(packed))
+  expect unpack(records.gather(packed, order(packed)))
     == unpack(packed).sorted_by(record => Record.at(record, 0).key(record))
 }
 

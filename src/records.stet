@@ -112,15 +112,16 @@ pub inline fn end_of(packed: [u8], position: Int) -> Int? {
   if end <= packed.size { end } else { none }
 }
 
-// Replaces `bounds` with where each whole record starts, and where the last of them ends.
-pub fn list_bounds(packed: [u8], edit bounds: List<Int>) {
+// Adds the position of each whole record from `start` on, and returns where the last of them ends.
+pub fn list_positions(packed: [u8], start: Size, edit positions: List<Int>) -> Int {
   hint.no_inline()
-  bounds.clear()
-  var at = 0
-  loop {
-    bounds.push(at)
-    at = end_of(packed, at) else return
+  var at: Int = start
+  while end_of(packed, at) is some(end) {
+    positions.push(at)
+    at = end
   }
+
+  at
 }
 
 // Returns the records at the given positions, in that order.
@@ -241,9 +242,25 @@ pub inline fn have_same_value(packed: [u8], position: Int, other_position: Int) 
 }
 
 inline fn are_same(packed: [u8], at: Int, other_at: Int, size: Int) -> Bool {
-  (a, b) = (packed[at..at + 16], packed[other_at..other_at + 16])
-  shared = masks.bitmask_x16(k => a[k] != b[k]).trailing_zeros()
+  shared = shared_size(packed, at, other_at)
   shared >= size or (shared == 16 and packed[at..at + size] == packed[other_at..other_at + size])
+}
+
+// Whether the one record's key is below the other's.
+pub inline fn precedes(packed: [u8], position: Int, other_position: Int) -> Bool {
+  (a, b) = (Record.at(packed, position), Record.at(packed, other_position))
+  shared = shared_size(packed, a.member_at, b.member_at)
+  if shared < min(16, min(a.member_size, b.member_size)) {
+    packed[a.member_at + shared] < packed[b.member_at + shared]
+  } else {
+    a.key(packed) < b.key(packed)
+  }
+}
+
+// How many bytes are the same at two places, up to 16.
+inline fn shared_size(packed: [u8], at: Int, other_at: Int) -> Int {
+  (a, b) = (packed[at..at + 16], packed[other_at..other_at + 16])
+  masks.bitmask_x16(k => a[k] != b[k]).trailing_zeros()
 }
 
 // Copies some of a list's records to a new one, each only once.

@@ -81,22 +81,31 @@ pub fn Spill.finish(take self, runs: [Run]) -> Spilled {
   spilled
 }
 
-// Moves the run's next bytes to `into`, and returns their number, which is short only at its end.
-pub fn Spilled.read(edit self, edit run: Run, edit into: [u8]) -> Size {
+// Fills `into` with the run's first bytes.
+pub fn Spilled.peek(self, run: Run, edit into: [u8]) {
+  require into.size <= run.byte_count
+
   var done = 0
-  while done < into.size and not run.is_empty() {
-    edit extent = run.extents[0]
+  for extent in run.extents {
+    if done == into.size { return }
     size = min(into.size - done, extent.end - extent.start)
     file = @files[extent.file] else panic("a file stays open until it has been read")
     if file.read_at(extent.start, edit into[done..done + size]) < size { fail file.error(:changed) }
+    done += size
+  }
+}
 
+// Drops the run's first bytes.
+pub fn Spilled.skip(edit self, edit run: Run, byte_count: Size) {
+  run.byte_count -= byte_count
+  var done = 0
+  while done < byte_count {
+    edit extent = run.extents[0]
+    size = min(byte_count - done, extent.end - extent.start)
     done += size
     extent.start += size
     @unread[extent.file] -= size
     if @unread[extent.file] == 0 { @files[extent.file] = none }
     if extent.start == extent.end { run.extents.remove(0) }
   }
-
-  run.byte_count -= done
-  done
 }

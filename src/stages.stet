@@ -8,6 +8,7 @@ import ./input { Input, Numbering }
 import ./merge { Merge }
 import ./output { Output }
 import ./record_sort
+import ./records
 import ./report { Origins, Report }
 import ./spill { Run, Space, Spill, Spilled }
 
@@ -55,7 +56,10 @@ fn merge_round(take sorted: Sorted, temp: Path, budget: Budget) -> Sorted {
         Merge.next_batch,
         :in_order,
         Run.new(),
-        batch => record_sort.sorted(batch),
+        (take batch) => {
+          record_sort.sort(batch.packed, edit batch.positions)
+          records.gather(batch.packed, batch.positions)
+        },
         (edit run, take batch) => run.append(to.write_to(0, batch)),
       )
 
@@ -68,7 +72,7 @@ fn merge_round(take sorted: Sorted, temp: Path, budget: Budget) -> Sorted {
 }
 
 fn merge_of(take spilled: Spilled, runs: [Run], budget: Budget) -> Merge {
-  Merge.new(spilled, runs, budget.block_bytes(runs.size, runs.sum(run => run.byte_count)))
+  Merge.new(spilled, runs, budget.batch_bytes(runs.size, runs.sum(run => run.byte_count)))
 }
 
 type Progress { edges: Edges, out: Output }
@@ -92,7 +96,10 @@ pub fn sweep_runs(
     Merge.next_batch,
     :in_order,
     Progress { edges: Edges.new(), out },
-    batch => SweptBatch.of(batch, origins),
+    (take batch) => {
+      record_sort.sort(batch.packed, edit batch.positions)
+      SweptBatch.of(batch.packed, batch.positions, origins)
+    },
     (edit progress, take batch) => progress.add(batch, origins),
   )
 
