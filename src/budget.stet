@@ -2,7 +2,7 @@
 // in the processor's caches, and they grow with the input only as far as the memory allows.
 
 // The input is cut into about this many chunks, each of which makes a run.
-const usual_run_count = 192
+const usual_run_count = 96
 const least_chunk_bytes = 1 << 20
 const most_chunk_bytes = 64 << 20
 

@@ -31,52 +31,53 @@ fn put_unlisted(edit room: [u8], day: time.DayNumber) {
   room[10] = ','
 }
 
-// `text` is the eight bytes of "YYYY-MM-".
-data Month { text: u64, first_day: i32, day_count: u8 }
+// A date's first two bytes and its last eight, with its day.
+data Known { century: u16, rest: u64, day: KnownDay }
 
-// This table runs from 1900 to 2099. A month's number is 12 times its year, plus 1 to 12.
-const first_month = 1900 * 12 + 1
-const month_count = 200 * 12
+// This table runs from 1960-01-01 to 2059-12-31. It can't be longer, as a slot ignores the century.
+const first_known = -3653
+const last_known = 32_871
+const slot_count = 101 * 12 * 32
 
-const listed_months = list_months()
+type KnownDay = i32 where first_known <= it <= last_known
 
-fn list_months() -> [Month; month_count] {
-  var months = [Month { text: 0, first_day: 0, day_count: 0 }; month_count]
-  for i, edit month in months {
-    first_day = first_day_of(first_month + i)
-    month = Month {
-      text: date_text(first_day).bytes.load_le64(0),
-      first_day: i32(first_day),
-      day_count: u8(first_day_of(first_month + i + 1) - first_day),
-    }
+const known_dates = list_known_dates()
+
+fn list_known_dates() -> [Known; slot_count] {
+  var slots = [known(0); slot_count]
+  for day in first_known..=last_known {
+    date = known(day)
+    slots[slot_of(date.rest)] = date
   }
 
-  months
+  slots
 }
 
-fn first_day_of(month: Int) -> time.DayNumber {
-  text = "{(month - 1) / 12}-{((month - 1) % 12 + 1).zero_pad(2)}-01"
-  parse_unlisted(text) else panic("every month has a first day")
+fn known(day: Int) -> Known {
+  text = listed_dates.bytes[(day - first_listed) * 11..]
+  Known { century: text.load_le16(0), rest: text.load_le64(2), day: i32(day) }
+}
+
+// For the bytes of YY-MM-DD, one product adds up 384 times the year, 32 times the month and the
+// day.
+inline fn slot_of(rest: u64) -> Int {
+  pairs = digit_pairs(rest & 0x0f0f_000f_0f00_0f0f) & 0x00ff_0000_ff00_00ff
+  Int((pairs *% ((384 << 48) + (32 << 24) + 1)) >> 48)
 }
 
 // Reads YYYY-MM-DD.
 pub inline fn parse(text: [u8]) -> time.DayNumber? {
   require text.size == 10
 
-  // One product adds up 1200 times the century, 12 times the year in it, and the month. It's only
-  // a guess, which the month's own text then confirms.
-  word = text.load_le64(0)
-  pairs = digit_pairs(word & 0x000f_0f00_0f0f_0f0f) & 0x0000_ff00_00ff_00ff
-  index = Int(u16.wrap((pairs *% ((1200 << 40) + (12 << 24) + 1)) >> 40)) - first_month
-  if not (0 <= index < month_count) or listed_months[index].text != word {
-    hint.cold_path()
-    return parse_unlisted(text)
+  rest = text.load_le64(2)
+  if known_dates.get(slot_of(rest)) is some(date)
+      and date.rest == rest
+      and date.century == text.load_le16(0) {
+    return Int(date.day)
   }
 
-  month = listed_months[index]
-  days_before = (Int(text[8]) - '0') * 10 + (Int(text[9]) - '0') - 1
-  if not text[9].is_digit() or not (0 <= days_before < month.day_count) { return none }
-  month.first_day + days_before
+  hint.cold_path()
+  parse_unlisted(text)
 }
 
 fn parse_unlisted(text: [u8]) -> time.DayNumber? {
@@ -100,11 +101,11 @@ pub inline fn parse_clock(text: [u8]) -> Int? {
 
 const midnight_text = "00:00:00".bytes.load_le64(0)
 
-// Given a digit in each byte, puts in each the two-digit number that starts there.
-inline fn digit_pairs(digits: u64) -> u64 { digits *% 10 +% (digits >> 8) }
+// Given a digit in each byte, puts in each but the last the two-digit number that starts there.
+inline fn digit_pairs(digits: u64) -> u64 { (digits *% ((10 << 8) + 1)) >> 8 }
 
 test "dates, real or not, are read as the time library reads them" {
-  year = each(0, 1899, 1900, 1970, 2000, 2023, 2024, 2099, 2100, 7362, 9999)
+  year = each(0, 1899, 1900, 1959, 1960, 1970, 2000, 2023, 2024, 2059, 2060, 2099, 2100, 7362, 9999)
   for month in 0..26 {
     for day in 0..34 {
       text = "{year.zero_pad(4)}-{month.zero_pad(2)}-{day.zero_pad(2)}"

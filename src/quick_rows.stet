@@ -55,13 +55,12 @@ inline fn pack_by(
     }
 
     if row.stop <= row.start { return at }
-    value_size = row.kept_value_size(text) else return at
     records.add_from(
       edit packed,
       records.head_of(row.field, row.start, row.stop),
       text,
       (row.member_at, row.member_size),
-      (row.value_at, value_size),
+      (row.value_at, row.value_size),
       row.recorded,
       source,
     )
@@ -72,13 +71,20 @@ inline fn pack_by(
 }
 
 inline fn read_in_any_order(text: [u8], start: Int, columns: [Column], edit row: Row) -> Int? {
-  var end = start - 1
+  var end = start - 1, value_end = 0
   for i, column in columns {
     if i > 0 and text[end] != ',' { return none }
-    end = try read_cell(text, end + 1, column, edit row)
+    if column is :value {
+      row.value_at = end + 1
+      end = try read_cell(text, end + 1, :ignored, edit row)
+      value_end = end
+    } else {
+      end = try read_cell(text, end + 1, column, edit row)
+    }
   }
 
-  end
+  // The value is read last, since its field may come after it.
+  if read_cell(text, row.value_at, :value, edit row) == value_end { end } else { none }
 }
 
 // The same with its loop unrolled, for columns in the order that the README lists them.
@@ -117,11 +123,7 @@ inline fn read_cell(text: [u8], at: Int, column: Column, edit row: Row) -> Int? 
       row.stop = open_end
       at
     }
-    :value => {
-      row.value_at = at
-      row.value_size = try plain_size(text, at)
-      at + row.value_size
-    }
+    :value => at + try read_value(text, at, edit row)
     :recorded => at + try read_recorded(text, at, edit row)
     :ignored => at + try plain_size(text, at)
   }
@@ -129,18 +131,16 @@ inline fn read_cell(text: [u8], at: Int, column: Column, edit row: Row) -> Int? 
 
 // How many bytes come before the next comma, quote or control character.
 inline fn plain_size(text: [u8], start: Int) -> Int? {
-  var size = 0
-  loop {
-    window = text[start + size..start + size + window_bytes]
-    stops = masks.bitmask_x32(k => {
-      (window[k] == ',') | (window[k] == '"') | (window[k] < ' ') | (window[k] == 0x7f)
-    })
+  window = text[start..start + window_bytes]
+  stops = masks.bitmask_x32(k => ends_plain_text(window[k]))
+  if stops != 0 { return Int(stops.trailing_zeros()) }
 
-    if stops != 0 { return size + stops.trailing_zeros() }
-    hint.cold_path()
-    size += window_bytes
-    if start + size > text.size - window_bytes { return none }
-  }
+  hint.cold_path()
+  text[start..].find_where(ends_plain_text)
+}
+
+inline fn ends_plain_text(byte: u8) -> Bool {
+  (byte == ',') | (byte == '"') | (byte <= 0x1f) | (byte == 0x7f)
 }
 
 inline fn label_size(text: [u8], at: Int) -> Int? {
@@ -152,32 +152,32 @@ inline fn is_unpadded(text: [u8], at: Int, size: Int) -> Bool {
   size > 0 and text[at] != ' ' and text[at + size - 1] != ' '
 }
 
-// The size of the value as it's kept. This needs the field, which may come later in the row.
-inline fn Row.kept_value_size(self, text: [u8]) -> Int? {
-  if @field is :membership {
-    if is_unpadded(text, @value_at, @value_size) { @value_size } else { none }
-  } else {
-    number_size(text[@value_at..@value_at + window_bytes], @value_size)
-  }
+// Returns the cell's size. The row's field has to be known.
+inline fn read_value(text: [u8], at: Int, edit row: Row) -> Int? {
+  row.value_at = at
+  if row.field is not :membership { return read_number(text[at..at + window_bytes], edit row) }
+  row.value_size = try label_size(text, at)
+  row.value_size
 }
 
-// The size of a number without the zeros that end its fraction.
-inline fn number_size(window: [u8], size: Int) -> Int? {
+// Returns the cell's size. The value leaves out the zeros that end a fraction.
+inline fn read_number(window: [u8], edit row: Row) -> Int? {
   require window.size == window_bytes
 
-  if not (0 < size < window_bytes) { return none }
-  cell = (u32(1) << size) - 1
-  others = cell & ~masks.bitmask_x32(k => ('0' <= window[k]) & (window[k] <= '9'))
-  if window[0] == '0' and window[1].is_digit() { return none }
-  if others == 0 { return size }
-
-  point = Int(others.trailing_zeros())
-  if others & (others - 1) != 0 or not (0 < point < size - 1) or window[point] != '.' {
-    return none
+  others = ~masks.bitmask_x32(k => ('0' <= window[k]) & (window[k] <= '9'))
+  whole_size = Int(others.trailing_zeros())
+  if not (0 < whole_size < window_bytes) or (window[0] == '0' and whole_size > 1) { return none }
+  if window[whole_size] != '.' {
+    row.value_size = whole_size
+    return whole_size
   }
 
-  kept = Int((cell & ~masks.bitmask_x32(k => window[k] == '0')).bit_width())
-  kept - Int(kept == point + 1)
+  size = masks.first_set_bit(masks.clear_first_set_bit(others))
+  if not (whole_size + 1 < size < window_bytes) { return none }
+  nonzeros = ((u32(1) << size) - 1) & ~masks.bitmask_x32(k => window[k] == '0')
+  kept = Int(nonzeros.bit_width())
+  row.value_size = if kept == whole_size + 1 { whole_size } else { kept }
+  size
 }
 
 inline fn read_field(window: [u8], edit row: Row) -> Int? {

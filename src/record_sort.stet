@@ -171,18 +171,18 @@ fn Scale.of(spread: Spread, most_keys: Int) -> Scale {
 simd fn add_keys(packed: [u8], edit handles: [Int], depth: Size, scale: Scale, position_bits: Int) {
   require 0 <= position_bits <= 40
 
+  day_weight = Int(scale.has_day) << position_bits
+  member_weight = (if scale.has_day { Int(scale.day_count) } else { 1 }) << position_bits
+  lowest = weighted_sum(scale.lowest, scale.weights)
   for edit handle in handles {
     record = Record.at(packed, handle)
-    window = window_of(packed, record, depth)
-    var key = 0
-    for k in 0..window_bytes {
-      key += Int(window[k] - scale.lowest[k]) * Int(scale.weights[k])
-    }
-
-    if scale.has_day {
-      key = key * scale.day_count + (record.start() - scale.first_day)
-    }
-
-    handle |= key << position_bits
+    member = weighted_sum(window_of(packed, record, depth), scale.weights) - lowest
+    handle += member * member_weight + (record.start() - scale.first_day) * day_weight
   }
+}
+
+inline fn weighted_sum(window: Window, weights: [u32; window_bytes]) -> Int {
+  var sum = 0
+  for k in 0..window_bytes { sum += Int(window[k]) * Int(weights[k]) }
+  sum
 }

@@ -20,7 +20,7 @@ const long_head_bytes = 24
 const trailer_bytes = 16
 const long_mark = 255
 
-const prefetch_distance = 24
+const prefetch_distance = 32
 
 const day_bits = 22
 const start_shift = 16
@@ -149,7 +149,7 @@ pub simd fn gather(packed: [u8], positions: [Int]) -> List<u8> {
 pub inline fn prefetch_ahead(packed: [u8], positions: [Int], i: Int) {
   later = positions.get(i + prefetch_distance) else return
   packed.prefetch(later)
-  packed.prefetch(later + 40)
+  packed.prefetch(later + 47)
 }
 
 // A position or a size. No list of records is this long, as `record_sort` requires too.
@@ -187,15 +187,15 @@ inline fn Record.trailer_at(self) -> Int { @member_at + @text_size }
 
 pub inline fn Record.end(self) -> Int { @trailer_at() + trailer_bytes }
 
-pub inline fn Record.start(self) -> Day { day_in(@head >> start_shift) }
+pub inline fn Record.start(self) -> Int { day_in(@head >> start_shift) }
 
-pub inline fn start_at(packed: [u8], position: Int) -> Day {
+pub inline fn start_at(packed: [u8], position: Int) -> Int {
   day_in(packed.load_le64(position) >> start_shift)
 }
 
-pub inline fn Record.stop(self) -> Day { day_in(@head >> stop_shift) }
+pub inline fn Record.stop(self) -> Int { day_in(@head >> stop_shift) }
 
-inline fn day_in(bits: u64) -> Day { Int(bits & ((1 << day_bits) - 1)) + earliest_day }
+inline fn day_in(bits: u64) -> Int { Int(bits & ((1 << day_bits) - 1)) + earliest_day }
 
 pub inline fn Record.field(self) -> Field {
   match @head >> field_shift {
