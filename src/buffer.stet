@@ -7,11 +7,11 @@ const step_bytes = 8 << 10
 
 pub type Buffer { bytes: List<u8>, size: Int }
 
-// Takes more memory only once it's past `capacity`.
-pub fn Buffer.new(capacity: Size = 0) -> Buffer {
-  var bytes = List<u8>()
-  if capacity > 0 { bytes.reserve_exact(capacity + 2 * step_bytes) }
-  Buffer { bytes, size: 0 }
+pub fn Buffer.new() -> Buffer { Buffer { bytes: [], size: 0 } }
+
+// Takes the memory for `more` bytes now, so that the buffer isn't moved as it grows.
+pub fn Buffer.reserve(edit self, more: Size) {
+  @bytes.reserve_exact(more + min(more, 2 * step_bytes))
 }
 
 // The next `size` bytes. What's written there counts only once it's kept.

@@ -129,14 +129,7 @@ fn each_piece<E>(
 }
 
 // How many of a chunk's lines were read, and what's wrong with the next one if that isn't all.
-pub type Tally { first: Place?, line_count: u32, problem: Problem? }
-
-pub fn Chunk.byte_count(self) -> Size {
-  match @lines {
-    :in_memory(text) => text.size
-    :in_file(_, start, end) => end - start
-  }
-}
+pub type Tally { first: Place?, pub readonly line_count: u32, problem: Problem? }
 
 // Adds the records of the chunk's entries, in the order of its lines.
 pub fn Chunk.pack(self, edit packed: Buffer) -> Tally {
@@ -145,7 +138,13 @@ pub fn Chunk.pack(self, edit packed: Buffer) -> Tally {
     match @lines {
       :in_memory(text) => pack_lines(text, @layout, edit source, edit packed)
       :in_file(file, start, end) => each_piece(file.open(), start, end, piece_bytes, text => {
+        is_first = source.line == 0
         pack_lines(text, @layout, edit source, edit packed)
+
+        // The other pieces are likely to pack to about the same size.
+        if is_first {
+          packed.reserve(packed.contents().size * ((end - start) / text.size) * 33 / 32)
+        }
       })
     }
   } catch Problem(found) {

@@ -18,8 +18,9 @@ const few_records = 12
 data Group { start: Size, end: Size, depth: Size }
 
 // Returns the positions of all the records, in sorted order. No member may have a zero byte.
-pub fn order(packed: [u8]) -> List<Int> {
+pub fn order(packed: [u8], likely_count: Size = 0) -> List<Int> {
   var positions = List<Int>()
+  positions.reserve_exact(likely_count)
   spread = list_positions(packed, edit positions)
   sort_within(spread, packed, edit positions)
   positions

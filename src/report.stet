@@ -72,7 +72,9 @@ pub data Report {
 
 // Most entries make one row of sources.csv, of about their record's size with a file's name.
 pub fn Report.for_entries(count: Size, record_bytes: Size, origins: Origins) -> Report {
-  Report { sources: Buffer.new(count * (record_bytes + 20 + origins.longest_name)) }
+  var rows = Report {}
+  rows.sources.reserve(count * (record_bytes + 20 + origins.longest_name))
+  rows
 }
 
 // `member` is the position of any of the member's records.

@@ -31,9 +31,10 @@ fn spill_runs(take chunks: Input, temp: Path) -> Sorted {
       :in_order,
       (List<Run>(), Numbering.new()),
       chunk => {
-        var packed = Buffer.new(chunk.byte_count())
+        var packed = Buffer.new()
         tally = chunk.pack(edit packed)
-        (to.write(packed.contents(), record_sort.order(packed.contents())), tally)
+        order = record_sort.order(packed.contents(), tally.line_count)
+        (to.write(packed.contents(), order), tally)
       },
       (edit done, (run, tally)) => {
         done.0.push(run)
