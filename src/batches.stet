@@ -28,8 +28,8 @@ pub fn SweptBatch.of(packed: [u8], order: [Int], origins: Origins) -> SweptBatch
 fn member_at(packed: [u8], position: Int) -> [u8] { Record.at(packed, position).member(packed) }
 
 // Sweeps the members at the edges of batches. `packed` has the records that its sweep needs, and is
-// cut down to those whenever it has doubled. So a member of any size takes little memory.
-pub type Edges { sweep: Sweep = Sweep.new(), packed: List<u8> = [], compact_size: Size = 0 }
+// cut down to those whenever they're under half of it. So a member of any size takes little memory.
+pub type Edges { sweep: Sweep = Sweep.new(), packed: List<u8> = [], record_count: Int = 0 }
 
 pub fn Edges.new() -> Edges { Edges {} }
 
@@ -43,9 +43,10 @@ pub fn Edges.add(edit self, sorted: [u8], origins: Origins) -> Report {
   }
 
   @sweep.add_records(@packed, order, origins, edit rows)
-  if @packed.size > 2 * @compact_size {
+  @record_count += order.size
+  if @record_count > 2 * @sweep.held_count() {
     @packed = @sweep.compact(@packed)
-    @compact_size = @packed.size
+    @record_count = @sweep.held_count()
   }
 
   rows

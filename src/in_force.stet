@@ -8,7 +8,8 @@ import ./records { Record }
 // Later than any day.
 pub const no_day = open_end + 1
 
-pub data Candidate { position: Int, recorded: Int, stop: Int }
+// In a heap, `value_head` is the value's first eight bytes, which settle most ties.
+pub data Candidate { position: Int, recorded: Int, stop: Int, value_head: u64 = 0 }
 
 // These hold positions. A dispute's are those of its lowest value and its highest.
 pub type Verdict = missing | settled(Int) | disputed(Int, Int)
@@ -16,7 +17,7 @@ pub type Verdict = missing | settled(Int) | disputed(Int, Int)
 // The `leader` was recorded later than every other entry that's held. An entry that a later one
 // outlasts can never win and isn't kept, so the leader is usually alone.
 //
-// Both heaps have all the others, with the latest recorded on top. One breaks ties by the lowest
+// The others go in both heaps, with the latest recorded on top. One breaks ties by the lowest
 // value and the other by the highest, so the latest of them all agree exactly when the two tops do.
 //
 // An entry that has ended stays until it reaches the top, or until the heaps are over twice their
@@ -71,9 +72,24 @@ inline fn InForce.challenge(edit self, leader: Candidate, candidate: Candidate, 
 
 fn InForce.set_aside(edit self, candidate: Candidate, packed: [u8]) {
   hint.no_inline()
-  @lowest.push(candidate, (a, b) => comes_first(a, b, :lowest, packed))
-  @highest.push(candidate, (a, b) => comes_first(a, b, :highest, packed))
+  value = Record.at(packed, candidate.position).value(packed)
+  rival = Candidate { ..candidate, value_head: value.load_le64_padded().swap_bytes() }
+  offer(edit @lowest, rival, (a, b) => comes_first(a, b, :lowest, packed))
+  offer(edit @highest, rival, (a, b) => comes_first(a, b, :highest, packed))
 }
+
+// Leaves out a candidate that could never reach the top.
+inline fn offer(
+  edit heap: Heap<Candidate>,
+  candidate: Candidate,
+  before: pure fn(Candidate, Candidate) -> Bool,
+) {
+  if heap.peek() is some(top) and top.stop >= candidate.stop and before(top, candidate) { return }
+  heap.push(candidate, before)
+}
+
+// About how many entries are held, and at least half as many.
+pub fn InForce.size(self) -> Int { Int(@leader is not none) + max(@lowest.size, @highest.size) }
 
 // Drops the entries that have ended by `day`. Returns the next end point at which the verdict may
 // change, or `no_day` if no entry is left. Call this once all of the day's entries have started.
@@ -92,7 +108,8 @@ fn InForce.tidy(edit self, day: Int, packed: [u8]) -> Int {
 
   @leader = none
   low = copy (@lowest.peek() else return no_day)
-  if @lowest.size > 1 { return min(low.stop, @top_of_highest().stop) }
+  high = @top_of_highest()
+  if low != high or @lowest.size > 1 or @highest.size > 1 { return min(low.stop, high.stop) }
 
   @leader = low
   @lowest.clear()
@@ -101,7 +118,7 @@ fn InForce.tidy(edit self, day: Int, packed: [u8]) -> Int {
 }
 
 fn InForce.top_of_highest(self) -> Candidate {
-  @highest.peek() else panic("both heaps have the same entries in force")
+  @highest.peek() else panic("both heaps have an entry that ends last")
 }
 
 // The verdict on the day that `move_to` was last given.
@@ -139,8 +156,15 @@ inline fn drop_ended(
   is_overgrown: Bool,
   before: pure fn(Candidate, Candidate) -> Bool,
 ) {
-  if is_overgrown { heap.retain(candidate => candidate.stop > day, before) }
-  while heap.peek() is some(top) and top.stop <= day { heap.pop(before) }
+  if not is_overgrown {
+    // Past this many pops, one pass over the heap is quicker.
+    for _ in 0..heap.size / 64 + 3 {
+      if not (heap.peek() is some(top) and top.stop <= day) { return }
+      heap.pop(before)
+    }
+  }
+
+  heap.retain(candidate => candidate.stop > day, before)
 }
 
 // Which value wins among entries that are equally recent.
@@ -148,6 +172,7 @@ type Tie = lowest | highest
 
 inline fn comes_first(a: Candidate, b: Candidate, tie: Tie, packed: [u8]) -> Bool {
   if a.recorded != b.recorded { return a.recorded > b.recorded }
+  if a.value_head != b.value_head { return (a.value_head < b.value_head) == (tie is :lowest) }
   wins_tie(a.position, b.position, tie, packed)
 }
 

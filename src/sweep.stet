@@ -173,6 +173,9 @@ inline fn Track.show(edit self, verdict: Verdict, packed: [u8]) -> Bool {
   replace(edit @cell, cell) != cell
 }
 
+// About how many records the sweep still needs.
+pub fn Sweep.held_count(self) -> Int { @tracks.sum(track => track.held.size()) }
+
 // Returns just the records that the sweep still needs, which are its `packed` from now on.
 pub fn Sweep.compact(edit self, packed: [u8]) -> List<u8> {
   var move = Move.new()

@@ -88,5 +88,17 @@ def check_deep_overlap():
     assert periods_in("deep") == [f"m,{DATES[0]},{DATES[-1]},,40,,"]
 
 
+# The same goes for entries that all disagree, and that each outlast the one before.
+def check_deep_conflict():
+    write_input("tied.csv", (("m", "hours", day, 150_000 + day, day, 0) for day in range(150_000)))
+    run("tied.csv", "tied", "16M", cores=4, exit_code=1)
+    assert periods_in("tied") == [
+        f"m,{DATES[0]},{DATES[0]},,0,,",
+        f"m,{DATES[1]},{DATES[-2]},,,,hours",
+        f"m,{DATES[-1]},{DATES[-1]},,149999,,",
+    ]
+
+
 check_shuffled_fund()
 check_deep_overlap()
+check_deep_conflict()
