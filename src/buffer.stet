@@ -1,6 +1,5 @@
 // A list of bytes with room past its end, so that short texts can be added by copies of a fixed
 // size.
-import hint
 
 // Room is zeroed this much at a time, so that it's still in the cache when it's written.
 const step_bytes = 8 << 10
@@ -20,10 +19,7 @@ pub inline fn Buffer.room(edit self, size: Int) -> edit [u8] {
   @bytes[@size..@size + size]
 }
 
-fn Buffer.grow(edit self, size: Int) {
-  hint.no_inline()
-  @bytes.grow_to(@size + size + min(@size, step_bytes), 0)
-}
+fn Buffer.grow(edit self, size: Int) { @bytes.grow_to(@size + size + min(@size, step_bytes), 0) }
 
 // Adds the first `size` bytes of the room.
 pub inline fn Buffer.keep(edit self, size: Int) { @size += size }
@@ -46,7 +42,6 @@ pub inline fn put<n>(edit to: [u8], at: Int, from: [u8], start: Int, size: Int) 
   if size <= n {
     to[at..at + n].copy_from(from[start..start + n])
   } else {
-    hint.cold_path()
     to[at..at + size].copy_from(from[start..start + size])
   }
 

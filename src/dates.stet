@@ -1,5 +1,4 @@
 // Reads and writes dates. The files are mostly dates, so the usual ones come from tables.
-import hint
 import time
 
 // The table runs from 1940-01-01 to 2079-12-31.
@@ -20,13 +19,11 @@ pub inline fn put(edit room: [u8], day: Int) {
     at = (day - first_listed) * 11
     room.copy_from(listed_dates.bytes[at..at + 16])
   } else {
-    hint.cold_path()
     put_unlisted(edit room, day)
   }
 }
 
 fn put_unlisted(edit room: [u8], day: time.DayNumber) {
-  hint.no_inline()
   room[..10].copy_from(date_text(day))
   room[10] = ','
 }
@@ -76,14 +73,10 @@ pub inline fn parse(text: [u8]) -> time.DayNumber? {
     return Int(date.day)
   }
 
-  hint.cold_path()
   parse_unlisted(text)
 }
 
-fn parse_unlisted(text: [u8]) -> time.DayNumber? {
-  hint.no_inline()
-  (try time.Date.parse(text)).day_number()
-}
+fn parse_unlisted(text: [u8]) -> time.DayNumber? { (try time.Date.parse(text)).day_number() }
 
 // Reads HH:MM:SS as seconds from midnight. It doesn't know leap seconds.
 pub inline fn parse_clock(text: [u8]) -> Int? {

@@ -1,5 +1,4 @@
 // Writes line numbers.
-import hint
 
 pub const most_bytes = 20
 
@@ -16,10 +15,7 @@ fn list_groups() -> [u32; 10_000] {
 pub inline fn put(edit room: [u8], number: Int) -> Int {
   require room.size == most_bytes
 
-  if not (0 < number < 100_000_000) {
-    hint.cold_path()
-    return put_any(edit room, number)
-  }
+  if not (0 < number < 100_000_000) { return put_any(edit room, number) }
 
   padded = u64(groups[u32(number) / 10_000]) | (u64(groups[u32(number) % 10_000]) << 32)
   zero_bits = Int((padded & 0x0f0f_0f0f_0f0f_0f0f).trailing_zeros()) & 56
@@ -28,7 +24,6 @@ pub inline fn put(edit room: [u8], number: Int) -> Int {
 }
 
 fn put_any(edit room: [u8], number: Int) -> Int {
-  hint.no_inline()
   text = "{number}"
   room[..text.size].copy_from(text)
   text.size

@@ -1,7 +1,6 @@
 // Holds the entries in force for one field of one member, and says which of them wins.
 //
 // An entry is known by its record's position in `packed`, which is read only to settle a tie.
-import hint
 import ./entries { open_end }
 import ./records { Record }
 
@@ -71,7 +70,6 @@ inline fn InForce.challenge(edit self, leader: Candidate, candidate: Candidate, 
 }
 
 fn InForce.set_aside(edit self, candidate: Candidate, packed: [u8]) {
-  hint.no_inline()
   value = Record.at(packed, candidate.position).value(packed)
   rival = Candidate { ..candidate, value_head: value.load_le64_padded().swap_bytes() }
   offer(edit @lowest, rival, (a, b) => comes_first(a, b, :lowest, packed))
@@ -99,7 +97,6 @@ pub inline fn InForce.move_to(edit self, day: Int, packed: [u8]) -> Int {
 }
 
 fn InForce.tidy(edit self, day: Int, packed: [u8]) -> Int {
-  hint.no_inline()
   is_overgrown = max(@lowest.size, @highest.size) > 2 * @tidy_size
   drop_ended(edit @lowest, day, is_overgrown, (a, b) => comes_first(a, b, :lowest, packed))
   drop_ended(edit @highest, day, is_overgrown, (a, b) => comes_first(a, b, :highest, packed))
@@ -127,7 +124,6 @@ pub inline fn InForce.verdict(self, packed: [u8]) -> Verdict {
 }
 
 fn InForce.verdict_of_heaps(self, packed: [u8]) -> Verdict {
-  hint.no_inline()
   low = (@lowest.peek() else return :missing).position
   high = @top_of_highest().position
   if records.have_same_value(packed, low, high) { :settled(low) } else { :disputed(low, high) }
@@ -177,7 +173,6 @@ inline fn comes_first(a: Candidate, b: Candidate, tie: Tie, packed: [u8]) -> Boo
 }
 
 fn wins_tie(position: Int, other_position: Int, tie: Tie, packed: [u8]) -> Bool {
-  hint.no_inline()
   (a, b) = (Record.at(packed, position), Record.at(packed, other_position))
   if a.value(packed) == b.value(packed) { return a.source(packed) < b.source(packed) }
   a.value(packed).less(b.value(packed)) == (tie is :lowest)

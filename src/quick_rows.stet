@@ -1,6 +1,5 @@
 // Packs the usual kind of row in one pass: one with no quotes, and no zeros before a number.
 // It stops at any other row, good or bad, and leaves that to `entries`, which has the last word.
-import hint
 import masks
 import time
 import ./buffer { Buffer }
@@ -135,7 +134,6 @@ inline fn plain_size(text: [u8], start: Int) -> Int? {
   stops = masks.bitmask_x32(k => ends_plain_text(window[k]))
   if stops != 0 { return Int(stops.trailing_zeros()) }
 
-  hint.cold_path()
   text[start..].find_where(ends_plain_text)
 }
 
@@ -210,7 +208,6 @@ inline fn read_recorded(text: [u8], at: Int, edit row: Row) -> Int? {
     row.recorded = midnight
     10
   } else {
-    hint.cold_path()
     size = try plain_size(text, at)
     row.recorded = (try time.parse(text[at..at + size])).micros()
     size

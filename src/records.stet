@@ -10,7 +10,6 @@
 //   2 u32s   its chunk and line
 //
 // So 16 bytes can be loaded from anywhere in a member or a value, without leaving the record.
-import hint
 import masks
 import ./buffer { Buffer }
 import ./entries { Day, Entry, Field, Source, earliest_day }
@@ -52,7 +51,6 @@ fn add_parts(
   recorded: Int,
   source: Source,
 ) {
-  hint.no_inline()
   text_size = member.size + value.size
   rest = text_size + trailer_bytes
   is_short = text_size < long_mark
@@ -85,7 +83,6 @@ pub inline fn add_from(
 ) {
   ((member_at, member_size), (value_at, value_size)) = (member, value)
   if not (0 <= member_size <= 32 and 0 <= value_size <= 32) {
-    hint.cold_path()
     (long_member, long_value) = (text[member_at..][..member_size], text[value_at..][..value_size])
     return add_parts(edit packed, head, long_member, long_value, recorded, source)
   }
@@ -114,7 +111,6 @@ pub inline fn end_of(packed: [u8], position: Int) -> Int? {
 
 // Adds the position of each whole record from `start` on, and returns where the last of them ends.
 pub fn list_positions(packed: [u8], start: Size, edit positions: List<Int>) -> Int {
-  hint.no_inline()
   var at: Int = start
   while end_of(packed, at) is some(end) {
     positions.push(at)
@@ -172,7 +168,6 @@ pub inline fn Record.at(packed: [u8], position: Int) -> Record {
     }
   }
 
-  hint.cold_path()
   Record {
     head,
     member_at: position + long_head_bytes,

@@ -2,7 +2,6 @@
 //
 // A row is written into room that's larger than it needs. Each `put` there returns where its text
 // ends, and may leave a few stray bytes after that, which the next one covers.
-import hint
 import ./buffer { Buffer }
 import ./dates
 import ./digits
@@ -147,7 +146,6 @@ pub inline fn Report.add_source(
   if record.member_size <= 16 and 0 <= record.value_size() <= 16 and name.size <= name_block_bytes {
     add_source_row(edit @sources, 32 + name_block_bytes, record, days, packed, name, line)
   } else {
-    hint.cold_path()
     @add_long_source(winner, days, packed, origins)
   }
 }
@@ -159,7 +157,6 @@ fn Report.add_long_source(
   packed: [u8],
   origins: Origins,
 ) {
-  hint.no_inline()
   record = Record.at(packed, winner)
   (name, line) = origins.find(record.source(packed))
   add_source_row(edit @sources, record.text_size + name.size, record, days, packed, name, line)
@@ -184,7 +181,6 @@ inline fn add_source_row(
 }
 
 fn Report.add_missing(edit self, member: Int, field: Field, days: (Int, Int), packed: [u8]) {
-  hint.no_inline()
   begin_row(edit @issues, member, days, packed)
   @issues.add("missing,")
   @issues.add(field.name)
@@ -201,7 +197,6 @@ fn Report.add_conflict(
   packed: [u8],
   origins: Origins,
 ) {
-  hint.no_inline()
   begin_row(edit @issues, member, days, packed)
   @issues.add("conflict,")
   @issues.add(field.name)

@@ -1,6 +1,5 @@
 // Sweeps through the start and end points of sorted records, and reports each stretch of a member's
 // history as it ends. The start points come in order, and the entries in force give the end points.
-import hint
 import ./entries { Field }
 import ./in_force { Candidate, InForce, Verdict, no_day }
 import ./records { Move, Record }
@@ -72,7 +71,6 @@ simd fn Sweep.add_member_records(
   origins: Origins,
   edit out: Report,
 ) {
-  hint.no_inline()
   for i, position in order[..count] {
     records.prefetch_ahead(packed, order, i)
     record = Record.at(packed, position)
@@ -120,7 +118,6 @@ inline fn Sweep.next_due(self) -> Int { min(@tracks[0].due, min(@tracks[1].due, 
 
 // Works out what holds from the next day that's due, and reports the stretches that this ends.
 simd fn Sweep.close_day(edit self, packed: [u8], origins: Origins, edit out: Report) {
-  hint.no_inline()
   day = @next_due()
   member = @current_member()
 
@@ -150,7 +147,6 @@ simd fn Sweep.close_day(edit self, packed: [u8], origins: Origins, edit out: Rep
 }
 
 simd fn Sweep.begin_period(edit self, day: Int, is_covered: Bool, packed: [u8], edit out: Report) {
-  hint.no_inline()
   period: Period = if is_covered { :covered(@cells()) } else { :gap }
   if @periods.advance(day, period) is some(ended) {
     out.add_period(@current_member(), ended, packed)
