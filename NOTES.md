@@ -9,6 +9,7 @@ SPEC.md is a brief, so the formats in README.md are our own. These choices chang
 - **Does a correction replace the whole entry that it corrects?** No. It wins only on its own days, and only for its own field. An entry can't be withdrawn, since the output has to cover every day that the input does.
 - **Does the end of a membership end the salary?** No. The three fields are independent, and a membership's value is just a label.
 - **Is a day that has a salary but no hours a gap?** It's covered, so it's in a period. The hours are listed as `missing`, and `gap` is kept for days with no entry at all.
+- **Do the start and end points have to be spilled apart?** We think not. One record has both, and is sorted by its start. The sweep gets the end points from the entries in force. This one changes no figure.
 
 ## Rules that always hold
 1. On any day, I get the value that was recorded last, whatever order the files and rows came in.
@@ -26,3 +27,5 @@ SPEC.md is a brief, so the formats in README.md are our own. These choices chang
 - A conflict names two of its entries: those whose values come first and last in byte order. A new row starts when either changes.
 - Two periods that touch are joined if the same fields are in conflict in both and the other values match, whatever the disputed values are.
 - Blank lines and a byte-order mark are skipped. A file with only a header is fine, but an empty one is refused.
+- An input file that's cut short, moved or replaced while it's being read may stop the run. Lines that are added to it after it's opened are ignored.
+- The result's three files can't be symbolic links, though the `--out` folder can.

@@ -22,10 +22,10 @@ It exits with 0 if there are no conflicts, and with 1 if the result has some. It
 | Option | Meaning |
 |-|-|
 | `--out FOLDER` | Where the result goes. It replaces an earlier one there. |
-| `--temp FOLDER` | Where to sort, if not in the `--out` folder. That takes about the size of the input, or twice that if the input is over about 25 GB (with four cores and the default memory). |
-| `--memory SIZE` | About how much memory to use, 1G by default. The entries in force for a member on one day, and any very long lines, come on top of that. |
+| `--temp FOLDER` | Where to sort, if not in the `--out` folder. That takes about two thirds of the size of the input, or up to twice that if the input is over about 200 GB or 3,000 files (with four cores and the default memory). |
+| `--memory SIZE` | About the most memory to use, 1G by default. It uses less where that's as fast. The entries in force for a member on one day, and any very long lines, come on top of that. |
 
-On four cores, 20 million shuffled entries (1.2 GB) take 3 seconds. 200 million (12 GB in, 24 GB out) take 70 seconds, much of it waiting for the disk, and 640 MB of memory.
+On four cores, ten years of a fund with 200,000 members (27 million shuffled entries, 1.8 GB in and 2.2 GB out) take about 1.2 seconds and 80 MB of memory, if the disk keeps up. `bench/make_fund.py FOLDER` writes that input.
 
 ## Input
 
@@ -51,17 +51,18 @@ If periods.csv is there, all three files are whole and come from one run. A fail
 
 ## How it works
 
-Chunks of lines become start and end points (src/input.stet, src/points.stet), which are sorted and spilled to disk as runs (src/point_sort.stet, src/spill.stet). The runs are merged in batches, and each member's points are swept in order of day (src/sweep.stet), with heaps of the entries in force (src/in_force.stet). src/stages.stet spreads that work over the cores.
+Each core reads a chunk of lines (src/input.stet), and packs each entry's start and end points into one record (src/records.stet). src/quick_rows.stet reads the usual rows, and src/entries.stet all the others. The records are sorted and spilled to disk as runs (src/record_sort.stet, src/spill.stet), which are merged in batches (src/merge.stet). Each member's points are then swept in order of day (src/batches.stet, src/sweep.stet), holding the entries in force (src/in_force.stet). src/stages.stet spreads that work over the cores, and src/output.stet syncs the result as it's written.
 
 ## What's proved, and what's tested
 
 Proved:
-- Among the entries that the sweep has started for a field and that haven't ended, the value that's picked is that of a latest recorded one, with that entry's line. A conflict is flagged exactly when the latest recorded ones disagree, and names two that do. There's no value and no conflict only if every entry has ended.
-- The step that cuts a history into stretches ends one exactly when what it's given changes, and starts the next where that one stops. So its stretches don't overlap or skip a day, and equal neighbors are joined.
+- The step that cuts a history into stretches ends one exactly when what it's given changes, and starts the next where that one stops. So its stretches don't overlap or skip a day, and neighbors that it's told are equal are joined. Every period comes from that step. Most rows of sources.csv take a shorter way, which is only tested.
 
-Checked on every run: each field's days are judged in order, and as many of a member's entries end as start.
+Checked on every run: that step is given its days in order.
 
-Only tested: everything that feeds those two steps or uses their answers. That's reading rows, telling which values are equal, sorting, spilling, merging, starting each entry on its first day, finding gaps and writing the files. So it's tested, and not proved, that the output covers exactly the input's days.
+Only tested: everything else. That's reading rows, sorting, spilling, merging, picking the latest recorded entry, flagging conflicts, telling which values are equal, finding gaps and writing the files. So it's tested, and not proved, that the right value wins and that the output covers exactly the input's days.
+- The quick ways of reading a row, sorting, picking a day's entry, and writing a date or a number are each compared with a plain one.
 - All three files are compared with a day-by-day model (src/model.tests) on generated inputs, with `--memory` from one byte up.
 - Crashes, power cuts, failing disks and two runs at once are simulated.
 - test/large.py compares the periods of half a million entries with a second model, and the results of one core with those of four.
+- test/fund.py runs a fund of a million entries, and compares some members' rows in all three files with a plain version.

@@ -52,7 +52,7 @@ pub fn Input.new(take paths: List<Path?>, budget: Budget) -> Input {
   Input { paths, budget, known_bytes }
 }
 
-// Returns none when every file has been read.
+// Returns none when every file has been handed out.
 pub fn Input.next_chunk(edit self) -> Chunk? {
   loop {
     if edit @current is some(file) and file.reader.fill(1) > 0 {

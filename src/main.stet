@@ -13,7 +13,7 @@ import ./output
 import ./report { Counts, Origins }
 import ./stages
 
-// Reading and writing take one core each, so more cores than this would only divide the memory.
+// Merging and writing take one core each, so more cores than this would only divide the memory.
 const most_cores = 8
 
 // Lines up dated salaries, hours and memberships into one history for each member.

@@ -42,7 +42,7 @@ simd fn sort_by_digit(from: [Int], edit to: [Int], edit counts: [u32], shift: Sh
   for number in from {
     edit next = counts[(number >> shift) & mask]
     to[next] = number
-    to.prefetch(Int(next) + 8)
+    to.prefetch(Int(next) + 8)  // This digit's next cache line.
     next += 1
   }
 }

@@ -19,6 +19,8 @@ const long_head_bytes = 24
 const trailer_bytes = 16
 const long_mark = 255
 
+// Most records fit in this.
+const usual_bytes = 48
 const prefetch_distance = 32
 
 const day_bits = 22
@@ -123,15 +125,15 @@ pub fn list_positions(packed: [u8], start: Size, edit positions: List<Int>) -> I
 // Returns the records at the given positions, in that order.
 pub simd fn gather(packed: [u8], positions: [Int]) -> List<u8> {
   var gathered = List<u8>()
-  gathered.reserve_exact(48 * (positions.size + 1))
+  gathered.reserve_exact(usual_bytes * (positions.size + 1))
   for i, position in positions {
     prefetch_ahead(packed, positions, i)
     end = Record.at(packed, position).end()
     size = gathered.size + end - position
 
     // A copy of a fixed size needs no call.
-    if end <= position + 48 <= packed.size {
-      gathered.extend(packed[position..position + 48])
+    if end <= position + usual_bytes <= packed.size {
+      gathered.extend(packed[position..position + usual_bytes])
       gathered.truncate(size)
     } else {
       gathered.extend(packed[position..end])
@@ -145,7 +147,7 @@ pub simd fn gather(packed: [u8], positions: [Int]) -> List<u8> {
 pub inline fn prefetch_ahead(packed: [u8], positions: [Int], i: Int) {
   later = positions.get(i + prefetch_distance) else return
   packed.prefetch(later)
-  packed.prefetch(later + 47)
+  packed.prefetch(later + (usual_bytes - 1))
 }
 
 // A position or a size. No list of records is this long, as `record_sort` requires too.

@@ -1,5 +1,5 @@
 // The command's stages: sort the input into runs, merge those until they're few, and sweep.
-// Each stage reads and writes in order, and does the work in between on every core.
+// Each stage hands out its work in order, does it on every core, and collects the results in order.
 import cores
 import ./batches { Edges, SweptBatch }
 import ./budget { Budget, spill_file_count }
