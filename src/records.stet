@@ -13,6 +13,9 @@
 import masks
 import ./buffer { Buffer }
 import ./entries { Day, Entry, Field, Source, earliest_day }
+import ./rules { Fact }
+
+part proofs/records
 
 const head_bytes = 8
 const long_head_bytes = 24
@@ -158,6 +161,8 @@ pub data Record { head: u64, member_at: Offset, member_size: Offset, text_size: 
 
 pub inline fn Record.at(packed: [u8], position: Int) -> Record {
   require 0 <= position < 1 << 40
+  claim is_whole(packed, position) == result.is_whole_in(packed)
+  claim if is_whole(packed, position) { result.is_at(packed, position) }
 
   head = packed.load_le64(position)
   member_size = u8.wrap(head >> 8)
@@ -178,6 +183,10 @@ pub inline fn Record.at(packed: [u8], position: Int) -> Record {
   }
 }
 
+pub inline fn Record.is_whole_in(self, packed: [u8]) -> Bool {
+  @member_size <= @text_size and @end() <= packed.size
+}
+
 pub inline fn Record.value_at(self) -> Int { @member_at + @member_size }
 
 inline fn Record.trailer_at(self) -> Int { @member_at + @text_size }
@@ -194,8 +203,10 @@ pub inline fn Record.stop(self) -> Int { day_in(@head >> stop_shift) }
 
 inline fn day_in(bits: u64) -> Int { Int(bits & ((1 << day_bits) - 1)) + earliest_day }
 
-pub inline fn Record.field(self) -> Field {
-  match @head >> field_shift {
+pub inline fn Record.field(self) -> Field { field_in(@head) }
+
+inline fn field_in(head: u64) -> Field {
+  match head >> field_shift {
     0 => :salary
     1 => :hours
     else => :membership
@@ -234,17 +245,29 @@ pub inline fn Record.has_member_of(self, other: Record, packed: [u8]) -> Bool {
 }
 
 pub inline fn have_same_value(packed: [u8], position: Int, other_position: Int) -> Bool {
+  claim if is_whole(packed, position) and is_whole(packed, other_position) {
+    result == (fact_at(packed, position).value == fact_at(packed, other_position).value)
+  }
+
   (a, b) = (Record.at(packed, position), Record.at(packed, other_position))
   a.value_size() == b.value_size() and are_same(packed, a.value_at(), b.value_at(), a.value_size())
 }
 
 inline fn are_same(packed: [u8], at: Int, other_at: Int, size: Int) -> Bool {
+  claim if 0 <= size and 0 <= at <= packed.size - size and 0 <= other_at <= packed.size - size {
+    result == (packed[at..at + size] == packed[other_at..other_at + size])
+  }
+
   shared = shared_size(packed, at, other_at)
   shared >= size or (shared == 16 and packed[at..at + size] == packed[other_at..other_at + size])
 }
 
 // Whether the one record's key is below the other's.
 pub inline fn precedes(packed: [u8], position: Int, other_position: Int) -> Bool {
+  claim if is_whole(packed, position) and is_whole(packed, other_position) {
+    result == fact_at(packed, position).sorts_before(fact_at(packed, other_position))
+  }
+
   (a, b) = (Record.at(packed, position), Record.at(packed, other_position))
   shared = shared_size(packed, a.member_at, b.member_at)
   if shared < min(16, min(a.member_size, b.member_size)) {
@@ -256,6 +279,10 @@ pub inline fn precedes(packed: [u8], position: Int, other_position: Int) -> Bool
 
 // How many bytes are the same at two places, up to 16.
 inline fn shared_size(packed: [u8], at: Int, other_at: Int) -> Int {
+  claim 0 <= result <= 16 and 0 <= at <= packed.size - 16 and 0 <= other_at <= packed.size - 16
+  claim every k in 0..result { packed[at + k] == packed[other_at + k] }
+  claim result == 16 or packed[at + result] != packed[other_at + result]
+
   (a, b) = (packed[at..at + 16], packed[other_at..other_at + 16])
   masks.bitmask_x16(k => a[k] != b[k]).trailing_zeros()
 }
