@@ -5,6 +5,7 @@
 const step_bytes = 8 << 10
 
 pub type Buffer { bytes: List<u8>, size: Int }
+  claim 0 <= @size <= @bytes.size
 
 pub fn Buffer.new() -> Buffer { Buffer { bytes: [], size: 0 } }
 
@@ -22,7 +23,11 @@ pub inline fn Buffer.room(edit self, size: Int) -> edit [u8] {
 fn Buffer.grow(edit self, size: Int) { @bytes.grow_to(@size + size + min(@size, step_bytes), 0) }
 
 // Adds the first `size` bytes of the room.
-pub inline fn Buffer.keep(edit self, size: Int) { @size += size }
+pub inline fn Buffer.keep(edit self, size: Int) {
+  require 0 <= size <= @bytes.size - @size
+
+  @size += size
+}
 
 pub fn Buffer.add(edit self, text: [u8]) {
   @room(text.size).copy_from(text)

@@ -38,12 +38,17 @@ Key is Ordered
 
 // A head without its sizes.
 pub inline fn head_of(field: Field, start: Day, stop: Day) -> u64 {
+  claim is_bare(result) and field_in(result) == field
+  claim day_in(result >> start_shift) == start and day_in(result >> stop_shift) == stop
+
   (u64(start - earliest_day) << start_shift)
     | (u64(stop - earliest_day) << stop_shift)
     | (u64(Int(field)) << field_shift)
 }
 
 pub fn add(edit packed: Buffer, entry: Entry, source: Source) {
+  claim adds_record((old packed).contents(), packed.contents(), Fact.of(entry, source))
+
   head = head_of(entry.field, entry.start, entry.stop)
   add_parts(edit packed, head, entry.member, entry.value, entry.recorded, source)
 }
@@ -56,6 +61,11 @@ fn add_parts(
   recorded: Int,
   source: Source,
 ) {
+  spec fact = fact_of(head, member, value, recorded, source)
+  proved require is_bare(head)
+  claim adds_record((old packed).contents(), packed.contents(), fact)
+
+  spec before = packed.contents()
   text_size = member.size + value.size
   rest = text_size + trailer_bytes
   is_short = text_size < long_mark
@@ -72,7 +82,22 @@ fn add_parts(
   room[size - rest..][..member.size].copy_from(member)
   room[size - rest + member.size..][..value.size].copy_from(value)
   put_trailer(edit room, size, recorded, source)
+  spec written = room
+  prove if size < 1 << 41 { begins_with(written, size, fact) } by {
+    if is_short {
+      sizes_fit_head(head, u8(member.size), u8(text_size))
+      prove room.load_le64(0) == head | (u64(member.size) << 8) | u64(text_size)
+    } else {
+      sizes_fit_head(head, long_mark, 0)
+      prove room.load_le64(0) == head | (long_mark << 8)
+    }
+
+    prove room[0] == u8.wrap(room.load_le64(0)), room[1] == u8.wrap(room.load_le64(0) >> 8)
+    parts_give_fact(room, size, head, member, value, recorded, source)
+  }
+
   packed.keep(size)
+  proof keeping_adds_record(before, written, size, packed.contents(), fact)
 }
 
 // Adds a record whose member and value are in `text`, each at a position and with a size.
@@ -86,6 +111,15 @@ pub inline fn add_from(
   recorded: Int,
   source: Source,
 ) {
+  proved require is_bare(head)
+  claim text.slice(member.0, member.0 + member.1) is some(member_text)
+    and text.slice(value.0, value.0 + value.1) is some(value_text)
+    and adds_record(
+      (old packed).contents(),
+      packed.contents(),
+      fact_of(head, member_text, value_text, recorded, source),
+    )
+
   ((member_at, member_size), (value_at, value_size)) = (member, value)
   if not (0 <= member_size <= 32 and 0 <= value_size <= 32) {
     (long_member, long_value) = (text[member_at..][..member_size], text[value_at..][..value_size])
@@ -93,12 +127,24 @@ pub inline fn add_from(
   }
 
   size = head_bytes + member_size + value_size + trailer_bytes
+  spec before = packed.contents()
   edit room = packed.room(head_bytes + 32 + 32 + trailer_bytes)
   room.store_le64(0, head | u64(member_size << 8) | u64(member_size + value_size))
   room[head_bytes..][..32].copy_from(text[member_at..member_at + 32])
   room[head_bytes + member_size..][..32].copy_from(text[value_at..value_at + 32])
   put_trailer(edit room, size, recorded, source)
+  spec written = room
+  spec texts = (text[member_at..member_at + member_size], text[value_at..value_at + value_size])
+  spec fact = fact_of(head, texts.0, texts.1, recorded, source)
+  prove begins_with(written, size, fact) by {
+    sizes_fit_head(head, u8(member_size), u8(member_size + value_size))
+    prove room.load_le64(0) == head | (u64(member_size) << 8) | u64(member_size + value_size)
+    prove room[0] == u8.wrap(room.load_le64(0)), room[1] == u8.wrap(room.load_le64(0) >> 8)
+    parts_give_fact(room, size, head, texts.0, texts.1, recorded, source)
+  }
+
   packed.keep(size)
+  proof keeping_adds_record(before, written, size, packed.contents(), fact)
 }
 
 inline fn put_trailer(edit room: [u8], end: Int, recorded: Int, source: Source) {

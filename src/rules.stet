@@ -1,6 +1,6 @@
 // The rules of SPEC.md, in the words that the claims use. Nothing here is compiled, and nothing
 // here calls the program's code.
-import ./entries { Field, Source }
+import ./entries { Entry, Field, Source }
 
 // An entry with the line that gave it, wherever its record is.
 pub spec data Fact {
@@ -11,6 +11,11 @@ pub spec data Fact {
   value: List<u8>,
   recorded: Int,
   source: Source,
+}
+
+pub spec fn Fact.of(entry: Entry, source: Source) -> Fact {
+  Entry { member, field, start, stop, value, recorded } = entry
+  Fact { member, field, start, stop, value, recorded, source }
 }
 
 pub spec fn Fact.sorts_before(self, other: Fact) -> Bool {

@@ -36,6 +36,13 @@ spec fn parts_at(packed: [u8], position: Int) -> Parts {
   }
 }
 
+pub spec fn size_at(packed: [u8], position: Int) -> Int {
+  require is_whole(packed, position)
+  claim head_bytes + trailer_bytes <= result <= packed.size - position
+
+  parts_at(packed, position).trailer + trailer_bytes - position
+}
+
 // What the record at `position` means.
 pub spec fn fact_at(packed: [u8], position: Int) -> Fact {
   opaque
@@ -91,10 +98,9 @@ pub spec fn is_copy(packed: [u8], position: Int, other: [u8], other_position: In
 // A record means the same wherever its bytes are.
 proof fn copies_agree(packed: [u8], position: Int, other: [u8], other_position: Int, size: Int) {
   require is_whole(packed, position), 0 <= other_position < 1 << 40
-  require position + size == parts_at(packed, position).trailer + trailer_bytes
-  require position + size <= packed.size, other_position + size <= other.size
+  require size == size_at(packed, position), other_position + size <= other.size
   require every k in 0..size { other[other_position + k] == packed[position + k] }
-  claim is_copy(packed, position, other, other_position)
+  claim is_copy(packed, position, other, other_position) and size_at(other, other_position) == size
 
   unfold is_whole(packed, position)
   unfold is_whole(other, other_position)
@@ -123,8 +129,78 @@ pub proof fn appending_keeps_records(packed: [u8], longer: [u8]) {
   prove every position in 0..packed.size {
     if is_whole(packed, position) { is_copy(packed, position, longer, position) }
   } by {
-    unfold is_whole(packed, position)
-    size = parts_at(packed, position).trailer + trailer_bytes - position
-    copies_agree(packed, position, longer, position, size)
+    copies_agree(packed, position, longer, position, size_at(packed, position))
   }
+}
+
+// Whether `after` is `before` and then just one record, which means `fact`.
+pub spec fn adds_record(before: [u8], after: [u8], fact: Fact) -> Bool {
+  before.is_prefix_of(after)
+    and if after.size <= 1 << 40 {
+      is_whole(after, before.size)
+        and fact_at(after, before.size) == fact
+        and before.size + size_at(after, before.size) == after.size
+    }
+}
+
+// Whether the head has no sizes in it yet.
+spec fn is_bare(head: u64) -> Bool { head & 0xffff == 0 }
+
+spec fn fact_of(head: u64, member: [u8], value: [u8], recorded: Int, source: Source) -> Fact {
+  (start, stop) = (day_in(head >> start_shift), day_in(head >> stop_shift))
+  Fact { member, field: field_in(head), start, stop, value, recorded, source }
+}
+
+proof fn sizes_fit_head(head: u64, member_size: u8, text_size: u8) {
+  spec sized = head | (u64(member_size) << 8) | u64(text_size)
+
+  require is_bare(head)
+
+  claim u8.wrap(sized) == text_size and u8.wrap(sized >> 8) == member_size by bits
+  claim sized >> start_shift == head >> start_shift by bits
+  claim sized >> stop_shift == head >> stop_shift by bits
+  claim sized >> field_shift == head >> field_shift by bits
+}
+
+// Whether `room` begins with a record of `size` bytes that means `fact`.
+spec fn begins_with(room: [u8], size: Int, fact: Fact) -> Bool {
+  is_whole(room, 0) and fact_at(room, 0) == fact and size_at(room, 0) == size
+}
+
+proof fn keeping_adds_record(before: [u8], room: [u8], size: Int, after: [u8], fact: Fact) {
+  require if size < 1 << 41 { begins_with(room, size, fact) }
+  require 0 <= size <= room.size, after == before + room[..size]
+  claim adds_record(before, after, fact)
+
+  if after.size <= 1 << 40 { copies_agree(room, 0, after, before.size, size) }
+}
+
+proof fn parts_give_fact(
+  room: [u8],
+  size: Int,
+  head: u64,
+  member: [u8],
+  value: [u8],
+  recorded: Int,
+  source: Source,
+) {
+  spec trailer = size - trailer_bytes
+  spec parts = Parts {
+    member: trailer - value.size - member.size,
+    value: trailer - value.size,
+    trailer,
+  }
+
+  require long_head_bytes <= size <= room.size, size < 1 << 41, parts_at(room, 0) == parts
+  require room.load_le64(0) >> start_shift == head >> start_shift
+  require room.load_le64(0) >> stop_shift == head >> stop_shift
+  require room.load_le64(0) >> field_shift == head >> field_shift
+  require room[parts.member..parts.value] == member, room[parts.value..trailer] == value
+  require Int.wrap(room.load_le64(trailer)) == recorded
+  require room.load_le32(trailer + 8) == source.chunk, room.load_le32(trailer + 12) == source.line
+
+  claim begins_with(room, size, fact_of(head, member, value, recorded, source))
+
+  unfold is_whole(room, 0)
+  unfold fact_at(room, 0)
 }
