@@ -2,7 +2,10 @@
 //
 // An entry is known by its record's position in `packed`, which is read only to settle a tie.
 import ./entries { open_end }
-import ./records { Record }
+import ./records { Record, fact_at, is_whole, is_within }
+import ./rules { Fact, Ruling }
+
+part proofs/in_force
 
 // Later than any day.
 pub const no_day = open_end + 1
@@ -13,6 +16,22 @@ pub data Candidate { position: Int, recorded: Int, stop: Int, value_head: u64 = 
 // These hold positions. A dispute's are those of its lowest value and its highest.
 pub type Verdict = missing | settled(Int) | disputed(Int, Int)
 
+pub spec fn Verdict.is_in(self, packed: [u8]) -> Bool {
+  match self {
+    :missing => true
+    :settled(winner) => is_whole(packed, winner)
+    :disputed(low, high) => is_whole(packed, low) and is_whole(packed, high)
+  }
+}
+
+pub spec fn Verdict.meaning(self, packed: [u8]) -> Ruling {
+  match self {
+    :missing => :missing
+    :settled(winner) => :settled(fact_at(packed, winner))
+    :disputed(low, high) => :disputed(fact_at(packed, low), fact_at(packed, high))
+  }
+}
+
 // The `leader` was recorded later than every other entry that's held. An entry that a later one
 // outlasts can never win and isn't kept, so the leader is usually alone.
 //
@@ -21,42 +40,137 @@ pub type Verdict = missing | settled(Int) | disputed(Int, Int)
 //
 // An entry that has ended stays until it reaches the top, or until the heaps are over twice their
 // `tidy_size`. So each entry takes logarithmic time, however many overlap.
+//
+// For proofs, `started` is every entry that was given, kept or not, and `today` the latest day.
 pub type InForce {
-  leader: Candidate? = none,
+  pub readonly leader: Candidate? = none,
   lowest: Heap<Candidate> = Heap(),
   highest: Heap<Candidate> = Heap(),
   tidy_size: Size = 0,
+  pub readonly started: ProofOnly<List<Fact>> = proof_only([]),
+  pub readonly today: ProofOnly<Int> = proof_only(0),
 }
 
 pub fn InForce.new() -> InForce { InForce {} }
 
+// Starts the proofs' history again for another member. Nothing of the last one is held by then.
+pub inline fn InForce.restart(edit self, _day: Int, _packed: [u8]) {
+  proved require @is_empty()
+  claim @is_sound(_packed) and @is_empty() and @started == [] and @today == _day
+
+  @started = proof_only([])
+  @today = proof_only(_day)
+}
+
 // Adds an entry whose first day is `day`. Days have to come in order, here and in `move_to`.
 // Returns false if the entry can never win, and so changes nothing.
 pub inline fn InForce.start(edit self, day: Int, candidate: Candidate, packed: [u8]) -> Bool {
+  spec fact = fact_at(packed, candidate.position)
+  proved require @is_sound(packed), @can_start(day, candidate, packed)
+  claim @is_sound(packed) and @started == old @started + [fact] and @today == day
+  claim if result and @leader is some(leader) { leader.stop > day }
+
+  // An entry is dropped only if one that was recorded later covers all of its days.
+  claim if not result {
+    rules.is_overruled(fact, old @started) and @leader == old @leader
+  }
+
+  proof unfold @is_sound(packed)
+  proof {
+    later_outranks(:lowest)
+    later_outranks(:highest)
+  }
+
+  proof top_matches_all(@lowest.items(), :lowest, packed)
   if @leader is some(leader) and leader.stop > day {
-    if candidate.recorded < leader.recorded and candidate.stop <= leader.stop { return false }
-    @challenge(leader, candidate, packed)
-  } else if @lowest.peek() is some(top) and candidate.recorded <= top.recorded {
+    return @challenge(day, leader, candidate, packed)
+  }
+
+  if @lowest.peek() is some(top) and candidate.recorded <= top.recorded {
     @leader = none
     @set_aside(candidate, packed)
   } else {
     @leader = candidate
   }
 
+  @note(day, candidate, packed)
+  prove @stands_for_all(@lowest.items(), :lowest, packed)
+  prove @stands_for_all(@highest.items(), :highest, packed)
+  proof unfold @is_sound(packed)
   true
+}
+
+inline fn InForce.note(edit self, _day: Int, _candidate: Candidate, _packed: [u8]) {
+  @started = proof_only(@started + [fact_at(_packed, _candidate.position)])
+  @today = proof_only(_day)
 }
 
 // If only one entry is held and it stops on `day`, this puts the candidate in its place, and
 // returns the position of the one that ended.
-pub inline fn InForce.hand_over(edit self, day: Int, candidate: Candidate) -> Int? {
-  if edit @leader is some(leader) and leader.stop == day and @lowest.is_empty() {
-    replace(edit leader, candidate).position
-  } else {
-    none
+pub inline fn InForce.hand_over(edit self, day: Int, candidate: Candidate, packed: [u8]) -> Int? {
+  spec fact = fact_at(packed, candidate.position)
+  proved require @is_sound(packed), @can_start(day, candidate, packed)
+  claim if result is none { identical(self, old self) }
+  claim if result is some(ended) {
+    @is_sound(packed)
+      and @started == old @started + [fact]
+      and @today == day
+      and @leader == candidate
+      and old @leader is some(last)
+      and last.position == ended
+      and last.stop == day
   }
+
+  // The candidate then wins on each of its days, as far as the entries so far go.
+  claim if result is not none {
+    every later in day..candidate.stop { Ruling.settled(fact).is_right(@started, later) }
+  }
+
+  proof unfold @is_sound(packed)
+  if not (@leader is some(leader) and leader.stop == day and @lowest.is_empty()) { return none }
+  ended = replace(edit @leader, candidate)
+  @note(day, candidate, packed)
+  proof {
+    outranks_is_an_order(:lowest)
+    outranks_is_an_order(:highest)
+  }
+
+  proof unfold @is_sound(packed)
+  proof leader_wins(self, candidate, packed)
+  ended?.position
 }
 
-inline fn InForce.challenge(edit self, leader: Candidate, candidate: Candidate, packed: [u8]) {
+// This is `start`, for when the leader is still in force.
+inline fn InForce.challenge(
+  edit self,
+  day: Int,
+  leader: Candidate,
+  candidate: Candidate,
+  packed: [u8],
+) -> Bool {
+  spec fact = fact_at(packed, candidate.position)
+  proved require @is_sound(packed), @can_start(day, candidate, packed)
+  proved require @leader == leader, leader.stop > day
+  claim @is_sound(packed) and @started == old @started + [fact] and @today == day
+  claim if @leader is some(next) { next.stop > day }
+  claim if not result {
+    rules.is_overruled(fact, old @started) and @leader == old @leader
+  }
+
+  proof unfold @is_sound(packed)
+  proof {
+    later_outranks(:lowest)
+    later_outranks(:highest)
+  }
+
+  proof {
+    outranks_is_an_order(:lowest)
+    outranks_is_an_order(:highest)
+  }
+
+  @note(day, candidate, packed)
+  if candidate.recorded < leader.recorded and candidate.stop <= leader.stop { return false }
+
   if candidate.recorded > leader.recorded {
     if leader.stop > candidate.stop { @set_aside(leader, packed) }
     @leader = candidate
@@ -67,23 +181,58 @@ inline fn InForce.challenge(edit self, leader: Candidate, candidate: Candidate, 
       @leader = none
     }
   }
+
+  prove @stands_for_all(@lowest.items(), :lowest, packed)
+  prove @stands_for_all(@highest.items(), :highest, packed)
+  proof unfold @is_sound(packed)
+  true
 }
 
 fn InForce.set_aside(edit self, candidate: Candidate, packed: [u8]) {
+  spec fact = fact_at(packed, candidate.position)
+  proved require is_ranked(@lowest.items(), :lowest, packed),
+    is_ranked(@highest.items(), :highest, packed)
+  proved require candidate.is_in(packed)
+  claim takes_in(old @lowest.items(), @lowest.items(), fact, :lowest, packed)
+  claim takes_in(old @highest.items(), @highest.items(), fact, :highest, packed)
+
   value = Record.at(packed, candidate.position).value(packed)
-  rival = Candidate { ..candidate, value_head: value.load_le64_padded().swap_bytes() }
-  offer(edit @lowest, rival, (a, b) => comes_first(a, b, :lowest, packed))
-  offer(edit @highest, rival, (a, b) => comes_first(a, b, :highest, packed))
+  rival = Candidate { ..candidate, value_head: head_of(value) }
+  offer(edit @lowest, rival, :lowest, packed)
+  offer(edit @highest, rival, :highest, packed)
+}
+
+inline fn head_of(value: [u8]) -> u64 {
+  claim is_head_of(result, value)
+
+  value.load_le64_padded().swap_bytes()
 }
 
 // Leaves out a candidate that could never reach the top.
-inline fn offer(
-  edit heap: Heap<Candidate>,
-  candidate: Candidate,
-  before: pure fn(Candidate, Candidate) -> Bool,
-) {
-  if heap.peek() is some(top) and top.stop >= candidate.stop and before(top, candidate) { return }
-  heap.push(candidate, before)
+inline fn offer(edit heap: Heap<Candidate>, candidate: Candidate, tie: Tie, packed: [u8]) {
+  proved require is_ranked(heap.items(), tie, packed), candidate.is_rival_in(packed)
+  claim takes_in(old heap.items(), heap.items(), fact_at(packed, candidate.position), tie, packed)
+
+  proof outranks_is_an_order(tie)
+  if heap.peek() is some(top)
+      and top.stop >= candidate.stop
+      and comes_first(top, candidate, tie, packed) {
+    return
+  }
+
+  push(edit heap, candidate, tie, packed)
+  prove heap.items().has(candidate)
+}
+
+inline fn push(edit heap: Heap<Candidate>, candidate: Candidate, tie: Tie, packed: [u8]) {
+  proved require is_ranked(heap.items(), tie, packed), candidate.is_rival_in(packed)
+  claim is_ranked(heap.items(), tie, packed)
+  claim is_permutation(heap.items(), old heap.items() + [candidate])
+
+  proof heap_order_is_rank(heap.items(), tie, packed)
+  proof heap_order_is_rank(heap.items() + [candidate], tie, packed)
+  heap.push(candidate, (a, b) => comes_first(a, b, tie, packed))
+  proof heap_order_is_rank(heap.items(), tie, packed)
 }
 
 // About how many entries are held, and at least half as many.
@@ -92,15 +241,41 @@ pub fn InForce.size(self) -> Int { Int(@leader is not none) + max(@lowest.size, 
 // Drops the entries that have ended by `day`. Returns the next end point at which the verdict may
 // change, or `no_day` if no entry is left. Call this once all of the day's entries have started.
 pub inline fn InForce.move_to(edit self, day: Int, packed: [u8]) -> Int {
-  if @leader is some(leader) and leader.stop > day and @lowest.is_empty() { return leader.stop }
-  @tidy(day, packed)
+  proved require @is_sound(packed), @today <= day < no_day
+  claim @is_sound(packed) and @started == old @started and @today == day
+  claim @is_tidy_until(result)
+
+  // The verdict is right on every day before the one that's returned.
+  claim every later in day..result { @ruling(packed).is_right(@started, later) }
+
+  // There's no such day, and no value, exactly when every entry has ended.
+  claim (result == no_day) == every fact in @started { fact.stop <= day }
+  claim day < result <= no_day and (result == no_day) == (@ruling(packed) is :missing)
+
+  due = if @leader is some(leader) and leader.stop > day and @lowest.is_empty() {
+    proof unfold @is_sound(packed)
+    @today = proof_only(day)
+    leader.stop
+  } else {
+    @tidy(day, packed)
+  }
+
+  proof ruling_lasts(self, due, packed)
+  due
 }
 
 fn InForce.tidy(edit self, day: Int, packed: [u8]) -> Int {
+  proved require @is_sound(packed), @today <= day
+  claim @is_sound(packed) and @is_tidy_until(result) and @today == day
+
+  proof unfold @is_sound(packed)
+  @today = proof_only(day)
   is_overgrown = max(@lowest.size, @highest.size) > 2 * @tidy_size
-  drop_ended(edit @lowest, day, is_overgrown, (a, b) => comes_first(a, b, :lowest, packed))
-  drop_ended(edit @highest, day, is_overgrown, (a, b) => comes_first(a, b, :highest, packed))
+  drop_ended(edit @lowest, day, is_overgrown, :lowest, packed)
+  drop_ended(edit @highest, day, is_overgrown, :highest, packed)
   if is_overgrown { @tidy_size = @lowest.size }
+  prove @stands_for_all(@lowest.items(), :lowest, packed)
+  prove @stands_for_all(@highest.items(), :highest, packed)
   if @leader is some(leader) and leader.stop > day { return leader.stop }
 
   @leader = none
@@ -120,6 +295,9 @@ fn InForce.top_of_highest(self) -> Candidate {
 
 // The verdict on the day that `move_to` was last given.
 pub inline fn InForce.verdict(self, packed: [u8]) -> Verdict {
+  proved require @is_sound(packed)
+  claim result.is_in(packed) and result.meaning(packed) == @ruling(packed)
+
   if @leader is some(leader) { :settled(leader.position) } else { @verdict_of_heaps(packed) }
 }
 
@@ -150,23 +328,46 @@ inline fn drop_ended(
   edit heap: Heap<Candidate>,
   day: Int,
   is_overgrown: Bool,
-  before: pure fn(Candidate, Candidate) -> Bool,
+  tie: Tie,
+  packed: [u8],
 ) {
+  proved require is_ranked(heap.items(), tie, packed)
+  claim is_ranked(heap.items(), tie, packed) and keeps_in_force(heap.items(), old heap.items(), day)
+  claim if heap.items().first() is some(top) { top.stop > day }
+
+  proof outranks_is_an_order(tie)
   if not is_overgrown {
     // Past this many pops, one pass over the heap is quicker.
     for _ in 0..heap.size / 64 + 3 {
+      invariant is_ranked(heap.items(), tie, packed)
+      invariant keeps_in_force(heap.items(), old heap.items(), day)
+
       if not (heap.peek() is some(top) and top.stop <= day) { return }
-      heap.pop(before)
+      proof heap_order_is_rank(heap.items(), tie, packed)
+      heap.pop((a, b) => comes_first(a, b, tie, packed))
+      proof heap_order_is_rank(heap.items(), tie, packed)
     }
   }
 
-  heap.retain(candidate => candidate.stop > day, before)
+  proof heap_order_is_rank(heap.items(), tie, packed)
+  heap.retain(candidate => candidate.stop > day, (a, b) => comes_first(a, b, tie, packed))
+  proof heap_order_is_rank(heap.items(), tie, packed)
 }
 
 // Which value wins among entries that are equally recent.
 type Tie = lowest | highest
 
 inline fn comes_first(a: Candidate, b: Candidate, tie: Tie, packed: [u8]) -> Bool {
+  claim if a.is_rival_in(packed) and b.is_rival_in(packed) {
+    result == ranks_first(a, b, tie, packed)
+  }
+
+  proof if a.is_rival_in(packed) and b.is_rival_in(packed) {
+    (value, other) = (fact_at(packed, a.position).value, fact_at(packed, b.position).value)
+    heads_sort_as_values(a.value_head, value, b.value_head, other)
+    heads_sort_as_values(b.value_head, other, a.value_head, value)
+  }
+
   if a.recorded != b.recorded { return a.recorded > b.recorded }
   if a.value_head != b.value_head { return (a.value_head < b.value_head) == (tie is :lowest) }
   wins_tie(a.position, b.position, tie, packed)

@@ -21,3 +21,53 @@ pub spec fn Fact.of(entry: Entry, source: Source) -> Fact {
 pub spec fn Fact.sorts_before(self, other: Fact) -> Bool {
   @member.less(other.member) or (@member == other.member and @start < other.start)
 }
+
+pub spec fn Fact.covers(self, day: Int) -> Bool { @start <= day < @stop }
+
+pub spec fn is_covered(all: [Fact], day: Int) -> Bool {
+  any fact in all { fact.covers(day) }
+}
+
+// Whether `fact` is one of `all` that covers the day, and none that does was recorded later.
+pub spec fn is_latest(fact: Fact, all: [Fact], day: Int) -> Bool {
+  all.has(fact)
+    and fact.covers(day)
+    and every other in all { not other.covers(day) or other.recorded <= fact.recorded }
+}
+
+// Whether an entry that was recorded later covers all of this one's days.
+pub spec fn is_overruled(fact: Fact, all: [Fact]) -> Bool {
+  any other in all {
+    other.recorded > fact.recorded and other.start <= fact.start and fact.stop <= other.stop
+  }
+}
+
+// Whether `fact` is the first line to give its value, of the latest entries.
+pub spec fn is_witness(fact: Fact, all: [Fact], day: Int) -> Bool {
+  is_latest(fact, all, day) and every other in all {
+    if is_latest(other, all, day) and other.value == fact.value { fact.source <= other.source }
+  }
+}
+
+// What sources.csv or issues.csv says of a field.
+pub spec type Ruling = missing | settled(Fact) | disputed(Fact, Fact)
+
+// `all` is the entries for one field of one member.
+pub spec fn Ruling.is_right(self, all: [Fact], day: Int) -> Bool {
+  opaque
+
+  match self {
+    :missing => not is_covered(all, day)
+    :settled(winner) => is_witness(winner, all, day) and every fact in all {
+      if is_latest(fact, all, day) { fact.value == winner.value }
+    }
+    :disputed(low, high) => is_witness(low, all, day)
+      and is_witness(high, all, day)
+      and low.value != high.value
+      and every fact in all {
+        if is_latest(fact, all, day) {
+          not fact.value.less(low.value) and not high.value.less(fact.value)
+        }
+      }
+  }
+}

@@ -84,7 +84,7 @@ simd fn Sweep.add_member_records(
     is_whole_day = @is_only_one_due(start)
       and i + 1 < order.size
       and records.start_at(packed, order[i + 1]) != start
-    if is_whole_day and @tracks[field].held.hand_over(start, candidate) is some(ended) {
+    if is_whole_day and @tracks[field].held.hand_over(start, candidate, packed) is some(ended) {
       edit track = @tracks[field]
       out.add_source(ended, (track.verdicts.since, start), packed, origins)
       track.verdicts = Timeline.new(start, :settled(position))
