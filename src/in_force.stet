@@ -309,9 +309,24 @@ fn InForce.verdict_of_heaps(self, packed: [u8]) -> Verdict {
 
 // Follows the records to new positions.
 pub fn InForce.relocate(edit self, edit move: records.Move, packed: [u8]) {
+  proved require @is_sound(packed), move.is_from(packed)
+  claim move.is_from(packed) and is_within(old move.kept, move.kept)
+  claim @is_sound(move.kept) and @started == old @started and @today == old @today
+  claim @leading(move.kept) == (old self).leading(packed)
+
+  proof unfold @is_sound(packed)
   if edit @leader is some(leader) { leader.position = move.keep(packed, leader.position) }
+  spec with_leader = move.kept
   @lowest = relocated(@lowest, :lowest, edit move, packed)
+  spec with_lowest = move.kept
   @highest = relocated(@highest, :highest, edit move, packed)
+  proof {
+    records.within_is_transitive(with_leader, with_lowest, move.kept)
+    records.within_is_transitive(old move.kept, with_leader, move.kept)
+    stays_ranked(@lowest.items(), :lowest, with_lowest, move.kept)
+    prove are_alike(old @lowest.items(), packed, @lowest.items(), move.kept)
+    alike_is_sound(old self, packed, self, move.kept)
+  }
 }
 
 fn relocated(
@@ -320,8 +335,35 @@ fn relocated(
   edit move: records.Move,
   packed: [u8],
 ) -> Heap<Candidate> {
-  moved = heap.unordered().map(it => Candidate { ..it, position: move.keep(packed, it.position) })
-  Heap.of(moved, (a, b) => comes_first(a, b, tie, move.kept))
+  proved require is_ranked(heap.items(), tie, packed), move.is_from(packed)
+  claim move.is_from(packed) and is_within(old move.kept, move.kept)
+  claim is_ranked(result.items(), tie, move.kept)
+  claim are_alike(heap.items(), packed, result.items(), move.kept)
+
+  var moved = List<Candidate>()
+  moved.reserve_exact(heap.size)
+  for done, rival in heap.unordered() {
+    invariant move.is_from(packed) and is_within(old move.kept, move.kept) and moved.size == done
+    invariant every i in 0..done {
+      moved[i].is_rival_in(move.kept)
+        and fact_at(move.kept, moved[i].position) == fact_at(packed, heap.items()[i].position)
+    }
+
+    moved.push(Candidate { ..rival, position: move.keep(packed, rival.position) })
+  }
+
+  prove are_alike(heap.items(), packed, moved, move.kept)
+  heap_of(moved, tie, move.kept)
+}
+
+fn heap_of(take rivals: List<Candidate>, tie: Tie, packed: [u8]) -> Heap<Candidate> {
+  proved require every rival in rivals { rival.is_rival_in(packed) }
+  claim is_ranked(result.items(), tie, packed) and is_permutation(result.items(), rivals)
+
+  proof heap_order_is_rank(rivals, tie, packed)
+  heap = Heap.of(rivals, (a, b) => comes_first(a, b, tie, packed))
+  proof heap_order_is_rank(heap.items(), tie, packed)
+  heap
 }
 
 inline fn drop_ended(

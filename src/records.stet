@@ -340,11 +340,18 @@ pub fn Move.new() -> Move { Move {} }
 
 // Returns the record's position in `kept`.
 pub fn Move.keep(edit self, packed: [u8], position: Int) -> Int {
+  require @kept.size < 1 << 40
+  proved require @is_from(packed), is_whole(packed, position)
+  claim @is_from(packed) and is_within(old @kept, @kept)
+  claim is_copy(packed, position, @kept, result)
+
   moved = copy @positions.get_or_insert(position, @kept.size)
   if moved == @kept.size {
     @kept.extend(packed[position..Record.at(packed, position).end()])
+    proof copies_agree(packed, position, @kept, moved, size_at(packed, position))
   }
 
+  proof appending_keeps_records(old @kept, @kept)
   moved
 }
 

@@ -286,3 +286,69 @@ proof fn leader_wins(held: InForce, leader: Candidate, packed: [u8]) {
     tops_decide(winner, winner, held.started, day)
   }
 }
+
+proof fn stays_ranked(rivals: [Candidate], tie: Tie, packed: [u8], other: [u8]) {
+  require is_ranked(rivals, tie, packed), is_within(packed, other)
+  claim is_ranked(rivals, tie, other)
+  claim every rival in rivals {
+    fact_at(other, rival.position) == fact_at(packed, rival.position)
+  }
+}
+
+// Whether two heaps have the same entries, each in its own list of records.
+spec fn are_alike(rivals: [Candidate], packed: [u8], moved: [Candidate], other: [u8]) -> Bool {
+  (every a in rivals {
+    any b in moved { fact_at(other, b.position) == fact_at(packed, a.position) }
+  })
+    and every b in moved {
+      any a in rivals { fact_at(other, b.position) == fact_at(packed, a.position) }
+    }
+}
+
+pub spec fn InForce.leading(self, packed: [u8]) -> Fact? {
+  if @leader is some(leader) { fact_at(packed, leader.position) } else { none }
+}
+
+// Soundness depends on what the positions mean, and not on what they are.
+proof fn alike_is_sound(held: InForce, packed: [u8], moved: InForce, other: [u8]) {
+  require held.is_sound(packed), moved.started == held.started, moved.today == held.today
+  require moved.leading(other) == held.leading(packed)
+  require if moved.leader is some(leader) { leader.is_in(other) }
+  require is_ranked(moved.lowest.items(), :lowest, other)
+  require is_ranked(moved.highest.items(), :highest, other)
+  require are_alike(held.lowest.items(), packed, moved.lowest.items(), other)
+  require are_alike(held.highest.items(), packed, moved.highest.items(), other)
+  claim moved.is_sound(other)
+
+  unfold held.is_sound(packed)
+  alike_match_alike(held.lowest.items(), packed, moved.lowest.items(), other, :lowest)
+  alike_match_alike(held.highest.items(), packed, moved.highest.items(), other, :highest)
+  prove moved.stands_for_all(moved.lowest.items(), :lowest, other)
+  prove moved.stands_for_all(moved.highest.items(), :highest, other)
+  unfold moved.is_sound(other)
+}
+
+proof fn alike_match_alike(
+  rivals: [Candidate],
+  packed: [u8],
+  moved: [Candidate],
+  other: [u8],
+  tie: Tie,
+) {
+  require is_ranked(rivals, tie, packed),
+    is_ranked(moved, tie, other),
+    are_alike(rivals, packed, moved, other)
+  claim every fact: Fact {
+    if is_matched(fact, rivals, tie, packed) { is_matched(fact, moved, tie, other) }
+  }
+}
+
+pub proof fn stays_sound(held: InForce, packed: [u8], other: [u8]) {
+  require held.is_sound(packed), is_within(packed, other)
+  claim held.is_sound(other) and held.leading(other) == held.leading(packed)
+
+  unfold held.is_sound(packed)
+  stays_ranked(held.lowest.items(), :lowest, packed, other)
+  stays_ranked(held.highest.items(), :highest, packed, other)
+  alike_is_sound(held, packed, held, other)
+}

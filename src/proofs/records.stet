@@ -74,7 +74,8 @@ pub spec fn Record.is_at(self, packed: [u8], position: Int) -> Bool {
   trailer = @member_at + @text_size
   @member_size <= @text_size
     and position < @member_at
-    and trailer + trailer_bytes <= packed.size
+    and is_whole(packed, position)
+    and trailer + trailer_bytes == position + size_at(packed, position)
     and fact.member == packed[@member_at..@member_at + @member_size]
     and fact.value == packed[@member_at + @member_size..trailer]
     and fact.field == @field()
@@ -203,4 +204,16 @@ proof fn parts_give_fact(
 
   unfold is_whole(room, 0)
   unfold fact_at(room, 0)
+}
+
+// Whether each record that has been kept means what it did in `packed`.
+pub spec fn Move.is_from(self, packed: [u8]) -> Bool {
+  opaque
+
+  every position, moved in @positions { is_copy(packed, position, @kept, moved) }
+}
+
+pub proof fn within_is_transitive(a: [u8], b: [u8], c: [u8]) {
+  require is_within(a, b), is_within(b, c)
+  claim is_within(a, c)
 }
