@@ -71,3 +71,84 @@ pub spec fn Ruling.is_right(self, all: [Fact], day: Int) -> Bool {
       }
   }
 }
+
+// What periods.csv says of a field.
+pub spec type Content = blank | value(List<u8>) | conflict
+
+pub spec fn Content.is_right(self, all: [Fact], day: Int) -> Bool {
+  opaque
+
+  match self {
+    :blank => not is_covered(all, day)
+    :value(value) => (any fact in all { is_latest(fact, all, day) }) and every fact in all {
+      if is_latest(fact, all, day) { fact.value == value }
+    }
+    :conflict => any a in all {
+      any b in all {
+        is_latest(a, all, day) and is_latest(b, all, day) and a.value != b.value
+      }
+    }
+  }
+}
+
+pub spec fn Ruling.content(self) -> Content {
+  match self {
+    :missing => :blank
+    :settled(winner) => :value(winner.value)
+    :disputed(_, _) => :conflict
+  }
+}
+
+pub proof fn ruling_gives_content(ruling: Ruling, all: [Fact], day: Int) {
+  require ruling.is_right(all, day)
+  claim ruling.content().is_right(all, day) and (ruling is :missing) == not is_covered(all, day)
+
+  unfold ruling.is_right(all, day)
+  unfold ruling.content().is_right(all, day)
+}
+
+// Only one answer is right, whatever order the entries come in, and however often each does.
+// So a disagreement can't pass for a value, nor a value for a conflict.
+pub proof fn only_one_content_is_right(
+  a: Content,
+  b: Content,
+  all: [Fact],
+  shuffled: [Fact],
+  day: Int,
+) {
+  require every fact in all { shuffled.has(fact) }, every fact in shuffled { all.has(fact) }
+  require a.is_right(all, day), b.is_right(shuffled, day)
+  claim a == b
+
+  unfold a.is_right(all, day)
+  unfold b.is_right(shuffled, day)
+  prove every fact: Fact { is_latest(fact, all, day) == is_latest(fact, shuffled, day) }
+}
+
+// An entry changes nothing before its first day, and nothing at all if it's overruled.
+proof fn loser_is_never_latest(all: [Fact], day: Int, loser: Fact) {
+  require day < loser.start or is_overruled(loser, all)
+  claim every fact: Fact {
+    is_latest(fact, all + [loser], day) == is_latest(fact, all, day)
+  }
+
+  claim is_covered(all + [loser], day) == is_covered(all, day)
+}
+
+pub proof fn loser_changes_no_ruling(ruling: Ruling, all: [Fact], day: Int, loser: Fact) {
+  require ruling.is_right(all, day), day < loser.start or is_overruled(loser, all)
+  claim ruling.is_right(all + [loser], day)
+
+  loser_is_never_latest(all, day, loser)
+  unfold ruling.is_right(all, day)
+  unfold ruling.is_right(all + [loser], day)
+}
+
+pub proof fn later_entry_changes_no_content(content: Content, all: [Fact], day: Int, later: Fact) {
+  require content.is_right(all, day), day < later.start
+  claim content.is_right(all + [later], day)
+
+  loser_is_never_latest(all, day, later)
+  unfold content.is_right(all, day)
+  unfold content.is_right(all + [later], day)
+}
