@@ -106,29 +106,25 @@ inline fn InForce.note(edit self, _day: Int, _candidate: Candidate, _packed: [u8
 }
 
 // If only one entry is held and it stops on `day`, this puts the candidate in its place, and
-// returns the position of the one that ended.
-pub inline fn InForce.hand_over(edit self, day: Int, candidate: Candidate, packed: [u8]) -> Int? {
+// returns true.
+pub inline fn InForce.hand_over(edit self, day: Int, candidate: Candidate, packed: [u8]) -> Bool {
   spec fact = fact_at(packed, candidate.position)
   proved require @is_sound(packed), @can_start(day, candidate, packed)
-  claim if result is none { identical(self, old self) }
-  claim if result is some(ended) {
-    @is_sound(packed)
-      and @started == old @started + [fact]
-      and @today == day
-      and @leader == candidate
-      and old @leader is some(last)
-      and last.position == ended
-      and last.stop == day
+  claim if not result { identical(self, old self) }
+  claim if result {
+    @is_sound(packed) and @started == old @started + [fact] and @today == day
   }
 
+  claim if result { (old @leader) is some(ended) and ended.stop == day }
+
   // The candidate then wins on each of its days, as far as the entries so far go.
-  claim if result is not none {
+  claim if result {
     every later in day..candidate.stop { Ruling.settled(fact).is_right(@started, later) }
   }
 
+  if not (@leader is some(leader) and leader.stop == day and @lowest.is_empty()) { return false }
   proof unfold @is_sound(packed)
-  if not (@leader is some(leader) and leader.stop == day and @lowest.is_empty()) { return none }
-  ended = replace(edit @leader, candidate)
+  @leader = candidate
   @note(day, candidate, packed)
   proof {
     outranks_is_an_order(:lowest)
@@ -137,7 +133,7 @@ pub inline fn InForce.hand_over(edit self, day: Int, candidate: Candidate, packe
 
   proof unfold @is_sound(packed)
   proof leader_wins(self, candidate, packed)
-  ended?.position
+  true
 }
 
 // This is `start`, for when the leader is still in force.

@@ -12,7 +12,7 @@
 // So 16 bytes can be loaded from anywhere in a member or a value, without leaving the record.
 import masks
 import ./buffer { Buffer }
-import ./entries { Day, Entry, Field, Source, earliest_day }
+import ./entries { Day, Entry, Field, Source, earliest_day, open_end }
 import ./rules { Fact }
 
 part proofs/records
@@ -229,7 +229,19 @@ pub inline fn Record.at(packed: [u8], position: Int) -> Record {
   }
 }
 
-pub inline fn Record.is_whole_in(self, packed: [u8]) -> Bool {
+// The same for a record that has been on disk, where no proof can follow it.
+pub inline fn Record.checked_at(packed: [u8], position: Int) -> Record {
+  claim result.is_at(packed, position) and result.start() < result.stop() <= open_end
+
+  record = Record.at(packed, position)
+  if not (record.is_whole_in(packed) and record.start() < record.stop() <= open_end) {
+    panic("a record comes back as it was packed")
+  }
+
+  record
+}
+
+inline fn Record.is_whole_in(self, packed: [u8]) -> Bool {
   @member_size <= @text_size and @end() <= packed.size
 }
 

@@ -135,7 +135,7 @@ pub inline fn Report.add_verdict(
 
 // `days` are a start and a stop, as in a Stretch. The usual row gets a copy of the code in which
 // every size is known to be small.
-pub inline fn Report.add_source(
+inline fn Report.add_source(
   edit self,
   winner: Int,
   days: (Int, Int),

@@ -17,9 +17,11 @@ type Track {
 }
 
 // A sweep holds positions, so each call's `packed` has to begin with that of the last call.
-// `member` is the position of the current member's first record.
+// `member` is the position of the current member's first record, and `today` is the day of its
+// latest point.
 pub type Sweep {
   member: Int? = none,
+  today: Int = 0,
   tracks: [Track; 3] = [Track {}, Track {}, Track {}],
   periods: Timeline<Period> = Timeline.new(0, :outside),
 }
@@ -37,7 +39,7 @@ pub simd fn Sweep.add_records(
 ) {
   var taken = 0
   while taken < order.size {
-    first = Record.at(packed, order[taken])
+    first = Record.checked_at(packed, order[taken])
     if not (@member is some(current) and first.has_member_of(Record.at(packed, current), packed)) {
       @finish_member(packed, origins, edit out)
       @begin_member(order[taken], first.start())
@@ -73,27 +75,60 @@ simd fn Sweep.add_member_records(
 ) {
   for i, position in order[..count] {
     records.prefetch_ahead(packed, order, i)
-    record = Record.at(packed, position)
-    start = record.start()
-    while @next_due() < start { @close_day(packed, origins, edit out) }
-
-    field = Int(record.field())
-    candidate = Candidate { position, recorded: record.recorded(packed), stop: record.stop() }
-
-    // On most days, all that happens is that one entry follows another. That needs no `close_day`.
-    is_whole_day = @is_only_one_due(start)
-      and i + 1 < order.size
-      and records.start_at(packed, order[i + 1]) != start
-    if is_whole_day and @tracks[field].held.hand_over(start, candidate, packed) is some(ended) {
-      edit track = @tracks[field]
-      out.add_source(ended, (track.verdicts.since, start), packed, origins)
-      track.verdicts = Timeline.new(start, :settled(position))
-      track.due = candidate.stop
-      if track.show(:settled(position), packed) { @begin_period(start, true, packed, edit out) }
-    } else if @tracks[field].held.start(start, candidate, packed) {
-      @tracks[field].due = start
-    }
+    @add_record(position, order.get(i + 1), packed, origins, edit out)
   }
+}
+
+// `next` is the position of the record after this one, if that's known.
+inline fn Sweep.add_record(
+  edit self,
+  position: Int,
+  next: Int?,
+  packed: [u8],
+  origins: Origins,
+  edit out: Report,
+) {
+  record = Record.checked_at(packed, position)
+  (field, start) = (record.field(), record.start())
+  if start < @today {
+    panic("a member's records come in order of their first days")
+  }
+
+  while @next_due() < start { @close_day(packed, origins, edit out) }
+  @today = start
+
+  // On most days, all that happens is that one entry follows another. That needs no `close_day`.
+  candidate = Candidate { position, recorded: record.recorded(packed), stop: record.stop() }
+  is_whole_day =
+    @is_only_one_due(start) and next is some(later) and records.start_at(packed, later) != start
+  if not (is_whole_day and @hand_over(field, candidate, packed, origins, edit out)) {
+    @start(field, candidate, packed)
+  }
+}
+
+inline fn Sweep.start(edit self, field: Field, candidate: Candidate, packed: [u8]) {
+  edit track = @tracks[Int(field)]
+  if track.held.start(@today, candidate, packed) { track.due = @today }
+}
+
+// Starts the entry and closes the day at once, if it follows the field's only one. Otherwise this
+// changes nothing, and returns false.
+inline fn Sweep.hand_over(
+  edit self,
+  field: Field,
+  candidate: Candidate,
+  packed: [u8],
+  origins: Origins,
+  edit out: Report,
+) -> Bool {
+  edit track = @tracks[Int(field)]
+  if not track.held.hand_over(@today, candidate, packed) { return false }
+  track.due = candidate.stop
+  if @judge(field, :settled(candidate.position), packed, origins, edit out) {
+    @begin_period(true, packed, edit out)
+  }
+
+  true
 }
 
 inline fn Sweep.is_only_one_due(self, day: Int) -> Bool {
@@ -110,6 +145,7 @@ inline fn Sweep.current_member(self) -> Int { @member else panic("only a member 
 
 fn Sweep.begin_member(edit self, position: Int, first_day: Int) {
   @member = position
+  @today = first_day
   @periods = Timeline.new(first_day - 1, :outside)
   for edit track in @tracks { track.verdicts = Timeline.new(first_day - 1, none) }
 }
@@ -119,7 +155,7 @@ inline fn Sweep.next_due(self) -> Int { min(@tracks[0].due, min(@tracks[1].due, 
 // Works out what holds from the next day that's due, and reports the stretches that this ends.
 simd fn Sweep.close_day(edit self, packed: [u8], origins: Origins, edit out: Report) {
   day = @next_due()
-  member = @current_member()
+  @today = day
 
   // This has a bit for each field whose verdict may change.
   var to_judge: u32 = 0
@@ -136,19 +172,32 @@ simd fn Sweep.close_day(edit self, packed: [u8], origins: Origins, edit out: Rep
   while to_judge != 0 {
     field = Field.all[to_judge.trailing_zeros()]
     to_judge &= to_judge - 1
-    edit track = @tracks[Int(field)]
-    verdict = track.held.verdict(packed)
-    ended = track.verdicts.advance(day, if is_covered { verdict } else { none }) else continue
-    out.add_verdict(member, field, ended, packed, origins)
-    if track.show(verdict, packed) { is_new_period = true }
+    verdict: Verdict? = if is_covered { @tracks[Int(field)].held.verdict(packed) } else { none }
+    if @judge(field, verdict, packed, origins, edit out) { is_new_period = true }
   }
 
-  if is_new_period { @begin_period(day, is_covered, packed, edit out) }
+  if is_new_period { @begin_period(is_covered, packed, edit out) }
 }
 
-simd fn Sweep.begin_period(edit self, day: Int, is_covered: Bool, packed: [u8], edit out: Report) {
+// Gives the field's verdict from today on, and returns whether that changes its cell.
+inline fn Sweep.judge(
+  edit self,
+  field: Field,
+  verdict: Verdict?,
+  packed: [u8],
+  origins: Origins,
+  edit out: Report,
+) -> Bool {
+  member = @current_member()
+  edit track = @tracks[Int(field)]
+  ended = track.verdicts.advance(@today, verdict) else return false
+  out.add_verdict(member, field, ended, packed, origins)
+  track.show(verdict else :missing, packed)
+}
+
+simd fn Sweep.begin_period(edit self, is_covered: Bool, packed: [u8], edit out: Report) {
   period: Period = if is_covered { :covered(@cells()) } else { :gap }
-  if @periods.advance(day, period) is some(ended) {
+  if @periods.advance(@today, period) is some(ended) {
     out.add_period(@current_member(), ended, packed)
   }
 }

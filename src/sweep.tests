@@ -1,20 +1,31 @@
+import sim
+import tasks
 import ./cells
 import ./buffer { Buffer }
 import ./entries { Layout, Place, Source }
 import ./record_sort
 
-// Sweeps rows that are given from line 1 of a file called f.
-fn sweep_rows(rows: [Text]) -> Report {
+fn packed_rows(rows: [Text]) -> List<u8> {
   layout = Layout.of_header("member,field,from,to,value,recorded")
   var packed = Buffer.new(), spans = List<cells.Span>()
   for i, row in rows {
     records.add(edit packed, layout.read_row(row, edit spans), Source { chunk: 0, line: u32(i) })
   }
 
+  packed.contents()
+}
+
+// Sweeps rows that are given from line 1 of a file called f.
+fn sweep_rows(rows: [Text]) -> Report {
+  packed = packed_rows(rows)
+  sweep_records(packed, record_sort.order(packed))
+}
+
+fn sweep_records(packed: [u8], order: [Int]) -> Report {
   origins = Origins.new(["f"], [Place { file: 0, line: 1 }])
   var sweep = Sweep.new(), out = Report {}
-  sweep.add_records(packed.contents(), record_sort.order(packed.contents()), origins, edit out)
-  sweep.finish_member(packed.contents(), origins, edit out)
+  sweep.add_records(packed, order, origins, edit out)
+  sweep.finish_member(packed, origins, edit out)
   out
 }
 
@@ -81,4 +92,26 @@ test "members and values of any length are told apart by their last byte, and wr
   ]
   expect out.sources.contents().ends_with("\n{a},2022-01-01,,membership,{b},f,3\n")
   expect out.issues.contents().ends_with("\n{b},2020-01-01,,conflict,membership,{a},f,5,{b},f,4\n")
+}
+
+// Whether the sweep panics at these records, taken as they come.
+fn is_refused(packed: [u8]) -> Bool {
+  sim.allow_panics(1)
+  var order = List<Int>()
+  _ = records.list_positions(packed, 0, edit order)
+  _ = tasks.isolated(() => sweep_records(packed, order).counts) catch _ { return true }
+  false
+}
+
+test "days that are out of order stop the sweep" {
+  rows: List<Text> = ["m,hours,2020-01-01,,8,2020-01-01", "m,salary,2020-01-02,,8,2020-01-01"]
+  expect not is_refused(packed_rows(rows)) and is_refused(packed_rows(rows.reversed()))
+}
+
+test "so does a record that has no days, or runs past the calendar" {
+  var packed = packed_rows(["m,hours,1970-01-01,,8,2020-01-01"])
+  sizes = u64(packed.load_le16(0))
+  too_long = records.head_of(:hours, 0, entries.open_end) + (1 << 38)
+  packed.store_le64(0, sizes | each(records.head_of(:hours, 0, 0), too_long))
+  expect is_refused(packed)
 }
