@@ -54,10 +54,7 @@ pub type InForce {
 pub fn InForce.new() -> InForce { InForce {} }
 
 // Starts the proofs' history again for another member. Nothing of the last one is held by then.
-pub inline fn InForce.restart(edit self, _day: Int, _packed: [u8]) {
-  proved require @is_empty()
-  claim @is_sound(_packed) and @is_empty() and @started == [] and @today == _day
-
+pub inline fn InForce.restart(edit self, _day: Int) {
   @started = proof_only([])
   @today = proof_only(_day)
 }

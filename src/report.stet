@@ -6,8 +6,10 @@ import ./buffer { Buffer }
 import ./dates
 import ./digits
 import ./entries { Field, Place, Source, open_end }
+import ./history { Finding, Row }
 import ./in_force { Verdict }
-import ./records { Record }
+import ./records { Record, fact_at, is_whole }
+import ./rules { Content }
 import ./timeline { Stretch }
 
 pub const periods_header = "member,from,to,salary,hours,membership,conflicts\n"
@@ -21,6 +23,34 @@ pub type Cell = blank | value(Int) | conflict
 
 // What's known of a member on some days. `:outside` is before the member's first entry.
 pub type Period = outside | gap | covered([Cell; 3])
+
+// For proofs, what one timeline's rows have said so far. Only the methods that write a row add one.
+pub type Reported = ProofOnly<List<Row>>
+
+pub spec fn Cell.is_in(self, packed: [u8]) -> Bool {
+  if self is :value(position) { is_whole(packed, position) }
+}
+
+pub spec fn Cell.meaning(self, packed: [u8]) -> Content {
+  match self {
+    :blank => :blank
+    :value(position) => :value(fact_at(packed, position).value)
+    :conflict => :conflict
+  }
+}
+
+pub spec fn Period.meaning(self, packed: [u8]) -> Finding {
+  match self {
+    :outside => :before
+    :gap => :gap
+    :covered(cells) =>
+      :period(cells[0].meaning(packed), cells[1].meaning(packed), cells[2].meaning(packed))
+  }
+}
+
+pub spec fn finding_of(field: Field, state: Verdict?, packed: [u8]) -> Finding {
+  if state is some(verdict) { :field(field, verdict.meaning(packed)) } else { :uncovered }
+}
 
 pub data Counts { periods: Int = 0, gaps: Int = 0, missing: Int = 0, conflicts: Int = 0 }
 
@@ -77,7 +107,22 @@ pub fn Report.for_entries(count: Size, record_bytes: Size, origins: Origins) -> 
 }
 
 // `member` is the position of any of the member's records.
-pub inline fn Report.add_period(edit self, member: Int, stretch: Stretch<Period>, packed: [u8]) {
+pub inline fn Report.add_period(
+  edit self,
+  member: Int,
+  stretch: Stretch<Period>,
+  packed: [u8],
+  edit reported: Reported,
+) {
+  spec row = Row {
+    start: stretch.start,
+    stop: stretch.stop,
+    finding: stretch.state.meaning(packed),
+  }
+
+  claim reported == old reported + [row]
+
+  reported = proof_only(reported + [row])
   days = (stretch.start, stretch.stop)
   match stretch.state {
     :outside => {}
@@ -124,7 +169,13 @@ pub inline fn Report.add_verdict(
   stretch: Stretch<Verdict?>,
   packed: [u8],
   origins: Origins,
+  edit reported: Reported,
 ) {
+  spec finding = finding_of(field, stretch.state, packed)
+  spec row = Row { start: stretch.start, stop: stretch.stop, finding }
+  claim reported == old reported + [row]
+
+  reported = proof_only(reported + [row])
   days = (stretch.start, stretch.stop)
   match stretch.state else return {
     :settled(winner) => @add_source(winner, days, packed, origins)

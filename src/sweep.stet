@@ -1,10 +1,14 @@
 // Sweeps through the start and end points of sorted records, and reports each stretch of a member's
 // history as it ends. The start points come in order, and the entries in force give the end points.
 import ./entries { Field }
+import ./history { Finding, Row, is_history_so_far, is_whole_history, of_field }
 import ./in_force { Candidate, InForce, Verdict, no_day }
-import ./records { Move, Record }
-import ./report { Cell, Origins, Period, Report }
+import ./records { Move, Record, fact_at, is_whole }
+import ./report { Cell, Origins, Period, Report, Reported }
+import ./rules { Fact, Ruling }
 import ./timeline { Timeline }
+
+part proofs/sweep
 
 // One field of the current member. Its verdict is none on days that no entry of any field covers.
 // `due` is the day of its next point that hasn't been judged. `cell` keeps its position for as long
@@ -14,16 +18,19 @@ type Track {
   due: Int = no_day,
   verdicts: Timeline<Verdict?> = Timeline.new(0, none),
   cell: Cell = :blank,
+  rows: Reported = proof_only([]),
 }
 
 // A sweep holds positions, so each call's `packed` has to begin with that of the last call.
 // `member` is the position of the current member's first record, and `today` is the day of its
-// latest point.
+// latest point. For proofs, `entries` is all of the member's entries so far.
 pub type Sweep {
-  member: Int? = none,
+  pub readonly member: Int? = none,
   today: Int = 0,
   tracks: [Track; 3] = [Track {}, Track {}, Track {}],
   periods: Timeline<Period> = Timeline.new(0, :outside),
+  period_rows: Reported = proof_only([]),
+  entries: ProofOnly<List<Fact>> = proof_only([]),
 }
 
 pub fn Sweep.new() -> Sweep { Sweep {} }
@@ -37,12 +44,18 @@ pub simd fn Sweep.add_records(
   origins: Origins,
   edit out: Report,
 ) {
+  proved require @is_sound(packed)
+  claim @is_sound(packed)
+
   var taken = 0
   while taken < order.size {
+    invariant @is_sound(packed)
+
     first = Record.checked_at(packed, order[taken])
     if not (@member is some(current) and first.has_member_of(Record.at(packed, current), packed)) {
       @finish_member(packed, origins, edit out)
       @begin_member(order[taken], first.start())
+      proof fresh_is_sound(self, packed)
     }
 
     count = count_member(first, packed, order[taken..])
@@ -73,7 +86,14 @@ simd fn Sweep.add_member_records(
   origins: Origins,
   edit out: Report,
 ) {
+  proved require @is_sound(packed)
+  claim @is_sound(packed)
+  claim @entries == old @entries + order[..count].map(position => fact_at(packed, position))
+
   for i, position in order[..count] {
+    invariant @is_sound(packed)
+    invariant @entries == old @entries + order[..i].map(each => fact_at(packed, each))
+
     records.prefetch_ahead(packed, order, i)
     @add_record(position, order.get(i + 1), packed, origins, edit out)
   }
@@ -88,14 +108,23 @@ inline fn Sweep.add_record(
   origins: Origins,
   edit out: Report,
 ) {
+  proved require @is_sound(packed)
+  claim @is_sound(packed)
+  claim @entries == old @entries + [fact_at(packed, position)]
+
   record = Record.checked_at(packed, position)
   (field, start) = (record.field(), record.start())
   if start < @today {
     panic("a member's records come in order of their first days")
   }
 
-  while @next_due() < start { @close_day(packed, origins, edit out) }
-  @today = start
+  while @next_due() < start {
+    invariant @is_sound(packed) and @today <= start
+
+    @close_day(packed, origins, edit out)
+  }
+
+  @skip_to(start, packed)
 
   // On most days, all that happens is that one entry follows another. That needs no `close_day`.
   candidate = Candidate { position, recorded: record.recorded(packed), stop: record.stop() }
@@ -106,9 +135,50 @@ inline fn Sweep.add_record(
   }
 }
 
+inline fn Sweep.skip_to(edit self, day: Int, _packed: [u8]) {
+  proved require @is_sound(_packed), @today <= day <= @next_due(), day < no_day
+  claim @is_sound(_packed) and @today == day
+
+  @today = day
+  proof sweep_can_skip(old self, self, _packed)
+}
+
 inline fn Sweep.start(edit self, field: Field, candidate: Candidate, packed: [u8]) {
-  edit track = @tracks[Int(field)]
-  if track.held.start(@today, candidate, packed) { track.due = @today }
+  spec fact = fact_at(packed, candidate.position)
+  proved require @is_sound(packed), @can_start(field, candidate, packed)
+  claim @is_sound(packed) and @entries == old @entries + [fact]
+
+  proof unfold @is_sound(packed)
+  proof field_is_sound(self, field, packed)
+  @entries = proof_only(@entries + [fact])
+  @tracks[Int(field)].start(@today, candidate, packed)
+  proof start_keeps_past(old self, self, fact, packed)
+  proof unfold @is_sound(packed)
+}
+
+inline fn Track.start(edit self, today: Int, candidate: Candidate, packed: [u8]) {
+  spec fact = fact_at(packed, candidate.position)
+  spec is_covered = (old @verdicts.state) is not none
+  proved require @held.is_sound(packed), @held.can_start(today, candidate, packed)
+  proved require @is_judged(is_covered, today, packed), today <= @due <= no_day
+  claim @held.is_sound(packed)
+    and @held.started == old @held.started + [fact]
+    and @held.today == today
+  claim @is_judged(is_covered, today, packed) and today <= @due < no_day
+
+  proof unfold @is_judged(is_covered, today, packed)
+  if @held.start(today, candidate, packed) { @due = today }
+
+  // An entry that was dropped needn't make the field due.
+  prove every day in today..@due { @ruling(packed).is_right(@held.started, day) } by {
+    rules.loser_changes_no_ruling(@ruling(packed), old @held.started, day, fact)
+  }
+
+  proof if today < @due {
+    rules.ruling_gives_content(@ruling(packed), @held.started, today)
+  }
+
+  proof unfold @is_judged(is_covered, today, packed)
 }
 
 // Starts the entry and closes the day at once, if it follows the field's only one. Otherwise this
@@ -121,13 +191,25 @@ inline fn Sweep.hand_over(
   origins: Origins,
   edit out: Report,
 ) -> Bool {
+  spec fact = fact_at(packed, candidate.position)
+  proved require @is_sound(packed), @can_start(field, candidate, packed)
+  claim @is_sound(packed) and @entries == old @entries + if result { [fact] } else { [] }
+
+  proof unfold @is_sound(packed)
+  proof field_is_sound(self, field, packed)
+  prove @tracks[Int(field)].is_judged(@is_covered(), @today, packed)
+  proof unfold @tracks[Int(field)].is_judged(@is_covered(), @today, packed)
   edit track = @tracks[Int(field)]
   if not track.held.hand_over(@today, candidate, packed) { return false }
   track.due = candidate.stop
+  @entries = proof_only(@entries + [fact])
+  prove @is_covered()
+  proof start_keeps_past(old self, self, fact, packed)
   if @judge(field, :settled(candidate.position), packed, origins, edit out) {
     @begin_period(true, packed, edit out)
   }
 
+  proof unfold @is_sound(packed)
   true
 }
 
@@ -137,46 +219,149 @@ inline fn Sweep.is_only_one_due(self, day: Int) -> Bool {
 
 // Reports the rest of the current member, whose records must all have been added.
 pub simd fn Sweep.finish_member(edit self, packed: [u8], origins: Origins, edit out: Report) {
-  while @next_due() < no_day { @close_day(packed, origins, edit out) }
+  proved require @is_sound(packed)
+  claim @is_sound(packed) and @holds_nothing() and @entries == old @entries
+  claim @has_reported_all()
+
+  while @next_due() < no_day {
+    invariant @is_sound(packed)
+
+    @close_day(packed, origins, edit out)
+  }
+
+  proof unfold @is_sound(packed)
   @member = none
+  proof unfold @is_sound(packed)
+  proof sweep_ends(self, packed)
+}
+
+// The main rule. The member's periods, and each field's rows, follow one another with no overlap,
+// span all of the member's entries, and are right on every day. No two periods in a row are equal.
+pub spec fn Sweep.has_reported_all(self) -> Bool {
+  is_whole_history(@period_rows, @entries)
+    and history.are_periods(@period_rows)
+    and history.are_joined(@period_rows)
+    and every i in 0..3 { is_whole_history(@tracks[i].rows, @entries) }
 }
 
 inline fn Sweep.current_member(self) -> Int { @member else panic("only a member has days") }
 
 fn Sweep.begin_member(edit self, position: Int, first_day: Int) {
+  proved require @holds_nothing(), first_day < no_day
+  claim @is_fresh() and @member == position
+
   @member = position
   @today = first_day
   @periods = Timeline.new(first_day - 1, :outside)
-  for edit track in @tracks { track.verdicts = Timeline.new(first_day - 1, none) }
+  @entries = proof_only([])
+  @period_rows = proof_only([])
+  for edit track in @tracks {
+    track.verdicts = Timeline.new(first_day - 1, none)
+    track.held.restart(first_day)
+    track.rows = proof_only([])
+  }
 }
 
 inline fn Sweep.next_due(self) -> Int { min(@tracks[0].due, min(@tracks[1].due, @tracks[2].due)) }
 
 // Works out what holds from the next day that's due, and reports the stretches that this ends.
 simd fn Sweep.close_day(edit self, packed: [u8], origins: Origins, edit out: Report) {
-  day = @next_due()
-  @today = day
+  proved require @is_sound(packed), @next_due() < no_day
+  claim @is_sound(packed) and @today == (old self).next_due() and @today < @next_due()
+
+  @skip_to(@next_due(), packed)
+  proof unfold @is_sound(packed)
 
   // This has a bit for each field whose verdict may change.
-  var to_judge: u32 = 0
-  for i in 0..3 {
-    if @tracks[i].due != day { continue }
-    @tracks[i].due = @tracks[i].held.move_to(day, packed)
-    to_judge |= 1 << i
-  }
+  var to_judge = @move_due_fields(packed)
 
   is_covered = @next_due() != no_day
-  var is_new_period = is_covered != (@periods.state is :covered(_))
-  if is_new_period { to_judge = 0b111 }
+  is_turn = is_covered != (@periods.state is :covered(_))
+  if is_turn { to_judge = 0b111 }
+  has_new_cell = @judge_fields(to_judge, is_covered, packed, origins, edit out)
+  if is_turn or has_new_cell { @begin_period(is_covered, packed, edit out) }
+  proof unfold @is_sound(packed)
+}
 
-  while to_judge != 0 {
-    field = Field.all[to_judge.trailing_zeros()]
-    to_judge &= to_judge - 1
-    verdict: Verdict? = if is_covered { @tracks[Int(field)].held.verdict(packed) } else { none }
-    if @judge(field, verdict, packed, origins, edit out) { is_new_period = true }
+// Drops the entries that have ended, and returns a bit for each field that was due today.
+inline fn Sweep.move_due_fields(edit self, packed: [u8]) -> u32 {
+  proved require @has_right_past(packed), @are_fields_judged(@is_covered(), packed)
+  claim @has_right_past(packed) and result < 8
+  claim every i in 0..3 {
+    @today < @tracks[i].due
+      and @tracks[i].cell == old @tracks[i].cell
+      and (has_bit(result, i) or identical(@tracks[i], old @tracks[i]))
+      and if has_bit(result, i) or @tracks[i].due == no_day { @tracks[i].is_ready(@today, packed) }
   }
 
-  if is_new_period { @begin_period(is_covered, packed, edit out) }
+  salary = @tracks[0].move_to(@today, :salary, @entries, packed)
+  hours = @tracks[1].move_to(@today, :hours, @entries, packed)
+  membership = @tracks[2].move_to(@today, :membership, @entries, packed)
+  u32(salary) | (u32(hours) << 1) | (u32(membership) << 2)
+}
+
+inline fn Track.move_to(
+  edit self,
+  today: Int,
+  _field: Field,
+  _all: ProofOnly<List<Fact>>,
+  packed: [u8],
+) -> Bool {
+  proved require @is_sound(_field, _all, today, packed), today < no_day
+  claim @is_sound(_field, _all, today, packed) and today < @due
+  claim result or identical(self, old self)
+  claim if result or @due == no_day { @is_ready(today, packed) }
+
+  proof unfold @is_sound(_field, _all, today, packed)
+  proof if @due == no_day { in_force.ruling_lasts(@held, no_day, packed) }
+  if @due != today { return false }
+  @due = @held.move_to(today, packed)
+  proof unfold @is_sound(_field, _all, today, packed)
+  true
+}
+
+// Judges each field that has a bit, and returns whether that changes any cell.
+inline fn Sweep.judge_fields(
+  edit self,
+  fields: u32,
+  is_covered: Bool,
+  packed: [u8],
+  origins: Origins,
+  edit out: Report,
+) -> Bool {
+  proved require @has_right_past(packed), @has_left(fields, is_covered, packed)
+  claim @has_right_past(packed) and @are_fields_judged(is_covered, packed) and @today < @next_due()
+  claim every i in 0..3 { are_told_apart(old @tracks[i].cell, @tracks[i].cell, packed) }
+  claim result or every i in 0..3 { @tracks[i].cell == old @tracks[i].cell }
+
+  var left = fields, has_new_cell = false
+  while left != 0 {
+    invariant @has_right_past(packed) and @has_left(left, is_covered, packed)
+    invariant every i in 0..3 { are_told_apart(old @tracks[i].cell, @tracks[i].cell, packed) }
+    invariant every i in 0..3 {
+      if has_bit(left, i) or not has_new_cell { @tracks[i].cell == old @tracks[i].cell }
+    }
+
+    field = take_field(edit left)
+    proof field_is_sound(self, field, packed)
+    prove @tracks[Int(field)].is_ready(@today, packed)
+    verdict: Verdict? = if is_covered { @tracks[Int(field)].held.verdict(packed) } else { none }
+    if @judge(field, verdict, packed, origins, edit out) { has_new_cell = true }
+  }
+
+  has_new_cell
+}
+
+inline fn take_field(edit fields: u32) -> Field {
+  proved require 0 < fields < 8
+  claim fields < 8 and has_bit(old fields, Int(result))
+  claim every i in 0..3 {
+    has_bit(fields, i) == (has_bit(old fields, i) and i != Int(result))
+  }
+
+  field = Field.all[fields.trailing_zeros()]
+  fields &= fields - 1
+  field
 }
 
 // Gives the field's verdict from today on, and returns whether that changes its cell.
@@ -188,17 +373,49 @@ inline fn Sweep.judge(
   origins: Origins,
   edit out: Report,
 ) -> Bool {
+  spec was = old @tracks[Int(field)]
+  proved require @has_right_past(packed), (verdict else :missing).is_in(packed)
+  proved require was.is_right_until_due((verdict else :missing).meaning(packed), @today)
+  proved require verdict is not none or was.due == no_day
+  claim @has_right_past(packed) and @has_other_tracks_of(old self, field)
+  claim @tracks[Int(field)].is_judged(verdict is not none, @today, packed)
+  claim @tracks[Int(field)].due == was.due and result == (@tracks[Int(field)].cell != was.cell)
+  claim are_told_apart(was.cell, @tracks[Int(field)].cell, packed)
+
+  proof field_is_sound(self, field, packed)
+  proof unfold was.is_sound(field, @entries, @today, packed)
   member = @current_member()
   edit track = @tracks[Int(field)]
   ended = track.verdicts.advance(@today, verdict) else return false
-  out.add_verdict(member, field, ended, packed, origins)
-  track.show(verdict else :missing, packed)
+  out.add_verdict(member, field, ended, packed, origins, edit track.rows)
+  is_new_cell = track.show(verdict else :missing, packed)
+  prove track.is_sound(field, @entries, @today, packed) by {
+    finding = report.finding_of(field, verdict, packed)
+    history.row_ends(was.rows, was.open_row(field, @today, packed), @entries, finding)
+    unfold track.is_sound(field, @entries, @today, packed)
+  }
+
+  prove track.is_judged(verdict is not none, @today, packed)
+  is_new_cell
 }
 
 simd fn Sweep.begin_period(edit self, is_covered: Bool, packed: [u8], edit out: Report) {
+  proved require @has_right_past(packed), @are_fields_judged(is_covered, packed), @entries.size > 0
+  proved require if @periods.state is :covered(cells) {
+    every i in 0..3 { are_told_apart(cells[i], @tracks[i].cell, packed) }
+  }
+
+  claim @is_sound(packed) by { unfold @is_sound(packed) }
+
   period: Period = if is_covered { :covered(@cells()) } else { :gap }
   if @periods.advance(@today, period) is some(ended) {
-    out.add_period(@current_member(), ended, packed)
+    out.add_period(@current_member(), ended, packed, edit @period_rows)
+    proof history.row_ends(
+      old @period_rows,
+      (old self).open_period(packed),
+      @entries,
+      period.meaning(packed),
+    )
   }
 }
 
@@ -206,6 +423,10 @@ inline fn Sweep.cells(self) -> [Cell; 3] { [@tracks[0].cell, @tracks[1].cell, @t
 
 // Makes the cell show the verdict, and returns whether that's a change.
 inline fn Track.show(edit self, verdict: Verdict, packed: [u8]) -> Bool {
+  proved require @cell.is_in(packed), verdict.is_in(packed)
+  claim @cell.is_in(packed) and @cell.meaning(packed) == verdict.meaning(packed).content()
+  claim result == (@cell != old @cell) and are_told_apart(old @cell, @cell, packed)
+
   cell: Cell = match verdict {
     :settled(winner) => {
       if @cell is :value(shown) and records.have_same_value(packed, shown, winner) { return false }

@@ -249,7 +249,7 @@ pub spec fn InForce.is_tidy_until(self, due: Int) -> Bool {
   @today < due and due == min(@lowest.items()[0].stop, @highest.items()[0].stop)
 }
 
-proof fn ruling_lasts(held: InForce, due: Int, packed: [u8]) {
+pub proof fn ruling_lasts(held: InForce, due: Int, packed: [u8]) {
   require held.is_sound(packed), held.is_tidy_until(due)
   claim every day in held.today..due { held.ruling(packed).is_right(held.started, day) }
   claim (due == no_day) == every fact in held.started { fact.stop <= held.today }
@@ -351,4 +351,9 @@ pub proof fn stays_sound(held: InForce, packed: [u8], other: [u8]) {
   stays_ranked(held.lowest.items(), :lowest, packed, other)
   stays_ranked(held.highest.items(), :highest, packed, other)
   alike_is_sound(held, packed, held, other)
+}
+
+pub proof fn empty_is_sound(held: InForce, packed: [u8]) {
+  require held.is_empty(), held.started == []
+  claim held.is_sound(packed)
 }

@@ -1,0 +1,356 @@
+part of sweep
+
+spec fn Track.ruling(self, packed: [u8]) -> Ruling {
+  (@verdicts.state else :missing).meaning(packed)
+}
+
+spec fn Track.open_row(self, field: Field, today: Int, packed: [u8]) -> Row {
+  Row {
+    start: @verdicts.since,
+    stop: today,
+    finding: report.finding_of(field, @verdicts.state, packed),
+  }
+}
+
+// Whether the track has the field's entries out of `all`, and its rows are right up to `today`.
+spec fn Track.is_sound(self, field: Field, all: [Fact], today: Int, packed: [u8]) -> Bool {
+  opaque
+
+  claim if result { today <= @due <= no_day and (@due == no_day or all.size > 0) }
+  claim if result {
+    @cell.is_in(packed) and @cell.meaning(packed) == @ruling(packed).content()
+  }
+
+  @held.is_sound(packed)
+    and @held.started == of_field(all, field)
+    and @held.today <= today <= @due <= no_day
+    and (if @due == no_day { @held.is_empty() } else { all.size > 0 })
+    and (@verdicts.state else :missing).is_in(packed)
+    and @cell.is_in(packed)
+    and @cell.meaning(packed) == @ruling(packed).content()
+    and is_history_so_far(@rows, @open_row(field, today, packed), all)
+}
+
+// Whether the verdict stays right until the track is due, so that it can be left alone until then.
+spec fn Track.is_judged(self, is_covered: Bool, today: Int, packed: [u8]) -> Bool {
+  opaque
+
+  claim if result { (@verdicts.state is not none) == is_covered }
+  claim if result and today < @due { (@ruling(packed) is :missing) == (@due == no_day) }
+
+  (@verdicts.state is not none) == is_covered
+    and (today == @due or @is_right_until_due(@ruling(packed), today))
+    and if not is_covered and @held.leader is some(leader) { today == @due and today < leader.stop }
+}
+
+spec fn Track.is_right_until_due(self, ruling: Ruling, today: Int) -> Bool {
+  today < @due
+    and (ruling is :missing) == (@due == no_day)
+    and every day in today..@due { ruling.is_right(@held.started, day) }
+}
+
+// Whether the entries in force would give such a verdict now.
+spec fn Track.is_ready(self, today: Int, packed: [u8]) -> Bool {
+  @is_right_until_due(@held.ruling(packed), today)
+}
+
+spec fn has_bit(fields: u32, i: Int) -> Bool {
+  fields & (if i == 0 { 1 } else if i == 1 { 2 } else { 4 }) != 0
+}
+
+// Whether just the fields that have a bit are left to judge today.
+spec fn Sweep.has_left(self, fields: u32, is_covered: Bool, packed: [u8]) -> Bool {
+  fields < 8
+    and @today < @next_due()
+    and is_covered == (@next_due() != no_day)
+    and every i in 0..3 {
+      if has_bit(fields, i) {
+        @tracks[i].is_ready(@today, packed)
+      } else {
+        @tracks[i].is_judged(is_covered, @today, packed)
+      }
+    }
+}
+
+spec fn Sweep.can_start(self, field: Field, candidate: Candidate, packed: [u8]) -> Bool {
+  fact = fact_at(packed, candidate.position)
+  candidate.is_in(packed)
+    and fact.field == field
+    and fact.start == @today
+    and @today < fact.stop < no_day
+}
+
+spec fn Sweep.is_covered(self) -> Bool { @periods.state is :covered(_) }
+
+spec fn Sweep.open_period(self, packed: [u8]) -> Row {
+  Row { start: @periods.since, stop: @today, finding: @periods.state.meaning(packed) }
+}
+
+// Whether all that has been said of the days before `today` is right.
+spec fn Sweep.has_right_past(self, packed: [u8]) -> Bool {
+  @today < no_day
+    and (if @member is some(position) { is_whole(packed, position) })
+    and (every fact in @entries { fact.start <= @today and fact.start < fact.stop })
+    and @tracks[0].is_sound(:salary, @entries, @today, packed)
+    and @tracks[1].is_sound(:hours, @entries, @today, packed)
+    and @tracks[2].is_sound(:membership, @entries, @today, packed)
+    and is_history_so_far(@period_rows, @open_period(packed), @entries)
+    and are_joined_periods(@period_rows, @periods.state.meaning(packed))
+}
+
+spec fn are_joined_periods(rows: [Row], next: Finding) -> Bool {
+  opaque
+
+  history.are_periods(rows)
+    and history.are_joined(rows)
+    and (rows.size == 0 or rows[rows.size - 1].finding != next)
+}
+
+spec fn Sweep.are_fields_judged(self, is_covered: Bool, packed: [u8]) -> Bool {
+  @tracks[0].is_judged(is_covered, @today, packed)
+    and @tracks[1].is_judged(is_covered, @today, packed)
+    and @tracks[2].is_judged(is_covered, @today, packed)
+    and is_covered
+      == not (@tracks[0].ruling(packed) is :missing
+        and @tracks[1].ruling(packed) is :missing
+        and @tracks[2].ruling(packed) is :missing)
+}
+
+// What's true of a sweep between any two of its steps.
+pub spec fn Sweep.is_sound(self, packed: [u8]) -> Bool {
+  opaque
+
+  claim if result { @today <= @next_due() <= no_day }
+  claim if result and @member is some(position) { is_whole(packed, position) }
+
+  @has_right_past(packed) and @are_fields_judged(@is_covered(), packed) and match @periods.state {
+    :outside => every fact in @entries { fact.start == @today }
+    :gap => @entries.size > 0
+    :covered(cells) =>
+      cells[0] == @tracks[0].cell and cells[1] == @tracks[1].cell and cells[2] == @tracks[2].cell
+  }
+}
+
+// Whether comparing the cells tells if they show the same.
+spec fn are_told_apart(a: Cell, b: Cell, packed: [u8]) -> Bool {
+  a == b or a.meaning(packed) != b.meaning(packed)
+}
+
+proof fn fields_cover_the_day(all: [Fact], day: Int) {
+  claim rules.is_covered(all, day)
+    == (rules.is_covered(of_field(all, :salary), day)
+      or rules.is_covered(of_field(all, :hours), day)
+      or rules.is_covered(of_field(all, :membership), day))
+}
+
+// Nothing changes before the next day that's due, so all four open rows are right until then.
+proof fn open_rows_are_right(sweep: Sweep, day: Int, packed: [u8]) {
+  require sweep.is_sound(packed), sweep.today <= day < sweep.next_due()
+  claim sweep.is_covered() == rules.is_covered(sweep.entries, day)
+  claim sweep.open_period(packed).finding.is_right(sweep.entries, day)
+
+  unfold sweep.is_sound(packed)
+  track_is_right(sweep.tracks[0], :salary, sweep, day, packed)
+  track_is_right(sweep.tracks[1], :hours, sweep, day, packed)
+  track_is_right(sweep.tracks[2], :membership, sweep, day, packed)
+  fields_cover_the_day(sweep.entries, day)
+  if sweep.periods.state is :outside {
+    track_is_right(sweep.tracks[0], :salary, sweep, sweep.today, packed)
+    track_is_right(sweep.tracks[1], :hours, sweep, sweep.today, packed)
+    track_is_right(sweep.tracks[2], :membership, sweep, sweep.today, packed)
+    fields_cover_the_day(sweep.entries, sweep.today)
+  }
+
+  if sweep.periods.state is :gap { prove sweep.entries[0].start <= day }
+  unfold sweep.open_period(packed).finding.is_right(sweep.entries, day)
+}
+
+proof fn track_is_right(track: Track, field: Field, sweep: Sweep, day: Int, packed: [u8]) {
+  spec own = of_field(sweep.entries, field)
+
+  require track.is_sound(field, sweep.entries, sweep.today, packed)
+  require track.is_judged(sweep.is_covered(), sweep.today, packed), sweep.today <= day < track.due
+
+  claim track.ruling(packed).is_right(own, day) and track.cell.meaning(packed).is_right(own, day)
+  claim (track.ruling(packed) is :missing) == not rules.is_covered(own, day)
+
+  unfold track.is_sound(field, sweep.entries, sweep.today, packed)
+  unfold track.is_judged(sweep.is_covered(), sweep.today, packed)
+  rules.ruling_gives_content(track.ruling(packed), own, day)
+}
+
+proof fn track_can_skip(track: Track, field: Field, sweep: Sweep, until: Int, packed: [u8]) {
+  require sweep.is_sound(packed), sweep.today <= until <= sweep.next_due() <= track.due
+  require track.is_sound(field, sweep.entries, sweep.today, packed)
+  require track.is_judged(sweep.is_covered(), sweep.today, packed)
+  claim track.is_sound(field, sweep.entries, until, packed)
+  claim track.is_judged(sweep.is_covered(), until, packed)
+
+  open = track.open_row(field, sweep.today, packed)
+  prove every day in sweep.today..until { open.finding.is_right(sweep.entries, day) } by {
+    open_rows_are_right(sweep, day, packed)
+    track_is_right(track, field, sweep, day, packed)
+    unfold open.finding.is_right(sweep.entries, day)
+  }
+
+  unfold track.is_sound(field, sweep.entries, sweep.today, packed)
+  history.days_pass(track.rows, open, sweep.entries, until)
+  unfold track.is_sound(field, sweep.entries, until, packed)
+  unfold track.is_judged(sweep.is_covered(), sweep.today, packed)
+  unfold track.is_judged(sweep.is_covered(), until, packed)
+}
+
+// So the sweep can skip those days.
+proof fn sweep_can_skip(sweep: Sweep, later: Sweep, packed: [u8]) {
+  require sweep.is_sound(packed),
+    sweep.today <= later.today <= sweep.next_due(),
+    later.today < no_day
+  require identical(later, Sweep { ..sweep, today: later.today })
+  claim later.is_sound(packed)
+
+  unfold sweep.is_sound(packed)
+  track_can_skip(sweep.tracks[0], :salary, sweep, later.today, packed)
+  track_can_skip(sweep.tracks[1], :hours, sweep, later.today, packed)
+  track_can_skip(sweep.tracks[2], :membership, sweep, later.today, packed)
+  open = sweep.open_period(packed)
+  prove every day in sweep.today..later.today { open.finding.is_right(sweep.entries, day) } by {
+    open_rows_are_right(sweep, day, packed)
+  }
+
+  if sweep.today < later.today { open_rows_are_right(sweep, sweep.today, packed) }
+  history.days_pass(sweep.period_rows, open, sweep.entries, later.today)
+  unfold later.is_sound(packed)
+}
+
+proof fn other_field_is_kept(track: Track, field: Field, all: [Fact], fact: Fact, packed: [u8]) {
+  require track.is_sound(field, all, fact.start, packed)
+  claim fact.field == field or track.is_sound(field, all + [fact], fact.start, packed)
+
+  unfold track.is_sound(field, all, fact.start, packed)
+  history.entry_starts(track.rows, track.open_row(field, fact.start, packed), all, fact)
+  unfold track.is_sound(field, all + [fact], fact.start, packed)
+}
+
+// Whether only the field's entries in force and its due day differ, as they should for `fact`.
+spec fn Sweep.has_started(self, before: Sweep, fact: Fact, packed: [u8]) -> Bool {
+  (track, was) = (@tracks[Int(fact.field)], before.tracks[Int(fact.field)])
+  identical(self, Sweep { ..before, tracks: @tracks, entries: @entries })
+    and @entries == before.entries + [fact]
+    and @has_other_tracks_of(before, fact.field)
+    and identical(track, Track { ..was, held: track.held, due: track.due })
+    and track.held.is_sound(packed)
+    and track.held.started == was.held.started + [fact]
+    and fact.start == @today
+    and fact.start < fact.stop
+    and track.held.today <= @today <= track.due < no_day
+}
+
+spec fn Sweep.has_other_tracks_of(self, before: Sweep, field: Field) -> Bool {
+  (field is :salary or identical(@tracks[0], before.tracks[0]))
+    and (field is :hours or identical(@tracks[1], before.tracks[1]))
+    and (field is :membership or identical(@tracks[2], before.tracks[2]))
+}
+
+proof fn start_keeps_past(before: Sweep, after: Sweep, fact: Fact, packed: [u8]) {
+  require before.has_right_past(packed), after.has_started(before, fact, packed)
+  claim after.has_right_past(packed)
+
+  (all, was) = (before.entries, before.tracks[Int(fact.field)])
+  other_field_is_kept(before.tracks[0], :salary, all, fact, packed)
+  other_field_is_kept(before.tracks[1], :hours, all, fact, packed)
+  other_field_is_kept(before.tracks[2], :membership, all, fact, packed)
+  history.entry_starts(before.period_rows, before.open_period(packed), all, fact)
+  prove after.tracks[Int(fact.field)].is_sound(fact.field, all + [fact], fact.start, packed) by {
+    prove was.is_sound(fact.field, all, fact.start, packed)
+    unfold was.is_sound(fact.field, all, fact.start, packed)
+    history.entry_starts(was.rows, was.open_row(fact.field, fact.start, packed), all, fact)
+    unfold after.tracks[Int(fact.field)].is_sound(fact.field, all + [fact], fact.start, packed)
+  }
+}
+
+// What a sound sweep knows of one field.
+proof fn field_is_sound(sweep: Sweep, field: Field, packed: [u8]) {
+  spec track = sweep.tracks[Int(field)]
+
+  require sweep.has_right_past(packed)
+
+  claim track.is_sound(field, sweep.entries, sweep.today, packed)
+  claim track.held.is_sound(packed) and track.held.today <= sweep.today
+  claim track.due < no_day or track.held.is_empty()
+
+  prove track.is_sound(field, sweep.entries, sweep.today, packed)
+  unfold track.is_sound(field, sweep.entries, sweep.today, packed)
+}
+
+proof fn track_ends(track: Track, field: Field, all: [Fact], today: Int, packed: [u8]) {
+  require track.is_sound(field, all, today, packed), track.due == no_day, today < no_day
+  claim track.held.is_empty() and every fact in all { fact.field != field or fact.stop <= today }
+  claim is_history_so_far(track.rows, track.open_row(field, today, packed), all)
+
+  unfold track.is_sound(field, all, today, packed)
+  in_force.ruling_lasts(track.held, no_day, packed)
+}
+
+proof fn sweep_ends(sweep: Sweep, packed: [u8]) {
+  require sweep.is_sound(packed), sweep.next_due() == no_day
+  claim sweep.has_reported_all() and sweep.holds_nothing()
+
+  (all, today, tracks) = (sweep.entries, sweep.today, sweep.tracks)
+  unfold sweep.is_sound(packed)
+  track_ends(tracks[0], :salary, all, today, packed)
+  track_ends(tracks[1], :hours, all, today, packed)
+  track_ends(tracks[2], :membership, all, today, packed)
+  prove not sweep.is_covered()
+  history.history_ends(sweep.period_rows, sweep.open_period(packed), all)
+  history.history_ends(tracks[0].rows, tracks[0].open_row(:salary, today, packed), all)
+  history.history_ends(tracks[1].rows, tracks[1].open_row(:hours, today, packed), all)
+  history.history_ends(tracks[2].rows, tracks[2].open_row(:membership, today, packed), all)
+  unfold are_joined_periods(sweep.period_rows, sweep.periods.state.meaning(packed))
+}
+
+spec fn Sweep.holds_nothing(self) -> Bool {
+  every i in 0..3 {
+    @tracks[i].held.is_empty() and @tracks[i].due == no_day and @tracks[i].cell is :blank
+  }
+}
+
+spec fn Track.is_fresh(self, today: Int) -> Bool {
+  @held.is_empty()
+    and @held.started == []
+    and @held.today <= today
+    and @due == no_day
+    and @cell is :blank
+    and @verdicts.since <= today
+    and @verdicts.state is none
+    and @rows == []
+}
+
+proof fn fresh_track_is_sound(track: Track, field: Field, today: Int, packed: [u8]) {
+  require track.is_fresh(today), today < no_day
+  claim track.is_sound(field, [], today, packed) and track.is_judged(false, today, packed)
+
+  in_force.empty_is_sound(track.held, packed)
+  history.history_begins(track.open_row(field, today, packed))
+  unfold track.is_sound(field, [], today, packed)
+  unfold track.is_judged(false, today, packed)
+}
+
+// Whether the sweep is ready for a member's first entry.
+pub spec fn Sweep.is_fresh(self) -> Bool {
+  @entries == []
+    and @period_rows == []
+    and @periods.state is :outside
+    and @periods.since <= @today < no_day
+    and every i in 0..3 { @tracks[i].is_fresh(@today) }
+}
+
+pub proof fn fresh_is_sound(sweep: Sweep, packed: [u8]) {
+  require sweep.is_fresh(), if sweep.member is some(position) { is_whole(packed, position) }
+  claim sweep.is_sound(packed)
+
+  fresh_track_is_sound(sweep.tracks[0], :salary, sweep.today, packed)
+  fresh_track_is_sound(sweep.tracks[1], :hours, sweep.today, packed)
+  fresh_track_is_sound(sweep.tracks[2], :membership, sweep.today, packed)
+  history.history_begins(sweep.open_period(packed))
+  unfold sweep.is_sound(packed)
+}
