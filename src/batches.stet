@@ -1,7 +1,7 @@
 // Sweeps batches of records apart, and then joins the members that span them.
 import ./records { Record }
 import ./report { Origins, Report }
-import ./sweep { Sweep }
+import ./sweep { Sweep, appending_keeps_it_sound, fresh_is_sound }
 
 // A batch, swept as far as it can be without the others. Its first and last members may have
 // records in those too, so they're left as sorted records. If the batch has only one member,
@@ -15,6 +15,7 @@ pub fn SweptBatch.of(packed: [u8], order: [Int], origins: Origins) -> SweptBatch
   end = max(start, order.partition_point(position => member_at(packed, position) != last))
 
   var sweep = Sweep.new()
+  proof fresh_is_sound(sweep, packed)
   var between = Report.for_entries(end - start, packed.size / order.size, origins)
   sweep.add_records(packed, order[start..end], origins, edit between)
   sweep.finish_member(packed, origins, edit between)
@@ -29,14 +30,20 @@ fn member_at(packed: [u8], position: Int) -> [u8] { Record.at(packed, position).
 
 // Sweeps the members at the edges of batches. `packed` has the records that its sweep needs, and is
 // cut down to those whenever they're under half of it. So a member of any size takes little memory.
-pub type Edges { sweep: Sweep = Sweep.new(), packed: List<u8> = [], record_count: Int = 0 }
+pub type Edges { sweep: Sweep, packed: List<u8> = [], record_count: Int = 0 }
+  claim @sweep.is_sound(@packed)
 
-pub fn Edges.new() -> Edges { Edges {} }
+pub fn Edges.new() -> Edges {
+  sweep = Sweep.new()
+  proof fresh_is_sound(sweep, [])
+  Edges { sweep }
+}
 
 // Takes the next of the sorted records, and returns the rows that they bring to an end.
 pub fn Edges.add(edit self, sorted: [u8], origins: Origins) -> Report {
   var order = List<Int>(), at = @packed.size, rows = Report {}
   @packed.extend(sorted)
+  proof appending_keeps_it_sound(@sweep, old @packed, @packed)
   while at < @packed.size {
     order.push(at)
     at = Record.at(@packed, at).end()

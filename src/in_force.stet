@@ -305,7 +305,7 @@ pub fn InForce.relocate(edit self, edit move: records.Move, packed: [u8]) {
   proved require @is_sound(packed), move.is_from(packed)
   claim move.is_from(packed) and is_within(old move.kept, move.kept)
   claim @is_sound(move.kept) and @started == old @started and @today == old @today
-  claim @leading(move.kept) == (old self).leading(packed)
+  claim @leader?.stop == (old @leader)?.stop and @is_empty() == (old self).is_empty()
 
   proof unfold @is_sound(packed)
   if edit @leader is some(leader) { leader.position = move.keep(packed, leader.position) }
@@ -330,7 +330,7 @@ fn relocated(
 ) -> Heap<Candidate> {
   proved require is_ranked(heap.items(), tie, packed), move.is_from(packed)
   claim move.is_from(packed) and is_within(old move.kept, move.kept)
-  claim is_ranked(result.items(), tie, move.kept)
+  claim is_ranked(result.items(), tie, move.kept) and result.size == heap.size
   claim are_alike(heap.items(), packed, result.items(), move.kept)
 
   var moved = List<Candidate>()

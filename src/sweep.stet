@@ -3,12 +3,12 @@
 import ./entries { Field }
 import ./history { Finding, Row, is_history_so_far, is_whole_history, of_field }
 import ./in_force { Candidate, InForce, Verdict, no_day }
-import ./records { Move, Record, fact_at, is_whole }
+import ./records { Move, Record, fact_at, is_whole, is_within }
 import ./report { Cell, Origins, Period, Report, Reported }
 import ./rules { Fact, Ruling }
 import ./timeline { Timeline }
 
-part proofs/sweep
+part proofs/compact, proofs/sweep
 
 // One field of the current member. Its verdict is none on days that no entry of any field covers.
 // `due` is the day of its next point that hasn't been judged. `cell` keeps its position for as long
@@ -444,20 +444,52 @@ pub fn Sweep.held_count(self) -> Int { @tracks.sum(track => track.held.size()) }
 
 // Returns just the records that the sweep still needs, which are its `packed` from now on.
 pub fn Sweep.compact(edit self, packed: [u8]) -> List<u8> {
+  proved require @is_sound(packed)
+
+  // Each position that the sweep holds means what it did.
+  claim @is_like(result, old self, packed) and @is_sound(result)
+
+  proof sound_is_like_itself(self, packed)
   var move = Move.new()
-  @member = @member.map(position => move.keep(packed, position))
-  for edit track in @tracks {
-    track.held.relocate(edit move, packed)
-    if edit track.cell is :value(shown) { shown = move.keep(packed, shown) }
-    verdict = track.verdicts.state.map(verdict => relocated(verdict, edit move, packed))
-    track.verdicts = Timeline.new(track.verdicts.since, verdict)
+  if edit @member is some(position) { position = move.keep(packed, position) }
+  spec with_member = move.kept
+  for i in 0..3 {
+    invariant move.is_from(packed) and is_within(with_member, move.kept)
+    invariant every k in 0..i { @tracks[k].is_like(move.kept, old @tracks[k], packed) }
+    invariant every k in i..3 { identical(@tracks[k], old @tracks[k]) }
+
+    spec shorter = move.kept
+    @tracks[i].relocate(edit move, packed)
+    prove every k in 0..i { @tracks[k].is_like(move.kept, old @tracks[k], packed) } by {
+      track_stays_like(@tracks[k], shorter, old @tracks[k], packed, move.kept)
+    }
   }
 
   if @periods.state is :covered(_) { @periods = Timeline.new(@periods.since, :covered(@cells())) }
+  proof like_is_sound(self, move.kept, old self, packed)
   move.into_kept()
 }
 
+fn Track.relocate(edit self, edit move: Move, packed: [u8]) {
+  proved require @is_like(packed, self, packed), move.is_from(packed)
+  claim move.is_from(packed) and is_within(old move.kept, move.kept)
+  claim @is_like(move.kept, old self, packed)
+
+  proof unfold @is_like(packed, self, packed)
+  if edit @cell is :value(shown) { shown = move.keep(packed, shown) }
+  if @verdicts.state is some(verdict) {
+    @verdicts = Timeline.new(@verdicts.since, relocated(verdict, edit move, packed))
+  }
+
+  @held.relocate(edit move, packed)
+  proof unfold @is_like(move.kept, old self, packed)
+}
+
 fn relocated(verdict: Verdict, edit move: Move, packed: [u8]) -> Verdict {
+  proved require verdict.is_in(packed), move.is_from(packed)
+  claim move.is_from(packed) and is_within(old move.kept, move.kept)
+  claim result.is_in(move.kept) and result.meaning(move.kept) == verdict.meaning(packed)
+
   match verdict {
     :missing => :missing
     :settled(winner) => :settled(move.keep(packed, winner))

@@ -305,7 +305,7 @@ spec fn are_alike(rivals: [Candidate], packed: [u8], moved: [Candidate], other: 
     }
 }
 
-pub spec fn InForce.leading(self, packed: [u8]) -> Fact? {
+spec fn InForce.leading(self, packed: [u8]) -> Fact? {
   if @leader is some(leader) { fact_at(packed, leader.position) } else { none }
 }
 
@@ -345,7 +345,7 @@ proof fn alike_match_alike(
 
 pub proof fn stays_sound(held: InForce, packed: [u8], other: [u8]) {
   require held.is_sound(packed), is_within(packed, other)
-  claim held.is_sound(other) and held.leading(other) == held.leading(packed)
+  claim held.is_sound(other)
 
   unfold held.is_sound(packed)
   stays_ranked(held.lowest.items(), :lowest, packed, other)
