@@ -1,5 +1,5 @@
 // Sweeps batches of records apart, and then joins the members that span them.
-import ./records { Record }
+import ./records { Record, are_in_order, fact_at, have_same_member }
 import ./report { Origins, Report }
 import ./sweep { Sweep, appending_keeps_it_sound, fresh_is_sound }
 
@@ -9,11 +9,7 @@ import ./sweep { Sweep, appending_keeps_it_sound, fresh_is_sound }
 pub data SweptBatch { first_member: List<u8>, between: Report, last_member: List<u8> }
 
 pub fn SweptBatch.of(packed: [u8], order: [Int], origins: Origins) -> SweptBatch {
-  first = member_at(packed, order[0])
-  last = member_at(packed, order[order.size - 1])
-  start = order.partition_point(position => member_at(packed, position) == first)
-  end = max(start, order.partition_point(position => member_at(packed, position) != last))
-
+  (start, end) = inner_members(packed, order)
   var sweep = Sweep.new()
   proof fresh_is_sound(sweep, packed)
   var between = Report.for_entries(end - start, packed.size / order.size, origins)
@@ -26,7 +22,36 @@ pub fn SweptBatch.of(packed: [u8], order: [Int], origins: Origins) -> SweptBatch
   }
 }
 
-fn member_at(packed: [u8], position: Int) -> [u8] { Record.at(packed, position).member(packed) }
+// The range of the records that belong to neither the first member nor the last.
+fn inner_members(packed: [u8], order: [Int]) -> (Int, Int) {
+  claim 0 <= result.0 <= result.1 <= order.size
+  claim if are_in_order(packed, order) {
+    every i, position in order {
+      member = fact_at(packed, position).member
+      (i < result.0) == (member == fact_at(packed, order[0]).member)
+        and (i < result.0
+          or (i >= result.1) == (member == fact_at(packed, order[order.size - 1]).member))
+    }
+  }
+
+  (first, last) = (order[0], order[order.size - 1])
+  proof if are_in_order(packed, order) {
+    records.whole_records_compare(packed, order, first)
+    records.whole_records_compare(packed, order, last)
+  }
+
+  start = order.partition_point(position => have_same_member(packed, position, first))
+  end = order.partition_point(position => not have_same_member(packed, position, last))
+  proof if are_in_order(packed, order) {
+    (lowest, highest) = (fact_at(packed, first).member, fact_at(packed, last).member)
+    prove start == order.size or fact_at(packed, order[start]).member != lowest
+    prove start > 0 and fact_at(packed, order[start - 1]).member == lowest
+    prove end == 0 or fact_at(packed, order[end - 1]).member != highest
+    prove end < order.size and fact_at(packed, order[end]).member == highest
+  }
+
+  (start, max(start, end))
+}
 
 // Sweeps the members at the edges of batches. `packed` has the records that its sweep needs, and is
 // cut down to those whenever they're under half of it. So a member of any size takes little memory.

@@ -32,7 +32,7 @@ const stop_shift = start_shift + day_bits
 const field_shift = 62
 
 // Records are in order of member, and then of first day. Their order within a day doesn't matter.
-pub data Key { member: [u8], start: Day }
+pub data Key { member: [u8], start: Int }
 
 Key is Ordered
 
@@ -298,8 +298,13 @@ pub inline fn Record.put_value(self, packed: [u8], edit row: [u8], at: Int) -> I
   buffer.put<16>(edit row, at, packed, @value_at(), @value_size())
 }
 
-pub inline fn Record.has_member_of(self, other: Record, packed: [u8]) -> Bool {
-  @member_size == other.member_size and are_same(packed, @member_at, other.member_at, @member_size)
+pub inline fn have_same_member(packed: [u8], position: Int, other_position: Int) -> Bool {
+  claim if is_whole(packed, position) and is_whole(packed, other_position) {
+    result == (fact_at(packed, position).member == fact_at(packed, other_position).member)
+  }
+
+  (a, b) = (Record.at(packed, position), Record.at(packed, other_position))
+  a.member_size == b.member_size and are_same(packed, a.member_at, b.member_at, a.member_size)
 }
 
 pub inline fn have_same_value(packed: [u8], position: Int, other_position: Int) -> Bool {
@@ -337,7 +342,8 @@ pub inline fn precedes(packed: [u8], position: Int, other_position: Int) -> Bool
 
 // How many bytes are the same at two places, up to 16.
 inline fn shared_size(packed: [u8], at: Int, other_at: Int) -> Int {
-  claim 0 <= result <= 16 and 0 <= at <= packed.size - 16 and 0 <= other_at <= packed.size - 16
+  require 0 <= at <= packed.size - 16, 0 <= other_at <= packed.size - 16
+  claim 0 <= result <= 16
   claim every k in 0..result { packed[at + k] == packed[other_at + k] }
   claim result == 16 or packed[at + result] != packed[other_at + result]
 

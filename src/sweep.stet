@@ -3,7 +3,7 @@
 import ./entries { Field }
 import ./history { Finding, Row, is_history_so_far, is_whole_history, of_field }
 import ./in_force { Candidate, InForce, Verdict, no_day }
-import ./records { Move, Record, fact_at, is_whole, is_within }
+import ./records { Move, Record, are_in_order, fact_at, facts_at, is_whole, is_within }
 import ./report { Cell, Origins, Period, Report, Reported }
 import ./rules { Fact, Ruling }
 import ./timeline { Timeline }
@@ -23,7 +23,8 @@ type Track {
 
 // A sweep holds positions, so each call's `packed` has to begin with that of the last call.
 // `member` is the position of the current member's first record, and `today` is the day of its
-// latest point. For proofs, `entries` is all of the member's entries so far.
+// latest point. For proofs, `entries` is all of the member's entries so far, and `earlier` those of
+// the members before it.
 pub type Sweep {
   pub readonly member: Int? = none,
   today: Int = 0,
@@ -31,6 +32,7 @@ pub type Sweep {
   periods: Timeline<Period> = Timeline.new(0, :outside),
   period_rows: Reported = proof_only([]),
   entries: ProofOnly<List<Fact>> = proof_only([]),
+  earlier: ProofOnly<List<Fact>> = proof_only([]),
 }
 
 pub fn Sweep.new() -> Sweep { Sweep {} }
@@ -44,37 +46,91 @@ pub simd fn Sweep.add_records(
   origins: Origins,
   edit out: Report,
 ) {
+  spec is_sorted = are_in_order(packed, order) and (old self).has_one_member(packed)
   proved require @is_sound(packed)
   claim @is_sound(packed)
 
+  // Each record goes into one history, and if they're sorted, that's its own member's.
+  claim @earlier + @entries == old @earlier + old @entries + facts_at(packed, order)
+  claim if is_sorted { @has_one_member(packed) }
+
   var taken = 0
   while taken < order.size {
-    invariant @is_sound(packed)
+    invariant @is_sound(packed) and 0 <= taken <= order.size
+    invariant @earlier + @entries == old @earlier + old @entries + facts_at(packed, order[..taken])
+    invariant if is_sorted { @has_one_member(packed) }
 
     first = Record.checked_at(packed, order[taken])
-    if not (@member is some(current) and first.has_member_of(Record.at(packed, current), packed)) {
+    if @is_new_member(order[taken], packed) {
       @finish_member(packed, origins, edit out)
       @begin_member(order[taken], first.start())
       proof fresh_is_sound(self, packed)
     }
 
-    count = count_member(first, packed, order[taken..])
+    count = count_member(packed, order[taken..])
     @add_member_records(count, packed, order[taken..], origins, edit out)
+    prove facts_at(packed, order[..taken + count])
+      == facts_at(packed, order[..taken]) + facts_at(packed, order[taken..][..count])
     taken += count
   }
 }
 
+pub spec fn Sweep.has_one_member(self, packed: [u8]) -> Bool {
+  if @member is some(position) {
+    every fact in @entries { fact.member == fact_at(packed, position).member }
+  }
+}
+
+// A member that came round again would get a second history, so this checks their order.
+inline fn Sweep.is_new_member(self, position: Int, packed: [u8]) -> Bool {
+  claim result or @member is not none
+  claim if @member is some(current) and is_whole(packed, current) and is_whole(packed, position) {
+    (last, next) = (fact_at(packed, current).member, fact_at(packed, position).member)
+    if result { last.less(next) } else { last == next }
+  }
+
+  current = @member else return true
+  if records.have_same_member(packed, position, current) { return false }
+  if records.precedes(packed, position, current) { panic("members come in order") }
+  true
+}
+
 // How many of the records have the member of the first. It looks at only a few.
-inline fn count_member(first: Record, packed: [u8], order: [Int]) -> Int {
+inline fn count_member(packed: [u8], order: [Int]) -> Int {
+  claim 0 < result <= order.size
+  claim if are_in_order(packed, order) {
+    every i, position in order {
+      (i < result) == (fact_at(packed, position).member == fact_at(packed, order[0]).member)
+    }
+  }
+
+  first = order[0]
   var known = 1
   while order.get(2 * known) is some(position)
-      and Record.at(packed, position).has_member_of(first, packed) {
+      and records.have_same_member(packed, position, first) {
+    invariant 0 < known <= order.size
+    invariant if are_in_order(packed, order) {
+      fact_at(packed, order[known - 1]).member == fact_at(packed, order[0]).member
+    }
+
     known *= 2
   }
 
   unknown = order[known..].first_items(known)
-  known
-    + unknown.partition_point(position => Record.at(packed, position).has_member_of(first, packed))
+  count =
+    known + unknown.partition_point(position => records.have_same_member(packed, position, first))
+  proof if are_in_order(packed, order) {
+    records.whole_records_compare(packed, unknown, first)
+    prove if count < known + unknown.size {
+      not records.have_same_member(packed, unknown[count - known], first)
+    }
+
+    prove fact_at(packed, order[count - 1]).member == fact_at(packed, order[0]).member
+    prove count == order.size
+      or fact_at(packed, order[count]).member != fact_at(packed, order[0]).member
+  }
+
+  count
 }
 
 // Takes the first `count` records, which are the current member's.
@@ -88,11 +144,11 @@ simd fn Sweep.add_member_records(
 ) {
   proved require @is_sound(packed)
   claim @is_sound(packed)
-  claim @entries == old @entries + order[..count].map(position => fact_at(packed, position))
+  claim @entries == old @entries + facts_at(packed, order[..count])
 
   for i, position in order[..count] {
     invariant @is_sound(packed)
-    invariant @entries == old @entries + order[..i].map(each => fact_at(packed, each))
+    invariant @entries == old @entries + facts_at(packed, order[..i])
 
     records.prefetch_ahead(packed, order, i)
     @add_record(position, order.get(i + 1), packed, origins, edit out)
@@ -248,11 +304,12 @@ inline fn Sweep.current_member(self) -> Int { @member else panic("only a member 
 
 fn Sweep.begin_member(edit self, position: Int, first_day: Int) {
   proved require @holds_nothing(), first_day < no_day
-  claim @is_fresh() and @member == position
+  claim @is_fresh() and @member == position and @earlier == old @earlier + old @entries
 
   @member = position
   @today = first_day
   @periods = Timeline.new(first_day - 1, :outside)
+  @earlier = proof_only(@earlier + @entries)
   @entries = proof_only([])
   @period_rows = proof_only([])
   for edit track in @tracks {

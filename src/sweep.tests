@@ -108,6 +108,11 @@ test "days that are out of order stop the sweep" {
   expect not is_refused(packed_rows(rows)) and is_refused(packed_rows(rows.reversed()))
 }
 
+test "so do members that are out of order" {
+  rows: List<Text> = ["m,hours,2020-01-01,,8,2020-01-01", "m2,hours,2020-01-01,,8,2020-01-01"]
+  expect not is_refused(packed_rows(rows)) and is_refused(packed_rows(rows.reversed()))
+}
+
 test "so does a record that has no days, or runs past the calendar" {
   var packed = packed_rows(["m,hours,1970-01-01,,8,2020-01-01"])
   sizes = u64(packed.load_le16(0))

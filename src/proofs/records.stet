@@ -217,3 +217,40 @@ pub proof fn within_is_transitive(a: [u8], b: [u8], c: [u8]) {
   require is_within(a, b), is_within(b, c)
   claim is_within(a, c)
 }
+
+pub spec fn facts_at(packed: [u8], positions: [Int]) -> [Fact] {
+  positions.map(position => fact_at(packed, position))
+}
+
+// Whether these are the positions of whole records, in order of member and first day.
+pub spec fn are_in_order(packed: [u8], positions: [Int]) -> Bool {
+  (every position in positions { is_whole(packed, position) }) and every j in 0..positions.size {
+    every i in 0..j {
+      not fact_at(packed, positions[j]).sorts_before(fact_at(packed, positions[i]))
+    }
+  }
+}
+
+// Comparing whole records never panics, which a proof has to know of a search's or a sort's test.
+pub proof fn whole_records_compare(packed: [u8], positions: [Int], other: Int) {
+  require is_whole(packed, other), every position in positions { is_whole(packed, position) }
+  claim every position in positions { have_same_member(packed, position, other) returns _ } by {
+    two_records_compare(packed, position, other)
+  }
+
+  claim every position in positions { precedes(packed, other, position) returns _ } by {
+    two_records_compare(packed, other, position)
+  }
+}
+
+proof fn two_records_compare(packed: [u8], a: Int, b: Int) {
+  require is_whole(packed, a), is_whole(packed, b)
+  claim have_same_member(packed, a, b) returns _
+  claim precedes(packed, a, b) returns _
+
+  prove Record.at(packed, a) returns _, Record.at(packed, b) returns _
+
+  (at, other_at) = (Record.at(packed, a).member_at, Record.at(packed, b).member_at)
+  prove at + 16 <= packed.size, other_at + 16 <= packed.size
+  prove shared_size(packed, at, other_at) returns _
+}
