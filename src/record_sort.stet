@@ -5,7 +5,10 @@
 // Where that can't tell records apart, they're sorted again by the next bytes of their members.
 import ./entries { Day, earliest_day, open_end }
 import ./radix
-import ./records { Record }
+import ./records { Record, fact_at, is_whole }
+import ./rules { Fact }
+
+part proofs/sort_keys
 
 // How many bytes of a member are looked at together.
 const window_bytes = 16
@@ -57,10 +60,7 @@ fn sort_group(
   edit pending: List<Group>,
 ) {
   position_bits = Int(u64(packed.size).bit_width())
-  scale = Scale.of(spread, 1 << (63 - position_bits))
-  add_keys(packed, edit handles, group.depth, scale, position_bits)
-  radix.sort(edit handles, position_bits, Int(u64(scale.key_count - 1).bit_width()))
-
+  scale = sort_by_keys(packed, edit handles, group.depth, spread, position_bits)
   if not scale.has_day {
     var start = 0
     for end in 1..=handles.size {
@@ -78,12 +78,58 @@ fn sort_group(
   for edit handle in handles { handle &= position_mask }
 }
 
+// Turns positions into handles, and sorts those.
+fn sort_by_keys(
+  packed: [u8],
+  edit handles: [Int],
+  depth: Size,
+  spread: Spread,
+  position_bits: Int,
+) -> Scale {
+  spec is_valid = spread.suits(packed, old handles, depth)
+  require 0 <= position_bits <= 40, packed.size < 1 << position_bits
+  claim if is_valid {
+    is_permutation(positions_in(handles, position_bits), old handles)
+  }
+
+  claim if is_valid { result.has_sorted(packed, handles, depth, position_bits) }
+
+  scale = Scale.of(spread, 1 << (63 - position_bits))
+  key_bits = Int(u64(scale.key_count - 1).bit_width())
+  add_keys(packed, edit handles, depth, scale, position_bits)
+  spec keyed = handles
+  radix.sort(edit handles, position_bits, key_bits)
+  proof if is_valid {
+    prove scale.key_count <= 1 << key_bits
+    prove every i, position in old handles {
+      0 <= keyed[i]
+        and keyed[i] >> (position_bits + key_bits) == 0
+        and position_in(keyed[i], position_bits) == position
+        and keyed[i] >> position_bits == scale.key(fact_at(packed, position), depth)
+    } by {
+      fact = fact_at(packed, position)
+      keys_sort_facts(scale, spread, depth, fact, fact)
+      handle_splits(scale.key(fact, depth), position, key_bits, position_bits)
+    }
+
+    prove positions_in(keyed, position_bits) == old handles
+    prove radix.fit_in(keyed, position_bits + key_bits)
+    prove scale.has_keyed(packed, keyed, depth, position_bits)
+    permutation_map(handles, keyed, handle => position_in(handle, position_bits))
+    sorted_keys_sort_records(scale, spread, packed, handles, depth, position_bits)
+  }
+
+  scale
+}
+
 // A window of ones, and then one of zeros.
 const window_masks =
   List.filled_by(2 * window_bytes, i => if i < window_bytes { u8(255) } else { 0 })
 
 // The member's bytes from `depth` on, padded with zeros.
 inline fn window_of(packed: [u8], record: Record, depth: Size) -> Window {
+  claim if record.value_at() <= packed.size { result == window_at(record.member(packed), depth) }
+
   skipped = min(depth, record.member_size)
   at = record.member_at + skipped
   bytes = packed[at..at + window_bytes]
@@ -105,6 +151,14 @@ data Spread {
 }
 
 inline fn Spread.add(edit self, packed: [u8], record: Record, depth: Size) {
+  claim every fact: Fact {
+    if (old self).has(fact, depth) { @has(fact, depth) }
+  }
+
+  claim every position: Int {
+    if record.is_at(packed, position) { @has(fact_at(packed, position), depth) }
+  }
+
   window = window_of(packed, record, depth)
   for k in 0..window_bytes { @lowest[k] = min(@lowest[k], window[k]) }
   for k in 0..window_bytes { @highest[k] = max(@highest[k], window[k]) }
@@ -114,15 +168,27 @@ inline fn Spread.add(edit self, packed: [u8], record: Record, depth: Size) {
 }
 
 simd fn Spread.of(packed: [u8], positions: [Int], depth: Size) -> Spread {
+  claim result.has_all(packed, positions, depth)
+
   var spread = Spread {}
-  for position in positions { spread.add(packed, Record.at(packed, position), depth) }
+  for done, position in positions {
+    invariant spread.has_all(packed, positions[..done], depth)
+
+    spread.add(packed, Record.at(packed, position), depth)
+  }
+
   spread
 }
 
 // Returns the spread of all the records, which costs little while each position waits for the last.
 simd fn list_positions(packed: [u8], edit positions: List<Int>) -> Spread {
+  proved require positions.is_empty()
+  claim result.has_all(packed, positions, 0)
+
   var spread = Spread {}, at: Size = 0
   while at < packed.size {
+    invariant spread.has_all(packed, positions, 0)
+
     record = Record.at(packed, at)
     spread.add(packed, record, 0)
     positions.push(at)
@@ -145,8 +211,12 @@ data Scale {
 }
 
 fn Scale.of(spread: Spread, most_keys: Int) -> Scale {
+  claim result.suits(spread)
+
   var weights = [u32(0); window_bytes], width = 0, count = 1
   while width < window_bytes {
+    invariant spread.has_weights(weights, width) and count == spread.span(0, width)
+
     base = Int(spread.highest[width] - spread.lowest[width]) + 1
     if count * base > min(most_keys, 1 << 31) { break }
     for k in 0..width { weights[k] *= u32(base) }
@@ -171,18 +241,33 @@ fn Scale.of(spread: Spread, most_keys: Int) -> Scale {
 // Turns positions into handles.
 simd fn add_keys(packed: [u8], edit handles: [Int], depth: Size, scale: Scale, position_bits: Int) {
   require 0 <= position_bits <= 40
+  claim every i, position in old handles {
+    if is_whole(packed, position) {
+      handles[i] == scale.key(fact_at(packed, position), depth) * (1 << position_bits) + position
+    }
+  }
 
   day_weight = Int(scale.has_day) << position_bits
   member_weight = (if scale.has_day { Int(scale.day_count) } else { 1 }) << position_bits
   lowest = weighted_sum(scale.lowest, scale.weights)
-  for edit handle in handles {
+  for done, edit handle in handles {
+    invariant every i in done..handles.size { handles[i] == (old handles)[i] }
+    invariant every i, position in (old handles)[..done] {
+      if is_whole(packed, position) {
+        handles[i] == scale.key(fact_at(packed, position), depth) * (1 << position_bits) + position
+      }
+    }
+
     record = Record.at(packed, handle)
+    proof unfold scale.key(fact_at(packed, handle), depth)
     member = weighted_sum(window_of(packed, record, depth), scale.weights) - lowest
     handle += member * member_weight + (record.start() - scale.first_day) * day_weight
   }
 }
 
 inline fn weighted_sum(window: Window, weights: [u32; window_bytes]) -> Int {
+  claim result == weighted(window, weights, window_bytes)
+
   var sum = 0
   for k in 0..window_bytes { sum += Int(window[k]) * Int(weights[k]) }
   sum
