@@ -5,10 +5,10 @@
 // Where that can't tell records apart, they're sorted again by the next bytes of their members.
 import ./entries { Day, earliest_day, open_end }
 import ./radix
-import ./records { Record, fact_at, is_whole }
+import ./records { Record, are_in_order, fact_at, is_whole }
 import ./rules { Fact }
 
-part proofs/sort_keys
+part proofs/sort_groups, proofs/sort_keys
 
 // How many bytes of a member are looked at together.
 const window_bytes = 16
@@ -31,23 +31,65 @@ pub fn order(packed: [u8], likely_count: Size = 0) -> List<Int> {
 
 // The same for some of the records.
 pub fn sort(packed: [u8], edit positions: [Int]) {
+  claim if can_sort(packed, old positions) {
+    is_permutation(positions, old positions) and are_in_order(packed, positions)
+  }
+
   sort_within(Spread.of(packed, positions, 0), packed, edit positions)
 }
 
 fn sort_within(whole: Spread, packed: [u8], edit positions: [Int]) {
+  spec is_valid = can_sort(packed, old positions)
+
   // This leaves a key enough bits for any day, or any byte.
   require packed.size < 1 << 40
+  proved require whole.has_all(packed, positions, 0)
+  claim if is_valid {
+    is_permutation(positions, old positions) and are_in_order(packed, positions)
+  }
 
   // These are a list and not a recursion, since a member can be any length.
   var pending: List<Group> = [Group { start: 0, end: positions.size, depth: 0 }]
-  while pending.pop() is some(group) {
-    edit part = positions[group.start..group.end]
-    if part.size <= few_records {
-      part.sort_by(position => Record.at(packed, position).key(packed))
-    } else {
-      spread = if group.depth == 0 { whole } else { Spread.of(packed, part, group.depth) }
-      sort_group(packed, edit part, group, spread, edit pending)
+  proof all_is_left_at_first(packed, positions, pending[0])
+  while not pending.is_empty() {
+    invariant if is_valid {
+      is_permutation(positions, old positions) and is_sorted_but_for(pending, packed, positions, 0)
     }
+
+    sort_last_group(whole, packed, edit positions, edit pending)
+  }
+
+  proof if is_valid { nothing_left_is_sorted(packed, positions, 0) }
+}
+
+// Replaces the last pending group with those that it leaves tied.
+fn sort_last_group(whole: Spread, packed: [u8], edit positions: [Int], edit pending: List<Group>) {
+  spec is_valid = can_sort(packed, old positions)
+    and whole.has_all(packed, old positions, 0)
+    and is_sorted_but_for(old pending, packed, old positions, 0)
+  claim if is_valid {
+    is_permutation(positions, old positions) and is_sorted_but_for(pending, packed, positions, 0)
+  }
+
+  group = pending.pop() else return
+  spec rest = pending
+  prove old pending == rest + [group]
+  proof if is_valid { last_group_is_tied(rest, group, packed, positions) }
+  edit part = positions[group.start..group.end]
+  prove if is_valid { can_sort(packed, part) and whole.has_all(packed, part, 0) }
+  if part.size <= few_records {
+    records.sort_by_comparing(packed, edit part)
+    proof if is_valid { nothing_left_is_sorted(packed, part, group.start) }
+  } else {
+    spread = if group.depth == 0 { whole } else { Spread.of(packed, part, group.depth) }
+    prove if is_valid { spread.suits(packed, part, group.depth) }
+    sort_group(packed, edit part, group, spread, edit pending)
+  }
+
+  proof if is_valid {
+    prove pending == rest + pending[rest.size..]
+    reordering_loses_nothing(group, old positions, positions)
+    group_is_done(rest, group, pending[rest.size..], packed, old positions, positions)
   }
 }
 
@@ -59,23 +101,78 @@ fn sort_group(
   spread: Spread,
   edit pending: List<Group>,
 ) {
+  spec is_valid = spread.suits(packed, old handles, group.depth)
+  proved require group.end == group.start + handles.size
+  claim (old pending).is_prefix_of(pending)
+  claim if is_valid { is_permutation(handles, old handles) }
+  claim if is_valid {
+    is_sorted_but_for(pending[old pending.size..], packed, handles, group.start)
+  }
+
   position_bits = Int(u64(packed.size).bit_width())
   scale = sort_by_keys(packed, edit handles, group.depth, spread, position_bits)
   if not scale.has_day {
-    var start = 0
-    for end in 1..=handles.size {
-      if end < handles.size and (handles[end] ^ handles[start]) >> position_bits == 0 { continue }
-      if end - start > 1 {
-        depth = group.depth + scale.width
-        pending.push(Group { start: group.start + start, end: group.start + end, depth })
-      }
-
-      start = end
-    }
+    add_ties(packed, handles, group, scale, position_bits, edit pending)
   }
 
+  spec positions = positions_in(handles, position_bits)
+  prove if is_valid and scale.has_day { is_sorted_but_for([], packed, positions, group.start) }
   position_mask = (1 << position_bits) - 1
   for edit handle in handles { handle &= position_mask }
+  prove handles == positions
+}
+
+// Adds a group for each key that several of the sorted handles have.
+fn add_ties(
+  packed: [u8],
+  handles: [Int],
+  group: Group,
+  scale: Scale,
+  position_bits: Int,
+  edit pending: List<Group>,
+) {
+  spec is_valid = scale.has_sorted(packed, handles, group.depth, position_bits)
+  spec positions = positions_in(handles, position_bits)
+  require 0 <= position_bits <= 40
+  proved require group.end == group.start + handles.size
+  claim (old pending).is_prefix_of(pending)
+  claim if is_valid {
+    is_sorted_but_for(pending[old pending.size..], packed, positions, group.start)
+  }
+
+  spec var ties = List<Group>()
+  var start = 0
+  for last in 0..handles.size {
+    invariant pending == old pending + ties and 0 <= start <= last
+    invariant start == last
+      or (last < handles.size and handles[last] >> position_bits == handles[start] >> position_bits)
+    invariant if is_valid { lists_ties(ties, packed, positions, group.start, start) }
+
+    end = last + 1
+    if end < handles.size and handles[end] >> position_bits == handles[start] >> position_bits {
+      continue
+    }
+
+    tie = Group {
+      start: group.start + start,
+      end: group.start + end,
+      depth: group.depth + scale.width,
+    }
+
+    proof if is_valid {
+      run_is_listed(ties, tie, scale, packed, handles, group, position_bits)
+    }
+
+    if end - start > 1 {
+      pending.push(tie)
+      spec ties = ties + [tie]
+    }
+
+    start = end
+  }
+
+  prove pending[old pending.size..] == ties
+  proof unfold lists_ties(ties, packed, positions, group.start, handles.size)
 }
 
 // Turns positions into handles, and sorts those.

@@ -340,6 +340,21 @@ pub inline fn precedes(packed: [u8], position: Int, other_position: Int) -> Bool
   }
 }
 
+// The plain sort, which is the quickest for a few records.
+pub fn sort_by_comparing(packed: [u8], edit positions: [Int]) {
+  spec are_whole = every position in old positions { is_whole(packed, position) }
+  claim is_permutation(positions, old positions)
+  claim if are_whole { are_in_order(packed, positions) }
+
+  proof if are_whole { precedes_is_the_order(packed, positions) }
+  prove if are_whole {
+    is_strict_weak_order(positions, (a, b) => precedes(packed, a, b))
+  }
+
+  positions.sort_with((a, b) => precedes(packed, a, b))
+  proof if are_whole { precedes_is_the_order(packed, positions) }
+}
+
 // How many bytes are the same at two places, up to 16.
 inline fn shared_size(packed: [u8], at: Int, other_at: Int) -> Int {
   require 0 <= at <= packed.size - 16, 0 <= other_at <= packed.size - 16

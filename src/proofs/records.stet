@@ -254,3 +254,40 @@ proof fn two_records_compare(packed: [u8], a: Int, b: Int) {
   prove at + 16 <= packed.size, other_at + 16 <= packed.size
   prove shared_size(packed, at, other_at) returns _
 }
+
+proof fn precedes_is_the_order(packed: [u8], positions: [Int]) {
+  require every position in positions { is_whole(packed, position) }
+  claim every a in positions {
+    every b in positions { precedes(packed, a, b) returns _ }
+  } by {
+    two_records_compare(packed, a, b)
+  }
+
+  claim every a in positions {
+    every b in positions {
+      precedes(packed, a, b) == fact_at(packed, a).sorts_before(fact_at(packed, b))
+    }
+  }
+
+  claim is_strict_weak_order(positions, (a, b) => precedes(packed, a, b))
+
+  prove every a in positions {
+    every b in positions {
+      precedes(packed, a, b) returns _ and precedes(packed, a, b) == is_before(packed, a, b)
+    }
+  } by {
+    two_records_compare(packed, a, b)
+  }
+
+  before_is_an_order(packed, positions)
+}
+
+spec fn is_before(packed: [u8], a: Int, b: Int) -> Bool {
+  opaque
+
+  fact_at(packed, a).sorts_before(fact_at(packed, b))
+}
+
+proof fn before_is_an_order(packed: [u8], positions: [Int]) {
+  claim is_strict_weak_order(positions, (a, b) => is_before(packed, a, b))
+}
