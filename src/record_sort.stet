@@ -22,6 +22,10 @@ data Group { start: Size, end: Size, depth: Size }
 
 // Returns the positions of all the records, in sorted order. No member may have a zero byte.
 pub fn order(packed: [u8], likely_count: Size = 0) -> List<Int> {
+  claim if records.positions_from(packed, 0) is some(all) and can_sort(packed, all) {
+    is_permutation(result, all) and are_in_order(packed, result)
+  }
+
   var positions = List<Int>()
   positions.reserve_exact(likely_count)
   spread = list_positions(packed, edit positions)
@@ -281,10 +285,14 @@ simd fn Spread.of(packed: [u8], positions: [Int], depth: Size) -> Spread {
 simd fn list_positions(packed: [u8], edit positions: List<Int>) -> Spread {
   proved require positions.is_empty()
   claim result.has_all(packed, positions, 0)
+  claim if records.positions_from(packed, 0) is some(all) { positions == all }
 
   var spread = Spread {}, at: Size = 0
   while at < packed.size {
     invariant spread.has_all(packed, positions, 0)
+    invariant if records.positions_from(packed, 0) is some(all) {
+      records.positions_from(packed, at) is some(rest) and all == positions + rest
+    }
 
     record = Record.at(packed, at)
     spread.add(packed, record, 0)

@@ -173,9 +173,18 @@ pub fn list_positions(packed: [u8], start: Size, edit positions: List<Int>) -> I
 
 // Returns the records at the given positions, in that order.
 pub simd fn gather(packed: [u8], positions: [Int]) -> List<u8> {
+  spec are_whole = every position in positions { is_whole(packed, position) }
+  claim if are_whole {
+    result == positions.flat_map(position => bytes_at(packed, position))
+  }
+
   var gathered = List<u8>()
   gathered.reserve_exact(usual_bytes * (positions.size + 1))
   for i, position in positions {
+    invariant if are_whole {
+      gathered == positions[..i].flat_map(each => bytes_at(packed, each))
+    }
+
     prefetch_ahead(packed, positions, i)
     end = Record.at(packed, position).end()
     size = gathered.size + end - position

@@ -291,3 +291,20 @@ spec fn is_before(packed: [u8], a: Int, b: Int) -> Bool {
 proof fn before_is_an_order(packed: [u8], positions: [Int]) {
   claim is_strict_weak_order(positions, (a, b) => is_before(packed, a, b))
 }
+
+// The positions of the records from `at` on, or none if those aren't all whole.
+pub spec fn positions_from(packed: [u8], at: Int) -> List<Int>? {
+  decreases packed.size - at
+
+  if at == packed.size { return [] }
+  if not is_whole(packed, at) { return none }
+  [at] + try positions_from(packed, at + size_at(packed, at))
+}
+
+spec fn bytes_at(packed: [u8], position: Int) -> [u8] {
+  if is_whole(packed, position) {
+    packed[position..position + size_at(packed, position)]
+  } else {
+    []
+  }
+}
