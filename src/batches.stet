@@ -6,7 +6,12 @@ import ./sweep { Sweep, appending_keeps_it_sound, fresh_is_sound }
 // A batch, swept as far as it can be without the others. Its first and last members may have
 // records in those too, so they're left as sorted records. If the batch has only one member,
 // `last_member` is empty.
-pub data SweptBatch { first_member: List<u8>, between: Report, last_member: List<u8> }
+pub data SweptBatch {
+  first_member: List<u8>,
+  between: Report,
+  last_member: List<u8>,
+  entry_count: Size,
+}
 
 pub fn SweptBatch.of(packed: [u8], order: [Int], origins: Origins) -> SweptBatch {
   (start, end) = inner_members(packed, order)
@@ -19,6 +24,7 @@ pub fn SweptBatch.of(packed: [u8], order: [Int], origins: Origins) -> SweptBatch
     first_member: records.gather(packed, order[..start]),
     between,
     last_member: records.gather(packed, order[end..]),
+    entry_count: order.size,
   }
 }
 

@@ -1,5 +1,5 @@
 // Merges spilled runs, a batch at a time.
-import ./records
+import ./records { are_in_order, fact_at, is_whole }
 import ./spill { Run, Spilled }
 
 // Records at some `positions`. The bytes between them mean nothing.
@@ -58,20 +58,65 @@ fn Batch.add_block(edit self, spilled: Spilled, run: Run, size: Size) -> Block {
   }
 }
 
+// Whether the blocks divide up the positions, and each is in order, as a run is.
+spec fn Batch.has_sorted_blocks(self, blocks: [Block]) -> Bool {
+  (every i, block in blocks {
+    block.start == end_of(blocks, i)
+      and block.start < block.end <= @positions.size
+      and are_in_order(@packed, @positions[block.start..block.end])
+  }) and end_of(blocks, blocks.size) == @positions.size
+}
+
+spec fn end_of(blocks: [Block], count: Int) -> Int { blocks.get(count - 1)?.end else 0 }
+
+// Whether no run has a record on disk that could come before this one.
+spec fn Batch.is_ready(self, position: Int, blocks: [Block]) -> Bool {
+  every block in blocks {
+    if block.has_more and @positions.get(block.end - 1) is some(last) {
+      not fact_at(@packed, last).sorts_before(fact_at(@packed, position))
+    }
+  }
+}
+
 // Drops the records that have to wait, and returns how many bytes of each block are left.
 simd fn Batch.keep_ready(edit self, blocks: [Block]) -> List<Size> {
+  spec was = old self
+  spec is_valid = was.has_sorted_blocks(blocks)
+  claim if is_valid {
+    @positions == was.positions.filter(position => was.is_ready(position, blocks))
+  }
+
   limit = @lowest_last(blocks)
   var sizes = List<Size>(), kept = 0
-  for block in blocks {
-    var count = block.end - block.start
-    if limit is some(highest) {
-      found = @positions[block.start..block.end]
-      count = found.partition_point(position => not records.precedes(@packed, highest, position))
+  for i, block in blocks {
+    spec done = end_of(blocks, i)
+
+    invariant @positions.size == was.positions.size
+    invariant if is_valid {
+      0 <= kept <= done <= @positions.size
+        and @positions[done..] == was.positions[done..]
+        and @positions[..kept]
+          == was.positions[..done].filter(position => was.is_ready(position, blocks))
+    }
+
+    spec found = was.positions.slice(block.start, block.end) else []
+    prove if is_valid { @positions[block.start..block.end] == found }
+    count = count_up_to(limit, @packed, @positions[block.start..block.end])
+    proof if is_valid {
+      filter_all(found[..count], position => was.is_ready(position, blocks))
+      filter_none(found[count..], position => was.is_ready(position, blocks))
+      prove was.positions[..block.end]
+        == was.positions[..block.start] + found[..count] + found[count..]
     }
 
     end = @positions.get(block.start + count) else @packed.size
     sizes.push(end - @positions[block.start])
+    spec before = @positions
     @positions.copy_items(block.start, kept, count)
+    prove if is_valid {
+      @positions[..kept + count] == before[..kept] + found[..count]
+    }
+
     kept += count
   }
 
@@ -79,17 +124,54 @@ simd fn Batch.keep_ready(edit self, blocks: [Block]) -> List<Size> {
   sizes
 }
 
+// How many of a block's records don't come after the limit.
+inline fn count_up_to(limit: Int?, packed: [u8], found: [Int]) -> Int {
+  claim 0 <= result <= found.size and (limit is not none or result == found.size)
+  claim if limit is some(highest) and is_whole(packed, highest) and are_in_order(packed, found) {
+    every i, position in found {
+      (i >= result) == fact_at(packed, highest).sorts_before(fact_at(packed, position))
+    }
+  }
+
+  highest = limit else return found.size
+  count = found.partition_point(position => not records.precedes(packed, highest, position))
+  proof if is_whole(packed, highest) and are_in_order(packed, found) {
+    records.whole_records_compare(packed, found, highest)
+    last = fact_at(packed, highest)
+    prove count == 0 or not last.sorts_before(fact_at(packed, found[count - 1]))
+    prove count == found.size or last.sorts_before(fact_at(packed, found[count]))
+  }
+
+  count
+}
+
 // The position of the lowest record that has one on disk right after it.
 inline fn Batch.lowest_last(self, blocks: [Block]) -> Int? {
+  claim if @has_sorted_blocks(blocks) { @is_limit(result, blocks) }
+
   var lowest: Int? = none
-  for block in blocks {
+  for done, block in blocks {
+    invariant if @has_sorted_blocks(blocks) { @is_limit(lowest, blocks[..done]) }
+
     if not block.has_more { continue }
     last = @positions[block.end - 1]
+    prove if @has_sorted_blocks(blocks) {
+      @positions[block.start..block.end][block.end - 1 - block.start] == last
+        and is_whole(@packed, last)
+    }
+
     if lowest is some(so_far) and records.precedes(@packed, so_far, last) { continue }
     lowest = last
   }
 
   lowest
+}
+
+spec fn Batch.is_limit(self, limit: Int?, blocks: [Block]) -> Bool {
+  highest = limit else return every block in blocks { not block.has_more }
+  is_whole(@packed, highest)
+    and @is_ready(highest, blocks)
+    and any block in blocks { block.has_more and @positions.get(block.end - 1) == highest }
 }
 
 // Each run's share moves toward its part of this batch. So few bytes are read twice even if the

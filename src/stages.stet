@@ -12,7 +12,7 @@ import ./records
 import ./report { Origins, Report }
 import ./spill { Run, Space, Spill, Spilled }
 
-pub data Sorted { spilled: Spilled, runs: List<Run>, lines: Numbering }
+pub data Sorted { spilled: Spilled, runs: List<Run>, lines: Numbering, entry_count: Int }
 
 // Returns the record of every entry, in few enough runs to merge at once.
 pub fn sort_input(take paths: List<Path?>, temp: Path, budget: Budget) -> Sorted {
@@ -24,26 +24,27 @@ pub fn sort_input(take paths: List<Path?>, temp: Path, budget: Budget) -> Sorted
 // Sorts each chunk into a run.
 fn spill_runs(take chunks: Input, temp: Path) -> Sorted {
   to = Spill.new(temp, spill_file_count(chunks.known_bytes))
-  ((runs, lines), _) = with Space = to.empty_space() {
+  ((runs, lines, entry_count), _) = with Space = to.empty_space() {
     cores.fold_stream(
       chunks,
       Input.next_chunk,
       :in_order,
-      (List<Run>(), Numbering.new()),
+      (List<Run>(), Numbering.new(), 0),
       chunk => {
         var packed = Buffer.new()
         tally = chunk.pack(edit packed)
         order = record_sort.order(packed.contents(), tally.line_count)
-        (to.write(packed.contents(), order), tally)
+        (to.write(packed.contents(), order), tally, order.size)
       },
-      (edit done, (run, tally)) => {
+      (edit done, (run, tally, count)) => {
         done.0.push(run)
         done.1.add(tally)
+        done.2 += count
       },
     )
   }
 
-  Sorted { spilled: to.finish(runs), runs, lines }
+  Sorted { spilled: to.finish(runs), runs, lines, entry_count }
 }
 
 // Merges each group of runs into one run of a new file.
@@ -69,16 +70,17 @@ fn merge_round(take sorted: Sorted, temp: Path, budget: Budget) -> Sorted {
     }
   }
 
-  Sorted { spilled: to.finish(runs), runs, lines: sorted.lines }
+  Sorted { spilled: to.finish(runs), runs, lines: sorted.lines, entry_count: sorted.entry_count }
 }
 
 fn merge_of(take spilled: Spilled, runs: [Run], budget: Budget) -> Merge {
   Merge.new(spilled, runs, budget.batch_bytes(runs.size, runs.sum(run => run.byte_count)))
 }
 
-type Progress { edges: Edges, out: Output }
+type Progress { edges: Edges, out: Output, entry_count: Int = 0 }
 
 fn Progress.add(edit self, batch: SweptBatch, origins: Origins) {
+  @entry_count += batch.entry_count
   var rows = @edges.add(batch.first_member, origins)
   if not batch.last_member.is_empty() { @edges.finish_member(origins, edit rows) }
   @out.add(rows)
@@ -103,6 +105,8 @@ pub fn sweep_runs(
     },
     (edit progress, take batch) => progress.add(batch, origins),
   )
+
+  if swept.entry_count != sorted.entry_count { panic("every entry that's spilled is swept") }
 
   var progress = swept, rows = Report {}
   progress.edges.finish_member(origins, edit rows)
