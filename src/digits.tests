@@ -13,3 +13,5 @@ test "so is every group of four digits, in each half" {
     for number in [group, group * 10_000, group * 10_001] { expect text_of(number) == "{number}" }
   }
 }
+
+test "every group of the table is right" { expect has_right_groups(groups) }
