@@ -117,7 +117,9 @@ pub fn Layout.read_row(self, line: [u8], edit spans: List<cells.Span>) -> Entry 
 
 fn cell(line: [u8], span: cells.Span) -> [u8] { line[span.start..span.end] }
 
-fn parse_field(text: [u8]) -> Field? { Field.all.first_where(field => field.name.bytes == text) }
+pub fn parse_field(text: [u8]) -> Field? {
+  Field.all.first_where(field => field.name.bytes == text)
+}
 
 fn parse_day(text: [u8]) -> time.DayNumber? { (try time.Date.parse(text)).day_number() }
 
@@ -133,7 +135,7 @@ fn parse_value(field: Field, text: [u8]) -> [u8] {
 }
 
 // Padding is refused because it would silently make one member into two.
-fn is_label(text: [u8]) -> Bool {
+pub fn is_label(text: [u8]) -> Bool {
   inside = if text.starts_with("\"") { text[1..text.size - 1] } else { text }
   not inside.is_empty()
     and inside[0] != ' '
@@ -142,7 +144,7 @@ fn is_label(text: [u8]) -> Bool {
 }
 
 // Drops the zeros that don't count, so that equal numbers have equal bytes.
-fn shortest_number(text: [u8]) -> [u8]? {
+pub fn shortest_number(text: [u8]) -> [u8]? {
   (whole, fraction) = text.cut('.')
   if not is_digits(whole) { return none }
 

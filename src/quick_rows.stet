@@ -128,8 +128,18 @@ inline fn read_cell(text: [u8], at: Int, column: Column, edit row: Row) -> Int? 
   }
 }
 
+// Whether it has nothing that would end a cell or a line, or that would need quotes.
+spec fn is_plain(cell: [u8]) -> Bool {
+  every byte in cell { byte is not ',' | '"' | '\n' | '\r' }
+}
+
 // How many bytes come before the next comma, quote or control character.
 inline fn plain_size(text: [u8], start: Int) -> Int? {
+  claim if result is some(size) {
+    0 <= start <= start + size < text.size
+      and every byte in text[start..start + size] { not ends_plain_text(byte) }
+  }
+
   window = text[start..start + window_bytes]
   stops = masks.bitmask_x32(k => ends_plain_text(window[k]))
   if stops != 0 { return Int(stops.trailing_zeros()) }
@@ -142,6 +152,12 @@ inline fn ends_plain_text(byte: u8) -> Bool {
 }
 
 inline fn label_size(text: [u8], at: Int) -> Int? {
+  claim if result is some(size) {
+    0 <= at <= at + size < text.size
+      and is_plain(text[at..at + size])
+      and entries.is_label(text[at..at + size])
+  }
+
   size = try plain_size(text, at)
   if is_unpadded(text, at, size) { size } else { none }
 }
@@ -161,6 +177,11 @@ inline fn read_value(text: [u8], at: Int, edit row: Row) -> Int? {
 // Returns the cell's size. The value leaves out the zeros that end a fraction.
 inline fn read_number(window: [u8], edit row: Row) -> Int? {
   require window.size == window_bytes
+  claim if result is some(size) {
+    0 < row.value_size <= size < window_bytes
+      and is_plain(window[..size])
+      and entries.shortest_number(window[..size]) == window[..row.value_size]
+  }
 
   others = ~masks.bitmask_x32(k => ('0' <= window[k]) & (window[k] <= '9'))
   whole_size = Int(others.trailing_zeros())
@@ -175,11 +196,36 @@ inline fn read_number(window: [u8], edit row: Row) -> Int? {
   nonzeros = ((u32(1) << size) - 1) & ~masks.bitmask_x32(k => window[k] == '0')
   kept = Int(nonzeros.bit_width())
   row.value_size = if kept == whole_size + 1 { whole_size } else { kept }
+  prove every k in 0..window_bytes {
+    if k < size and k != whole_size { window[k].is_digit() }
+  }
+
+  prove every k in 0..window_bytes {
+    ((nonzeros >> k) & 1 == 1) == (k < size and window[k] != '0')
+  }
+
+  prove whole_size < kept <= size and window[kept - 1] != '0'
+  prove every k in kept..size { window[k] == '0' }
+  proof fraction_loses_its_zeros(window[..size], whole_size, kept)
   size
+}
+
+proof fn fraction_loses_its_zeros(cell: [u8], point: Int, kept: Int) {
+  require 0 < point < kept <= cell.size, point + 1 < cell.size, cell[point] == '.'
+  require point == 1 or cell[0] != '0', every k, byte in cell { k == point or byte.is_digit() }
+  require cell[kept - 1] != '0', every k in kept..cell.size { cell[k] == '0' }
+  claim entries.shortest_number(cell) == cell[..if kept == point + 1 { point } else { kept }]
+
+  prove cell.find('.') == point
 }
 
 inline fn read_field(window: [u8], edit row: Row) -> Int? {
   require window.size == window_bytes
+  claim if result is some(size) {
+    0 < size < window_bytes
+      and is_plain(window[..size])
+      and entries.parse_field(window[..size]) == row.field
+  }
 
   if window[..6] == "salary" {
     row.field = :salary
