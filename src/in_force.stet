@@ -266,7 +266,7 @@ fn InForce.tidy(edit self, day: Int, packed: [u8]) -> Int {
   is_overgrown = max(@lowest.size, @highest.size) > 2 * @tidy_size
   drop_ended(edit @lowest, day, is_overgrown, :lowest, packed)
   drop_ended(edit @highest, day, is_overgrown, :highest, packed)
-  if is_overgrown { @tidy_size = @lowest.size }
+  if is_overgrown { @tidy_size = max(@lowest.size, @highest.size) }
   prove @stands_for_all(@lowest.items(), :lowest, packed)
   prove @stands_for_all(@highest.items(), :highest, packed)
   if @leader is some(leader) and leader.stop > day { return leader.stop }

@@ -99,6 +99,23 @@ def check_deep_conflict():
     ]
 
 
+# And for tied entries with no end, of which only one of the two heaps has to keep each.
+def check_one_sided_conflict():
+    for step in [1, -1]:
+        entries = (("m", "hours", day, 299_999, 500_000 + step * day, 0) for day in range(300_000))
+        write_input("sided.csv", entries)
+        before = os.times().children_user
+        run("sided.csv", "sided", "16M", cores=4, exit_code=1)
+
+        # This takes a tenth of a second, or most of a minute if each day passes over that heap.
+        assert os.times().children_user - before < 10
+        assert periods_in("sided") == [
+            f"m,{DATES[0]},{DATES[0]},,500000,,",
+            f"m,{DATES[1]},{DATES[-1]},,,,hours",
+        ]
+
+
 check_shuffled_fund()
 check_deep_overlap()
 check_deep_conflict()
+check_one_sided_conflict()
