@@ -261,6 +261,12 @@ fn InForce.tidy(edit self, day: Int, packed: [u8]) -> Int {
   proved require @is_sound(packed), @today <= day
   claim @is_sound(packed) and @is_tidy_until(result) and @today == day
 
+  // Ended entries don't pile up. The limit only ever becomes twice a count of entries in force.
+  claim max(@lowest.size, @highest.size) <= 2 * @tidy_size
+  claim @tidy_size == old @tidy_size
+    or @tidy_size
+      == max(count_in_force(old @lowest.items(), day), count_in_force(old @highest.items(), day))
+
   proof unfold @is_sound(packed)
   @today = proof_only(day)
   is_overgrown = max(@lowest.size, @highest.size) > 2 * @tidy_size
@@ -369,12 +375,17 @@ inline fn drop_ended(
   proved require is_ranked(heap.items(), tie, packed)
   claim is_ranked(heap.items(), tie, packed) and keeps_in_force(heap.items(), old heap.items(), day)
   claim if heap.items().first() is some(top) { top.stop > day }
+  claim if is_overgrown {
+    heap.size == count_in_force(old heap.items(), day)
+  } else {
+    heap.size <= old heap.size
+  }
 
   proof outranks_is_an_order(tie)
   if not is_overgrown {
     // Past this many pops, one pass over the heap is quicker.
     for _ in 0..heap.size / 64 + 3 {
-      invariant is_ranked(heap.items(), tie, packed)
+      invariant is_ranked(heap.items(), tie, packed) and heap.size <= old heap.size
       invariant keeps_in_force(heap.items(), old heap.items(), day)
 
       if not (heap.peek() is some(top) and top.stop <= day) { return }

@@ -119,6 +119,10 @@ spec fn keeps_in_force(kept: [Candidate], all: [Candidate], day: Int) -> Bool {
     and every rival in all { rival.stop <= day or kept.has(rival) }
 }
 
+spec fn count_in_force(rivals: [Candidate], day: Int) -> Int {
+  rivals.count(rival => rival.stop > day)
+}
+
 // Whether what's held is enough to judge all that have started, on any day from `today` on.
 pub spec fn InForce.is_sound(self, packed: [u8]) -> Bool {
   opaque

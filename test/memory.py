@@ -1,0 +1,70 @@
+#!/usr/bin/env python3
+# Measures the built program's peak memory against --memory, on inputs that are far larger.
+import datetime
+import os
+import random
+import subprocess
+import sys
+
+PROGRAM = os.environ["PROGRAM"]
+MEMORY_MB = 8
+
+# README.md allows this much on top of --memory.
+EXTRA_MB = 32
+
+# This many records alone take over 60 MB.
+ENTRY_COUNT = 2_000_000
+
+
+def date_of(day):
+    return datetime.date.fromordinal(day + 1)
+
+
+def row(member, first, last, value):
+    return f"{member},hours,{date_of(first)},{date_of(last)},{value},2020-01-01\n"
+
+
+# A child's peak starts from its parent's, so this script never holds an input.
+def write_input(name, rows):
+    with open(name, "w") as file:
+        file.write("member,field,from,to,value,recorded\n")
+        file.writelines(rows)
+    return name
+
+
+def check_peak(title, names, exit_code, stdin=None):
+    command = [PROGRAM, *names, "--out", "out", "--memory", f"{MEMORY_MB}M"]
+    child = subprocess.Popen(command, stdin=stdin, env={**os.environ, "STET_CORES": "4"})
+    _, status, usage = os.wait4(child.pid, 0)
+    peak_mb = usage.ru_maxrss >> (20 if sys.platform == "darwin" else 10)
+    print(f"{title}: {peak_mb} MB")
+    assert os.waitstatus_to_exitcode(status) == exit_code, (title, status)
+    assert peak_mb <= MEMORY_MB + EXTRA_MB, (title, peak_mb)
+
+
+# With the default memory, these would all be merged at once.
+def check_many_files():
+    rng = random.Random(1)
+    names = [
+        write_input(f"{day}.csv", (row(rng.randrange(50_000), day, day, 8) for _ in range(1000)))
+        for day in range(ENTRY_COUNT // 1000)
+    ]
+    check_peak("many files", names, exit_code=0)
+
+
+def check_one_member():
+    name = write_input("one.csv", (row("m", day, day, day) for day in range(ENTRY_COUNT)))
+    check_peak("one member", [name], exit_code=0)
+    with subprocess.Popen(["cat", name], stdout=subprocess.PIPE) as cat:
+        check_peak("a pipe", ["-"], exit_code=0, stdin=cat.stdout)
+
+
+# Each of these outranks the ones before it in one of the heaps, so they end out of sight below it.
+def check_buried_entries():
+    rows = (row("m", day, day + 3, 1_000_000 + day) for day in range(ENTRY_COUNT))
+    check_peak("buried entries", [write_input("buried.csv", rows)], exit_code=1)
+
+
+check_many_files()
+check_one_member()
+check_buried_entries()
