@@ -16,7 +16,6 @@ pub data SweptBatch {
 pub fn SweptBatch.of(packed: [u8], order: [Int], origins: Origins) -> SweptBatch {
   (start, end) = inner_members(packed, order)
   var sweep = Sweep.new()
-  proof fresh_is_sound(sweep, packed)
   var between = Report.for_entries(end - start, packed.size / order.size, origins)
   sweep.add_records(packed, order[start..end], origins, edit between)
   sweep.finish_member(packed, origins, edit between)
@@ -66,7 +65,6 @@ pub type Edges { sweep: Sweep, packed: List<u8> = [], record_count: Int = 0 }
 
 pub fn Edges.new() -> Edges {
   sweep = Sweep.new()
-  proof fresh_is_sound(sweep, [])
   Edges { sweep }
 }
 

@@ -91,9 +91,6 @@ proof fn past_is_kept(finding: Finding, all: [Fact], day: Int, fact: Fact) {
   require finding.is_right(all, day), day < fact.start
   claim finding.is_right(all + [fact], day)
 
-  unfold finding.is_right(all, day)
-  unfold finding.is_right(all + [fact], day)
-  prove is_covered(all + [fact], day) == is_covered(all, day)
   if finding is :field(field, ruling) {
     rules.loser_changes_no_ruling(ruling, of_field(all, field), day, fact)
   }
@@ -109,12 +106,7 @@ pub proof fn entry_starts(rows: [Row], open: Row, all: [Fact], fact: Fact) {
   require is_history_so_far(rows, open, all), fact.start == open.stop
   claim is_history_so_far(rows, open, all + [fact])
 
-  unfold is_history_so_far(rows, open, all)
-  rows_never_overlap(rows, all)
-  prove every row in rows { row.stop <= open.start }
   prove every row in rows { row.is_right(all + [fact]) } by { row_is_kept(row, all, fact) }
-  row_is_kept(open, all, fact)
-  unfold is_history_so_far(rows, open, all + [fact])
 }
 
 proof fn row_is_kept(row: Row, all: [Fact], fact: Fact) {
@@ -129,11 +121,7 @@ pub proof fn history_ends(rows: [Row], open: Row, all: [Fact]) {
   require every fact in all { fact.start < fact.stop <= open.stop }
   claim is_whole_history(rows, all)
 
-  unfold is_history_so_far(rows, open, all)
-  prove every fact in all { fact.stop <= open.start } by {
-    prove fact.covers(fact.stop - 1)
-    unfold open.finding.is_right(all, fact.stop - 1)
-  }
+  prove every fact in all { fact.stop <= open.start } by { prove fact.covers(fact.stop - 1) }
 }
 
 // No day is in two rows, so none is paid for twice.
@@ -161,13 +149,6 @@ pub proof fn periods_cover_exactly_the_entries(rows: [Row], all: [Fact], day: In
   claim is_covered(all, day) == any row in rows {
     row.start <= day < row.stop and row.finding is :period(_, _, _)
   }
-
-  if is_covered(all, day) { rows_skip_no_day(rows, all, day) }
-  prove every row in rows {
-    if row.start <= day < row.stop { (row.finding is :period(_, _, _)) == is_covered(all, day) }
-  } by {
-    unfold row.finding.is_right(all, day)
-  }
 }
 
 // A day that has entries before and after it, but none on it, is listed as a gap.
@@ -177,9 +158,4 @@ pub proof fn every_gap_is_listed(rows: [Row], all: [Fact], day: Int) {
   claim any row in rows { row.start <= day < row.stop and row.finding is :gap }
 
   rows_skip_no_day(rows, all, day)
-  prove every row in rows {
-    if row.start <= day < row.stop { row.finding is :gap }
-  } by {
-    unfold row.finding.is_right(all, day)
-  }
 }

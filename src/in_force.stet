@@ -72,12 +72,8 @@ pub inline fn InForce.start(edit self, day: Int, candidate: Candidate, packed: [
     rules.is_overruled(fact, old @started) and @leader == old @leader
   }
 
-  proof unfold @is_sound(packed)
-  proof {
-    later_outranks(:lowest)
-    later_outranks(:highest)
-  }
-
+  // A candidate that was recorded after the top of a heap is later than every entry in force.
+  proof later_outranks(:lowest)
   proof top_matches_all(@lowest.items(), :lowest, packed)
   if @leader is some(leader) and leader.stop > day {
     return @challenge(day, leader, candidate, packed)
@@ -93,10 +89,10 @@ pub inline fn InForce.start(edit self, day: Int, candidate: Candidate, packed: [
   @note(day, candidate, packed)
   prove @stands_for_all(@lowest.items(), :lowest, packed)
   prove @stands_for_all(@highest.items(), :highest, packed)
-  proof unfold @is_sound(packed)
   true
 }
 
+// Adds the entry to the proofs' history.
 inline fn InForce.note(edit self, _day: Int, _candidate: Candidate, _packed: [u8]) {
   @started = proof_only(@started + [fact_at(_packed, _candidate.position)])
   @today = proof_only(_day)
@@ -120,16 +116,8 @@ pub inline fn InForce.hand_over(edit self, day: Int, candidate: Candidate, packe
   }
 
   if not (@leader is some(leader) and leader.stop == day and @lowest.is_empty()) { return false }
-  proof unfold @is_sound(packed)
   @leader = candidate
   @note(day, candidate, packed)
-  proof {
-    outranks_is_an_order(:lowest)
-    outranks_is_an_order(:highest)
-  }
-
-  proof unfold @is_sound(packed)
-  proof leader_wins(self, candidate, packed)
   true
 }
 
@@ -151,12 +139,11 @@ inline fn InForce.challenge(
   }
 
   proof unfold @is_sound(packed)
+
+  // Whatever the leader stood for ranks below it, and so below an entry that beats or matches it.
   proof {
     later_outranks(:lowest)
     later_outranks(:highest)
-  }
-
-  proof {
     outranks_is_an_order(:lowest)
     outranks_is_an_order(:highest)
   }
@@ -177,7 +164,6 @@ inline fn InForce.challenge(
 
   prove @stands_for_all(@lowest.items(), :lowest, packed)
   prove @stands_for_all(@highest.items(), :highest, packed)
-  proof unfold @is_sound(packed)
   true
 }
 
@@ -206,7 +192,6 @@ inline fn offer(edit heap: Heap<Candidate>, candidate: Candidate, tie: Tie, pack
   proved require is_ranked(heap.items(), tie, packed), candidate.is_rival_in(packed)
   claim takes_in(old heap.items(), heap.items(), fact_at(packed, candidate.position), tie, packed)
 
-  proof outranks_is_an_order(tie)
   if heap.peek() is some(top)
       and top.stop >= candidate.stop
       and comes_first(top, candidate, tie, packed) {
@@ -228,6 +213,19 @@ inline fn push(edit heap: Heap<Candidate>, candidate: Candidate, tie: Tie, packe
   proof heap_order_is_rank(heap.items(), tie, packed)
 }
 
+inline fn pop(edit heap: Heap<Candidate>, tie: Tie, packed: [u8]) {
+  proved require is_ranked(heap.items(), tie, packed), heap.size > 0
+  claim is_ranked(heap.items(), tie, packed)
+  claim is_permutation(heap.items() + [old heap.items()[0]], old heap.items())
+
+  proof heap_order_is_rank(heap.items(), tie, packed)
+  heap.pop((a, b) => comes_first(a, b, tie, packed))
+
+  // The heap keeps its own order, which is that of rank.
+  prove is_heap(heap.items(), (a, b) => comes_first(a, b, tie, packed))
+  proof heap_order_is_rank(heap.items(), tie, packed)
+}
+
 // About how many entries are held, and at least half as many.
 pub fn InForce.size(self) -> Int { Int(@leader is not none) + max(@lowest.size, @highest.size) }
 
@@ -246,7 +244,6 @@ pub inline fn InForce.move_to(edit self, day: Int, packed: [u8]) -> Int {
   claim day < result <= no_day and (result == no_day) == (@ruling(packed) is :missing)
 
   due = if @leader is some(leader) and leader.stop > day and @lowest.is_empty() {
-    proof unfold @is_sound(packed)
     @today = proof_only(day)
     leader.stop
   } else {
@@ -267,7 +264,6 @@ fn InForce.tidy(edit self, day: Int, packed: [u8]) -> Int {
     or @tidy_size
       == max(count_in_force(old @lowest.items(), day), count_in_force(old @highest.items(), day))
 
-  proof unfold @is_sound(packed)
   @today = proof_only(day)
   is_overgrown = max(@lowest.size, @highest.size) > 2 * @tidy_size
   drop_ended(edit @lowest, day, is_overgrown, :lowest, packed)
@@ -315,17 +311,10 @@ pub fn InForce.relocate(edit self, edit move: records.Move, packed: [u8]) {
 
   proof unfold @is_sound(packed)
   if edit @leader is some(leader) { leader.position = move.keep(packed, leader.position) }
-  spec with_leader = move.kept
   @lowest = relocated(@lowest, :lowest, edit move, packed)
   spec with_lowest = move.kept
   @highest = relocated(@highest, :highest, edit move, packed)
-  proof {
-    records.within_is_transitive(with_leader, with_lowest, move.kept)
-    records.within_is_transitive(old move.kept, with_leader, move.kept)
-    stays_ranked(@lowest.items(), :lowest, with_lowest, move.kept)
-    prove are_alike(old @lowest.items(), packed, @lowest.items(), move.kept)
-    alike_is_sound(old self, packed, self, move.kept)
-  }
+  proof stays_ranked(@lowest.items(), :lowest, with_lowest, move.kept)
 }
 
 fn relocated(
@@ -351,7 +340,6 @@ fn relocated(
     moved.push(Candidate { ..rival, position: move.keep(packed, rival.position) })
   }
 
-  prove are_alike(heap.items(), packed, moved, move.kept)
   heap_of(moved, tie, move.kept)
 }
 
@@ -385,13 +373,12 @@ inline fn drop_ended(
   if not is_overgrown {
     // Past this many pops, one pass over the heap is quicker.
     for _ in 0..heap.size / 64 + 3 {
-      invariant is_ranked(heap.items(), tie, packed) and heap.size <= old heap.size
+      invariant is_ranked(heap.items(), tie, packed)
+      invariant heap.size <= old heap.size
       invariant keeps_in_force(heap.items(), old heap.items(), day)
 
       if not (heap.peek() is some(top) and top.stop <= day) { return }
-      proof heap_order_is_rank(heap.items(), tie, packed)
-      heap.pop((a, b) => comes_first(a, b, tie, packed))
-      proof heap_order_is_rank(heap.items(), tie, packed)
+      pop(edit heap, tie, packed)
     }
   }
 

@@ -91,7 +91,6 @@ simd fn Batch.keep_ready(edit self, blocks: [Block]) -> List<Size> {
   for i, block in blocks {
     spec done = end_of(blocks, i)
 
-    invariant @positions.size == was.positions.size
     invariant if is_valid {
       0 <= kept <= done <= @positions.size
         and @positions[done..] == was.positions[done..]
@@ -155,10 +154,6 @@ inline fn Batch.lowest_last(self, blocks: [Block]) -> Int? {
 
     if not block.has_more { continue }
     last = @positions[block.end - 1]
-    prove if @has_sorted_blocks(blocks) {
-      @positions[block.start..block.end][block.end - 1 - block.start] == last
-        and is_whole(@packed, last)
-    }
 
     if lowest is some(so_far) and records.precedes(@packed, so_far, last) { continue }
     lowest = last

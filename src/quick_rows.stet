@@ -215,8 +215,6 @@ proof fn fraction_loses_its_zeros(cell: [u8], point: Int, kept: Int) {
   require point == 1 or cell[0] != '0', every k, byte in cell { k == point or byte.is_digit() }
   require cell[kept - 1] != '0', every k in kept..cell.size { cell[k] == '0' }
   claim entries.shortest_number(cell) == cell[..if kept == point + 1 { point } else { kept }]
-
-  prove cell.find('.') == point
 }
 
 inline fn read_field(window: [u8], edit row: Row) -> Int? {

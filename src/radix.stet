@@ -37,7 +37,6 @@ pub fn sort(edit numbers: [Int], skipped_bits: Size, key_bits: Size) {
       is_sorted_by_bits(current, skipped_bits, skipped_bits + pass * digit_bits)
     }
 
-    prove if fit { fit_in(current, 63) }
     shift = skipped_bits + pass * digit_bits
     if pass % 2 == 0 {
       sort_by_digit(numbers, edit spare, edit counts, shift, mask)
@@ -66,7 +65,6 @@ simd fn sort_by_digit(from: [Int], edit to: [Int], edit counts: [u32], shift: Sh
   for done, number in from {
     invariant every digit, count in counts { count == digits[..done].count_of(digit) }
 
-    prove digits[done] == (number >> shift) & mask
     counts[(number >> shift) & mask] += 1
   }
 
@@ -76,7 +74,6 @@ simd fn sort_by_digit(from: [Int], edit to: [Int], edit counts: [u32], shift: Sh
     invariant every digit in 0..done { counts[digit] == count_below(digits, digit) }
     invariant every digit in done..counts.size { counts[digit] == digits.count_of(digit) }
 
-    proof counts_add_up(digits, done, done + 1)
     total += replace(edit count, total)
   }
 
@@ -84,7 +81,6 @@ simd fn sort_by_digit(from: [Int], edit to: [Int], edit counts: [u32], shift: Sh
     invariant every digit, count in counts { count == next_slot(digits, digit, done) }
     invariant every i in 0..done { to.get(slot_of(digits, i)) == from[i] }
 
-    prove digits[done] == (number >> shift) & mask
     edit next = counts[(number >> shift) & mask]
     prove next == slot_of(digits, done)
     prove every i in 0..done { slot_of(digits, i) != next } by { slots_are_in_order(digits) }

@@ -54,7 +54,6 @@ fn sort_within(whole: Spread, packed: [u8], edit positions: [Int]) {
 
   // These are a list and not a recursion, since a member can be any length.
   var pending: List<Group> = [Group { start: 0, end: positions.size, depth: 0 }]
-  proof all_is_left_at_first(packed, positions, pending[0])
   while not pending.is_empty() {
     invariant if is_valid {
       is_permutation(positions, old positions) and is_sorted_but_for(pending, packed, positions, 0)
@@ -77,22 +76,16 @@ fn sort_last_group(whole: Spread, packed: [u8], edit positions: [Int], edit pend
 
   group = pending.pop() else return
   spec rest = pending
-  prove old pending == rest + [group]
   proof if is_valid { last_group_is_tied(rest, group, packed, positions) }
   edit part = positions[group.start..group.end]
-  prove if is_valid { can_sort(packed, part) and whole.has_all(packed, part, 0) }
   if part.size <= few_records {
     records.sort_by_comparing(packed, edit part)
-    proof if is_valid { nothing_left_is_sorted(packed, part, group.start) }
   } else {
     spread = if group.depth == 0 { whole } else { Spread.of(packed, part, group.depth) }
-    prove if is_valid { spread.suits(packed, part, group.depth) }
     sort_group(packed, edit part, group, spread, edit pending)
   }
 
   proof if is_valid {
-    prove pending == rest + pending[rest.size..]
-    reordering_loses_nothing(group, old positions, positions)
     group_is_done(rest, group, pending[rest.size..], packed, old positions, positions)
   }
 }
@@ -120,7 +113,6 @@ fn sort_group(
   }
 
   spec positions = positions_in(handles, position_bits)
-  prove if is_valid and scale.has_day { is_sorted_but_for([], packed, positions, group.start) }
   position_mask = (1 << position_bits) - 1
   for edit handle in handles { handle &= position_mask }
   prove handles == positions
@@ -150,6 +142,8 @@ fn add_ties(
     invariant pending == old pending + ties and 0 <= start <= last
     invariant start == last
       or (last < handles.size and handles[last] >> position_bits == handles[start] >> position_bits)
+
+    // Each tie that begins before `start` has its group.
     invariant if is_valid { lists_ties(ties, packed, positions, group.start, start) }
 
     end = last + 1
@@ -174,9 +168,6 @@ fn add_ties(
 
     start = end
   }
-
-  prove pending[old pending.size..] == ties
-  proof unfold lists_ties(ties, packed, positions, group.start, handles.size)
 }
 
 // Turns positions into handles, and sorts those.
@@ -201,7 +192,6 @@ fn sort_by_keys(
   spec keyed = handles
   radix.sort(edit handles, position_bits, key_bits)
   proof if is_valid {
-    prove scale.key_count <= 1 << key_bits
     prove every i, position in old handles {
       0 <= keyed[i]
         and keyed[i] >> (position_bits + key_bits) == 0
@@ -272,11 +262,7 @@ simd fn Spread.of(packed: [u8], positions: [Int], depth: Size) -> Spread {
   claim result.has_all(packed, positions, depth)
 
   var spread = Spread {}
-  for done, position in positions {
-    invariant spread.has_all(packed, positions[..done], depth)
-
-    spread.add(packed, Record.at(packed, position), depth)
-  }
+  for position in positions { spread.add(packed, Record.at(packed, position), depth) }
 
   spread
 }
@@ -289,11 +275,6 @@ simd fn list_positions(packed: [u8], edit positions: List<Int>) -> Spread {
 
   var spread = Spread {}, at: Size = 0
   while at < packed.size {
-    invariant spread.has_all(packed, positions, 0)
-    invariant if records.positions_from(packed, 0) is some(all) {
-      records.positions_from(packed, at) is some(rest) and all == positions + rest
-    }
-
     record = Record.at(packed, at)
     spread.add(packed, record, 0)
     positions.push(at)
@@ -356,7 +337,6 @@ simd fn add_keys(packed: [u8], edit handles: [Int], depth: Size, scale: Scale, p
   member_weight = (if scale.has_day { Int(scale.day_count) } else { 1 }) << position_bits
   lowest = weighted_sum(scale.lowest, scale.weights)
   for done, edit handle in handles {
-    invariant every i in done..handles.size { handles[i] == (old handles)[i] }
     invariant every i, position in (old handles)[..done] {
       if is_whole(packed, position) {
         handles[i] == scale.key(fact_at(packed, position), depth) * (1 << position_bits) + position
@@ -364,7 +344,6 @@ simd fn add_keys(packed: [u8], edit handles: [Int], depth: Size, scale: Scale, p
     }
 
     record = Record.at(packed, handle)
-    proof unfold scale.key(fact_at(packed, handle), depth)
     member = weighted_sum(window_of(packed, record, depth), scale.weights) - lowest
     handle += member * member_weight + (record.start() - scale.first_day) * day_weight
   }

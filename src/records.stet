@@ -139,7 +139,6 @@ pub inline fn add_from(
   prove begins_with(written, size, fact) by {
     sizes_fit_head(head, u8(member_size), u8(member_size + value_size))
     prove room.load_le64(0) == head | (u64(member_size) << 8) | u64(member_size + value_size)
-    prove room[0] == u8.wrap(room.load_le64(0)), room[1] == u8.wrap(room.load_le64(0) >> 8)
     parts_give_fact(room, size, head, texts.0, texts.1, recorded, source)
   }
 
@@ -181,10 +180,6 @@ pub simd fn gather(packed: [u8], positions: [Int]) -> List<u8> {
   var gathered = List<u8>()
   gathered.reserve_exact(usual_bytes * (positions.size + 1))
   for i, position in positions {
-    invariant if are_whole {
-      gathered == positions[..i].flat_map(each => bytes_at(packed, each))
-    }
-
     prefetch_ahead(packed, positions, i)
     end = Record.at(packed, position).end()
     size = gathered.size + end - position

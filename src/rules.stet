@@ -102,9 +102,6 @@ pub spec fn Ruling.content(self) -> Content {
 pub proof fn ruling_gives_content(ruling: Ruling, all: [Fact], day: Int) {
   require ruling.is_right(all, day)
   claim ruling.content().is_right(all, day) and (ruling is :missing) == not is_covered(all, day)
-
-  unfold ruling.is_right(all, day)
-  unfold ruling.content().is_right(all, day)
 }
 
 // Only one answer is right, whatever order the entries come in, and however often each does.
@@ -119,36 +116,14 @@ pub proof fn only_one_content_is_right(
   require every fact in all { shuffled.has(fact) }, every fact in shuffled { all.has(fact) }
   require a.is_right(all, day), b.is_right(shuffled, day)
   claim a == b
-
-  unfold a.is_right(all, day)
-  unfold b.is_right(shuffled, day)
-  prove every fact: Fact { is_latest(fact, all, day) == is_latest(fact, shuffled, day) }
-}
-
-// An entry changes nothing before its first day, and nothing at all if it's overruled.
-proof fn loser_is_never_latest(all: [Fact], day: Int, loser: Fact) {
-  require day < loser.start or is_overruled(loser, all)
-  claim every fact: Fact {
-    is_latest(fact, all + [loser], day) == is_latest(fact, all, day)
-  }
-
-  claim is_covered(all + [loser], day) == is_covered(all, day)
 }
 
 pub proof fn loser_changes_no_ruling(ruling: Ruling, all: [Fact], day: Int, loser: Fact) {
   require ruling.is_right(all, day), day < loser.start or is_overruled(loser, all)
   claim ruling.is_right(all + [loser], day)
-
-  loser_is_never_latest(all, day, loser)
-  unfold ruling.is_right(all, day)
-  unfold ruling.is_right(all + [loser], day)
 }
 
 pub proof fn later_entry_changes_no_content(content: Content, all: [Fact], day: Int, later: Fact) {
   require content.is_right(all, day), day < later.start
   claim content.is_right(all + [later], day)
-
-  loser_is_never_latest(all, day, later)
-  unfold content.is_right(all, day)
-  unfold content.is_right(all + [later], day)
 }

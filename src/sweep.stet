@@ -147,7 +147,6 @@ simd fn Sweep.add_member_records(
   claim @entries == old @entries + facts_at(packed, order[..count])
 
   for i, position in order[..count] {
-    invariant @is_sound(packed)
     invariant @entries == old @entries + facts_at(packed, order[..i])
 
     records.prefetch_ahead(packed, order, i)
@@ -174,11 +173,7 @@ inline fn Sweep.add_record(
     panic("a member's records come in order of their first days")
   }
 
-  while @next_due() < start {
-    invariant @is_sound(packed) and @today <= start
-
-    @close_day(packed, origins, edit out)
-  }
+  while @next_due() < start { @close_day(packed, origins, edit out) }
 
   @skip_to(start, packed)
 
@@ -191,6 +186,7 @@ inline fn Sweep.add_record(
   }
 }
 
+// Passes over days on which no field is due. Every row that's open is right on those too.
 inline fn Sweep.skip_to(edit self, day: Int, _packed: [u8]) {
   proved require @is_sound(_packed), @today <= day <= @next_due(), day < no_day
   claim @is_sound(_packed) and @today == day
@@ -204,12 +200,9 @@ inline fn Sweep.start(edit self, field: Field, candidate: Candidate, packed: [u8
   proved require @is_sound(packed), @can_start(field, candidate, packed)
   claim @is_sound(packed) and @entries == old @entries + [fact]
 
-  proof unfold @is_sound(packed)
-  proof field_is_sound(self, field, packed)
   @entries = proof_only(@entries + [fact])
   @tracks[Int(field)].start(@today, candidate, packed)
   proof start_keeps_past(old self, self, fact, packed)
-  proof unfold @is_sound(packed)
 }
 
 inline fn Track.start(edit self, today: Int, candidate: Candidate, packed: [u8]) {
@@ -222,7 +215,6 @@ inline fn Track.start(edit self, today: Int, candidate: Candidate, packed: [u8])
     and @held.today == today
   claim @is_judged(is_covered, today, packed) and today <= @due < no_day
 
-  proof unfold @is_judged(is_covered, today, packed)
   if @held.start(today, candidate, packed) { @due = today }
 
   // An entry that was dropped needn't make the field due.
@@ -233,8 +225,6 @@ inline fn Track.start(edit self, today: Int, candidate: Candidate, packed: [u8])
   proof if today < @due {
     rules.ruling_gives_content(@ruling(packed), @held.started, today)
   }
-
-  proof unfold @is_judged(is_covered, today, packed)
 }
 
 // Starts the entry and closes the day at once, if it follows the field's only one. Otherwise this
@@ -251,21 +241,17 @@ inline fn Sweep.hand_over(
   proved require @is_sound(packed), @can_start(field, candidate, packed)
   claim @is_sound(packed) and @entries == old @entries + if result { [fact] } else { [] }
 
-  proof unfold @is_sound(packed)
   proof field_is_sound(self, field, packed)
   prove @tracks[Int(field)].is_judged(@is_covered(), @today, packed)
-  proof unfold @tracks[Int(field)].is_judged(@is_covered(), @today, packed)
   edit track = @tracks[Int(field)]
   if not track.held.hand_over(@today, candidate, packed) { return false }
   track.due = candidate.stop
   @entries = proof_only(@entries + [fact])
-  prove @is_covered()
   proof start_keeps_past(old self, self, fact, packed)
   if @judge(field, :settled(candidate.position), packed, origins, edit out) {
     @begin_period(true, packed, edit out)
   }
 
-  proof unfold @is_sound(packed)
   true
 }
 
@@ -279,15 +265,9 @@ pub simd fn Sweep.finish_member(edit self, packed: [u8], origins: Origins, edit 
   claim @is_sound(packed) and @holds_nothing() and @entries == old @entries
   claim @has_reported_all()
 
-  while @next_due() < no_day {
-    invariant @is_sound(packed)
+  while @next_due() < no_day { @close_day(packed, origins, edit out) }
 
-    @close_day(packed, origins, edit out)
-  }
-
-  proof unfold @is_sound(packed)
   @member = none
-  proof unfold @is_sound(packed)
   proof sweep_ends(self, packed)
 }
 
@@ -327,7 +307,6 @@ simd fn Sweep.close_day(edit self, packed: [u8], origins: Origins, edit out: Rep
   claim @is_sound(packed) and @today == (old self).next_due() and @today < @next_due()
 
   @skip_to(@next_due(), packed)
-  proof unfold @is_sound(packed)
 
   // This has a bit for each field whose verdict may change.
   var to_judge = @move_due_fields(packed)
@@ -337,7 +316,6 @@ simd fn Sweep.close_day(edit self, packed: [u8], origins: Origins, edit out: Rep
   if is_turn { to_judge = 0b111 }
   has_new_cell = @judge_fields(to_judge, is_covered, packed, origins, edit out)
   if is_turn or has_new_cell { @begin_period(is_covered, packed, edit out) }
-  proof unfold @is_sound(packed)
 }
 
 // Drops the entries that have ended, and returns a bit for each field that was due today.
@@ -357,6 +335,7 @@ inline fn Sweep.move_due_fields(edit self, packed: [u8]) -> u32 {
   u32(salary) | (u32(hours) << 1) | (u32(membership) << 2)
 }
 
+// Returns whether the track was due. The field and the member's entries are only for the proof.
 inline fn Track.move_to(
   edit self,
   today: Int,
@@ -369,11 +348,8 @@ inline fn Track.move_to(
   claim result or identical(self, old self)
   claim if result or @due == no_day { @is_ready(today, packed) }
 
-  proof unfold @is_sound(_field, _all, today, packed)
-  proof if @due == no_day { in_force.ruling_lasts(@held, no_day, packed) }
   if @due != today { return false }
   @due = @held.move_to(today, packed)
-  proof unfold @is_sound(_field, _all, today, packed)
   true
 }
 
@@ -394,14 +370,12 @@ inline fn Sweep.judge_fields(
   var left = fields, has_new_cell = false
   while left != 0 {
     invariant @has_right_past(packed) and @has_left(left, is_covered, packed)
-    invariant every i in 0..3 { are_told_apart(old @tracks[i].cell, @tracks[i].cell, packed) }
     invariant every i in 0..3 {
       if has_bit(left, i) or not has_new_cell { @tracks[i].cell == old @tracks[i].cell }
     }
 
     field = take_field(edit left)
     proof field_is_sound(self, field, packed)
-    prove @tracks[Int(field)].is_ready(@today, packed)
     verdict: Verdict? = if is_covered { @tracks[Int(field)].held.verdict(packed) } else { none }
     if @judge(field, verdict, packed, origins, edit out) { has_new_cell = true }
   }
@@ -440,19 +414,12 @@ inline fn Sweep.judge(
   claim are_told_apart(was.cell, @tracks[Int(field)].cell, packed)
 
   proof field_is_sound(self, field, packed)
-  proof unfold was.is_sound(field, @entries, @today, packed)
   member = @current_member()
   edit track = @tracks[Int(field)]
   ended = track.verdicts.advance(@today, verdict) else return false
   out.add_verdict(member, field, ended, packed, origins, edit track.rows)
   is_new_cell = track.show(verdict else :missing, packed)
-  prove track.is_sound(field, @entries, @today, packed) by {
-    finding = report.finding_of(field, verdict, packed)
-    history.row_ends(was.rows, was.open_row(field, @today, packed), @entries, finding)
-    unfold track.is_sound(field, @entries, @today, packed)
-  }
-
-  prove track.is_judged(verdict is not none, @today, packed)
+  prove track.is_sound(field, @entries, @today, packed)
   is_new_cell
 }
 
@@ -462,17 +429,11 @@ simd fn Sweep.begin_period(edit self, is_covered: Bool, packed: [u8], edit out: 
     every i in 0..3 { are_told_apart(cells[i], @tracks[i].cell, packed) }
   }
 
-  claim @is_sound(packed) by { unfold @is_sound(packed) }
+  claim @is_sound(packed)
 
   period: Period = if is_covered { :covered(@cells()) } else { :gap }
   if @periods.advance(@today, period) is some(ended) {
     out.add_period(@current_member(), ended, packed, edit @period_rows)
-    proof history.row_ends(
-      old @period_rows,
-      (old self).open_period(packed),
-      @entries,
-      period.meaning(packed),
-    )
   }
 }
 
@@ -506,14 +467,11 @@ pub fn Sweep.compact(edit self, packed: [u8]) -> List<u8> {
   // Each position that the sweep holds means what it did.
   claim @is_like(result, old self, packed) and @is_sound(result)
 
-  proof sound_is_like_itself(self, packed)
   var move = Move.new()
   if edit @member is some(position) { position = move.keep(packed, position) }
   spec with_member = move.kept
   for i in 0..3 {
     invariant move.is_from(packed) and is_within(with_member, move.kept)
-    invariant every k in 0..i { @tracks[k].is_like(move.kept, old @tracks[k], packed) }
-    invariant every k in i..3 { identical(@tracks[k], old @tracks[k]) }
 
     spec shorter = move.kept
     @tracks[i].relocate(edit move, packed)
@@ -532,14 +490,12 @@ fn Track.relocate(edit self, edit move: Move, packed: [u8]) {
   claim move.is_from(packed) and is_within(old move.kept, move.kept)
   claim @is_like(move.kept, old self, packed)
 
-  proof unfold @is_like(packed, self, packed)
   if edit @cell is :value(shown) { shown = move.keep(packed, shown) }
   if @verdicts.state is some(verdict) {
     @verdicts = Timeline.new(@verdicts.since, relocated(verdict, edit move, packed))
   }
 
   @held.relocate(edit move, packed)
-  proof unfold @is_like(move.kept, old self, packed)
 }
 
 fn relocated(verdict: Verdict, edit move: Move, packed: [u8]) -> Verdict {

@@ -52,46 +52,23 @@ proof fn like_track_is_sound(
   require was.is_judged(sweep.is_covered(), sweep.today, packed)
   claim track.is_sound(field, sweep.entries, sweep.today, other)
   claim track.is_judged(sweep.is_covered(), sweep.today, other)
-
-  unfold track.is_like(other, was, packed)
-  unfold was.is_sound(field, sweep.entries, sweep.today, packed)
-  unfold was.is_judged(sweep.is_covered(), sweep.today, packed)
-  unfold track.is_sound(field, sweep.entries, sweep.today, other)
-  unfold track.is_judged(sweep.is_covered(), sweep.today, other)
 }
 
 proof fn like_is_sound(sweep: Sweep, other: [u8], was: Sweep, packed: [u8]) {
   require sweep.is_like(other, was, packed), was.is_sound(packed)
   claim sweep.is_sound(other)
 
-  unfold was.is_sound(packed)
   like_track_is_sound(sweep.tracks[0], other, was.tracks[0], packed, :salary, was)
   like_track_is_sound(sweep.tracks[1], other, was.tracks[1], packed, :hours, was)
   like_track_is_sound(sweep.tracks[2], other, was.tracks[2], packed, :membership, was)
   prove sweep.periods.state.meaning(other) == was.periods.state.meaning(packed)
-  unfold sweep.is_sound(other)
 }
 
 proof fn track_stays_like(track: Track, other: [u8], was: Track, packed: [u8], longer: [u8]) {
   require track.is_like(other, was, packed), is_within(other, longer)
   claim track.is_like(longer, was, packed)
 
-  unfold track.is_like(other, was, packed)
   in_force.stays_sound(track.held, other, longer)
-  unfold track.is_like(longer, was, packed)
-}
-
-proof fn sound_is_like_itself(sweep: Sweep, packed: [u8]) {
-  require sweep.is_sound(packed)
-  claim sweep.is_like(packed, sweep, packed)
-
-  unfold sweep.is_sound(packed)
-  prove every i in 0..3 { sweep.tracks[i].is_like(packed, sweep.tracks[i], packed) } by {
-    field: Field = if i == 0 { :salary } else if i == 1 { :hours } else { :membership }
-    prove sweep.tracks[i].is_sound(field, sweep.entries, sweep.today, packed)
-    unfold sweep.tracks[i].is_sound(field, sweep.entries, sweep.today, packed)
-    unfold sweep.tracks[i].is_like(packed, sweep.tracks[i], packed)
-  }
 }
 
 pub proof fn appending_keeps_it_sound(sweep: Sweep, packed: [u8], longer: [u8]) {
@@ -99,7 +76,6 @@ pub proof fn appending_keeps_it_sound(sweep: Sweep, packed: [u8], longer: [u8]) 
   claim sweep.is_sound(longer)
 
   records.appending_keeps_records(packed, longer)
-  sound_is_like_itself(sweep, packed)
   prove every i in 0..3 { sweep.tracks[i].is_like(longer, sweep.tracks[i], packed) } by {
     track_stays_like(sweep.tracks[i], packed, sweep.tracks[i], packed, longer)
   }

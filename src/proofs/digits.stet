@@ -38,8 +38,6 @@ proof fn groups_join(texts: [u32; 10_000], number: Int, padded: u64) {
   prove every k in 0..4 {
     digit_in(padded, k) == digit_in(high, k) and digit_in(padded, k + 4) == digit_in(low, k)
   } by bits
-
-  unfold value_in(padded, 8) 9
 }
 
 proof fn zeros_are_counted(padded: u64, zero_bits: Int) {
@@ -50,7 +48,6 @@ proof fn zeros_are_counted(padded: u64, zero_bits: Int) {
     if 8 * k <= zero_bits { (digit_in(padded, k) == 0) == (8 * k < zero_bits) }
   }
 
-  unfold value_in(padded, 8) 9
   prove padded != 0x3030_3030_3030_3030
 }
 

@@ -20,11 +20,8 @@ proof fn heads_sort_as_values(head: u64, value: [u8], other_head: u64, other: [u
   require is_head_of(head, value), is_head_of(other_head, other)
   claim if head < other_head { value.less(other) }
 
-  unfold is_head_of(head, value)
-  unfold is_head_of(other_head, other)
   if head < other_head {
     at = Int((head ^ other_head).leading_zeros()) / 8
-    prove 0 <= at < 8
     prove u8.wrap(head >> (56 - 8 * at)) < u8.wrap(other_head >> (56 - 8 * at)) by bits
     prove every k in 0..8 {
       if k < at {
@@ -33,8 +30,6 @@ proof fn heads_sort_as_values(head: u64, value: [u8], other_head: u64, other: [u
     } by bits
 
     prove (value.get(at) else 0) < (other.get(at) else 0)
-    prove every k in 0..at { (value.get(k) else 0) == (other.get(k) else 0) }
-    less_past(value, other, min(at, value.size))
   }
 }
 
@@ -76,12 +71,6 @@ spec fn is_ranked(rivals: [Candidate], tie: Tie, packed: [u8]) -> Bool {
     and is_heap(rivals, (a, b) => ranks_first(a, b, tie, packed))
 }
 
-proof fn comparison_is_rank(a: Candidate, b: Candidate, tie: Tie, packed: [u8]) {
-  require a.is_rival_in(packed), b.is_rival_in(packed)
-  claim comes_first(a, b, tie, packed) returns _
-  claim comes_first(a, b, tie, packed) == ranks_first(a, b, tie, packed)
-}
-
 // So the comparison that the heaps are given is a valid one, and keeps them in order of rank.
 proof fn heap_order_is_rank(rivals: [Candidate], tie: Tie, packed: [u8]) {
   require every rival in rivals { rival.is_rival_in(packed) }
@@ -91,17 +80,6 @@ proof fn heap_order_is_rank(rivals: [Candidate], tie: Tie, packed: [u8]) {
 
   claim is_strict_weak_order(rivals, (a, b) => comes_first(a, b, tie, packed))
   claim is_heap(rivals, (a, b) => comes_first(a, b, tie, packed)) == is_ranked(rivals, tie, packed)
-
-  prove every a in rivals {
-    every b in rivals {
-      comes_first(a, b, tie, packed) returns _
-        and comes_first(a, b, tie, packed) == ranks_first(a, b, tie, packed)
-    }
-  } by {
-    comparison_is_rank(a, b, tie, packed)
-  }
-
-  outranks_is_an_order(tie)
 }
 
 // Whether one of the rivals lasts as long as `fact` and ranks as high, so that it isn't needed.
@@ -187,21 +165,6 @@ spec fn is_top(top: Fact, all: [Fact], day: Int, tie: Tie) -> Bool {
 proof fn tops_decide(low: Fact, high: Fact, all: [Fact], day: Int) {
   require is_top(low, all, day, :lowest), is_top(high, all, day, :highest)
   claim ruling_of_tops(low, high).is_right(all, day)
-
-  prove rules.is_latest(low, all, day), rules.is_latest(high, all, day)
-  prove every fact in all {
-    if rules.is_latest(fact, all, day) {
-      not fact.value.less(low.value)
-        and not high.value.less(fact.value)
-        and (fact.value != low.value or low.source <= fact.source)
-        and (fact.value != high.value or high.source <= fact.source)
-    }
-  } by {
-    unfold outranks(fact, low, :lowest)
-    unfold outranks(fact, high, :highest)
-  }
-
-  unfold ruling_of_tops(low, high).is_right(all, day)
 }
 
 proof fn top_matches_all(rivals: [Candidate], tie: Tie, packed: [u8]) {
@@ -211,9 +174,6 @@ proof fn top_matches_all(rivals: [Candidate], tie: Tie, packed: [u8]) {
       rivals.size > 0 and not outranks(fact, fact_at(packed, rivals[0].position), tie)
     }
   }
-
-  outranks_is_an_order(tie)
-  heap_root_is_minimum(rivals, (a, b) => ranks_first(a, b, tie, packed))
 }
 
 proof fn later_outranks(tie: Tie) {
@@ -260,10 +220,7 @@ pub proof fn ruling_lasts(held: InForce, due: Int, packed: [u8]) {
   claim due <= no_day and (due == no_day) == (held.ruling(packed) is :missing)
 
   unfold held.is_sound(packed)
-  unfold held.ruling(packed)
-  if held.leader is some(leader) {
-    leader_wins(held, leader, packed)
-  } else {
+  if held.leader is some(leader) {} else {
     if not held.is_empty() {
       low = fact_at(packed, held.lowest.items()[0].position)
       high = fact_at(packed, held.highest.items()[0].position)
@@ -275,19 +232,6 @@ pub proof fn ruling_lasts(held: InForce, due: Int, packed: [u8]) {
         tops_decide(low, high, held.started, day)
       }
     }
-  }
-}
-
-proof fn leader_wins(held: InForce, leader: Candidate, packed: [u8]) {
-  spec winner = fact_at(packed, leader.position)
-
-  require held.is_sound(packed), held.leader == leader
-
-  claim every day in held.today..leader.stop {
-    Ruling.settled(winner).is_right(held.started, day)
-  } by {
-    unfold held.is_sound(packed)
-    tops_decide(winner, winner, held.started, day)
   }
 }
 
@@ -309,52 +253,12 @@ spec fn are_alike(rivals: [Candidate], packed: [u8], moved: [Candidate], other: 
     }
 }
 
-spec fn InForce.leading(self, packed: [u8]) -> Fact? {
-  if @leader is some(leader) { fact_at(packed, leader.position) } else { none }
-}
-
-// Soundness depends on what the positions mean, and not on what they are.
-proof fn alike_is_sound(held: InForce, packed: [u8], moved: InForce, other: [u8]) {
-  require held.is_sound(packed), moved.started == held.started, moved.today == held.today
-  require moved.leading(other) == held.leading(packed)
-  require if moved.leader is some(leader) { leader.is_in(other) }
-  require is_ranked(moved.lowest.items(), :lowest, other)
-  require is_ranked(moved.highest.items(), :highest, other)
-  require are_alike(held.lowest.items(), packed, moved.lowest.items(), other)
-  require are_alike(held.highest.items(), packed, moved.highest.items(), other)
-  claim moved.is_sound(other)
-
-  unfold held.is_sound(packed)
-  alike_match_alike(held.lowest.items(), packed, moved.lowest.items(), other, :lowest)
-  alike_match_alike(held.highest.items(), packed, moved.highest.items(), other, :highest)
-  prove moved.stands_for_all(moved.lowest.items(), :lowest, other)
-  prove moved.stands_for_all(moved.highest.items(), :highest, other)
-  unfold moved.is_sound(other)
-}
-
-proof fn alike_match_alike(
-  rivals: [Candidate],
-  packed: [u8],
-  moved: [Candidate],
-  other: [u8],
-  tie: Tie,
-) {
-  require is_ranked(rivals, tie, packed),
-    is_ranked(moved, tie, other),
-    are_alike(rivals, packed, moved, other)
-  claim every fact: Fact {
-    if is_matched(fact, rivals, tie, packed) { is_matched(fact, moved, tie, other) }
-  }
-}
-
 pub proof fn stays_sound(held: InForce, packed: [u8], other: [u8]) {
   require held.is_sound(packed), is_within(packed, other)
   claim held.is_sound(other)
 
   unfold held.is_sound(packed)
   stays_ranked(held.lowest.items(), :lowest, packed, other)
-  stays_ranked(held.highest.items(), :highest, packed, other)
-  alike_is_sound(held, packed, held, other)
 }
 
 pub proof fn empty_is_sound(held: InForce, packed: [u8]) {

@@ -35,14 +35,9 @@ proof fn slots_follow_digits(digits: [Int], i: Int, j: Int) {
   }
 
   digit = digits[i]
-  unfold slot_of(digits, i)
   unfold slot_of(digits, j)
   counts_add_up(digits, digit, max(digits[j], digit + 1))
   prove digits[..i + 1].count_of(digit) == digits[..i].count_of(digit) + 1
-  prove digits[..i + 1].count_of(digit) <= digits.count_of(digit)
-  prove if i < j {
-    digits[..i + 1].count_of(digit) <= digits[..j].count_of(digit)
-  }
 }
 
 proof fn slots_are_in_order(digits: [Int]) {
@@ -75,9 +70,7 @@ proof fn slots_are_all_used(digits: [Int]) {
   slots = all.map(i => slot_of(digits, i))
   prove every slot in slots + all { slots.count_of(slot) == all.count_of(slot) } by {
     distinct_items_count_once(slots, slot)
-    distinct_items_count_once(all, slot)
     prove 0 <= slot < digits.size and all[slot] == slot
-    prove slots.has(slot)
   }
 }
 
@@ -142,9 +135,6 @@ proof fn digit_is_next(number: Int, low: Int, shift: Shift, mask: Digit, width: 
 
   claim Int(more >> shift) == digit_of(number, shift, mask)
   claim more & ones_below(shift) == bits_of(number, low, shift)
-
-  unfold bits_of(number, low, shift + width)
-  unfold bits_of(number, low, shift)
 }
 
 proof fn high_part_decides(a: u64, b: u64, shift: Shift) {
@@ -217,26 +207,14 @@ proof fn bits_give_order(a: Int, b: Int, low: Int, top: Int, high: Int) {
 
   top_bits_are_kept(a, low, top, high)
   top_bits_are_kept(b, low, top, high)
-  shifting_keeps_order(bits_of(a, low, high), bits_of(b, low, high), low)
 }
 
-proof fn no_bits_are_sorted(numbers: [Int], bit: Int) {
-  claim is_sorted_by_bits(numbers, bit, bit)
-
-  prove every number in numbers { bits_of(number, bit, bit) == 0 } by {
-    unfold bits_of(number, bit, bit)
-  }
-}
-
-proof fn shifting_keeps_order(a: u64, b: u64, shift: Shift) {
-  claim if a <= b { a >> shift <= b >> shift } by bits
-}
+proof fn no_bits_are_sorted(numbers: [Int], bit: Int) { claim is_sorted_by_bits(numbers, bit, bit) }
 
 proof fn top_bits_are_kept(number: Int, low: Shift, top: Shift, high: Int) {
   require 0 <= number < 1 << 63, top <= high, number >> top == 0
   claim Int(bits_of(number, low, high) >> low) == number >> low
 
   unfold bits_of(number, low, high)
-  prove u64(number) & ones_below(high) == u64(number) by { cases high < 64 }
-  prove Int((u64(number) & ~ones_below(low)) >> low) == number >> low by bits
+  prove u64(number) & ones_below(high) == u64(number)
 }

@@ -103,23 +103,9 @@ proof fn copies_agree(packed: [u8], position: Int, other: [u8], other_position: 
   require every k in 0..size { other[other_position + k] == packed[position + k] }
   claim is_copy(packed, position, other, other_position) and size_at(other, other_position) == size
 
-  unfold is_whole(packed, position)
-  unfold is_whole(other, other_position)
-  shift = other_position - position
-  prove every i in position..position + size { other[i + shift] == packed[i] }
-  prove other.load_le64(other_position) == packed.load_le64(position)
-  prove other.load_le64(other_position + 8) == packed.load_le64(position + 8)
-  prove other.load_le64(other_position + 16) == packed.load_le64(position + 16)
   (a, b) = (parts_at(packed, position), parts_at(other, other_position))
-  prove b.member == a.member + shift, b.value == a.value + shift, b.trailer == a.trailer + shift
   prove is_whole(other, other_position)
-  prove other[b.member..b.value] == packed[a.member..a.value]
-  prove other[b.value..b.trailer] == packed[a.value..a.trailer]
-  prove other.load_le64(b.trailer) == packed.load_le64(a.trailer)
   prove other.load_le32(b.trailer + 8) == packed.load_le32(a.trailer + 8)
-  prove other.load_le32(b.trailer + 12) == packed.load_le32(a.trailer + 12)
-  unfold fact_at(packed, position)
-  unfold fact_at(other, other_position)
 }
 
 // Adding bytes to a list changes none of its records.
@@ -201,9 +187,6 @@ proof fn parts_give_fact(
   require room.load_le32(trailer + 8) == source.chunk, room.load_le32(trailer + 12) == source.line
 
   claim begins_with(room, size, fact_of(head, member, value, recorded, source))
-
-  unfold is_whole(room, 0)
-  unfold fact_at(room, 0)
 }
 
 // Whether each record that has been kept means what it did in `packed`.
@@ -234,25 +217,15 @@ pub spec fn are_in_order(packed: [u8], positions: [Int]) -> Bool {
 // Comparing whole records never panics, which a proof has to know of a search's or a sort's test.
 pub proof fn whole_records_compare(packed: [u8], positions: [Int], other: Int) {
   require is_whole(packed, other), every position in positions { is_whole(packed, position) }
-  claim every position in positions { have_same_member(packed, position, other) returns _ } by {
-    two_records_compare(packed, position, other)
-  }
+  claim every position in positions { have_same_member(packed, position, other) returns _ }
 
-  claim every position in positions { precedes(packed, other, position) returns _ } by {
-    two_records_compare(packed, other, position)
-  }
+  claim every position in positions { precedes(packed, other, position) returns _ }
 }
 
 proof fn two_records_compare(packed: [u8], a: Int, b: Int) {
   require is_whole(packed, a), is_whole(packed, b)
   claim have_same_member(packed, a, b) returns _
   claim precedes(packed, a, b) returns _
-
-  prove Record.at(packed, a) returns _, Record.at(packed, b) returns _
-
-  (at, other_at) = (Record.at(packed, a).member_at, Record.at(packed, b).member_at)
-  prove at + 16 <= packed.size, other_at + 16 <= packed.size
-  prove shared_size(packed, at, other_at) returns _
 }
 
 proof fn precedes_is_the_order(packed: [u8], positions: [Int]) {

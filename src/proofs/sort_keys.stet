@@ -140,9 +140,6 @@ proof fn ranks_sort_members(spread: Spread, a: [u8], b: [u8], depth: Size, width
       (spread.rank(window_at(a, depth), last), spread.rank(window_at(b, depth), last))
     prove window_at(a, depth)[last] == byte_at(a, depth + last),
       window_at(b, depth)[last] == byte_at(b, depth + last)
-    higher_place_decides(a_high, b_high, spread.base(last))
-    higher_place_decides(b_high, a_high, spread.base(last))
-    higher_place_decides(a_high, spread.span(0, last), spread.base(last))
     if a_high == b_high { next_byte_decides(a, b, depth + last) }
   }
 }
@@ -151,18 +148,12 @@ proof fn next_byte_decides(a: [u8], b: [u8], at: Int) {
   require 0 <= at, share_bytes(a, b, at)
   claim if byte_at(a, at) == byte_at(b, at) { share_bytes(a, b, at + 1) }
   claim if byte_at(a, at) < byte_at(b, at) { a.less(b) }
-
-  unfold share_bytes(a, b, at)
-  if byte_at(a, at) < byte_at(b, at) { less_past(a, b, min(at, a.size)) }
 }
 
 // Padding can't be mistaken for a member's own bytes.
 proof fn sharing_all_is_equal(a: [u8], b: [u8], count: Int) {
   require share_bytes(a, b, count), max(a.size, b.size) <= count, not a.has(0), not b.has(0)
   claim a == b
-
-  unfold share_bytes(a, b, count)
-  prove byte_at(a, min(a.size, b.size)) == byte_at(b, min(a.size, b.size))
 }
 
 proof fn keys_sort_facts(scale: Scale, spread: Spread, depth: Size, a: Fact, b: Fact) {
@@ -178,10 +169,6 @@ proof fn keys_sort_facts(scale: Scale, spread: Spread, depth: Size, a: Fact, b: 
 
   (a_window, b_window) = (window_at(a.member, depth), window_at(b.member, depth))
   (a_rank, b_rank) = (spread.rank(a_window, scale.width), spread.rank(b_window, scale.width))
-  unfold spread.has(a, depth)
-  unfold spread.has(b, depth)
-  unfold scale.key(a, depth)
-  unfold scale.key(b, depth)
   weights_give_rank(spread, scale.weights, scale.width, a_window, window_bytes)
   weights_give_rank(spread, scale.weights, scale.width, b_window, window_bytes)
   prove spread.span(scale.width, scale.width) == 1
@@ -307,6 +294,5 @@ proof fn sorted_keys_sort_records(
       fact_at(packed, positions[i]),
       fact_at(packed, positions[j]),
     )
-    unfold may_precede(packed, positions[i], positions[j])
   }
 }

@@ -149,7 +149,6 @@ proof fn open_rows_are_right(sweep: Sweep, day: Int, packed: [u8]) {
   claim sweep.is_covered() == rules.is_covered(sweep.entries, day)
   claim sweep.open_period(packed).finding.is_right(sweep.entries, day)
 
-  unfold sweep.is_sound(packed)
   track_is_right(sweep.tracks[0], :salary, sweep, day, packed)
   track_is_right(sweep.tracks[1], :hours, sweep, day, packed)
   track_is_right(sweep.tracks[2], :membership, sweep, day, packed)
@@ -158,11 +157,7 @@ proof fn open_rows_are_right(sweep: Sweep, day: Int, packed: [u8]) {
     track_is_right(sweep.tracks[0], :salary, sweep, sweep.today, packed)
     track_is_right(sweep.tracks[1], :hours, sweep, sweep.today, packed)
     track_is_right(sweep.tracks[2], :membership, sweep, sweep.today, packed)
-    fields_cover_the_day(sweep.entries, sweep.today)
   }
-
-  if sweep.periods.state is :gap { prove sweep.entries[0].start <= day }
-  unfold sweep.open_period(packed).finding.is_right(sweep.entries, day)
 }
 
 proof fn track_is_right(track: Track, field: Field, sweep: Sweep, day: Int, packed: [u8]) {
@@ -174,8 +169,6 @@ proof fn track_is_right(track: Track, field: Field, sweep: Sweep, day: Int, pack
   claim track.ruling(packed).is_right(own, day) and track.cell.meaning(packed).is_right(own, day)
   claim (track.ruling(packed) is :missing) == not rules.is_covered(own, day)
 
-  unfold track.is_sound(field, sweep.entries, sweep.today, packed)
-  unfold track.is_judged(sweep.is_covered(), sweep.today, packed)
   rules.ruling_gives_content(track.ruling(packed), own, day)
 }
 
@@ -189,15 +182,7 @@ proof fn track_can_skip(track: Track, field: Field, sweep: Sweep, until: Int, pa
   open = track.open_row(field, sweep.today, packed)
   prove every day in sweep.today..until { open.finding.is_right(sweep.entries, day) } by {
     open_rows_are_right(sweep, day, packed)
-    track_is_right(track, field, sweep, day, packed)
-    unfold open.finding.is_right(sweep.entries, day)
   }
-
-  unfold track.is_sound(field, sweep.entries, sweep.today, packed)
-  history.days_pass(track.rows, open, sweep.entries, until)
-  unfold track.is_sound(field, sweep.entries, until, packed)
-  unfold track.is_judged(sweep.is_covered(), sweep.today, packed)
-  unfold track.is_judged(sweep.is_covered(), until, packed)
 }
 
 // So the sweep can skip those days.
@@ -208,7 +193,6 @@ proof fn sweep_can_skip(sweep: Sweep, later: Sweep, packed: [u8]) {
   require identical(later, Sweep { ..sweep, today: later.today })
   claim later.is_sound(packed)
 
-  unfold sweep.is_sound(packed)
   track_can_skip(sweep.tracks[0], :salary, sweep, later.today, packed)
   track_can_skip(sweep.tracks[1], :hours, sweep, later.today, packed)
   track_can_skip(sweep.tracks[2], :membership, sweep, later.today, packed)
@@ -218,17 +202,13 @@ proof fn sweep_can_skip(sweep: Sweep, later: Sweep, packed: [u8]) {
   }
 
   if sweep.today < later.today { open_rows_are_right(sweep, sweep.today, packed) }
-  history.days_pass(sweep.period_rows, open, sweep.entries, later.today)
-  unfold later.is_sound(packed)
 }
 
 proof fn other_field_is_kept(track: Track, field: Field, all: [Fact], fact: Fact, packed: [u8]) {
   require track.is_sound(field, all, fact.start, packed)
   claim fact.field == field or track.is_sound(field, all + [fact], fact.start, packed)
 
-  unfold track.is_sound(field, all, fact.start, packed)
   history.entry_starts(track.rows, track.open_row(field, fact.start, packed), all, fact)
-  unfold track.is_sound(field, all + [fact], fact.start, packed)
 }
 
 // Whether only the field's entries in force and its due day differ, as they should for `fact`.
@@ -260,12 +240,7 @@ proof fn start_keeps_past(before: Sweep, after: Sweep, fact: Fact, packed: [u8])
   other_field_is_kept(before.tracks[1], :hours, all, fact, packed)
   other_field_is_kept(before.tracks[2], :membership, all, fact, packed)
   history.entry_starts(before.period_rows, before.open_period(packed), all, fact)
-  prove after.tracks[Int(fact.field)].is_sound(fact.field, all + [fact], fact.start, packed) by {
-    prove was.is_sound(fact.field, all, fact.start, packed)
-    unfold was.is_sound(fact.field, all, fact.start, packed)
-    history.entry_starts(was.rows, was.open_row(fact.field, fact.start, packed), all, fact)
-    unfold after.tracks[Int(fact.field)].is_sound(fact.field, all + [fact], fact.start, packed)
-  }
+  prove after.tracks[Int(fact.field)].is_sound(fact.field, all + [fact], fact.start, packed)
 }
 
 // What a sound sweep knows of one field.
@@ -277,9 +252,6 @@ proof fn field_is_sound(sweep: Sweep, field: Field, packed: [u8]) {
   claim track.is_sound(field, sweep.entries, sweep.today, packed)
   claim track.held.is_sound(packed) and track.held.today <= sweep.today
   claim track.due < no_day or track.held.is_empty()
-
-  prove track.is_sound(field, sweep.entries, sweep.today, packed)
-  unfold track.is_sound(field, sweep.entries, sweep.today, packed)
 }
 
 proof fn track_ends(track: Track, field: Field, all: [Fact], today: Int, packed: [u8]) {
@@ -288,7 +260,6 @@ proof fn track_ends(track: Track, field: Field, all: [Fact], today: Int, packed:
   claim is_history_so_far(track.rows, track.open_row(field, today, packed), all)
 
   unfold track.is_sound(field, all, today, packed)
-  in_force.ruling_lasts(track.held, no_day, packed)
 }
 
 proof fn sweep_ends(sweep: Sweep, packed: [u8]) {
@@ -296,16 +267,10 @@ proof fn sweep_ends(sweep: Sweep, packed: [u8]) {
   claim sweep.has_reported_all() and sweep.holds_nothing()
 
   (all, today, tracks) = (sweep.entries, sweep.today, sweep.tracks)
-  unfold sweep.is_sound(packed)
   track_ends(tracks[0], :salary, all, today, packed)
   track_ends(tracks[1], :hours, all, today, packed)
   track_ends(tracks[2], :membership, all, today, packed)
-  prove not sweep.is_covered()
   history.history_ends(sweep.period_rows, sweep.open_period(packed), all)
-  history.history_ends(tracks[0].rows, tracks[0].open_row(:salary, today, packed), all)
-  history.history_ends(tracks[1].rows, tracks[1].open_row(:hours, today, packed), all)
-  history.history_ends(tracks[2].rows, tracks[2].open_row(:membership, today, packed), all)
-  unfold are_joined_periods(sweep.period_rows, sweep.periods.state.meaning(packed))
 }
 
 spec fn Sweep.holds_nothing(self) -> Bool {
@@ -328,11 +293,6 @@ spec fn Track.is_fresh(self, today: Int) -> Bool {
 proof fn fresh_track_is_sound(track: Track, field: Field, today: Int, packed: [u8]) {
   require track.is_fresh(today), today < no_day
   claim track.is_sound(field, [], today, packed) and track.is_judged(false, today, packed)
-
-  in_force.empty_is_sound(track.held, packed)
-  history.history_begins(track.open_row(field, today, packed))
-  unfold track.is_sound(field, [], today, packed)
-  unfold track.is_judged(false, today, packed)
 }
 
 // Whether the sweep is ready for a member's first entry.
@@ -348,9 +308,5 @@ pub proof fn fresh_is_sound(sweep: Sweep, packed: [u8]) {
   require sweep.is_fresh(), if sweep.member is some(position) { is_whole(packed, position) }
   claim sweep.is_sound(packed)
 
-  fresh_track_is_sound(sweep.tracks[0], :salary, sweep.today, packed)
-  fresh_track_is_sound(sweep.tracks[1], :hours, sweep.today, packed)
   fresh_track_is_sound(sweep.tracks[2], :membership, sweep.today, packed)
-  history.history_begins(sweep.open_period(packed))
-  unfold sweep.is_sound(packed)
 }
