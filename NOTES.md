@@ -29,3 +29,4 @@ SPEC.md is a brief, so the formats in README.md are our own. These choices chang
 - Blank lines and a byte-order mark are skipped. A file with only a header is fine, but an empty one is refused.
 - An input file that's cut short, moved or replaced while it's being read may stop the run. Lines that are added to it after it's opened are ignored.
 - The result's three files can't be symbolic links, though the `--out` folder can.
+- If the program finds a fault in its own sorting, or a temporary record that makes no sense, it stops with exit code 101 and keeps the old result. Temporary files have no checksums, so a changed value isn't noticed.

@@ -23,7 +23,7 @@ It exits with 0 if there are no conflicts, and with 1 if the result has some. It
 |-|-|
 | `--out FOLDER` | Where the result goes. It replaces an earlier one there. |
 | `--temp FOLDER` | Where to sort, if not in the `--out` folder. That takes about two thirds of the size of the input, or up to twice that if the input is over about 200 GB or 3,000 files (with four cores and the default memory). |
-| `--memory SIZE` | About the most memory to use, 1G by default. It uses less where that's as fast. The entries in force for a member on one day, and any very long lines, come on top of that. |
+| `--memory SIZE` | About the most memory to use, 1G by default. It uses less where that's as fast. Up to about 32 MB comes on top of that, as do the entries in force for a member on one day, and any very long lines or file names. |
 
 On four cores, ten years of a fund with 200,000 members (27 million shuffled entries, 1.8 GB in and 2.2 GB out) take about 1.2 seconds and 80 MB of memory, if the disk keeps up. `bench/make_fund.py FOLDER` writes that input.
 
@@ -55,14 +55,31 @@ Each core reads a chunk of lines (src/input.stet), and packs each entry's start 
 
 ## What's proved, and what's tested
 
-Proved:
-- The step that cuts a history into stretches ends one exactly when what it's given changes, and starts the next where that one stops. So its stretches don't overlap or skip a day, and neighbors that it's told are equal are joined. Every period comes from that step. Most rows of sources.csv take a shorter way, which is only tested.
+src/rules.stet and src/history.stet state the rules that the claims use, and src/proofs/ has the lemmas. A proof is about runs that finish. None says that a run does finish, or how soon.
 
-Checked on every run: that step is given its days in order.
+Proved, of the rows that the sweep hands over to be written, for any entries that it's given as one member's (`Sweep.finish_member`):
+- On each day, a field has the value of its latest recorded entry. It's in conflict exactly when the latest entries disagree, and has neither only if no entry covers the day. The order of the entries makes no difference to that.
+- Periods never overlap, and cover exactly the days that the entries cover. Two that touch never show the same, and every gap is listed.
+- Each field has just one source, conflict or missing value on each day of a period. A source is the first line of the latest entries, and a conflict names their lowest value and their highest.
+- That includes the short cuts: dropping an entry that can never win, passing over a field that isn't due, handing over from one entry to the next, and compacting the records of a member who spans batches.
 
-Only tested: everything else. That's reading rows, sorting, spilling, merging, picking the latest recorded entry, flagging conflicts, telling which values are equal, finding gaps and writing the files. So it's tested, and not proved, that the right value wins and that the output covers exactly the input's days.
+Proved, of the steps before and after that, each by itself:
+- A packed record reads back as its entry, and packing it changes no other.
+- Sorting puts a chunk or a batch in order of member and first day, and loses or repeats nothing. That's for whole records whose members have no zero byte.
+- Given a sorted block of each run, a merge keeps exactly the records that nothing on disk could precede.
+- Sorted records are divided exactly where the member changes, and the sweep takes each that it's given once.
+- The quick ways of reading a label, a field's name, a number, a date and a time of day agree with the plain ones, and a line number is written as its digits. For dates and line numbers, that's given that their tables are right, and a test checks every item of those.
+- A field's heaps are cut back to within twice a number of entries that were once in force together.
+
+Checked on every run, since no proof follows the records to disk and back:
+- Each record that's swept is whole, and has at least one day.
+- A member's days come in order, and so do the members where two batches meet.
+- As many entries come out of the merges as were spilled.
+
+Only tested: the rest. That's dividing the files into chunks and the rows into cells, the plain reader, putting a quick row together from its cells, numbering lines, spilling, where a merge reads next, passing each batch on and joining the results, the text of each row, and saving the files. So is joining a field's equal rows in sources.csv and issues.csv, though each is cut by the same proved step as the periods.
 - The quick ways of reading a row, sorting, picking a day's entry, and writing a date or a number are each compared with a plain one.
 - All three files are compared with a day-by-day model (src/model.tests) on generated inputs, with `--memory` from one byte up.
 - Crashes, power cuts, failing disks and two runs at once are simulated.
-- test/large.py compares the periods of half a million entries with a second model, and the results of one core with those of four.
+- test/large.py compares the periods of half a million entries with a second model, and the results of one core with those of four. It also runs members who have hundreds of thousands of entries in force.
 - test/fund.py runs a fund of a million entries, and compares some members' rows in all three files with a plain version.
+- test/memory.py measures the built program's peak against `--memory 8M`, on two million entries: in 2,000 files, for one member, from a pipe, and all in conflict.
