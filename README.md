@@ -76,7 +76,7 @@ Checked on every run, since no proof follows the records to disk and back:
 - A member's days come in order, and so do the members where two batches meet.
 - As many entries come out of the merges as were spilled.
 
-Only tested: the rest. That's dividing the files into chunks and the rows into cells, the plain reader, putting a quick row together from its cells, numbering lines, spilling, where a merge reads next, passing each batch on and joining the results, the text of each row, and saving the files. So is joining a field's equal rows in sources.csv and issues.csv, though each is cut by the same proved step as the periods.
+Only tested: the rest. That's dividing the files into chunks and the rows into cells, the plain reader, putting a quick row together from its cells, numbering lines, spilling, where a merge reads next, passing each batch on and joining the results, the text of each row and the member that it names, and saving the files. So is joining a field's equal rows in sources.csv and issues.csv, though each is cut by the same proved step as the periods.
 - The quick ways of reading a row, sorting, picking a day's entry, and writing a date or a number are each compared with a plain one.
 - All three files are compared with a day-by-day model (src/model.tests) on generated inputs, with `--memory` from one byte up.
 - Crashes, power cuts, failing disks and two runs at once are simulated.
