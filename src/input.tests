@@ -1,4 +1,5 @@
 import system { FakeDisk }
+import tasks
 
 with Fs, Disk, FileInfo, FileControl = FakeDisk.new()
 
@@ -25,4 +26,26 @@ test "so is one that another has replaced" {
   regular = Regular.of("in.csv") else panic("it's a regular file")
   io.save("in.csv", "b\n")
   expect regular.open() fails io.Error { reason: :changed, .. }
+}
+
+fn salaries(amount: Int) -> Text {
+  row = "salary,2020-01-01,,{amount},2020-01-01"
+  "member,field,from,to,value,recorded\nann,{row}\nbob,{row}\n"
+}
+
+// Packs the next chunk, which is one line of `salaries`.
+fn pack_next(edit input: Input) {
+  var packed = Buffer.new()
+  chunk = input.next_chunk() else panic("there's another line")
+  expect chunk.pack(edit packed).line_count == 1
+}
+
+test "so is one that's overwritten in place between two chunks" {
+  io.save("in.csv", salaries(100))
+  var input = Input.new(["in.csv"], Budget.of(0, 1))
+  pack_next(edit input)
+
+  _ = tasks.sleep(1s)
+  io.open_to_write("in.csv").write_at(0, salaries(200))
+  expect pack_next(edit input) fails io.Error { reason: :changed, .. }
 }
