@@ -1,8 +1,10 @@
 // These tests run the real main on a simulated machine.
 import random
+import sim
 import server/scenarios {
-  CommandResult, check_concurrent, power_loss, read_file, run_command, write_file,
+  CommandResult, check_concurrent, main_host, power_loss, read_file, run_command, write_file,
 }
+import tasks
 import ./model
 
 const header = "member,field,from,to,value,recorded\n"
@@ -203,4 +205,66 @@ test "whatever fails, periods.csv is part of a whole result" with scenarios {
 test "two runs into one folder act as if one ran after the other" with scenarios {
   set_time_limit(120s)
   with_tool(() => check_concurrent("payroll.csv -o out", "corrections.csv -o out"))
+}
+
+fn salaries(members: Str, amount: Int) -> Text {
+  header
+    + members.words().map(member => "{member},salary,2020-01-01,,{amount},2020-01-01\n").join("")
+}
+
+// What another program may make of a file that has three members with a salary of 100.
+table Rewrite | members: Str | amount: Int {
+  same_size   | "a b c"      | 200
+  longer      | "a b c d"    | 200
+  shorter     | "a b"        | 200
+  appended    | "a b c d"    | 100
+}
+
+// Rewrites in.csv in place, just before one of the command's file operations. Returns none if the
+// command has fewer than that.
+fn run_with_rewrite(command: Str, operation: Int, text: Str) -> CommandResult? {
+  (outcome, rewritten) = sim.pause_at_file_operation(
+    operation,
+    1m,
+    () => run_command(command),
+    _ => {
+      _ = tasks.sleep(1s)
+      main_host().edit_disk(disk => disk.write_file("in.csv", text))
+    },
+  )
+
+  rewritten.map(_ => outcome)
+}
+
+test "whenever an input is rewritten, a result is that of one version of it" with scenarios {
+  set_time_limit(120s)
+  rewrite = each(Rewrite.all)
+
+  // With this memory, each line is a chunk of its own.
+  command = "STET_CORES={each(1, 4)} in.csv -o out --memory 1"
+  versions = [salaries("a b c", 100), salaries(rewrite.members, rewrite.amount)]
+  with_tool(() => {
+    results = versions.map(text => {
+      write_file("in.csv", text)
+      expect run_command("in.csv -o out").exit_code == 0
+      result_in("out")
+    })
+
+    var operation = 1
+    loop {
+      write_file("in.csv", versions[0])
+      before = result_in("out")
+      outcome = run_with_rewrite(command, operation, versions[1]) else break
+      if outcome.exit_code == 0 {
+        expect results.has(result_in("out"))
+      } else {
+        expect outcome.exit_code == 2 and outcome.stderr.starts_with("lineup: in.csv: ")
+        expect result_in("out") == before
+      }
+
+      operation += 1
+    }
+
+    expect operation > 1 and result_in("out") == results[0]
+  })
 }
