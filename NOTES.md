@@ -9,6 +9,7 @@ SPEC.md is a brief, so the formats in README.md are our own. These choices chang
 - **Does a correction replace the whole entry that it corrects?** No. It wins only on its own days, and only for its own field. An entry can't be withdrawn, since the output has to cover every day that the input does.
 - **Does the end of a membership end the salary?** No. The three fields are independent, and a membership's value is just a label.
 - **Is a day that has a salary but no hours a gap?** It's covered, so it's in a period. The hours are listed as `missing`, and `gap` is kept for days with no entry at all.
+- **May lines be added to an input during a run?** No, the run stops. It can't tell that from a file that's been overwritten by a longer one, and the last line could be half written. To sort a file that's still growing, copy it first.
 - **Do the start and end points have to be spilled apart?** We think not. One record has both, and is sorted by its start. The sweep gets the end points from the entries in force. This one changes no figure.
 
 ## Rules that always hold
@@ -27,6 +28,6 @@ SPEC.md is a brief, so the formats in README.md are our own. These choices chang
 - A conflict names two of its entries: those whose values come first and last in byte order. A new row starts when either changes.
 - Two periods that touch are joined if the same fields are in conflict in both and the other values match, whatever the disputed values are.
 - Blank lines and a byte-order mark are skipped. A file with only a header is fine, but an empty one is refused.
-- An input file that's cut short, moved or replaced while it's being read may stop the run. Lines that are added to it after it's opened are ignored.
+- An input file that changes while it's being read stops the run, even if lines are only added. A change is known by the file's size and time, so one that keeps both isn't noticed. Moving or replacing the file may stop the run too.
 - The result's three files can't be symbolic links, though the `--out` folder can.
 - If the program finds a fault in its own sorting, or a temporary record that makes no sense, it stops with exit code 101 and keeps the old result. Temporary files have no checksums, so a changed value isn't noticed.

@@ -27,6 +27,11 @@ fn Regular.open(self) -> io.File {
   file
 }
 
+// Call this after reading, or what was read could be partly from another version of the file.
+fn Regular.check_unchanged(self) {
+  if io.stat(@path) != @stat { fail io.error(@path, :changed) }
+}
+
 // A regular file's lines are left for the core that takes the chunk to read.
 type Lines = in_memory(List<u8>) | in_file(file: Regular, start: Size, end: Size)
 
@@ -151,6 +156,8 @@ pub fn Chunk.pack(self, edit packed: Buffer) -> Tally {
     problem = found
   }
 
+  // This comes before a bad line is reported, since a change could have made that.
+  if @lines is :in_file(file, _, _) { file.check_unchanged() }
   Tally { first: @first, line_count: source.line, problem }
 }
 

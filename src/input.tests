@@ -37,7 +37,8 @@ fn salaries(amount: Int) -> Text {
 fn pack_next(edit input: Input) {
   var packed = Buffer.new()
   chunk = input.next_chunk() else panic("there's another line")
-  expect chunk.pack(edit packed).line_count == 1
+  tally = chunk.pack(edit packed)
+  expect tally.line_count == 1
 }
 
 test "so is one that's overwritten in place between two chunks" {
