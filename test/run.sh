@@ -41,3 +41,9 @@ diff expected new/result/periods.csv
 
 expect_exit 2 "$PROGRAM" --out piped
 expect_exit 0 "$PROGRAM" --help
+
+# An input is never overwritten, even if it comes as standard input.
+mkdir own
+head -3 in.csv | tee entries.csv > own/periods.csv
+expect_exit 2 "$PROGRAM" - --out own < own/periods.csv
+diff entries.csv own/periods.csv
