@@ -42,8 +42,24 @@ diff expected new/result/periods.csv
 expect_exit 2 "$PROGRAM" --out piped
 expect_exit 0 "$PROGRAM" --help
 
-# An input is never overwritten, even if it comes as standard input.
-mkdir own
-head -3 in.csv | tee entries.csv > own/periods.csv
-expect_exit 2 "$PROGRAM" - --out own < own/periods.csv
-diff entries.csv own/periods.csv
+# An input is never overwritten, whichever way it's reached.
+head -3 in.csv > entries.csv
+for name in periods.csv sources.csv issues.csv; do
+  rm -rf own own-link soft hard
+  mkdir own
+  cp entries.csv own/$name
+  ln -s own own-link
+  ln -s own/$name soft
+  ln own/$name hard
+  for input in own/$name own-link/$name soft hard /dev/stdin -; do
+    for folder in own own-link; do
+      expect_exit 2 "$PROGRAM" entries.csv $input --out $folder < own/$name
+      grep -q "the result would overwrite this input" printed
+      diff entries.csv own/$name
+    done
+  done
+done
+
+# Any other file can be standard input.
+expect_exit 0 "$PROGRAM" - --out redirected < entries.csv
+diff expected redirected/periods.csv
