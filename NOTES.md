@@ -29,5 +29,6 @@ SPEC.md is a brief, so the formats in README.md are our own. These choices chang
 - Two periods that touch are joined if the same fields are in conflict in both and the other values match, whatever the disputed values are.
 - Blank lines and a byte-order mark are skipped. A file with only a header is fine, but an empty one is refused.
 - An input file that changes while it's being read stops the run, even if lines are only added. A change is known by the file's size and time, so one that keeps both isn't noticed. Moving or replacing the file may stop the run too.
+- A run whose result would overwrite one of its inputs is refused. It can't tell that of a pipe, or of a standard input that's partly read or open for writing.
 - The result's three files can't be symbolic links, though the `--out` folder can.
 - If the program finds a fault in its own sorting, or a temporary record that makes no sense, it stops with exit code 101 and keeps the old result. Temporary files have no checksums, so a changed value isn't noticed.

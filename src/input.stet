@@ -12,14 +12,36 @@ const piece_bytes = 128 << 10
 
 pub data BadLine { place: Place, problem: Problem }
 
+// Where an input's text comes from. The last two are standard input, which may be a file too.
+pub type Feed = named(Path) | redirected(io.File) | stream
+
+// A path of none is standard input.
+pub fn Feed.of(path: Path?) -> Feed {
+  if path is some(named) { return :named(named) }
+  :redirected(io.open_stdin() else return :stream)
+}
+
+// Returns none unless it's a regular file.
+pub fn Feed.stat(self) -> io.Stat? {
+  stat = match self {
+    :named(path) => try io.stat(path)
+    :redirected(file) => file.stat()
+    :stream => return none
+  }
+
+  if stat.kind == :file { stat } else { none }
+}
+
+fn Feed.reader(self) -> io.Reader {
+  match self {
+    :named(path) => io.reader(path)
+    :redirected(file) => file.reader()
+    :stream => io.stdin()
+  }
+}
+
 // A file that each core can open for itself.
 data Regular { path: Path, stat: io.Stat }
-
-fn Regular.of(path: Path?) -> Regular? {
-  named = try path
-  stat = try io.stat(named)
-  if stat.kind == :file { Regular { path: named, stat } } else { none }
-}
 
 fn Regular.open(self) -> io.File {
   file = io.open(@path)
@@ -38,12 +60,13 @@ type Lines = in_memory(List<u8>) | in_file(file: Regular, start: Size, end: Size
 // Whole lines of one file. Only a file's first chunk knows its `first` line's place.
 pub type Chunk { number: u32, lines: Lines, layout: Layout, first: Place? }
 
-// `regular` is none for a stream. `first` is the place after the header, until a chunk takes it.
-type OpenFile { reader: io.Reader, regular: Regular?, layout: Layout, first: Place? }
+// `stat` is from before the file was read. `first` is the place after the header, until a chunk
+// takes it.
+type OpenFile { feed: Feed, stat: io.Stat?, reader: io.Reader, layout: Layout, first: Place? }
 
-// A path of none is standard input. `known_bytes` is the size of the files that aren't streams.
+// `known_bytes` is the size of the files that aren't streams.
 pub type Input {
-  paths: List<Path?>,
+  waiting: Deque<Feed>,
   budget: Budget,
   pub readonly known_bytes: Size,
   taken_bytes: Size = 0,
@@ -52,9 +75,9 @@ pub type Input {
   current: OpenFile? = none,
 }
 
-pub fn Input.new(take paths: List<Path?>, budget: Budget) -> Input {
-  known_bytes = paths.filter_map(path => Regular.of(path)).sum(file => file.stat.size)
-  Input { paths, budget, known_bytes }
+pub fn Input.new(take feeds: List<Feed>, budget: Budget) -> Input {
+  known_bytes = feeds.sum(feed => feed.stat()?.size else 0)
+  Input { waiting: Deque.of(feeds), budget, known_bytes }
 }
 
 // Returns none when every file has been handed out.
@@ -69,19 +92,18 @@ pub fn Input.next_chunk(edit self) -> Chunk? {
       return Chunk { number, lines, layout: file.layout, first: file.first.take() }
     }
 
-    if @opened == @paths.size { return none }
-    @current = open(@paths[@opened], @opened)
+    @current = open(try @waiting.pop_front(), @opened)
     @opened += 1
   }
 }
 
-fn open(path: Path?, file: Size) -> OpenFile {
-  regular = Regular.of(path)
-  var reader = io.reader_or_stdin(path), place = Place { file, line: 1 }
+fn open(take feed: Feed, file: Size) -> OpenFile {
+  stat = feed.stat()
+  var reader = feed.reader(), place = Place { file, line: 1 }
   while reader.read_line() is some(line) {
     if not line.is_empty() {
       layout = Layout.of_header(line) catch problem { fail BadLine { place, problem } }
-      return OpenFile { reader, regular, layout, first: place.after(1) }
+      return OpenFile { feed, stat, reader, layout, first: place.after(1) }
     }
 
     place.line += 1
@@ -91,12 +113,16 @@ fn open(path: Path?, file: Size) -> OpenFile {
 }
 
 fn OpenFile.next_lines(edit self, size: Size) -> Lines {
-  file = @regular else return :in_memory(read_lines(edit @reader, size))
-  file_size = @reader.size() else return :in_memory(read_lines(edit @reader, size))
-  start = @reader.position()
-  if not @reader.seek(min(start + size, file_size) - 1) { fail io.error(file.path, :busy) }
-  _ = @reader.read_until('\n')
-  :in_file(file, start, @reader.position())
+  if @feed is :named(path) and @stat is some(stat) and @reader.size() is some(file_size) {
+    start = @reader.position()
+    if not @reader.seek(min(start + size, file_size) - 1) { fail io.error(path, :busy) }
+    _ = @reader.read_until('\n')
+    return :in_file(Regular { path, stat }, start, @reader.position())
+  }
+
+  text = read_lines(edit @reader, size)
+  if @feed is :redirected(file) and @feed.stat() != @stat { fail file.error(:changed) }
+  :in_memory(text)
 }
 
 fn read_lines(edit reader: io.Reader, size: Size) -> List<u8> {

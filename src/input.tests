@@ -23,7 +23,7 @@ test "a file that has become shorter is refused" {
 
 test "so is one that another has replaced" {
   io.save("in.csv", "a\n")
-  regular = Regular.of("in.csv") else panic("it's a regular file")
+  regular = Regular { path: "in.csv", stat: io.open("in.csv").stat() }
   io.save("in.csv", "b\n")
   expect regular.open() fails io.Error { reason: :changed, .. }
 }
@@ -41,9 +41,10 @@ fn pack_next(edit input: Input) {
   expect tally.line_count == 1
 }
 
-test "so is one that's overwritten in place between two chunks" {
+test "so is one that's overwritten in place between two chunks, named or as standard input" {
   io.save("in.csv", salaries(100))
-  var input = Input.new(["in.csv"], Budget.of(0, 1))
+  feed: Feed = if each(true, false) { :named("in.csv") } else { :redirected(io.open("in.csv")) }
+  var input = Input.new([feed], Budget.of(0, 1))
   pack_next(edit input)
 
   _ = tasks.sleep(1s)

@@ -8,7 +8,7 @@ import settings
 import system
 import ./budget { Budget }
 import ./cells
-import ./input { BadLine }
+import ./input { BadLine, Feed }
 import ./output
 import ./report { Counts, Origins }
 import ./stages
@@ -51,26 +51,29 @@ Options is cli.Cli {
 data OverwritesInput { name: Text }
 
 // Finds a mistyped name now, and not after the files before it have been sorted.
-fn check_inputs(files: Files, folder: Path) {
-  for file in files {
-    path = file.path() else continue
-    if io.stat(path) is none { fail io.error(path, :missing) }
-    if output.file_names.any(name => io.is_same_file(path, "{folder}/{name}")) {
+fn checked_feed(file: cli.FileOrDash, folder: Path) -> Feed {
+  if file.path() is some(path) and io.stat(path) is none { fail io.error(path, :missing) }
+  feed = Feed.of(file.path())
+  stat = feed.stat() else return feed
+  for name in output.file_names {
+    if io.stat("{folder}/{name}") is some(earlier) and earlier.is_same_file(stat) {
       fail OverwritesInput { name: file.text() }
     }
   }
+
+  feed
 }
 
 fn run(options: Options) -> Counts {
   folder = options.out.path()
-  check_inputs(options.files, folder)
+  var feeds = options.files.map(file => checked_feed(file, folder))
   io.make_folders(folder)
 
   temp = if options.temp is some(named) { named.path() } else { folder }
   budget = Budget.of(options.memory.bytes, cores.count())
   names = options.files.map(file => cells.escape(system.raw_name_bytes(file.text())))
   output.save(folder, (take out) => {
-    sorted = stages.sort_input(options.files.map(file => file.path()), temp, budget)
+    sorted = stages.sort_input(replace(edit feeds, []), temp, budget)
     origins = Origins.new(names, sorted.lines.firsts)
     stages.sweep_runs(sorted, origins, budget, out)
   })

@@ -4,7 +4,7 @@ import cores
 import ./batches { Edges, SweptBatch }
 import ./budget { Budget, spill_file_count }
 import ./buffer { Buffer }
-import ./input { Input, Numbering }
+import ./input { Feed, Input, Numbering }
 import ./merge { Merge }
 import ./output { Output }
 import ./record_sort
@@ -15,8 +15,8 @@ import ./spill { Run, Space, Spill, Spilled }
 pub data Sorted { spilled: Spilled, runs: List<Run>, lines: Numbering, entry_count: Int }
 
 // Returns the record of every entry, in few enough runs to merge at once.
-pub fn sort_input(take paths: List<Path?>, temp: Path, budget: Budget) -> Sorted {
-  var sorted = spill_runs(Input.new(paths, budget), temp)
+pub fn sort_input(take feeds: List<Feed>, temp: Path, budget: Budget) -> Sorted {
+  var sorted = spill_runs(Input.new(feeds, budget), temp)
   while sorted.runs.size > budget.fan_in() { sorted = merge_round(sorted, temp, budget) }
   sorted
 }
