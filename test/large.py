@@ -115,7 +115,27 @@ def check_one_sided_conflict():
         ]
 
 
+# Each employer's file lists one member's history after another. So every run has a member's records
+# in a clump, and nothing else near them.
+def check_grouped_members():
+    members = [f"M{number:05}" for number in range(30_000)]
+    shuffled = random.Random(1).sample(members, len(members))
+    names = [f"employer-{number}.csv" for number in range(2000)]
+    for number, name in enumerate(names):
+        staff = shuffled[number :: len(names)]
+        write_input(name, ((m, "hours", day, day, 40, 0) for m in staff for day in range(100)))
+
+    before = sum(os.times()[2:4])
+    subprocess.run([PROGRAM, *names, "--out", "grouped"], check=True, timeout=120)
+
+    # This takes about a second, or most of a minute if each member needs a read of every run.
+    seconds = sum(os.times()[2:4]) - before
+    assert seconds < 10, seconds
+    assert periods_in("grouped") == [f"{m},{DATES[0]},{DATES[99]},,40,," for m in members]
+
+
 check_shuffled_fund()
 check_deep_overlap()
 check_deep_conflict()
 check_one_sided_conflict()
+check_grouped_members()
