@@ -66,7 +66,7 @@ Proved, of the rows that the sweep hands over to be written, for any entries tha
 Proved, of the steps before and after that, each by itself:
 - A packed record reads back as its entry, and packing it changes no other.
 - Sorting puts a chunk or a batch in order of member and first day, and loses or repeats nothing. That's for whole records whose members have no zero byte.
-- Given a sorted block of each run, a merge keeps exactly the records that nothing on disk could precede.
+- Given sorted blocks of the runs, a merge keeps exactly the records that nothing on disk could precede.
 - Sorted records are divided exactly where the member changes, and the sweep takes each that it's given once.
 - The quick ways of reading a label, a field's name, a number, a date and a time of day agree with the plain ones, and a line number is written as its digits. For dates and line numbers, that's given that their tables are right, and a test checks every item of those.
 - A field's heaps are cut back to within twice a number of entries that were once in force together.

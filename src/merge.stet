@@ -8,8 +8,9 @@ pub data Batch { packed: List<u8> = [], positions: List<Int> = [] }
 // `rest` is what's left of a run, of which the next batch reads `share` bytes.
 type Cursor { rest: Run, share: Size }
 
-// The range of a batch's positions that came from one run, and whether that has more on disk.
-data Block { start: Size, end: Size, has_more: Bool }
+// A range of a batch's positions, and whether the record after it in its run is still on disk.
+// It came from `byte_count` bytes at `offset` in the rest of one cursor's run.
+data Block { start: Size, end: Size, has_more: Bool, cursor: Size, offset: Size, byte_count: Size }
 
 // Hands out the records of several runs in batches. No record comes before one in an earlier batch,
 // so sorting each batch, which any core can do, completes the merge.
@@ -22,7 +23,7 @@ pub fn Merge.new(take spilled: Spilled, runs: [Run], batch_bytes: Size) -> Merge
 
 pub fn Merge.into_spilled(take self) -> Spilled { take @spilled }
 
-// Reads a block of each run, and returns the records that can't be preceded by one that's still on
+// Reads blocks of the runs, and returns the records that can't be preceded by one that's still on
 // disk. The others are read again next time, which is cheaper than keeping them.
 pub fn Merge.next_batch(edit self) -> Batch? {
   @cursors.retain(cursor => not cursor.rest.is_empty())
@@ -33,28 +34,62 @@ pub fn Merge.next_batch(edit self) -> Batch? {
   batch.packed.reserve_exact(
     @cursors.sum(cursor => min(cursor.share + least_share, cursor.rest.byte_count))
   )
-  for cursor in @cursors {
-    blocks.push(batch.add_block(@spilled, cursor.rest, cursor.share + least_share))
+  for i, cursor in @cursors {
+    blocks.push(@read_block(i, 0, cursor.share + least_share, edit batch))
   }
 
-  @advance(batch.keep_ready(blocks))
+  if not @is_enough(batch.ready_bytes(blocks), batch) { @read_on(edit batch, edit blocks) }
+  @advance(blocks, batch.keep_ready(blocks))
   batch
 }
 
-// Reads about `size` bytes of the run, but at least one record, however long it is.
-fn Batch.add_block(edit self, spilled: Spilled, run: Run, size: Size) -> Block {
-  (at, start) = (@packed.size, @positions.size)
-  var wanted = min(size, run.byte_count)
+// Whether so many bytes are worth the reads that the batch took.
+fn Merge.is_enough(self, ready_bytes: Int, batch: Batch) -> Bool {
+  2 * ready_bytes >= max(@batch_bytes, batch.packed.size)
+}
+
+// Follows whichever block ends lowest, and so is wholly ready, with the next of its run, until
+// that's enough. Otherwise a run with many records in a row, such as one member's, would hold up
+// all the others, and they'd be read again for each of its blocks.
+fn Merge.read_on(self, edit batch: Batch, edit blocks: List<Block>) {
+  size = @batch_bytes / @cursors.size + 1
+  unfollowed = List.filled_by(blocks.size, i => i).filter(i => blocks[i].has_more)
+  var waiting = Heap.of(unfollowed, (a, b) => batch.ends_lower(blocks[a], blocks[b]))
+  var ready_bytes = 0
+  while not @is_enough(ready_bytes, batch) {
+    lowest = waiting.pop((a, b) => batch.ends_lower(blocks[a], blocks[b])) else return
+    blocks[lowest].has_more = false
+    Block { cursor, offset, byte_count, .. } = copy blocks[lowest]
+    ready_bytes += byte_count
+
+    next = @read_block(cursor, offset + byte_count, size, edit batch)
+    blocks.push(next)
+    if next.has_more {
+      waiting.push(blocks.size - 1, (a, b) => batch.ends_lower(blocks[a], blocks[b]))
+    }
+  }
+}
+
+fn Batch.ends_lower(self, block: Block, other: Block) -> Bool {
+  records.precedes(@packed, @positions[block.end - 1], @positions[other.end - 1])
+}
+
+// Reads about `size` bytes of a cursor's run, but at least one record, however long it is.
+fn Merge.read_block(self, cursor: Size, offset: Size, size: Size, edit batch: Batch) -> Block {
+  run = @cursors[cursor].rest
+  (at, start, left) = (batch.packed.size, batch.positions.size, run.byte_count - offset)
+  var wanted = min(size, left)
   loop {
-    @packed.grow_to(at + wanted, 0)
-    spilled.peek(run, edit @packed[at..])
-    @packed.truncate(records.list_positions(@packed, at, edit @positions))
-    if @packed.size > at {
-      return Block { start, end: @positions.size, has_more: @packed.size - at < run.byte_count }
+    batch.packed.grow_to(at + wanted, 0)
+    @spilled.peek(run, offset, edit batch.packed[at..])
+    batch.packed.truncate(records.list_positions(batch.packed, at, edit batch.positions))
+    (end, byte_count) = (batch.positions.size, batch.packed.size - at)
+    if byte_count > 0 {
+      return Block { start, end, has_more: byte_count < left, cursor, offset, byte_count }
     }
 
-    if wanted == run.byte_count { panic("a run ends with a whole record") }
-    wanted = min(2 * wanted, run.byte_count)
+    if wanted == left { panic("a run ends with a whole record") }
+    wanted = min(2 * wanted, left)
   }
 }
 
@@ -108,8 +143,7 @@ simd fn Batch.keep_ready(edit self, blocks: [Block]) -> List<Size> {
         == was.positions[..block.start] + found[..count] + found[count..]
     }
 
-    end = @positions.get(block.start + count) else @packed.size
-    sizes.push(end - @positions[block.start])
+    sizes.push(@bytes_from(block.start, count))
     spec before = @positions
     @positions.copy_items(block.start, kept, count)
     prove if is_valid {
@@ -121,6 +155,19 @@ simd fn Batch.keep_ready(edit self, blocks: [Block]) -> List<Size> {
 
   @positions.truncate(kept)
   sizes
+}
+
+// How many bytes `keep_ready` would keep.
+fn Batch.ready_bytes(self, blocks: [Block]) -> Int {
+  limit = @lowest_last(blocks)
+  blocks.sum(block => {
+    @bytes_from(block.start, count_up_to(limit, @packed, @positions[block.start..block.end]))
+  })
+}
+
+// The size of `count` records, which lie one after another from that at `positions[start]`.
+inline fn Batch.bytes_from(self, start: Int, count: Int) -> Int {
+  (@positions.get(start + count) else @packed.size) - @positions[start]
 }
 
 // How many of a block's records don't come after the limit.
@@ -171,7 +218,9 @@ spec fn Batch.is_limit(self, limit: Int?, blocks: [Block]) -> Bool {
 
 // Each run's share moves toward its part of this batch. So few bytes are read twice even if the
 // runs hardly overlap, as when the input was sorted already.
-fn Merge.advance(edit self, used_sizes: [Size]) {
+fn Merge.advance(edit self, blocks: [Block], kept_sizes: [Size]) {
+  var used_sizes = List.filled(@cursors.size, 0)
+  for i, block in blocks { used_sizes[block.cursor] += kept_sizes[i] }
   total = used_sizes.sum()
   for i, edit cursor in @cursors {
     @spilled.skip(edit cursor.rest, used_sizes[i])

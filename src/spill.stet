@@ -81,16 +81,20 @@ pub fn Spill.finish(take self, runs: [Run]) -> Spilled {
   spilled
 }
 
-// Fills `into` with the run's first bytes.
-pub fn Spilled.peek(self, run: Run, edit into: [u8]) {
-  require into.size <= run.byte_count
+// Fills `into` with the run's bytes from `offset` on.
+pub fn Spilled.peek(self, run: Run, offset: Size, edit into: [u8]) {
+  require offset + into.size <= run.byte_count
 
-  var done = 0
+  var done = 0, to_skip: Int = offset
   for extent in run.extents {
     if done == into.size { return }
-    size = min(into.size - done, extent.end - extent.start)
+    start = min(extent.start + to_skip, extent.end)
+    to_skip -= start - extent.start
+    size = min(into.size - done, extent.end - start)
+    if size == 0 { continue }
+
     file = @files[extent.file] else panic("a file stays open until it has been read")
-    if file.read_at(extent.start, edit into[done..done + size]) < size { fail file.error(:changed) }
+    if file.read_at(start, edit into[done..done + size]) < size { fail file.error(:changed) }
     done += size
   }
 }
