@@ -7,7 +7,6 @@ import subprocess
 import sys
 
 PROGRAM = os.environ["PROGRAM"]
-MEMORY_MB = 8
 
 # README.md allows this much on top of --memory.
 EXTRA_MB = 32
@@ -32,14 +31,14 @@ def write_input(name, rows):
     return name
 
 
-def check_peak(title, names, exit_code, stdin=None):
-    command = [PROGRAM, *names, "--out", "out", "--memory", f"{MEMORY_MB}M"]
+def check_peak(title, names, exit_code, stdin=None, memory_mb=8):
+    command = [PROGRAM, *names, "--out", "out", "--memory", f"{memory_mb}M"]
     child = subprocess.Popen(command, stdin=stdin, env={**os.environ, "STET_CORES": "4"})
     _, status, usage = os.wait4(child.pid, 0)
     peak_mb = usage.ru_maxrss >> (20 if sys.platform == "darwin" else 10)
     print(f"{title}: {peak_mb} MB")
     assert os.waitstatus_to_exitcode(status) == exit_code, (title, status)
-    assert peak_mb <= MEMORY_MB + EXTRA_MB, (title, peak_mb)
+    assert peak_mb <= memory_mb + EXTRA_MB, (title, peak_mb)
 
 
 # With the default memory, these would all be merged at once.
@@ -65,6 +64,13 @@ def check_buried_entries():
     check_peak("buried entries", [write_input("buried.csv", rows)], exit_code=1)
 
 
+# Someone who works every other day gets a period, a gap and two missing values for each entry.
+def check_shifts():
+    rows = (row(i // 200, i % 200 * 2, i % 200 * 2, 8) for i in range(ENTRY_COUNT))
+    check_peak("shifts", [write_input("s" * 100 + ".csv", rows)], exit_code=0, memory_mb=80)
+
+
 check_many_files()
 check_one_member()
 check_buried_entries()
+check_shifts()
