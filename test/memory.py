@@ -1,6 +1,7 @@
 #!/usr/bin/env python3
 # Measures the built program's peak memory against --memory, on inputs that are far larger.
 import datetime
+import itertools
 import os
 import random
 import subprocess
@@ -70,7 +71,24 @@ def check_shifts():
     check_peak("shifts", [write_input("s" * 100 + ".csv", rows)], exit_code=0, memory_mb=80)
 
 
+# A small entry can make many long rows: each period repeats the member's label, and each source and
+# conflict has file names. This tries every mix of those, within batches and across them.
+def check_large_results():
+    def rows(member_count, label, values):
+        for member in range(member_count):
+            yield f"{member},membership,{date_of(0)},,{label},2020-01-01\n"
+            for day in range(0, 800_000 // member_count, 2 * len(values)):
+                yield from (row(member, day, day, value) for value in values)
+
+    for member_count, label_size, values in itertools.product([1, 2000], [1, 300], [[8], [8, 9]]):
+        name = write_input("large.csv", rows(member_count, "l" * label_size, values))
+        for path, memory_mb in itertools.product([name, "./" * 150 + name], [8, 40]):
+            title = f"{member_count} members, label {label_size}, {values}, name {len(path)}"
+            check_peak(title, [path], exit_code=len(values) - 1, memory_mb=memory_mb)
+
+
 check_many_files()
 check_one_member()
 check_buried_entries()
 check_shifts()
+check_large_results()
