@@ -82,4 +82,4 @@ Only tested: the rest. That's dividing the files into chunks and the rows into c
 - Crashes, power cuts, failing disks and two runs at once are simulated.
 - test/large.py compares the periods of half a million entries with a second model, and the results of one core with those of four. It also runs members who have hundreds of thousands of entries in force.
 - test/fund.py runs a fund of a million entries, and compares some members' rows in all three files with a plain version.
-- test/memory.py measures the built program's peak against `--memory 8M`, on two million entries: in 2,000 files, for one member, from a pipe, and all in conflict.
+- test/memory.py measures the built program's peak against `--memory 8M`, on two million entries: in 2,000 files, for one member, from a pipe, and all in conflict. It also tries larger settings, on results that are many times the size of their input.

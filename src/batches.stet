@@ -1,65 +1,68 @@
 // Sweeps batches of records apart, and then joins the members that span them.
-import ./records { Record, are_in_order, fact_at, have_same_member }
+//
+// Rows can be many times the size of their records, so nothing here makes much more than
+// `row_limit` bytes of them before they're written.
+import ./records { Record }
 import ./report { Origins, Report }
-import ./sweep { Sweep, appending_keeps_it_sound, fresh_is_sound }
+import ./sweep { Sweep, appending_keeps_it_sound, count_member, fresh_is_sound }
 
-// A batch, swept as far as it can be without the others. Its first and last members may have
-// records in those too, so they're left as sorted records. If the batch has only one member,
-// `last_member` is empty.
-pub data SweptBatch {
-  first_member: List<u8>,
-  between: Report,
-  last_member: List<u8>,
-  entry_count: Size,
-}
+// How many records are swept between two looks at the size of the rows.
+const step_records = 256
 
-pub fn SweptBatch.of(packed: [u8], order: [Int], origins: Origins) -> SweptBatch {
-  (start, end) = inner_members(packed, order)
-  var sweep = Sweep.new()
-  var between = Report.for_entries(end - start, packed.size / order.size, origins)
-  sweep.add_records(packed, order[start..end], origins, edit between)
-  sweep.finish_member(packed, origins, edit between)
+// A batch, swept as far as it can be without the others. Its first member may have records in
+// earlier ones, so it's left as sorted records.
+pub data SweptBatch { first_member: List<u8>, later_members: Swept?, entry_count: Size }
+
+// A sweep that has made `rows`, and has yet to take the sorted records in `rest`.
+pub data Swept { rows: Report, edges: Edges, rest: List<u8> }
+
+pub fn SweptBatch.of(packed: [u8], order: [Int], origins: Origins, row_limit: Size) -> SweptBatch {
+  start = count_member(packed, order)
   SweptBatch {
     first_member: records.gather(packed, order[..start]),
-    between,
-    last_member: records.gather(packed, order[end..]),
+    later_members: Swept.of(packed, order[start..], origins, row_limit),
     entry_count: order.size,
   }
 }
 
-// The range of the records that belong to neither the first member nor the last.
-fn inner_members(packed: [u8], order: [Int]) -> (Int, Int) {
-  claim 0 <= result.0 <= result.1 <= order.size
-  claim if are_in_order(packed, order) {
-    every i, position in order {
-      member = fact_at(packed, position).member
-      (i < result.0) == (member == fact_at(packed, order[0]).member)
-        and (i < result.0
-          or (i >= result.1) == (member == fact_at(packed, order[order.size - 1]).member))
-    }
-  }
+fn Swept.of(packed: [u8], order: [Int], origins: Origins, row_limit: Size) -> Swept? {
+  if order.is_empty() { return none }
 
-  (first, last) = (order[0], order[order.size - 1])
-  proof if are_in_order(packed, order) {
-    records.whole_records_compare(packed, order, first)
-    records.whole_records_compare(packed, order, last)
+  var sweep = Sweep.new(), rows = Report.for_records(order.size, packed.size, origins, row_limit)
+  count = fill_rows(edit sweep, packed, order, origins, row_limit, edit rows)
+  kept = sweep.compact(packed)
+  record_count = sweep.held_count()
+  Swept {
+    rows,
+    edges: Edges { sweep, packed: kept, record_count },
+    rest: records.gather(packed, order[count..]),
   }
-
-  start = order.partition_point(position => have_same_member(packed, position, first))
-  end = order.partition_point(position => not have_same_member(packed, position, last))
-  proof if are_in_order(packed, order) {
-    (lowest, highest) = (fact_at(packed, first).member, fact_at(packed, last).member)
-    prove start == order.size or fact_at(packed, order[start]).member != lowest
-    prove start > 0 and fact_at(packed, order[start - 1]).member == lowest
-    prove end == 0 or fact_at(packed, order[end - 1]).member != highest
-    prove end < order.size and fact_at(packed, order[end]).member == highest
-  }
-
-  (start, max(start, end))
 }
 
-// Sweeps the members at the edges of batches. `packed` has the records that its sweep needs, and is
-// cut down to those whenever they're under half of it. So a member of any size takes little memory.
+// Sweeps records until the rows are over their limit, and returns how many it took.
+fn fill_rows(
+  edit sweep: Sweep,
+  packed: [u8],
+  order: [Int],
+  origins: Origins,
+  row_limit: Size,
+  edit rows: Report,
+) -> Int {
+  proved require sweep.is_sound(packed)
+  claim sweep.is_sound(packed) and 0 <= result <= order.size
+
+  var count = 0
+  while count < order.size and rows.byte_count() <= row_limit {
+    step = order[count..].first_items(step_records)
+    sweep.add_records(packed, step, origins, edit rows)
+    count += step.size
+  }
+
+  count
+}
+
+// Sweeps what the batches leave. `packed` has the records that its sweep needs, and is cut down to
+// those whenever they're under half of it. So a member of any size takes little memory.
 pub type Edges { sweep: Sweep, packed: List<u8> = [], record_count: Int = 0 }
   claim @sweep.is_sound(@packed)
 
@@ -68,9 +71,15 @@ pub fn Edges.new() -> Edges {
   Edges { sweep }
 }
 
-// Takes the next of the sorted records, and returns the rows that they bring to an end.
-pub fn Edges.add(edit self, sorted: [u8], origins: Origins) -> Report {
-  var order = List<Int>(), at = @packed.size, rows = Report {}
+// Takes the next of the sorted records, and writes the rows that they bring to an end.
+pub fn Edges.add<E>(
+  edit self,
+  sorted: [u8],
+  origins: Origins,
+  row_limit: Size,
+  write: fn(Report) fails E,
+) {
+  var order = List<Int>(), at = @packed.size
   @packed.extend(sorted)
   proof appending_keeps_it_sound(@sweep, old @packed, @packed)
   while at < @packed.size {
@@ -78,17 +87,23 @@ pub fn Edges.add(edit self, sorted: [u8], origins: Origins) -> Report {
     at = Record.at(@packed, at).end()
   }
 
-  @sweep.add_records(@packed, order, origins, edit rows)
+  var count = 0
+  while count < order.size {
+    var rows = Report {}
+    count += fill_rows(edit @sweep, @packed, order[count..], origins, row_limit, edit rows)
+    write(rows)
+  }
+
   @record_count += order.size
   if @record_count > 2 * @sweep.held_count() {
     @packed = @sweep.compact(@packed)
     @record_count = @sweep.held_count()
   }
-
-  rows
 }
 
-// Adds the rest of the current member's rows.
-pub fn Edges.finish_member(edit self, origins: Origins, edit rows: Report) {
+// Returns the rest of the current member's rows.
+pub fn Edges.finish_member(edit self, origins: Origins) -> Report {
+  var rows = Report {}
   @sweep.finish_member(@packed, origins, edit rows)
+  rows
 }

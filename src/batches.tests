@@ -1,5 +1,7 @@
+import random
 import ./buffer { Buffer }
-import ./entries { Entry, Place, Source }
+import ./entries { Entry, Field, Place, Source }
+import ./record_sort
 
 test "a long history is swept with only the records in force" {
   origins = Origins.new(["f"], [Place { file: 0, line: 1 }])
@@ -10,11 +12,52 @@ test "a long history is swept with only the records in force" {
     entry = Entry { member: "m", field: :hours, start: day, stop: day + 3, value, recorded: -day }
     records.add(edit record, entry, Source { chunk: 0, line: u32(day) })
 
-    period_count += edges.add(record.contents(), origins).counts.periods
+    edges.add(record.contents(), origins, 0, rows => { period_count += rows.counts.periods })
     expect edges.packed.size <= 10 * record.contents().size
   }
 
-  var rest = Report {}
-  edges.finish_member(origins, edit rest)
-  expect period_count + rest.counts.periods == 500
+  expect period_count + edges.finish_member(origins).counts.periods == 500
+}
+
+type MemberCount = Int where 1 <= it <= 8
+
+// Records for several steps, in which entries overlap, tie and leave gaps.
+fn crowded_records(member_count: MemberCount, seed: u64) -> List<u8> {
+  var rng = random.new(seed), packed = Buffer.new()
+  for line in 0..3 * step_records {
+    (member, value, start) = ("{rng.below(member_count)}", "{rng.below(2)}", rng.below(300))
+    stop = start + 1 + rng.below(9)
+    field = Field.all[rng.below(3)]
+    entry = Entry { member, field, start, stop, value, recorded: rng.below(2) }
+    records.add(edit packed, entry, Source { chunk: 0, line: u32(line) })
+  }
+
+  packed.contents()
+}
+
+fn texts_of(reports: [Report]) -> List<List<u8>> {
+  [
+    reports.flat_map(rows => copy rows.periods.contents()),
+    reports.flat_map(rows => copy rows.sources.contents()),
+    reports.flat_map(rows => copy rows.issues.contents()),
+  ]
+}
+
+test "wherever a batch's sweep stops, the rest goes on from there" (
+  member_count: MemberCount,
+  seed: u64,
+  row_limit: u16,
+) {
+  origins = Origins.new(["f"], [Place { file: 0, line: 1 }])
+  packed = crowded_records(member_count, seed)
+  order = record_sort.order(packed)
+  var sweep = Sweep.new(), expected = Report {}
+  sweep.add_records(packed, order, origins, edit expected)
+  sweep.finish_member(packed, origins, edit expected)
+
+  var swept = Swept.of(packed, order, origins, row_limit) else panic("there are records")
+  var reports: List<Report> = [swept.rows]
+  swept.edges.add(swept.rest, origins, row_limit, rows => reports.push(rows))
+  reports.push(swept.edges.finish_member(origins))
+  expect texts_of(reports) == texts_of([expected])
 }

@@ -15,7 +15,8 @@ const spill_file_bytes = 32 << 20
 const most_spill_files = 32
 
 // What may be in memory for each core, as a multiple of the size of a chunk or a batch. A core
-// works on one, and the rows of up to four batches can be waiting to be written.
+// works on one, and up to four batches can be waiting to be written. Each has its rows, and the
+// records that those had no room for.
 const copies_of_chunk = 4
 const copies_of_batch = 20
 
@@ -58,6 +59,9 @@ pub fn Budget.batch_bytes(self, run_count: Size, spilled_bytes: Size) -> Size {
     @batch_limit,
   )
 }
+
+// About how many bytes of rows one batch may have waiting to be written.
+pub fn Budget.row_limit(self) -> Size { @batch_limit }
 
 pub fn spill_file_count(input_bytes: Size) -> Size {
   (input_bytes / spill_file_bytes).clamp(1, most_spill_files)

@@ -100,10 +100,14 @@ pub data Report {
 }
 
 // Most entries make one row of sources.csv, of about their record's size with a file's name.
-pub fn Report.for_entries(count: Size, record_bytes: Size, origins: Origins) -> Report {
+pub fn Report.for_records(count: Size, byte_count: Size, origins: Origins, limit: Size) -> Report {
   var rows = Report {}
-  rows.sources.reserve(count * (record_bytes + 20 + origins.longest_name))
+  rows.sources.reserve(min(byte_count + count * (20 + origins.longest_name), limit))
   rows
+}
+
+pub fn Report.byte_count(self) -> Int {
+  @periods.contents().size + @sources.contents().size + @issues.contents().size
 }
 
 // `member` is the position of any of the member's records.

@@ -9,7 +9,7 @@ import ./merge { Merge }
 import ./output { Output }
 import ./record_sort
 import ./records
-import ./report { Origins, Report }
+import ./report { Origins }
 import ./spill { Run, Space, Spill, Spilled }
 
 pub data Sorted { spilled: Spilled, runs: List<Run>, lines: Numbering, entry_count: Int }
@@ -79,13 +79,15 @@ fn merge_of(take spilled: Spilled, runs: [Run], budget: Budget) -> Merge {
 
 type Progress { edges: Edges, out: Output, entry_count: Int = 0 }
 
-fn Progress.add(edit self, batch: SweptBatch, origins: Origins) {
+fn Progress.add(edit self, take batch: SweptBatch, origins: Origins, row_limit: Size) {
   @entry_count += batch.entry_count
-  var rows = @edges.add(batch.first_member, origins)
-  if not batch.last_member.is_empty() { @edges.finish_member(origins, edit rows) }
-  @out.add(rows)
-  @out.add(batch.between)
-  @out.add(@edges.add(batch.last_member, origins))
+  @edges.add(batch.first_member, origins, row_limit, rows => @out.add(rows))
+
+  later = take batch.later_members else return
+  @out.add(@edges.finish_member(origins))
+  @out.add(later.rows)
+  @edges = take later.edges
+  @edges.add(later.rest, origins, row_limit, rows => @out.add(rows))
 }
 
 pub fn sweep_runs(
@@ -101,15 +103,14 @@ pub fn sweep_runs(
     Progress { edges: Edges.new(), out },
     (take batch) => {
       record_sort.sort(batch.packed, edit batch.positions)
-      SweptBatch.of(batch.packed, batch.positions, origins)
+      SweptBatch.of(batch.packed, batch.positions, origins, budget.row_limit())
     },
-    (edit progress, take batch) => progress.add(batch, origins),
+    (edit progress, take batch) => progress.add(batch, origins, budget.row_limit()),
   )
 
   if swept.entry_count != sorted.entry_count { panic("every entry that's spilled is swept") }
 
-  var progress = swept, rows = Report {}
-  progress.edges.finish_member(origins, edit rows)
-  progress.out.add(rows)
+  var progress = swept
+  progress.out.add(progress.edges.finish_member(origins))
   take progress.out
 }

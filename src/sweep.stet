@@ -96,7 +96,7 @@ inline fn Sweep.is_new_member(self, position: Int, packed: [u8]) -> Bool {
 }
 
 // How many of the records have the member of the first. It looks at only a few.
-inline fn count_member(packed: [u8], order: [Int]) -> Int {
+pub inline fn count_member(packed: [u8], order: [Int]) -> Int {
   claim 0 < result <= order.size
   claim if are_in_order(packed, order) {
     every i, position in order {
