@@ -32,14 +32,14 @@ def write_input(name, rows):
     return name
 
 
-def check_peak(title, names, exit_code, stdin=None, memory_mb=8):
-    command = [PROGRAM, *names, "--out", "out", "--memory", f"{memory_mb}M"]
+def check_peak(title, names, exit_code, stdin=None, memory=8 << 20):
+    command = [PROGRAM, *names, "--out", "out", "--memory", str(memory)]
     child = subprocess.Popen(command, stdin=stdin, env={**os.environ, "STET_CORES": "4"})
     _, status, usage = os.wait4(child.pid, 0)
     peak_mb = usage.ru_maxrss >> (20 if sys.platform == "darwin" else 10)
     print(f"{title}: {peak_mb} MB")
     assert os.waitstatus_to_exitcode(status) == exit_code, (title, status)
-    assert peak_mb <= memory_mb + EXTRA_MB, (title, peak_mb)
+    assert peak_mb <= (memory >> 20) + EXTRA_MB, (title, peak_mb)
 
 
 # With the default memory, these would all be merged at once.
@@ -68,7 +68,7 @@ def check_buried_entries():
 # Someone who works every other day gets a period, a gap and two missing values for each entry.
 def check_shifts():
     rows = (row(i // 200, i % 200 * 2, i % 200 * 2, 8) for i in range(ENTRY_COUNT))
-    check_peak("shifts", [write_input("s" * 100 + ".csv", rows)], exit_code=0, memory_mb=80)
+    check_peak("shifts", [write_input("s" * 100 + ".csv", rows)], exit_code=0, memory=80 << 20)
 
 
 # A small entry can make many long rows: each period repeats the member's label, and each source and
@@ -82,9 +82,15 @@ def check_large_results():
 
     for member_count, label_size, values in itertools.product([1, 2000], [1, 300], [[8], [8, 9]]):
         name = write_input("large.csv", rows(member_count, "l" * label_size, values))
-        for path, memory_mb in itertools.product([name, "./" * 150 + name], [8, 40]):
+        for path, memory in itertools.product([name, "./" * 150 + name], [8 << 20, 40 << 20]):
             title = f"{member_count} members, label {label_size}, {values}, name {len(path)}"
-            check_peak(title, [path], exit_code=len(values) - 1, memory_mb=memory_mb)
+            check_peak(title, [path], exit_code=len(values) - 1, memory=memory)
+
+
+# That's 512 bytes, as when the M is left off.
+def check_tiny_setting():
+    rows = (row(member, 0, 0, 8) for member in range(400_000))
+    check_peak("a tiny setting", [write_input("tiny.csv", rows)], exit_code=0, memory=512)
 
 
 check_many_files()
@@ -92,3 +98,4 @@ check_one_member()
 check_buried_entries()
 check_shifts()
 check_large_results()
+check_tiny_setting()
