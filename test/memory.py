@@ -87,10 +87,14 @@ def check_large_results():
             check_peak(title, [path], exit_code=len(values) - 1, memory=memory)
 
 
-# That's 512 bytes, as when the M is left off.
-def check_tiny_setting():
-    rows = (row(member, 0, 0, 8) for member in range(400_000))
-    check_peak("a tiny setting", [write_input("tiny.csv", rows)], exit_code=0, memory=512)
+# Asking for less never costs more memory, or much more time. 512 is what's left without an M.
+def check_small_settings():
+    name = write_input("small.csv", (row(member, 0, 0, 8) for member in range(400_000)))
+    for memory in [1 << 22, 1 << 18, 1 << 14, 512, 1, 0]:
+        before = sum(os.times()[2:4])
+        check_peak(f"--memory {memory}", [name], exit_code=0, memory=memory)
+        seconds = sum(os.times()[2:4]) - before
+        assert seconds < 5, (memory, seconds)
 
 
 check_many_files()
@@ -98,4 +102,4 @@ check_one_member()
 check_buried_entries()
 check_shifts()
 check_large_results()
-check_tiny_setting()
+check_small_settings()
