@@ -23,7 +23,7 @@ It exits with 0 if there are no conflicts, and with 1 if the result has some. It
 |-|-|
 | `--out FOLDER` | Where the result goes. It replaces an earlier one there. |
 | `--temp FOLDER` | Where to sort, if not in the `--out` folder. That takes about two thirds of the size of the input, or up to twice that if the input is over about 200 GB or 3,000 files (with four cores and the default memory). |
-| `--memory SIZE` | About the most memory to use, 1G by default. It uses less where that's as fast. Up to about 32 MB comes on top of that, as do the entries in force for a member on one day, and any very long lines or file names. |
+| `--memory SIZE` | About the most memory to use, 1G by default. Anything under 4M counts as 4M. It uses less where that's as fast. Up to about 32 MB comes on top of that. So do the most entries that a member has in force on one day, any very long lines or file names, and a list of the sorted runs. With four cores, that list takes about 1 KB for each file, and 3 MB for each GB of input at 4M, or a tenth of that at 40M. |
 
 On four cores, ten years of a fund with 200,000 members (27 million shuffled entries, 1.8 GB in and 2.2 GB out) take about 1.2 seconds and 80 MB of memory, if the disk keeps up. `bench/make_fund.py FOLDER` writes that input.
 
@@ -82,4 +82,4 @@ Only tested: the rest. That's dividing the files into chunks and the rows into c
 - Crashes, power cuts, failing disks and two runs at once are simulated.
 - test/large.py compares the periods of half a million entries with a second model, and the results of one core with those of four. It also runs members who have hundreds of thousands of entries in force.
 - test/fund.py runs a fund of a million entries, and compares some members' rows in all three files with a plain version.
-- test/memory.py measures the built program's peak against `--memory 8M`, on two million entries: in 2,000 files, for one member, from a pipe, and all in conflict. It also tries larger settings, on results that are many times the size of their input.
+- test/memory.py measures the built program's peak against `--memory 8M`, on two million entries: in 2,000 files, for one member, from a pipe, and all in conflict. It also tries every size of setting from 0 up, and results that are many times the size of their input.

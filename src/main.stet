@@ -16,6 +16,9 @@ import ./stages
 // Merging and writing take one core each, so more cores than this would only divide the memory.
 const most_cores = 8
 
+// With less than this, the list of runs would soon take more than the smaller runs save.
+const least_memory = 4 << 20
+
 // Lines up dated salaries, hours and memberships into one history for each member.
 // Each FILE is CSV with the columns member, field, from, to, value and recorded.
 // Exits with 1 if the result has conflicts, and with 2 if there's no new result.
@@ -64,13 +67,13 @@ fn checked_feed(file: cli.FileOrDash, folder: Path) -> Feed {
   feed
 }
 
-fn run(options: Options) -> Counts {
+fn run(options: Options, memory: Size) -> Counts {
   folder = options.out.path()
   var feeds = options.files.map(file => checked_feed(file, folder))
   io.make_folders(folder)
 
   temp = if options.temp is some(named) { named.path() } else { folder }
-  budget = Budget.of(options.memory.bytes, cores.count())
+  budget = Budget.of(memory, cores.count())
   names = options.files.map(file => cells.escape(system.raw_name_bytes(file.text())))
   output.save(folder, (take out) => {
     sorted = stages.sort_input(replace(edit feeds, []), temp, budget)
@@ -87,10 +90,13 @@ fn summary(counts: Counts) -> Text {
   "{periods}, {gaps}, {missing}, {conflicts}"
 }
 
-fn main() -> u8 {
+fn main() -> u8 { main_with(least_memory) }
+
+// Tests allow less memory, so that a small input takes many runs and batches.
+fn main_with(least_bytes: Size) -> u8 {
   cores.at_most(most_cores)
   options = cli.read<Options>("lineup") catch e { return cli.report(e) }
-  counts = run(options) catch e {
+  counts = run(options, max(options.memory.bytes, least_bytes)) catch e {
     message = match e {
       BadLine(bad) => {
         "{options.files[bad.place.file].text()}:{bad.place.line}: {bad.problem.message}"

@@ -1,4 +1,4 @@
-// These tests run the real main on a simulated machine.
+// These tests run the real main on a simulated machine, but let it take --memory down to one byte.
 import random
 import sim
 import server/scenarios {
@@ -11,9 +11,11 @@ const header = "member,field,from,to,value,recorded\n"
 const payroll: [u8] = embed "../example/payroll.csv"
 const corrections: [u8] = embed "../example/corrections.csv"
 
+fn main_with_any_memory() -> u8 { main_with(0) }
+
 fn with_tool(scene: fn()) {
   files = [("payroll.csv", payroll), ("corrections.csv", corrections)]
-  scenarios.run(main, autostart: false, files: files, scene)
+  scenarios.run(main_with_any_memory, autostart: false, files: files, scene)
 }
 
 // The lines of a result file after its header.

@@ -76,7 +76,7 @@ def check_shuffled_fund():
     expected = [row for name in sorted(members) for row in painted_periods(name, members[name])]
     assert periods_in("roomy") == expected
 
-    for memory in ["16M", "1M"]:
+    for memory in ["16M", "4M"]:
         run("fund.csv", memory, memory, cores=4, exit_code=1)
         assert filecmp.cmpfiles("roomy", memory, RESULTS, shallow=False)[0] == RESULTS
 
