@@ -143,6 +143,13 @@ pub spec fn are_periods(rows: [Row]) -> Bool {
   every row in rows { row.finding is :before | :gap | :period(_, _, _) }
 }
 
+// Whether each row gives this field's ruling, or is for days that no entry covers.
+pub spec fn are_about(rows: [Row], field: Field) -> Bool {
+  every row in rows {
+    row.finding is :uncovered or (row.finding is :field(named, _) and named == field)
+  }
+}
+
 // A member loses no day that an entry covers, and gains none.
 pub proof fn periods_cover_exactly_the_entries(rows: [Row], all: [Fact], day: Int) {
   require is_whole_history(rows, all), are_periods(rows)

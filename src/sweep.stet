@@ -277,6 +277,9 @@ pub spec fn Sweep.has_reported_all(self) -> Bool {
   is_whole_history(@period_rows, @entries)
     and history.are_periods(@period_rows)
     and history.are_joined(@period_rows)
+    and history.are_about(@tracks[0].rows, :salary)
+    and history.are_about(@tracks[1].rows, :hours)
+    and history.are_about(@tracks[2].rows, :membership)
     and every i in 0..3 { is_whole_history(@tracks[i].rows, @entries) }
 }
 

@@ -29,6 +29,7 @@ spec fn Track.is_sound(self, field: Field, all: [Fact], today: Int, packed: [u8]
     and @cell.is_in(packed)
     and @cell.meaning(packed) == @ruling(packed).content()
     and is_history_so_far(@rows, @open_row(field, today, packed), all)
+    and history.are_about(@rows, field)
 }
 
 // Whether the verdict stays right until the track is due, so that it can be left alone until then.
@@ -258,6 +259,7 @@ proof fn track_ends(track: Track, field: Field, all: [Fact], today: Int, packed:
   require track.is_sound(field, all, today, packed), track.due == no_day, today < no_day
   claim track.held.is_empty() and every fact in all { fact.field != field or fact.stop <= today }
   claim is_history_so_far(track.rows, track.open_row(field, today, packed), all)
+  claim history.are_about(track.rows, field)
 
   unfold track.is_sound(field, all, today, packed)
 }
