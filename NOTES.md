@@ -10,6 +10,9 @@ SPEC.md is a brief, so the formats in README.md are our own. These choices chang
 - **Does the end of a membership end the salary?** No. The three fields are independent, and a membership's value is just a label.
 - **Is a day that has a salary but no hours a gap?** It's covered, so it's in a period. The hours are listed as `missing`, and `gap` is kept for days with no entry at all.
 - **May lines be added to an input during a run?** No, the run stops. It can't tell that from a file that's been overwritten by a longer one, and the last line could be half written. To sort a file that's still growing, copy it first.
+- **Should an input's last line need a newline?** It doesn't, since CSV allows either. So a file or a pipe that was cut short inside its last cell can pass, and a salary of 52000 become 52. Requiring one would catch that, but not a cut between lines, which needs a count of rows from the sender.
+- **Should a member with an invisible character be refused?** Only ASCII ones are. So `ann` with a no-break space after it, or a byte-order mark before it, is silently a second member. Refusing those means settling that the input is UTF-8.
+- **Should the temporary files have checksums?** They have none, and nor has the result. If the disk changes a digit in one, the wrong salary is written with no warning. Checksums would cost some speed.
 - **Do the start and end points have to be spilled apart?** We think not. One record has both, and is sorted by its start. The sweep gets the end points from the entries in force. This one changes no figure.
 
 ## Rules that always hold
@@ -23,7 +26,7 @@ SPEC.md is a brief, so the formats in README.md are our own. These choices chang
 
 ## Other rules
 - Members are compared byte for byte, so `007` and `7` are two members, and so are `a1` and `A1`.
-- A `recorded` date with no time counts as 00:00 UTC, so it loses to a later time on the same day. Times are compared to the microsecond.
+- A `recorded` date with no time counts as 00:00 UTC, so it loses to a later time on the same day. Times are compared to the microsecond, and a leap second counts as the second after it.
 - If equally recent entries agree, the source is the first of them, in the order of the command line and then of the lines.
 - A conflict names two of its entries: those whose values come first and last in byte order. A new row starts when either changes.
 - Two periods that touch are joined if the same fields are in conflict in both and the other values match, whatever the disputed values are.
@@ -31,4 +34,5 @@ SPEC.md is a brief, so the formats in README.md are our own. These choices chang
 - An input file that changes while it's being read stops the run, even if lines are only added. A change is known by the file's size and time, so one that keeps both isn't noticed. Moving or replacing the file may stop the run too.
 - A run whose result would overwrite one of its inputs is refused. It can't tell that of a pipe, or of a standard input that's partly read or open for writing.
 - The result's three files can't be symbolic links, though the `--out` folder can.
-- If the program finds a fault in its own sorting, or a temporary record that makes no sense, it stops with exit code 101 and keeps the old result. Temporary files have no checksums, so a changed value isn't noticed.
+- If the program finds a fault in its own sorting, or a temporary record that makes no sense, it stops with exit code 101 and keeps the old result.
+- If the summary can't be printed, the exit code can be 101 too, though the new result has been saved.

@@ -33,7 +33,7 @@ Each file is CSV with one entry on each line, and `-` is standard input. The hea
 
 | Column | Holds |
 |-|-|
-| `member` | Any text with no control characters, and no space at either end. |
+| `member` | Any text with no ASCII control characters, and no ASCII space at either end. |
 | `field` | `salary`, `hours` or `membership`. |
 | `from`, `to` | The first and last day, as YYYY-MM-DD. An empty `to`, or 9999-12-31, means that there's no end. |
 | `value` | For salary and hours, a decimal with no sign, where `40` and `40.00` are the same. For membership, text as for `member`. |
@@ -76,10 +76,11 @@ Checked on every run, since no proof follows the records to disk and back:
 - A member's days come in order, and so do the members where two batches meet.
 - As many entries come out of the merges as were spilled.
 
-Only tested: the rest. That's dividing the files into chunks and the rows into cells, the plain reader, putting a quick row together from its cells, numbering lines, spilling, where a merge reads next, passing each batch on and joining the results, the text of each row and the member that it names, and saving the files. So is joining a field's equal rows in sources.csv and issues.csv, though each is cut by the same proved step as the periods.
+Only tested: the rest. That's dividing the files into chunks and the rows into cells, the plain reader, putting a quick row together from its cells, numbering lines, spilling, noticing that an input has changed, where a merge reads next, where a batch's sweep stops and is taken up again, passing each batch on and joining the results, the text of each row and the member that it names, and saving the files. So is joining a field's equal rows in sources.csv and issues.csv, though each is cut by the same proved step as the periods.
 - The quick ways of reading a row, sorting, picking a day's entry, and writing a date or a number are each compared with a plain one.
 - All three files are compared with a day-by-day model (src/model.tests) on generated inputs, with `--memory` from one byte up.
-- Crashes, power cuts, failing disks and two runs at once are simulated.
-- test/large.py compares the periods of half a million entries with a second model, and the results of one core with those of four. It also runs members who have hundreds of thousands of entries in force.
+- Crashes, power cuts, failing disks, two runs at once and an input that's rewritten during a run are simulated.
+- A merge hands out at least half of what it reads, on generated runs.
+- test/large.py compares the periods of half a million entries with a second model, and the results of one core with those of four. It also runs members who have hundreds of thousands of entries in force, and 2,000 files that list one member after another.
 - test/fund.py runs a fund of a million entries, and compares some members' rows in all three files with a plain version.
-- test/memory.py measures the built program's peak against `--memory 8M`, on two million entries: in 2,000 files, for one member, from a pipe, and all in conflict. It also tries every size of setting from 0 up, and results that are many times the size of their input.
+- test/memory.py measures the built program's peak against `--memory 8M`, on two million entries: in 2,000 files, for one member, from a pipe, and all in conflict. It also tries other settings from 0 to 80M, and results that are many times the size of their input.
