@@ -49,9 +49,11 @@ Rows are in byte order of member, as it's written in the CSV, and then in order 
 
 If periods.csv is there, all three files are whole and come from one run. A failure or a crash leaves the old result, the new one, or no periods.csv. It may also leave hidden files, which the next run removes.
 
+The temporary files have no checksums, and nor has the result. If the disk changes a digit in one, that isn't noticed.
+
 ## How it works
 
-Each core reads a chunk of lines (src/input.stet), and packs each entry's start and end points into one record (src/records.stet). src/quick_rows.stet reads the usual rows, and src/entries.stet all the others. The records are sorted and spilled to disk as runs (src/record_sort.stet, src/spill.stet), which are merged in batches (src/merge.stet). Each member's points are then swept in order of day (src/batches.stet, src/sweep.stet), holding the entries in force (src/in_force.stet). src/stages.stet spreads that work over the cores, and src/output.stet syncs the result as it's written.
+Each core reads a chunk of lines (src/input.stet), and packs each entry's start and end points into one record (src/records.stet), which is sorted by its start. src/quick_rows.stet reads the usual rows, and src/entries.stet all the others. The records are sorted and spilled to disk as runs (src/record_sort.stet, src/spill.stet), which are merged in batches (src/merge.stet). Each member's points are then swept in order of day (src/batches.stet, src/sweep.stet), holding the entries in force (src/in_force.stet). src/stages.stet spreads that work over the cores, and src/output.stet syncs the result as it's written.
 
 ## What's proved, and what's tested
 
