@@ -115,6 +115,51 @@ test "bad input is named, and leaves the old result" with scenarios {
   })
 }
 
+fn cut_short(place: Str) -> CommandResult {
+  refusal(
+    "{place}: the input may have been cut short; if it's whole, it only needs a newline added at its end"
+  )
+}
+
+test "a salary or a time that was cut short is refused" with scenarios {
+  with_tool(() => {
+    write_file(
+      "cut.csv",
+      """
+        member,field,from,to,recorded,value
+        ann,salary,2020-01-01,,2020-01-05,50000
+        ann,salary,2021-01-01,,2021-01-05,52
+        """,
+    )
+    expect run_command("cut.csv -o out") == cut_short("cut.csv:3")
+
+    write_file(
+      "cut.csv",
+      """
+        {header}ann,salary,2020-01-01,,51000,2020-02-05T08:00:00Z
+        ann,salary,2020-01-01,,52000,2020-02-05
+        """,
+    )
+    expect run_command("cut.csv payroll.csv -o out") == cut_short("cut.csv:3")
+  })
+}
+
+test "a last line has to end in LF or CR LF, and not in CR alone" with scenarios {
+  lines = [
+    "member,field,from,to,recorded,value",
+    "ann,salary,2020-01-01,,2020-01-05,50000",
+    "ann,salary,2021-01-01,,2021-01-05,52000",
+  ].join("\r\n")
+  with_tool(() => {
+    expect run_command("- -o out", input: "{lines}\r") == cut_short("-:3")
+
+    write_file("whole.csv", "{lines}\r\n\r\n")
+    write_file("none.csv", header)
+    expect run_command("whole.csv none.csv -o out")
+      == CommandResult { stdout: "2 periods, 0 gaps, 2 missing values, 0 conflicts\n" }
+  })
+}
+
 // From a run for each line and many rounds of merging, up to one run for each file.
 table Allowance | size: Str {
   least         | "1"
