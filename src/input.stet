@@ -188,6 +188,9 @@ pub fn Chunk.pack(self, edit packed: Buffer) -> Tally {
 }
 
 fn pack_lines(text: [u8], layout: Layout, edit source: Source, edit packed: Buffer) {
+  // Text that stops in the middle of a line is never taken as whole.
+  claim if succeeds { text.is_empty() or text.last() == '\n' }
+
   columns = layout.columns()
   var spans = List<cells.Span>(), at = 0
   while at < text.size {

@@ -227,6 +227,51 @@ fn result_in(folder: Str) -> List<Text?> {
   ["periods.csv", "sources.csv", "issues.csv"].map(name => read_file("{folder}/{name}"))
 }
 
+// Every kind of line, with both kinds of ending.
+const untidy_lines = [
+  "\u{feff}\r\n",
+  "member,field,from,to,recorded,value\r\n",
+  "bob,salary,2020-01-01,,2020-01-05,52000\n",
+  "\n",
+  "\"Lee, Al\",hours,2020-01-01,,2020-01-05,37.5\r\n",
+  "zoë,membership,2020-01-01,,2020-01-05,paid up until the end of the next year\n",
+]
+
+test "wherever an input stops inside a line, that line is named and the old result stays"
+    with scenarios {
+  set_time_limit(120s)
+  name = each("in.csv", "-")
+  command = "{name} payroll.csv -o out --memory {each("1", "1K", "1G")}"
+  with_tool(() => {
+    write_file("in.csv", untidy_lines.join(""))
+    expect run_command(command, input: untidy_lines.join("")).exit_code == 0
+    before = result_in("out")
+
+    for i, line in untidy_lines {
+      for size in 1..line.size {
+        input = concat([untidy_lines[..i].join(""), line.bytes[..size]])
+        write_file("in.csv", input)
+        expect run_command(command, input) == cut_short("{name}:{i + 1}")
+      }
+    }
+
+    expect result_in("out") == before
+  })
+}
+
+test "of a bad row and a cut, the first is named" with scenarios {
+  options = "-o out --memory {each(Allowance.all).size}"
+  bad = "{header}m,hours,2020-01-02,2020-01-01,8,2020-01-01\n"
+  backward = refusal("-:2: to is before from")
+  with_tool(() => {
+    expect run_command("- {options}", input: "{bad}m,hou") == backward
+
+    write_file("cut.csv", header.trim())
+    expect run_command("- cut.csv {options}", input: bad) == backward
+    expect run_command("cut.csv - {options}", input: bad) == cut_short("cut.csv:1")
+  })
+}
+
 test "whatever fails, periods.csv is part of a whole result" with scenarios {
   set_time_limit(120s)
   with_tool(() => {

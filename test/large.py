@@ -12,6 +12,12 @@ PROGRAM = os.environ["PROGRAM"]
 HEADER = "member,field,from,to,value,recorded\n"
 FIELDS = ["salary", "hours", "membership"]
 RESULTS = ["periods.csv", "sources.csv", "issues.csv"]
+FEEDS = [
+    '"$PROGRAM" cut.csv',
+    '"$PROGRAM" - < cut.csv',
+    'cat cut.csv | "$PROGRAM" -',
+    'cat cut.csv | "$PROGRAM" /dev/stdin',
+]
 DATES = [str(datetime.date(1900, 1, 1) + datetime.timedelta(day)) for day in range(300_000)]
 
 
@@ -134,8 +140,28 @@ def check_grouped_members():
     assert periods_in("grouped") == [f"{m},{DATES[0]},{DATES[99]},,40,," for m in members]
 
 
+# Every row has 64 bytes, so the cuts fall on both sides of where a read, a piece or a chunk ends.
+def check_cut_inputs():
+    rows = (f"{member},hours,2020-01-01,,40,2020-01-01\n".zfill(64) for member in range(40_000))
+    text = HEADER + "".join(rows)
+    edges = [0, 1 << 16, 1 << 17, 1 << 18, 1 << 20, len(text) - len(HEADER) - 64]
+    sizes = [len(HEADER) + edge + step for edge in edges for step in [-1, 0, 1, 63]]
+    for size, memory, feed in itertools.product(sizes, ["4M", "1G"], FEEDS):
+        with open("cut.csv", "w") as file:
+            file.write(text[:size])
+        command = f"{feed} --out cut --memory {memory}"
+        done = subprocess.run(command, shell=True, capture_output=True, text=True, timeout=120)
+        line_count = text.count("\n", 0, size)
+        if text[size - 1] == "\n":
+            assert done.returncode == 0 and len(periods_in("cut")) == line_count - 1, (size, done)
+        else:
+            message = f":{line_count + 1}: the input may have been cut short"
+            assert done.returncode == 2 and message in done.stderr, (size, done)
+
+
 check_shuffled_fund()
 check_deep_overlap()
 check_deep_conflict()
 check_one_sided_conflict()
 check_grouped_members()
+check_cut_inputs()
