@@ -1,7 +1,6 @@
 # Notes
 
 ## Open questions
-- **Should an input's last line need a newline?** It doesn't, since CSV allows either. So a file or a pipe that was cut short inside its last cell can pass, and a salary of 52000 become 52. Requiring one would catch that, but not a cut between lines, which needs a count of rows from the sender.
 - **Should a member with an invisible character be refused?** Only ASCII ones are. So `ann` with a no-break space after it, or a byte-order mark before it, is silently a second member. Refusing those means settling that the input is UTF-8.
 
 ## Rules that always hold
@@ -12,6 +11,7 @@
 5. Every value can be traced to a line of input that gives it, and every gap is listed.
 6. The result doesn't depend on how much memory or how many cores the command had.
 7. I never get a result that looks whole and isn't: a bad row, a full disk or a crash leaves the old result, or no periods.csv.
+8. An input that stops in the middle of a line never gives a result, whatever its size and whatever memory the run has.
 
 ## Other rules
 - A day with a conflict has no value for that field, since picking a side would put a guess in a pension.
@@ -25,7 +25,8 @@
 - If equally recent entries agree, the source is the first of them, in the order of the command line and then of the lines.
 - A conflict names two of its entries: those whose values come first and last in byte order. A new row starts when either changes.
 - Two periods that touch are joined if the same fields are in conflict in both and the other values match, whatever the disputed values are.
-- Blank lines and a byte-order mark are skipped. A file with only a header is fine, but an empty one is refused.
+- Blank lines and a byte-order mark are skipped. A file with only a header is fine, but an empty one is refused for having no header.
+- If a last line has no newline, I'm told that the input may have been cut short, whatever else is wrong with that line. A bad row before it is still the one that's named.
 - An input file that changes while it's being read stops the run, even if lines are only added. To sort a file that's still growing, copy it first. A change is known by the file's size and time, so one that keeps both isn't noticed. Moving or replacing the file may stop the run too.
 - A run whose result would overwrite one of its inputs is refused. It can't tell that of a pipe, or of a standard input that's partly read or open for writing.
 - The result's three files can't be symbolic links, though the `--out` folder can.

@@ -39,6 +39,8 @@ Each file is CSV with one entry on each line, and `-` is standard input. The hea
 | `value` | For salary and hours, a decimal with no sign, where `40` and `40.00` are the same. For membership, text as for `member`. |
 | `recorded` | When the entry was made: a date, or a time with its offset, such as `2024-05-01T09:30:00Z`. A correction is just an entry that was recorded later. |
 
+Every input has to end with a newline (LF or CR LF), even a pipe or a file with only a header. Otherwise it may have been cut short, and it's refused. A cut that falls exactly between lines can't be known.
+
 ## Output
 
 Rows are in byte order of member, as it's written in the CSV, and then in order of their last day. An empty `to` means that there's no end.
@@ -66,6 +68,7 @@ Proved, of the rows that the sweep hands over to be written, for any entries tha
 - That includes the short cuts: dropping an entry that can never win, passing over a field that isn't due, handing over from one entry to the next, and compacting the records of a member who spans batches.
 
 Proved, of the steps before and after that, each by itself:
+- Text that doesn't end in a newline is never accepted as rows (`pack_lines`). That every input's end gets there, and the same rule for a header, are only tested.
 - A packed record reads back as its entry, and packing it changes no other.
 - Sorting puts a chunk or a batch in order of member and first day, and loses or repeats nothing. That's for whole records whose members have no zero byte.
 - Given sorted blocks of the runs, a merge keeps exactly the records that nothing on disk could precede.
@@ -81,6 +84,7 @@ Checked on every run, since no proof follows the records to disk and back:
 Only tested: the rest. That's dividing the files into chunks and the rows into cells, the plain reader, putting a quick row together from its cells, numbering lines, spilling, noticing that an input has changed, where a merge reads next, where a batch's sweep stops and is taken up again, passing each batch on and joining the results, the text of each row and the member that it names, and saving the files. So is joining a field's equal rows in sources.csv and issues.csv, though each is cut by the same proved step as the periods.
 - The quick ways of reading a row, sorting, picking a day's entry, and writing a date or a number are each compared with a plain one.
 - All three files are compared with a day-by-day model (src/model.tests) on generated inputs, with `--memory` from one byte up.
+- A file and standard input are cut at every byte inside each kind of line. test/large.py cuts larger files and real pipes around the ends of reads and chunks.
 - Crashes, power cuts, failing disks, two runs at once and an input that's rewritten during a run are simulated.
 - A merge hands out at least half of what it reads, on generated runs.
 - test/large.py compares the periods of half a million entries with a second model, and the results of one core with those of four. It also runs members who have hundreds of thousands of entries in force, and 2,000 files that list one member after another.

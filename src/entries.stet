@@ -35,6 +35,7 @@ pub data Entry {
 pub table Problem  | message: Str {
   bad_header       | "the header needs each of member, field, from, to, value and recorded once"
   bare_return      | "lines have to end in LF or CR LF"
+  cut_short        | "the input may have been cut short; if it's whole, it only needs a newline added at its end"
   bad_quote        | "a quote has to enclose a whole cell, on one line"
   wrong_cell_count | "the row doesn't have as many cells as the header"
   bad_member       | "member can't be empty, have control characters, or begin or end with a space"

@@ -100,9 +100,10 @@ pub fn Input.next_chunk(edit self) -> Chunk? {
 fn open(take feed: Feed, file: Size) -> OpenFile {
   stat = feed.stat()
   var reader = feed.reader(), place = Place { file, line: 1 }
-  while reader.read_line() is some(line) {
-    if not line.is_empty() {
-      layout = Layout.of_header(line) catch problem { fail BadLine { place, problem } }
+  while reader.fill(1) > 0 {
+    text = read_lines(edit reader, 1)
+    header = read_header(text, place.line) catch problem { fail BadLine { place, problem } }
+    if header is some(layout) {
       return OpenFile { feed, stat, reader, layout, first: place.after(1) }
     }
 
@@ -110,6 +111,13 @@ fn open(take feed: Feed, file: Size) -> OpenFile {
   }
 
   fail BadLine { place, problem: :bad_header }
+}
+
+// Returns none for a blank line.
+fn read_header(text: [u8], line_number: Size) -> Layout? {
+  unmarked = if line_number == 1 { text.strip_prefix("\u{feff}") else text } else { text }
+  (line, _) = first_line(unmarked)
+  if line.is_empty() { none } else { Layout.of_header(line) }
 }
 
 fn OpenFile.next_lines(edit self, size: Size) -> Lines {
@@ -125,6 +133,7 @@ fn OpenFile.next_lines(edit self, size: Size) -> Lines {
   :in_memory(text)
 }
 
+// Reads `size` bytes and the rest of their last line, with its newline if it has one.
 fn read_lines(edit reader: io.Reader, size: Size) -> List<u8> {
   var text = List<u8>()
   while text.size < size and reader.fill(1) > 0 {
@@ -133,8 +142,19 @@ fn read_lines(edit reader: io.Reader, size: Size) -> List<u8> {
     reader.skip(piece.size)
   }
 
-  if not text.ends_with("\n") and reader.read_until('\n') is some(rest) { text.extend(rest) }
+  start = reader.position()
+  if not text.ends_with("\n") and reader.read_until('\n') is some(rest) {
+    text.extend(rest)
+    if reader.position() > start + rest.size { text.push('\n') }
+  }
+
   text
+}
+
+// Returns the first line without its LF or CR LF, and the size of the line with it.
+fn first_line(text: [u8]) -> ([u8], Size) {
+  end = text.find('\n') else fail Problem.cut_short
+  (text[..end].strip_suffix("\r") else text[..end], end + 1)
 }
 
 // Passes on a range of the file in pieces of whole lines.
@@ -197,14 +217,13 @@ fn pack_lines(text: [u8], layout: Layout, edit source: Source, edit packed: Buff
     at += quick_rows.pack(text[at..], columns, edit source, edit packed)
     if at == text.size { return }
 
-    (raw_line, _) = text[at..].cut('\n')
-    line = raw_line.strip_suffix("\r") else raw_line
+    (line, size) = first_line(text[at..])
     if not line.is_empty() {
       records.add(edit packed, layout.read_row(line, edit spans), source)
     }
 
     source.line += 1
-    at += raw_line.size + 1
+    at += size
   }
 }
 

@@ -73,15 +73,16 @@ test "a spreadsheet's export is read, and quotes are kept where they're needed" 
 test "a long file name is written whole" with scenarios {
   name = "n".repeat(each(30, 31, 200))
   with_tool(() => {
-    write_file(name, "{header}m,hours,2020-01-01,,8,2020-01-01")
+    write_file(name, "{header}m,hours,2020-01-01,,8,2020-01-01\n")
     expect run_command("{name} -o out").exit_code == 0
     expect rows_of("sources.csv") == ["m,2020-01-01,,hours,8,{name},2"]
   })
 }
 
-test "standard input is read, and needs no last newline" with scenarios {
+test "standard input is read" with scenarios {
+  input = "{header}m,hours,2020-01-01,,8,2020-01-01\n"
   with_tool(() => {
-    expect run_command("- -o out", input: "{header}m,hours,2020-01-01,,8,2020-01-01").exit_code == 0
+    expect run_command("- -o out", input).exit_code == 0
     expect rows_of("sources.csv") == ["m,2020-01-01,,hours,8,-,2"]
   })
 }
@@ -212,7 +213,9 @@ test "so is that of crowded histories" (count: u8, seed: u64, memory: Allowance)
 test "a file whose lines end in CR alone isn't taken for an empty one" with scenarios {
   input = "\n{header.trim()},note\rm,hours,2020-01-01,,8,2020-01-01,\r"
   with_tool(() => {
-    expect run_command("- -o out", input) == refusal("-:2: lines have to end in LF or CR LF")
+    expect run_command("- -o out", input) == cut_short("-:2")
+    expect run_command("- -o out", input: "{input}\n")
+      == refusal("-:2: lines have to end in LF or CR LF")
   })
 }
 

@@ -24,6 +24,8 @@ data Row {
 
 // Packs the usual rows at the start of `text`, and returns where they end.
 pub simd fn pack(text: [u8], columns: [Column], edit source: Source, edit packed: Buffer) -> Int {
+  claim result == 0 or (0 < result <= text.size and text[result - 1] == '\n')
+
   if columns == [:member, :field, :from, :to, :value, :recorded] {
     pack_by(text, edit source, edit packed, (at, edit row) => read_in_order(text, at, edit row))
   } else {
