@@ -161,6 +161,50 @@ test "a last line has to end in LF or CR LF, and not in CR alone" with scenarios
   })
 }
 
+fn invisible(place: Str, character: Str) -> CommandResult {
+  refusal("{place}: a member or a membership can't begin or end with a {character}")
+}
+
+test "an invisible character doesn't make a second member, or a second membership" with scenarios {
+  rows = """
+    {header}ann,salary,2020-01-01,,50000,2020-01-05
+    ann,hours,2020-01-01,,40,2020-01-05
+    ann,membership,2020-01-01,,active,2020-01-05
+
+    """
+  with_tool(() => {
+    write_file("in.csv", rows)
+    write_file("fix.csv", "{header}ann\u{a0},salary,2020-01-01,,52000,2020-02-05\n")
+    expect run_command("in.csv fix.csv -o out") == invisible("fix.csv:2", "no-break space (U+00A0)")
+
+    write_file("in.csv", "{rows}\"\u{feff}ann\",hours,2020-01-01,,30,2020-02-05\n")
+    expect run_command("in.csv -o out") == invisible("in.csv:5", "byte-order mark (U+FEFF)")
+
+    write_file("in.csv", "{rows}ann,membership,2021-01-01,,active\u{200b},2021-02-05\n")
+    expect run_command("in.csv -o out") == invisible("in.csv:5", "zero-width space (U+200B)")
+  })
+}
+
+test "but one is kept inside a name, and passed over in an ignored column" with scenarios {
+  input = """
+    \u{feff}member,field,from,to,value,recorded,note
+    Nicolà,salary,2020-01-01,,50000,2020-01-05,checked\u{a0}
+    van\u{a0}Dam,membership,2020-01-01,,paid\u{a0}up,2020-01-05,\u{200b}
+    van Dam,hours,2020-01-01,,40,2020-01-05,
+
+    """
+  with_tool(() => {
+    write_file("names.csv", input)
+    expect run_command("names.csv -o out")
+      == CommandResult { stdout: "3 periods, 0 gaps, 6 missing values, 0 conflicts\n" }
+    expect rows_of("periods.csv") == [
+      "Nicolà,2020-01-01,,50000,,,",
+      "van Dam,2020-01-01,,,40,,",
+      "van\u{a0}Dam,2020-01-01,,,,paid\u{a0}up,",
+    ]
+  })
+}
+
 // From a run for each line and many rounds of merging, up to one run for each file.
 table Allowance | size: Str {
   least         | "1"
