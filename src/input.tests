@@ -51,3 +51,65 @@ test "so is one that's overwritten in place between two chunks, named or as stan
   io.open_to_write("in.csv").write_at(0, salaries(200))
   expect pack_next(edit input) fails io.Error { reason: :changed, .. }
 }
+
+const invisibles = [("\u{a0}", "U+00A0"), ("\u{200b}", "U+200B"), ("\u{feff}", "U+FEFF")]
+
+// Packs a row that has the name as its member or its membership. It has to be refused if the name
+// has an invisible end, and otherwise kept as it is.
+fn check_name(name: [u8], is_member: Bool, is_quoted: Bool, blank_lines: Size) {
+  label = cells.escape(name)
+  cell = if is_quoted { concat(["\"", name.replace("\"", "\"\""), "\""]) } else { copy label }
+  (before, after) = if is_member {
+    ("", ",membership,1970-01-01,,m,1970-01-01\n")
+  } else {
+    ("m,membership,1970-01-01,,", ",1970-01-01\n")
+  }
+
+  text = concat([before, cell, after, "\n".repeat(blank_lines)])
+  layout = Layout.of_header("member,field,from,to,value,recorded")
+  ends = invisibles.filter(((mark, _)) => name.starts_with(mark) or name.ends_with(mark))
+  var source = Source { chunk: 0, line: 0 }, packed = Buffer.new(), expected = Buffer.new()
+  pack_lines(text, layout, edit source, edit packed) catch problem {
+    expect ends.any(((_, code)) => problem.message.contains(code))
+    return
+  }
+
+  entry = entries.Entry {
+    member: if is_member { label[..] } else { "m" },
+    field: :membership,
+    start: 0,
+    stop: entries.open_end,
+    value: if is_member { "m" } else { label[..] },
+    recorded: 0,
+  }
+
+  records.add(edit expected, entry, Source { chunk: 0, line: 0 })
+  expect ends.is_empty() and packed.contents() == expected.contents()
+}
+
+// A row is left to the plain reader unless more text follows it.
+fn any_blank_lines() -> Size { each(0, 40) }
+
+test "a name is refused just when it has an invisible end, however it's written" {
+  (is_member, is_quoted, blank_lines) = (each(true, false), each(true, false), any_blank_lines())
+
+  // The single bytes aren't UTF-8, but are parts of the three characters.
+  var pieces = ["a", ",", "\"", "à", "\u{a0}", "\u{200b}", "\u{feff}"].map(text => copy text.bytes)
+  for byte in "\u{a0}\u{200b}\u{feff}".bytes { pieces.push([byte]) }
+  for first in pieces {
+    check_name(first, is_member, is_quoted, blank_lines)
+    for middle in ["", "\u{a0}\u{200b}\u{feff}", "a name that is longer than one window"] {
+      for last in pieces {
+        check_name(concat([first, middle, last]), is_member, is_quoted, blank_lines)
+      }
+    }
+  }
+}
+
+test "no other character of two or three bytes is taken for one" {
+  blank_lines = any_blank_lines()
+  for code in 0x80..=0xffff {
+    character = Char.of(u32(code)) else continue
+    check_name("{character}", true, false, blank_lines)
+  }
+}
