@@ -33,11 +33,13 @@ Each file is CSV with one entry on each line, and `-` is standard input. The hea
 
 | Column | Holds |
 |-|-|
-| `member` | Any text with no ASCII control characters, and no ASCII space at either end. |
+| `member` | Any text with no ASCII control characters, and no ASCII space, no-break space (U+00A0), zero-width space (U+200B) or byte-order mark (U+FEFF) at either end. |
 | `field` | `salary`, `hours` or `membership`. |
 | `from`, `to` | The first and last day, as YYYY-MM-DD. An empty `to`, or 9999-12-31, means that there's no end. |
 | `value` | For salary and hours, a decimal with no sign, where `40` and `40.00` are the same. For membership, text as for `member`. |
 | `recorded` | When the entry was made: a date, or a time with its offset, such as `2024-05-01T09:30:00Z`. A correction is just an entry that was recorded later. |
+
+A member or a membership with one of those at an end is a bad row, quoted or not, and nothing is trimmed. Other look-alikes are still different members.
 
 Every input has to end with a newline (LF or CR LF), even a pipe or a file with only a header. Otherwise it may have been cut short, and it's refused. A cut that falls exactly between lines can't be known.
 
@@ -73,7 +75,7 @@ Proved, of the steps before and after that, each by itself:
 - Sorting puts a chunk or a batch in order of member and first day, and loses or repeats nothing. That's for whole records whose members have no zero byte.
 - Given sorted blocks of the runs, a merge keeps exactly the records that nothing on disk could precede.
 - Sorted records are divided exactly where the member changes, and the sweep takes each that it's given once.
-- The quick ways of reading a label, a field's name, a number, a date and a time of day agree with the plain ones, and a line number is written as its digits. For dates and line numbers, that's given that their tables are right, and a test checks every item of those.
+- The quick ways of reading a label, a field's name, a number, a date and a time of day agree with the plain ones, and a line number is written as its digits. For dates and line numbers, that's given that their tables are right, and a test checks every item of those. Both ways of reading a label share the search for an invisible end, which is only tested.
 - A field's heaps are cut back to within twice a number of entries that were once in force together.
 
 Checked on every run, since no proof follows the records to disk and back:
@@ -85,6 +87,7 @@ Only tested: the rest. That's dividing the files into chunks and the rows into c
 - The quick ways of reading a row, sorting, picking a day's entry, and writing a date or a number are each compared with a plain one.
 - All three files are compared with a day-by-day model (src/model.tests) on generated inputs, with `--memory` from one byte up.
 - A file and standard input are cut at every byte inside each kind of line. test/large.py cuts larger files and real pipes around the ends of reads and chunks.
+- Members and memberships are tried with the three invisible characters, and parts of them, at each end and inside, through both readers.
 - Crashes, power cuts, failing disks, two runs at once and an input that's rewritten during a run are simulated.
 - A merge hands out at least half of what it reads, on generated runs.
 - test/large.py compares the periods of half a million entries with a second model, and the results of one core with those of four. It also runs members who have hundreds of thousands of entries in force, and 2,000 files that list one member after another.

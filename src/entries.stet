@@ -46,6 +46,9 @@ pub table Problem  | message: Str {
   bad_number       | "value has to be a number such as 1250 or 37.5"
   bad_label        | "value can't be empty, have control characters, or begin or end with a space"
   bad_recorded     | "recorded has to be a date, or a time such as 2020-01-31T09:30:00Z"
+  no_break_space   | "a member or a membership can't begin or end with a no-break space (U+00A0)"
+  zero_width_space | "a member or a membership can't begin or end with a zero-width space (U+200B)"
+  byte_order_mark  | "a member or a membership can't begin or end with a byte-order mark (U+FEFF)"
 }
 
 // The position of each column in a file's rows, and how many cells a row has.
@@ -102,8 +105,7 @@ pub fn Layout.read_row(self, line: [u8], edit spans: List<cells.Span>) -> Entry 
   cells.split(line, edit spans) catch _ { fail Problem.bad_quote }
   if spans.size != @width { fail Problem.wrong_cell_count }
 
-  member = cell(line, spans[@member])
-  if not is_label(member) { fail Problem.bad_member }
+  member = parse_label(cell(line, spans[@member]), :bad_member)
   field = parse_field(cell(line, spans[@field])) else fail Problem.bad_field
 
   start = parse_day(cell(line, spans[@from])) else fail Problem.bad_from
@@ -131,17 +133,36 @@ fn parse_recorded(text: [u8]) -> Int? {
 fn parse_value(field: Field, text: [u8]) -> [u8] {
   match field {
     :salary | :hours => shortest_number(text) else fail Problem.bad_number
-    :membership => if is_label(text) { text } else { fail Problem.bad_label }
+    :membership => parse_label(text, :bad_label)
   }
+}
+
+fn parse_label(text: [u8], problem: Problem) -> [u8] {
+  if is_label(text) { text } else { fail invisible_end(unquoted(text)) else problem }
 }
 
 // Padding is refused because it would silently make one member into two.
 pub fn is_label(text: [u8]) -> Bool {
-  inside = if text.starts_with("\"") { text[1..text.size - 1] } else { text }
+  inside = unquoted(text)
   not inside.is_empty()
     and inside[0] != ' '
     and inside[inside.size - 1] != ' '
     and inside.all(byte => byte >= ' ' and byte != 0x7f)
+    and invisible_end(inside) is none
+}
+
+// Names an invisible character that the text begins or ends with.
+pub inline fn invisible_end(text: [u8]) -> Problem? {
+  if has_end(text, "\u{a0}") { return :no_break_space }
+  if has_end(text, "\u{200b}") { return :zero_width_space }
+  if has_end(text, "\u{feff}") { return :byte_order_mark }
+  none
+}
+
+inline fn has_end(text: [u8], end: [u8]) -> Bool { text.starts_with(end) or text.ends_with(end) }
+
+inline fn unquoted(text: [u8]) -> [u8] {
+  if text.starts_with("\"") { text[1..text.size - 1] } else { text }
 }
 
 // Drops the zeros that don't count, so that equal numbers have equal bytes.

@@ -165,8 +165,15 @@ inline fn label_size(text: [u8], at: Int) -> Int? {
 }
 
 inline fn is_unpadded(text: [u8], at: Int, size: Int) -> Bool {
-  size > 0 and text[at] != ' ' and text[at + size - 1] != ' '
+  if size <= 0 { return false }
+  (first, last) = (text[at], text[at + size - 1])
+
+  // Most labels need no closer look.
+  if is_visible_ascii(first) and is_visible_ascii(last) { return true }
+  first != ' ' and last != ' ' and entries.invisible_end(text[at..at + size]) is none
 }
+
+inline fn is_visible_ascii(byte: u8) -> Bool { '!' <= byte <= '~' }
 
 // Returns the cell's size. The row's field has to be known.
 inline fn read_value(text: [u8], at: Int, edit row: Row) -> Int? {
