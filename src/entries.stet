@@ -23,6 +23,7 @@ pub data Source { chunk: u32, line: u32 }
 Source is Ordered
 
 // Says that a member's field had a value from `start` up to, but not including, `stop`.
+// A withdrawal is kept as an entry whose value is empty, so it competes with the others as they do.
 pub data Entry {
   member: [u8],
   field: Field,
@@ -39,12 +40,13 @@ pub table Problem  | message: Str {
   bad_quote        | "a quote has to enclose a whole cell, on one line"
   wrong_cell_count | "the row doesn't have as many cells as the header"
   bad_member       | "member can't be empty, have control characters, or begin or end with a space"
-  bad_field        | "field has to be salary, hours or membership"
+  bad_field        | "field has to be salary, hours, membership or withdraw"
   bad_from         | "from has to be a date such as 2020-01-31"
   bad_to           | "to has to be empty, or a date such as 2020-01-31"
   backward         | "to is before from"
   bad_number       | "value has to be a number such as 1250 or 37.5"
   bad_label        | "value can't be empty, have control characters, or begin or end with a space"
+  bad_withdrawal   | "a withdrawal's value has to be salary, hours or membership"
   bad_recorded     | "recorded has to be a date, or a time such as 2020-01-31T09:30:00Z"
   no_break_space   | "a member or a membership can't begin or end with a no-break space (U+00A0)"
   zero_width_space | "a member or a membership can't begin or end with a zero-width space (U+200B)"
@@ -106,19 +108,35 @@ pub fn Layout.read_row(self, line: [u8], edit spans: List<cells.Span>) -> Entry 
   if spans.size != @width { fail Problem.wrong_cell_count }
 
   member = parse_label(cell(line, spans[@member]), :bad_member)
-  field = parse_field(cell(line, spans[@field])) else fail Problem.bad_field
+  kind = parse_kind(cell(line, spans[@field])) else fail Problem.bad_field
 
   start = parse_day(cell(line, spans[@from])) else fail Problem.bad_from
   to = cell(line, spans[@to])
   stop = if to.is_empty() { open_end } else { 1 + (parse_day(to) else fail Problem.bad_to) }
   if stop <= start { fail Problem.backward }
 
-  value = parse_value(field, cell(line, spans[@value]))
+  (field, value) = parse_change(kind, cell(line, spans[@value]))
   recorded = parse_recorded(cell(line, spans[@recorded])) else fail Problem.bad_recorded
   Entry { member, field, start, stop, value, recorded }
 }
 
 fn cell(line: [u8], span: cells.Span) -> [u8] { line[span.start..span.end] }
+
+// What a row's `field` cell makes it.
+type Kind = entry(Field) | withdrawal
+
+fn parse_kind(text: [u8]) -> Kind? {
+  if text == "withdraw" { :withdrawal } else { :entry(try parse_field(text)) }
+}
+
+// Reads a row's `value` cell, and returns the field that the row is for and the value that it
+// gives.
+fn parse_change(kind: Kind, text: [u8]) -> (Field, [u8]) {
+  match kind {
+    :entry(field) => (field, parse_value(field, text))
+    :withdrawal => (parse_field(text) else fail Problem.bad_withdrawal, "")
+  }
+}
 
 pub fn parse_field(text: [u8]) -> Field? {
   Field.all.first_where(field => field.name.bytes == text)

@@ -36,21 +36,29 @@ fn problem_of(row: Str) -> Problem? {
 }
 
 test problem_of {
-  "m,salary,2020-02-29,2020-02-29,1,2020-01-01" => none
-  `m,salary,2020-01-01,,"1,2020-01-01`          => :bad_quote
-  "m,salary,2020-01-01,,1,000,2020-01-01"       => :wrong_cell_count
-  "m,salary,2020-01-01,1,2020-01-01"            => :wrong_cell_count
-  ",salary,2020-01-01,,1,2020-01-01"            => :bad_member
-  "m ,salary,2020-01-01,,1,2020-01-01"          => :bad_member
-  `" m,n",salary,2020-01-01,,1,2020-01-01`      => :bad_member
-  "m\tn,salary,2020-01-01,,1,2020-01-01"        => :bad_member
-  "m,bonus,2020-01-01,,1,2020-01-01"            => :bad_field
-  "m,salary,2021-02-29,,1,2020-01-01"           => :bad_from
-  "m,salary,2020-01-01,2020-1-2,1,2020-01-01"   => :bad_to
-  "m,salary,2020-01-02,2020-01-01,1,2020-01-01" => :backward
-  "m,hours,2020-01-01,,full,2020-01-01"         => :bad_number
-  "m,membership,2020-01-01,,,2020-01-01"        => :bad_label
-  "m,salary,2020-01-01,,1,2020-01-01T09:30:00"  => :bad_recorded
+  "m,salary,2020-02-29,2020-02-29,1,2020-01-01"       => none
+  `m,salary,2020-01-01,,"1,2020-01-01`                => :bad_quote
+  "m,salary,2020-01-01,,1,000,2020-01-01"             => :wrong_cell_count
+  "m,salary,2020-01-01,1,2020-01-01"                  => :wrong_cell_count
+  ",salary,2020-01-01,,1,2020-01-01"                  => :bad_member
+  "m ,salary,2020-01-01,,1,2020-01-01"                => :bad_member
+  `" m,n",salary,2020-01-01,,1,2020-01-01`            => :bad_member
+  "m\tn,salary,2020-01-01,,1,2020-01-01"              => :bad_member
+  "m,bonus,2020-01-01,,1,2020-01-01"                  => :bad_field
+  "m,salary,2021-02-29,,1,2020-01-01"                 => :bad_from
+  "m,salary,2020-01-01,2020-1-2,1,2020-01-01"         => :bad_to
+  "m,salary,2020-01-02,2020-01-01,1,2020-01-01"       => :backward
+  "m,hours,2020-01-01,,full,2020-01-01"               => :bad_number
+  "m,membership,2020-01-01,,,2020-01-01"              => :bad_label
+  "m,salary,2020-01-01,,1,2020-01-01T09:30:00"        => :bad_recorded
+  "m,salary,2020-01-01,,,2020-01-01"                  => :bad_number
+  "m,Withdraw,2020-01-01,,hours,2020-01-01"           => :bad_field
+  "m,withdraw,2020-01-01,,,2020-01-01"                => :bad_withdrawal
+  "m,withdraw,2020-01-01,,Hours,2020-01-01"           => :bad_withdrawal
+  "m,withdraw,2020-01-01,,withdraw,2020-01-01"        => :bad_withdrawal
+  "m ,withdraw,2020-01-01,,hours,2020-01-01"          => :bad_member
+  "m,withdraw,2020-01-02,2020-01-01,hours,2020-01-01" => :backward
+  "m,withdraw,2020-01-01,,hours,"                     => :bad_recorded
 }
 
 test "equal numbers have equal bytes" {

@@ -13,8 +13,18 @@ pub const no_day = open_end + 1
 // In a heap, `value_head` is the value's first eight bytes, which settle most ties.
 pub data Candidate { position: Int, recorded: Int, stop: Int, value_head: u64 = 0 }
 
-// These hold positions. A dispute's are those of its lowest value and its highest.
+// These hold positions. A dispute's are those of its lowest value and its highest. A field is
+// withdrawn if it's settled by a withdrawal.
 pub type Verdict = missing | settled(Int) | disputed(Int, Int)
+
+// Whether the field has a value or a conflict, which puts the day in a period.
+pub inline fn Verdict.is_covering(self, packed: [u8]) -> Bool {
+  match self {
+    :missing => false
+    :settled(winner) => not records.is_withdrawal(packed, winner)
+    :disputed(_, _) => true
+  }
+}
 
 pub spec fn Verdict.is_in(self, packed: [u8]) -> Bool {
   match self {

@@ -87,7 +87,12 @@ fn summary(counts: Counts) -> Text {
   gaps = counts.gaps.with_noun("gap", "gaps")
   missing = counts.missing.with_noun("missing value", "missing values")
   conflicts = counts.conflicts.with_noun("conflict", "conflicts")
-  "{periods}, {gaps}, {missing}, {conflicts}"
+  withdrawn = optional_count(counts.withdrawn, "withdrawn value", "withdrawn values")
+  "{periods}, {gaps}, {missing}, {conflicts}{withdrawn}"
+}
+
+fn optional_count(count: Int, one: Str, many: Str) -> Text {
+  if count == 0 { "" } else { ", {count.with_noun(one, many)}" }
 }
 
 fn main() -> u8 { main_with(least_memory) }

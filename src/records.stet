@@ -293,6 +293,10 @@ pub inline fn Record.source(self, packed: [u8]) -> Source {
 
 pub inline fn Record.value_size(self) -> Int { @text_size - @member_size }
 
+pub inline fn is_withdrawal(packed: [u8], position: Int) -> Bool {
+  Record.at(packed, position).value_size() == 0
+}
+
 // These two return where their text ends in `row`, and may change the 16 bytes after it.
 pub inline fn Record.put_member(self, packed: [u8], edit row: [u8], at: Int) -> Int {
   buffer.put<16>(edit row, at, packed, @member_at, @member_size)

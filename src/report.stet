@@ -21,7 +21,7 @@ pub const issues_header =
 // What a period shows for one field. A value is known by the position of a record that has it.
 pub type Cell = blank | value(Int) | conflict
 
-// What's known of a member on some days. `:outside` is before the member's first entry.
+// What's known of a member on some days. `:outside` is before the member's first period.
 pub type Period = outside | gap | covered([Cell; 3])
 
 // For proofs, what one timeline's rows have said so far. Only the methods that write a row add one.
@@ -52,13 +52,20 @@ pub spec fn finding_of(field: Field, state: Verdict?, packed: [u8]) -> Finding {
   if state is some(verdict) { :field(field, verdict.meaning(packed)) } else { :uncovered }
 }
 
-pub data Counts { periods: Int = 0, gaps: Int = 0, missing: Int = 0, conflicts: Int = 0 }
+pub data Counts {
+  periods: Int = 0,
+  gaps: Int = 0,
+  missing: Int = 0,
+  conflicts: Int = 0,
+  withdrawn: Int = 0,
+}
 
 pub fn Counts.add(edit self, more: Counts) {
   @periods += more.periods
   @gaps += more.gaps
   @missing += more.missing
   @conflicts += more.conflicts
+  @withdrawn += more.withdrawn
 }
 
 // Room for all of a row but its member, values and file names, and for the stray bytes after it.
@@ -165,7 +172,7 @@ fn add_conflict_names(edit out: Buffer, cells: [Cell; 3]) {
   }
 }
 
-// A verdict of none is for days that no entry covers, which `add_period` reports.
+// A verdict of none is for days outside a period, which `add_period` reports.
 pub inline fn Report.add_verdict(
   edit self,
   member: Int,
@@ -199,14 +206,15 @@ inline fn Report.add_source(
 ) {
   record = Record.at(packed, winner)
   (name, line) = origins.find(record.source(packed))
-  if record.member_size <= 16 and 0 <= record.value_size() <= 16 and name.size <= name_block_bytes {
+  if record.member_size <= 16 and 0 < record.value_size() <= 16 and name.size <= name_block_bytes {
     add_source_row(edit @sources, 32 + name_block_bytes, record, days, packed, name, line)
   } else {
-    @add_long_source(winner, days, packed, origins)
+    @add_unusual_source(winner, days, packed, origins)
   }
 }
 
-fn Report.add_long_source(
+// The same for a long row, or a withdrawal's.
+fn Report.add_unusual_source(
   edit self,
   winner: Int,
   days: (Int, Int),
@@ -216,6 +224,7 @@ fn Report.add_long_source(
   record = Record.at(packed, winner)
   (name, line) = origins.find(record.source(packed))
   add_source_row(edit @sources, record.text_size + name.size, record, days, packed, name, line)
+  if records.is_withdrawal(packed, winner) { @counts.withdrawn += 1 }
 }
 
 inline fn add_source_row(

@@ -10,7 +10,7 @@ import ./timeline { Timeline }
 
 part proofs/compact, proofs/sweep
 
-// One field of the current member. Its verdict is none on days that no entry of any field covers.
+// One field of the current member. Outside a period, its verdict is none unless it's withdrawn.
 // `due` is the day of its next point that hasn't been judged. `cell` keeps its position for as long
 // as the value is the same, so that periods with equal values are equal.
 type Track {
@@ -227,8 +227,8 @@ inline fn Track.start(edit self, today: Int, candidate: Candidate, packed: [u8])
   }
 }
 
-// Starts the entry and closes the day at once, if it follows the field's only one. Otherwise this
-// changes nothing, and returns false.
+// Starts the entry and closes the day at once, if it follows the field's only one and can't begin
+// or end a gap. Otherwise this changes nothing, and returns false.
 inline fn Sweep.hand_over(
   edit self,
   field: Field,
@@ -240,6 +240,10 @@ inline fn Sweep.hand_over(
   spec fact = fact_at(packed, candidate.position)
   proved require @is_sound(packed), @can_start(field, candidate, packed)
   claim @is_sound(packed) and @entries == old @entries + if result { [fact] } else { [] }
+
+  if @periods.state is not :covered(_) or records.is_withdrawal(packed, candidate.position) {
+    return false
+  }
 
   proof field_is_sound(self, field, packed)
   prove @tracks[Int(field)].is_judged(@is_covered(), @today, packed)
@@ -314,9 +318,9 @@ simd fn Sweep.close_day(edit self, packed: [u8], origins: Origins, edit out: Rep
   // This has a bit for each field whose verdict may change.
   var to_judge = @move_due_fields(packed)
 
-  is_covered = @next_due() != no_day
+  is_covered = @covers_today(to_judge, packed)
   is_turn = is_covered != (@periods.state is :covered(_))
-  if is_turn { to_judge = 0b111 }
+  if is_turn { to_judge |= @empty_fields() }
   has_new_cell = @judge_fields(to_judge, is_covered, packed, origins, edit out)
   if is_turn or has_new_cell { @begin_period(is_covered, packed, edit out) }
 }
@@ -335,7 +339,7 @@ inline fn Sweep.move_due_fields(edit self, packed: [u8]) -> u32 {
   salary = @tracks[0].move_to(@today, :salary, @entries, packed)
   hours = @tracks[1].move_to(@today, :hours, @entries, packed)
   membership = @tracks[2].move_to(@today, :membership, @entries, packed)
-  u32(salary) | (u32(hours) << 1) | (u32(membership) << 2)
+  bits_of(salary, hours, membership)
 }
 
 // Returns whether the track was due. The field and the member's entries are only for the proof.
@@ -354,6 +358,26 @@ inline fn Track.move_to(
   if @due != today { return false }
   @due = @held.move_to(today, packed)
   true
+}
+
+// Whether any field has a value or a conflict. Those with a bit in `moved` have yet to be judged.
+inline fn Sweep.covers_today(self, moved: u32, packed: [u8]) -> Bool {
+  @tracks[2].covers_today(moved & 4 != 0, packed)
+    or @tracks[1].covers_today(moved & 2 != 0, packed)
+    or @tracks[0].covers_today(moved & 1 != 0, packed)
+}
+
+inline fn Track.covers_today(self, has_moved: Bool, packed: [u8]) -> Bool {
+  if has_moved { @held.verdict(packed).is_covering(packed) } else { @cell is not :blank }
+}
+
+// Returns a bit for each field with nothing in force. Those are missing only inside a period.
+inline fn Sweep.empty_fields(self) -> u32 {
+  bits_of(@tracks[0].due == no_day, @tracks[1].due == no_day, @tracks[2].due == no_day)
+}
+
+inline fn bits_of(salary: Bool, hours: Bool, membership: Bool) -> u32 {
+  u32(salary) | (u32(hours) << 1) | (u32(membership) << 2)
 }
 
 // Judges each field that has a bit, and returns whether that changes any cell.
@@ -379,7 +403,8 @@ inline fn Sweep.judge_fields(
 
     field = take_field(edit left)
     proof field_is_sound(self, field, packed)
-    verdict: Verdict? = if is_covered { @tracks[Int(field)].held.verdict(packed) } else { none }
+    held = @tracks[Int(field)].held.verdict(packed)
+    verdict: Verdict? = if is_covered or held is not :missing { held } else { none }
     if @judge(field, verdict, packed, origins, edit out) { has_new_cell = true }
   }
 
@@ -451,7 +476,7 @@ inline fn Track.show(edit self, verdict: Verdict, packed: [u8]) -> Bool {
   cell: Cell = match verdict {
     :settled(winner) => {
       if @cell is :value(shown) and records.have_same_value(packed, shown, winner) { return false }
-      :value(winner)
+      if records.is_withdrawal(packed, winner) { :blank } else { :value(winner) }
     }
     :missing => :blank
     :disputed(_, _) => :conflict

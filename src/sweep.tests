@@ -75,6 +75,40 @@ test "a tie that disagrees has no value until a later entry settles it" {
   expect out.counts.conflicts == 1
 }
 
+test "a withdrawal hides older values and conflicts, and holds again after a later entry" {
+  out = sweep_rows([
+    "m,salary,2020-01-01,,100,2020-01-01",
+    "m,salary,2020-02-01,,200,2020-01-01",
+    "m,withdraw,2020-02-01,,salary,2021-01-01",
+    "m,salary,2020-04-01,2020-04-30,300,2022-01-01",
+  ])
+  expect out.periods.contents().utf8_lossy().lines()
+    == ["m,2020-01-01,2020-01-31,100,,,", "m,2020-04-01,2020-04-30,300,,,"]
+  expect out.sources.contents().utf8_lossy().lines() == [
+    "m,2020-01-01,2020-01-31,salary,100,f,1",
+    "m,2020-02-01,2020-03-31,salary,,f,3",
+    "m,2020-04-01,2020-04-30,salary,300,f,4",
+    "m,2020-05-01,,salary,,f,3",
+  ]
+  expect out.counts == report.Counts { periods: 2, gaps: 1, missing: 4, withdrawn: 2 }
+}
+
+test "a gap is one row, however entries, withdrawals and empty days follow one another" {
+  out = sweep_rows([
+    "m,withdraw,0000-01-01,2020-01-01,hours,2020-01-01",
+    "m,hours,2020-01-02,2020-01-02,8,2020-01-01",
+    "m,withdraw,2020-01-03,2020-01-03,hours,2020-01-01",
+    "m,withdraw,2020-01-05,2020-01-05,hours,2020-01-01",
+    "m,hours,2020-01-06,2020-01-06,8,2020-01-01",
+    "m,withdraw,2020-01-07,9999-12-30,hours,2020-01-01",
+    "m,withdraw,9999-12-31,,hours,2020-01-01",
+  ])
+  expect out.periods.contents().utf8_lossy().lines()
+    == ["m,2020-01-02,2020-01-02,,8,,", "m,2020-01-06,2020-01-06,,8,,"]
+  expect out.issues.contents().contains("m,2020-01-03,2020-01-05,gap,,,,,,,\n")
+  expect out.counts == report.Counts { periods: 2, gaps: 1, missing: 4, withdrawn: 5 }
+}
+
 test "members and values of any length are told apart by their last byte, and written whole" {
   stem = "x".repeat(each(14, 15, 16, 31, 32, 300))
   (a, b) = ("{stem}a", "{stem}b")
