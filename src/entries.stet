@@ -33,6 +33,14 @@ pub data Entry {
   recorded: Int,  // Microseconds from 1970.
 } where start < stop
 
+// What one row says: an entry for each of its `fields`. Only a withdrawal can have several.
+pub data Change { member: [u8], fields: [Field], start: Day, stop: Day, value: [u8], recorded: Int }
+  where start < stop
+
+pub fn Change.entry(self, field: Field) -> Entry {
+  Entry { member: @member, field, start: @start, stop: @stop, value: @value, recorded: @recorded }
+}
+
 pub table Problem  | message: Str {
   bad_header       | "the header needs each of member, field, from, to, value and recorded once"
   bare_return      | "lines have to end in LF or CR LF"
@@ -46,7 +54,7 @@ pub table Problem  | message: Str {
   backward         | "to is before from"
   bad_number       | "value has to be a number such as 1250 or 37.5"
   bad_label        | "value can't be empty, have control characters, or begin or end with a space"
-  bad_withdrawal   | "a withdrawal's value has to be salary, hours or membership"
+  bad_withdrawal   | "a withdrawal's value has to be salary, hours, membership or all"
   bad_recorded     | "recorded has to be a date, or a time such as 2020-01-31T09:30:00Z"
   no_break_space   | "a member or a membership can't begin or end with a no-break space (U+00A0)"
   zero_width_space | "a member or a membership can't begin or end with a zero-width space (U+200B)"
@@ -103,7 +111,7 @@ fn column(names: [[u8]], name: [u8]) -> Size {
 }
 
 // `spans` is scratch space, which saves an allocation for each row.
-pub fn Layout.read_row(self, line: [u8], edit spans: List<cells.Span>) -> Entry {
+pub fn Layout.read_row(self, line: [u8], edit spans: List<cells.Span>) -> Change {
   cells.split(line, edit spans) catch _ { fail Problem.bad_quote }
   if spans.size != @width { fail Problem.wrong_cell_count }
 
@@ -115,9 +123,9 @@ pub fn Layout.read_row(self, line: [u8], edit spans: List<cells.Span>) -> Entry 
   stop = if to.is_empty() { open_end } else { 1 + (parse_day(to) else fail Problem.bad_to) }
   if stop <= start { fail Problem.backward }
 
-  (field, value) = parse_change(kind, cell(line, spans[@value]))
+  (fields, value) = parse_value_cell(kind, cell(line, spans[@value]))
   recorded = parse_recorded(cell(line, spans[@recorded])) else fail Problem.bad_recorded
-  Entry { member, field, start, stop, value, recorded }
+  Change { member, fields, start, stop, value, recorded }
 }
 
 fn cell(line: [u8], span: cells.Span) -> [u8] { line[span.start..span.end] }
@@ -129,14 +137,16 @@ fn parse_kind(text: [u8]) -> Kind? {
   if text == "withdraw" { :withdrawal } else { :entry(try parse_field(text)) }
 }
 
-// Reads a row's `value` cell, and returns the field that the row is for and the value that it
-// gives.
-fn parse_change(kind: Kind, text: [u8]) -> (Field, [u8]) {
+// Returns the fields that the row is for, and the value that it gives.
+fn parse_value_cell(kind: Kind, text: [u8]) -> ([Field], [u8]) {
   match kind {
-    :entry(field) => (field, parse_value(field, text))
-    :withdrawal => (parse_field(text) else fail Problem.bad_withdrawal, "")
+    :entry(field) => (only(field), parse_value(field, text))
+    :withdrawal if text == "all" => (Field.all, "")
+    :withdrawal => (only(parse_field(text) else fail Problem.bad_withdrawal), "")
   }
 }
+
+fn only(field: Field) -> [Field] { Field.all[Int(field)..][..1] }
 
 pub fn parse_field(text: [u8]) -> Field? {
   Field.all.first_where(field => field.name.bytes == text)

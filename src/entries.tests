@@ -1,6 +1,14 @@
-fn entry_of(row: Str, header: Str = "member,field,from,to,value,recorded") -> Entry {
+const usual_header = "member,field,from,to,value,recorded"
+
+fn entries_of(row: Str, header: Str = usual_header) -> List<Entry> {
   var spans = List<cells.Span>()
-  Layout.of_header(header).read_row(row, edit spans)
+  change = Layout.of_header(header).read_row(row, edit spans)
+  change.fields.map(field => change.entry(field))
+}
+
+fn entry_of(row: Str, header: Str = usual_header) -> Entry {
+  [entry] = entries_of(row, header) else panic("the row is for one field")
+  entry
 }
 
 test "columns are found by name, and the last day is included" {
@@ -23,6 +31,17 @@ test "an entry with no end lasts to the end of the calendar" {
 test "the same instant is equally recent however it's written" {
   recorded = each("1970-01-02", "1970-01-02T00:00:00.000Z", "1970-01-01 23:00:00-01:00")
   expect entry_of("m,salary,2020-01-01,,1,{recorded}").recorded == 86_400_000_000
+}
+
+test "a withdrawal gives an empty value to the field that it names, or to all three" {
+  named = Field.all.map(field => {
+    Entry { member: "m", field, start: 1, stop: 3, value: "", recorded: 0 }
+  })
+
+  expect entries_of("m,withdraw,1970-01-02,1970-01-03,all,1970-01-01") == named
+  for entry in named {
+    expect entry_of("m,withdraw,1970-01-02,1970-01-03,{entry.field},1970-01-01") == entry
+  }
 }
 
 test "a header needs each column once" {

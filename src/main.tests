@@ -205,6 +205,137 @@ test "but one is kept inside a name, and passed over in an ignored column" with 
   })
 }
 
+// Ann's entries have no end.
+const ann = [
+  "ann,salary,2020-01-01,,50000,2020-01-05",
+  "ann,hours,2020-01-01,,40,2020-01-05",
+  "ann,membership,2020-01-01,,active,2020-01-05",
+]
+
+fn write_rows(name: Str, rows: [Str]) { write_file(name, "{header}{rows.join("\n")}\n") }
+
+// Runs the command on Ann's entries in ann.csv, and these rows in fix.csv.
+fn run_fix(rows: [Str], names: Str = "ann.csv fix.csv") -> CommandResult {
+  write_rows("ann.csv", ann)
+  write_rows("fix.csv", rows)
+  run_command("{names} -o out --memory {each("1", "1G")}")
+}
+
+test "a withdrawal of all fields ends a leaver's period" with scenarios {
+  with_tool(() => {
+    expect run_fix(["ann,withdraw,2021-07-01,,all,2021-07-05"]) == CommandResult {
+      stdout: "1 period, 0 gaps, 0 missing values, 0 conflicts, 3 withdrawn values\n",
+    }
+
+    expect rows_of("periods.csv") == ["ann,2020-01-01,2021-06-30,50000,40,active,"]
+    expect rows_of("sources.csv") == [
+      "ann,2020-01-01,2021-06-30,salary,50000,ann.csv,2",
+      "ann,2020-01-01,2021-06-30,hours,40,ann.csv,3",
+      "ann,2020-01-01,2021-06-30,membership,active,ann.csv,4",
+      "ann,2021-07-01,,salary,,fix.csv,2",
+      "ann,2021-07-01,,hours,,fix.csv,2",
+      "ann,2021-07-01,,membership,,fix.csv,2",
+    ]
+    expect rows_of("issues.csv") == []
+  })
+}
+
+test "a leaver can rejoin, and a field that stays withdrawn keeps its one row" with scenarios {
+  fix = [
+    "ann,salary,2022-03-01,2022-12-31,55000,2022-03-05",
+    "ann,membership,2022-03-01,2022-12-31,active,2022-03-05",
+    "ann,withdraw,2021-07-01,,all,2021-07-05",
+  ]
+  with_tool(() => {
+    expect run_fix(fix, "fix.csv ann.csv") == CommandResult {
+      stdout: "2 periods, 1 gap, 0 missing values, 0 conflicts, 5 withdrawn values\n",
+    }
+
+    expect rows_of("periods.csv")
+      == ["ann,2020-01-01,2021-06-30,50000,40,active,", "ann,2022-03-01,2022-12-31,55000,,active,"]
+    expect rows_of("sources.csv").has("ann,2021-07-01,,hours,,fix.csv,4")
+    expect rows_of("issues.csv") == ["ann,2021-07-01,2022-02-28,gap,,,,,,,"]
+  })
+}
+
+test "a withdrawal conflicts with an entry that's as recent, but not with its like" with scenarios {
+  fix = [
+    "ann,withdraw,2021-01-01,2021-03-31,salary,2021-07-05",
+    "ann,salary,2021-03-01,2021-04-30,52000,2021-07-05T01:00:00+01:00",
+    `"ann","withdraw",2021-02-01,2021-03-31,"salary",2021-07-05`,
+  ]
+  with_tool(() => {
+    expect run_fix(fix) == CommandResult {
+      exit_code: 1,
+      stdout: "5 periods, 0 gaps, 0 missing values, 1 conflict, 1 withdrawn value\n",
+    }
+
+    expect rows_of("sources.csv").has("ann,2021-01-01,2021-02-28,salary,,fix.csv,2")
+    expect rows_of("issues.csv")
+      == ["ann,2021-03-01,2021-03-31,conflict,salary,,fix.csv,2,52000,fix.csv,3"]
+  })
+}
+
+test "a period isn't split where a field goes from missing to withdrawn" with scenarios {
+  fix = [
+    "ann,salary,2020-01-01,2020-12-31,50000,2020-01-05",
+    "ann,membership,2020-01-01,2020-12-31,active,2020-01-05",
+    "ann,hours,2020-04-01,2020-06-30,40,2020-04-05",
+    "ann,hours,2020-04-01,2020-06-30,30,2020-05-05",
+    "ann,withdraw,2020-04-01,2020-06-30,hours,2020-08-01",
+  ]
+  with_tool(() => {
+    expect run_fix(fix, "fix.csv") == CommandResult {
+      stdout: "1 period, 0 gaps, 2 missing values, 0 conflicts, 1 withdrawn value\n",
+    }
+
+    expect rows_of("issues.csv") == [
+      "ann,2020-01-01,2020-03-31,missing,hours,,,,,,",
+      "ann,2020-07-01,2020-12-31,missing,hours,,,,,,",
+    ]
+  })
+}
+
+test "a withdrawal of nothing is listed, and makes no gap" with scenarios {
+  fix = [
+    "ann,withdraw,2018-01-01,2018-12-31,salary,2023-01-05",
+    "ann,salary,2020-01-01,2020-12-31,50000,2020-01-05",
+    "ann,withdraw,2022-01-01,2022-12-31,hours,2023-01-05",
+  ]
+  with_tool(() => {
+    expect run_fix(fix, "fix.csv") == CommandResult {
+      stdout: "1 period, 0 gaps, 2 missing values, 0 conflicts, 2 withdrawn values\n",
+    }
+
+    expect rows_of("sources.csv") == [
+      "ann,2018-01-01,2018-12-31,salary,,fix.csv,2",
+      "ann,2020-01-01,2020-12-31,salary,50000,fix.csv,3",
+      "ann,2022-01-01,2022-12-31,hours,,fix.csv,4",
+    ]
+  })
+}
+
+test "an older withdrawal takes nothing, and nor does a membership of that name" with scenarios {
+  fix = [
+    "ann,withdraw,2020-06-01,,all,2020-01-04T23:59:59Z",
+    "ann,membership,2022-01-01,,withdraw,2022-01-05",
+  ]
+  with_tool(() => {
+    expect run_fix(fix)
+      == CommandResult { stdout: "2 periods, 0 gaps, 0 missing values, 0 conflicts\n" }
+    expect rows_of("periods.csv")
+      == ["ann,2020-01-01,2021-12-31,50000,40,active,", "ann,2022-01-01,,50000,40,withdraw,"]
+  })
+}
+
+test "a withdrawal has to name a field" with scenarios {
+  fix = ["ann,withdraw,2021-07-01,,hours,2021-07-05", "ann,withdraw,2021-07-01,,50000,2021-07-05"]
+  with_tool(() => {
+    expect run_fix(fix)
+      == refusal("fix.csv:3: a withdrawal's value has to be salary, hours, membership or all")
+  })
+}
+
 // From a run for each line and many rounds of merging, up to one run for each file.
 table Allowance | size: Str {
   least         | "1"

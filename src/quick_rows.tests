@@ -18,8 +18,8 @@ fn is_packed(header: Str, line: [u8], ending: Str = "\n") -> Bool {
 
   (whole, _) = text.cut('\n')
   var spans = List<cells.Span>(), expected = Buffer.new()
-  entry = layout.read_row(whole.strip_suffix("\r") else whole, edit spans)
-  records.add(edit expected, entry, first)
+  change = layout.read_row(whole.strip_suffix("\r") else whole, edit spans)
+  records.add_change(edit expected, change, first)
   expect packed.contents() == expected.contents()
   expect end == whole.size + 1 and source.line == first.line + 1
   true
@@ -54,10 +54,10 @@ test "no change to one byte of them is misread" {
 // Good and bad cells, between bars. The first is always good.
 table samples(column: Column) -> Str {
   :member   => `m|M04718263|seventeen-letters|0123456789abcdef0123456789abcdef|"a,b"| m|m |`
-  :field    => "salary|hours|membership|membership|hour|salary2|"
+  :field    => "salary|hours|membership|membership|hour|salary2|withdraw|"
   :from     => "2020-02-29|0000-01-01|1900-01-01|2099-12-31|2100-02-29|2020-13-01|2020-01-00|"
   :to       => "|9999-12-31|2020-02-29|2020-02-28|2099-12-31|2020-04-31|2020-04-300|x"
-  :value    => "10|0|00|01|0.0|10.10|10.00|123456789012345.670|1000000000000000000000000000000.0|.5|5.|1.2.3|a|a |"
+  :value    => "10|0|00|01|0.0|10.10|10.00|123456789012345.670|1000000000000000000000000000000.0|.5|5.|1.2.3|a|a |all|"
   :recorded => "2020-01-01|2020-01-01T24:00:00Z|2016-12-31T23:59:60Z|1960-01-01T01:02:03Z|2020-01-01 01:02:03z|2020-01-01T01:02:03|"
   :ignored  => `|note|"a,b"|a"b|a note that goes on for more than one window`
 }

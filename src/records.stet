@@ -12,7 +12,7 @@
 // So 16 bytes can be loaded from anywhere in a member or a value, without leaving the record.
 import masks
 import ./buffer { Buffer }
-import ./entries { Day, Entry, Field, Source, earliest_day, open_end }
+import ./entries { Change, Day, Entry, Field, Source, earliest_day, open_end }
 import ./rules { Fact }
 
 part proofs/records
@@ -51,6 +51,10 @@ pub fn add(edit packed: Buffer, entry: Entry, source: Source) {
 
   head = head_of(entry.field, entry.start, entry.stop)
   add_parts(edit packed, head, entry.member, entry.value, entry.recorded, source)
+}
+
+pub fn add_change(edit packed: Buffer, change: Change, source: Source) {
+  for field in change.fields { add(edit packed, change.entry(field), source) }
 }
 
 fn add_parts(
