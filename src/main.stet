@@ -21,7 +21,8 @@ const least_memory = 4 << 20
 
 // Lines up dated salaries, hours and memberships into one history for each member.
 // Each FILE is CSV with the columns member, field, from, to, value and recorded.
-// Exits with 1 if the result has conflicts, and with 2 if there's no new result.
+// Exits with 1 if the result has conflicts or unmatched members, and with 2 if there's no new
+// result.
 data Options {
   files: Files,
   out: cli.File,  // the folder for periods.csv, sources.csv and issues.csv
@@ -88,7 +89,8 @@ fn summary(counts: Counts) -> Text {
   missing = counts.missing.with_noun("missing value", "missing values")
   conflicts = counts.conflicts.with_noun("conflict", "conflicts")
   withdrawn = optional_count(counts.withdrawn, "withdrawn value", "withdrawn values")
-  "{periods}, {gaps}, {missing}, {conflicts}{withdrawn}"
+  unmatched = optional_count(counts.unmatched, "unmatched member", "unmatched members")
+  "{periods}, {gaps}, {missing}, {conflicts}{withdrawn}{unmatched}"
 }
 
 fn optional_count(count: Int, one: Str, many: Str) -> Text {
@@ -114,5 +116,5 @@ fn main_with(least_bytes: Size) -> u8 {
   }
 
   Console.print(summary(counts))
-  if counts.conflicts > 0 { 1 } else { 0 }
+  if counts.conflicts > 0 or counts.unmatched > 0 { 1 } else { 0 }
 }

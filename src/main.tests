@@ -328,6 +328,44 @@ test "an older withdrawal takes nothing, and nor does a membership of that name"
   })
 }
 
+test "a mistyped member is flagged, and one who is wholly withdrawn isn't" with scenarios {
+  fix = [
+    "anm,withdraw,2021-07-01,,all,2021-07-05",
+    "bob,withdraw,2020-01-01,2020-01-31,salary,2021-07-05",
+    "bob,withdraw,2020-03-01,2020-03-31,salary,2021-07-05",
+  ]
+  bob = [
+    "bob,salary,2020-01-01,2020-01-31,30000,2020-02-01",
+    "bob,salary,2020-03-01,2020-03-31,30000,2020-04-01",
+  ]
+  with_tool(() => {
+    write_rows("bob.csv", bob)
+    expect run_fix(fix, "ann.csv bob.csv fix.csv") == CommandResult {
+      exit_code: 1,
+      stdout: "1 period, 0 gaps, 0 missing values, 0 conflicts, 5 withdrawn values, 1 unmatched member\n",
+    }
+
+    expect rows_of("periods.csv") == ["ann,2020-01-01,,50000,40,active,"]
+    expect rows_of("issues.csv") == ["anm,2021-07-01,,unmatched,,,fix.csv,2,,,"]
+  })
+}
+
+test "an unmatched row spans the withdrawals, and names the first even if it lost" with scenarios {
+  fix = [
+    "zed,withdraw,2021-03-01,2021-03-31,hours,2021-07-05",
+    "zed,withdraw,2021-02-01,2021-12-31,hours,2021-07-06",
+    "zed,withdraw,2020-01-01,2020-01-31,salary,2021-07-05",
+    "al,withdraw,2020-01-01,2020-01-01,salary,2021-07-05",
+  ]
+  with_tool(() => {
+    expect run_fix(fix).stdout.ends_with(", 3 withdrawn values, 2 unmatched members\n")
+    expect rows_of("issues.csv") == [
+      "al,2020-01-01,2020-01-01,unmatched,,,fix.csv,5,,,",
+      "zed,2020-01-01,2021-12-31,unmatched,,,fix.csv,2,,,",
+    ]
+  })
+}
+
 test "a withdrawal has to name a field" with scenarios {
   fix = ["ann,withdraw,2021-07-01,,hours,2021-07-05", "ann,withdraw,2021-07-01,,50000,2021-07-05"]
   with_tool(() => {

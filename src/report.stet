@@ -8,6 +8,7 @@ import ./digits
 import ./entries { Field, Place, Source, open_end }
 import ./history { Finding, Row }
 import ./in_force { Verdict }
+import ./matching { Withdrawals }
 import ./records { Record, fact_at, is_whole }
 import ./rules { Content }
 import ./timeline { Stretch }
@@ -58,6 +59,7 @@ pub data Counts {
   missing: Int = 0,
   conflicts: Int = 0,
   withdrawn: Int = 0,
+  unmatched: Int = 0,
 }
 
 pub fn Counts.add(edit self, more: Counts) {
@@ -66,6 +68,7 @@ pub fn Counts.add(edit self, more: Counts) {
   @missing += more.missing
   @conflicts += more.conflicts
   @withdrawn += more.withdrawn
+  @unmatched += more.unmatched
 }
 
 // Room for all of a row but its member, values and file names, and for the stray bytes after it.
@@ -269,14 +272,25 @@ fn Report.add_conflict(
     rival = Record.at(packed, position)
     @issues.push(',')
     add_value(edit @issues, rival, packed)
-    (name, line) = origins.find(rival.source(packed))
-    edit room = @issues.room(row_bytes + name.size)
-    size = put_place(edit room, 0, name, line)
-    @issues.keep(size)
+    add_place(edit @issues, rival.source(packed), origins)
   }
 
   @issues.push('\n')
   @counts.conflicts += 1
+}
+
+pub fn Report.add_unmatched(
+  edit self,
+  member: Int,
+  withdrawals: Withdrawals,
+  packed: [u8],
+  origins: Origins,
+) {
+  begin_row(edit @issues, member, (withdrawals.start, withdrawals.stop), packed)
+  @issues.add("unmatched,,")
+  add_place(edit @issues, withdrawals.first, origins)
+  @issues.add(",,,\n")
+  @counts.unmatched += 1
 }
 
 inline fn begin_row(edit out: Buffer, member: Int, days: (Int, Int), packed: [u8]) {
@@ -289,6 +303,13 @@ inline fn begin_row(edit out: Buffer, member: Int, days: (Int, Int), packed: [u8
 inline fn add_value(edit out: Buffer, record: Record, packed: [u8]) {
   edit room = out.room(row_bytes + record.value_size())
   size = record.put_value(packed, edit room, 0)
+  out.keep(size)
+}
+
+inline fn add_place(edit out: Buffer, source: Source, origins: Origins) {
+  (name, line) = origins.find(source)
+  edit room = out.room(row_bytes + name.size)
+  size = put_place(edit room, 0, name, line)
   out.keep(size)
 }
 

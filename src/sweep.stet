@@ -3,6 +3,7 @@
 import ./entries { Field }
 import ./history { Finding, Row, is_history_so_far, is_whole_history, of_field }
 import ./in_force { Candidate, InForce, Verdict, no_day }
+import ./matching { Matching }
 import ./records { Move, Record, are_in_order, fact_at, facts_at, is_whole, is_within }
 import ./report { Cell, Origins, Period, Report, Reported }
 import ./rules { Fact, Ruling }
@@ -30,6 +31,7 @@ pub type Sweep {
   today: Int = 0,
   tracks: [Track; 3] = [Track {}, Track {}, Track {}],
   periods: Timeline<Period> = Timeline.new(0, :outside),
+  matching: Matching = :no_records,
   period_rows: Reported = proof_only([]),
   entries: ProofOnly<List<Fact>> = proof_only([]),
   earlier: ProofOnly<List<Fact>> = proof_only([]),
@@ -176,6 +178,7 @@ inline fn Sweep.add_record(
   while @next_due() < start { @close_day(packed, origins, edit out) }
 
   @skip_to(start, packed)
+  @matching.add(position, packed)
 
   // On most days, all that happens is that one entry follows another. That needs no `close_day`.
   candidate = Candidate { position, recorded: record.recorded(packed), stop: record.stop() }
@@ -271,6 +274,10 @@ pub simd fn Sweep.finish_member(edit self, packed: [u8], origins: Origins, edit 
 
   while @next_due() < no_day { @close_day(packed, origins, edit out) }
 
+  if @member is some(member) and @matching is :unmatched(withdrawals) {
+    out.add_unmatched(member, withdrawals, packed, origins)
+  }
+
   @member = none
   proof sweep_ends(self, packed)
 }
@@ -296,6 +303,7 @@ fn Sweep.begin_member(edit self, position: Int, first_day: Int) {
   @member = position
   @today = first_day
   @periods = Timeline.new(first_day - 1, :outside)
+  @matching = :no_records
   @earlier = proof_only(@earlier + @entries)
   @entries = proof_only([])
   @period_rows = proof_only([])
