@@ -384,7 +384,7 @@ table Allowance | size: Str {
 
 fn expect_like_model(files: [[model.Row]], memory: Allowance) {
   expected = model.expected(files)
-  has_conflict = expected.issues.any(row => row.contains(",conflict,"))
+  is_flagged = expected.issues.any(row => row.contains(",conflict,") or row.contains(",unmatched,"))
   with_tool(() => {
     var arguments = "--out out --memory {memory.size}"
     for i, rows in files {
@@ -392,7 +392,8 @@ fn expect_like_model(files: [[model.Row]], memory: Allowance) {
       arguments += " {i}.csv"
     }
 
-    expect run_command(arguments).exit_code == Int(has_conflict)
+    expect run_command(arguments)
+      == CommandResult { exit_code: Int(is_flagged), stdout: expected.summary() }
     expect rows_of("periods.csv") == expected.periods
     expect rows_of("sources.csv") == expected.sources
     expect rows_of("issues.csv") == expected.issues
@@ -421,6 +422,24 @@ fn random_rows(count: Size, seed: u64) -> List<model.Row> {
 
 test "so is that of crowded histories" (count: u8, seed: u64, memory: Allowance) with scenarios {
   expect_like_model([random_rows(count, seed), random_rows(30, ~seed)], memory)
+}
+
+type Eighths = Int where 1 <= it <= 8
+
+test "and that of histories with a few withdrawals, or many" (
+  count: u8,
+  share: Eighths,
+  seed: u64,
+  memory: Allowance,
+) with scenarios {
+  var rng = random.new(~seed), rows = random_rows(4 + count / 2, seed)
+  for edit row in rows {
+    if rng.below(8) < share {
+      row.action = if rng.below(3) > 0 { :withdraw } else { :withdraw_all }
+    }
+  }
+
+  expect_like_model([rows[..rows.size / 2], rows[rows.size / 2..]], memory)
 }
 
 test "a file whose lines end in CR alone isn't taken for an empty one" with scenarios {

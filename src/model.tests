@@ -9,6 +9,7 @@ pub table Member | cell: Str {
 }
 
 pub type Kind = salary | hours | membership
+pub type Action = enter | withdraw | withdraw_all
 
 // `number` is how `written` is shown as a salary or as hours.
 pub table Value | written: Str            | number: Str {
@@ -41,6 +42,7 @@ pub data Row {
   extra_days: Extra,
   value: Value,
   recorded: Recorded,
+  action: Action = :enter,
 }
 
 // The last of the dates stands for every day from then on.
@@ -51,36 +53,42 @@ fn last_date(day: Int) -> Str {
 pub fn file_text(rows: [Row]) -> Text {
   var text = "recorded,member,field,value,from,to\n"
   for row in rows {
-    text += "{row.recorded.written},{row.member.cell},{row.kind},{row.value.written},"
+    field_and_value = match row.action {
+      :enter => "{row.kind},{row.value.written}"
+      :withdraw => "withdraw,{row.kind}"
+      :withdraw_all => "withdraw,all"
+    }
+
+    text += "{row.recorded.written},{row.member.cell},{field_and_value},"
     text += "{dates[row.first]},{last_date(row.first + row.extra_days)}\n"
   }
 
   text
 }
 
+// A row for one field. A withdrawal's value is shown as empty.
 data Placed { row: Row, shown: Text, place: Text }
+
+fn Placed.is_entry(self) -> Bool { @row.action is :enter }
+
+fn latest_on(day: Int, kind: Kind, entries: [Placed]) -> List<Placed> {
+  covering = entries.filter(it => it.row.first <= day <= it.row.first + it.row.extra_days)
+  rivals = covering.filter(it => it.row.kind == kind)
+  rivals.filter(it => rivals.all(other => other.row.recorded.rank <= it.row.recorded.rank))
+}
 
 // What the three files say about one day. An empty text means that there's no row.
 data Facts { period: Text, sources: List<Text>, issues: List<Text> }
 
 fn facts_on(day: Int, entries: [Placed]) -> Facts {
-  covering = entries.filter(it => it.row.first <= day <= it.row.first + it.row.extra_days)
-  var facts = Facts { period: "", sources: ["", "", ""], issues: ["", "", "", ""] }
-  if covering.is_empty() {
-    if entries.any(it => it.row.first < day) and entries.any(it => it.row.first > day) {
-      facts.issues[3] = "gap,,,,,,,"
-    }
-
-    return facts
-  }
-
+  latests = Kind.all.map(kind => latest_on(day, kind, entries))
+  is_covered = latests.any(latest => latest.any(it => it.is_entry()))
+  var facts = Facts { period: "", sources: ["", "", ""], issues: ["", "", ""] }
   var conflicts = List<Text>()
   for i, kind in Kind.all {
-    rivals = covering.filter(it => it.row.kind == kind)
-    latest =
-      rivals.filter(it => rivals.all(other => other.row.recorded.rank <= it.row.recorded.rank))
+    latest = latests[i]
     if latest.is_empty() {
-      facts.issues[i] = "missing,{kind},,,,,,"
+      if is_covered { facts.issues[i] = "missing,{kind},,,,,," }
     } else if latest.all(it => it.shown == latest[0].shown) {
       facts.period += latest[0].shown
       facts.sources[i] = "{kind},{latest[0].shown},{latest[0].place}"
@@ -94,8 +102,20 @@ fn facts_on(day: Int, entries: [Placed]) -> Facts {
     facts.period += ","
   }
 
-  facts.period += conflicts.join(" ")
+  facts.period = if is_covered { facts.period + conflicts.join(" ") } else { "" }
   facts
+}
+
+fn gap_on(day: Int, periods: [Text]) -> Text {
+  is_between = periods[..day].any(it => it != "") and periods[day..].any(it => it != "")
+  if periods[day] == "" and is_between { "gap,,,,,,," } else { "" }
+}
+
+fn unmatched_row(entries: [Placed], days: [Facts]) -> Text? {
+  if entries.any(it => it.is_entry()) { return none }
+  first = try days.find_where(it => it.sources.any(source => source != ""))
+  last = try days.find_last_where(it => it.sources.any(source => source != ""))
+  "{entries[0].row.member.cell},{dates[first]},{last_date(last)},unmatched,,,{entries[0].place},,,"
 }
 
 // Adds a row if `day` is the last of some days in a row that have the same text.
@@ -108,29 +128,56 @@ fn add_if_last(edit rows: List<Text>, member: Member, texts: [Text], day: Int) {
 
 pub data Expected { periods: List<Text> = [], sources: List<Text> = [], issues: List<Text> = [] }
 
+pub fn Expected.summary(self) -> Text {
+  counts = [
+    (@periods.size, "period"),
+    (@issues.count(row => row.contains(",gap,")), "gap"),
+    (@issues.count(row => row.contains(",missing,")), "missing value"),
+    (@issues.count(row => row.contains(",conflict,")), "conflict"),
+    (@sources.count(row => Kind.all.any(kind => row.contains(",{kind},,"))), "withdrawn value"),
+    (@issues.count(row => row.contains(",unmatched,")), "unmatched member"),
+  ]
+
+  var parts = List<Text>()
+  for i, (count, noun) in counts {
+    if i < 4 or count > 0 { parts.push(count.with_noun(noun, "{noun}s")) }
+  }
+
+  parts.join(", ") + "\n"
+}
+
 // The files are called 0.csv, 1.csv and so on.
 pub fn expected(files: [[Row]]) -> Expected {
   var placed = List<Placed>(), rows = Expected {}
   for file, file_rows in files {
     for i, row in file_rows {
       shown = if row.kind == :membership { row.value.written } else { row.value.number }
-      placed.push(Placed { row, shown, place: "{file}.csv,{i + 2}" })
+      place = "{file}.csv,{i + 2}"
+      match row.action {
+        :enter => placed.push(Placed { row, shown, place })
+        :withdraw => placed.push(Placed { row, shown: "", place })
+        :withdraw_all => for kind in Kind.all {
+          placed.push(Placed { row: Row { ..row, kind }, shown: "", place })
+        }
+      }
     }
   }
 
   for member in Member.all {
     entries = placed.filter(it => it.row.member == member)
     days = List.filled_by(dates.size, day => facts_on(day, entries))
+    periods = days.map(it => it.period)
+    gaps = List.filled_by(dates.size, day => gap_on(day, periods))
     for day in 0..dates.size {
-      add_if_last(edit rows.periods, member, days.map(it => it.period), day)
+      add_if_last(edit rows.periods, member, periods, day)
+      add_if_last(edit rows.issues, member, gaps, day)
       for i in 0..3 {
         add_if_last(edit rows.sources, member, days.map(it => it.sources[i]), day)
-      }
-
-      for i in 0..4 {
         add_if_last(edit rows.issues, member, days.map(it => it.issues[i]), day)
       }
     }
+
+    if unmatched_row(entries, days) is some(row) { rows.issues.push(row) }
   }
 
   rows

@@ -21,10 +21,12 @@ FEEDS = [
 DATES = [str(datetime.date(1900, 1, 1) + datetime.timedelta(day)) for day in range(300_000)]
 
 
+# An entry with an empty value is a withdrawal, whose field may be "all".
 def write_input(name, entries):
     with open(name, "w") as file:
         file.write(HEADER)
         for member, field, first, last, value, recorded in entries:
+            field, value = ("withdraw", field) if value == "" else (field, value)
             file.write(f"{member},{field},{DATES[first]},{DATES[last]},{value},{DATES[recorded]}\n")
 
 
@@ -41,8 +43,9 @@ def periods_in(out):
 
 def painted_periods(member, entries):
     latest = {}
-    for _, field, first, last, value, recorded in entries:
-        for day in range(first, last + 1):
+    for _, named, first, last, value, recorded in entries:
+        changed = FIELDS if named == "all" else [named]
+        for day, field in itertools.product(range(first, last + 1), changed):
             fields = latest.setdefault(day, {})
             if field not in fields or fields[field][0] < recorded:
                 fields[field] = (recorded, {value})
@@ -53,6 +56,8 @@ def painted_periods(member, entries):
         if day not in latest:
             return None
         values = [latest[day][field][1] if field in latest[day] else {""} for field in FIELDS]
+        if values == [{""}] * 3:
+            return None
         conflicts = " ".join(field for field, tied in zip(FIELDS, values) if len(tied) > 1)
         return ",".join([min(tied) if len(tied) == 1 else "" for tied in values] + [conflicts])
 
@@ -68,12 +73,19 @@ def random_entry(rng, member, day_count):
     return member, rng.choice(FIELDS), first, first + rng.randrange(12), value, rng.randrange(6)
 
 
-def check_shuffled_fund():
+def random_entry_or_withdrawal(rng, member, day_count):
+    _, field, first, last, value, recorded = random_entry(rng, member, day_count)
+    if rng.randrange(3) == 0:
+        field, value = rng.choice([field, "all"]), ""
+    return member, field, first, last, value, recorded
+
+
+def check_shuffled_fund(random_row):
     rng = random.Random(1)
-    members = {f"NL-{i}": [random_entry(rng, f"NL-{i}", 60) for _ in range(20)] for i in range(20_000)}
+    members = {f"NL-{i}": [random_row(rng, f"NL-{i}", 60) for _ in range(20)] for i in range(20_000)}
 
     # This member's points fill many batches.
-    members["NL-5x"] = [random_entry(rng, "NL-5x", 200_000) for _ in range(100_000)]
+    members["NL-5x"] = [random_row(rng, "NL-5x", 200_000) for _ in range(100_000)]
     entries = [entry for history in members.values() for entry in history]
     rng.shuffle(entries)
     write_input("fund.csv", entries)
@@ -159,7 +171,8 @@ def check_cut_inputs():
             assert done.returncode == 2 and message in done.stderr, (size, done)
 
 
-check_shuffled_fund()
+check_shuffled_fund(random_entry)
+check_shuffled_fund(random_entry_or_withdrawal)
 check_deep_overlap()
 check_deep_conflict()
 check_one_sided_conflict()
