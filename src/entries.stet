@@ -26,20 +26,12 @@ Source is Ordered
 // A withdrawal is kept as an entry whose value is empty, so it competes with the others as they do.
 pub data Entry {
   member: [u8],
-  field: Field,
+  field: Field?,  // None is for a withdrawal of all three.
   start: Day,
   stop: Day,
   value: [u8],
   recorded: Int,  // Microseconds from 1970.
 } where start < stop
-
-// What one row says: an entry for each of its `fields`. Only a withdrawal can have several.
-pub data Change { member: [u8], fields: [Field], start: Day, stop: Day, value: [u8], recorded: Int }
-  where start < stop
-
-pub fn Change.entry(self, field: Field) -> Entry {
-  Entry { member: @member, field, start: @start, stop: @stop, value: @value, recorded: @recorded }
-}
 
 pub table Problem  | message: Str {
   bad_header       | "the header needs each of member, field, from, to, value and recorded once"
@@ -111,7 +103,7 @@ fn column(names: [[u8]], name: [u8]) -> Size {
 }
 
 // `spans` is scratch space, which saves an allocation for each row.
-pub fn Layout.read_row(self, line: [u8], edit spans: List<cells.Span>) -> Change {
+pub fn Layout.read_row(self, line: [u8], edit spans: List<cells.Span>) -> Entry {
   cells.split(line, edit spans) catch _ { fail Problem.bad_quote }
   if spans.size != @width { fail Problem.wrong_cell_count }
 
@@ -123,9 +115,9 @@ pub fn Layout.read_row(self, line: [u8], edit spans: List<cells.Span>) -> Change
   stop = if to.is_empty() { open_end } else { 1 + (parse_day(to) else fail Problem.bad_to) }
   if stop <= start { fail Problem.backward }
 
-  (fields, value) = parse_value_cell(kind, cell(line, spans[@value]))
+  (field, value) = parse_change(kind, cell(line, spans[@value]))
   recorded = parse_recorded(cell(line, spans[@recorded])) else fail Problem.bad_recorded
-  Change { member, fields, start, stop, value, recorded }
+  Entry { member, field, start, stop, value, recorded }
 }
 
 fn cell(line: [u8], span: cells.Span) -> [u8] { line[span.start..span.end] }
@@ -137,16 +129,14 @@ fn parse_kind(text: [u8]) -> Kind? {
   if text == "withdraw" { :withdrawal } else { :entry(try parse_field(text)) }
 }
 
-// Returns the fields that the row is for, and the value that it gives.
-fn parse_value_cell(kind: Kind, text: [u8]) -> ([Field], [u8]) {
+// Reads a row's `value` cell, and returns its entry's field and value.
+fn parse_change(kind: Kind, text: [u8]) -> (Field?, [u8]) {
   match kind {
-    :entry(field) => (only(field), parse_value(field, text))
-    :withdrawal if text == "all" => (Field.all, "")
-    :withdrawal => (only(parse_field(text) else fail Problem.bad_withdrawal), "")
+    :entry(field) => (field, parse_value(field, text))
+    :withdrawal if text == "all" => (none, "")
+    :withdrawal => (parse_field(text) else fail Problem.bad_withdrawal, "")
   }
 }
-
-fn only(field: Field) -> [Field] { Field.all[Int(field)..][..1] }
 
 pub fn parse_field(text: [u8]) -> Field? {
   Field.all.first_where(field => field.name.bytes == text)

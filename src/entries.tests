@@ -1,14 +1,6 @@
-const usual_header = "member,field,from,to,value,recorded"
-
-fn entries_of(row: Str, header: Str = usual_header) -> List<Entry> {
+fn entry_of(row: Str, header: Str = "member,field,from,to,value,recorded") -> Entry {
   var spans = List<cells.Span>()
-  change = Layout.of_header(header).read_row(row, edit spans)
-  change.fields.map(field => change.entry(field))
-}
-
-fn entry_of(row: Str, header: Str = usual_header) -> Entry {
-  [entry] = entries_of(row, header) else panic("the row is for one field")
-  entry
+  Layout.of_header(header).read_row(row, edit spans)
 }
 
 test "columns are found by name, and the last day is included" {
@@ -34,13 +26,14 @@ test "the same instant is equally recent however it's written" {
 }
 
 test "a withdrawal gives an empty value to the field that it names, or to all three" {
-  named = Field.all.map(field => {
-    Entry { member: "m", field, start: 1, stop: 3, value: "", recorded: 0 }
-  })
-
-  expect entries_of("m,withdraw,1970-01-02,1970-01-03,all,1970-01-01") == named
-  for entry in named {
-    expect entry_of("m,withdraw,1970-01-02,1970-01-03,{entry.field},1970-01-01") == entry
+  name = each("salary", "hours", "membership", "all")
+  expect entry_of("m,withdraw,1970-01-02,1970-01-03,{name},1970-01-01") == Entry {
+    member: "m",
+    field: Field.from_name(name),
+    start: 1,
+    stop: 3,
+    value: "",
+    recorded: 0,
   }
 }
 

@@ -12,9 +12,7 @@ pub spec type Finding =
   | uncovered
   | field(Field, Ruling)
 
-pub spec fn of_field(all: [Fact], field: Field) -> [Fact] {
-  all.filter(fact => fact.field == field)
-}
+pub spec fn of_field(all: [Fact], field: Field) -> [Fact] { all.filter(fact => fact.is_for(field)) }
 
 pub spec fn Finding.is_right(self, all: [Fact], day: Int) -> Bool {
   opaque

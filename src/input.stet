@@ -219,7 +219,7 @@ fn pack_lines(text: [u8], layout: Layout, edit source: Source, edit packed: Buff
 
     (line, size) = first_line(text[at..])
     if not line.is_empty() {
-      records.add_change(edit packed, layout.read_row(line, edit spans), source)
+      records.add(edit packed, layout.read_row(line, edit spans), source)
     }
 
     source.line += 1

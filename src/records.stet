@@ -2,7 +2,7 @@
 //
 // Records are packed one after another in a list of bytes. Each has:
 //   u64      its head: from the lowest bits up, the size of its *text* (the member and the value),
-//            the size of the member, two days and the field
+//            the size of the member, two days and the field, which is 3 for all of them
 //   2 u64s   only in a long record, whose head has `long_mark` for the member's size: the two sizes
 //   bytes    the member
 //   bytes    the value
@@ -12,7 +12,7 @@
 // So 16 bytes can be loaded from anywhere in a member or a value, without leaving the record.
 import masks
 import ./buffer { Buffer }
-import ./entries { Change, Day, Entry, Field, Source, earliest_day, open_end }
+import ./entries { Day, Entry, Field, Source, earliest_day, open_end }
 import ./rules { Fact }
 
 part proofs/records
@@ -37,13 +37,14 @@ pub data Key { member: [u8], start: Int }
 Key is Ordered
 
 // A head without its sizes.
-pub inline fn head_of(field: Field, start: Day, stop: Day) -> u64 {
+pub inline fn head_of(field: Field?, start: Day, stop: Day) -> u64 {
   claim is_bare(result) and field_in(result) == field
   claim day_in(result >> start_shift) == start and day_in(result >> stop_shift) == stop
 
+  code = if field is some(one) { Int(one) } else { 3 }
   (u64(start - earliest_day) << start_shift)
     | (u64(stop - earliest_day) << stop_shift)
-    | (u64(Int(field)) << field_shift)
+    | (u64(code) << field_shift)
 }
 
 pub fn add(edit packed: Buffer, entry: Entry, source: Source) {
@@ -51,10 +52,6 @@ pub fn add(edit packed: Buffer, entry: Entry, source: Source) {
 
   head = head_of(entry.field, entry.start, entry.stop)
   add_parts(edit packed, head, entry.member, entry.value, entry.recorded, source)
-}
-
-pub fn add_change(edit packed: Buffer, change: Change, source: Source) {
-  for field in change.fields { add(edit packed, change.entry(field), source) }
 }
 
 fn add_parts(
@@ -269,13 +266,14 @@ pub inline fn Record.stop(self) -> Int { day_in(@head >> stop_shift) }
 
 inline fn day_in(bits: u64) -> Int { Int(bits & ((1 << day_bits) - 1)) + earliest_day }
 
-pub inline fn Record.field(self) -> Field { field_in(@head) }
+pub inline fn Record.field(self) -> Field? { field_in(@head) }
 
-inline fn field_in(head: u64) -> Field {
+inline fn field_in(head: u64) -> Field? {
   match head >> field_shift {
     0 => :salary
     1 => :hours
-    else => :membership
+    2 => :membership
+    else => none
   }
 }
 

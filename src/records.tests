@@ -1,6 +1,6 @@
 test "an entry comes back from its record" (
   member: List<u8>,
-  field: Field,
+  field: Field?,
   days: (Day, Day),
   value: List<u8>,
   recorded: Int,

@@ -192,7 +192,7 @@ pub inline fn Report.add_verdict(
   reported = proof_only(reported + [row])
   days = (stretch.start, stretch.stop)
   match stretch.state else return {
-    :settled(winner) => @add_source(winner, days, packed, origins)
+    :settled(winner) => @add_source(winner, field, days, packed, origins)
     :missing => @add_missing(member, field, days, packed)
     :disputed(low, high) => @add_conflict(member, field, days, [low, high], packed, origins)
   }
@@ -203,6 +203,7 @@ pub inline fn Report.add_verdict(
 inline fn Report.add_source(
   edit self,
   winner: Int,
+  field: Field,
   days: (Int, Int),
   packed: [u8],
   origins: Origins,
@@ -210,9 +211,9 @@ inline fn Report.add_source(
   record = Record.at(packed, winner)
   (name, line) = origins.find(record.source(packed))
   if record.member_size <= 16 and 0 < record.value_size() <= 16 and name.size <= name_block_bytes {
-    add_source_row(edit @sources, 32 + name_block_bytes, record, days, packed, name, line)
+    add_source_row(edit @sources, 32 + name_block_bytes, record, field, days, packed, name, line)
   } else {
-    @add_unusual_source(winner, days, packed, origins)
+    @add_unusual_source(winner, field, days, packed, origins)
   }
 }
 
@@ -220,13 +221,23 @@ inline fn Report.add_source(
 fn Report.add_unusual_source(
   edit self,
   winner: Int,
+  field: Field,
   days: (Int, Int),
   packed: [u8],
   origins: Origins,
 ) {
   record = Record.at(packed, winner)
   (name, line) = origins.find(record.source(packed))
-  add_source_row(edit @sources, record.text_size + name.size, record, days, packed, name, line)
+  add_source_row(
+    edit @sources,
+    record.text_size + name.size,
+    record,
+    field,
+    days,
+    packed,
+    name,
+    line,
+  )
   if records.is_withdrawal(packed, winner) { @counts.withdrawn += 1 }
 }
 
@@ -234,6 +245,7 @@ inline fn add_source_row(
   edit out: Buffer,
   text_bytes: Int,
   record: Record,
+  field: Field,
   days: (Int, Int),
   packed: [u8],
   name: Name,
@@ -241,7 +253,7 @@ inline fn add_source_row(
 ) {
   edit row = out.room(row_bytes + text_bytes)
   var at = put_member_and_days(edit row, record, days, packed)
-  at = put_field(edit row, at, record.field())
+  at = put_field(edit row, at, field)
   at = record.put_value(packed, edit row, at)
   at = put_place(edit row, at, name, line)
   row[at] = '\n'

@@ -5,7 +5,7 @@ import ./entries { Entry, Field, Source }
 // An entry with the line that gave it, wherever its record is.
 pub spec data Fact {
   member: List<u8>,
-  field: Field,
+  field: Field?,
   start: Int,
   stop: Int,
   value: List<u8>,
@@ -21,6 +21,8 @@ pub spec fn Fact.of(entry: Entry, source: Source) -> Fact {
 pub spec fn Fact.sorts_before(self, other: Fact) -> Bool {
   @member.less(other.member) or (@member == other.member and @start < other.start)
 }
+
+pub spec fn Fact.is_for(self, field: Field) -> Bool { @field is none or @field == field }
 
 pub spec fn Fact.covers(self, day: Int) -> Bool { @start <= day < @stop }
 

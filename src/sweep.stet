@@ -170,7 +170,7 @@ inline fn Sweep.add_record(
   claim @entries == old @entries + [fact_at(packed, position)]
 
   record = Record.checked_at(packed, position)
-  (field, start) = (record.field(), record.start())
+  start = record.start()
   if start < @today {
     panic("a member's records come in order of their first days")
   }
@@ -180,8 +180,10 @@ inline fn Sweep.add_record(
   @skip_to(start, packed)
   @matching.add(position, packed)
 
-  // On most days, all that happens is that one entry follows another. That needs no `close_day`.
   candidate = Candidate { position, recorded: record.recorded(packed), stop: record.stop() }
+  field = record.field() else return @start_in_all(candidate, packed)
+
+  // On most days, all that happens is that one entry follows another. That needs no `close_day`.
   is_whole_day =
     @is_only_one_due(start) and next is some(later) and records.start_at(packed, later) != start
   if not (is_whole_day and @hand_over(field, candidate, packed, origins, edit out)) {
@@ -206,6 +208,14 @@ inline fn Sweep.start(edit self, field: Field, candidate: Candidate, packed: [u8
   @entries = proof_only(@entries + [fact])
   @tracks[Int(field)].start(@today, candidate, packed)
   proof start_keeps_past(old self, self, fact, packed)
+}
+
+// The same for a withdrawal of all the fields, which share its one record.
+fn Sweep.start_in_all(edit self, candidate: Candidate, packed: [u8]) {
+  spec fact = fact_at(packed, candidate.position)
+
+  @entries = proof_only(@entries + [fact])
+  for edit track in @tracks { track.start(@today, candidate, packed) }
 }
 
 inline fn Track.start(edit self, today: Int, candidate: Candidate, packed: [u8]) {

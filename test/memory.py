@@ -87,6 +87,15 @@ def check_large_results():
             check_peak(title, [path], exit_code=len(values) - 1, memory=memory)
 
 
+# Each of these rows is for three fields, and makes four rows of the result.
+def check_withdrawals():
+    rows = (f"{member:0100},withdraw,2020-01-01,,all,2020-01-01\n" for member in range(1_000_000))
+    name = write_input("withdrawals.csv", rows)
+    check_peak("withdrawals", [name], exit_code=1)
+    with subprocess.Popen(["cat", name], stdout=subprocess.PIPE) as cat:
+        check_peak("piped withdrawals", ["-"], exit_code=1, stdin=cat.stdout, memory=16 << 20)
+
+
 # Asking for less never costs more memory, or much more time. 512 is what's left without an M.
 def check_small_settings():
     name = write_input("small.csv", (row(member, 0, 0, 8) for member in range(400_000)))
@@ -102,4 +111,5 @@ check_one_member()
 check_buried_entries()
 check_shifts()
 check_large_results()
+check_withdrawals()
 check_small_settings()

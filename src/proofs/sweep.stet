@@ -205,25 +205,23 @@ proof fn sweep_can_skip(sweep: Sweep, later: Sweep, packed: [u8]) {
   if sweep.today < later.today { open_rows_are_right(sweep, sweep.today, packed) }
 }
 
-proof fn other_field_is_kept(track: Track, field: Field, all: [Fact], fact: Fact, packed: [u8]) {
-  require track.is_sound(field, all, fact.start, packed)
-  claim fact.field == field or track.is_sound(field, all + [fact], fact.start, packed)
-
-  history.entry_starts(track.rows, track.open_row(field, fact.start, packed), all, fact)
+// Whether only the entries in force and the due day differ, as they should for `fact`.
+spec fn Track.has_started(self, was: Track, field: Field, fact: Fact, packed: [u8]) -> Bool {
+  if not fact.is_for(field) { return identical(self, was) }
+  identical(self, Track { ..was, held: @held, due: @due })
+    and @held.is_sound(packed)
+    and @held.started == was.held.started + [fact]
+    and @held.today <= fact.start <= @due < no_day
 }
 
-// Whether only the field's entries in force and its due day differ, as they should for `fact`.
 spec fn Sweep.has_started(self, before: Sweep, fact: Fact, packed: [u8]) -> Bool {
-  (track, was) = (@tracks[Int(fact.field)], before.tracks[Int(fact.field)])
   identical(self, Sweep { ..before, tracks: @tracks, entries: @entries })
     and @entries == before.entries + [fact]
-    and @has_other_tracks_of(before, fact.field)
-    and identical(track, Track { ..was, held: track.held, due: track.due })
-    and track.held.is_sound(packed)
-    and track.held.started == was.held.started + [fact]
+    and @tracks[0].has_started(before.tracks[0], :salary, fact, packed)
+    and @tracks[1].has_started(before.tracks[1], :hours, fact, packed)
+    and @tracks[2].has_started(before.tracks[2], :membership, fact, packed)
     and fact.start == @today
     and fact.start < fact.stop
-    and track.held.today <= @today <= track.due < no_day
 }
 
 spec fn Sweep.has_other_tracks_of(self, before: Sweep, field: Field) -> Bool {
@@ -232,16 +230,29 @@ spec fn Sweep.has_other_tracks_of(self, before: Sweep, field: Field) -> Bool {
     and (field is :membership or identical(@tracks[2], before.tracks[2]))
 }
 
+proof fn track_keeps_past(
+  was: Track,
+  track: Track,
+  field: Field,
+  all: [Fact],
+  fact: Fact,
+  packed: [u8],
+) {
+  require was.is_sound(field, all, fact.start, packed), track.has_started(was, field, fact, packed)
+  claim track.is_sound(field, all + [fact], fact.start, packed)
+
+  history.entry_starts(was.rows, was.open_row(field, fact.start, packed), all, fact)
+}
+
 proof fn start_keeps_past(before: Sweep, after: Sweep, fact: Fact, packed: [u8]) {
   require before.has_right_past(packed), after.has_started(before, fact, packed)
   claim after.has_right_past(packed)
 
-  (all, was) = (before.entries, before.tracks[Int(fact.field)])
-  other_field_is_kept(before.tracks[0], :salary, all, fact, packed)
-  other_field_is_kept(before.tracks[1], :hours, all, fact, packed)
-  other_field_is_kept(before.tracks[2], :membership, all, fact, packed)
+  all = before.entries
+  track_keeps_past(before.tracks[0], after.tracks[0], :salary, all, fact, packed)
+  track_keeps_past(before.tracks[1], after.tracks[1], :hours, all, fact, packed)
+  track_keeps_past(before.tracks[2], after.tracks[2], :membership, all, fact, packed)
   history.entry_starts(before.period_rows, before.open_period(packed), all, fact)
-  prove after.tracks[Int(fact.field)].is_sound(fact.field, all + [fact], fact.start, packed)
 }
 
 // What a sound sweep knows of one field.
