@@ -131,6 +131,9 @@ fn parse_kind(text: [u8]) -> Kind? {
 
 // Reads a row's `value` cell, and returns its entry's field and value.
 fn parse_change(kind: Kind, text: [u8]) -> (Field?, [u8]) {
+  // An entry is never taken for a withdrawal, nor a withdrawal for an entry.
+  claim if succeeds { result.1.is_empty() == (kind is :withdrawal) }
+
   match kind {
     :entry(field) => (field, parse_value(field, text))
     :withdrawal if text == "all" => (none, "")

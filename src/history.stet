@@ -1,31 +1,38 @@
 // What a member's rows have to say, in the words that the claims use. Like `rules`, this isn't
 // compiled, and calls none of the program's code. `all` is always the entries of one member.
 import ./entries { Field }
-import ./rules { Content, Fact, Ruling, is_covered }
+import ./rules { Content, Fact, Ruling, is_any_in_force, is_any_standing }
 
 // What's said of some days. The first three are for periods, and the others for one field.
-// `before` and `uncovered` are the days for which no row is written.
+// `outside` and `uncovered` are the days for which no row is written.
 pub spec type Finding =
-  | before
+  | outside
   | gap
   | period(salary: Content, hours: Content, membership: Content)
-  | uncovered
+  | uncovered(Field)
   | field(Field, Ruling)
 
 pub spec fn of_field(all: [Fact], field: Field) -> [Fact] { all.filter(fact => fact.is_for(field)) }
+
+// Whether some entry covers the day, and has no later withdrawal of its field there.
+pub spec fn is_covered(all: [Fact], day: Int) -> Bool {
+  is_any_standing(of_field(all, :salary), day)
+    or is_any_standing(of_field(all, :hours), day)
+    or is_any_standing(of_field(all, :membership), day)
+}
 
 pub spec fn Finding.is_right(self, all: [Fact], day: Int) -> Bool {
   opaque
 
   match self {
-    :before => every fact in all { day < fact.start }
-    :gap => not is_covered(all, day) and any fact in all { fact.start <= day }
+    :outside | :gap => not is_covered(all, day)
     :period(salary, hours, membership) => is_covered(all, day)
       and salary.is_right(of_field(all, :salary), day)
       and hours.is_right(of_field(all, :hours), day)
       and membership.is_right(of_field(all, :membership), day)
-    :uncovered => not is_covered(all, day)
-    :field(field, ruling) => is_covered(all, day) and ruling.is_right(of_field(all, field), day)
+    :uncovered(field) => not is_covered(all, day) and not is_any_in_force(of_field(all, field), day)
+    :field(field, ruling) => ruling.is_right(of_field(all, field), day)
+      and if ruling is :missing { is_covered(all, day) }
   }
 }
 
@@ -42,11 +49,13 @@ spec fn are_right(rows: [Row], all: [Fact]) -> Bool {
     and every i in 1..rows.size { rows[i - 1].stop == rows[i].start }
 }
 
-// The same, and together they span every entry.
-pub spec fn is_whole_history(rows: [Row], all: [Fact]) -> Bool {
-  are_right(rows, all) and every fact in all {
-    rows.size > 0 and rows[0].start <= fact.start and fact.stop <= rows[rows.size - 1].stop
-  }
+spec fn span(rows: [Row], day: Int) -> Bool {
+  rows.size > 0 and rows[0].start <= day < rows[rows.size - 1].stop
+}
+
+// The rows are right, and `elsewhere` is right on every day before or after them.
+pub spec fn is_whole_history(rows: [Row], elsewhere: Finding, all: [Fact]) -> Bool {
+  are_right(rows, all) and every day: Int { span(rows, day) or elsewhere.is_right(all, day) }
 }
 
 // No row says the same as the one before it.
@@ -69,7 +78,7 @@ pub spec fn is_history_so_far(rows: [Row], open: Row, all: [Fact]) -> Bool {
 }
 
 pub proof fn history_begins(open: Row) {
-  require open.start <= open.stop, open.finding is :before | :uncovered
+  require open.start <= open.stop, open.finding is :outside | :uncovered(_)
   claim is_history_so_far([], open, [])
 }
 
@@ -89,6 +98,9 @@ proof fn past_is_kept(finding: Finding, all: [Fact], day: Int, fact: Fact) {
   require finding.is_right(all, day), day < fact.start
   claim finding.is_right(all + [fact], day)
 
+  rules.later_entry_changes_no_standing(of_field(all, :salary), day, fact)
+  rules.later_entry_changes_no_standing(of_field(all, :hours), day, fact)
+  rules.later_entry_changes_no_standing(of_field(all, :membership), day, fact)
   if finding is :field(field, ruling) {
     rules.loser_changes_no_ruling(ruling, of_field(all, field), day, fact)
   }
@@ -114,12 +126,21 @@ proof fn row_is_kept(row: Row, all: [Fact], fact: Fact) {
   }
 }
 
-pub proof fn history_ends(rows: [Row], open: Row, all: [Fact]) {
-  require is_history_so_far(rows, open, all), open.finding is :before | :gap | :uncovered
-  require every fact in all { fact.start < fact.stop <= open.stop }
-  claim is_whole_history(rows, all)
+proof fn empty_day_needs_no_row(finding: Finding, all: [Fact], day: Int) {
+  require finding is :outside | :uncovered(_)
+  claim is_any_in_force(all, day) or finding.is_right(all, day)
+}
 
-  prove every fact in all { fact.stop <= open.start } by { prove fact.covers(fact.stop - 1) }
+pub proof fn history_ends(rows: [Row], open: Row, elsewhere: Finding, all: [Fact]) {
+  require is_history_so_far(rows, open, all), elsewhere is :outside | :uncovered(_)
+  require open.finding == elsewhere or (open.finding is :gap and elsewhere is :outside)
+  require every fact in all { fact.stop <= open.stop }
+  claim is_whole_history(rows, elsewhere, all)
+
+  prove every day: Int { span(rows, day) or elsewhere.is_right(all, day) } by {
+    empty_day_needs_no_row(elsewhere, all, day)
+    prove if open.start <= day < open.stop { open.finding.is_right(all, day) }
+  }
 }
 
 // No day is in two rows, so none is paid for twice.
@@ -137,30 +158,66 @@ proof fn rows_skip_no_day(rows: [Row], all: [Fact], day: Int) {
   if day < rows[rows.size - 1].start { rows_skip_no_day(rows[..rows.size - 1], all, day) }
 }
 
-pub spec fn are_periods(rows: [Row]) -> Bool {
-  every row in rows { row.finding is :before | :gap | :period(_, _, _) }
-}
+pub spec fn Row.is_period(self) -> Bool { @finding is :period(_, _, _) }
 
-// Whether each row gives this field's ruling, or is for days that no entry covers.
-pub spec fn are_about(rows: [Row], field: Field) -> Bool {
-  every row in rows {
-    row.finding is :uncovered or (row.finding is :field(named, _) and named == field)
+// Whether the rows are periods, but for the days before the first and a gap after any of them.
+pub spec fn are_periods_so_far(rows: [Row]) -> Bool {
+  every i, row in rows {
+    row.is_period()
+      or if i == 0 {
+        row.finding is :outside
+      } else {
+        row.finding is :gap and rows[i - 1].is_period()
+      }
   }
 }
 
-// A member loses no day that an entry covers, and gains none.
+// The same, with no gap after the last.
+pub spec fn are_periods(rows: [Row]) -> Bool {
+  are_periods_so_far(rows) and (rows.size == 0 or rows[rows.size - 1].is_period())
+}
+
+// Whether each row gives this field's ruling, or is for days on which it needs none.
+pub spec fn are_about(rows: [Row], field: Field) -> Bool {
+  every row in rows {
+    row.finding == :uncovered(field) or (row.finding is :field(named, _) and named == field)
+  }
+}
+
+// A member loses no day on which an entry has no later withdrawal, and gains none.
 pub proof fn periods_cover_exactly_the_entries(rows: [Row], all: [Fact], day: Int) {
-  require is_whole_history(rows, all), are_periods(rows)
+  require is_whole_history(rows, :outside, all), are_periods(rows)
   claim is_covered(all, day) == any row in rows {
     row.start <= day < row.stop and row.finding is :period(_, _, _)
   }
 }
 
-// A day that has entries before and after it, but none on it, is listed as a gap.
-pub proof fn every_gap_is_listed(rows: [Row], all: [Fact], day: Int) {
-  require is_whole_history(rows, all), are_periods(rows), not is_covered(all, day)
-  require any fact in all { fact.start <= day }, any fact in all { day < fact.stop }
+pub proof fn withdrawal_adds_no_day(all: [Fact], withdrawal: Fact, day: Int) {
+  require withdrawal.is_withdrawal(), is_covered(all + [withdrawal], day)
+  claim is_covered(all, day)
+}
+
+// A day that isn't covered, between two that are, is listed as a gap.
+pub proof fn every_gap_is_listed(rows: [Row], all: [Fact], earlier: Int, day: Int, later: Int) {
+  require is_whole_history(rows, :outside, all), are_periods(rows), earlier < day < later
+  require is_covered(all, earlier), not is_covered(all, day), is_covered(all, later)
   claim any row in rows { row.start <= day < row.stop and row.finding is :gap }
 
+  prove span(rows, earlier), span(rows, later)
+
   rows_skip_no_day(rows, all, day)
+}
+
+// Each gap is the whole stretch between two covered days.
+pub proof fn every_gap_is_whole(rows: [Row], all: [Fact], i: Int) {
+  require are_right(rows, all), are_periods(rows), 0 <= i < rows.size, rows[i].finding is :gap
+  claim is_covered(all, rows[i].start - 1) and is_covered(all, rows[i].stop)
+
+  prove rows[i - 1].is_period() and rows[i - 1].finding.is_right(all, rows[i].start - 1)
+  prove rows[i + 1].is_period() and rows[i + 1].finding.is_right(all, rows[i].stop)
+}
+
+// Whether the member has withdrawals, and no entry.
+pub spec fn is_unmatched(all: [Fact]) -> Bool {
+  all.size > 0 and every fact in all { fact.is_withdrawal() }
 }

@@ -19,6 +19,8 @@ pub type Verdict = missing | settled(Int) | disputed(Int, Int)
 
 // Whether the field has a value or a conflict, which puts the day in a period.
 pub inline fn Verdict.is_covering(self, packed: [u8]) -> Bool {
+  claim if @is_in(packed) { result == (@meaning(packed).content() is not :blank) }
+
   match self {
     :missing => false
     :settled(winner) => not records.is_withdrawal(packed, winner)
@@ -220,6 +222,9 @@ inline fn push(edit heap: Heap<Candidate>, candidate: Candidate, tie: Tie, packe
   proof heap_order_is_rank(heap.items(), tie, packed)
   proof heap_order_is_rank(heap.items() + [candidate], tie, packed)
   heap.push(candidate, (a, b) => comes_first(a, b, tie, packed))
+
+  // The heap keeps its own order, which is that of rank.
+  prove is_heap(heap.items(), (a, b) => comes_first(a, b, tie, packed))
   proof heap_order_is_rank(heap.items(), tie, packed)
 }
 

@@ -296,6 +296,8 @@ pub inline fn Record.source(self, packed: [u8]) -> Source {
 pub inline fn Record.value_size(self) -> Int { @text_size - @member_size }
 
 pub inline fn is_withdrawal(packed: [u8], position: Int) -> Bool {
+  claim if is_whole(packed, position) { result == fact_at(packed, position).is_withdrawal() }
+
   Record.at(packed, position).value_size() == 0
 }
 

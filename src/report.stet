@@ -29,7 +29,9 @@ pub type Period = outside | gap | covered([Cell; 3])
 pub type Reported = ProofOnly<List<Row>>
 
 pub spec fn Cell.is_in(self, packed: [u8]) -> Bool {
-  if self is :value(position) { is_whole(packed, position) }
+  if self is :value(position) {
+    is_whole(packed, position) and not fact_at(packed, position).is_withdrawal()
+  }
 }
 
 pub spec fn Cell.meaning(self, packed: [u8]) -> Content {
@@ -42,7 +44,7 @@ pub spec fn Cell.meaning(self, packed: [u8]) -> Content {
 
 pub spec fn Period.meaning(self, packed: [u8]) -> Finding {
   match self {
-    :outside => :before
+    :outside => :outside
     :gap => :gap
     :covered(cells) =>
       :period(cells[0].meaning(packed), cells[1].meaning(packed), cells[2].meaning(packed))
@@ -50,7 +52,7 @@ pub spec fn Period.meaning(self, packed: [u8]) -> Finding {
 }
 
 pub spec fn finding_of(field: Field, state: Verdict?, packed: [u8]) -> Finding {
-  if state is some(verdict) { :field(field, verdict.meaning(packed)) } else { :uncovered }
+  if state is some(verdict) { :field(field, verdict.meaning(packed)) } else { :uncovered(field) }
 }
 
 pub data Counts {

@@ -26,8 +26,23 @@ pub spec fn Fact.is_for(self, field: Field) -> Bool { @field is none or @field =
 
 pub spec fn Fact.covers(self, day: Int) -> Bool { @start <= day < @stop }
 
-pub spec fn is_covered(all: [Fact], day: Int) -> Bool {
+pub spec fn Fact.is_withdrawal(self) -> Bool { @value.size == 0 }
+
+pub spec fn is_any_in_force(all: [Fact], day: Int) -> Bool {
   any fact in all { fact.covers(day) }
+}
+
+// Whether `fact` gives a value on the day, and none of `all` withdrew that day later.
+pub spec fn stands(fact: Fact, all: [Fact], day: Int) -> Bool {
+  fact.covers(day) and not fact.is_withdrawal() and every other in all {
+    if other.is_withdrawal() and other.covers(day) { other.recorded <= fact.recorded }
+  }
+}
+
+pub spec fn is_any_standing(all: [Fact], day: Int) -> Bool {
+  opaque
+
+  any fact in all { stands(fact, all, day) }
 }
 
 // Whether `fact` is one of `all` that covers the day, and none that does was recorded later.
@@ -51,7 +66,7 @@ pub spec fn is_witness(fact: Fact, all: [Fact], day: Int) -> Bool {
   }
 }
 
-// What sources.csv or issues.csv says of a field.
+// What sources.csv or issues.csv says of a field. It's withdrawn if a withdrawal settles it.
 pub spec type Ruling = missing | settled(Fact) | disputed(Fact, Fact)
 
 // `all` is the entries for one field of one member.
@@ -59,7 +74,7 @@ pub spec fn Ruling.is_right(self, all: [Fact], day: Int) -> Bool {
   opaque
 
   match self {
-    :missing => not is_covered(all, day)
+    :missing => not is_any_in_force(all, day)
     :settled(winner) => is_witness(winner, all, day) and every fact in all {
       if is_latest(fact, all, day) { fact.value == winner.value }
     }
@@ -81,9 +96,9 @@ pub spec fn Content.is_right(self, all: [Fact], day: Int) -> Bool {
   opaque
 
   match self {
-    :blank => not is_covered(all, day)
+    :blank => not is_any_standing(all, day)
     :value(value) => (any fact in all { is_latest(fact, all, day) }) and every fact in all {
-      if is_latest(fact, all, day) { fact.value == value }
+      if is_latest(fact, all, day) { fact.value == value and not fact.is_withdrawal() }
     }
     :conflict => any a in all {
       any b in all {
@@ -96,14 +111,22 @@ pub spec fn Content.is_right(self, all: [Fact], day: Int) -> Bool {
 pub spec fn Ruling.content(self) -> Content {
   match self {
     :missing => :blank
-    :settled(winner) => :value(winner.value)
+    :settled(winner) => if winner.is_withdrawal() { :blank } else { :value(winner.value) }
     :disputed(_, _) => :conflict
   }
 }
 
 pub proof fn ruling_gives_content(ruling: Ruling, all: [Fact], day: Int) {
   require ruling.is_right(all, day)
-  claim ruling.content().is_right(all, day) and (ruling is :missing) == not is_covered(all, day)
+  claim ruling.content().is_right(all, day)
+    and (ruling is :missing) == not is_any_in_force(all, day)
+  claim (ruling.content() is :blank) == not is_any_standing(all, day)
+}
+
+// A value that was withdrawn doesn't show: some entry gives it that no later withdrawal covers.
+pub proof fn withdrawn_value_never_shows(value: List<u8>, all: [Fact], day: Int) {
+  require Content.value(value).is_right(all, day)
+  claim any fact in all { fact.value == value and stands(fact, all, day) }
 }
 
 // Only one answer is right, whatever order the entries come in, and however often each does.
@@ -128,4 +151,9 @@ pub proof fn loser_changes_no_ruling(ruling: Ruling, all: [Fact], day: Int, lose
 pub proof fn later_entry_changes_no_content(content: Content, all: [Fact], day: Int, later: Fact) {
   require content.is_right(all, day), day < later.start
   claim content.is_right(all + [later], day)
+}
+
+pub proof fn later_entry_changes_no_standing(all: [Fact], day: Int, later: Fact) {
+  require day < later.start
+  claim is_any_standing(all + [later], day) == is_any_standing(all, day)
 }

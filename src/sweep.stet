@@ -49,8 +49,8 @@ pub simd fn Sweep.add_records(
   edit out: Report,
 ) {
   spec is_sorted = are_in_order(packed, order) and (old self).has_one_member(packed)
-  proved require @is_sound(packed)
-  claim @is_sound(packed)
+  proved require @is_sound(packed), @has_right_matching()
+  claim @is_sound(packed) and @has_right_matching()
 
   // Each record goes into one history, and if they're sorted, that's its own member's.
   claim @earlier + @entries == old @earlier + old @entries + facts_at(packed, order)
@@ -58,7 +58,7 @@ pub simd fn Sweep.add_records(
 
   var taken = 0
   while taken < order.size {
-    invariant @is_sound(packed) and 0 <= taken <= order.size
+    invariant @is_sound(packed) and @has_right_matching() and 0 <= taken <= order.size
     invariant @earlier + @entries == old @earlier + old @entries + facts_at(packed, order[..taken])
     invariant if is_sorted { @has_one_member(packed) }
 
@@ -82,6 +82,8 @@ pub spec fn Sweep.has_one_member(self, packed: [u8]) -> Bool {
     every fact in @entries { fact.member == fact_at(packed, position).member }
   }
 }
+
+pub spec fn Sweep.has_right_matching(self) -> Bool { @matching.is_right(@entries) }
 
 // A member that came round again would get a second history, so this checks their order.
 inline fn Sweep.is_new_member(self, position: Int, packed: [u8]) -> Bool {
@@ -144,8 +146,8 @@ simd fn Sweep.add_member_records(
   origins: Origins,
   edit out: Report,
 ) {
-  proved require @is_sound(packed)
-  claim @is_sound(packed)
+  proved require @is_sound(packed), @has_right_matching()
+  claim @is_sound(packed) and @has_right_matching()
   claim @entries == old @entries + facts_at(packed, order[..count])
 
   for i, position in order[..count] {
@@ -165,8 +167,8 @@ inline fn Sweep.add_record(
   origins: Origins,
   edit out: Report,
 ) {
-  proved require @is_sound(packed)
-  claim @is_sound(packed)
+  proved require @is_sound(packed), @has_right_matching()
+  claim @is_sound(packed) and @has_right_matching()
   claim @entries == old @entries + [fact_at(packed, position)]
 
   record = Record.checked_at(packed, position)
@@ -178,7 +180,7 @@ inline fn Sweep.add_record(
   while @next_due() < start { @close_day(packed, origins, edit out) }
 
   @skip_to(start, packed)
-  @matching.add(position, packed)
+  @matching.add(position, @entries, packed)
 
   candidate = Candidate { position, recorded: record.recorded(packed), stop: record.stop() }
   field = record.field() else return @start_in_all(candidate, packed)
@@ -213,20 +215,22 @@ inline fn Sweep.start(edit self, field: Field, candidate: Candidate, packed: [u8
 // The same for a withdrawal of all the fields, which share its one record.
 fn Sweep.start_in_all(edit self, candidate: Candidate, packed: [u8]) {
   spec fact = fact_at(packed, candidate.position)
+  proved require @is_sound(packed), @can_start(none, candidate, packed)
+  claim @is_sound(packed) and @entries == old @entries + [fact]
 
   @entries = proof_only(@entries + [fact])
   for edit track in @tracks { track.start(@today, candidate, packed) }
+  proof start_keeps_past(old self, self, fact, packed)
 }
 
 inline fn Track.start(edit self, today: Int, candidate: Candidate, packed: [u8]) {
   spec fact = fact_at(packed, candidate.position)
-  spec is_covered = (old @verdicts.state) is not none
   proved require @held.is_sound(packed), @held.can_start(today, candidate, packed)
-  proved require @is_judged(is_covered, today, packed), today <= @due <= no_day
+  proved require @is_up_to_date(today, packed), today <= @due <= no_day
   claim @held.is_sound(packed)
     and @held.started == old @held.started + [fact]
     and @held.today == today
-  claim @is_judged(is_covered, today, packed) and today <= @due < no_day
+  claim @is_up_to_date(today, packed) and today <= @due < no_day
 
   if @held.start(today, candidate, packed) { @due = today }
 
@@ -278,9 +282,14 @@ inline fn Sweep.is_only_one_due(self, day: Int) -> Bool {
 
 // Reports the rest of the current member, whose records must all have been added.
 pub simd fn Sweep.finish_member(edit self, packed: [u8], origins: Origins, edit out: Report) {
-  proved require @is_sound(packed)
+  proved require @is_sound(packed), @has_right_matching()
   claim @is_sound(packed) and @holds_nothing() and @entries == old @entries
   claim @has_reported_all()
+
+  // A member with withdrawals and no entry is flagged once, and no other is.
+  claim Report.add_unmatched.calls.size
+    == Int((old @member) is not none and history.is_unmatched(@entries))
+  claim before Report.add_unmatched(withdrawals: flagged) { flagged.are_right(old @entries) }
 
   while @next_due() < no_day { @close_day(packed, origins, edit out) }
 
@@ -293,15 +302,17 @@ pub simd fn Sweep.finish_member(edit self, packed: [u8], origins: Origins, edit 
 }
 
 // The main rule. The member's periods, and each field's rows, follow one another with no overlap,
-// span all of the member's entries, and are right on every day. No two periods in a row are equal.
+// leave out no day that needs one, and are right on every day. No two periods in a row are equal.
 pub spec fn Sweep.has_reported_all(self) -> Bool {
-  is_whole_history(@period_rows, @entries)
+  is_whole_history(@period_rows, :outside, @entries)
     and history.are_periods(@period_rows)
     and history.are_joined(@period_rows)
     and history.are_about(@tracks[0].rows, :salary)
     and history.are_about(@tracks[1].rows, :hours)
     and history.are_about(@tracks[2].rows, :membership)
-    and every i in 0..3 { is_whole_history(@tracks[i].rows, @entries) }
+    and is_whole_history(@tracks[0].rows, :uncovered(:salary), @entries)
+    and is_whole_history(@tracks[1].rows, :uncovered(:hours), @entries)
+    and is_whole_history(@tracks[2].rows, :uncovered(:membership), @entries)
 }
 
 inline fn Sweep.current_member(self) -> Int { @member else panic("only a member has days") }
@@ -338,7 +349,8 @@ simd fn Sweep.close_day(edit self, packed: [u8], origins: Origins, edit out: Rep
 
   is_covered = @covers_today(to_judge, packed)
   is_turn = is_covered != (@periods.state is :covered(_))
-  if is_turn { to_judge |= @empty_fields() }
+  if is_turn { @add_empty_fields(edit to_judge) }
+  prove is_covered == @will_cover(to_judge, packed)
   has_new_cell = @judge_fields(to_judge, is_covered, packed, origins, edit out)
   if is_turn or has_new_cell { @begin_period(is_covered, packed, edit out) }
 }
@@ -380,21 +392,35 @@ inline fn Track.move_to(
 
 // Whether any field has a value or a conflict. Those with a bit in `moved` have yet to be judged.
 inline fn Sweep.covers_today(self, moved: u32, packed: [u8]) -> Bool {
+  proved require @has_right_past(packed)
+  claim result == @will_cover(moved, packed)
+
   @tracks[2].covers_today(moved & 4 != 0, packed)
     or @tracks[1].covers_today(moved & 2 != 0, packed)
     or @tracks[0].covers_today(moved & 1 != 0, packed)
 }
 
 inline fn Track.covers_today(self, has_moved: Bool, packed: [u8]) -> Bool {
+  proved require @held.is_sound(packed)
+  claim result == @will_cover(has_moved, packed)
+
   if has_moved { @held.verdict(packed).is_covering(packed) } else { @cell is not :blank }
 }
 
-// Returns a bit for each field with nothing in force. Those are missing only inside a period.
-inline fn Sweep.empty_fields(self) -> u32 {
-  bits_of(@tracks[0].due == no_day, @tracks[1].due == no_day, @tracks[2].due == no_day)
+// Adds a bit for each field with nothing in force. Those are missing only inside a period.
+inline fn Sweep.add_empty_fields(self, edit fields: u32) {
+  proved require fields < 8
+  claim fields < 8 and every i in 0..3 {
+    has_bit(fields, i) == (has_bit(old fields, i) or @tracks[i].due == no_day)
+  }
+
+  fields |= bits_of(@tracks[0].due == no_day, @tracks[1].due == no_day, @tracks[2].due == no_day)
 }
 
 inline fn bits_of(salary: Bool, hours: Bool, membership: Bool) -> u32 {
+  claim result < 8 and has_bit(result, 0) == salary
+  claim has_bit(result, 1) == hours and has_bit(result, 2) == membership
+
   u32(salary) | (u32(hours) << 1) | (u32(membership) << 2)
 }
 
@@ -410,13 +436,17 @@ inline fn Sweep.judge_fields(
   proved require @has_right_past(packed), @has_left(fields, is_covered, packed)
   claim @has_right_past(packed) and @are_fields_judged(is_covered, packed) and @today < @next_due()
   claim every i in 0..3 { are_told_apart(old @tracks[i].cell, @tracks[i].cell, packed) }
-  claim result or every i in 0..3 { @tracks[i].cell == old @tracks[i].cell }
+  claim result == any i in 0..3 { @tracks[i].cell != old @tracks[i].cell }
 
   var left = fields, has_new_cell = false
   while left != 0 {
     invariant @has_right_past(packed) and @has_left(left, is_covered, packed)
     invariant every i in 0..3 {
       if has_bit(left, i) or not has_new_cell { @tracks[i].cell == old @tracks[i].cell }
+    }
+
+    invariant if has_new_cell {
+      any i in 0..3 { @tracks[i].cell != old @tracks[i].cell }
     }
 
     field = take_field(edit left)
@@ -455,7 +485,8 @@ inline fn Sweep.judge(
   proved require was.is_right_until_due((verdict else :missing).meaning(packed), @today)
   proved require verdict is not none or was.due == no_day
   claim @has_right_past(packed) and @has_other_tracks_of(old self, field)
-  claim @tracks[Int(field)].is_judged(verdict is not none, @today, packed)
+  claim @tracks[Int(field)].is_up_to_date(@today, packed)
+  claim @tracks[Int(field)].verdicts.state == verdict
   claim @tracks[Int(field)].due == was.due and result == (@tracks[Int(field)].cell != was.cell)
   claim are_told_apart(was.cell, @tracks[Int(field)].cell, packed)
 
@@ -470,7 +501,8 @@ inline fn Sweep.judge(
 }
 
 simd fn Sweep.begin_period(edit self, is_covered: Bool, packed: [u8], edit out: Report) {
-  proved require @has_right_past(packed), @are_fields_judged(is_covered, packed), @entries.size > 0
+  proved require @has_right_past(packed), @are_fields_judged(is_covered, packed)
+  proved require is_covered or @is_covered()
   proved require if @periods.state is :covered(cells) {
     every i in 0..3 { are_told_apart(cells[i], @tracks[i].cell, packed) }
   }

@@ -33,15 +33,18 @@ spec fn Track.is_sound(self, field: Field, all: [Fact], today: Int, packed: [u8]
 }
 
 // Whether the verdict stays right until the track is due, so that it can be left alone until then.
-spec fn Track.is_judged(self, is_covered: Bool, today: Int, packed: [u8]) -> Bool {
+spec fn Track.is_up_to_date(self, today: Int, packed: [u8]) -> Bool {
   opaque
 
-  claim if result { (@verdicts.state is not none) == is_covered }
   claim if result and today < @due { (@ruling(packed) is :missing) == (@due == no_day) }
 
-  (@verdicts.state is not none) == is_covered
-    and (today == @due or @is_right_until_due(@ruling(packed), today))
-    and if not is_covered and @held.leader is some(leader) { today == @due and today < leader.stop }
+  today == @due or @is_right_until_due(@ruling(packed), today)
+}
+
+// The same, and a field with nothing in force is missing just if the day is covered.
+spec fn Track.is_judged(self, is_covered: Bool, today: Int, packed: [u8]) -> Bool {
+  @is_up_to_date(today, packed)
+    and if is_covered { @verdicts.state is not none } else { @verdicts.state is not some(:missing) }
 }
 
 spec fn Track.is_right_until_due(self, ruling: Ruling, today: Int) -> Bool {
@@ -59,11 +62,22 @@ spec fn has_bit(fields: u32, i: Int) -> Bool {
   fields & (if i == 0 { 1 } else if i == 1 { 2 } else { 4 }) != 0
 }
 
+// Whether the cell will show anything once it's judged, if that's left to do.
+spec fn Track.will_cover(self, is_left: Bool, packed: [u8]) -> Bool {
+  if is_left { @held.ruling(packed).content() is not :blank } else { @cell is not :blank }
+}
+
+spec fn Sweep.will_cover(self, fields: u32, packed: [u8]) -> Bool {
+  @tracks[0].will_cover(has_bit(fields, 0), packed)
+    or @tracks[1].will_cover(has_bit(fields, 1), packed)
+    or @tracks[2].will_cover(has_bit(fields, 2), packed)
+}
+
 // Whether just the fields that have a bit are left to judge today.
 spec fn Sweep.has_left(self, fields: u32, is_covered: Bool, packed: [u8]) -> Bool {
   fields < 8
     and @today < @next_due()
-    and is_covered == (@next_due() != no_day)
+    and is_covered == @will_cover(fields, packed)
     and every i in 0..3 {
       if has_bit(fields, i) {
         @tracks[i].is_ready(@today, packed)
@@ -73,7 +87,7 @@ spec fn Sweep.has_left(self, fields: u32, is_covered: Bool, packed: [u8]) -> Boo
     }
 }
 
-spec fn Sweep.can_start(self, field: Field, candidate: Candidate, packed: [u8]) -> Bool {
+spec fn Sweep.can_start(self, field: Field?, candidate: Candidate, packed: [u8]) -> Bool {
   fact = fact_at(packed, candidate.position)
   candidate.is_in(packed)
     and fact.field == field
@@ -102,9 +116,11 @@ spec fn Sweep.has_right_past(self, packed: [u8]) -> Bool {
 spec fn are_joined_periods(rows: [Row], next: Finding) -> Bool {
   opaque
 
-  history.are_periods(rows)
+  history.are_periods_so_far(rows)
     and history.are_joined(rows)
     and (rows.size == 0 or rows[rows.size - 1].finding != next)
+    and (rows.size == 0) == (next is :outside)
+    and if next is :gap { rows[rows.size - 1].is_period() }
 }
 
 spec fn Sweep.are_fields_judged(self, is_covered: Bool, packed: [u8]) -> Bool {
@@ -112,9 +128,7 @@ spec fn Sweep.are_fields_judged(self, is_covered: Bool, packed: [u8]) -> Bool {
     and @tracks[1].is_judged(is_covered, @today, packed)
     and @tracks[2].is_judged(is_covered, @today, packed)
     and is_covered
-      == not (@tracks[0].ruling(packed) is :missing
-        and @tracks[1].ruling(packed) is :missing
-        and @tracks[2].ruling(packed) is :missing)
+      == not (@tracks[0].cell is :blank and @tracks[1].cell is :blank and @tracks[2].cell is :blank)
 }
 
 // What's true of a sweep between any two of its steps.
@@ -124,12 +138,11 @@ pub spec fn Sweep.is_sound(self, packed: [u8]) -> Bool {
   claim if result { @today <= @next_due() <= no_day }
   claim if result and @member is some(position) { is_whole(packed, position) }
 
-  @has_right_past(packed) and @are_fields_judged(@is_covered(), packed) and match @periods.state {
-    :outside => every fact in @entries { fact.start == @today }
-    :gap => @entries.size > 0
-    :covered(cells) =>
+  @has_right_past(packed)
+    and @are_fields_judged(@is_covered(), packed)
+    and if @periods.state is :covered(cells) {
       cells[0] == @tracks[0].cell and cells[1] == @tracks[1].cell and cells[2] == @tracks[2].cell
-  }
+    }
 }
 
 // Whether comparing the cells tells if they show the same.
@@ -137,28 +150,15 @@ spec fn are_told_apart(a: Cell, b: Cell, packed: [u8]) -> Bool {
   a == b or a.meaning(packed) != b.meaning(packed)
 }
 
-proof fn fields_cover_the_day(all: [Fact], day: Int) {
-  claim rules.is_covered(all, day)
-    == (rules.is_covered(of_field(all, :salary), day)
-      or rules.is_covered(of_field(all, :hours), day)
-      or rules.is_covered(of_field(all, :membership), day))
-}
-
 // Nothing changes before the next day that's due, so all four open rows are right until then.
 proof fn open_rows_are_right(sweep: Sweep, day: Int, packed: [u8]) {
   require sweep.is_sound(packed), sweep.today <= day < sweep.next_due()
-  claim sweep.is_covered() == rules.is_covered(sweep.entries, day)
+  claim sweep.is_covered() == history.is_covered(sweep.entries, day)
   claim sweep.open_period(packed).finding.is_right(sweep.entries, day)
 
   track_is_right(sweep.tracks[0], :salary, sweep, day, packed)
   track_is_right(sweep.tracks[1], :hours, sweep, day, packed)
   track_is_right(sweep.tracks[2], :membership, sweep, day, packed)
-  fields_cover_the_day(sweep.entries, day)
-  if sweep.periods.state is :outside {
-    track_is_right(sweep.tracks[0], :salary, sweep, sweep.today, packed)
-    track_is_right(sweep.tracks[1], :hours, sweep, sweep.today, packed)
-    track_is_right(sweep.tracks[2], :membership, sweep, sweep.today, packed)
-  }
 }
 
 proof fn track_is_right(track: Track, field: Field, sweep: Sweep, day: Int, packed: [u8]) {
@@ -168,7 +168,8 @@ proof fn track_is_right(track: Track, field: Field, sweep: Sweep, day: Int, pack
   require track.is_judged(sweep.is_covered(), sweep.today, packed), sweep.today <= day < track.due
 
   claim track.ruling(packed).is_right(own, day) and track.cell.meaning(packed).is_right(own, day)
-  claim (track.ruling(packed) is :missing) == not rules.is_covered(own, day)
+  claim (track.ruling(packed) is :missing) == not rules.is_any_in_force(own, day)
+  claim (track.cell is :blank) == not rules.is_any_standing(own, day)
 
   rules.ruling_gives_content(track.ruling(packed), own, day)
 }
@@ -183,6 +184,7 @@ proof fn track_can_skip(track: Track, field: Field, sweep: Sweep, until: Int, pa
   open = track.open_row(field, sweep.today, packed)
   prove every day in sweep.today..until { open.finding.is_right(sweep.entries, day) } by {
     open_rows_are_right(sweep, day, packed)
+    track_is_right(track, field, sweep, day, packed)
   }
 }
 
@@ -268,7 +270,7 @@ proof fn field_is_sound(sweep: Sweep, field: Field, packed: [u8]) {
 
 proof fn track_ends(track: Track, field: Field, all: [Fact], today: Int, packed: [u8]) {
   require track.is_sound(field, all, today, packed), track.due == no_day, today < no_day
-  claim track.held.is_empty() and every fact in all { fact.field != field or fact.stop <= today }
+  claim track.held.is_empty() and every fact in all { not fact.is_for(field) or fact.stop <= today }
   claim is_history_so_far(track.rows, track.open_row(field, today, packed), all)
   claim history.are_about(track.rows, field)
 
@@ -283,7 +285,25 @@ proof fn sweep_ends(sweep: Sweep, packed: [u8]) {
   track_ends(tracks[0], :salary, all, today, packed)
   track_ends(tracks[1], :hours, all, today, packed)
   track_ends(tracks[2], :membership, all, today, packed)
-  history.history_ends(sweep.period_rows, sweep.open_period(packed), all)
+  history.history_ends(sweep.period_rows, sweep.open_period(packed), :outside, all)
+  history.history_ends(
+    tracks[0].rows,
+    tracks[0].open_row(:salary, today, packed),
+    :uncovered(:salary),
+    all,
+  )
+  history.history_ends(
+    tracks[1].rows,
+    tracks[1].open_row(:hours, today, packed),
+    :uncovered(:hours),
+    all,
+  )
+  history.history_ends(
+    tracks[2].rows,
+    tracks[2].open_row(:membership, today, packed),
+    :uncovered(:membership),
+    all,
+  )
 }
 
 spec fn Sweep.holds_nothing(self) -> Bool {
