@@ -2,7 +2,7 @@
 
 Lines up dated salaries, working hours and memberships into one history for each member of a pension fund. The input can be unsorted, and far larger than memory.
 
-On any day, the latest recorded entry that covers it wins. If the latest ones disagree, the day gets no value and is flagged. Periods never overlap, they cover exactly the days that the input covers, and neighbors with the same values are joined.
+On any day, the latest recorded entry or withdrawal that covers it wins. If the latest ones disagree, the day gets no value and is flagged. Periods never overlap, they cover exactly the days on which some entry has no later withdrawal, and neighbors with the same values are joined.
 
 ## Running it
 
@@ -17,7 +17,7 @@ That prints `4 periods, 1 gap, 2 missing values, 1 conflict`, and tmp/result/per
     ann,2021-12-01,2021-12-31,52000,,active,hours
     ann,2022-03-01,,,,deferred,
 
-It exits with 0 if there are no conflicts, and with 1 if the result has some. It exits with 2 if it failed, as it does at the first bad row, whose file and line it names.
+It exits with 1 if the result has conflicts or unmatched members, and with 0 if it has neither. It exits with 2 if it failed, as it does at the first bad row, whose file and line it names.
 
 | Option | Meaning |
 |-|-|
@@ -29,27 +29,47 @@ On four cores, ten years of a fund with 200,000 members (27 million shuffled ent
 
 ## Input
 
-Each file is CSV with one entry on each line, and `-` is standard input. The header names these columns in any order. Other columns are ignored.
+Each file is CSV with one entry or withdrawal on each line, and `-` is standard input. The header names these columns in any order. Other columns are ignored.
 
 | Column | Holds |
 |-|-|
 | `member` | Any text with no ASCII control characters, and no ASCII space, no-break space (U+00A0), zero-width space (U+200B) or byte-order mark (U+FEFF) at either end. |
-| `field` | `salary`, `hours` or `membership`. |
+| `field` | `salary`, `hours` or `membership`, or `withdraw` for a withdrawal. |
 | `from`, `to` | The first and last day, as YYYY-MM-DD. An empty `to`, or 9999-12-31, means that there's no end. |
-| `value` | For salary and hours, a decimal with no sign, where `40` and `40.00` are the same. For membership, text as for `member`. |
+| `value` | For salary and hours, a decimal with no sign, where `40` and `40.00` are the same. For membership, text as for `member`. For a withdrawal, `salary`, `hours`, `membership` or `all`. It's never empty. |
 | `recorded` | When the entry was made: a date, or a time with its offset, such as `2024-05-01T09:30:00Z`. A correction is just an entry that was recorded later. |
 
 A member or a membership with one of those at an end is a bad row, quoted or not, and nothing is trimmed. Other look-alikes are still different members.
 
 Every input has to end with a newline (LF or CR LF), even a pipe or a file with only a header. Otherwise it may have been cut short, and it's refused. A cut that falls exactly between lines can't be known.
 
+### Recording a leaver
+
+Sending an entry again with an earlier end doesn't shorten the old one. To take days back, as for a leaver or a row that was filed under the wrong member, withdraw them. example/leavers.csv says that Ann left on 2021-06-30:
+
+    member,field,from,to,value,recorded
+    ann,withdraw,2021-07-01,,all,2022-04-01
+
+Give it along with her entries:
+
+    tmp/lineup example/payroll.csv example/leavers.csv --out tmp/result
+
+That prints `1 period, 0 gaps, 0 missing values, 0 conflicts, 3 withdrawn values`, and periods.csv has:
+
+    member,from,to,salary,hours,membership,conflicts
+    ann,2020-01-01,2021-06-30,50000,37.5,active,
+
+A withdrawal only takes days from entries that were recorded before it. One that was recorded at the same time is in conflict with it. One that was recorded later wins on its own days, as when Ann rejoins, and where that ends the withdrawal holds again.
+
 ## Output
 
 Rows are in byte order of member, as it's written in the CSV, and then in order of their last day. An empty `to` means that there's no end.
 
-- **periods.csv** has the periods in which nothing about a member changed. A field is empty if it has no entry, or if `conflicts` names it.
-- **sources.csv** has the `file` and `line` that gave each field's value, for each stretch of days.
-- **issues.csv** has three kinds of `issue`. A `gap` is days between a member's entries that none covers. `missing` is days in a period with no entry for one field. A `conflict` gives two of the values that disagree, with their files and lines.
+- **periods.csv** has the periods in which nothing about a member changed. A day is in one if some field has a value or a conflict. A field is empty if it has no entry, if it's withdrawn, or if `conflicts` names it.
+- **sources.csv** has the `file` and `line` that gave each field's value, for each stretch of days. A stretch in which a field is withdrawn has an empty value and the withdrawal's line, inside a period or not, even if there was nothing to withdraw.
+- **issues.csv** has four kinds of `issue`. A `gap` is all the days between two of a member's periods. `missing` is days in a period with no entry or withdrawal for one field. A `conflict` gives two of the values that disagree, with their files and lines, and a withdrawal's is empty. An `unmatched` member has withdrawals and no entry at all, and so may be mistyped. That row runs from their first withdrawn day to the last, and names their first withdrawal.
+
+The summary ends with counts of `withdrawn values`, which are the rows of sources.csv with an empty value, and of `unmatched members`. Each is left out if it's zero.
 
 If periods.csv is there, all three files are whole and come from one run. A failure or a crash leaves the old result, the new one, or no periods.csv. It may also leave hidden files, which the next run removes.
 
@@ -57,20 +77,22 @@ The temporary files have no checksums, and nor has the result. If the disk chang
 
 ## How it works
 
-Each core reads a chunk of lines (src/input.stet), and packs each entry's start and end points into one record (src/records.stet), which is sorted by its start. src/quick_rows.stet reads the usual rows, and src/entries.stet all the others. The records are sorted and spilled to disk as runs (src/record_sort.stet, src/spill.stet), which are merged in batches (src/merge.stet). Each member's points are then swept in order of day (src/batches.stet, src/sweep.stet), holding the entries in force (src/in_force.stet). src/stages.stet spreads that work over the cores, and src/output.stet syncs the result as it's written.
+Each core reads a chunk of lines (src/input.stet), and packs each entry's start and end points into one record (src/records.stet), which is sorted by its start. A withdrawal is an entry with an empty value, in one record even if it's for all fields. src/quick_rows.stet reads the usual rows, and src/entries.stet all the others. The records are sorted and spilled to disk as runs (src/record_sort.stet, src/spill.stet), which are merged in batches (src/merge.stet). Each member's points are then swept in order of day (src/batches.stet, src/sweep.stet), holding the entries in force (src/in_force.stet) and noting whether there are only withdrawals (src/matching.stet). src/stages.stet spreads that work over the cores, and src/output.stet syncs the result as it's written.
 
 ## What's proved, and what's tested
 
 src/rules.stet and src/history.stet state the rules that the claims use, and src/proofs/ has the lemmas. A proof is about runs that finish. None says that a run does finish, or how soon.
 
-Proved, of the rows that the sweep hands over to be written, for any entries that it's given as one member's (`Sweep.finish_member`):
-- On each day, a field has the value of its latest recorded entry. It's in conflict exactly when the latest entries disagree, and has neither only if no entry covers the day. The order of the entries makes no difference to that.
-- Periods never overlap, and cover exactly the days that the entries cover. Two that touch never show the same, and every gap is listed.
-- Each field has just one source, conflict or missing value on each day of a period. A source is the first line of the latest entries, and a conflict names their lowest value and their highest.
+Proved, of the rows that the sweep hands over to be written, for any entries and withdrawals that it's given as one member's (`Sweep.finish_member`):
+- On each day, a field has the value of its latest recorded entry, and never one that was withdrawn later. It's in conflict exactly when the latest disagree, as an entry and a withdrawal do. It has neither only if each entry that covers the day has a later withdrawal. The order of the rows makes no difference to that.
+- Periods never overlap, and cover exactly the days on which some entry has no later withdrawal, so a withdrawal never adds a day. Two that touch never show the same, and the gaps are exactly the whole stretches between them.
+- Each field has just one source, conflict or missing value on each day of a period. Outside one, it has a source just where it's withdrawn, and is never missing. A source is the first line of the latest entries or withdrawals, and a conflict names their lowest value and their highest.
+- A member is flagged as unmatched just if they have withdrawals and no entry, with the first and last of their days and the first of their lines.
 - That includes the short cuts: dropping an entry that can never win, passing over a field that isn't due, handing over from one entry to the next, and compacting the records of a member who spans batches.
 
 Proved, of the steps before and after that, each by itself:
 - Text that doesn't end in a newline is never accepted as rows (`pack_lines`). That every input's end gets there, and the same rule for a header, are only tested.
+- The plain reader makes a `value` cell into an empty value just if its row is a withdrawal. Knowing a withdrawal by its `field`, and which fields it names, are only tested.
 - A packed record reads back as its entry, and packing it changes no other.
 - Sorting puts a chunk or a batch in order of member and first day, and loses or repeats nothing. That's for whole records whose members have no zero byte.
 - Given sorted blocks of the runs, a merge keeps exactly the records that nothing on disk could precede.
@@ -85,11 +107,11 @@ Checked on every run, since no proof follows the records to disk and back:
 
 Only tested: the rest. That's dividing the files into chunks and the rows into cells, the plain reader, putting a quick row together from its cells, numbering lines, spilling, noticing that an input has changed, where a merge reads next, where a batch's sweep stops and is taken up again, passing each batch on and joining the results, the text of each row and the member that it names, and saving the files. So is joining a field's equal rows in sources.csv and issues.csv, though each is cut by the same proved step as the periods.
 - The quick ways of reading a row, sorting, picking a day's entry, and writing a date or a number are each compared with a plain one.
-- All three files are compared with a day-by-day model (src/model.tests) on generated inputs, with `--memory` from one byte up.
+- All three files, the summary and the exit code are compared with a day-by-day model (src/model.tests) on generated entries and withdrawals, with `--memory` from one byte up.
 - A file and standard input are cut at every byte inside each kind of line. test/large.py cuts larger files and real pipes around the ends of reads and chunks.
 - Members and memberships are tried with the three invisible characters, and parts of them, at each end and inside, through both readers.
 - Crashes, power cuts, failing disks, two runs at once and an input that's rewritten during a run are simulated.
 - A merge hands out at least half of what it reads, on generated runs.
-- test/large.py compares the periods of half a million entries with a second model, and the results of one core with those of four. It also runs members who have hundreds of thousands of entries in force, and 2,000 files that list one member after another.
+- test/large.py compares the periods of half a million entries with a second model, with and without withdrawals, and the results of one core with those of four. It also runs members who have hundreds of thousands of entries in force, and 2,000 files that list one member after another.
 - test/fund.py runs a fund of a million entries, and compares some members' rows in all three files with a plain version.
-- test/memory.py measures the built program's peak against `--memory 8M`, on two million entries: in 2,000 files, for one member, from a pipe, and all in conflict. It also tries other settings from 0 to 80M, and results that are many times the size of their input.
+- test/memory.py measures the built program's peak against `--memory 8M`, on two million entries: in 2,000 files, for one member, from a pipe, and all in conflict. It also tries other settings from 0 to 80M, a million withdrawals of all fields, and results that are many times the size of their input.

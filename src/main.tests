@@ -10,6 +10,7 @@ import ./model
 const header = "member,field,from,to,value,recorded\n"
 const payroll: [u8] = embed "../example/payroll.csv"
 const corrections: [u8] = embed "../example/corrections.csv"
+const leavers: [u8] = embed "../example/leavers.csv"
 
 fn main_with_any_memory() -> u8 { main_with(0) }
 
@@ -58,6 +59,17 @@ test "the README's example" with scenarios {
       ann,2022-03-01,,missing,hours,,,,,,
 
       """
+  })
+}
+
+test "the README's leaver" with scenarios {
+  with_tool(() => {
+    write_file("leavers.csv", leavers)
+    expect run_command("payroll.csv leavers.csv --out out") == CommandResult {
+      stdout: "1 period, 0 gaps, 0 missing values, 0 conflicts, 3 withdrawn values\n",
+    }
+
+    expect rows_of("periods.csv") == ["ann,2020-01-01,2021-06-30,50000,37.5,active,"]
   })
 }
 
