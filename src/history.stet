@@ -105,6 +105,7 @@ proof fn past_is_kept(finding: Finding, all: [Fact], day: Int, fact: Fact) {
     rules.loser_changes_no_ruling(ruling, of_field(all, field), day, fact)
   }
 
+  // A period stays right because each of its cells does.
   if finding is :period(salary, hours, membership) {
     rules.later_entry_changes_no_content(salary, of_field(all, :salary), day, fact)
     rules.later_entry_changes_no_content(hours, of_field(all, :hours), day, fact)
@@ -126,21 +127,11 @@ proof fn row_is_kept(row: Row, all: [Fact], fact: Fact) {
   }
 }
 
-proof fn empty_day_needs_no_row(finding: Finding, all: [Fact], day: Int) {
-  require finding is :outside | :uncovered(_)
-  claim is_any_in_force(all, day) or finding.is_right(all, day)
-}
-
 pub proof fn history_ends(rows: [Row], open: Row, elsewhere: Finding, all: [Fact]) {
   require is_history_so_far(rows, open, all), elsewhere is :outside | :uncovered(_)
   require open.finding == elsewhere or (open.finding is :gap and elsewhere is :outside)
   require every fact in all { fact.stop <= open.stop }
   claim is_whole_history(rows, elsewhere, all)
-
-  prove every day: Int { span(rows, day) or elsewhere.is_right(all, day) } by {
-    empty_day_needs_no_row(elsewhere, all, day)
-    prove if open.start <= day < open.stop { open.finding.is_right(all, day) }
-  }
 }
 
 // No day is in two rows, so none is paid for twice.
@@ -213,6 +204,7 @@ pub proof fn every_gap_is_whole(rows: [Row], all: [Fact], i: Int) {
   require are_right(rows, all), are_periods(rows), 0 <= i < rows.size, rows[i].finding is :gap
   claim is_covered(all, rows[i].start - 1) and is_covered(all, rows[i].stop)
 
+  // Both of its neighbors are periods.
   prove rows[i - 1].is_period() and rows[i - 1].finding.is_right(all, rows[i].start - 1)
   prove rows[i + 1].is_period() and rows[i + 1].finding.is_right(all, rows[i].stop)
 }

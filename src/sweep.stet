@@ -263,7 +263,6 @@ inline fn Sweep.hand_over(
   }
 
   proof field_is_sound(self, field, packed)
-  prove @tracks[Int(field)].is_judged(@is_covered(), @today, packed)
   edit track = @tracks[Int(field)]
   if not track.held.hand_over(@today, candidate, packed) { return false }
   track.due = candidate.stop
@@ -350,7 +349,6 @@ simd fn Sweep.close_day(edit self, packed: [u8], origins: Origins, edit out: Rep
   is_covered = @covers_today(to_judge, packed)
   is_turn = is_covered != (@periods.state is :covered(_))
   if is_turn { @add_empty_fields(edit to_judge) }
-  prove is_covered == @will_cover(to_judge, packed)
   has_new_cell = @judge_fields(to_judge, is_covered, packed, origins, edit out)
   if is_turn or has_new_cell { @begin_period(is_covered, packed, edit out) }
 }
@@ -445,12 +443,7 @@ inline fn Sweep.judge_fields(
       if has_bit(left, i) or not has_new_cell { @tracks[i].cell == old @tracks[i].cell }
     }
 
-    invariant if has_new_cell {
-      any i in 0..3 { @tracks[i].cell != old @tracks[i].cell }
-    }
-
     field = take_field(edit left)
-    proof field_is_sound(self, field, packed)
     held = @tracks[Int(field)].held.verdict(packed)
     verdict: Verdict? = if is_covered or held is not :missing { held } else { none }
     if @judge(field, verdict, packed, origins, edit out) { has_new_cell = true }

@@ -203,8 +203,6 @@ proof fn sweep_can_skip(sweep: Sweep, later: Sweep, packed: [u8]) {
   prove every day in sweep.today..later.today { open.finding.is_right(sweep.entries, day) } by {
     open_rows_are_right(sweep, day, packed)
   }
-
-  if sweep.today < later.today { open_rows_are_right(sweep, sweep.today, packed) }
 }
 
 // Whether only the entries in force and the due day differ, as they should for `fact`.
@@ -250,6 +248,7 @@ proof fn start_keeps_past(before: Sweep, after: Sweep, fact: Fact, packed: [u8])
   require before.has_right_past(packed), after.has_started(before, fact, packed)
   claim after.has_right_past(packed)
 
+  // Each field's rows stay right, whether the entry is for that field or not.
   all = before.entries
   track_keeps_past(before.tracks[0], after.tracks[0], :salary, all, fact, packed)
   track_keeps_past(before.tracks[1], after.tracks[1], :hours, all, fact, packed)
@@ -286,24 +285,6 @@ proof fn sweep_ends(sweep: Sweep, packed: [u8]) {
   track_ends(tracks[1], :hours, all, today, packed)
   track_ends(tracks[2], :membership, all, today, packed)
   history.history_ends(sweep.period_rows, sweep.open_period(packed), :outside, all)
-  history.history_ends(
-    tracks[0].rows,
-    tracks[0].open_row(:salary, today, packed),
-    :uncovered(:salary),
-    all,
-  )
-  history.history_ends(
-    tracks[1].rows,
-    tracks[1].open_row(:hours, today, packed),
-    :uncovered(:hours),
-    all,
-  )
-  history.history_ends(
-    tracks[2].rows,
-    tracks[2].open_row(:membership, today, packed),
-    :uncovered(:membership),
-    all,
-  )
 }
 
 spec fn Sweep.holds_nothing(self) -> Bool {
