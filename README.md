@@ -59,7 +59,7 @@ That prints `1 period, 0 gaps, 0 missing values, 0 conflicts, 3 withdrawn values
     member,from,to,salary,hours,membership,conflicts
     ann,2020-01-01,2021-06-30,50000,37.5,active,
 
-A withdrawal only takes days from entries that were recorded before it. One that was recorded at the same time is in conflict with it. One that was recorded later wins on its own days, as when Ann rejoins, and where that ends the withdrawal holds again.
+A withdrawal only takes days from entries that were recorded before it. An entry that was recorded at the same time is in conflict with it. A later entry wins on its own days, as when Ann rejoins, and where that ends the withdrawal holds again.
 
 ## Output
 
