@@ -7,18 +7,21 @@ None.
 1. On any day, I get the value that was recorded last, whatever order the files and rows came in.
 2. If the most recent entries for a day disagree, or one ties with a withdrawal, I'm told, and neither is passed off as the value.
 3. A member's periods never overlap, and cover exactly the days on which some entry has no later withdrawal. So a withdrawal never adds a day.
-4. Two periods that touch never have the same values.
-5. Every value, and every day on which a field is withdrawn, can be traced to a line of input that gives it. Every gap is listed.
+4. Two periods that touch never have the same values, as periods.csv shows them. So with `--round-salary`, neighbors whose salaries round to the same figure are joined if nothing else differs.
+5. Every value, and every day on which a field is withdrawn, can be traced to a line of input that gives it, or gives the salary that it was rounded from. Every gap is listed.
 6. The result doesn't depend on how much memory or how many cores the command had.
 7. I never get a result that looks whole and isn't: a bad row, a full disk or a crash leaves the old result, or no periods.csv.
 8. An input that stops in the middle of a line never gives a result, whatever its size and whatever memory the run has.
 9. A member or a membership that begins or ends with a no-break space, a zero-width space or a byte-order mark never reaches a result.
 10. No value appears on a day for which it was withdrawn later, whatever the order of files and rows, or the memory.
 11. If a member has withdrawals and no entry anywhere in the input, I'm told, and the exit code is 1.
+12. With `--round-salary N`, a salary in periods.csv differs from the one that won on that day by at most half a unit in the Nth decimal place. Nothing else is ever rounded.
+13. sources.csv and issues.csv are the same with `--round-salary` as without it.
 
 ## Other rules
 - A day with a conflict has no value for that field, since picking a side would put a guess in a pension.
 - Only the most recent entries on a day can conflict, so a disagreement that a later correction or withdrawal covers isn't one.
+- Equally recent salaries that differ are in conflict even if they round to the same figure.
 - A period isn't split where only the source of a value changes.
 - A correction or a withdrawal wins only on its own days, and only for its own field.
 - The three fields are independent. A membership's value is just a label, and its end doesn't end the salary.
