@@ -4,6 +4,7 @@
 // `row_limit` bytes of them before they're written.
 import ./records { Record }
 import ./report { Origins, Report }
+import ./rounding { Places }
 import ./sweep { Sweep, appending_keeps_it_sound, count_member, fresh_is_sound }
 
 // How many records are swept between two looks at the size of the rows.
@@ -16,19 +17,32 @@ pub data SweptBatch { first_member: List<u8>, later_members: Swept?, entry_count
 // A sweep that has made `rows`, and has yet to take the sorted records in `rest`.
 pub data Swept { rows: Report, edges: Edges, rest: List<u8> }
 
-pub fn SweptBatch.of(packed: [u8], order: [Int], origins: Origins, row_limit: Size) -> SweptBatch {
+pub fn SweptBatch.of(
+  packed: [u8],
+  order: [Int],
+  origins: Origins,
+  salary_places: Places?,
+  row_limit: Size,
+) -> SweptBatch {
   start = count_member(packed, order)
   SweptBatch {
     first_member: records.gather(packed, order[..start]),
-    later_members: Swept.of(packed, order[start..], origins, row_limit),
+    later_members: Swept.of(packed, order[start..], origins, salary_places, row_limit),
     entry_count: order.size,
   }
 }
 
-fn Swept.of(packed: [u8], order: [Int], origins: Origins, row_limit: Size) -> Swept? {
+fn Swept.of(
+  packed: [u8],
+  order: [Int],
+  origins: Origins,
+  salary_places: Places?,
+  row_limit: Size,
+) -> Swept? {
   if order.is_empty() { return none }
 
-  var sweep = Sweep.new(), rows = Report.for_records(order.size, packed.size, origins, row_limit)
+  var sweep = Sweep.new(salary_places)
+  var rows = Report.for_records(order.size, packed.size, origins, row_limit)
   count = fill_rows(edit sweep, packed, order, origins, row_limit, edit rows)
   kept = sweep.compact(packed)
   record_count = sweep.held_count()
@@ -66,8 +80,8 @@ fn fill_rows(
 pub type Edges { sweep: Sweep, packed: List<u8> = [], record_count: Int = 0 }
   claim @sweep.is_sound(@packed) and @sweep.has_right_matching()
 
-pub fn Edges.new() -> Edges {
-  sweep = Sweep.new()
+pub fn Edges.new(salary_places: Places?) -> Edges {
+  sweep = Sweep.new(salary_places)
   Edges { sweep }
 }
 

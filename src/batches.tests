@@ -5,7 +5,7 @@ import ./record_sort
 
 test "a long history is swept with only the records in force" {
   origins = Origins.new(["f"], [Place { file: 0, line: 1 }])
-  var edges = Edges.new(), period_count = 0
+  var edges = Edges.new(none), period_count = 0
   for day in 0..500 {
     var record = Buffer.new()
     value = "{day % 2}"
@@ -51,11 +51,11 @@ test "wherever a batch's sweep stops, the rest goes on from there" (
   origins = Origins.new(["f"], [Place { file: 0, line: 1 }])
   packed = crowded_records(member_count, seed)
   order = record_sort.order(packed)
-  var sweep = Sweep.new(), expected = Report {}
+  var sweep = Sweep.new(none), expected = Report {}
   sweep.add_records(packed, order, origins, edit expected)
   sweep.finish_member(packed, origins, edit expected)
 
-  var swept = Swept.of(packed, order, origins, row_limit) else panic("there are records")
+  var swept = Swept.of(packed, order, origins, none, row_limit) else panic("there are records")
   var reports: List<Report> = [swept.rows]
   swept.edges.add(swept.rest, origins, row_limit, rows => reports.push(rows))
   reports.push(swept.edges.finish_member(origins))

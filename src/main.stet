@@ -11,6 +11,7 @@ import ./cells
 import ./input { BadLine, Feed }
 import ./output
 import ./report { Counts, Origins }
+import ./rounding { Places }
 import ./stages
 
 // Merging and writing take one core each, so more cores than this would only divide the memory.
@@ -28,6 +29,7 @@ data Options {
   out: cli.File,  // the folder for periods.csv, sources.csv and issues.csv
   temp: cli.File?,  // the folder to sort in (default: the --out folder)
   memory: Memory = Memory { bytes: 1 << 30 },  // about how much memory to use, such as 256M
+  round_salary: Places?,  // round the salaries in periods.csv to N decimal places (0 to 9), half up
 }
 
 data Memory { bytes: Size }
@@ -49,7 +51,11 @@ Memory is FromText {
 type Files = List<cli.FileOrDash> where it.size > 0
 
 Options is cli.Cli {
-  files as "FILE", out as "-o --out FOLDER", temp as "--temp FOLDER", memory as "--memory SIZE"
+  files as "FILE",
+  out as "-o --out FOLDER",
+  temp as "--temp FOLDER",
+  memory as "--memory SIZE",
+  round_salary as "--round-salary N"
 }
 
 data OverwritesInput { name: Text }
@@ -79,7 +85,7 @@ fn run(options: Options, memory: Size) -> Counts {
   output.save(folder, (take out) => {
     sorted = stages.sort_input(replace(edit feeds, []), temp, budget)
     origins = Origins.new(names, sorted.lines.firsts)
-    stages.sweep_runs(sorted, origins, budget, out)
+    stages.sweep_runs(sorted, origins, options.round_salary, budget, out)
   })
 }
 

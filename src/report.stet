@@ -10,6 +10,7 @@ import ./history { Finding, Row }
 import ./in_force { Verdict }
 import ./matching { Withdrawals }
 import ./records { Record, fact_at, is_whole }
+import ./rounding { Places }
 import ./rules { Content }
 import ./timeline { Stretch }
 
@@ -19,7 +20,8 @@ pub const sources_header = "member,from,to,field,value,file,line\n"
 pub const issues_header =
   "member,from,to,issue,field,value,file,line,other_value,other_file,other_line\n"
 
-// What a period shows for one field. A value is known by the position of a record that has it.
+// What a period shows for one field. A value is known by the position of a record that has it,
+// or that rounds to it.
 pub type Cell = blank | value(Int) | conflict
 
 // What's known of a member on some days. `:outside` is before the member's first period.
@@ -127,6 +129,7 @@ pub inline fn Report.add_period(
   edit self,
   member: Int,
   stretch: Stretch<Period>,
+  salary_places: Places?,
   packed: [u8],
   edit reported: Reported,
 ) {
@@ -149,16 +152,24 @@ pub inline fn Report.add_period(
     }
     :covered(cells) => {
       begin_row(edit @periods, member, days, packed)
-      add_cells(edit @periods, cells, packed)
+      add_cells(edit @periods, cells, salary_places, packed)
       @counts.periods += 1
     }
   }
 }
 
-inline fn add_cells(edit out: Buffer, cells: [Cell; 3], packed: [u8]) {
+inline fn add_cells(edit out: Buffer, cells: [Cell; 3], salary_places: Places?, packed: [u8]) {
   var has_conflict = false
-  for cell in cells {
-    if cell is :value(position) { add_value(edit out, Record.at(packed, position), packed) }
+  for i, cell in cells {
+    if cell is :value(position) {
+      record = Record.at(packed, position)
+      if i == Int(Field.salary) and salary_places is some(places) {
+        out.add(rounding.round(record.value(packed), places))
+      } else {
+        add_value(edit out, record, packed)
+      }
+    }
+
     if cell is :conflict { has_conflict = true }
     out.push(',')
   }

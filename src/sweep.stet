@@ -6,6 +6,7 @@ import ./in_force { Candidate, InForce, Verdict, no_day }
 import ./matching { Matching }
 import ./records { Move, Record, are_in_order, fact_at, facts_at, is_whole, is_within }
 import ./report { Cell, Origins, Period, Report, Reported }
+import ./rounding { Places }
 import ./rules { Fact, Ruling }
 import ./timeline { Timeline }
 
@@ -13,8 +14,10 @@ part proofs/compact, proofs/sweep
 
 // One field of the current member. Outside a period, its verdict is none unless it's withdrawn.
 // `due` is the day of its next point that hasn't been judged. `cell` keeps its position for as long
-// as the value is the same, so that periods with equal values are equal.
+// as the value is the same once it's rounded to any `places`, so that periods which show the same
+// are equal.
 type Track {
+  places: Places? = none,
   held: InForce = InForce.new(),
   due: Int = no_day,
   verdicts: Timeline<Verdict?> = Timeline.new(0, none),
@@ -37,7 +40,11 @@ pub type Sweep {
   earlier: ProofOnly<List<Fact>> = proof_only([]),
 }
 
-pub fn Sweep.new() -> Sweep { Sweep {} }
+pub fn Sweep.new(salary_places: Places?) -> Sweep {
+  Sweep { tracks: [Track { places: salary_places }, Track {}, Track {}] }
+}
+
+pub inline fn Sweep.salary_places(self) -> Places? { @tracks[0].places }
 
 // Takes the next records, by their sorted positions. A member's records, or a day's, may span
 // several calls.
@@ -504,7 +511,7 @@ simd fn Sweep.begin_period(edit self, is_covered: Bool, packed: [u8], edit out: 
 
   period: Period = if is_covered { :covered(@cells()) } else { :gap }
   if @periods.advance(@today, period) is some(ended) {
-    out.add_period(@current_member(), ended, packed, edit @period_rows)
+    out.add_period(@current_member(), ended, @salary_places(), packed, edit @period_rows)
   }
 }
 
@@ -518,7 +525,7 @@ inline fn Track.show(edit self, verdict: Verdict, packed: [u8]) -> Bool {
 
   cell: Cell = match verdict {
     :settled(winner) => {
-      if @cell is :value(shown) and records.have_same_value(packed, shown, winner) { return false }
+      if @cell is :value(shown) and @shows_alike(shown, winner, packed) { return false }
       if records.is_withdrawal(packed, winner) { :blank } else { :value(winner) }
     }
     :missing => :blank
@@ -526,6 +533,16 @@ inline fn Track.show(edit self, verdict: Verdict, packed: [u8]) -> Bool {
   }
 
   replace(edit @cell, cell) != cell
+}
+
+inline fn Track.shows_alike(self, shown: Int, winner: Int, packed: [u8]) -> Bool {
+  records.have_same_value(packed, shown, winner)
+    or (@places is some(places) and round_alike(shown, winner, places, packed))
+}
+
+fn round_alike(position: Int, other_position: Int, places: Places, packed: [u8]) -> Bool {
+  (a, b) = (Record.at(packed, position), Record.at(packed, other_position))
+  rounding.round(a.value(packed), places) == rounding.round(b.value(packed), places)
 }
 
 // About how many records the sweep still needs.

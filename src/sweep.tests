@@ -23,7 +23,7 @@ fn sweep_rows(rows: [Text]) -> Report {
 
 fn sweep_records(packed: [u8], order: [Int]) -> Report {
   origins = Origins.new(["f"], [Place { file: 0, line: 1 }])
-  var sweep = Sweep.new(), out = Report {}
+  var sweep = Sweep.new(none), out = Report {}
   sweep.add_records(packed, order, origins, edit out)
   sweep.finish_member(packed, origins, edit out)
   out
