@@ -25,7 +25,8 @@ type MemberCount = Int where 1 <= it <= 8
 fn crowded_records(member_count: MemberCount, seed: u64) -> List<u8> {
   var rng = random.new(seed), packed = Buffer.new()
   for line in 0..3 * step_records {
-    (member, value, start) = ("{rng.below(member_count)}", "{rng.below(2)}", rng.below(300))
+    (member, start) = ("{rng.below(member_count)}", rng.below(300))
+    value = ["0", "1", "1.25"][rng.below(3)]
     stop = start + 1 + rng.below(9)
     field = Field.all[rng.below(3)]
     entry = Entry { member, field, start, stop, value, recorded: rng.below(2) }
@@ -47,15 +48,17 @@ test "wherever a batch's sweep stops, the rest goes on from there" (
   member_count: MemberCount,
   seed: u64,
   row_limit: u16,
+  is_rounded: Bool,
 ) {
   origins = Origins.new(["f"], [Place { file: 0, line: 1 }])
   packed = crowded_records(member_count, seed)
   order = record_sort.order(packed)
-  var sweep = Sweep.new(none), expected = Report {}
+  places: Places? = if is_rounded { 0 } else { none }
+  var sweep = Sweep.new(places), expected = Report {}
   sweep.add_records(packed, order, origins, edit expected)
   sweep.finish_member(packed, origins, edit expected)
 
-  var swept = Swept.of(packed, order, origins, none, row_limit) else panic("there are records")
+  var swept = Swept.of(packed, order, origins, places, row_limit) else panic("there are records")
   var reports: List<Report> = [swept.rows]
   swept.edges.add(swept.rest, origins, row_limit, rows => reports.push(rows))
   reports.push(swept.edges.finish_member(origins))

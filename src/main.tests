@@ -523,11 +523,12 @@ table Allowance | size: Str {
   plenty        | "1G"
 }
 
-fn expect_like_model(files: [[model.Row]], memory: Allowance) {
-  expected = model.expected(files)
+fn expect_like_model(files: [[model.Row]], memory: Allowance, places: model.Places? = none) {
+  expected = model.expected(files, places)
   is_flagged = expected.issues.any(row => row.contains(",conflict,") or row.contains(",unmatched,"))
   with_tool(() => {
     var arguments = "--out out --memory {memory.size}"
+    if places is some(count) { arguments += " --round-salary {count}" }
     for i, rows in files {
       write_file("{i}.csv", model.file_text(rows))
       arguments += " {i}.csv"
@@ -581,6 +582,24 @@ test "and that of histories with a few withdrawals, or many" (
   }
 
   expect_like_model([rows[..rows.size / 2], rows[rows.size / 2..]], memory)
+}
+
+test "and that of histories whose salaries are rounded" (
+  count: u8,
+  places: model.Places,
+  seed: u64,
+  memory: Allowance,
+) with scenarios {
+  var rng = random.new(~seed), rows = random_rows(4 + count / 2, seed)
+  for edit row in rows {
+    row.value = model.Value.all[rng.below(model.Value.all.size)]
+    if rng.below(2) == 0 { row.kind = :salary }
+    if rng.below(8) == 0 {
+      row.action = if rng.below(3) > 0 { :withdraw } else { :withdraw_all }
+    }
+  }
+
+  expect_like_model([rows[..rows.size / 2], rows[rows.size / 2..]], memory, places)
 }
 
 test "a file whose lines end in CR alone isn't taken for an empty one" with scenarios {

@@ -2,6 +2,7 @@
 # Runs inputs that are much larger than --memory through the built program, on real cores and a real
 # disk, and checks every period against a day-by-day painting of the same entries.
 import datetime
+import decimal
 import filecmp
 import itertools
 import os
@@ -30,8 +31,8 @@ def write_input(name, entries):
             file.write(f"{member},{field},{DATES[first]},{DATES[last]},{value},{DATES[recorded]}\n")
 
 
-def run(name, out, memory, cores, exit_code):
-    command = [PROGRAM, name, "--out", out, "--memory", memory]
+def run(name, out, memory, cores, exit_code, options=()):
+    command = [PROGRAM, name, "--out", out, "--memory", memory, *options]
     done = subprocess.run(command, env={**os.environ, "STET_CORES": str(cores)}, timeout=120)
     assert done.returncode == exit_code, (command, done.returncode)
 
@@ -41,7 +42,12 @@ def periods_in(out):
         return file.read().splitlines()[1:]
 
 
-def painted_periods(member, entries):
+def rounded(salary, places):
+    unit = decimal.Decimal(1).scaleb(-places)
+    return f"{decimal.Decimal(salary).quantize(unit, decimal.ROUND_HALF_UP).normalize():f}"
+
+
+def painted_periods(member, entries, places=None):
     latest = {}
     for _, named, first, last, value, recorded in entries:
         changed = FIELDS if named == "all" else [named]
@@ -59,7 +65,10 @@ def painted_periods(member, entries):
         if values == [{""}] * 3:
             return None
         conflicts = " ".join(field for field, tied in zip(FIELDS, values) if len(tied) > 1)
-        return ",".join([min(tied) if len(tied) == 1 else "" for tied in values] + [conflicts])
+        shown = [min(tied) if len(tied) == 1 else "" for tied in values]
+        if shown[0] and places is not None:
+            shown[0] = rounded(shown[0], places)
+        return ",".join(shown + [conflicts])
 
     for cells, days in itertools.groupby(range(min(latest), max(latest) + 1), cells_on):
         if cells is not None:
@@ -80,7 +89,16 @@ def random_entry_or_withdrawal(rng, member, day_count):
     return member, field, first, last, value, recorded
 
 
-def check_shuffled_fund(random_row):
+# The salaries are close together, so that many neighbors round alike.
+def random_row_with_fraction(rng, member, day_count):
+    _, field, first, last, value, recorded = random_entry_or_withdrawal(rng, member, day_count)
+    if field == "salary" and value:
+        value = str(decimal.Decimal(rng.randrange(999_980, 1_000_020)) / 1000)
+    return member, field, first, last, value, recorded
+
+
+def check_shuffled_fund(random_row, places=None):
+    options = [] if places is None else ["--round-salary", str(places)]
     rng = random.Random(1)
     members = {f"NL-{i}": [random_row(rng, f"NL-{i}", 60) for _ in range(20)] for i in range(20_000)}
 
@@ -90,13 +108,28 @@ def check_shuffled_fund(random_row):
     rng.shuffle(entries)
     write_input("fund.csv", entries)
 
-    run("fund.csv", "roomy", "1G", cores=1, exit_code=1)
-    expected = [row for name in sorted(members) for row in painted_periods(name, members[name])]
+    run("fund.csv", "roomy", "1G", cores=1, exit_code=1, options=options)
+    expected = [row for m in sorted(members) for row in painted_periods(m, members[m], places)]
     assert periods_in("roomy") == expected
 
     for memory in ["16M", "4M"]:
-        run("fund.csv", memory, memory, cores=4, exit_code=1)
+        run("fund.csv", memory, memory, cores=4, exit_code=1, options=options)
         assert filecmp.cmpfiles("roomy", memory, RESULTS, shallow=False)[0] == RESULTS
+
+    if options:
+        run("fund.csv", "unrounded", "1G", cores=4, exit_code=1)
+        assert filecmp.cmpfiles("roomy", "unrounded", RESULTS, shallow=False)[0] == RESULTS[1:]
+
+
+# One salary carries through a million digits. Another has a million places, and is in many periods.
+def check_long_salaries():
+    nines = "9" * 1_000_000
+    salaries = [("a", "salary", 0, 0, f"{nines}.995", 0), ("b", "salary", 0, 99_999, f"1.004{nines}", 0)]
+    write_input("long.csv", salaries + [("b", "hours", day, day, day, 0) for day in range(100_000)])
+    run("long.csv", "long", "16M", cores=4, exit_code=0, options=["--round-salary", "2"])
+    assert periods_in("long") == [f"a,{DATES[0]},{DATES[0]},1{'0' * len(nines)},,,"] + [
+        f"b,{DATES[day]},{DATES[day]},1,{day},," for day in range(100_000)
+    ]
 
 
 # This would take hours if each day looked at every entry in force.
@@ -173,6 +206,8 @@ def check_cut_inputs():
 
 check_shuffled_fund(random_entry)
 check_shuffled_fund(random_entry_or_withdrawal)
+check_shuffled_fund(random_row_with_fraction, places=2)
+check_long_salaries()
 check_deep_overlap()
 check_deep_conflict()
 check_one_sided_conflict()
