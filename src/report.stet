@@ -159,23 +159,24 @@ pub inline fn Report.add_period(
 }
 
 inline fn add_cells(edit out: Buffer, cells: [Cell; 3], salary_places: Places?, packed: [u8]) {
-  var has_conflict = false
-  for i, cell in cells {
-    if cell is :value(position) {
-      record = Record.at(packed, position)
-      if i == Int(Field.salary) and salary_places is some(places) {
-        out.add(rounding.round(record.value(packed), places))
-      } else {
-        add_value(edit out, record, packed)
-      }
-    }
+  add_cell(edit out, cells[0], salary_places, packed)
+  add_cell(edit out, cells[1], none, packed)
+  add_cell(edit out, cells[2], none, packed)
+  if cells.any(cell => cell is :conflict) { add_conflict_names(edit out, cells) }
+  out.push('\n')
+}
 
-    if cell is :conflict { has_conflict = true }
-    out.push(',')
+inline fn add_cell(edit out: Buffer, cell: Cell, places: Places?, packed: [u8]) {
+  if cell is :value(position) {
+    record = Record.at(packed, position)
+    if places is some(count) {
+      out.add(rounding.round(record.value(packed), count))
+    } else {
+      add_value(edit out, record, packed)
+    }
   }
 
-  if has_conflict { add_conflict_names(edit out, cells) }
-  out.push('\n')
+  out.push(',')
 }
 
 fn add_conflict_names(edit out: Buffer, cells: [Cell; 3]) {
