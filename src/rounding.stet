@@ -1,10 +1,13 @@
 // Rounds a decimal of any length, by working on its digits.
+import ./decimals { plus_one, rounded, trimmed }
 
 pub type Places = Int where 0 <= it <= 9, "must be a whole number from 0 to 9"
 
 // Rounds to the nearest, and exactly half goes up. The number and the result are both written as
 // `entries.shortest_number` writes them.
 pub fn round(number: [u8], places: Places) -> List<u8> {
+  claim result == rounded(number, places)
+
   end = number.find_or_end('.') + 1 + places
   if end >= number.size { return copy number }
 
@@ -16,7 +19,12 @@ pub fn round(number: [u8], places: Places) -> List<u8> {
 
 // Adds one in the last place.
 fn add_one(edit number: List<u8>) {
+  claim number == plus_one(old number)
+
   for i in reverse 0..number.size {
+    invariant number.size == old number.size and number[..i] == (old number)[..i]
+    invariant plus_one(old number) == plus_one((old number)[..i]) + number[i..]
+
     if number[i] == '9' {
       number[i] = '0'
     } else if number[i] != '.' {
@@ -30,6 +38,13 @@ fn add_one(edit number: List<u8>) {
 
 // The number has to have a point.
 fn trim_fraction(edit number: List<u8>) {
-  while number.last() == '0' { _ = number.pop() }
+  claim number == trimmed(old number)
+
+  while number.last() == '0' {
+    invariant trimmed(number) == trimmed(old number)
+
+    _ = number.pop()
+  }
+
   if number.last() == '.' { _ = number.pop() }
 }
