@@ -1,6 +1,7 @@
 // What a member's rows have to say, in the words that the claims use. Like `rules`, this isn't
 // compiled, and calls none of the program's code. `all` is always the entries of one member.
 import ./entries { Field }
+import ./rounding { Places }
 import ./rules { Content, Fact, Ruling, is_any_in_force, is_any_standing }
 
 // What's said of some days. The first three are for periods, and the others for one field.
@@ -8,7 +9,7 @@ import ./rules { Content, Fact, Ruling, is_any_in_force, is_any_standing }
 pub spec type Finding =
   | outside
   | gap
-  | period(salary: Content, hours: Content, membership: Content)
+  | period(salary: Content, hours: Content, membership: Content, salary_places: Places?)
   | uncovered(Field)
   | field(Field, Ruling)
 
@@ -26,10 +27,10 @@ pub spec fn Finding.is_right(self, all: [Fact], day: Int) -> Bool {
 
   match self {
     :outside | :gap => not is_covered(all, day)
-    :period(salary, hours, membership) => is_covered(all, day)
-      and salary.is_right(of_field(all, :salary), day)
-      and hours.is_right(of_field(all, :hours), day)
-      and membership.is_right(of_field(all, :membership), day)
+    :period(salary, hours, membership, places) => is_covered(all, day)
+      and salary.is_right(of_field(all, :salary), day, places)
+      and hours.is_right(of_field(all, :hours), day, none)
+      and membership.is_right(of_field(all, :membership), day, none)
     :uncovered(field) => not is_covered(all, day) and not is_any_in_force(of_field(all, field), day)
     :field(field, ruling) => ruling.is_right(of_field(all, field), day)
       and if ruling is :missing { is_covered(all, day) }
@@ -106,10 +107,10 @@ proof fn past_is_kept(finding: Finding, all: [Fact], day: Int, fact: Fact) {
   }
 
   // A period stays right because each of its cells does.
-  if finding is :period(salary, hours, membership) {
-    rules.later_entry_changes_no_content(salary, of_field(all, :salary), day, fact)
-    rules.later_entry_changes_no_content(hours, of_field(all, :hours), day, fact)
-    rules.later_entry_changes_no_content(membership, of_field(all, :membership), day, fact)
+  if finding is :period(salary, hours, membership, places) {
+    rules.later_entry_changes_no_content(salary, of_field(all, :salary), day, fact, places)
+    rules.later_entry_changes_no_content(hours, of_field(all, :hours), day, fact, none)
+    rules.later_entry_changes_no_content(membership, of_field(all, :membership), day, fact, none)
   }
 }
 
@@ -149,7 +150,7 @@ proof fn rows_skip_no_day(rows: [Row], all: [Fact], day: Int) {
   if day < rows[rows.size - 1].start { rows_skip_no_day(rows[..rows.size - 1], all, day) }
 }
 
-pub spec fn Row.is_period(self) -> Bool { @finding is :period(_, _, _) }
+pub spec fn Row.is_period(self) -> Bool { @finding is :period(_, _, _, _) }
 
 // Whether the rows are periods, but for the days before the first and a gap after any of them.
 pub spec fn are_periods_so_far(rows: [Row]) -> Bool {
@@ -168,6 +169,15 @@ pub spec fn are_periods(rows: [Row]) -> Bool {
   are_periods_so_far(rows) and (rows.size == 0 or rows[rows.size - 1].is_period())
 }
 
+pub spec fn Finding.is_rounded_to(self, places: Places?) -> Bool {
+  if self is :period(_, _, _, own) { own == places }
+}
+
+// Whether every period has its salary rounded to these places, or for none, as it was entered.
+pub spec fn are_rounded_to(rows: [Row], places: Places?) -> Bool {
+  every row in rows { row.finding.is_rounded_to(places) }
+}
+
 // Whether each row gives this field's ruling, or is for days on which it needs none.
 pub spec fn are_about(rows: [Row], field: Field) -> Bool {
   every row in rows {
@@ -179,7 +189,7 @@ pub spec fn are_about(rows: [Row], field: Field) -> Bool {
 pub proof fn periods_cover_exactly_the_entries(rows: [Row], all: [Fact], day: Int) {
   require is_whole_history(rows, :outside, all), are_periods(rows)
   claim is_covered(all, day) == any row in rows {
-    row.start <= day < row.stop and row.finding is :period(_, _, _)
+    row.start <= day < row.stop and row.finding is :period(_, _, _, _)
   }
 }
 

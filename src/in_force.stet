@@ -19,7 +19,7 @@ pub type Verdict = missing | settled(Int) | disputed(Int, Int)
 
 // Whether the field has a value or a conflict, which puts the day in a period.
 pub inline fn Verdict.is_covering(self, packed: [u8]) -> Bool {
-  claim if @is_in(packed) { result == (@meaning(packed).content() is not :blank) }
+  claim if @is_in(packed) { result == (@meaning(packed).content(none) is not :blank) }
 
   match self {
     :missing => false

@@ -36,20 +36,24 @@ pub spec fn Cell.is_in(self, packed: [u8]) -> Bool {
   }
 }
 
-pub spec fn Cell.meaning(self, packed: [u8]) -> Content {
+pub spec fn Cell.meaning(self, packed: [u8], places: Places?) -> Content {
   match self {
     :blank => :blank
-    :value(position) => :value(fact_at(packed, position).value)
+    :value(position) => :value(rules.shown(fact_at(packed, position).value, places))
     :conflict => :conflict
   }
 }
 
-pub spec fn Period.meaning(self, packed: [u8]) -> Finding {
+pub spec fn Period.meaning(self, packed: [u8], salary_places: Places?) -> Finding {
   match self {
     :outside => :outside
     :gap => :gap
-    :covered(cells) =>
-      :period(cells[0].meaning(packed), cells[1].meaning(packed), cells[2].meaning(packed))
+    :covered(cells) => :period(
+      cells[0].meaning(packed, salary_places),
+      cells[1].meaning(packed, none),
+      cells[2].meaning(packed, none),
+      salary_places,
+    )
   }
 }
 
@@ -136,7 +140,7 @@ pub inline fn Report.add_period(
   spec row = Row {
     start: stretch.start,
     stop: stretch.stop,
-    finding: stretch.state.meaning(packed),
+    finding: stretch.state.meaning(packed, salary_places),
   }
 
   claim reported == old reported + [row]

@@ -1,6 +1,8 @@
 // The rules of SPEC.md, in the words that the claims use. Nothing here is compiled, and nothing
 // here calls the program's code.
+import ./decimals
 import ./entries { Entry, Field, Source }
+import ./rounding { Places }
 
 // An entry with the line that gave it, wherever its record is.
 pub spec data Fact {
@@ -66,6 +68,13 @@ pub spec fn is_witness(fact: Fact, all: [Fact], day: Int) -> Bool {
   }
 }
 
+// Whether `winner` is one of the latest, and they're all entries with its value.
+pub spec fn is_agreed(winner: Fact, all: [Fact], day: Int) -> Bool {
+  is_latest(winner, all, day) and every fact in all {
+    if is_latest(fact, all, day) { fact.value == winner.value and not fact.is_withdrawal() }
+  }
+}
+
 // What sources.csv or issues.csv says of a field. It's withdrawn if a withdrawal settles it.
 pub spec type Ruling = missing | settled(Fact) | disputed(Fact, Fact)
 
@@ -92,13 +101,18 @@ pub spec fn Ruling.is_right(self, all: [Fact], day: Int) -> Bool {
 // What periods.csv says of a field.
 pub spec type Content = blank | value(List<u8>) | conflict
 
-pub spec fn Content.is_right(self, all: [Fact], day: Int) -> Bool {
+pub spec fn shown(value: [u8], places: Places?) -> [u8] {
+  if places is some(count) { decimals.rounded(value, count) } else { value }
+}
+
+// A value is rounded to any `places`, but only once the latest entries agree on it exactly.
+pub spec fn Content.is_right(self, all: [Fact], day: Int, places: Places?) -> Bool {
   opaque
 
   match self {
     :blank => not is_any_standing(all, day)
-    :value(value) => (any fact in all { is_latest(fact, all, day) }) and every fact in all {
-      if is_latest(fact, all, day) { fact.value == value and not fact.is_withdrawal() }
+    :value(value) => any winner in all {
+      is_agreed(winner, all, day) and value == shown(winner.value, places)
     }
     :conflict => any a in all {
       any b in all {
@@ -108,25 +122,31 @@ pub spec fn Content.is_right(self, all: [Fact], day: Int) -> Bool {
   }
 }
 
-pub spec fn Ruling.content(self) -> Content {
+pub spec fn Ruling.content(self, places: Places?) -> Content {
   match self {
     :missing => :blank
-    :settled(winner) => if winner.is_withdrawal() { :blank } else { :value(winner.value) }
+    :settled(winner) => if winner.is_withdrawal() {
+      :blank
+    } else {
+      :value(shown(winner.value, places))
+    }
     :disputed(_, _) => :conflict
   }
 }
 
-pub proof fn ruling_gives_content(ruling: Ruling, all: [Fact], day: Int) {
+pub proof fn ruling_gives_content(ruling: Ruling, all: [Fact], day: Int, places: Places?) {
   require ruling.is_right(all, day)
-  claim ruling.content().is_right(all, day)
+  claim ruling.content(places).is_right(all, day, places)
     and (ruling is :missing) == not is_any_in_force(all, day)
-  claim (ruling.content() is :blank) == not is_any_standing(all, day)
+  claim (ruling.content(none) is :blank) == not is_any_standing(all, day)
 }
 
 // A value that was withdrawn doesn't show: some entry gives it that no later withdrawal covers.
-pub proof fn withdrawn_value_never_shows(value: List<u8>, all: [Fact], day: Int) {
-  require Content.value(value).is_right(all, day)
-  claim any fact in all { fact.value == value and stands(fact, all, day) }
+pub proof fn withdrawn_value_never_shows(value: List<u8>, all: [Fact], day: Int, places: Places?) {
+  require Content.value(value).is_right(all, day, places)
+  claim any fact in all {
+    shown(fact.value, places) == value and stands(fact, all, day)
+  }
 }
 
 // Only one answer is right, whatever order the entries come in, and however often each does.
@@ -137,9 +157,10 @@ pub proof fn only_one_content_is_right(
   all: [Fact],
   shuffled: [Fact],
   day: Int,
+  places: Places?,
 ) {
   require every fact in all { shuffled.has(fact) }, every fact in shuffled { all.has(fact) }
-  require a.is_right(all, day), b.is_right(shuffled, day)
+  require a.is_right(all, day, places), b.is_right(shuffled, day, places)
   claim a == b
 }
 
@@ -148,9 +169,15 @@ pub proof fn loser_changes_no_ruling(ruling: Ruling, all: [Fact], day: Int, lose
   claim ruling.is_right(all + [loser], day)
 }
 
-pub proof fn later_entry_changes_no_content(content: Content, all: [Fact], day: Int, later: Fact) {
-  require content.is_right(all, day), day < later.start
-  claim content.is_right(all + [later], day)
+pub proof fn later_entry_changes_no_content(
+  content: Content,
+  all: [Fact],
+  day: Int,
+  later: Fact,
+  places: Places?,
+) {
+  require content.is_right(all, day, places), day < later.start
+  claim content.is_right(all + [later], day, places)
 }
 
 pub proof fn later_entry_changes_no_standing(all: [Fact], day: Int, later: Fact) {

@@ -7,7 +7,7 @@ import ./matching { Matching }
 import ./records { Move, Record, are_in_order, fact_at, facts_at, is_whole, is_within }
 import ./report { Cell, Origins, Period, Report, Reported }
 import ./rounding { Places }
-import ./rules { Fact, Ruling }
+import ./rules { Content, Fact, Ruling }
 import ./timeline { Timeline }
 
 part proofs/compact, proofs/sweep
@@ -41,6 +41,8 @@ pub type Sweep {
 }
 
 pub fn Sweep.new(salary_places: Places?) -> Sweep {
+  claim result.is_fresh() and result.salary_places() == salary_places
+
   Sweep { tracks: [Track { places: salary_places }, Track {}, Track {}] }
 }
 
@@ -58,6 +60,7 @@ pub simd fn Sweep.add_records(
   spec is_sorted = are_in_order(packed, order) and (old self).has_one_member(packed)
   proved require @is_sound(packed), @has_right_matching()
   claim @is_sound(packed) and @has_right_matching()
+  claim @salary_places() == (old self).salary_places()
 
   // Each record goes into one history, and if they're sorted, that's its own member's.
   claim @earlier + @entries == old @earlier + old @entries + facts_at(packed, order)
@@ -247,7 +250,7 @@ inline fn Track.start(edit self, today: Int, candidate: Candidate, packed: [u8])
   }
 
   proof if today < @due {
-    rules.ruling_gives_content(@ruling(packed), @held.started, today)
+    rules.ruling_gives_content(@ruling(packed), @held.started, today, @places)
   }
 }
 
@@ -290,7 +293,7 @@ inline fn Sweep.is_only_one_due(self, day: Int) -> Bool {
 pub simd fn Sweep.finish_member(edit self, packed: [u8], origins: Origins, edit out: Report) {
   proved require @is_sound(packed), @has_right_matching()
   claim @is_sound(packed) and @holds_nothing() and @entries == old @entries
-  claim @has_reported_all()
+  claim @has_reported_all() and @salary_places() == (old self).salary_places()
 
   // A member with withdrawals and no entry is flagged once, and no other is.
   claim Report.add_unmatched.calls.size
@@ -308,11 +311,13 @@ pub simd fn Sweep.finish_member(edit self, packed: [u8], origins: Origins, edit 
 }
 
 // The main rule. The member's periods, and each field's rows, follow one another with no overlap,
-// leave out no day that needs one, and are right on every day. No two periods in a row are equal.
+// leave out no day that needs one, and are right on every day. No two periods in a row are equal,
+// even once their salaries are rounded. Nothing else is rounded.
 pub spec fn Sweep.has_reported_all(self) -> Bool {
   is_whole_history(@period_rows, :outside, @entries)
     and history.are_periods(@period_rows)
     and history.are_joined(@period_rows)
+    and history.are_rounded_to(@period_rows, @salary_places())
     and history.are_about(@tracks[0].rows, :salary)
     and history.are_about(@tracks[1].rows, :hours)
     and history.are_about(@tracks[2].rows, :membership)
@@ -440,7 +445,7 @@ inline fn Sweep.judge_fields(
 ) -> Bool {
   proved require @has_right_past(packed), @has_left(fields, is_covered, packed)
   claim @has_right_past(packed) and @are_fields_judged(is_covered, packed) and @today < @next_due()
-  claim every i in 0..3 { are_told_apart(old @tracks[i].cell, @tracks[i].cell, packed) }
+  claim every i in 0..3 { @tracks[i].is_told_from(old @tracks[i].cell, packed) }
   claim result == any i in 0..3 { @tracks[i].cell != old @tracks[i].cell }
 
   var left = fields, has_new_cell = false
@@ -488,7 +493,7 @@ inline fn Sweep.judge(
   claim @tracks[Int(field)].is_up_to_date(@today, packed)
   claim @tracks[Int(field)].verdicts.state == verdict
   claim @tracks[Int(field)].due == was.due and result == (@tracks[Int(field)].cell != was.cell)
-  claim are_told_apart(was.cell, @tracks[Int(field)].cell, packed)
+  claim @tracks[Int(field)].is_told_from(was.cell, packed)
 
   proof field_is_sound(self, field, packed)
   member = @current_member()
@@ -504,7 +509,7 @@ simd fn Sweep.begin_period(edit self, is_covered: Bool, packed: [u8], edit out: 
   proved require @has_right_past(packed), @are_fields_judged(is_covered, packed)
   proved require is_covered or @is_covered()
   proved require if @periods.state is :covered(cells) {
-    every i in 0..3 { are_told_apart(cells[i], @tracks[i].cell, packed) }
+    every i in 0..3 { @tracks[i].is_told_from(cells[i], packed) }
   }
 
   claim @is_sound(packed)
@@ -520,8 +525,8 @@ inline fn Sweep.cells(self) -> [Cell; 3] { [@tracks[0].cell, @tracks[1].cell, @t
 // Makes the cell show the verdict, and returns whether that's a change.
 inline fn Track.show(edit self, verdict: Verdict, packed: [u8]) -> Bool {
   proved require @cell.is_in(packed), verdict.is_in(packed)
-  claim @cell.is_in(packed) and @cell.meaning(packed) == verdict.meaning(packed).content()
-  claim result == (@cell != old @cell) and are_told_apart(old @cell, @cell, packed)
+  claim @cell.is_in(packed) and @content(packed) == verdict.meaning(packed).content(@places)
+  claim result == (@cell != old @cell) and @is_told_from(old @cell, packed)
 
   cell: Cell = match verdict {
     :settled(winner) => {
@@ -536,8 +541,9 @@ inline fn Track.show(edit self, verdict: Verdict, packed: [u8]) -> Bool {
 }
 
 inline fn Track.shows_alike(self, shown: Int, winner: Int, packed: [u8]) -> Bool {
-  records.have_same_value(packed, shown, winner)
-    or (@places is some(places) and round_alike(shown, winner, places, packed))
+  if records.have_same_value(packed, shown, winner) { return true }
+  places = @places else return false
+  not records.is_withdrawal(packed, winner) and round_alike(shown, winner, places, packed)
 }
 
 fn round_alike(position: Int, other_position: Int, places: Places, packed: [u8]) -> Bool {

@@ -4,8 +4,9 @@ part of sweep
 spec fn Track.is_like(self, other: [u8], was: Track, packed: [u8]) -> Bool {
   opaque
 
+  claim if result { @places == was.places }
   claim if result {
-    @cell.meaning(other) == was.cell.meaning(packed) and @ruling(other) == was.ruling(packed)
+    @content(other) == was.content(packed) and @ruling(other) == was.ruling(packed)
   }
 
   @held.is_sound(other)
@@ -13,6 +14,7 @@ spec fn Track.is_like(self, other: [u8], was: Track, packed: [u8]) -> Bool {
     and @held.today == was.held.today
     and @held.leader?.stop == was.held.leader?.stop
     and @held.is_empty() == was.held.is_empty()
+    and @places == was.places
     and @due == was.due
     and @rows == was.rows
     and @verdicts.since == was.verdicts.since
@@ -20,7 +22,7 @@ spec fn Track.is_like(self, other: [u8], was: Track, packed: [u8]) -> Bool {
     and (@verdicts.state else :missing).is_in(other)
     and @ruling(other) == was.ruling(packed)
     and @cell.is_in(other)
-    and @cell.meaning(other) == was.cell.meaning(packed)
+    and @content(other) == was.content(packed)
 }
 
 // The same for a whole sweep.
@@ -61,7 +63,7 @@ proof fn like_is_sound(sweep: Sweep, other: [u8], was: Sweep, packed: [u8]) {
   like_track_is_sound(sweep.tracks[0], other, was.tracks[0], packed, :salary, was)
   like_track_is_sound(sweep.tracks[1], other, was.tracks[1], packed, :hours, was)
   like_track_is_sound(sweep.tracks[2], other, was.tracks[2], packed, :membership, was)
-  prove sweep.periods.state.meaning(other) == was.periods.state.meaning(packed)
+  prove sweep.open_period(other).finding == was.open_period(packed).finding
 }
 
 proof fn track_stays_like(track: Track, other: [u8], was: Track, packed: [u8], longer: [u8]) {

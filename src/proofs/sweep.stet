@@ -4,6 +4,8 @@ spec fn Track.ruling(self, packed: [u8]) -> Ruling {
   (@verdicts.state else :missing).meaning(packed)
 }
 
+spec fn Track.content(self, packed: [u8]) -> Content { @cell.meaning(packed, @places) }
+
 spec fn Track.open_row(self, field: Field, today: Int, packed: [u8]) -> Row {
   Row {
     start: @verdicts.since,
@@ -17,17 +19,19 @@ spec fn Track.is_sound(self, field: Field, all: [Fact], today: Int, packed: [u8]
   opaque
 
   claim if result { today <= @due <= no_day and (@due == no_day or all.size > 0) }
+  claim if result { field is :salary or @places is none }
   claim if result {
-    @cell.is_in(packed) and @cell.meaning(packed) == @ruling(packed).content()
+    @cell.is_in(packed) and @content(packed) == @ruling(packed).content(@places)
   }
 
   @held.is_sound(packed)
+    and (field is :salary or @places is none)
     and @held.started == of_field(all, field)
     and @held.today <= today <= @due <= no_day
     and (if @due == no_day { @held.is_empty() } else { all.size > 0 })
     and (@verdicts.state else :missing).is_in(packed)
     and @cell.is_in(packed)
-    and @cell.meaning(packed) == @ruling(packed).content()
+    and @content(packed) == @ruling(packed).content(@places)
     and is_history_so_far(@rows, @open_row(field, today, packed), all)
     and history.are_about(@rows, field)
 }
@@ -64,7 +68,7 @@ spec fn has_bit(fields: u32, i: Int) -> Bool {
 
 // Whether the cell will show anything once it's judged, if that's left to do.
 spec fn Track.will_cover(self, is_left: Bool, packed: [u8]) -> Bool {
-  if is_left { @held.ruling(packed).content() is not :blank } else { @cell is not :blank }
+  if is_left { @held.ruling(packed).content(none) is not :blank } else { @cell is not :blank }
 }
 
 spec fn Sweep.will_cover(self, fields: u32, packed: [u8]) -> Bool {
@@ -98,7 +102,11 @@ spec fn Sweep.can_start(self, field: Field?, candidate: Candidate, packed: [u8])
 spec fn Sweep.is_covered(self) -> Bool { @periods.state is :covered(_) }
 
 spec fn Sweep.open_period(self, packed: [u8]) -> Row {
-  Row { start: @periods.since, stop: @today, finding: @periods.state.meaning(packed) }
+  Row {
+    start: @periods.since,
+    stop: @today,
+    finding: @periods.state.meaning(packed, @salary_places()),
+  }
 }
 
 // Whether all that has been said of the days before `today` is right.
@@ -110,14 +118,15 @@ spec fn Sweep.has_right_past(self, packed: [u8]) -> Bool {
     and @tracks[1].is_sound(:hours, @entries, @today, packed)
     and @tracks[2].is_sound(:membership, @entries, @today, packed)
     and is_history_so_far(@period_rows, @open_period(packed), @entries)
-    and are_joined_periods(@period_rows, @periods.state.meaning(packed))
+    and are_joined_periods(@period_rows, @open_period(packed).finding, @salary_places())
 }
 
-spec fn are_joined_periods(rows: [Row], next: Finding) -> Bool {
+spec fn are_joined_periods(rows: [Row], next: Finding, salary_places: Places?) -> Bool {
   opaque
 
   history.are_periods_so_far(rows)
     and history.are_joined(rows)
+    and history.are_rounded_to(rows, salary_places)
     and (rows.size == 0 or rows[rows.size - 1].finding != next)
     and (rows.size == 0) == (next is :outside)
     and if next is :gap { rows[rows.size - 1].is_period() }
@@ -145,9 +154,9 @@ pub spec fn Sweep.is_sound(self, packed: [u8]) -> Bool {
     }
 }
 
-// Whether comparing the cells tells if they show the same.
-spec fn are_told_apart(a: Cell, b: Cell, packed: [u8]) -> Bool {
-  a == b or a.meaning(packed) != b.meaning(packed)
+// Whether comparing its cell with the other tells if they show the same.
+spec fn Track.is_told_from(self, other: Cell, packed: [u8]) -> Bool {
+  @cell == other or @content(packed) != other.meaning(packed, @places)
 }
 
 // Nothing changes before the next day that's due, so all four open rows are right until then.
@@ -167,11 +176,12 @@ proof fn track_is_right(track: Track, field: Field, sweep: Sweep, day: Int, pack
   require track.is_sound(field, sweep.entries, sweep.today, packed)
   require track.is_judged(sweep.is_covered(), sweep.today, packed), sweep.today <= day < track.due
 
-  claim track.ruling(packed).is_right(own, day) and track.cell.meaning(packed).is_right(own, day)
+  claim track.ruling(packed).is_right(own, day)
+    and track.content(packed).is_right(own, day, track.places)
   claim (track.ruling(packed) is :missing) == not rules.is_any_in_force(own, day)
   claim (track.cell is :blank) == not rules.is_any_standing(own, day)
 
-  rules.ruling_gives_content(track.ruling(packed), own, day)
+  rules.ruling_gives_content(track.ruling(packed), own, day, track.places)
 }
 
 proof fn track_can_skip(track: Track, field: Field, sweep: Sweep, until: Int, packed: [u8]) {
@@ -287,8 +297,12 @@ proof fn sweep_ends(sweep: Sweep, packed: [u8]) {
   history.history_ends(sweep.period_rows, sweep.open_period(packed), :outside, all)
 }
 
+spec fn Sweep.rounds_only_salaries(self) -> Bool {
+  @tracks[1].places is none and @tracks[2].places is none
+}
+
 spec fn Sweep.holds_nothing(self) -> Bool {
-  every i in 0..3 {
+  @rounds_only_salaries() and every i in 0..3 {
     @tracks[i].held.is_empty() and @tracks[i].due == no_day and @tracks[i].cell is :blank
   }
 }
@@ -305,13 +319,14 @@ spec fn Track.is_fresh(self, today: Int) -> Bool {
 }
 
 proof fn fresh_track_is_sound(track: Track, field: Field, today: Int, packed: [u8]) {
-  require track.is_fresh(today), today < no_day
+  require track.is_fresh(today), today < no_day, field is :salary or track.places is none
   claim track.is_sound(field, [], today, packed) and track.is_judged(false, today, packed)
 }
 
 // Whether the sweep is ready for a member's first entry.
 pub spec fn Sweep.is_fresh(self) -> Bool {
   @entries == []
+    and @rounds_only_salaries()
     and @period_rows == []
     and @periods.state is :outside
     and @periods.since <= @today < no_day
