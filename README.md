@@ -24,6 +24,7 @@ It exits with 1 if the result has conflicts or unmatched members, and with 0 if 
 | `--out FOLDER` | Where the result goes. It replaces an earlier one there. |
 | `--temp FOLDER` | Where to sort, if not in the `--out` folder. That takes about two thirds of the size of the input, or up to twice that if the input is over about 200 GB or 3,000 files (with four cores and the default memory). |
 | `--memory SIZE` | About the most memory to use, 1G by default. Anything under 4M counts as 4M. It uses less where that's as fast. Up to about 32 MB comes on top of that. So do the most entries that a member has in force on one day, any very long lines or file names, and a list of the sorted runs. With four cores, that list takes about 1 KB for each file, and 3 MB for each GB of input at 4M, or a tenth of that at 40M. |
+| `--round-salary N` | Rounds each salary in periods.csv to N decimal places. N is a whole number from 0 to 9, and anything else is refused. See [Rounding salaries](#rounding-salaries). |
 
 On four cores, ten years of a fund with 200,000 members (27 million shuffled entries, 1.8 GB in and 2.2 GB out) take about 1.2 seconds and 80 MB of memory, if the disk keeps up. `bench/make_fund.py FOLDER` writes that input.
 
@@ -75,17 +76,26 @@ If periods.csv is there, all three files are whole and come from one run. A fail
 
 The temporary files have no checksums, and nor has the result. If the disk changes a digit in one, that isn't noticed.
 
+### Rounding salaries
+
+With `--round-salary N`, a salary in periods.csv is rounded to the nearest number with N decimal places, and exactly half goes up. That's done once, on the decimal as it was entered, however long that is. As with any number, no zeros end a fraction. So with `--round-salary 2`, 52000.125 becomes `52000.13`, 1.0049999 becomes `1`, and 48000.5 stays `48000.5`.
+
+Two periods that touch are joined if they show the same after rounding, and the summary counts them as one. An empty salary stays empty, and hours and memberships are never rounded.
+
+sources.csv and issues.csv are the same as without the option. They keep the unrounded figures, and equally recent salaries that differ are in conflict even if they'd round alike.
+
 ## How it works
 
-Each core reads a chunk of lines (src/input.stet), and packs each entry's start and end points into one record (src/records.stet), which is sorted by its start. A withdrawal is an entry with an empty value, in one record even if it's for all fields. src/quick_rows.stet reads the usual rows, and src/entries.stet all the others. The records are sorted and spilled to disk as runs (src/record_sort.stet, src/spill.stet), which are merged in batches (src/merge.stet). Each member's points are then swept in order of day (src/batches.stet, src/sweep.stet), holding the entries in force (src/in_force.stet) and noting whether there are only withdrawals (src/matching.stet). src/stages.stet spreads that work over the cores, and src/output.stet syncs the result as it's written.
+Each core reads a chunk of lines (src/input.stet), and packs each entry's start and end points into one record (src/records.stet), which is sorted by its start. A withdrawal is an entry with an empty value, in one record even if it's for all fields. src/quick_rows.stet reads the usual rows, and src/entries.stet all the others. The records are sorted and spilled to disk as runs (src/record_sort.stet, src/spill.stet), which are merged in batches (src/merge.stet). Each member's points are then swept in order of day (src/batches.stet, src/sweep.stet), holding the entries in force (src/in_force.stet) and noting whether there are only withdrawals (src/matching.stet). A salary is rounded (src/rounding.stet) to see whether it begins a new period, and again as that's written. src/stages.stet spreads that work over the cores, and src/output.stet syncs the result as it's written.
 
 ## What's proved, and what's tested
 
-src/rules.stet and src/history.stet state the rules that the claims use, and src/proofs/ has the lemmas. A proof is about runs that finish. None says that a run does finish, or how soon.
+src/rules.stet, src/history.stet and src/decimals.stet state the rules that the claims use, and src/proofs/ has the lemmas. A proof is about runs that finish. None says that a run does finish, or how soon.
 
 Proved, of the rows that the sweep hands over to be written, for any entries and withdrawals that it's given as one member's (`Sweep.finish_member`):
 - On each day, a field has the value of its latest recorded entry, and never one that was withdrawn later. It's in conflict exactly when the latest disagree, as an entry and a withdrawal do. It has neither only if each entry that covers the day has a later withdrawal. The order of the rows makes no difference to that.
 - Periods never overlap, and cover exactly the days on which some entry has no later withdrawal, so a withdrawal never adds a day. Two that touch never show the same, and the gaps are exactly the whole stretches between them.
+- If the sweep is given a number of places, a period's salary is the winning one, rounded to those, and it's the rounded salaries that decide whether two periods show the same. Hours and memberships aren't rounded, and conflicts and sources still go by the unrounded figures.
 - Each field has just one source, conflict or missing value on each day of a period. Outside one, it has a source just where it's withdrawn, and is never missing. A source is the first line of the latest entries or withdrawals, and a conflict names their lowest value and their highest.
 - A member is flagged as unmatched just if they have withdrawals and no entry, with the first and last of their days and the first of their lines.
 - That includes the short cuts: dropping an entry that can never win, passing over a field that isn't due, handing over from one entry to the next, and compacting the records of a member who spans batches.
@@ -98,6 +108,7 @@ Proved, of the steps before and after that, each by itself:
 - Given sorted blocks of the runs, a merge keeps exactly the records that nothing on disk could precede.
 - Sorted records are divided exactly where the member changes, and the sweep takes each that it's given once.
 - The quick ways of reading a label, a field's name, a number, a date and a time of day agree with the plain ones, and a line number is written as its digits. For dates and line numbers, that's given that their tables are right, and a test checks every item of those. Both ways of reading a label share the search for an invisible end, which is only tested.
+- Rounding a decimal of any length gives the nearest number with that many places, with half going up, so it moves by at most half a unit in the last of them. The result has no bare point and no zero that doesn't count. That's given that the decimal has none either, which is only tested of the readers.
 - A field's heaps are cut back to within twice a number of entries that were once in force together.
 
 Checked on every run, since no proof follows the records to disk and back:
@@ -105,13 +116,13 @@ Checked on every run, since no proof follows the records to disk and back:
 - A member's days come in order, and so do the members where two batches meet.
 - As many entries come out of the merges as were spilled.
 
-Only tested: the rest. That's dividing the files into chunks and the rows into cells, the plain reader, putting a quick row together from its cells, numbering lines, spilling, noticing that an input has changed, where a merge reads next, where a batch's sweep stops and is taken up again, passing each batch on and joining the results, the text of each row and the member that it names, and saving the files. So is joining a field's equal rows in sources.csv and issues.csv, though each is cut by the same proved step as the periods.
+Only tested: the rest. That's dividing the files into chunks and the rows into cells, the plain reader, putting a quick row together from its cells, numbering lines, spilling, noticing that an input has changed, where a merge reads next, where a batch's sweep stops and is taken up again, passing each batch on and joining the results, getting `--round-salary` to each sweep, the text of each row (with its rounded salary) and the member that it names, and saving the files. So is joining a field's equal rows in sources.csv and issues.csv, though each is cut by the same proved step as the periods.
 - The quick ways of reading a row, sorting, picking a day's entry, and writing a date or a number are each compared with a plain one.
-- All three files, the summary and the exit code are compared with a day-by-day model (src/model.tests) on generated entries and withdrawals, with `--memory` from one byte up.
+- All three files, the summary and the exit code are compared with a day-by-day model (src/model.tests) on generated entries and withdrawals, with `--memory` from one byte up, and with and without `--round-salary`.
 - A file and standard input are cut at every byte inside each kind of line. test/large.py cuts larger files and real pipes around the ends of reads and chunks.
 - Members and memberships are tried with the three invisible characters, and parts of them, at each end and inside, through both readers.
 - Crashes, power cuts, failing disks, two runs at once and an input that's rewritten during a run are simulated.
 - A merge hands out at least half of what it reads, on generated runs.
-- test/large.py compares the periods of half a million entries with a second model, with and without withdrawals, and the results of one core with those of four. It also runs members who have hundreds of thousands of entries in force, and 2,000 files that list one member after another.
+- test/large.py compares the periods of half a million entries with a second model, with and without withdrawals and rounding, and the results of one core with those of four. It checks that rounding leaves sources.csv and issues.csv the same, byte for byte. It also runs salaries of a million digits, members who have hundreds of thousands of entries in force, and 2,000 files that list one member after another.
 - test/fund.py runs a fund of a million entries, and compares some members' rows in all three files with a plain version.
 - test/memory.py measures the built program's peak against `--memory 8M`, on two million entries: in 2,000 files, for one member, from a pipe, and all in conflict. It also tries other settings from 0 to 80M, a million withdrawals of all fields, and results that are many times the size of their input.
