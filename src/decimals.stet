@@ -72,16 +72,15 @@ pub proof fn rounds_to_nearest(number: [u8], places: Int) {
 
   unfold rounded(number, places)
   prove units(number, places + 1) == 10 * units(number, places) + digit_in(number, places + 1)
-  prove 0 <= digit_in(number, places + 1) <= 9
   end = point_of(number) + 1 + places
   if end < number.size {
     cut = number[..end]
-    has_point_at(cut, point_of(number))
     have_same_units(cut, number, places)
     if number[end] >= '5' {
       one_is_added(cut, places)
       trimming_keeps_units(plus_one(cut), places)
     } else {
+      // What's cut off is under half a unit, whatever digits follow.
       trimming_keeps_units(cut, places)
     }
   }
@@ -96,9 +95,5 @@ pub proof fn moves_by_at_most_half(number: [u8], places: Int, finer: Int) {
     <= half_unit(places, finer)
 
   rounds_to_nearest(number, places)
-  near = rounded(number, places)
-  prove units(near, finer) == 10 * units(near, finer - 1)
-  prove units(number, finer) == 10 * units(number, finer - 1) + digit_in(number, finer)
-  prove 0 <= digit_in(number, finer) <= 9
   if finer > places + 1 { moves_by_at_most_half(number, places, finer - 1) }
 }

@@ -22,7 +22,6 @@ fn add_one(edit number: List<u8>) {
   claim number == plus_one(old number)
 
   for i in reverse 0..number.size {
-    invariant number.size == old number.size and number[..i] == (old number)[..i]
     invariant plus_one(old number) == plus_one((old number)[..i]) + number[i..]
 
     if number[i] == '9' {
@@ -40,11 +39,7 @@ fn add_one(edit number: List<u8>) {
 fn trim_fraction(edit number: List<u8>) {
   claim number == trimmed(old number)
 
-  while number.last() == '0' {
-    invariant trimmed(number) == trimmed(old number)
-
-    _ = number.pop()
-  }
+  while number.last() == '0' { _ = number.pop() }
 
   if number.last() == '.' { _ = number.pop() }
 }

@@ -1,14 +1,5 @@
 part of decimals
 
-proof fn has_point_at(number: [u8], point: Int) {
-  require 0 < point <= number.size
-  require every i, byte in number {
-    if i == point { byte == '.' } else { '0' <= byte <= '9' }
-  }
-
-  claim point_of(number) == point and is_decimal(number)
-}
-
 proof fn have_same_units(a: [u8], b: [u8], place: Int) {
   require a[..point_of(a)] == b[..point_of(b)]
   require every k in 1..=place { digit_in(a, k) == digit_in(b, k) }
@@ -43,9 +34,6 @@ proof fn digit_is_appended(number: [u8], places: Int, digit: u8) {
   require has_places(number, places), '0' <= digit <= '9'
   claim has_places(number + [digit], places + 1)
   claim units(number + [digit], places + 1) == 10 * units(number, places) + Int(digit) - Int('0')
-
-  has_point_at(number + [digit], point_of(number))
-  have_same_units(number + [digit], number, places)
 }
 
 proof fn one_is_added(number: [u8], places: Int) {
@@ -57,15 +45,11 @@ proof fn one_is_added(number: [u8], places: Int) {
   (rest, last) = (number[..number.size - 1], number[number.size - 1])
   if places == 0 {
     one_is_added_to_whole(rest)
-    has_point_at(plus_one(number), plus_one(rest).size)
   } else {
-    has_point_at(rest, point_of(number))
     have_same_units(rest, number, places - 1)
     if last == '9' {
       one_is_added(rest, places - 1)
       digit_is_appended(plus_one(rest), places - 1, '0')
-    } else {
-      digit_is_appended(rest, places - 1, u8.wrap(last + 1))
     }
   }
 }
@@ -77,10 +61,7 @@ proof fn trimming_keeps_units(number: [u8], place: Int) {
   claim units(trimmed(number), place) == units(number, place)
 
   rest = number[..number.size - 1]
-  if number.last() is some('0' | '.') {
-    has_point_at(rest, point_of(number))
-    have_same_units(rest, number, place)
-  }
+  if number.last() is some('0' | '.') { have_same_units(rest, number, place) }
 
   if number.last() == '0' { trimming_keeps_units(rest, place) }
 }
