@@ -92,31 +92,39 @@ Each core reads a chunk of lines (src/input.stet), and packs each entry's start 
 
 src/rules.stet, src/history.stet and src/decimals.stet state the rules that the claims use, and src/proofs/ has the lemmas. A proof is about runs that finish. None says that a run does finish, or how soon.
 
-Proved, of the rows that the sweep hands over to be written, for any entries and withdrawals that it's given as one member's (`Sweep.finish_member`):
+Proved, of the history that's worked out from any one member's entries and withdrawals (`Sweep.finish_member`). No proof covers the whole way from the input files to that history, or from there to the result's files.
 - On each day, a field has the value of its latest recorded entry, and never one that was withdrawn later. It's in conflict exactly when the latest disagree, as an entry and a withdrawal do. It has neither only if each entry that covers the day has a later withdrawal. The order of the rows makes no difference to that.
 - Periods never overlap, and cover exactly the days on which some entry has no later withdrawal, so a withdrawal never adds a day. Two that touch never show the same, and the gaps are exactly the whole stretches between them.
-- If the sweep is given a number of places, a period's salary is the winning one, rounded to those, and it's the rounded salaries that decide whether two periods show the same. Hours and memberships aren't rounded, and conflicts and sources still go by the unrounded figures.
-- Each field has just one source, conflict or missing value on each day of a period. Outside one, it has a source just where it's withdrawn, and is never missing. A source is the first line of the latest entries or withdrawals, and a conflict names their lowest value and their highest.
+- With rounding, a period's salary is the winning one, rounded, and the rounded salaries decide whether two periods show the same. Hours and memberships aren't rounded. Conflicts and sources still go by the unrounded figures.
+- Each field has just one source, conflict or missing value on each day of a period. Outside one, it has a source just where it's withdrawn, and is never missing. A source is the first line of the latest entries or withdrawals, and a conflict names the first and last of their values in byte order, where `10000` comes before `9000`.
 - A member is flagged as unmatched just if they have withdrawals and no entry, with the first and last of their days and the first of their lines.
-- That includes the short cuts: dropping an entry that can never win, passing over a field that isn't due, handing over from one entry to the next, and compacting the records of a member who spans batches.
+- All of that holds with the short cuts that are taken for speed, such as dropping an entry that can never win.
 
 Proved, of the steps before and after that, each by itself:
 - Text that doesn't end in a newline is never accepted as rows (`pack_lines`). That every input's end gets there, and the same rule for a header, are only tested.
-- The plain reader makes a `value` cell into an empty value just if its row is a withdrawal. Knowing a withdrawal by its `field`, and which fields it names, are only tested.
+- Once a row is known to be an entry or a withdrawal, reading its `value` never turns it into the other. Telling which it is, and which fields a withdrawal names, are only tested.
 - A packed record reads back as its entry, and packing it changes no other.
 - Sorting puts a chunk or a batch in order of member and first day, and loses or repeats nothing. That's for whole records whose members have no zero byte.
-- Given sorted blocks of the runs, a merge keeps exactly the records that nothing on disk could precede.
-- Sorted records are divided exactly where the member changes, and the sweep takes each that it's given once.
-- The quick ways of reading a label, a field's name, a number, a date and a time of day agree with the plain ones, and a line number is written as its digits. For dates and line numbers, that's given that their tables are right, and a test checks every item of those. Both ways of reading a label share the search for an invisible end, which is only tested.
-- Rounding a decimal of any length gives the nearest number with that many places, with half going up, so it moves by at most half a unit in the last of them. The result has no bare point and no zero that doesn't count. That's given that the decimal has none either, which is only tested of the readers.
-- A field's heaps are cut back to within twice a number of entries that were once in force together.
+- A merge of sorted runs passes on exactly the records that nothing still on disk could come before.
+- Each record that's swept goes into just one history, and if the records are sorted, no history mixes two members. The checks for where a member ends are right too. That a member is never split into two histories, whose periods could overlap, is only tested.
+- The quick reader reads a member, a membership, a field's name, a number and a date as the plain one does. Both use the same search for an invisible end, which is only tested.
+- The quick reader turns HH:MM:SS into the right number of seconds. Making a whole `recorded` time from its date, time and offset is only tested, though that decides which entry wins.
+- A line number is written as its digits. This proof and the one for dates take a table to be right, and a test checks every item of both tables.
+- Rounding a decimal of any length gives the nearest number with that many places, with half going up, so it moves by at most half a unit in the last of them. The result has no bare point and no zero that doesn't count. The proof assumes that the readers have already dropped such zeros and refused anything but a decimal, which is only tested.
+- Each time that a field's ended entries are cleared away, each of its two heaps keeps at most twice as many entries as were once in force together. The program's use of memory is only tested.
 
 Checked on every run, since no proof follows the records to disk and back:
 - Each record that's swept is whole, and has at least one day.
 - A member's days come in order, and so do the members where two batches meet.
 - As many entries come out of the merges as were spilled.
 
-Only tested: the rest. That's dividing the files into chunks and the rows into cells, the plain reader, putting a quick row together from its cells, numbering lines, spilling, noticing that an input has changed, where a merge reads next, where a batch's sweep stops and is taken up again, passing each batch on and joining the results, getting `--round-salary` to each sweep, the text of each row (with its rounded salary) and the member that it names, and saving the files. So is joining a field's equal rows in sources.csv and issues.csv, though each is cut by the same proved step as the periods.
+Only tested: the rest.
+- Reading: dividing the files into chunks and the rows into cells, the plain reader, putting a quick row together from its cells, numbering lines, and noticing that an input has changed.
+- Sorting and sweeping: spilling, where a merge reads next, where a batch's sweep stops and is taken up again, passing each batch on and joining the results, and getting `--round-salary` to each sweep.
+- Writing: that each row of a history is written once, with the right member, days and text (such as its rounded salary), and that a field's equal rows in sources.csv and issues.csv are joined.
+- Finishing: saving the files, the summary and the exit code.
+
+What the tests do:
 - The quick ways of reading a row, sorting, picking a day's entry, and writing a date or a number are each compared with a plain one.
 - All three files, the summary and the exit code are compared with a day-by-day model (src/model.tests) on generated entries and withdrawals, with `--memory` from one byte up, and with and without `--round-salary`.
 - A file and standard input are cut at every byte inside each kind of line. test/large.py cuts larger files and real pipes around the ends of reads and chunks.
