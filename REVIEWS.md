@@ -50,3 +50,61 @@ README.md or NOTES.md allows each of these. Each was tried, and can hurt with ex
 - **A piped input can be overwritten.** `cat out/sources.csv | lineup - --out out` replaces an input of that name with the result.
 
 Three more behave as the owner has already accepted: an input that's cut between lines passes, a digit that's changed in a temporary file reaches periods.csv (50000 became 90000), and a summary that can't be printed gives exit code 101.
+
+## 2027-01-08, a second review, of 1384c98
+
+Three more bugs. The first can expose salaries, and the others are small. None was found in what the three files say. The code hasn't changed since the review above, so its two bugs are still open.
+
+### What was tried
+- 100,000 rows, most with a byte or two changed, against a reader written for this review. Both accepted and refused the same rows. Most `recorded` times were also checked by a tie, or by a rival one microsecond older. The rows had leap seconds, offsets, year 0, and cells of around 16, 32 and 255 bytes.
+- A kill, and an error, at nearly every system call of a run (628 cases), each followed by a second run. A periods.csv was never cut short, or beside another run's files.
+- A 9 GB input of 137 million rows, as a file, a pipe and a redirect, and a line number over 2^32. The fund, uncached and on one to four cores. The results agreed.
+- Nine inputs of 1.5 million rows, such as UUIDs, names that begin with one another, and one member for all rows. Each gave the same result at three memory settings, within 3 seconds.
+- Named pipes, `<(…)`, a socket that's reset, a terminal, a deleted file, closed streams, 40 runs that share `--temp`, the ways to spell a path, and the result's permissions.
+
+### Bugs
+These run from the project's top after `stet build`, with a umask of 022.
+
+**1. A private result can become readable by everyone.** Stop a run near its end, and run it again:
+
+    { echo member,field,from,to,value,recorded
+      seq -f m%08.0f,salary,2020-01-01,,50000,2020-01-01 3000000; } > tmp/in.csv
+    tmp/main tmp/in.csv --out tmp/res; chmod 600 tmp/res/*
+    tmp/main tmp/in.csv --out tmp/res &
+    while [ -e tmp/res/periods.csv ] && kill -0 $!; do :; done; kill $!; wait
+    tmp/main tmp/in.csv --out tmp/res; ls -l tmp/res
+
+- Right: all three files still have mode 600, as they do after an ordinary run. No document mentions permissions, but this file has every member's salary, and its owner had made it private.
+- Seen: **periods.csv has mode 644**, with no warning. The other two keep 600.
+
+The loop only steadies the timing. Of 20 interrupts (Ctrl-C) spread evenly over the fund's run, the last three did it. So did a disk error at that stage.
+
+A `chmod` during a run is lost too, with no failure at all. This exits with 0, and leaves all three files at 644:
+
+    tmp/main example/payroll.csv --out tmp/pay
+    (cat example/payroll.csv; sleep 2) | tmp/main - --out tmp/pay &
+    sleep 1; chmod 600 tmp/pay/*; wait; ls -l tmp/pay
+
+**2. An `--out` that ends in `/.` is refused.** A script's `"$base/$sub"` gives that when `sub` is `.`.
+
+    mkdir tmp/dot; tmp/main example/payroll.csv --out tmp/dot/.
+
+- Right: a result in tmp/dot, which that path names. `--out .`, `--out res/./` and `--temp res/.` all work.
+- Seen: exit code 2, and `lineup: (an invalid path, such as one with a name that's empty, . or .., or contains a slash): the path or the operation is invalid`. That names neither the option nor the path.
+
+**3. A crash can leave a visible file that the next run doesn't remove.** The moment is short, so this uses strace to hit it:
+
+    strace -f -o /dev/null -e inject=unlinkat:signal=KILL tmp/main example/payroll.csv --out tmp/left
+    tmp/main example/payroll.csv --out tmp/left; ls tmp/left
+
+- Right: just the three files. README.md says that a crash may leave "hidden files, which the next run removes".
+- Seen: an empty file too, with a name such as `tmp-1160429906-3675447524-2268655781-1664836012`.
+
+### For the owner to decide
+Each of these was tried, and could be what's wanted.
+- **A `recorded` date in the future beats every correction.** A salary recorded `2201-01-01`, mistyped for 2021, outlasts a leaver's withdrawal of 2022. The exit code is 0, and nothing flags it. Should it be listed?
+- **A correction with only a date can lose to an entry of the day before.** 52000 recorded `2021-07-06` loses to 50000 recorded `2021-07-05T17:30:00-07:00`, with exit code 0. So the first review's question about dates isn't only about one day.
+- **An interrupt late in a run costs the old result.** README.md allows that, but it isn't rare: three of the 20 interrupts above left no periods.csv.
+- **Only the last of a repeated option is read.** `--round-salary 10 --round-salary 2` succeeds, though 10 alone is refused.
+- **An input whose lines all end in CR is held in memory whole.** The fund in that form took 5.3 GB with `--memory 64M`. It was then refused with the advice that "it only needs a newline added at its end".
+- **Sorting can take more room than README.md says.** With UUIDs for members it took 0.9 times the input's size, not two thirds. With `--memory 4M` it took 1.8 times, on only 500,000 rows.
