@@ -1,8 +1,11 @@
 // These tests run the real main on a simulated machine, but let it take --memory down to one byte.
+import file_details
+import io
 import random
 import sim
 import server/scenarios {
-  CommandResult, check_concurrent, main_host, power_loss, read_file, run_command, write_file,
+  CommandResult, check_concurrent, main_host, power_loss, read_file, run_command, start_command,
+  write_file,
 }
 import tasks
 import ./model
@@ -753,5 +756,40 @@ test "whenever an input is rewritten, a result is that of one version of it" wit
     }
 
     expect operation > 1 and result_in("out") == results[0]
+  })
+}
+
+// Runs the command on the payroll from a pipe, which stays open until `meanwhile` has returned.
+fn run_slowly(options: Str, meanwhile: fn()) -> Int? {
+  process = start_command("- {options}")
+  process.type_bytes(payroll)
+  _ = tasks.sleep(1s)
+  meanwhile()
+  process.close_input()
+  process.wait_for_exit(1m)
+}
+
+fn on_disk(change: fn() fails io.Error) {
+  main_host().run_function(() => change() catch e { panic("{e}") })
+}
+
+fn point_current_at(folder: Path) {
+  on_disk(() => {
+    io.remove("current")
+    file_details.make_symlink(folder, "current")
+  })
+}
+
+test "a link that's pointed at last month's result during a run doesn't cost that result"
+    with scenarios {
+  with_tool(() => {
+    expect run_command("corrections.csv -o dec").exit_code == 1
+    expect run_command("- -o reference", input: payroll).exit_code == 0
+    december = result_in("dec")
+    on_disk(() => io.make_folders("jan"))
+    point_current_at("jan")
+
+    expect run_slowly("-o current", () => point_current_at("dec")) == 0
+    expect result_in("dec") == december and result_in("jan") == result_in("reference")
   })
 }
