@@ -710,20 +710,28 @@ table Rewrite | members: Str | amount: Int {
   appended    | "a b c d"    | 100
 }
 
-// Rewrites in.csv in place, just before one of the command's file operations. Returns none if the
-// command has fewer than that.
-fn run_with_rewrite(command: Str, operation: Int, text: Str) -> CommandResult? {
-  (outcome, rewritten) = sim.pause_at_file_operation(
+// Calls `meanwhile` just before one of the command's file operations. Returns none if the command
+// has fewer than that.
+fn run_paused(command: Str, operation: Int, meanwhile: concurrent fn()) -> CommandResult? {
+  (outcome, called) = sim.pause_at_file_operation(
     operation,
     1m,
     () => run_command(command),
     _ => {
       _ = tasks.sleep(1s)
-      main_host().edit_disk(disk => disk.write_file("in.csv", text))
+      meanwhile()
     },
   )
 
-  rewritten.map(_ => outcome)
+  called.map(_ => outcome)
+}
+
+fn run_with_rewrite(command: Str, operation: Int, text: Str) -> CommandResult? {
+  run_paused(
+    command,
+    operation,
+    () => main_host().edit_disk(disk => disk.write_file("in.csv", text)),
+  )
 }
 
 test "whenever an input is rewritten, a result is that of one version of it" with scenarios {
@@ -791,5 +799,49 @@ test "a link that's pointed at last month's result during a run doesn't cost tha
 
     expect run_slowly("-o current", () => point_current_at("dec")) == 0
     expect result_in("dec") == december and result_in("jan") == result_in("reference")
+  })
+}
+
+// How the name `current` can pass from January's folder to December's, and where each is then.
+table Switch | january: Str | december: Str {
+  relinked   | "jan"        | "dec"
+  moved      | "moved"      | "jan"
+}
+
+fn Switch.make(self) {
+  match self {
+    :relinked => point_current_at("dec")
+    :moved => on_disk(() => {
+      io.rename("jan", "moved")
+      io.rename("dec", "jan")
+    })
+  }
+}
+
+test "whenever --out comes to name another folder, a run changes only the one that it began with"
+    with scenarios {
+  set_time_limit(120s)
+  switch = each(Switch.all)
+  with_tool(() => {
+    expect run_command("payroll.csv -o reference").exit_code == 0
+
+    // No program could tell a switch before its first operation from one before it began.
+    var operation = 2
+    loop {
+      on_disk(() => for name in ["jan", "dec", "moved"] { io.remove_tree("./{name}") })
+      for name in output.file_names {
+        write_file("jan/{name}", "January")
+        write_file("dec/{name}", "December")
+      }
+
+      december = result_in("dec")
+      point_current_at("jan")
+      outcome = run_paused("payroll.csv -o current", operation, () => switch.make()) else break
+      expect result_in(switch.december) == december
+      expect outcome.exit_code == 0 and result_in(switch.january) == result_in("reference")
+      operation += 1
+    }
+
+    expect operation > 2
   })
 }
