@@ -845,3 +845,23 @@ test "whenever --out comes to name another folder, a run changes only the one th
     expect operation > 2
   })
 }
+
+test "an --out that ends in /. names the same folder, whether or not that exists" with scenarios {
+  options = "--out {each("out", "./out")}{each("", "/", "/.", "/./", "/./.", "//.")}"
+  with_tool(() => {
+    write_rows("ann.csv", ann)
+    expect run_command("ann.csv {options}")
+      == CommandResult { stdout: "1 period, 0 gaps, 0 missing values, 0 conflicts\n" }
+
+    write_rows("leavers.csv", ["ann,withdraw,2022-01-01,,all,2022-01-05"])
+    expect run_command("ann.csv leavers.csv {options} --memory 1") == CommandResult {
+      stdout: "1 period, 0 gaps, 0 missing values, 0 conflicts, 3 withdrawn values\n",
+    }
+
+    expect rows_of("periods.csv") == ["ann,2020-01-01,2021-12-31,50000,40,active,"]
+
+    write_rows("out/sources.csv", ann)
+    expect run_command("out/sources.csv {options}")
+      == refusal("out/sources.csv: the result would overwrite this input")
+  })
+}
