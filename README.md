@@ -21,7 +21,7 @@ It exits with 1 if the result has conflicts or unmatched members, and with 0 if 
 
 | Option | Meaning |
 |-|-|
-| `--out FOLDER` | Where the result goes. It replaces an earlier one there. |
+| `--out FOLDER` | Where the result goes. It replaces an earlier one there. If the name comes to mean another folder during the run, the run still saves in the one that it began with, or exits with 2. |
 | `--temp FOLDER` | Where to sort, if not in the `--out` folder. That takes about two thirds of the size of the input, or up to twice that if the input is over about 200 GB or 3,000 files (with four cores and the default memory). |
 | `--memory SIZE` | About the most memory to use, 1G by default. Anything under 4M counts as 4M. It uses less where that's as fast. Up to about 32 MB comes on top of that. So do the most entries that a member has in force on one day, any very long lines or file names, and a list of the sorted runs. With four cores, that list takes about 1 KB for each file, and 3 MB for each GB of input at 4M, or a tenth of that at 40M. |
 | `--round-salary N` | Rounds each salary in periods.csv to N decimal places. N is a whole number from 0 to 9, and anything else is refused. See [Rounding salaries](#rounding-salaries). |

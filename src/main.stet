@@ -61,25 +61,33 @@ Options is cli.Cli {
 data OverwritesInput { name: Text }
 
 // Finds a mistyped name now, and not after the files before it have been sorted.
-fn checked_feed(file: cli.FileOrDash, folder: Path) -> Feed {
+fn checked_feed(file: cli.FileOrDash) -> Feed {
   if file.path() is some(path) and io.stat(path) is none { fail io.error(path, :missing) }
-  feed = Feed.of(file.path())
-  stat = feed.stat() else return feed
-  for name in output.file_names {
-    if io.stat("{folder}/{name}") is some(earlier) and earlier.is_same_file(stat) {
-      fail OverwritesInput { name: file.text() }
-    }
-  }
+  Feed.of(file.path())
+}
 
-  feed
+fn is_result_file(feed: Feed, folder: io.Folder) -> Bool {
+  stat = feed.stat() else return false
+  output.file_names.any(name => folder.stat(name) is some(earlier) and earlier.is_same_file(stat))
+}
+
+fn existing_folder(path: Path) -> io.Folder? {
+  io.Folder.open_to_edit(path) catch io.Error { reason: :missing | :not_folder, .. } { return none }
 }
 
 fn run(options: Options, memory: Size) -> Counts {
-  folder = options.out.path()
-  var feeds = options.files.map(file => checked_feed(file, folder))
-  io.make_folders(folder)
+  // The folder is opened before any slow step, since its path may come to name another. But a
+  // missing one isn't made until the inputs have been found.
+  path = options.out.path()
+  existing = existing_folder(path)
+  var feeds = options.files.map(file => checked_feed(file))
+  io.make_folders(path)
+  folder = take existing else io.Folder.open_to_edit(path)
+  for i, feed in feeds {
+    if is_result_file(feed, folder) { fail OverwritesInput { name: options.files[i].text() } }
+  }
 
-  temp = if options.temp is some(named) { named.path() } else { folder }
+  temp = if options.temp is some(named) { named.path() } else { path }
   budget = Budget.of(memory, cores.count())
   names = options.files.map(file => cells.escape(system.raw_name_bytes(file.text())))
   output.save(folder, (take out) => {

@@ -834,11 +834,20 @@ test "whenever --out comes to name another folder, a run changes only the one th
         write_file("dec/{name}", "December")
       }
 
-      december = result_in("dec")
+      (january, december) = (result_in("jan"), result_in("dec"))
       point_current_at("jan")
       outcome = run_paused("payroll.csv -o current", operation, () => switch.make()) else break
       expect result_in(switch.december) == december
-      expect outcome.exit_code == 0 and result_in(switch.january) == result_in("reference")
+      if outcome.exit_code == 0 {
+        expect result_in(switch.january) == result_in("reference")
+      } else {
+        // A file for sorting is made and then unnamed by its path, and the switch came in between.
+        names = main_host().edit_disk(disk => disk.files.keys())
+        expect names.any(name => name.starts_with("{switch.january}/tmp-"))
+        expect outcome == refusal("current: no such file or folder")
+        expect result_in(switch.january) == january
+      }
+
       operation += 1
     }
 

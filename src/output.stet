@@ -1,4 +1,5 @@
 // Saves the three result files, so that periods.csv is only ever beside those of its own run.
+// It takes no paths, since a path may come to name another folder during a run.
 import file_changes { SaveOptions }
 import io
 import system { Disk, FileId }
@@ -10,23 +11,26 @@ pub const file_names = ["periods.csv", "sources.csv", "issues.csv"]
 const sync_interval = 10ms
 
 // A result file that doesn't have its name yet.
-data Draft { file: FileId, path: Path, size: Size = 0 }
+data Draft { file: FileId, path: Text, size: Size = 0 }
 
 fn Draft.add(edit self, text: [u8]) {
   if text.is_empty() { return }
-  @file.write_at(@size, text) catch reason { fail io.error(@path, reason) }
+  @file.write_at(@size, text) catch reason { fail io.Error { path: @path, reason } }
   @size += text.size
 }
 
 fn Draft.sync(self) {
-  @file.sync() catch reason { fail io.error(@path, reason) }
+  @file.sync() catch reason { fail io.Error { path: @path, reason } }
 }
 
 // Gives the draft its name, unless `fill` fails.
-fn with_draft<E>(folder: Path, name: Str, fill: fn(Draft) -> Counts fails E | io.Error) -> Counts {
-  opened = io.Folder.open_to_edit(folder)
-  file_changes.with_uncommitted_file_in(opened, name, SaveOptions { mode: 0o666 }, pending => {
-    counts = fill(Draft { file: pending.file, path: "{folder}/{name}" })
+fn with_draft<E>(
+  folder: io.Folder,
+  name: Str,
+  fill: fn(Draft) -> Counts fails E | io.Error,
+) -> Counts {
+  file_changes.with_uncommitted_file_in(folder, name, SaveOptions { mode: 0o666 }, pending => {
+    counts = fill(Draft { file: pending.file, path: folder.name_of(name) })
     pending.commit()
     counts
   })
@@ -45,13 +49,13 @@ pub fn Output.add(edit self, rows: Report) {
 //
 // Three files can't be replaced in one step. So the old periods.csv is removed once the new files
 // are safely on disk, and the new one, whose save is the outermost, gets its name last.
-pub fn save<E>(folder: Path, fill: fn(take Output) -> Output fails E | io.Error) -> Counts {
-  _lock = io.lock("{folder}/")
+pub fn save<E>(folder: io.Folder, fill: fn(take Output) -> Output fails E | io.Error) -> Counts {
+  _lock = folder.lock()
   with_draft(folder, "periods.csv", periods => {
     with_draft(folder, "sources.csv", sources => {
       with_draft(folder, "issues.csv", issues => {
         counts = write_all(Output { periods, sources, issues }, fill)
-        io.remove("{folder}/periods.csv")
+        folder.remove("periods.csv")
         counts
       })
     })

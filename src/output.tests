@@ -4,7 +4,7 @@ with Fs, Disk, FileInfo, FileControl = FakeDisk.new()
 
 test "a sync that fails while the rows are being written leaves the old result" {
   Fs.files["out/periods.csv"] = copy "old".bytes
-  expect save("out", (take out) => {
+  expect save(io.Folder.open_to_edit("out"), (take out) => {
     Fs.failing_syncs = 1
     _ = tasks.sleep(1s)
     expect Fs.failing_syncs == 0
