@@ -874,3 +874,38 @@ test "an --out that ends in /. names the same folder, whether or not that exists
       == refusal("out/sources.csv: the result would overwrite this input")
   })
 }
+
+fn make_result_private() {
+  on_disk(() => for name in output.file_names { file_details.chmod("out/{name}", 0o600) })
+}
+
+// The files in `out`, hidden or not, that hold anything and that others have any access to.
+fn exposed_files() -> List<Text> {
+  var names = List<Text>()
+  on_disk(
+    () => for name in io.list_names("out") {
+      file = file_details.metadata("out/{name}", follow: false) else panic("it was just listed")
+      if file.size > 0 and file.mode & 0o077 != 0 { names.push(name) }
+    }
+  )
+
+  names
+}
+
+test "a private result that has lost its periods.csv stays private" with scenarios {
+  with_tool(() => {
+    expect run_command("payroll.csv -o out").exit_code == 0
+    make_result_private()
+    scenarios.remove_file("out/periods.csv")
+    expect run_command("payroll.csv -o out").exit_code == 0
+    expect exposed_files() == []
+  })
+}
+
+test "a result that's made private during a run stays private" with scenarios {
+  with_tool(() => {
+    expect run_command("payroll.csv -o out").exit_code == 0
+    expect run_slowly("-o out", () => make_result_private()) == 0
+    expect exposed_files() == []
+  })
+}
