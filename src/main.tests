@@ -909,3 +909,43 @@ test "a result that's made private during a run stays private" with scenarios {
     expect exposed_files() == []
   })
 }
+
+test "wherever a run is killed, neither it nor the next exposes a private result" with scenarios {
+  set_time_limit(120s)
+  has_periods = each(true, false)
+  with_tool(() => {
+    expect run_command("payroll.csv -o out").exit_code == 0
+    make_result_private()
+
+    var operation = 1
+    loop {
+      if not has_periods { scenarios.remove_file("out/periods.csv") }
+      (_, killed) = sim.pause_at_file_operation(
+        operation,
+        1m,
+        () => run_command("payroll.csv -o out"),
+        caller => sim.kill(caller),
+      )
+
+      if killed is none { break }
+      expect exposed_files() == []
+      expect run_command("payroll.csv -o out").exit_code == 0
+      expect exposed_files() == []
+      operation += 1
+    }
+
+    expect operation > 1
+  })
+}
+
+test "nor do the hidden files of a run that began before it was made private" with scenarios {
+  with_tool(() => {
+    expect run_command("payroll.csv -o out").exit_code == 0
+    exit_code = run_slowly("-o out", () => {
+      make_result_private()
+      expect exposed_files() == []
+    })
+
+    expect exit_code == 0
+  })
+}
