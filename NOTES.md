@@ -18,6 +18,7 @@ None.
 12. With `--round-salary N`, a salary in periods.csv differs from the one that won on that day by at most half a unit in the Nth decimal place. Nothing else is ever rounded.
 13. sources.csv and issues.csv are the same with `--round-salary` as without it.
 14. A run replaces or removes result files only in the folder that `--out` named when it began.
+15. A result file gets no permission that the file it replaces lacked when the new result was ready. If it replaces none, it gets none that another result file there lacks.
 
 ## Other rules
 - A day with a conflict has no value for that field, since picking a side would put a guess in a pension.
@@ -40,6 +41,8 @@ None.
 - An input file that changes while it's being read stops the run, even if lines are only added. To sort a file that's still growing, copy it first. A change is known by the file's size and time, so one that keeps both isn't noticed. Moving or replacing the file may stop the run too.
 - A run whose result would overwrite one of its inputs is refused. It can't tell that of a pipe, or of a standard input that's partly read or open for writing.
 - If the `--out` folder is moved or its link is repointed during a run, the result still goes to that folder. Without `--temp`, the nameless files for sorting are made wherever the path then leads, and the run stops with exit code 2 if they can't be.
+- If a result file is missing, the new one takes the group and ACL of the first that remains, and its owner if I'm root. If the two that remain differ in group, its group and everyone else get only what both give to everyone. If they differ in ACL, it's private.
+- A result file that another user puts in the folder during a run can narrow the new result's permissions, but can't widen them.
 - The result's three files can't be symbolic links, though the `--out` folder can.
 - If the program finds a fault in its own sorting, or a temporary record that makes no sense, it stops with exit code 101 and keeps the old result.
 - If the summary can't be printed, the exit code can be 101 too, though the new result has been saved.

@@ -76,6 +76,14 @@ If periods.csv is there, all three files are whole and come from one run. A fail
 
 The temporary files have no checksums, and nor has the result. If the disk changes a digit in one, that isn't noticed.
 
+### Permissions
+
+A result file gets no permission that the file it replaces lacked when the new result was ready. So a `chmod` during a run is kept. If it can't be, the run exits with 2 and the old result stays. One that comes in the last moment, while the three files are getting their names, can be lost.
+
+Where a result file is missing, as periods.csv can be after an interrupted run, the new one gets no permission that either remaining result file lacks, nor any that the umask forbids. So to keep a result private, make all three files private. In a folder with none of the three, they get the permissions of any new file.
+
+The hidden files are private until the new result is ready.
+
 ### Rounding salaries
 
 With `--round-salary N`, a salary in periods.csv is rounded to the nearest number with N decimal places, and exactly half goes up. That's done once, on the decimal as it was entered, however long that is. As with any number, no zeros end a fraction. So with `--round-salary 2`, 52000.125 becomes `52000.13`, 1.0049999 becomes `1`, and 48000.5 stays `48000.5`.

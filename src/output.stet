@@ -2,25 +2,28 @@
 // It takes no paths, since a path may come to name another folder during a run.
 import file_changes { SaveOptions }
 import io
-import system { Disk, FileId }
+import system { Disk, FileId, FsError }
 import tasks
+import ./permissions { Baseline, OldFile }
 import ./report { Counts, Report }
 
 pub const file_names = ["periods.csv", "sources.csv", "issues.csv"]
 
 const sync_interval = 10ms
 
-// A result file that doesn't have its name yet.
-data Draft { file: FileId, path: Text, size: Size = 0 }
+// A result file that doesn't have its name yet. It's private until the whole result is ready.
+data Draft { file: FileId, name: Text, path: Text, baseline: Baseline, size: Size = 0 }
+
+fn Draft.error(self, reason: FsError) -> io.Error { io.Error { path: @path, reason } }
 
 fn Draft.add(edit self, text: [u8]) {
   if text.is_empty() { return }
-  @file.write_at(@size, text) catch reason { fail io.Error { path: @path, reason } }
+  @file.write_at(@size, text) catch reason { fail @error(reason) }
   @size += text.size
 }
 
 fn Draft.sync(self) {
-  @file.sync() catch reason { fail io.Error { path: @path, reason } }
+  @file.sync() catch reason { fail @error(reason) }
 }
 
 // Gives the draft its name, unless `fill` fails.
@@ -29,8 +32,12 @@ fn with_draft<E>(
   name: Str,
   fill: fn(Draft) -> Counts fails E | io.Error,
 ) -> Counts {
-  file_changes.with_uncommitted_file_in(folder, name, SaveOptions { mode: 0o666 }, pending => {
-    counts = fill(Draft { file: pending.file, path: folder.name_of(name) })
+  baseline = Baseline.of(folder, name)
+  options = SaveOptions { mode: permissions.private_mode }
+  file_changes.with_uncommitted_file_in(folder, name, options, pending => {
+    draft = Draft { file: pending.file, name, path: folder.name_of(name), baseline }
+    permissions.make_private(draft.file) catch reason { fail draft.error(reason) }
+    counts = fill(draft)
     pending.commit()
     counts
   })
@@ -55,11 +62,28 @@ pub fn save<E>(folder: io.Folder, fill: fn(take Output) -> Output fails E | io.E
     with_draft(folder, "sources.csv", sources => {
       with_draft(folder, "issues.csv", issues => {
         counts = write_all(Output { periods, sources, issues }, fill)
+        give_permissions(folder, [periods, sources, issues])
         folder.remove("periods.csv")
         counts
       })
     })
   })
+}
+
+// This goes by the old files as they are now, so that it doesn't undo a chmod during the run.
+fn give_permissions(folder: io.Folder, drafts: [Draft]) {
+  for draft in drafts {
+    {
+      if OldFile.find(folder, draft.name, draft.baseline) is some(replaced) {
+        permissions.inherit(draft.file, draft.baseline, replaced)
+      } else {
+        others = drafts.filter_map(other => OldFile.find(folder, other.name, other.baseline))
+        permissions.limit_to(draft.file, draft.baseline, others)
+      }
+    } catch FsError(reason) {
+      fail draft.error(reason)
+    }
+  }
 }
 
 fn write_all<E>(take out: Output, fill: fn(take Output) -> Output fails E | io.Error) -> Counts {

@@ -90,7 +90,9 @@ test "a chmod that can't be honored leaves the old result" {
   // The new files keep this mode, whatever they're given.
   Fs.fixed_mode = 0o644
   expect save(folder, (take out) => {
+    Fs.fixed_mode = none
     file_details.set_metadata(folder, file_names[each(0..3)], mode: 0o600)
+    Fs.fixed_mode = 0o644
     out
   }) fails io.Error { .. }
 
@@ -102,4 +104,26 @@ test "a disk that has no modes still takes a result" {
   folder = io.Folder.open_or_create("out")
   for _ in 0..2 { _ = save(folder, (take out) => out) }
   expect folder.read("periods.csv") == report.periods_header.bytes
+}
+
+test "a file that another user puts there during a run can only take permissions away" {
+  folder = io.Folder.open_or_create("out")
+  _ = save(folder, (take out) => {
+    name = file_names[each(0..3)]
+    folder.save(name, "planted")
+    file_details.set_metadata(folder, name, mode: 0o660, user: 7, group: 7)
+    out
+  })
+
+  for name in file_names {
+    file = file_details.metadata_of(folder.open(name))
+    expect (file.user, file.group, file.mode) == (0, 0, 0o600)
+  }
+}
+
+test "a result that its owner can't read is still replaced" {
+  folder = io.Folder.open_or_create("out")
+  for name in file_names { folder.save(name, "old", mode: 0o200) }
+  _ = save(folder, (take out) => out)
+  expect file_names.all(name => file_details.metadata_in(folder, name)?.mode == 0o200)
 }
