@@ -949,3 +949,37 @@ test "nor do the hidden files of a run that began before it was made private" wi
     expect exit_code == 0
   })
 }
+
+// Runs the command on in.csv as a standard input that can only be read in order, and rewrites the
+// file once `position` bytes of it have been read. The test does what the system would.
+fn run_with_stdin_rewrite(options: Str, first: Str, position: Size, second: Str) -> CommandResult {
+  write_file("in.csv", first)
+  process = start_command("- {options}")
+  process.type_bytes(first.bytes[..position])
+  _ = tasks.sleep(1s)
+  main_host().edit_disk(disk => disk.write_file("in.csv", second))
+  process.type_bytes(second.bytes[min(position, second.size)..])
+  process.close_input()
+  exit_code = process.wait_for_exit(1m) else panic("the input has ended")
+  CommandResult { exit_code, stdout: process.stdout(), stderr: process.stderr() }
+}
+
+test "wherever a file on standard input has been read to, a rewrite stops the run" with scenarios {
+  set_time_limit(120s)
+  rewrite = each(Rewrite.all)
+  options = "-o out --memory {each("1", "1G")}"
+  (first, second) = (salaries("a b c", 100), salaries(rewrite.members, rewrite.amount))
+  with_tool(() => {
+    write_file("in.csv", first)
+    on_disk(() => file_details.make_symlink("/here/in.csv", "/dev/stdin"))
+    expect run_command("- {options}", input: first).exit_code == 0
+    before = result_in("out")
+
+    for position in 0..=first.size {
+      expect run_with_stdin_rewrite(options, first, position, second)
+        == refusal("standard input: it has changed since it was read")
+    }
+
+    expect result_in("out") == before
+  })
+}
