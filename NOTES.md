@@ -1,7 +1,7 @@
 # Notes
 
 ## Open questions
-None.
+- Should a run be refused if its result would overwrite a standard input that's partly read or open for writing, as in `{ read title; lineup - --out result; } < result/sources.csv`? The program could tell. But that run has always given a result, and every other run was to give the same as before, so it still does, and the input is lost.
 
 ## Rules that always hold
 1. On any day, I get the value that was recorded last, whatever order the files and rows came in.
@@ -39,7 +39,8 @@ None.
 - Blank lines are skipped, and so is a byte-order mark that starts a file. A file with only a header is fine, but an empty one is refused for having no header.
 - If a last line has no newline, I'm told that the input may have been cut short, whatever else is wrong with that line. A bad row before it is still the one that's named.
 - An input file that changes while it's being read stops the run, even if lines are only added. To sort a file that's still growing, copy it first. A change is known by the file's size and time, so one that keeps both isn't noticed. Moving or replacing the file may stop the run too.
-- A run whose result would overwrite one of its inputs is refused. It can't tell that of a pipe, or of a standard input that's partly read or open for writing.
+- A file on standard input that's partly read or open for writing is watched from when the run begins, even if other inputs come first, since its position belongs to that version.
+- A run whose result would overwrite one of its inputs is refused. That isn't checked for a pipe, or for a standard input that's partly read or open for writing.
 - If the `--out` folder is moved or its link is repointed during a run, the result still goes to that folder. Without `--temp`, the nameless files for sorting are made wherever the path then leads, and the run stops with exit code 2 if they can't be.
 - If a result file is missing, the new one takes the group and ACL of the first that remains, and its owner if I'm root. If the two that remain differ in group, its group and everyone else get only what both give to everyone. If they differ in ACL, it's private.
 - A result file that another user puts in the folder during a run can narrow the new result's permissions, but can't widen them.

@@ -44,6 +44,8 @@ A member or a membership with one of those at an end is a bad row, quoted or not
 
 Every input has to end with a newline (LF or CR LF), even a pipe or a file with only a header. Otherwise it may have been cut short, and it's refused. A cut that falls exactly between lines can't be known.
 
+If an input file changes while it's being read, the run exits with 2 and the old result stays. That goes for a file on standard input too, even one that's open for writing, or partly read as in `{ read title; lineup - --out result; } < in.csv`. Such a file is read from where it stood, and its lines are numbered from there. It's told from a pipe by /dev/stdin. On a system where that can't be done, such as Linux without /proc, it's read as a pipe, and a change isn't noticed.
+
 ### Recording a leaver
 
 Sending an entry again with an earlier end doesn't shorten the old one. To take days back, as for a leaver or a row that was filed under the wrong member, withdraw them. example/leavers.csv says that Ann left on 2021-06-30:

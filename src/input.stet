@@ -13,20 +13,28 @@ const piece_bytes = 128 << 10
 pub data BadLine { place: Place, problem: Problem }
 
 // Where an input's text comes from. The last two are standard input, which may be a file too.
-pub type Feed = named(Path) | redirected(io.File) | stream
+// One that's partly read or open for writing can only be read as a stream, and `behind` is how it
+// was when the run began.
+pub type Feed = named(Path) | redirected(io.File) | stream(behind: io.Stat?)
 
 // A path of none is standard input.
 pub fn Feed.of(path: Path?) -> Feed {
   if path is some(named) { return :named(named) }
-  :redirected(io.open_stdin() else return :stream)
+  :redirected(io.open_stdin() else return :stream(stdin_stat()))
 }
 
-// Returns none unless it's a regular file.
+// Returns none if standard input isn't a regular file, or if this system can't say.
+fn stdin_stat() -> io.Stat? {
+  stat = try (io.stat("/dev/stdin") catch _ { none })
+  if stat.kind == :file { stat } else { none }
+}
+
+// Returns none unless it's read as a regular file.
 pub fn Feed.stat(self) -> io.Stat? {
   stat = match self {
     :named(path) => try io.stat(path)
     :redirected(file) => file.stat()
-    :stream => return none
+    :stream(_) => return none
   }
 
   if stat.kind == :file { stat } else { none }
@@ -36,8 +44,20 @@ fn Feed.reader(self) -> io.Reader {
   match self {
     :named(path) => io.reader(path)
     :redirected(file) => file.reader()
-    :stream => io.stdin()
+    :stream(_) => io.stdin()
   }
+}
+
+// Call this after reading standard input, with `stat` from before. A named file is left to the
+// cores that read it.
+fn Feed.check_unchanged(self, stat: io.Stat?) {
+  has_changed = match self {
+    :redirected(_) => @stat() != stat
+    :stream(some(behind)) => stdin_stat() != behind
+    :named(_) | :stream(none) => false
+  }
+
+  if has_changed { fail io.Error { path: "standard input", reason: :changed } }
 }
 
 // A file that each core can open for itself.
@@ -92,6 +112,8 @@ pub fn Input.next_chunk(edit self) -> Chunk? {
       return Chunk { number, lines, layout: file.layout, first: file.first.take() }
     }
 
+    // A file that has been cut off would just seem to end.
+    if @current is some(ended) { ended.feed.check_unchanged(ended.stat) }
     @current = open(try @waiting.pop_front(), @opened)
     @opened += 1
   }
@@ -100,8 +122,11 @@ pub fn Input.next_chunk(edit self) -> Chunk? {
 fn open(take feed: Feed, file: Size) -> OpenFile {
   stat = feed.stat()
   var reader = feed.reader(), place = Place { file, line: 1 }
-  while reader.fill(1) > 0 {
+  loop {
     text = read_lines(edit reader, 1)
+    feed.check_unchanged(stat)
+    if text.is_empty() { fail BadLine { place, problem: :bad_header } }
+
     header = read_header(text, place.line) catch problem { fail BadLine { place, problem } }
     if header is some(layout) {
       return OpenFile { feed, stat, reader, layout, first: place.after(1) }
@@ -109,8 +134,6 @@ fn open(take feed: Feed, file: Size) -> OpenFile {
 
     place.line += 1
   }
-
-  fail BadLine { place, problem: :bad_header }
 }
 
 // Returns none for a blank line.
@@ -129,7 +152,7 @@ fn OpenFile.next_lines(edit self, size: Size) -> Lines {
   }
 
   text = read_lines(edit @reader, size)
-  if @feed is :redirected(file) and @feed.stat() != @stat { fail file.error(:changed) }
+  @feed.check_unchanged(@stat)
   :in_memory(text)
 }
 
