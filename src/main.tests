@@ -983,3 +983,36 @@ test "wherever a file on standard input has been read to, a rewrite stops the ru
     expect result_in("out") == before
   })
 }
+
+fn future(place: Str) -> CommandResult {
+  refusal("{place}: recorded is more than 24 hours in the future, by this machine's clock")
+}
+
+test "a year that's mistyped into the future doesn't keep a leaver paid" with scenarios {
+  leaver = "ann,withdraw,2022-01-01,,all,2022-01-05"
+  with_tool(() => {
+    write_rows("in.csv", ["ann,salary,2020-01-01,,50000,2201-01-01"])
+    expect run_fix([leaver], "in.csv fix.csv") == future("in.csv:2")
+
+    mistyped = `"ann",withdraw,2021-07-01,,salary,"2201-07-05T09:00:00.5+02:00"`
+    expect run_fix([leaver, mistyped]) == future("fix.csv:3")
+
+    input = "{header}{ann.join("\n")}\nbob,hours,2020-01-01,,40,9999-12-31\n"
+    expect run_command("- -o out", input) == future("-:5")
+  })
+}
+
+test "such a row is named before a later bad one" with scenarios {
+  bob = "bob,salary,2020-01-01,,41000,2201-01-05T09:30:00Z\nbob,hours,2020-02-30,,40,2020-03-05\n"
+  with_tool(() => {
+    write_file("in.csv", "{header}{ann.join("\n")}\n{bob}")
+    expect run_command("in.csv -o out --memory {each(Allowance.all).size}") == future("in.csv:5")
+  })
+}
+
+test "an entry's days may lie in the future" with scenarios {
+  with_tool(() => {
+    expect run_fix(["ann,salary,2201-01-01,2201-12-31,52000,2021-01-05"])
+      == CommandResult { stdout: "3 periods, 0 gaps, 0 missing values, 0 conflicts\n" }
+  })
+}
