@@ -78,15 +78,16 @@ fn Regular.check_unchanged(self) {
 type Lines = in_memory(List<u8>) | in_file(file: Regular, start: Size, end: Size)
 
 // Whole lines of one file. Only a file's first chunk knows its `first` line's place.
-pub type Chunk { number: u32, lines: Lines, layout: Layout, first: Place? }
+pub type Chunk { number: u32, lines: Lines, layout: Layout, began: Moment, first: Place? }
 
 // `stat` is from before the file was read. `first` is the place after the header, until a chunk
 // takes it.
 type OpenFile { feed: Feed, stat: io.Stat?, reader: io.Reader, layout: Layout, first: Place? }
 
-// `known_bytes` is the size of the files that aren't streams.
+// `began` is when the run did, and `known_bytes` is the size of the files that aren't streams.
 pub type Input {
   waiting: Deque<Feed>,
+  began: Moment,
   budget: Budget,
   pub readonly known_bytes: Size,
   taken_bytes: Size = 0,
@@ -95,9 +96,9 @@ pub type Input {
   current: OpenFile? = none,
 }
 
-pub fn Input.new(take feeds: List<Feed>, budget: Budget) -> Input {
+pub fn Input.new(take feeds: List<Feed>, began: Moment, budget: Budget) -> Input {
   known_bytes = feeds.sum(feed => feed.stat()?.size else 0)
-  Input { waiting: Deque.of(feeds), budget, known_bytes }
+  Input { waiting: Deque.of(feeds), began, budget, known_bytes }
 }
 
 // Returns none when every file has been handed out.
@@ -109,7 +110,7 @@ pub fn Input.next_chunk(edit self) -> Chunk? {
       lines = file.next_lines(size)
       number = @chunk_count
       @chunk_count += 1
-      return Chunk { number, lines, layout: file.layout, first: file.first.take() }
+      return Chunk { number, lines, layout: file.layout, began: @began, first: file.first.take() }
     }
 
     // A file that has been cut off would just seem to end.
@@ -210,10 +211,10 @@ pub fn Chunk.pack(self, edit packed: Buffer) -> Tally {
   var source = Source { chunk: @number, line: 0 }, problem: Problem? = none
   {
     match @lines {
-      :in_memory(text) => pack_lines(text, @layout, edit source, edit packed)
+      :in_memory(text) => pack_lines(text, @layout, @began, edit source, edit packed)
       :in_file(file, start, end) => each_piece(file.open(), start, end, piece_bytes, text => {
         is_first = source.line == 0
-        pack_lines(text, @layout, edit source, edit packed)
+        pack_lines(text, @layout, @began, edit source, edit packed)
 
         // The other pieces are likely to pack to about the same size.
         if is_first {
@@ -230,9 +231,14 @@ pub fn Chunk.pack(self, edit packed: Buffer) -> Tally {
   Tally { first: @first, line_count: source.line, problem }
 }
 
-fn pack_lines(text: [u8], layout: Layout, edit source: Source, edit packed: Buffer) {
+fn pack_lines(text: [u8], layout: Layout, began: Moment, edit source: Source, edit packed: Buffer) {
   // Text that stops in the middle of a line is never taken as whole.
   claim if succeeds { text.is_empty() or text.last() == '\n' }
+
+  // No record is ever given a time that's more than 24 hours after the run began.
+  claim before records.put_trailer(_, _, recorded, _) {
+    recorded - began.micros() <= 24 * 60 * 60 * 1_000_000
+  }
 
   columns = layout.columns()
   var spans = List<cells.Span>(), at = 0

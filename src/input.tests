@@ -1,5 +1,6 @@
 import system { FakeDisk }
 import tasks
+import time
 
 with Fs, Disk, FileInfo, FileControl = FakeDisk.new()
 
@@ -44,7 +45,7 @@ fn pack_next(edit input: Input) {
 test "so is one that's overwritten in place between two chunks, named or as standard input" {
   io.save("in.csv", salaries(100))
   feed: Feed = if each(true, false) { :named("in.csv") } else { :redirected(io.open("in.csv")) }
-  var input = Input.new([feed], Budget.of(0, 1))
+  var input = Input.new([feed], Moment.epoch(), Budget.of(0, 1))
   pack_next(edit input)
 
   _ = tasks.sleep(1s)
@@ -69,7 +70,7 @@ fn check_name(name: [u8], is_member: Bool, is_quoted: Bool, blank_lines: Size) {
   layout = Layout.of_header("member,field,from,to,value,recorded")
   ends = invisibles.filter(((mark, _)) => name.starts_with(mark) or name.ends_with(mark))
   var source = Source { chunk: 0, line: 0 }, packed = Buffer.new(), expected = Buffer.new()
-  pack_lines(text, layout, edit source, edit packed) catch problem {
+  pack_lines(text, layout, Moment.epoch(), edit source, edit packed) catch problem {
     expect ends.any(((_, code)) => problem.message.contains(code))
     return
   }
@@ -112,4 +113,36 @@ test "no other character of two or three bytes is taken for one" {
     character = Char.of(u32(code)) else continue
     check_name("{character}", true, false, blank_lines)
   }
+}
+
+// Ways to write a time that's `micros` after 2027-01-09T00:00:00Z.
+table Spelling | text: Str                     | micros: Int {
+  date         | "2027-01-09"                  | 0
+  quoted       | `"2027-01-09"`                | 0
+  utc          | "2027-01-09T00:00:01Z"        | 1_000_000
+  fraction     | "2027-01-09T00:00:00.000001Z" | 1
+  east         | "2027-01-09T14:00:00+14:00"   | 0
+  west         | "2027-01-08 12:00:00-12:00"   | 0
+  leap_second  | "2027-01-08T23:59:60Z"        | 0
+}
+
+test "a row is refused just when it's over 24 hours ahead, however it's written" {
+  (recorded, excess) = (each(Spelling.all), each(-1, 0, 1))
+  midnight = time.parse("2027-01-08T00:00:00Z") else panic("that's a time")
+  began = midnight + 1us * (recorded.micros - excess)
+  cells = each("m,hours,2020-01-01,,8", "m,withdraw,2020-01-01,,all")
+  (header, row) = if each(true, false) {
+    ("member,field,from,to,value,recorded", "{cells},{recorded.text}")
+  } else {
+    ("recorded,member,field,from,to,value", "{recorded.text},{cells}")
+  }
+
+  text = "{row}{each("\n", "\r\n")}{"\n".repeat(any_blank_lines())}"
+  var source = Source { chunk: 0, line: 0 }, packed = Buffer.new()
+  pack_lines(text, Layout.of_header(header), began, edit source, edit packed) catch problem {
+    expect excess > 0 and problem.message.contains("future") and source.line == 0
+    return
+  }
+
+  expect excess <= 0 and not packed.contents().is_empty()
 }

@@ -76,6 +76,8 @@ fn existing_folder(path: Path) -> io.Folder? {
 }
 
 fn run(options: Options, memory: Size) -> Counts {
+  began = Clock.now()
+
   // The folder is opened before any slow step, since its path may come to name another. But a
   // missing one isn't made until the inputs have been found.
   path = options.out.path()
@@ -91,7 +93,7 @@ fn run(options: Options, memory: Size) -> Counts {
   budget = Budget.of(memory, cores.count())
   names = options.files.map(file => cells.escape(system.raw_name_bytes(file.text())))
   output.save(folder, (take out) => {
-    sorted = stages.sort_input(replace(edit feeds, []), temp, budget)
+    sorted = stages.sort_input(replace(edit feeds, []), began, temp, budget)
     origins = Origins.new(names, sorted.lines.firsts)
     stages.sweep_runs(sorted, origins, options.round_salary, budget, out)
   })

@@ -1016,3 +1016,33 @@ test "an entry's days may lie in the future" with scenarios {
       == CommandResult { stdout: "3 periods, 0 gaps, 0 missing values, 0 conflicts\n" }
   })
 }
+
+test "a row may be up to 24 hours ahead of when the run began, however long that takes"
+    with scenarios {
+  (ahead, exit_code) = each((24h, 0), (24h + 1s, 2))
+  with_tool(() => {
+    now = main_host().run_function(() => Clock.now())
+    process = start_command("- -o out")
+    _ = tasks.sleep(10s)
+    process.type_text("{header}m,hours,2020-01-01,,8,{now + ahead}\n")
+    process.close_input()
+    expect process.wait_for_exit(1m) == exit_code
+  })
+}
+
+test "wherever a row from the future stands, it's named and the old result stays" with scenarios {
+  name = each("in.csv", "-")
+  command = "payroll.csv {name} corrections.csv -o out --memory {each(Allowance.all).size}"
+  with_tool(() => {
+    expect run_command("payroll.csv -o out").exit_code == 0
+    before = result_in("out")
+
+    for i, row in ann {
+      input = "{header}{ann.join("\n")}\n".replace(row, row.replace("2020-01-05", "2201-01-05"))
+      write_file("in.csv", input)
+      expect run_command(command, input) == future("{name}:{i + 2}")
+    }
+
+    expect result_in("out") == before
+  })
+}

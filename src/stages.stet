@@ -16,8 +16,8 @@ import ./spill { Run, Space, Spill, Spilled }
 pub data Sorted { spilled: Spilled, runs: List<Run>, lines: Numbering, entry_count: Int }
 
 // Returns the record of every entry, in few enough runs to merge at once.
-pub fn sort_input(take feeds: List<Feed>, temp: Path, budget: Budget) -> Sorted {
-  var sorted = spill_runs(Input.new(feeds, budget), temp)
+pub fn sort_input(take feeds: List<Feed>, began: Moment, temp: Path, budget: Budget) -> Sorted {
+  var sorted = spill_runs(Input.new(feeds, began, budget), temp)
   while sorted.runs.size > budget.fan_in() { sorted = merge_round(sorted, temp, budget) }
   sorted
 }
