@@ -19,6 +19,7 @@
 13. sources.csv and issues.csv are the same with `--round-salary` as without it.
 14. A run replaces or removes result files only in the folder that `--out` named when it began.
 15. A result file gets no permission that the file it replaces lacked when the new result was ready. If it replaces none, it gets none that another result file there lacks.
+16. A row that was recorded more than 24 hours after the run began never gives a result, however it's written, wherever it stands and whatever memory the run has.
 
 ## Other rules
 - A day with a conflict has no value for that field, since picking a side would put a guess in a pension.
@@ -31,6 +32,7 @@
 - Members are compared byte for byte, so `007` and `7` are two members, and so are `a1` and `A1`.
 - Input needn't be UTF-8. The three invisible characters are known by their UTF-8 bytes in any input, so Latin-1's one-byte no-break space isn't refused.
 - A `recorded` date with no time counts as 00:00 UTC, so it loses to a later time on the same day. Times are compared to the microsecond, and a leap second counts as the second after it.
+- A row from the future that has another fault too is refused for that other fault.
 - If equally recent entries agree, or the most recent are all withdrawals, the source is the first of them, in the order of the command line and then of the lines.
 - A conflict names two of its entries: those whose values come first and last in byte order. A new row starts when either changes. A withdrawal's value is empty, so it comes first.
 - A member with any entry is never `unmatched`, even if it's for another field or other days than the withdrawals, or is wholly withdrawn.

@@ -42,6 +42,8 @@ Each file is CSV with one entry or withdrawal on each line, and `-` is standard 
 
 A member or a membership with one of those at an end is a bad row, quoted or not, and nothing is trimmed. Other look-alikes are still different members.
 
+An entry or a withdrawal is a bad row if its `recorded` is more than 24 hours after the run began, by the machine's clock, since a time in the future would beat every correction. Exactly 24 hours passes, and that margin allows for time zones. A date with no time counts as 00:00 UTC. `from` and `to` may lie in the future. A date that's mistyped into the past can't be known.
+
 Every input has to end with a newline (LF or CR LF), even a pipe or a file with only a header. Otherwise it may have been cut short, and it's refused. A cut that falls exactly between lines can't be known.
 
 If an input file changes while it's being read, the run exits with 2 and the old result stays. That goes for a file on standard input too, even one that's open for writing, or partly read as in `{ read title; lineup - --out result; } < in.csv`. Such a file is read from where it stood, and its lines are numbered from there. It's told from a pipe by /dev/stdin. On a system where that can't be done, such as Linux without /proc, it's read as a pipe, and a change isn't noticed.

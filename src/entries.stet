@@ -48,6 +48,7 @@ pub table Problem  | message: Str {
   bad_label        | "value can't be empty, have control characters, or begin or end with a space"
   bad_withdrawal   | "a withdrawal's value has to be salary, hours, membership or all"
   bad_recorded     | "recorded has to be a date, or a time such as 2020-01-31T09:30:00Z"
+  future           | "recorded is more than 24 hours in the future, by this machine's clock"
   no_break_space   | "a member or a membership can't begin or end with a no-break space (U+00A0)"
   zero_width_space | "a member or a membership can't begin or end with a zero-width space (U+200B)"
   byte_order_mark  | "a member or a membership can't begin or end with a byte-order mark (U+FEFF)"

@@ -10,6 +10,9 @@ import ./records
 // A core reads this much at a time, so that the text is still in its cache when it's parsed.
 const piece_bytes = 128 << 10
 
+// How long after the run began a row may be recorded. This allows for time zones.
+const future_margin = 24h
+
 pub data BadLine { place: Place, problem: Problem }
 
 // Where an input's text comes from. The last two are standard input, which may be a file too.
@@ -240,15 +243,18 @@ fn pack_lines(text: [u8], layout: Layout, began: Moment, edit source: Source, ed
     recorded - began.micros() <= 24 * 60 * 60 * 1_000_000
   }
 
+  latest = began.micros() + future_margin.micros()
   columns = layout.columns()
   var spans = List<cells.Span>(), at = 0
   while at < text.size {
-    at += quick_rows.pack(text[at..], columns, edit source, edit packed)
+    at += quick_rows.pack(text[at..], columns, latest, edit source, edit packed)
     if at == text.size { return }
 
     (line, size) = first_line(text[at..])
     if not line.is_empty() {
-      records.add(edit packed, layout.read_row(line, edit spans), source)
+      entry = layout.read_row(line, edit spans)
+      if entry.recorded > latest { fail Problem.future }
+      records.add(edit packed, entry, source)
     }
 
     source.line += 1

@@ -45,7 +45,7 @@ fn pack_next(edit input: Input) {
 test "so is one that's overwritten in place between two chunks, named or as standard input" {
   io.save("in.csv", salaries(100))
   feed: Feed = if each(true, false) { :named("in.csv") } else { :redirected(io.open("in.csv")) }
-  var input = Input.new([feed], Moment.epoch(), Budget.of(0, 1))
+  var input = Input.new([feed], Clock.now(), Budget.of(0, 1))
   pack_next(edit input)
 
   _ = tasks.sleep(1s)
@@ -115,20 +115,20 @@ test "no other character of two or three bytes is taken for one" {
   }
 }
 
-// Ways to write a time that's `micros` after 2027-01-09T00:00:00Z.
+// Ways to write a time that's `micros` after 2017-01-01T00:00:00Z.
 table Spelling | text: Str                     | micros: Int {
-  date         | "2027-01-09"                  | 0
-  quoted       | `"2027-01-09"`                | 0
-  utc          | "2027-01-09T00:00:01Z"        | 1_000_000
-  fraction     | "2027-01-09T00:00:00.000001Z" | 1
-  east         | "2027-01-09T14:00:00+14:00"   | 0
-  west         | "2027-01-08 12:00:00-12:00"   | 0
-  leap_second  | "2027-01-08T23:59:60Z"        | 0
+  date         | "2017-01-01"                  | 0
+  quoted       | `"2017-01-01"`                | 0
+  utc          | "2017-01-01T00:00:01Z"        | 1_000_000
+  fraction     | "2017-01-01T00:00:00.000001Z" | 1
+  east         | "2017-01-01T14:00:00+14:00"   | 0
+  west         | "2016-12-31 12:00:00-12:00"   | 0
+  leap_second  | "2016-12-31T23:59:60Z"        | 0
 }
 
 test "a row is refused just when it's over 24 hours ahead, however it's written" {
   (recorded, excess) = (each(Spelling.all), each(-1, 0, 1))
-  midnight = time.parse("2027-01-08T00:00:00Z") else panic("that's a time")
+  midnight = time.parse("2016-12-31T00:00:00Z") else panic("that's a time")
   began = midnight + 1us * (recorded.micros - excess)
   cells = each("m,hours,2020-01-01,,8", "m,withdraw,2020-01-01,,all")
   (header, row) = if each(true, false) {

@@ -22,15 +22,29 @@ data Row {
   recorded: Int = 0,
 }
 
-// Packs the usual rows at the start of `text`, and returns where they end.
-pub simd fn pack(text: [u8], columns: [Column], edit source: Source, edit packed: Buffer) -> Int {
+// Packs the usual rows at the start of `text`, and returns where they end. A row that was recorded
+// after `latest` isn't usual.
+pub simd fn pack(
+  text: [u8],
+  columns: [Column],
+  latest: Int,
+  edit source: Source,
+  edit packed: Buffer,
+) -> Int {
   claim result == 0 or (0 < result <= text.size and text[result - 1] == '\n')
 
   if columns == [:member, :field, :from, :to, :value, :recorded] {
-    pack_by(text, edit source, edit packed, (at, edit row) => read_in_order(text, at, edit row))
+    pack_by(
+      text,
+      latest,
+      edit source,
+      edit packed,
+      (at, edit row) => read_in_order(text, at, edit row),
+    )
   } else {
     pack_by(
       text,
+      latest,
       edit source,
       edit packed,
       (at, edit row) => read_in_any_order(text, at, columns, edit row),
@@ -42,6 +56,7 @@ pub simd fn pack(text: [u8], columns: [Column], edit source: Source, edit packed
 // usual.
 inline fn pack_by(
   text: [u8],
+  latest: Int,
   edit source: Source,
   edit packed: Buffer,
   read_cells: fn(Int, edit Row) -> Int?,
@@ -55,7 +70,7 @@ inline fn pack_by(
       end += 1
     }
 
-    if row.stop <= row.start { return at }
+    if row.stop <= row.start or row.recorded > latest { return at }
     records.add_from(
       edit packed,
       records.head_of(row.field, row.start, row.stop),

@@ -10,7 +10,7 @@ fn is_packed(header: Str, line: [u8], ending: Str = "\n") -> Bool {
   first = Source { chunk: 3, line: 7 }
   text = concat([line, ending, "\n".repeat(window_bytes)])
   var source = copy first, packed = Buffer.new()
-  end = pack(text, layout.columns(), edit source, edit packed)
+  end = pack(text, layout.columns(), Int.max_value(), edit source, edit packed)
   if end == 0 {
     expect source == first and packed.contents().is_empty()
     return false
@@ -85,6 +85,6 @@ test "a row that's cut off is left alone" {
   columns = Layout.of_header(columns_in_order).columns()
   var source = Source { chunk: 0, line: 0 }, packed = Buffer.new()
   for size in 0..text.size {
-    expect pack(text[..size], columns, edit source, edit packed) == 0
+    expect pack(text[..size], columns, Int.max_value(), edit source, edit packed) == 0
   }
 }
