@@ -127,3 +127,15 @@ test "a result that its owner can't read is still replaced" {
   _ = save(folder, (take out) => out)
   expect file_names.all(name => file_details.metadata_in(folder, name)?.mode == 0o200)
 }
+
+test "a chmod that takes the owner's own rights away is honored too" {
+  mode = each(0o444, 0o400, 0)
+  folder = io.Folder.open_or_create("out")
+  for name in file_names { folder.save(name, "old") }
+  _ = save(folder, (take out) => {
+    for name in file_names { file_details.set_metadata(folder, name, mode: mode) }
+    out
+  })
+
+  expect file_names.all(name => file_details.metadata_in(folder, name)?.mode == mode)
+}
