@@ -43,7 +43,7 @@
 - An input file that changes while it's being read stops the run, even if lines are only added. To sort a file that's still growing, copy it first. A change is known by the file's size and time, so one that keeps both isn't noticed. Moving or replacing the file may stop the run too.
 - A file on standard input that's partly read or open for writing is watched from when the run begins, even if other inputs come first, since its position belongs to that version.
 - A run whose result would overwrite one of its inputs is refused. That isn't checked for a pipe, or for a standard input that's partly read or open for writing.
-- If the `--out` folder is moved or its link is repointed during a run, the result still goes to that folder. Without `--temp`, the nameless files for sorting are made wherever the path then leads, and the run stops with exit code 2 if they can't be.
+- If the `--out` folder is moved or its link is repointed during a run, the result still goes to that folder. Without `--temp`, the nameless files for sorting are made wherever the path then leads, and the run stops with exit code 2 if they can't be. That, or a crash, can leave an empty `tmp-…` file.
 - If a result file is missing, the new one takes the group and ACL of the first that remains, and its owner if I'm root. If the two that remain differ in group, its group and everyone else get only what both give to everyone. If they differ in ACL, it's private.
 - A result file that another user puts in the folder during a run can narrow the new result's permissions, but can't widen them.
 - The result's three files can't be symbolic links, though the `--out` folder can.

@@ -76,7 +76,7 @@ Rows are in byte order of member, as it's written in the CSV, and then in order 
 
 The summary ends with counts of `withdrawn values`, which are the rows of sources.csv with an empty value, and of `unmatched members`. Each is left out if it's zero.
 
-If periods.csv is there, all three files are whole and come from one run. A failure or a crash leaves the old result, the new one, or no periods.csv. It may also leave hidden files, which the next run removes.
+If periods.csv is there, all three files are whole and come from one run. A failure or a crash leaves the old result, the new one, or no periods.csv. It may also leave hidden files, which the same user's next run removes.
 
 The temporary files have no checksums, and nor has the result. If the disk changes a digit in one, that isn't noticed.
 
@@ -114,6 +114,7 @@ Proved, of the history that's worked out from any one member's entries and withd
 
 Proved, of the steps before and after that, each by itself:
 - Text that doesn't end in a newline is never accepted as rows (`pack_lines`). That every input's end gets there, and the same rule for a header, are only tested.
+- Neither reader ever packs a record whose time is more than 24 hours after the start that it's given (`pack_lines`). That this is when the run began, that such a row stops the run, and that an earlier one passes, are only tested.
 - Once a row is known to be an entry or a withdrawal, reading its `value` never turns it into the other. Telling which it is, and which fields a withdrawal names, are only tested.
 - A packed record reads back as its entry, and packing it changes no other.
 - Sorting puts a chunk or a batch in order of member and first day, and loses or repeats nothing. That's for whole records whose members have no zero byte.
@@ -134,7 +135,7 @@ Only tested: the rest.
 - Reading: dividing the files into chunks and the rows into cells, the plain reader, putting a quick row together from its cells, numbering lines, and noticing that an input has changed.
 - Sorting and sweeping: spilling, where a merge reads next, where a batch's sweep stops and is taken up again, passing each batch on and joining the results, and getting `--round-salary` to each sweep.
 - Writing: that each row of a history is written once, with the right member, days and text (such as its rounded salary), and that a field's equal rows in sources.csv and issues.csv are joined.
-- Finishing: saving the files, the summary and the exit code.
+- Finishing: saving the files in the right folder, their permissions, the summary and the exit code.
 
 What the tests do:
 - The quick ways of reading a row, sorting, picking a day's entry, and writing a date or a number are each compared with a plain one.
@@ -142,6 +143,10 @@ What the tests do:
 - A file and standard input are cut at every byte inside each kind of line. test/large.py cuts larger files and real pipes around the ends of reads and chunks.
 - Members and memberships are tried with the three invisible characters, and parts of them, at each end and inside, through both readers.
 - Crashes, power cuts, failing disks, two runs at once and an input that's rewritten during a run are simulated.
+- Before each file operation of a run, `--out` is made to name another folder. A run into a private result is killed at each one too, and then run again.
+- The old files' modes and groups are generated, before and during a run. test/permissions.py tries real umasks and ACLs.
+- A file on standard input is rewritten after each byte that's read. test/stdin.py rewrites real ones that are partly read or open for writing.
+- A `recorded` time is tried a microsecond either side of the 24 hours, in each spelling and through both readers.
 - A merge hands out at least half of what it reads, on generated runs.
 - test/large.py compares the periods of half a million entries with a second model, with and without withdrawals and rounding, and the results of one core with those of four. It checks that rounding leaves sources.csv and issues.csv the same, byte for byte. It also runs salaries of a million digits, members who have hundreds of thousands of entries in force, and 2,000 files that list one member after another.
 - test/fund.py runs a fund of a million entries, and compares some members' rows in all three files with a plain version.

@@ -1,5 +1,7 @@
 # Reviews
 
+Of the bugs below, only the second review's third, the visible `tmp-…` file, is still open. Of the points for the owner, a `recorded` date in the future is now refused, and the rest stay as they are.
+
 ## 2027-01-08, of f583e02
 
 Two bugs, each of which needs something to change on disk during a run. None was found in the periods, withdrawals or rounding.
