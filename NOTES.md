@@ -1,30 +1,22 @@
 # Notes
 
-## Open questions
-- Should a run be refused if its result would overwrite a standard input that's partly read or open for writing, as in `{ read title; lineup - --out result; } < result/sources.csv`? The program could tell. But that run has always given a result, and every other run was to give the same as before, so it still does, and the input is lost.
-
 ## Rules that always hold
-1. On any day, I get the value that was recorded last, whatever order the files and rows came in.
+1. On any day, I get the value that was recorded last, and none if it was withdrawn later. The order of the files and rows makes no difference to that.
 2. If the most recent entries for a day disagree, or one ties with a withdrawal, I'm told, and neither is passed off as the value.
 3. A member's periods never overlap, and cover exactly the days on which some entry has no later withdrawal. So a withdrawal never adds a day.
-4. Two periods that touch never have the same values, as periods.csv shows them. So with `--round-salary`, neighbors whose salaries round to the same figure are joined if nothing else differs.
+4. Two periods that touch never have the same values, as periods.csv shows them, rounded or not.
 5. Every value, and every day on which a field is withdrawn, can be traced to a line of input that gives it, or gives the salary that it was rounded from. Every gap is listed.
-6. The result doesn't depend on how much memory or how many cores the command had.
-7. I never get a result that looks whole and isn't: a bad row, a full disk or a crash leaves the old result, or no periods.csv.
-8. An input that stops in the middle of a line never gives a result, whatever its size and whatever memory the run has.
+6. If a member has withdrawals and no entry anywhere in the input, I'm told, and the exit code is 1.
+7. `--round-salary N` moves a salary in periods.csv by at most half a unit in the Nth decimal place. It rounds nothing else, and has no effect on sources.csv or issues.csv.
+8. I never get a result that looks whole and isn't. A bad row, an input that stops in the middle of a line, a full disk or a crash leaves one run's whole result, or no periods.csv.
 9. A member or a membership that begins or ends with a no-break space, a zero-width space or a byte-order mark never reaches a result.
-10. No value appears on a day for which it was withdrawn later, whatever the order of files and rows, or the memory.
-11. If a member has withdrawals and no entry anywhere in the input, I'm told, and the exit code is 1.
-12. With `--round-salary N`, a salary in periods.csv differs from the one that won on that day by at most half a unit in the Nth decimal place. Nothing else is ever rounded.
-13. sources.csv and issues.csv are the same with `--round-salary` as without it.
-14. A run replaces or removes result files only in the folder that `--out` named when it began.
-15. A result file gets no permission that the file it replaces lacked when the new result was ready. If it replaces none, it gets none that another result file there lacks.
-16. A row that was recorded more than 24 hours after the run began never gives a result, however it's written, wherever it stands and whatever memory the run has.
+10. A row that was recorded more than 24 hours after the run began never gives a result, however it's written and wherever it stands.
+11. Neither the result nor the refusal of an input depends on how much memory or how many cores the command had.
+12. A run replaces or removes result files only in the folder that `--out` named when it began.
+13. A result file gets no permission that the file it replaces lacked when the new result was ready. If it replaces none, it gets none that another result file there lacks.
 
 ## Other rules
-- A day with a conflict has no value for that field, since picking a side would put a guess in a pension.
 - Only the most recent entries on a day can conflict, so a disagreement that a later correction or withdrawal covers isn't one.
-- Equally recent salaries that differ are in conflict even if they round to the same figure.
 - A period isn't split where only the source of a value changes.
 - A correction or a withdrawal wins only on its own days, and only for its own field.
 - The three fields are independent. A membership's value is just a label, and its end doesn't end the salary.
@@ -42,7 +34,6 @@
 - If a last line has no newline, I'm told that the input may have been cut short, whatever else is wrong with that line. A bad row before it is still the one that's named.
 - An input file that changes while it's being read stops the run, even if lines are only added. To sort a file that's still growing, copy it first. A change is known by the file's size and time, so one that keeps both isn't noticed. Moving or replacing the file may stop the run too.
 - A file on standard input that's partly read or open for writing is watched from when the run begins, even if other inputs come first, since its position belongs to that version.
-- A run whose result would overwrite one of its inputs is refused. That isn't checked for a pipe, or for a standard input that's partly read or open for writing.
 - If the `--out` folder is moved or its link is repointed during a run, the result still goes to that folder. Without `--temp`, the nameless files for sorting are made wherever the path then leads, and the run stops with exit code 2 if they can't be. That, or a crash, can leave an empty `tmp-…` file.
 - If a result file is missing, the new one takes the group and ACL of the first that remains, and its owner if I'm root. If the two that remain differ in group, its group and everyone else get only what both give to everyone. If they differ in ACL, it's private.
 - A result file that another user puts in the folder during a run can narrow the new result's permissions, but can't widen them.

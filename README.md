@@ -48,6 +48,8 @@ Every input has to end with a newline (LF or CR LF), even a pipe or a file with 
 
 If an input file changes while it's being read, the run exits with 2 and the old result stays. That goes for a file on standard input too, even one that's open for writing, or partly read as in `{ read title; lineup - --out result; } < in.csv`. Such a file is read from where it stood, and its lines are numbered from there. It's told from a pipe by /dev/stdin. On a system where that can't be done, such as Linux without /proc, it's read as a pipe, and a change isn't noticed.
 
+A run whose result would overwrite one of its inputs is refused. That isn't checked for a pipe, or for a standard input that's partly read or open for writing. So `cat result/sources.csv | lineup - --out result` loses that input.
+
 ### Recording a leaver
 
 Sending an entry again with an earlier end doesn't shorten the old one. To take days back, as for a leaver or a row that was filed under the wrong member, withdraw them. example/leavers.csv says that Ann left on 2021-06-30:
