@@ -22,6 +22,86 @@ fn with_tool(scene: fn()) {
   scenarios.run(main_with_any_memory, autostart: false, files: files, scene)
 }
 
+// Settings of --memory, from a run for each line and many rounds of merging, up to one run for each
+// file.
+table Allowance | size: Str {
+  least         | "1"
+  one_k         | "1K"
+  two_k         | "2K"
+  four_k        | "4K"
+  eight_k       | "8K"
+  sixty_four_k  | "64K"
+  plenty        | "1G"
+}
+
+fn Allowance.option(self) -> Text { "--memory {@size}" }
+
+fn each_memory() -> Text { each(Allowance.all).option() }
+
+fn input_of(rows: [Text]) -> Text { "{header}{rows.join("\n")}\n" }
+
+fn write_rows(name: Str, rows: [Text]) { write_file(name, input_of(rows)) }
+
+// Gives each of the amounts, which have spaces between them, to a member of its own.
+fn salary_rows(amounts: Str) -> List<Text> {
+  words = amounts.words().list()
+  List.filled_by(words.size, i => "m{i},salary,2020-01-01,2020-12-31,{words[i]},2020-01-05")
+}
+
+// Ann's entries have no end.
+const ann: List<Text> = [
+  "ann,salary,2020-01-01,,50000,2020-01-05",
+  "ann,hours,2020-01-01,,40,2020-01-05",
+  "ann,membership,2020-01-01,,active,2020-01-05",
+]
+
+// Runs the command on Ann's entries in ann.csv, and these rows in fix.csv.
+fn run_fix(rows: [Text], names: Str = "ann.csv fix.csv") -> CommandResult {
+  write_rows("ann.csv", ann)
+  write_rows("fix.csv", rows)
+  run_command("{names} -o out {each_memory()}")
+}
+
+// Runs the command on the payroll from a pipe, which stays open until `meanwhile` has returned.
+fn run_slowly(options: Str, meanwhile: fn()) -> Int? {
+  process = start_command("- {options}")
+  process.type_bytes(payroll)
+  _ = tasks.sleep(1s)
+  meanwhile()
+  process.close_input()
+  process.wait_for_exit(1m)
+}
+
+fn on_disk(change: fn() fails io.Error) {
+  main_host().run_function(() => change() catch e { panic("{e}") })
+}
+
+// Runs the command once for each of its file operations from the `first` on, and calls `interrupt`
+// with the process just before that operation. Then it's run once more, to its end.
+fn at_each_file_operation(
+  command: Str,
+  first: Int,
+  prepare: fn(),
+  interrupt: concurrent fn(Int),
+  check: fn(CommandResult),
+) {
+  var operation = first
+  loop {
+    prepare()
+    (outcome, interrupted) =
+      sim.pause_at_file_operation(operation, 1m, () => run_command(command), interrupt)
+    if interrupted is none { break }
+    check(outcome)
+    operation += 1
+  }
+
+  expect operation > first
+}
+
+fn result_in(folder: Str) -> List<Text?> {
+  ["periods.csv", "sources.csv", "issues.csv"].map(name => read_file("{folder}/{name}"))
+}
+
 // The lines of a result file after its header.
 fn rows_of(name: Str) -> List<Text> {
   text = read_file("out/{name}") else panic("{name} is missing")
@@ -88,14 +168,14 @@ test "a spreadsheet's export is read, and quotes are kept where they're needed" 
 test "a long file name is written whole" with scenarios {
   name = "n".repeat(each(30, 31, 200))
   with_tool(() => {
-    write_file(name, "{header}m,hours,2020-01-01,,8,2020-01-01\n")
+    write_rows(name, ["m,hours,2020-01-01,,8,2020-01-01"])
     expect run_command("{name} -o out").exit_code == 0
     expect rows_of("sources.csv") == ["m,2020-01-01,,hours,8,{name},2"]
   })
 }
 
 test "standard input is read" with scenarios {
-  input = "{header}m,hours,2020-01-01,,8,2020-01-01\n"
+  input = input_of(["m,hours,2020-01-01,,8,2020-01-01"])
   with_tool(() => {
     expect run_command("- -o out", input).exit_code == 0
     expect rows_of("sources.csv") == ["m,2020-01-01,,hours,8,-,2"]
@@ -119,7 +199,7 @@ test "bad input is named, and leaves the old result" with scenarios {
       "bad.csv",
       "{corrections.utf8_lossy()}\nm,hours,2020-01-02,2020-01-01,8,2020-01-01\n",
     )
-    expect run_command("payroll.csv bad.csv -o out --memory {each("1", "4K", "1G")}")
+    expect run_command("payroll.csv bad.csv -o out {each_memory()}")
       == refusal("bad.csv:6: to is before from")
     expect run_command("- -o out", input: "")
       == refusal("-:1: the header needs each of member, field, from, to, value and recorded once")
@@ -181,21 +261,15 @@ fn invisible(place: Str, character: Str) -> CommandResult {
 }
 
 test "an invisible character doesn't make a second member, or a second membership" with scenarios {
-  rows = """
-    {header}ann,salary,2020-01-01,,50000,2020-01-05
-    ann,hours,2020-01-01,,40,2020-01-05
-    ann,membership,2020-01-01,,active,2020-01-05
-
-    """
   with_tool(() => {
-    write_file("in.csv", rows)
-    write_file("fix.csv", "{header}ann\u{a0},salary,2020-01-01,,52000,2020-02-05\n")
+    write_rows("in.csv", ann)
+    write_rows("fix.csv", ["ann\u{a0},salary,2020-01-01,,52000,2020-02-05"])
     expect run_command("in.csv fix.csv -o out") == invisible("fix.csv:2", "no-break space (U+00A0)")
 
-    write_file("in.csv", "{rows}\"\u{feff}ann\",hours,2020-01-01,,30,2020-02-05\n")
+    write_rows("in.csv", ann + ["\"\u{feff}ann\",hours,2020-01-01,,30,2020-02-05"])
     expect run_command("in.csv -o out") == invisible("in.csv:5", "byte-order mark (U+FEFF)")
 
-    write_file("in.csv", "{rows}ann,membership,2021-01-01,,active\u{200b},2021-02-05\n")
+    write_rows("in.csv", ann + ["ann,membership,2021-01-01,,active\u{200b},2021-02-05"])
     expect run_command("in.csv -o out") == invisible("in.csv:5", "zero-width space (U+200B)")
   })
 }
@@ -220,22 +294,6 @@ test "but one is kept inside a name, and passed over in an ignored column" with 
   })
 }
 
-// Ann's entries have no end.
-const ann = [
-  "ann,salary,2020-01-01,,50000,2020-01-05",
-  "ann,hours,2020-01-01,,40,2020-01-05",
-  "ann,membership,2020-01-01,,active,2020-01-05",
-]
-
-fn write_rows(name: Str, rows: [Str]) { write_file(name, "{header}{rows.join("\n")}\n") }
-
-// Runs the command on Ann's entries in ann.csv, and these rows in fix.csv.
-fn run_fix(rows: [Str], names: Str = "ann.csv fix.csv") -> CommandResult {
-  write_rows("ann.csv", ann)
-  write_rows("fix.csv", rows)
-  run_command("{names} -o out --memory {each("1", "1G")}")
-}
-
 test "a withdrawal of all fields ends a leaver's period" with scenarios {
   with_tool(() => {
     expect run_fix(["ann,withdraw,2021-07-01,,all,2021-07-05"]) == CommandResult {
@@ -256,7 +314,7 @@ test "a withdrawal of all fields ends a leaver's period" with scenarios {
 }
 
 test "a leaver can rejoin, and a field that stays withdrawn keeps its one row" with scenarios {
-  fix = [
+  fix: List<Text> = [
     "ann,salary,2022-03-01,2022-12-31,55000,2022-03-05",
     "ann,membership,2022-03-01,2022-12-31,active,2022-03-05",
     "ann,withdraw,2021-07-01,,all,2021-07-05",
@@ -274,7 +332,7 @@ test "a leaver can rejoin, and a field that stays withdrawn keeps its one row" w
 }
 
 test "a withdrawal conflicts with an entry that's as recent, but not with its like" with scenarios {
-  fix = [
+  fix: List<Text> = [
     "ann,withdraw,2021-01-01,2021-03-31,salary,2021-07-05",
     "ann,salary,2021-03-01,2021-04-30,52000,2021-07-05T01:00:00+01:00",
     `"ann","withdraw",2021-02-01,2021-03-31,"salary",2021-07-05`,
@@ -292,7 +350,7 @@ test "a withdrawal conflicts with an entry that's as recent, but not with its li
 }
 
 test "a period isn't split where a field goes from missing to withdrawn" with scenarios {
-  fix = [
+  fix: List<Text> = [
     "ann,salary,2020-01-01,2020-12-31,50000,2020-01-05",
     "ann,membership,2020-01-01,2020-12-31,active,2020-01-05",
     "ann,hours,2020-04-01,2020-06-30,40,2020-04-05",
@@ -312,7 +370,7 @@ test "a period isn't split where a field goes from missing to withdrawn" with sc
 }
 
 test "a withdrawal of nothing is listed, and makes no gap" with scenarios {
-  fix = [
+  fix: List<Text> = [
     "ann,withdraw,2018-01-01,2018-12-31,salary,2023-01-05",
     "ann,salary,2020-01-01,2020-12-31,50000,2020-01-05",
     "ann,withdraw,2022-01-01,2022-12-31,hours,2023-01-05",
@@ -331,7 +389,7 @@ test "a withdrawal of nothing is listed, and makes no gap" with scenarios {
 }
 
 test "an older withdrawal takes nothing, and nor does a membership of that name" with scenarios {
-  fix = [
+  fix: List<Text> = [
     "ann,withdraw,2020-06-01,,all,2020-01-04T23:59:59Z",
     "ann,membership,2022-01-01,,withdraw,2022-01-05",
   ]
@@ -344,12 +402,12 @@ test "an older withdrawal takes nothing, and nor does a membership of that name"
 }
 
 test "a mistyped member is flagged, and one who is wholly withdrawn isn't" with scenarios {
-  fix = [
+  fix: List<Text> = [
     "anm,withdraw,2021-07-01,,all,2021-07-05",
     "bob,withdraw,2020-01-01,2020-01-31,salary,2021-07-05",
     "bob,withdraw,2020-03-01,2020-03-31,salary,2021-07-05",
   ]
-  bob = [
+  bob: List<Text> = [
     "bob,salary,2020-01-01,2020-01-31,30000,2020-02-01",
     "bob,salary,2020-03-01,2020-03-31,30000,2020-04-01",
   ]
@@ -366,7 +424,7 @@ test "a mistyped member is flagged, and one who is wholly withdrawn isn't" with 
 }
 
 test "an unmatched row spans the withdrawals, and names the first even if it lost" with scenarios {
-  fix = [
+  fix: List<Text> = [
     "zed,withdraw,2021-03-01,2021-03-31,hours,2021-07-05",
     "zed,withdraw,2021-02-01,2021-12-31,hours,2021-07-06",
     "zed,withdraw,2020-01-01,2020-01-31,salary,2021-07-05",
@@ -382,7 +440,9 @@ test "an unmatched row spans the withdrawals, and names the first even if it los
 }
 
 test "a withdrawal has to name a field" with scenarios {
-  fix = ["ann,withdraw,2021-07-01,,hours,2021-07-05", "ann,withdraw,2021-07-01,,50000,2021-07-05"]
+  fix: List<Text> = [
+    "ann,withdraw,2021-07-01,,hours,2021-07-05", "ann,withdraw,2021-07-01,,50000,2021-07-05",
+  ]
   with_tool(() => {
     expect run_fix(fix)
       == refusal("fix.csv:3: a withdrawal's value has to be salary, hours, membership or all")
@@ -392,14 +452,13 @@ test "a withdrawal has to name a field" with scenarios {
 // Runs the command on these files with --round-salary, and checks that sources.csv, issues.csv and
 // the exit code are as they are without it.
 fn run_rounded(names: Str, places: Int) -> CommandResult {
-  memory = each("1", "1G")
   plain = run_command("{names} -o plain")
-  rounded = run_command("{names} -o out --round-salary {places} --memory {memory}")
+  rounded = run_command("{names} -o out --round-salary {places} {each_memory()}")
   expect result_in("out")[1..] == result_in("plain")[1..] and rounded.exit_code == plain.exit_code
   rounded
 }
 
-const ann_with_fractions = [
+const ann_with_fractions: List<Text> = [
   "ann,salary,2020-01-01,,50000.004,2020-01-05",
   "ann,salary,2021-01-01,,52000.125,2021-01-05",
   "ann,hours,2020-01-01,,37.125,2020-01-05",
@@ -416,23 +475,13 @@ test "salaries are rounded, and hours and memberships aren't" with scenarios {
   })
 }
 
-// Gives each salary to a member of its own.
-fn write_salaries(name: Str, amounts: [Str]) {
-  var text = "{header}"
-  for i, amount in amounts {
-    text += "m{i},salary,2020-01-01,2020-12-31,{amount},2020-01-05\n"
-  }
-
-  write_file(name, text)
-}
-
 fn shown_salaries() -> List<Text> {
   rows_of("periods.csv").map(row => "{row.split(',').list()[3]}")
 }
 
 test "a salary that's rounded to no places has no point" with scenarios {
   with_tool(() => {
-    write_salaries("in.csv", ["999.5", "2.5", "0.4"])
+    write_rows("in.csv", salary_rows("999.5 2.5 0.4"))
     expect run_rounded("in.csv", 0)
       == CommandResult { stdout: "3 periods, 0 gaps, 6 missing values, 0 conflicts\n" }
     expect shown_salaries() == ["1000", "3", "0"]
@@ -441,7 +490,7 @@ test "a salary that's rounded to no places has no point" with scenarios {
 
 test "a salary is rounded as it was entered, however long it is" with scenarios {
   with_tool(() => {
-    write_salaries("in.csv", ["1.005", "1.0049999", "48000.5", "{"9".repeat(30)}.995"])
+    write_rows("in.csv", salary_rows("1.005 1.0049999 48000.5 {"9".repeat(30)}.995"))
     expect run_rounded("in.csv", 2)
       == CommandResult { stdout: "4 periods, 0 gaps, 8 missing values, 0 conflicts\n" }
     expect shown_salaries() == ["1.01", "1", "48000.5", "1{"0".repeat(30)}"]
@@ -481,7 +530,7 @@ test "salaries that disagree are in conflict, even if they round alike" with sce
 
 test "periods whose salaries round alike are joined, but not those whose hours would"
     with scenarios {
-  rows = [
+  rows: List<Text> = [
     "ann,salary,2020-01-01,,49999.995,2020-01-05",
     "ann,salary,2021-01-01,,50000,2021-01-05",
     "ann,salary,2022-01-01,,50000.004,2022-01-05",
@@ -518,19 +567,11 @@ test "any other number of places is refused, and leaves the old result" with sce
   })
 }
 
-// From a run for each line and many rounds of merging, up to one run for each file.
-table Allowance | size: Str {
-  least         | "1"
-  tiny          | "8K"
-  small         | "64K"
-  plenty        | "1G"
-}
-
 fn expect_like_model(files: [[model.Row]], memory: Allowance, places: model.Places? = none) {
   expected = model.expected(files, places)
   is_flagged = expected.issues.any(row => row.contains(",conflict,") or row.contains(",unmatched,"))
   with_tool(() => {
-    var arguments = "--out out --memory {memory.size}"
+    var arguments = "--out out {memory.option()}"
     if places is some(count) { arguments += " --round-salary {count}" }
     for i, rows in files {
       write_file("{i}.csv", model.file_text(rows))
@@ -621,10 +662,6 @@ test "a missing file is noticed before any is read" with scenarios {
   })
 }
 
-fn result_in(folder: Str) -> List<Text?> {
-  ["periods.csv", "sources.csv", "issues.csv"].map(name => read_file("{folder}/{name}"))
-}
-
 // Every kind of line, with both kinds of ending.
 const untidy_lines = [
   "\u{feff}\r\n",
@@ -639,7 +676,7 @@ test "wherever an input stops inside a line, that line is named and the old resu
     with scenarios {
   set_time_limit(120s)
   name = each("in.csv", "-")
-  command = "{name} payroll.csv -o out --memory {each("1", "1K", "1G")}"
+  command = "{name} payroll.csv -o out {each_memory()}"
   with_tool(() => {
     write_file("in.csv", untidy_lines.join(""))
     expect run_command(command, input: untidy_lines.join("")).exit_code == 0
@@ -658,8 +695,8 @@ test "wherever an input stops inside a line, that line is named and the old resu
 }
 
 test "of a bad row and a cut, the first is named" with scenarios {
-  options = "-o out --memory {each(Allowance.all).size}"
-  bad = "{header}m,hours,2020-01-02,2020-01-01,8,2020-01-01\n"
+  options = "-o out {each_memory()}"
+  bad = input_of(["m,hours,2020-01-02,2020-01-01,8,2020-01-01"])
   backward = refusal("-:2: to is before from")
   with_tool(() => {
     expect run_command("- {options}", input: "{bad}m,hou") == backward
@@ -678,7 +715,7 @@ test "whatever fails, periods.csv is part of a whole result" with scenarios {
     (old_result, new_result) = (result_in("out"), result_in("reference"))
 
     // This little memory takes several rounds of merging.
-    command = "payroll.csv corrections.csv -o out --memory 2K"
+    command = "payroll.csv corrections.csv -o out {Allowance.two_k.option()}"
     outcome = simulate(() => run_command(command))
     found = result_in("out")
     expect found[0] is none or found == old_result or found == new_result
@@ -697,50 +734,33 @@ test "two runs into one folder act as if one ran after the other" with scenarios
   with_tool(() => check_concurrent("payroll.csv -o out", "corrections.csv -o out"))
 }
 
-fn salaries(members: Str, amount: Int) -> Text {
-  header
-    + members.words().map(member => "{member},salary,2020-01-01,,{amount},2020-01-01\n").join("")
+const first_salaries = "100 100 100"
+
+// What another program may make of a file that has the first salaries.
+table Rewrite | salaries: Str {
+  same_size   | "200 200 200"
+  longer      | "200 200 200 200"
+  shorter     | "200 200"
+  appended    | "100 100 100 100"
 }
 
-// What another program may make of a file that has three members with a salary of 100.
-table Rewrite | members: Str | amount: Int {
-  same_size   | "a b c"      | 200
-  longer      | "a b c d"    | 200
-  shorter     | "a b"        | 200
-  appended    | "a b c d"    | 100
+// The file's text before and after.
+fn Rewrite.versions(self) -> List<Text> {
+  [first_salaries, @salaries].map(amounts => input_of(salary_rows(amounts)))
 }
 
-// Calls `meanwhile` just before one of the command's file operations. Returns none if the command
-// has fewer than that.
-fn run_paused(command: Str, operation: Int, meanwhile: concurrent fn()) -> CommandResult? {
-  (outcome, called) = sim.pause_at_file_operation(
-    operation,
-    1m,
-    () => run_command(command),
-    _ => {
-      _ = tasks.sleep(1s)
-      meanwhile()
-    },
-  )
-
-  called.map(_ => outcome)
-}
-
-fn run_with_rewrite(command: Str, operation: Int, text: Str) -> CommandResult? {
-  run_paused(
-    command,
-    operation,
-    () => main_host().edit_disk(disk => disk.write_file("in.csv", text)),
-  )
+// The wait gives the file a new time.
+fn rewrite_input(text: Str) {
+  _ = tasks.sleep(1s)
+  main_host().edit_disk(disk => disk.write_file("in.csv", text))
 }
 
 test "whenever an input is rewritten, a result is that of one version of it" with scenarios {
   set_time_limit(120s)
-  rewrite = each(Rewrite.all)
 
   // With this memory, each line is a chunk of its own.
-  command = "STET_CORES={each(1, 4)} in.csv -o out --memory 1"
-  versions = [salaries("a b c", 100), salaries(rewrite.members, rewrite.amount)]
+  command = "STET_CORES={each(1, 4)} in.csv -o out {Allowance.least.option()}"
+  versions = each(Rewrite.all).versions()
   with_tool(() => {
     results = versions.map(text => {
       write_file("in.csv", text)
@@ -748,37 +768,26 @@ test "whenever an input is rewritten, a result is that of one version of it" wit
       result_in("out")
     })
 
-    var operation = 1
-    loop {
-      write_file("in.csv", versions[0])
-      before = result_in("out")
-      outcome = run_with_rewrite(command, operation, versions[1]) else break
-      if outcome.exit_code == 0 {
-        expect results.has(result_in("out"))
-      } else {
-        expect outcome.exit_code == 2 and outcome.stderr.starts_with("lineup: in.csv: ")
-        expect result_in("out") == before
-      }
+    var before = result_in("out")
+    at_each_file_operation(
+      command,
+      first: 1,
+      prepare: () => write_file("in.csv", versions[0]),
+      interrupt: _ => rewrite_input(versions[1]),
+      check: outcome => {
+        if outcome.exit_code == 0 {
+          expect results.has(result_in("out"))
+        } else {
+          expect outcome.exit_code == 2 and outcome.stderr.starts_with("lineup: in.csv: ")
+          expect result_in("out") == before
+        }
 
-      operation += 1
-    }
+        before = result_in("out")
+      },
+    )
 
-    expect operation > 1 and result_in("out") == results[0]
+    expect result_in("out") == results[0]
   })
-}
-
-// Runs the command on the payroll from a pipe, which stays open until `meanwhile` has returned.
-fn run_slowly(options: Str, meanwhile: fn()) -> Int? {
-  process = start_command("- {options}")
-  process.type_bytes(payroll)
-  _ = tasks.sleep(1s)
-  meanwhile()
-  process.close_input()
-  process.wait_for_exit(1m)
-}
-
-fn on_disk(change: fn() fails io.Error) {
-  main_host().run_function(() => change() catch e { panic("{e}") })
 }
 
 fn point_current_at(folder: Path) {
@@ -800,6 +809,17 @@ test "a link that's pointed at last month's result during a run doesn't cost tha
     expect run_slowly("-o current", () => point_current_at("dec")) == 0
     expect result_in("dec") == december and result_in("jan") == result_in("reference")
   })
+}
+
+// Leaves a result in each of jan and dec, with `current` pointing at jan.
+fn set_up_months() {
+  on_disk(() => for name in ["jan", "dec", "moved"] { io.remove_tree("./{name}") })
+  for name in output.file_names {
+    write_file("jan/{name}", "January")
+    write_file("dec/{name}", "December")
+  }
+
+  point_current_at("jan")
 }
 
 // How the name `current` can pass from January's folder to December's, and where each is then.
@@ -825,33 +845,31 @@ test "whenever --out comes to name another folder, a run changes only the one th
   with_tool(() => {
     expect run_command("payroll.csv -o reference").exit_code == 0
 
+    set_up_months()
+    (january, december) = (result_in("jan"), result_in("dec"))
+
     // No program could tell a switch before its first operation from one before it began.
-    var operation = 2
-    loop {
-      on_disk(() => for name in ["jan", "dec", "moved"] { io.remove_tree("./{name}") })
-      for name in output.file_names {
-        write_file("jan/{name}", "January")
-        write_file("dec/{name}", "December")
-      }
-
-      (january, december) = (result_in("jan"), result_in("dec"))
-      point_current_at("jan")
-      outcome = run_paused("payroll.csv -o current", operation, () => switch.make()) else break
-      expect result_in(switch.december) == december
-      if outcome.exit_code == 0 {
-        expect result_in(switch.january) == result_in("reference")
-      } else {
-        // A file for sorting is made and then unnamed by its path, and the switch came in between.
-        names = main_host().edit_disk(disk => disk.files.keys())
-        expect names.any(name => name.starts_with("{switch.january}/tmp-"))
-        expect outcome == refusal("current: no such file or folder")
-        expect result_in(switch.january) == january
-      }
-
-      operation += 1
-    }
-
-    expect operation > 2
+    at_each_file_operation(
+      "payroll.csv -o current",
+      first: 2,
+      prepare: set_up_months,
+      interrupt: _ => {
+        _ = tasks.sleep(1s)
+        switch.make()
+      },
+      check: outcome => {
+        expect result_in(switch.december) == december
+        if outcome.exit_code == 0 {
+          expect result_in(switch.january) == result_in("reference")
+        } else {
+          // A file for sorting is made and then unnamed by its path, and the switch came between.
+          names = main_host().edit_disk(disk => disk.files.keys())
+          expect names.any(name => name.starts_with("{switch.january}/tmp-"))
+          expect outcome == refusal("current: no such file or folder")
+          expect result_in(switch.january) == january
+        }
+      },
+    )
   })
 }
 
@@ -863,9 +881,10 @@ test "an --out that ends in /. names the same folder, whether or not that exists
       == CommandResult { stdout: "1 period, 0 gaps, 0 missing values, 0 conflicts\n" }
 
     write_rows("leavers.csv", ["ann,withdraw,2022-01-01,,all,2022-01-05"])
-    expect run_command("ann.csv leavers.csv {options} --memory 1") == CommandResult {
-      stdout: "1 period, 0 gaps, 0 missing values, 0 conflicts, 3 withdrawn values\n",
-    }
+    expect run_command("ann.csv leavers.csv {options} {Allowance.least.option()}")
+      == CommandResult {
+        stdout: "1 period, 0 gaps, 0 missing values, 0 conflicts, 3 withdrawn values\n",
+      }
 
     expect rows_of("periods.csv") == ["ann,2020-01-01,2021-12-31,50000,40,active,"]
 
@@ -917,24 +936,17 @@ test "wherever a run is killed, neither it nor the next exposes a private result
     expect run_command("payroll.csv -o out").exit_code == 0
     make_result_private()
 
-    var operation = 1
-    loop {
-      if not has_periods { scenarios.remove_file("out/periods.csv") }
-      (_, killed) = sim.pause_at_file_operation(
-        operation,
-        1m,
-        () => run_command("payroll.csv -o out"),
-        caller => sim.kill(caller),
-      )
-
-      if killed is none { break }
-      expect exposed_files() == []
-      expect run_command("payroll.csv -o out").exit_code == 0
-      expect exposed_files() == []
-      operation += 1
-    }
-
-    expect operation > 1
+    at_each_file_operation(
+      "payroll.csv -o out",
+      first: 1,
+      prepare: () => if not has_periods { scenarios.remove_file("out/periods.csv") },
+      interrupt: process => sim.kill(process),
+      check: _ => {
+        expect exposed_files() == []
+        expect run_command("payroll.csv -o out").exit_code == 0
+        expect exposed_files() == []
+      },
+    )
   })
 }
 
@@ -956,8 +968,7 @@ fn run_with_stdin_rewrite(options: Str, first: Str, position: Size, second: Str)
   write_file("in.csv", first)
   process = start_command("- {options}")
   process.type_bytes(first.bytes[..position])
-  _ = tasks.sleep(1s)
-  main_host().edit_disk(disk => disk.write_file("in.csv", second))
+  rewrite_input(second)
   process.type_bytes(second.bytes[min(position, second.size)..])
   process.close_input()
   exit_code = process.wait_for_exit(1m) else panic("the input has ended")
@@ -966,9 +977,9 @@ fn run_with_stdin_rewrite(options: Str, first: Str, position: Size, second: Str)
 
 test "wherever a file on standard input has been read to, a rewrite stops the run" with scenarios {
   set_time_limit(120s)
-  rewrite = each(Rewrite.all)
-  options = "-o out --memory {each("1", "1G")}"
-  (first, second) = (salaries("a b c", 100), salaries(rewrite.members, rewrite.amount))
+  options = "-o out {each_memory()}"
+  versions = each(Rewrite.all).versions()
+  (first, second) = (versions[0], versions[1])
   with_tool(() => {
     write_file("in.csv", first)
     on_disk(() => file_details.make_symlink("/here/in.csv", "/dev/stdin"))
@@ -997,16 +1008,19 @@ test "a year that's mistyped into the future doesn't keep a leaver paid" with sc
     mistyped = `"ann",withdraw,2021-07-01,,salary,"2201-07-05T09:00:00.5+02:00"`
     expect run_fix([leaver, mistyped]) == future("fix.csv:3")
 
-    input = "{header}{ann.join("\n")}\nbob,hours,2020-01-01,,40,9999-12-31\n"
+    input = input_of(ann + ["bob,hours,2020-01-01,,40,9999-12-31"])
     expect run_command("- -o out", input) == future("-:5")
   })
 }
 
 test "such a row is named before a later bad one" with scenarios {
-  bob = "bob,salary,2020-01-01,,41000,2201-01-05T09:30:00Z\nbob,hours,2020-02-30,,40,2020-03-05\n"
+  bob: List<Text> = [
+    "bob,salary,2020-01-01,,41000,2201-01-05T09:30:00Z",
+    "bob,hours,2020-02-30,,40,2020-03-05",
+  ]
   with_tool(() => {
-    write_file("in.csv", "{header}{ann.join("\n")}\n{bob}")
-    expect run_command("in.csv -o out --memory {each(Allowance.all).size}") == future("in.csv:5")
+    write_rows("in.csv", ann + bob)
+    expect run_command("in.csv -o out {each_memory()}") == future("in.csv:5")
   })
 }
 
@@ -1024,7 +1038,7 @@ test "a row may be up to 24 hours ahead of when the run began, however long that
     now = main_host().run_function(() => Clock.now())
     process = start_command("- -o out")
     _ = tasks.sleep(10s)
-    process.type_text("{header}m,hours,2020-01-01,,8,{now + ahead}\n")
+    process.type_text(input_of(["m,hours,2020-01-01,,8,{now + ahead}"]))
     process.close_input()
     expect process.wait_for_exit(1m) == exit_code
   })
@@ -1032,13 +1046,13 @@ test "a row may be up to 24 hours ahead of when the run began, however long that
 
 test "wherever a row from the future stands, it's named and the old result stays" with scenarios {
   name = each("in.csv", "-")
-  command = "payroll.csv {name} corrections.csv -o out --memory {each(Allowance.all).size}"
+  command = "payroll.csv {name} corrections.csv -o out {each_memory()}"
   with_tool(() => {
     expect run_command("payroll.csv -o out").exit_code == 0
     before = result_in("out")
 
     for i, row in ann {
-      input = "{header}{ann.join("\n")}\n".replace(row, row.replace("2020-01-05", "2201-01-05"))
+      input = input_of(ann).replace(row, row.replace("2020-01-05", "2201-01-05"))
       write_file("in.csv", input)
       expect run_command(command, input) == future("{name}:{i + 2}")
     }
