@@ -10,60 +10,60 @@ import server/scenarios {
 import tasks
 import ./model
 
-const header = "member,field,from,to,value,recorded\n"
-const payroll: [u8] = embed "../example/payroll.csv"
-const corrections: [u8] = embed "../example/corrections.csv"
+pub const header = "member,field,from,to,value,recorded\n"
+pub const payroll: [u8] = embed "../example/payroll.csv"
+pub const corrections: [u8] = embed "../example/corrections.csv"
 const leavers: [u8] = embed "../example/leavers.csv"
 
 fn main_with_any_memory() -> u8 { main_with(0) }
 
-fn with_tool(scene: fn()) {
+pub fn with_tool(scene: fn()) {
   files = [("payroll.csv", payroll), ("corrections.csv", corrections)]
   scenarios.run(main_with_any_memory, autostart: false, files: files, scene)
 }
 
 // Settings of --memory, from a run for each line and many rounds of merging, up to one run for each
 // file.
-table Allowance | size: Str {
-  least         | "1"
-  one_k         | "1K"
-  two_k         | "2K"
-  four_k        | "4K"
-  eight_k       | "8K"
-  sixty_four_k  | "64K"
-  plenty        | "1G"
+pub table Allowance | size: Str {
+  least             | "1"
+  one_k             | "1K"
+  two_k             | "2K"
+  four_k            | "4K"
+  eight_k           | "8K"
+  sixty_four_k      | "64K"
+  plenty            | "1G"
 }
 
-fn Allowance.option(self) -> Text { "--memory {@size}" }
+pub fn Allowance.option(self) -> Text { "--memory {@size}" }
 
-fn each_memory() -> Text { each(Allowance.all).option() }
+pub fn each_memory() -> Text { each(Allowance.all).option() }
 
-fn input_of(rows: [Text]) -> Text { "{header}{rows.join("\n")}\n" }
+pub fn input_of(rows: [Text]) -> Text { "{header}{rows.join("\n")}\n" }
 
-fn write_rows(name: Str, rows: [Text]) { write_file(name, input_of(rows)) }
+pub fn write_rows(name: Str, rows: [Text]) { write_file(name, input_of(rows)) }
 
 // Gives each of the amounts, which have spaces between them, to a member of its own.
-fn salary_rows(amounts: Str) -> List<Text> {
+pub fn salary_rows(amounts: Str) -> List<Text> {
   words = amounts.words().list()
   List.filled_by(words.size, i => "m{i},salary,2020-01-01,2020-12-31,{words[i]},2020-01-05")
 }
 
 // Ann's entries have no end.
-const ann: List<Text> = [
+pub const ann: List<Text> = [
   "ann,salary,2020-01-01,,50000,2020-01-05",
   "ann,hours,2020-01-01,,40,2020-01-05",
   "ann,membership,2020-01-01,,active,2020-01-05",
 ]
 
 // Runs the command on Ann's entries in ann.csv, and these rows in fix.csv.
-fn run_fix(rows: [Text], names: Str = "ann.csv fix.csv") -> CommandResult {
+pub fn run_fix(rows: [Text], names: Str = "ann.csv fix.csv") -> CommandResult {
   write_rows("ann.csv", ann)
   write_rows("fix.csv", rows)
   run_command("{names} -o out {each_memory()}")
 }
 
 // Runs the command on the payroll from a pipe, which stays open until `meanwhile` has returned.
-fn run_slowly(options: Str, meanwhile: fn()) -> Int? {
+pub fn run_slowly(options: Str, meanwhile: fn()) -> Int? {
   process = start_command("- {options}")
   process.type_bytes(payroll)
   _ = tasks.sleep(1s)
@@ -72,13 +72,13 @@ fn run_slowly(options: Str, meanwhile: fn()) -> Int? {
   process.wait_for_exit(1m)
 }
 
-fn on_disk(change: fn() fails io.Error) {
+pub fn on_disk(change: fn() fails io.Error) {
   main_host().run_function(() => change() catch e { panic("{e}") })
 }
 
 // Runs the command once for each of its file operations from the `first` on, and calls `interrupt`
 // with the process just before that operation. Then it's run once more, to its end.
-fn at_each_file_operation(
+pub fn at_each_file_operation(
   command: Str,
   first: Int,
   prepare: fn(),
@@ -98,17 +98,17 @@ fn at_each_file_operation(
   expect operation > first
 }
 
-fn result_in(folder: Str) -> List<Text?> {
+pub fn result_in(folder: Str) -> List<Text?> {
   ["periods.csv", "sources.csv", "issues.csv"].map(name => read_file("{folder}/{name}"))
 }
 
 // The lines of a result file after its header.
-fn rows_of(name: Str) -> List<Text> {
+pub fn rows_of(name: Str) -> List<Text> {
   text = read_file("out/{name}") else panic("{name} is missing")
   text.lines()[1..].map(line => "{line}")
 }
 
-fn refusal(message: Str) -> CommandResult {
+pub fn refusal(message: Str) -> CommandResult {
   CommandResult { exit_code: 2, stderr: "lineup: {message}\n" }
 }
 
@@ -153,144 +153,6 @@ test "the README's leaver" with scenarios {
     }
 
     expect rows_of("periods.csv") == ["ann,2020-01-01,2021-06-30,50000,37.5,active,"]
-  })
-}
-
-test "a spreadsheet's export is read, and quotes are kept where they're needed" with scenarios {
-  row = `"Lee, ""Al""","membership","2020-01-01","","paid, up","2020-01-01"`
-  with_tool(() => {
-    write_file("a,b.csv", "\u{feff}{header.trim()}\r\n\r\n{row}\r\n")
-    expect run_command("a,b.csv -o out").exit_code == 0
-    expect rows_of("sources.csv") == [`"Lee, ""Al""",2020-01-01,,membership,"paid, up","a,b.csv",3`]
-  })
-}
-
-test "a long file name is written whole" with scenarios {
-  name = "n".repeat(each(30, 31, 200))
-  with_tool(() => {
-    write_rows(name, ["m,hours,2020-01-01,,8,2020-01-01"])
-    expect run_command("{name} -o out").exit_code == 0
-    expect rows_of("sources.csv") == ["m,2020-01-01,,hours,8,{name},2"]
-  })
-}
-
-test "standard input is read" with scenarios {
-  input = input_of(["m,hours,2020-01-01,,8,2020-01-01"])
-  with_tool(() => {
-    expect run_command("- -o out", input).exit_code == 0
-    expect rows_of("sources.csv") == ["m,2020-01-01,,hours,8,-,2"]
-  })
-}
-
-test "no entries make an empty result" with scenarios {
-  with_tool(() => {
-    expect run_command("- -o out", input: header)
-      == CommandResult { stdout: "0 periods, 0 gaps, 0 missing values, 0 conflicts\n" }
-    expect rows_of("periods.csv") == [] and rows_of("issues.csv") == []
-  })
-}
-
-test "bad input is named, and leaves the old result" with scenarios {
-  with_tool(() => {
-    expect run_command("payroll.csv -o out").exit_code == 0
-    before = output.file_names.map(name => rows_of(name))
-
-    write_file(
-      "bad.csv",
-      "{corrections.utf8_lossy()}\nm,hours,2020-01-02,2020-01-01,8,2020-01-01\n",
-    )
-    expect run_command("payroll.csv bad.csv -o out {each_memory()}")
-      == refusal("bad.csv:6: to is before from")
-    expect run_command("- -o out", input: "")
-      == refusal("-:1: the header needs each of member, field, from, to, value and recorded once")
-    expect run_command("payroll.csv -o out --temp none") == refusal("none: no such file or folder")
-    expect run_command("none.csv -o out") == refusal("none.csv: no such file or folder")
-    expect run_command("out/periods.csv -o out")
-      == refusal("out/periods.csv: the result would overwrite this input")
-    expect output.file_names.map(name => rows_of(name)) == before
-  })
-}
-
-fn cut_short(place: Str) -> CommandResult {
-  refusal(
-    "{place}: the input may have been cut short; if it's whole, it only needs a newline added at its end"
-  )
-}
-
-test "a salary or a time that was cut short is refused" with scenarios {
-  with_tool(() => {
-    write_file(
-      "cut.csv",
-      """
-        member,field,from,to,recorded,value
-        ann,salary,2020-01-01,,2020-01-05,50000
-        ann,salary,2021-01-01,,2021-01-05,52
-        """,
-    )
-    expect run_command("cut.csv -o out") == cut_short("cut.csv:3")
-
-    write_file(
-      "cut.csv",
-      """
-        {header}ann,salary,2020-01-01,,51000,2020-02-05T08:00:00Z
-        ann,salary,2020-01-01,,52000,2020-02-05
-        """,
-    )
-    expect run_command("cut.csv payroll.csv -o out") == cut_short("cut.csv:3")
-  })
-}
-
-test "a last line has to end in LF or CR LF, and not in CR alone" with scenarios {
-  lines = [
-    "member,field,from,to,recorded,value",
-    "ann,salary,2020-01-01,,2020-01-05,50000",
-    "ann,salary,2021-01-01,,2021-01-05,52000",
-  ].join("\r\n")
-  with_tool(() => {
-    expect run_command("- -o out", input: "{lines}\r") == cut_short("-:3")
-
-    write_file("whole.csv", "{lines}\r\n\r\n")
-    write_file("none.csv", header)
-    expect run_command("whole.csv none.csv -o out")
-      == CommandResult { stdout: "2 periods, 0 gaps, 2 missing values, 0 conflicts\n" }
-  })
-}
-
-fn invisible(place: Str, character: Str) -> CommandResult {
-  refusal("{place}: a member or a membership can't begin or end with a {character}")
-}
-
-test "an invisible character doesn't make a second member, or a second membership" with scenarios {
-  with_tool(() => {
-    write_rows("in.csv", ann)
-    write_rows("fix.csv", ["ann\u{a0},salary,2020-01-01,,52000,2020-02-05"])
-    expect run_command("in.csv fix.csv -o out") == invisible("fix.csv:2", "no-break space (U+00A0)")
-
-    write_rows("in.csv", ann + ["\"\u{feff}ann\",hours,2020-01-01,,30,2020-02-05"])
-    expect run_command("in.csv -o out") == invisible("in.csv:5", "byte-order mark (U+FEFF)")
-
-    write_rows("in.csv", ann + ["ann,membership,2021-01-01,,active\u{200b},2021-02-05"])
-    expect run_command("in.csv -o out") == invisible("in.csv:5", "zero-width space (U+200B)")
-  })
-}
-
-test "but one is kept inside a name, and passed over in an ignored column" with scenarios {
-  input = """
-    \u{feff}member,field,from,to,value,recorded,note
-    Nicolà,salary,2020-01-01,,50000,2020-01-05,checked\u{a0}
-    van\u{a0}Dam,membership,2020-01-01,,paid\u{a0}up,2020-01-05,\u{200b}
-    van Dam,hours,2020-01-01,,40,2020-01-05,
-
-    """
-  with_tool(() => {
-    write_file("names.csv", input)
-    expect run_command("names.csv -o out")
-      == CommandResult { stdout: "3 periods, 0 gaps, 6 missing values, 0 conflicts\n" }
-    expect rows_of("periods.csv") == [
-      "Nicolà,2020-01-01,,50000,,,",
-      "van Dam,2020-01-01,,,40,,",
-      "van\u{a0}Dam,2020-01-01,,,,paid\u{a0}up,",
-    ]
   })
 }
 
@@ -646,67 +508,6 @@ test "and that of histories whose salaries are rounded" (
   expect_like_model([rows[..rows.size / 2], rows[rows.size / 2..]], memory, places)
 }
 
-test "a file whose lines end in CR alone isn't taken for an empty one" with scenarios {
-  input = "\n{header.trim()},note\rm,hours,2020-01-01,,8,2020-01-01,\r"
-  with_tool(() => {
-    expect run_command("- -o out", input) == cut_short("-:2")
-    expect run_command("- -o out", input: "{input}\n")
-      == refusal("-:2: lines have to end in LF or CR LF")
-  })
-}
-
-test "a missing file is noticed before any is read" with scenarios {
-  with_tool(() => {
-    expect run_command("- none.csv -o out", input: "not a header")
-      == refusal("none.csv: no such file or folder")
-  })
-}
-
-// Every kind of line, with both kinds of ending.
-const untidy_lines = [
-  "\u{feff}\r\n",
-  "member,field,from,to,recorded,value\r\n",
-  "bob,salary,2020-01-01,,2020-01-05,52000\n",
-  "\n",
-  "\"Lee, Al\",hours,2020-01-01,,2020-01-05,37.5\r\n",
-  "zoë,membership,2020-01-01,,2020-01-05,paid up until the end of the next year\n",
-]
-
-test "wherever an input stops inside a line, that line is named and the old result stays"
-    with scenarios {
-  set_time_limit(120s)
-  name = each("in.csv", "-")
-  command = "{name} payroll.csv -o out {each_memory()}"
-  with_tool(() => {
-    write_file("in.csv", untidy_lines.join(""))
-    expect run_command(command, input: untidy_lines.join("")).exit_code == 0
-    before = result_in("out")
-
-    for i, line in untidy_lines {
-      for size in 1..line.size {
-        input = concat([untidy_lines[..i].join(""), line.bytes[..size]])
-        write_file("in.csv", input)
-        expect run_command(command, input) == cut_short("{name}:{i + 1}")
-      }
-    }
-
-    expect result_in("out") == before
-  })
-}
-
-test "of a bad row and a cut, the first is named" with scenarios {
-  options = "-o out {each_memory()}"
-  bad = input_of(["m,hours,2020-01-02,2020-01-01,8,2020-01-01"])
-  backward = refusal("-:2: to is before from")
-  with_tool(() => {
-    expect run_command("- {options}", input: "{bad}m,hou") == backward
-
-    write_file("cut.csv", header.trim())
-    expect run_command("- cut.csv {options}", input: bad) == backward
-    expect run_command("cut.csv - {options}", input: bad) == cut_short("cut.csv:1")
-  })
-}
-
 test "whatever fails, periods.csv is part of a whole result" with scenarios {
   set_time_limit(120s)
   with_tool(() => {
@@ -989,72 +790,6 @@ test "wherever a file on standard input has been read to, a rewrite stops the ru
     for position in 0..=first.size {
       expect run_with_stdin_rewrite(options, first, position, second)
         == refusal("standard input: it has changed since it was read")
-    }
-
-    expect result_in("out") == before
-  })
-}
-
-fn future(place: Str) -> CommandResult {
-  refusal("{place}: recorded is more than 24 hours in the future, by this machine's clock")
-}
-
-test "a year that's mistyped into the future doesn't keep a leaver paid" with scenarios {
-  leaver = "ann,withdraw,2022-01-01,,all,2022-01-05"
-  with_tool(() => {
-    write_rows("in.csv", ["ann,salary,2020-01-01,,50000,2201-01-01"])
-    expect run_fix([leaver], "in.csv fix.csv") == future("in.csv:2")
-
-    mistyped = `"ann",withdraw,2021-07-01,,salary,"2201-07-05T09:00:00.5+02:00"`
-    expect run_fix([leaver, mistyped]) == future("fix.csv:3")
-
-    input = input_of(ann + ["bob,hours,2020-01-01,,40,9999-12-31"])
-    expect run_command("- -o out", input) == future("-:5")
-  })
-}
-
-test "such a row is named before a later bad one" with scenarios {
-  bob: List<Text> = [
-    "bob,salary,2020-01-01,,41000,2201-01-05T09:30:00Z",
-    "bob,hours,2020-02-30,,40,2020-03-05",
-  ]
-  with_tool(() => {
-    write_rows("in.csv", ann + bob)
-    expect run_command("in.csv -o out {each_memory()}") == future("in.csv:5")
-  })
-}
-
-test "an entry's days may lie in the future" with scenarios {
-  with_tool(() => {
-    expect run_fix(["ann,salary,2201-01-01,2201-12-31,52000,2021-01-05"])
-      == CommandResult { stdout: "3 periods, 0 gaps, 0 missing values, 0 conflicts\n" }
-  })
-}
-
-test "a row may be up to 24 hours ahead of when the run began, however long that takes"
-    with scenarios {
-  (ahead, exit_code) = each((24h, 0), (24h + 1s, 2))
-  with_tool(() => {
-    now = main_host().run_function(() => Clock.now())
-    process = start_command("- -o out")
-    _ = tasks.sleep(10s)
-    process.type_text(input_of(["m,hours,2020-01-01,,8,{now + ahead}"]))
-    process.close_input()
-    expect process.wait_for_exit(1m) == exit_code
-  })
-}
-
-test "wherever a row from the future stands, it's named and the old result stays" with scenarios {
-  name = each("in.csv", "-")
-  command = "payroll.csv {name} corrections.csv -o out {each_memory()}"
-  with_tool(() => {
-    expect run_command("payroll.csv -o out").exit_code == 0
-    before = result_in("out")
-
-    for i, row in ann {
-      input = input_of(ann).replace(row, row.replace("2020-01-05", "2201-01-05"))
-      write_file("in.csv", input)
-      expect run_command(command, input) == future("{name}:{i + 2}")
     }
 
     expect result_in("out") == before
