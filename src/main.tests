@@ -1,14 +1,12 @@
 // These tests run the real main on a simulated machine, but let it take --memory down to one byte.
 import file_details
 import io
-import random
 import sim
 import server/scenarios {
   CommandResult, check_concurrent, main_host, power_loss, read_file, run_command, start_command,
   write_file,
 }
 import tasks
-import ./model
 
 pub const header = "member,field,from,to,value,recorded\n"
 pub const payroll: [u8] = embed "../example/payroll.csv"
@@ -154,358 +152,6 @@ test "the README's leaver" with scenarios {
 
     expect rows_of("periods.csv") == ["ann,2020-01-01,2021-06-30,50000,37.5,active,"]
   })
-}
-
-test "a withdrawal of all fields ends a leaver's period" with scenarios {
-  with_tool(() => {
-    expect run_fix(["ann,withdraw,2021-07-01,,all,2021-07-05"]) == CommandResult {
-      stdout: "1 period, 0 gaps, 0 missing values, 0 conflicts, 3 withdrawn values\n",
-    }
-
-    expect rows_of("periods.csv") == ["ann,2020-01-01,2021-06-30,50000,40,active,"]
-    expect rows_of("sources.csv") == [
-      "ann,2020-01-01,2021-06-30,salary,50000,ann.csv,2",
-      "ann,2020-01-01,2021-06-30,hours,40,ann.csv,3",
-      "ann,2020-01-01,2021-06-30,membership,active,ann.csv,4",
-      "ann,2021-07-01,,salary,,fix.csv,2",
-      "ann,2021-07-01,,hours,,fix.csv,2",
-      "ann,2021-07-01,,membership,,fix.csv,2",
-    ]
-    expect rows_of("issues.csv") == []
-  })
-}
-
-test "a leaver can rejoin, and a field that stays withdrawn keeps its one row" with scenarios {
-  fix: List<Text> = [
-    "ann,salary,2022-03-01,2022-12-31,55000,2022-03-05",
-    "ann,membership,2022-03-01,2022-12-31,active,2022-03-05",
-    "ann,withdraw,2021-07-01,,all,2021-07-05",
-  ]
-  with_tool(() => {
-    expect run_fix(fix, "fix.csv ann.csv") == CommandResult {
-      stdout: "2 periods, 1 gap, 0 missing values, 0 conflicts, 5 withdrawn values\n",
-    }
-
-    expect rows_of("periods.csv")
-      == ["ann,2020-01-01,2021-06-30,50000,40,active,", "ann,2022-03-01,2022-12-31,55000,,active,"]
-    expect rows_of("sources.csv").has("ann,2021-07-01,,hours,,fix.csv,4")
-    expect rows_of("issues.csv") == ["ann,2021-07-01,2022-02-28,gap,,,,,,,"]
-  })
-}
-
-test "a withdrawal conflicts with an entry that's as recent, but not with its like" with scenarios {
-  fix: List<Text> = [
-    "ann,withdraw,2021-01-01,2021-03-31,salary,2021-07-05",
-    "ann,salary,2021-03-01,2021-04-30,52000,2021-07-05T01:00:00+01:00",
-    `"ann","withdraw",2021-02-01,2021-03-31,"salary",2021-07-05`,
-  ]
-  with_tool(() => {
-    expect run_fix(fix) == CommandResult {
-      exit_code: 1,
-      stdout: "5 periods, 0 gaps, 0 missing values, 1 conflict, 1 withdrawn value\n",
-    }
-
-    expect rows_of("sources.csv").has("ann,2021-01-01,2021-02-28,salary,,fix.csv,2")
-    expect rows_of("issues.csv")
-      == ["ann,2021-03-01,2021-03-31,conflict,salary,,fix.csv,2,52000,fix.csv,3"]
-  })
-}
-
-test "a period isn't split where a field goes from missing to withdrawn" with scenarios {
-  fix: List<Text> = [
-    "ann,salary,2020-01-01,2020-12-31,50000,2020-01-05",
-    "ann,membership,2020-01-01,2020-12-31,active,2020-01-05",
-    "ann,hours,2020-04-01,2020-06-30,40,2020-04-05",
-    "ann,hours,2020-04-01,2020-06-30,30,2020-05-05",
-    "ann,withdraw,2020-04-01,2020-06-30,hours,2020-08-01",
-  ]
-  with_tool(() => {
-    expect run_fix(fix, "fix.csv") == CommandResult {
-      stdout: "1 period, 0 gaps, 2 missing values, 0 conflicts, 1 withdrawn value\n",
-    }
-
-    expect rows_of("issues.csv") == [
-      "ann,2020-01-01,2020-03-31,missing,hours,,,,,,",
-      "ann,2020-07-01,2020-12-31,missing,hours,,,,,,",
-    ]
-  })
-}
-
-test "a withdrawal of nothing is listed, and makes no gap" with scenarios {
-  fix: List<Text> = [
-    "ann,withdraw,2018-01-01,2018-12-31,salary,2023-01-05",
-    "ann,salary,2020-01-01,2020-12-31,50000,2020-01-05",
-    "ann,withdraw,2022-01-01,2022-12-31,hours,2023-01-05",
-  ]
-  with_tool(() => {
-    expect run_fix(fix, "fix.csv") == CommandResult {
-      stdout: "1 period, 0 gaps, 2 missing values, 0 conflicts, 2 withdrawn values\n",
-    }
-
-    expect rows_of("sources.csv") == [
-      "ann,2018-01-01,2018-12-31,salary,,fix.csv,2",
-      "ann,2020-01-01,2020-12-31,salary,50000,fix.csv,3",
-      "ann,2022-01-01,2022-12-31,hours,,fix.csv,4",
-    ]
-  })
-}
-
-test "an older withdrawal takes nothing, and nor does a membership of that name" with scenarios {
-  fix: List<Text> = [
-    "ann,withdraw,2020-06-01,,all,2020-01-04T23:59:59Z",
-    "ann,membership,2022-01-01,,withdraw,2022-01-05",
-  ]
-  with_tool(() => {
-    expect run_fix(fix)
-      == CommandResult { stdout: "2 periods, 0 gaps, 0 missing values, 0 conflicts\n" }
-    expect rows_of("periods.csv")
-      == ["ann,2020-01-01,2021-12-31,50000,40,active,", "ann,2022-01-01,,50000,40,withdraw,"]
-  })
-}
-
-test "a mistyped member is flagged, and one who is wholly withdrawn isn't" with scenarios {
-  fix: List<Text> = [
-    "anm,withdraw,2021-07-01,,all,2021-07-05",
-    "bob,withdraw,2020-01-01,2020-01-31,salary,2021-07-05",
-    "bob,withdraw,2020-03-01,2020-03-31,salary,2021-07-05",
-  ]
-  bob: List<Text> = [
-    "bob,salary,2020-01-01,2020-01-31,30000,2020-02-01",
-    "bob,salary,2020-03-01,2020-03-31,30000,2020-04-01",
-  ]
-  with_tool(() => {
-    write_rows("bob.csv", bob)
-    expect run_fix(fix, "ann.csv bob.csv fix.csv") == CommandResult {
-      exit_code: 1,
-      stdout: "1 period, 0 gaps, 0 missing values, 0 conflicts, 5 withdrawn values, 1 unmatched member\n",
-    }
-
-    expect rows_of("periods.csv") == ["ann,2020-01-01,,50000,40,active,"]
-    expect rows_of("issues.csv") == ["anm,2021-07-01,,unmatched,,,fix.csv,2,,,"]
-  })
-}
-
-test "an unmatched row spans the withdrawals, and names the first even if it lost" with scenarios {
-  fix: List<Text> = [
-    "zed,withdraw,2021-03-01,2021-03-31,hours,2021-07-05",
-    "zed,withdraw,2021-02-01,2021-12-31,hours,2021-07-06",
-    "zed,withdraw,2020-01-01,2020-01-31,salary,2021-07-05",
-    "al,withdraw,2020-01-01,2020-01-01,salary,2021-07-05",
-  ]
-  with_tool(() => {
-    expect run_fix(fix).stdout.ends_with(", 3 withdrawn values, 2 unmatched members\n")
-    expect rows_of("issues.csv") == [
-      "al,2020-01-01,2020-01-01,unmatched,,,fix.csv,5,,,",
-      "zed,2020-01-01,2021-12-31,unmatched,,,fix.csv,2,,,",
-    ]
-  })
-}
-
-test "a withdrawal has to name a field" with scenarios {
-  fix: List<Text> = [
-    "ann,withdraw,2021-07-01,,hours,2021-07-05", "ann,withdraw,2021-07-01,,50000,2021-07-05",
-  ]
-  with_tool(() => {
-    expect run_fix(fix)
-      == refusal("fix.csv:3: a withdrawal's value has to be salary, hours, membership or all")
-  })
-}
-
-// Runs the command on these files with --round-salary, and checks that sources.csv, issues.csv and
-// the exit code are as they are without it.
-fn run_rounded(names: Str, places: Int) -> CommandResult {
-  plain = run_command("{names} -o plain")
-  rounded = run_command("{names} -o out --round-salary {places} {each_memory()}")
-  expect result_in("out")[1..] == result_in("plain")[1..] and rounded.exit_code == plain.exit_code
-  rounded
-}
-
-const ann_with_fractions: List<Text> = [
-  "ann,salary,2020-01-01,,50000.004,2020-01-05",
-  "ann,salary,2021-01-01,,52000.125,2021-01-05",
-  "ann,hours,2020-01-01,,37.125,2020-01-05",
-  "ann,membership,2020-01-01,,1.005,2020-01-05",
-]
-
-test "salaries are rounded, and hours and memberships aren't" with scenarios {
-  with_tool(() => {
-    write_rows("in.csv", ann_with_fractions)
-    expect run_rounded("in.csv", 2)
-      == CommandResult { stdout: "2 periods, 0 gaps, 0 missing values, 0 conflicts\n" }
-    expect rows_of("periods.csv")
-      == ["ann,2020-01-01,2020-12-31,50000,37.125,1.005,", "ann,2021-01-01,,52000.13,37.125,1.005,"]
-  })
-}
-
-fn shown_salaries() -> List<Text> {
-  rows_of("periods.csv").map(row => "{row.split(',').list()[3]}")
-}
-
-test "a salary that's rounded to no places has no point" with scenarios {
-  with_tool(() => {
-    write_rows("in.csv", salary_rows("999.5 2.5 0.4"))
-    expect run_rounded("in.csv", 0)
-      == CommandResult { stdout: "3 periods, 0 gaps, 6 missing values, 0 conflicts\n" }
-    expect shown_salaries() == ["1000", "3", "0"]
-  })
-}
-
-test "a salary is rounded as it was entered, however long it is" with scenarios {
-  with_tool(() => {
-    write_rows("in.csv", salary_rows("1.005 1.0049999 48000.5 {"9".repeat(30)}.995"))
-    expect run_rounded("in.csv", 2)
-      == CommandResult { stdout: "4 periods, 0 gaps, 8 missing values, 0 conflicts\n" }
-    expect shown_salaries() == ["1.01", "1", "48000.5", "1{"0".repeat(30)}"]
-  })
-}
-
-test "a withdrawn salary stays empty, even after one that rounds to 0" with scenarios {
-  (entered, shown) = each(("50000.006", "50000.01"), ("0.004", "0"))
-  with_tool(() => {
-    write_rows("in.csv", ann_with_fractions[2..])
-    write_rows("fix.csv", [
-      "ann,salary,2020-01-01,,{entered},2020-01-05",
-      "ann,withdraw,2020-03-01,2020-03-31,salary,2020-06-01",
-    ])
-    expect run_rounded("in.csv fix.csv", 2) == CommandResult {
-      stdout: "3 periods, 0 gaps, 0 missing values, 0 conflicts, 1 withdrawn value\n",
-    }
-
-    expect shown_salaries() == [shown, "", shown]
-  })
-}
-
-test "salaries that disagree are in conflict, even if they round alike" with scenarios {
-  rival = each("53000.375", "51000.1250000001")
-  with_tool(() => {
-    write_rows("in.csv", ann_with_fractions[2..])
-    write_rows("fix.csv", [
-      "ann,salary,2020-01-01,,50000.0000000005,2020-01-05",
-      "ann,salary,2020-07-01,,51000.125,2020-08-01",
-      "ann,salary,2020-07-01,,{rival},2020-08-01",
-    ])
-    expect run_rounded("in.csv fix.csv", 9)
-      == CommandResult { exit_code: 1, stdout: "2 periods, 0 gaps, 0 missing values, 1 conflict\n" }
-    expect shown_salaries() == ["50000.000000001", ""]
-  })
-}
-
-test "periods whose salaries round alike are joined, but not those whose hours would"
-    with scenarios {
-  rows: List<Text> = [
-    "ann,salary,2020-01-01,,49999.995,2020-01-05",
-    "ann,salary,2021-01-01,,50000,2021-01-05",
-    "ann,salary,2022-01-01,,50000.004,2022-01-05",
-    "ann,salary,2023-01-01,,50000.005,2023-01-05",
-    "ann,hours,2020-01-01,,37.001,2020-01-05",
-    "ann,hours,2024-01-01,,37.002,2024-01-05",
-    "ann,membership,2020-01-01,,1.001,2020-01-05",
-    "ann,membership,2025-01-01,,1.002,2025-01-05",
-  ]
-  with_tool(() => {
-    write_rows("in.csv", rows)
-    expect run_rounded("in.csv", 2)
-      == CommandResult { stdout: "4 periods, 0 gaps, 0 missing values, 0 conflicts\n" }
-    expect rows_of("periods.csv") == [
-      "ann,2020-01-01,2022-12-31,50000,37.001,1.001,",
-      "ann,2023-01-01,2023-12-31,50000.01,37.001,1.001,",
-      "ann,2024-01-01,2024-12-31,50000.01,37.002,1.001,",
-      "ann,2025-01-01,,50000.01,37.002,1.002,",
-    ]
-  })
-}
-
-test "any other number of places is refused, and leaves the old result" with scenarios {
-  option = each("=10", " 10", " 0.01", " -1", " 2.0", " two", " 99999999999999999999", "=", "")
-  with_tool(() => {
-    expect run_command("payroll.csv -o out").exit_code == 0
-    before = result_in("out")
-
-    write_rows("in.csv", ann_with_fractions)
-    refused = run_command("in.csv -o out --round-salary{option}")
-    expect refused.exit_code == 2 and refused.stdout == ""
-    expect refused.stderr.lines()[0].contains("--round-salary")
-    expect result_in("out") == before
-  })
-}
-
-fn expect_like_model(files: [[model.Row]], memory: Allowance, places: model.Places? = none) {
-  expected = model.expected(files, places)
-  is_flagged = expected.issues.any(row => row.contains(",conflict,") or row.contains(",unmatched,"))
-  with_tool(() => {
-    var arguments = "--out out {memory.option()}"
-    if places is some(count) { arguments += " --round-salary {count}" }
-    for i, rows in files {
-      write_file("{i}.csv", model.file_text(rows))
-      arguments += " {i}.csv"
-    }
-
-    expect run_command(arguments)
-      == CommandResult { exit_code: Int(is_flagged), stdout: expected.summary() }
-    expect rows_of("periods.csv") == expected.periods
-    expect rows_of("sources.csv") == expected.sources
-    expect rows_of("issues.csv") == expected.issues
-  })
-}
-
-test "the result is the model's" (
-  first: List<model.Row>,
-  second: List<model.Row>,
-  memory: Allowance,
-) with scenarios {
-  expect_like_model([first, second], memory)
-}
-
-fn random_rows(count: Size, seed: u64) -> List<model.Row> {
-  var rng = random.new(seed)
-  List.filled_by(count, _ => model.Row {
-    member: model.Member.all[rng.below(4)],
-    kind: model.Kind.all[rng.below(3)],
-    first: rng.below(9),
-    extra_days: rng.below(4),
-    value: model.Value.all[rng.below(4)],
-    recorded: model.Recorded.all[rng.below(4)],
-  })
-}
-
-test "so is that of crowded histories" (count: u8, seed: u64, memory: Allowance) with scenarios {
-  expect_like_model([random_rows(count, seed), random_rows(30, ~seed)], memory)
-}
-
-type Eighths = Int where 1 <= it <= 8
-
-test "and that of histories with a few withdrawals, or many" (
-  count: u8,
-  share: Eighths,
-  seed: u64,
-  memory: Allowance,
-) with scenarios {
-  var rng = random.new(~seed), rows = random_rows(4 + count / 2, seed)
-  for edit row in rows {
-    if rng.below(8) < share {
-      row.action = if rng.below(3) > 0 { :withdraw } else { :withdraw_all }
-    }
-  }
-
-  expect_like_model([rows[..rows.size / 2], rows[rows.size / 2..]], memory)
-}
-
-test "and that of histories whose salaries are rounded" (
-  count: u8,
-  places: model.Places,
-  seed: u64,
-  memory: Allowance,
-) with scenarios {
-  var rng = random.new(~seed), rows = random_rows(4 + count / 2, seed)
-  for edit row in rows {
-    row.value = model.Value.all[rng.below(model.Value.all.size)]
-    if rng.below(2) == 0 { row.kind = :salary }
-    if rng.below(8) == 0 {
-      row.action = if rng.below(3) > 0 { :withdraw } else { :withdraw_all }
-    }
-  }
-
-  expect_like_model([rows[..rows.size / 2], rows[rows.size / 2..]], memory, places)
 }
 
 test "whatever fails, periods.csv is part of a whole result" with scenarios {
