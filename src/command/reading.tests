@@ -60,6 +60,15 @@ test "bad input is named, and leaves the old result" with scenarios {
   })
 }
 
+test "a header that has a column twice is refused" with scenarios {
+  with_tool(() => {
+    write_file("in.csv", "{header.trim()},to\nann,hours,2020-01-01,,40,2020-01-05,\n")
+    expect run_command("in.csv -o out") == refusal(
+      "in.csv:1: the header needs each of member, field, from, to, value and recorded once"
+    )
+  })
+}
+
 test "a missing file is noticed before any is read" with scenarios {
   with_tool(() => {
     expect run_command("- none.csv -o out", input: "not a header")

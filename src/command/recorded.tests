@@ -1,7 +1,25 @@
 // How the command treats the time at which a row was recorded.
 import tasks
 import server/scenarios { CommandResult, main_host, run_command, start_command, write_file }
-import ../main { ann, each_memory, input_of, refusal, result_in, run_fix, with_tool, write_rows }
+import ../main {
+  ann, each_memory, input_of, refusal, result_in, rows_of, run_fix, with_tool, write_rows,
+}
+
+test "a bare date loses to the evening before in the west, or ties with it" with scenarios {
+  with_tool(() => {
+    write_rows("in.csv", [
+      "ann,salary,2021-01-01,,50000,2021-07-05T17:30:00-07:00",
+      "ann,salary,2021-07-01,,52000,2021-07-06",
+      "bob,salary,2021-01-01,,50000,2021-07-05T17:00:00-07:00",
+      "bob,salary,2021-07-01,,52000,2021-07-06",
+    ])
+    expect run_command("in.csv -o out")
+      == CommandResult { exit_code: 1, stdout: "3 periods, 0 gaps, 4 missing values, 1 conflict\n" }
+    expect rows_of("periods.csv") == [
+      "ann,2021-01-01,,50000,,,", "bob,2021-01-01,2021-06-30,50000,,,", "bob,2021-07-01,,,,,salary",
+    ]
+  })
+}
 
 fn future(place: Str) -> CommandResult {
   refusal("{place}: recorded is more than 24 hours in the future, by this machine's clock")
@@ -59,6 +77,13 @@ test "a row from the future is named before a later bad one" with scenarios {
   with_tool(() => {
     write_rows("in.csv", ann + bob)
     expect run_command("in.csv -o out {each_memory()}") == future("in.csv:5")
+  })
+}
+
+test "a row from the future that has another fault is refused for that one" with scenarios {
+  with_tool(() => {
+    write_rows("in.csv", ["ann,hours,2020-01-02,2020-01-01,40,2201-01-05"])
+    expect run_command("in.csv -o out") == refusal("in.csv:2: to is before from")
   })
 }
 
