@@ -4,6 +4,7 @@ import ./budget { Budget }
 import ./buffer { Buffer }
 import ./cells
 import ./entries { Layout, Place, Problem, Source }
+import ./feeds { Feed }
 import ./quick_rows
 import ./records
 
@@ -15,77 +16,14 @@ const future_margin = 24h
 
 pub data BadLine { place: Place, problem: Problem }
 
-// Where an input's text comes from. The last two are standard input, which may be a file too.
-// One that's partly read or open for writing can only be read as a stream, and `behind` is how it
-// was when the run began.
-pub type Feed = named(Path) | redirected(io.File) | stream(behind: io.Stat?)
-
-// A path of none is standard input.
-pub fn Feed.of(path: Path?) -> Feed {
-  if path is some(named) { return :named(named) }
-  :redirected(io.open_stdin() else return :stream(stdin_stat()))
-}
-
-// Returns none if standard input isn't a regular file, or if this system can't say.
-fn stdin_stat() -> io.Stat? {
-  stat = try (io.stat("/dev/stdin") catch _ { none })
-  if stat.kind == :file { stat } else { none }
-}
-
-// Returns none unless it's read as a regular file.
-pub fn Feed.stat(self) -> io.Stat? {
-  stat = match self {
-    :named(path) => try io.stat(path)
-    :redirected(file) => file.stat()
-    :stream(_) => return none
-  }
-
-  if stat.kind == :file { stat } else { none }
-}
-
-fn Feed.reader(self) -> io.Reader {
-  match self {
-    :named(path) => io.reader(path)
-    :redirected(file) => file.reader()
-    :stream(_) => io.stdin()
-  }
-}
-
-// Call this after reading standard input, with `stat` from before. A named file is left to the
-// cores that read it.
-fn Feed.check_unchanged(self, stat: io.Stat?) {
-  has_changed = match self {
-    :redirected(_) => @stat() != stat
-    :stream(some(behind)) => stdin_stat() != behind
-    :named(_) | :stream(none) => false
-  }
-
-  if has_changed { fail io.Error { path: "standard input", reason: :changed } }
-}
-
-// A file that each core can open for itself.
-data Regular { path: Path, stat: io.Stat }
-
-fn Regular.open(self) -> io.File {
-  file = io.open(@path)
-  if not file.stat().is_same_file(@stat) { fail file.error(:changed) }
-  file
-}
-
-// Call this after reading, or what was read could be partly from another version of the file.
-fn Regular.check_unchanged(self) {
-  if io.stat(@path) != @stat { fail io.error(@path, :changed) }
-}
-
 // A regular file's lines are left for the core that takes the chunk to read.
-type Lines = in_memory(List<u8>) | in_file(file: Regular, start: Size, end: Size)
+type Lines = in_memory(List<u8>) | in_file(feed: Feed, start: Size, end: Size)
 
 // Whole lines of one file. Only a file's first chunk knows its `first` line's place.
 pub type Chunk { number: u32, lines: Lines, layout: Layout, began: Moment, first: Place? }
 
-// `stat` is from before the file was read. `first` is the place after the header, until a chunk
-// takes it.
-type OpenFile { feed: Feed, stat: io.Stat?, reader: io.Reader, layout: Layout, first: Place? }
+// `first` is the place after the header, until a chunk takes it.
+type OpenFile { feed: Feed, reader: io.Reader, layout: Layout, first: Place? }
 
 // `began` is when the run did, and `known_bytes` is the size of the files that aren't streams.
 pub type Input {
@@ -100,7 +38,7 @@ pub type Input {
 }
 
 pub fn Input.new(take feeds: List<Feed>, began: Moment, budget: Budget) -> Input {
-  known_bytes = feeds.sum(feed => feed.stat()?.size else 0)
+  known_bytes = feeds.sum(feed => feed.whole_file()?.size else 0)
   Input { waiting: Deque.of(feeds), began, budget, known_bytes }
 }
 
@@ -117,23 +55,27 @@ pub fn Input.next_chunk(edit self) -> Chunk? {
     }
 
     // A file that has been cut off would just seem to end.
-    if @current is some(ended) { ended.feed.check_unchanged(ended.stat) }
+    if @current is some(ended) { check_stdin(ended.feed) }
     @current = open(try @waiting.pop_front(), @opened)
     @opened += 1
   }
 }
 
+// Standard input's rows are read here. A named file is checked by each core that reads its rows.
+fn check_stdin(feed: Feed) {
+  if feed.is_stdin() { feed.check_unchanged() }
+}
+
 fn open(take feed: Feed, file: Size) -> OpenFile {
-  stat = feed.stat()
-  var reader = feed.reader(), place = Place { file, line: 1 }
+  var reader = feed.open(), place = Place { file, line: 1 }
   loop {
     text = read_lines(edit reader, 1)
-    feed.check_unchanged(stat)
+    check_stdin(feed)
     if text.is_empty() { fail BadLine { place, problem: :bad_header } }
 
     header = read_header(text, place.line) catch problem { fail BadLine { place, problem } }
     if header is some(layout) {
-      return OpenFile { feed, stat, reader, layout, first: place.after(1) }
+      return OpenFile { feed, reader, layout, first: place.after(1) }
     }
 
     place.line += 1
@@ -148,15 +90,16 @@ fn read_header(text: [u8], line_number: Size) -> Layout? {
 }
 
 fn OpenFile.next_lines(edit self, size: Size) -> Lines {
-  if @feed is :named(path) and @stat is some(stat) and @reader.size() is some(file_size) {
+  if @reader.size() is some(file_size) and take @feed.share() is some(feed) {
     start = @reader.position()
-    if not @reader.seek(min(start + size, file_size) - 1) { fail io.error(path, :busy) }
+    if not @reader.seek(min(start + size, file_size) - 1) { fail feed.error(:busy) }
+
     _ = @reader.read_until('\n')
-    return :in_file(Regular { path, stat }, start, @reader.position())
+    return :in_file(feed, start, @reader.position())
   }
 
   text = read_lines(edit @reader, size)
-  @feed.check_unchanged(@stat)
+  check_stdin(@feed)
   :in_memory(text)
 }
 
@@ -215,7 +158,7 @@ pub fn Chunk.pack(self, edit packed: Buffer) -> Tally {
   {
     match @lines {
       :in_memory(text) => pack_lines(text, @layout, @began, edit source, edit packed)
-      :in_file(file, start, end) => each_piece(file.open(), start, end, piece_bytes, text => {
+      :in_file(feed, start, end) => each_piece(feed.reopen(), start, end, piece_bytes, text => {
         is_first = source.line == 0
         pack_lines(text, @layout, @began, edit source, edit packed)
 
@@ -230,7 +173,7 @@ pub fn Chunk.pack(self, edit packed: Buffer) -> Tally {
   }
 
   // This comes before a bad line is reported, since a change could have made that.
-  if @lines is :in_file(file, _, _) { file.check_unchanged() }
+  if @lines is :in_file(feed, _, _) { feed.check_unchanged() }
   Tally { first: @first, line_count: source.line, problem }
 }
 

@@ -22,13 +22,6 @@ test "a file that has become shorter is refused" {
   expect each_piece(io.open("in.csv"), 0, 6, 2, _ => {}) fails io.Error { reason: :busy, .. }
 }
 
-test "so is one that another has replaced" {
-  io.save("in.csv", "a\n")
-  regular = Regular { path: "in.csv", stat: io.open("in.csv").stat() }
-  io.save("in.csv", "b\n")
-  expect regular.open() fails io.Error { reason: :changed, .. }
-}
-
 fn salaries(amount: Int) -> Text {
   row = "salary,2020-01-01,,{amount},2020-01-01"
   "member,field,from,to,value,recorded\nann,{row}\nbob,{row}\n"
@@ -42,9 +35,9 @@ fn pack_next(edit input: Input) {
   expect tally.line_count == 1
 }
 
-test "so is one that's overwritten in place between two chunks, named or as standard input" {
+test "a file that's overwritten in place between two chunks is refused, named or as standard input" {
   io.save("in.csv", salaries(100))
-  feed: Feed = if each(true, false) { :named("in.csv") } else { :redirected(io.open("in.csv")) }
+  feed = if each(true, false) { Feed.of("in.csv") } else { feeds.redirected_from("in.csv") }
   var input = Input.new([feed], Clock.now(), Budget.of(0, 1))
   pack_next(edit input)
 

@@ -8,7 +8,8 @@ import settings
 import system
 import ./budget { Budget }
 import ./cells
-import ./input { BadLine, Feed }
+import ./feeds { Feed }
+import ./input { BadLine }
 import ./output
 import ./report { Counts, Origins }
 import ./rounding { Places }
@@ -67,7 +68,7 @@ fn checked_feed(file: cli.FileOrDash) -> Feed {
 }
 
 fn is_result_file(feed: Feed, folder: io.Folder) -> Bool {
-  stat = feed.stat() else return false
+  stat = feed.whole_file() else return false
   output.file_names.any(name => folder.stat(name) is some(earlier) and earlier.is_same_file(stat))
 }
 

@@ -4,7 +4,8 @@ import cores
 import ./batches { Edges, SweptBatch }
 import ./budget { Budget, spill_file_count }
 import ./buffer { Buffer }
-import ./input { Feed, Input, Numbering }
+import ./feeds { Feed }
+import ./input { Input, Numbering }
 import ./merge { Merge }
 import ./output { Output }
 import ./record_sort
