@@ -11,6 +11,9 @@ pub const earliest_day = -719_528
 pub const open_end = 2_932_897
 pub const micros_per_day = 86_400_000_000
 
+// How long after the run began a row may be recorded. This allows for time zones.
+const future_margin = 24h
+
 // A line of input. `file` is the file's position on the command line.
 pub data Place { file: Size, line: Size }
 
@@ -103,8 +106,12 @@ fn column(names: [[u8]], name: [u8]) -> Size {
   position
 }
 
-// `spans` is scratch space, which saves an allocation for each row.
-pub fn Layout.read_row(self, line: [u8], edit spans: List<cells.Span>) -> Entry {
+// The latest `recorded` that a run accepts. A time in the future would beat every correction.
+pub fn latest_recorded(began: Moment) -> Int { began.micros() + future_margin.micros() }
+
+// `latest` comes from `latest_recorded`. `spans` is scratch space, which saves an allocation for
+// each row.
+pub fn Layout.read_row(self, line: [u8], latest: Int, edit spans: List<cells.Span>) -> Entry {
   cells.split(line, edit spans) catch _ { fail Problem.bad_quote }
   if spans.size != @width { fail Problem.wrong_cell_count }
 
@@ -118,6 +125,7 @@ pub fn Layout.read_row(self, line: [u8], edit spans: List<cells.Span>) -> Entry 
 
   (field, value) = parse_change(kind, cell(line, spans[@value]))
   recorded = parse_recorded(cell(line, spans[@recorded])) else fail Problem.bad_recorded
+  if recorded > latest { fail Problem.future }
   Entry { member, field, start, stop, value, recorded }
 }
 

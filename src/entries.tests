@@ -1,6 +1,6 @@
 fn entry_of(row: Str, header: Str = "member,field,from,to,value,recorded") -> Entry {
   var spans = List<cells.Span>()
-  Layout.of_header(header).read_row(row, edit spans)
+  Layout.of_header(header).read_row(row, Int.max_value(), edit spans)
 }
 
 test "columns are found by name, and the last day is included" {

@@ -11,9 +11,6 @@ import ./records
 // A core reads this much at a time, so that the text is still in its cache when it's parsed.
 const piece_bytes = 128 << 10
 
-// How long after the run began a row may be recorded. This allows for time zones.
-const future_margin = 24h
-
 pub data BadLine { place: Place, problem: Problem }
 
 // A regular file's lines are left for the core that takes the chunk to read.
@@ -186,7 +183,7 @@ fn pack_lines(text: [u8], layout: Layout, began: Moment, edit source: Source, ed
     recorded - began.micros() <= 24 * 60 * 60 * 1_000_000
   }
 
-  latest = began.micros() + future_margin.micros()
+  latest = entries.latest_recorded(began)
   columns = layout.columns()
   var spans = List<cells.Span>(), at = 0
   while at < text.size {
@@ -195,9 +192,7 @@ fn pack_lines(text: [u8], layout: Layout, began: Moment, edit source: Source, ed
 
     (line, size) = first_line(text[at..])
     if not line.is_empty() {
-      entry = layout.read_row(line, edit spans)
-      if entry.recorded > latest { fail Problem.future }
-      records.add(edit packed, entry, source)
+      records.add(edit packed, layout.read_row(line, latest, edit spans), source)
     }
 
     source.line += 1

@@ -9,7 +9,10 @@ fn packed_rows(rows: [Text]) -> List<u8> {
   layout = Layout.of_header("member,field,from,to,value,recorded")
   var packed = Buffer.new(), spans = List<cells.Span>()
   for i, row in rows {
-    records.add(edit packed, layout.read_row(row, edit spans), Source { chunk: 0, line: u32(i) })
+    records.add(edit packed, layout.read_row(row, Int.max_value(), edit spans), Source {
+      chunk: 0,
+      line: u32(i),
+    })
   }
 
   packed.contents()
