@@ -57,6 +57,14 @@ pub table Problem  | message: Str {
   byte_order_mark  | "a member or a membership can't begin or end with a byte-order mark (U+FEFF)"
 }
 
+pub data BadLine { place: Place, problem: Problem }
+
+// Returns the first line without its LF or CR LF, and the size of the line with it.
+pub fn first_line(text: [u8]) -> ([u8], Size) {
+  end = text.find('\n') else fail Problem.cut_short
+  (text[..end].strip_suffix("\r") else text[..end], end + 1)
+}
+
 // The position of each column in a file's rows, and how many cells a row has.
 pub type Layout {
   member: Size,

@@ -1,23 +1,9 @@
-// Divides the input files into chunks of whole lines, and turns a chunk into packed records.
+// Reads each input's header, and divides the rest into chunks of whole lines.
 import io
 import ./budget { Budget }
-import ./buffer { Buffer }
-import ./cells
-import ./entries { Layout, Place, Problem, Source }
+import ./chunks { Chunk, Lines }
+import ./entries { BadLine, Layout, Place, first_line }
 import ./feeds { Feed }
-import ./quick_rows
-import ./records
-
-// A core reads this much at a time, so that the text is still in its cache when it's parsed.
-const piece_bytes = 128 << 10
-
-pub data BadLine { place: Place, problem: Problem }
-
-// A regular file's lines are left for the core that takes the chunk to read.
-type Lines = in_memory(List<u8>) | in_file(feed: Feed, start: Size, end: Size)
-
-// Whole lines of one file. Only a file's first chunk knows its `first` line's place.
-pub type Chunk { number: u32, lines: Lines, layout: Layout, began: Moment, first: Place? }
 
 // `first` is the place after the header, until a chunk takes it.
 type OpenFile { feed: Feed, reader: io.Reader, layout: Layout, first: Place? }
@@ -116,99 +102,4 @@ fn read_lines(edit reader: io.Reader, size: Size) -> List<u8> {
   }
 
   text
-}
-
-// Returns the first line without its LF or CR LF, and the size of the line with it.
-fn first_line(text: [u8]) -> ([u8], Size) {
-  end = text.find('\n') else fail Problem.cut_short
-  (text[..end].strip_suffix("\r") else text[..end], end + 1)
-}
-
-// Passes on a range of the file in pieces of whole lines.
-fn each_piece<E>(
-  file: io.File,
-  start: Size,
-  end: Size,
-  piece_size: Size,
-  use: fn([u8]) fails E | io.Error,
-) {
-  var buffer = List.filled(min(piece_size, end - start), u8(0)), at = start
-  while at < end {
-    buffer.truncate(end - at)
-    if file.read_at(at, edit buffer) < buffer.size { fail file.error(:busy) }
-    last = if at + buffer.size == end { buffer.size - 1 } else { buffer.find_last('\n') }
-    if last is some(position) {
-      use(buffer[..position + 1])
-      at += position + 1
-    } else {
-      buffer.grow_by(buffer.size, 0)
-    }
-  }
-}
-
-// How many of a chunk's lines were read, and what's wrong with the next one if that isn't all.
-pub type Tally { first: Place?, pub readonly line_count: u32, problem: Problem? }
-
-// Adds the records of the chunk's entries, in the order of its lines.
-pub fn Chunk.pack(self, edit packed: Buffer) -> Tally {
-  var source = Source { chunk: @number, line: 0 }, problem: Problem? = none
-  {
-    match @lines {
-      :in_memory(text) => pack_lines(text, @layout, @began, edit source, edit packed)
-      :in_file(feed, start, end) => each_piece(feed.reopen(), start, end, piece_bytes, text => {
-        is_first = source.line == 0
-        pack_lines(text, @layout, @began, edit source, edit packed)
-
-        // The other pieces are likely to pack to about the same size.
-        if is_first {
-          packed.reserve(packed.contents().size * ((end - start) / text.size) * 33 / 32)
-        }
-      })
-    }
-  } catch Problem(found) {
-    problem = found
-  }
-
-  // This comes before a bad line is reported, since a change could have made that.
-  if @lines is :in_file(feed, _, _) { feed.check_unchanged() }
-  Tally { first: @first, line_count: source.line, problem }
-}
-
-fn pack_lines(text: [u8], layout: Layout, began: Moment, edit source: Source, edit packed: Buffer) {
-  // Text that stops in the middle of a line is never taken as whole.
-  claim if succeeds { text.is_empty() or text.last() == '\n' }
-
-  // No record is ever given a time that's more than 24 hours after the run began.
-  claim before records.put_trailer(_, _, recorded, _) {
-    recorded - began.micros() <= 24 * 60 * 60 * 1_000_000
-  }
-
-  latest = entries.latest_recorded(began)
-  columns = layout.columns()
-  var spans = List<cells.Span>(), at = 0
-  while at < text.size {
-    at += quick_rows.pack(text[at..], columns, latest, edit source, edit packed)
-    if at == text.size { return }
-
-    (line, size) = first_line(text[at..])
-    if not line.is_empty() {
-      records.add(edit packed, layout.read_row(line, latest, edit spans), source)
-    }
-
-    source.line += 1
-    at += size
-  }
-}
-
-// Numbers the lines of chunks that were read apart. `firsts` has each chunk's first line.
-pub type Numbering { pub readonly firsts: List<Place>, next: Place }
-
-pub fn Numbering.new() -> Numbering { Numbering { firsts: [], next: Place { file: 0, line: 1 } } }
-
-// Takes the chunks in order, and fails at the first with a bad line.
-pub fn Numbering.add(edit self, tally: Tally) {
-  first = tally.first else @next
-  @firsts.push(first)
-  @next = first.after(tally.line_count)
-  if tally.problem is some(problem) { fail BadLine { place: @next, problem } }
 }

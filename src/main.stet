@@ -8,8 +8,8 @@ import settings
 import system
 import ./budget { Budget }
 import ./cells
+import ./entries { BadLine }
 import ./feeds { Feed }
-import ./input { BadLine }
 import ./output
 import ./report { Counts, Origins }
 import ./rounding { Places }

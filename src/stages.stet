@@ -5,8 +5,9 @@ import ./batches { Edges, SweptBatch }
 import ./budget { Budget, spill_file_count }
 import ./buffer { Buffer }
 import ./feeds { Feed }
-import ./input { Input, Numbering }
+import ./input { Input }
 import ./merge { Merge }
+import ./numbering { Numbering }
 import ./output { Output }
 import ./record_sort
 import ./records
