@@ -1,19 +1,19 @@
 import random
-import ./buffer { Buffer }
-import ./entries { Entry, Field, Place, Source }
+import ./entries { Entry, Field, Place }
 import ./record_sort
+import ./records { pack_all, split_all }
 
 test "a long history is swept with only the records in force" {
   origins = Origins.new(["f"], [Place { file: 0, line: 1 }])
   var edges = Edges.new(none), period_count = 0
-  for day in 0..500 {
-    var record = Buffer.new()
-    value = "{day % 2}"
-    entry = Entry { member: "m", field: :hours, start: day, stop: day + 3, value, recorded: -day }
-    records.add(edit record, entry, Source { chunk: 0, line: u32(day) })
+  packed = pack_all(List.filled_by(500, day => {
+    value = ["0", "1"][day % 2]
+    Entry { member: "m", field: :hours, start: day, stop: day + 3, value, recorded: -day }
+  }))
 
-    edges.add(record.contents(), origins, 0, rows => { period_count += rows.counts.periods })
-    expect edges.packed.size <= 10 * record.contents().size
+  for record in split_all(packed) {
+    edges.add(record, origins, 0, rows => { period_count += rows.counts.periods })
+    expect edges.packed.size <= 10 * record.size
   }
 
   expect period_count + edges.finish_member(origins).counts.periods == 500
@@ -23,17 +23,15 @@ type MemberCount = Int where 1 <= it <= 8
 
 // Records for several steps, in which entries overlap, tie and leave gaps.
 fn crowded_records(member_count: MemberCount, seed: u64) -> List<u8> {
-  var rng = random.new(seed), packed = Buffer.new()
-  for line in 0..3 * step_records {
-    (member, start) = ("{rng.below(member_count)}", rng.below(300))
+  var rng = random.new(seed)
+  members = List.filled_by(member_count, i => "{i}")
+  pack_all(List.filled_by(3 * step_records, _ => {
+    (member, start) = (members[rng.below(member_count)].bytes, rng.below(300))
     value = ["0", "1", "1.25"][rng.below(3)]
     stop = start + 1 + rng.below(9)
     field = Field.all[rng.below(3)]
-    entry = Entry { member, field, start, stop, value, recorded: rng.below(2) }
-    records.add(edit packed, entry, Source { chunk: 0, line: u32(line) })
-  }
-
-  packed.contents()
+    Entry { member, field, start, stop, value, recorded: rng.below(2) }
+  }))
 }
 
 fn texts_of(reports: [Report]) -> List<List<u8>> {

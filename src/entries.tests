@@ -1,4 +1,4 @@
-fn entry_of(row: Str, header: Str = "member,field,from,to,value,recorded") -> Entry {
+pub fn entry_of(row: Str, header: Str = "member,field,from,to,value,recorded") -> Entry {
   var spans = List<cells.Span>()
   Layout.of_header(header).read_row(row, Int.max_value(), edit spans)
 }

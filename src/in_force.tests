@@ -1,5 +1,4 @@
-import ./buffer { Buffer }
-import ./entries { Entry, Source }
+import ./entries { Entry }
 
 type Few = Int where 0 <= it < 3
 type Early = Int where 0 <= it < 8
@@ -11,23 +10,9 @@ fn Row.stop(self) -> Int { @start + 1 + @extra_days }
 // Every row's record has this size.
 const record_bytes = 26
 
-fn packed_rows(rows: [Row]) -> List<u8> {
-  var packed = Buffer.new()
-  for line, row in rows {
-    value = "{row.value}"
-    entry = Entry {
-      member: "m",
-      field: :hours,
-      start: row.start,
-      stop: row.stop(),
-      value,
-      recorded: row.recorded,
-    }
-
-    records.add(edit packed, entry, Source { chunk: 0, line: u32(line) })
-  }
-
-  packed.contents()
+fn Row.entry(self) -> Entry {
+  value = ["0", "1", "2"][@value]
+  Entry { member: "m", field: :hours, start: @start, stop: @stop(), value, recorded: @recorded }
 }
 
 fn plain_verdict(rows: [Row], day: Int) -> Verdict {
@@ -41,7 +26,7 @@ fn plain_verdict(rows: [Row], day: Int) -> Verdict {
 }
 
 test "each day's verdict is that of looking at every entry" (rows: List<Row>) {
-  packed = packed_rows(rows)
+  packed = records.pack_all(rows.map(row => row.entry()))
   var held = InForce.new(), most_in_force = 0
   for day in 0..16 {
     for line, row in rows {

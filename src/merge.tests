@@ -1,8 +1,7 @@
 import system { FakeDisk }
-import ./buffer { Buffer }
-import ./entries { Entry, Source }
+import ./entries { Entry }
 import ./record_sort
-import ./records { Record }
+import ./records { Record, pack_all, split_all }
 import ./spill { Space, Spill }
 
 with Fs, Disk, FileInfo, FileControl = FakeDisk.new()
@@ -13,26 +12,11 @@ type BatchBytes = Int where 1 <= it <= 3000
 // `member` gives a member's length, so that some records are longer than a block.
 data Row { member: Small, day: Small }
 
-fn packed_rows(rows: [Row], chunk: Size) -> List<u8> {
-  var packed = Buffer.new()
-  for line, row in rows {
-    member = "m".repeat(1 + row.member * 50)
-    entry = Entry { member, field: :hours, start: row.day, stop: 4, value: "1", recorded: 0 }
-    records.add(edit packed, entry, Source { chunk: u32(chunk), line: u32(line) })
-  }
+const longest_member = "m".repeat(151)
 
-  packed.contents()
-}
-
-fn split_records(packed: [u8]) -> List<[u8]> {
-  var list = List<[u8]>(), at: Size = 0
-  while records.end_of(packed, at) is some(end) {
-    list.push(packed[at..end])
-    at = end
-  }
-
-  expect at == packed.size
-  list
+fn Row.entry(self) -> Entry {
+  member = longest_member[..1 + @member * 50]
+  Entry { member, field: :hours, start: @day, stop: 4, value: "1", recorded: 0 }
 }
 
 // Spills each chunk of records as a run.
@@ -50,15 +34,15 @@ test "a merge gives every record once, in order" (
   batch_bytes: BatchBytes,
   extra_files: Small,
 ) {
-  chunks = List.filled_by(runs.size, i => packed_rows(runs[i], i))
+  chunks = List.filled_by(runs.size, i => pack_all(runs[i].map(row => row.entry()), u32(i)))
   var merge = merge_of(chunks, batch_bytes, 1 + extra_files), merged = List<u8>()
   while merge.next_batch() is some(batch) {
     order = batch.positions.sorted_by(at => Record.at(batch.packed, at).key(batch.packed))
     merged.append(records.gather(batch.packed, order))
   }
 
-  expect split_records(merged).is_sorted_by(record => Record.at(record, 0).key(record))
-  expect split_records(merged).sorted() == split_records(chunks.flatten()).sorted()
+  expect split_all(merged).is_sorted_by(record => Record.at(record, 0).key(record))
+  expect split_all(merged).sorted() == split_all(chunks.flatten()).sorted()
 }
 
 type Several = Int where 1 <= it <= 24
@@ -67,16 +51,15 @@ type Several = Int where 1 <= it <= 24
 data Clump { run: Several, size: Several, padding: Small }
 
 fn runs_of_clumps(clumps: [Clump]) -> List<List<u8>> {
-  var runs = List.filled_by(24, _ => Buffer.new())
+  var runs = List.filled(24, List<u8>())
   for i, clump in clumps {
     member = i.zero_pad(6) + "m".repeat(clump.padding * 100)
-    for day in 0..clump.size {
-      entry = Entry { member, field: :hours, start: day, stop: 24, value: "1", recorded: 0 }
-      records.add(edit runs[clump.run - 1], entry, Source { chunk: 0, line: 0 })
-    }
+    runs[clump.run - 1].append(pack_all(List.filled_by(clump.size, day => {
+      Entry { member, field: :hours, start: day, stop: 24, value: "1", recorded: 0 }
+    })))
   }
 
-  runs.map(run => copy run.contents())
+  runs
 }
 
 // So the time that a merge takes is in proportion to its runs' size.

@@ -1,22 +1,16 @@
-test "an entry comes back from its record" (
-  member: List<u8>,
-  field: Field?,
-  days: (Day, Day),
-  value: List<u8>,
-  recorded: Int,
-  source: Source,
-  repeats: u8,
-) {
-  (start, stop) = (min(days.0, days.1), max(days.0, days.1))
-  if start == stop { return }
-  long_member = member.repeat(repeats)  // Often long enough for a long record.
-  expect_round_trip(Entry { member: long_member, field, start, stop, value, recorded }, source)
+// Packs these as the lines of one chunk. Other modules' tests use this and `split_all`.
+pub fn pack_all(rows: [Entry], chunk: u32 = 0) -> List<u8> {
+  var packed = Buffer.new()
+  for line, row in rows { add(edit packed, row, Source { chunk, line: u32(line) }) }
+  packed.contents()
 }
 
-test "so does one on either side of the longest short record" {
-  member = "m".repeat(each(251..258))
-  entry = Entry { member, field: :membership, start: 0, stop: 1, value: "v", recorded: -1 }
-  expect_round_trip(entry, Source { chunk: 1, line: 2 })
+// The bytes of each record, all of which have to be whole.
+pub fn split_all(packed: [u8]) -> List<[u8]> {
+  var positions = List<Int>()
+  end = list_positions(packed, 0, edit positions)
+  expect end == packed.size
+  positions.map(at => packed[at..Record.at(packed, at).end()])
 }
 
 fn expect_round_trip(entry: Entry, source: Source) {
@@ -37,4 +31,25 @@ fn expect_round_trip(entry: Entry, source: Source) {
 
   expect end_of(packed, 0) == packed.size
   for size in 0..packed.size { expect end_of(packed[..size], 0) is none }
+}
+
+test "an entry comes back from its record" (
+  member: List<u8>,
+  field: Field?,
+  days: (Day, Day),
+  value: List<u8>,
+  recorded: Int,
+  source: Source,
+  repeats: u8,
+) {
+  (start, stop) = (min(days.0, days.1), max(days.0, days.1))
+  if start == stop { return }
+  long_member = member.repeat(repeats)  // Often long enough for a long record.
+  expect_round_trip(Entry { member: long_member, field, start, stop, value, recorded }, source)
+}
+
+test "so does one on either side of the longest short record" {
+  member = "m".repeat(each(251..258))
+  entry = Entry { member, field: :membership, start: 0, stop: 1, value: "v", recorded: -1 }
+  expect_round_trip(entry, Source { chunk: 1, line: 2 })
 }

@@ -1,26 +1,15 @@
 import sim
 import tasks
-import ./cells
-import ./buffer { Buffer }
-import ./entries { Layout, Place, Source }
+import ./entries { Place }
 import ./record_sort
 
-fn packed_rows(rows: [Text]) -> List<u8> {
-  layout = Layout.of_header("member,field,from,to,value,recorded")
-  var packed = Buffer.new(), spans = List<cells.Span>()
-  for i, row in rows {
-    records.add(edit packed, layout.read_row(row, Int.max_value(), edit spans), Source {
-      chunk: 0,
-      line: u32(i),
-    })
-  }
-
-  packed.contents()
+fn records_of(lines: [Text]) -> List<u8> {
+  records.pack_all(lines.map(line => entries.entry_of(line)))
 }
 
 // Sweeps rows that are given from line 1 of a file called f.
 fn sweep_rows(rows: [Text]) -> Report {
-  packed = packed_rows(rows)
+  packed = records_of(rows)
   sweep_records(packed, record_sort.order(packed))
 }
 
@@ -142,16 +131,16 @@ fn is_refused(packed: [u8]) -> Bool {
 
 test "days that are out of order stop the sweep" {
   rows: List<Text> = ["m,hours,2020-01-01,,8,2020-01-01", "m,salary,2020-01-02,,8,2020-01-01"]
-  expect not is_refused(packed_rows(rows)) and is_refused(packed_rows(rows.reversed()))
+  expect not is_refused(records_of(rows)) and is_refused(records_of(rows.reversed()))
 }
 
 test "so do members that are out of order" {
   rows: List<Text> = ["m,hours,2020-01-01,,8,2020-01-01", "m2,hours,2020-01-01,,8,2020-01-01"]
-  expect not is_refused(packed_rows(rows)) and is_refused(packed_rows(rows.reversed()))
+  expect not is_refused(records_of(rows)) and is_refused(records_of(rows.reversed()))
 }
 
 test "so does a record that has no days, or runs past the calendar" {
-  var packed = packed_rows(["m,hours,1970-01-01,,8,2020-01-01"])
+  var packed = records_of(["m,hours,1970-01-01,,8,2020-01-01"])
   sizes = u64(packed.load_le16(0))
   too_long = records.head_of(:hours, 0, entries.open_end) + (1 << 38)
   packed.store_le64(0, sizes | each(records.head_of(:hours, 0, 0), too_long))
