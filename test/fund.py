@@ -5,16 +5,14 @@
 import collections
 import csv
 import datetime
-import filecmp
 import glob
 import os
 import subprocess
 import sys
 
-PROGRAM = os.environ["PROGRAM"]
+from lineup import FIELDS, RESULTS, equal_results, run
+
 GENERATOR = os.path.join(os.path.dirname(os.path.abspath(__file__)), "../bench/make_fund.py")
-FIELDS = ["salary", "hours", "membership"]
-RESULTS = ["periods.csv", "sources.csv", "issues.csv"]
 NO_END = datetime.date.max.toordinal() + 1
 
 Entry = collections.namedtuple("Entry", "field start stop value recorded place")
@@ -81,15 +79,9 @@ def add_plain_rows(member, entries, rows):
             begun.setdefault(key, (day, fact))
 
 
-def run(names, out, memory, cores):
-    command = [PROGRAM, *names, "--out", out, "--memory", memory]
-    done = subprocess.run(command, env={**os.environ, "STET_CORES": str(cores)}, timeout=120)
-    assert done.returncode == 1, (command, done.returncode)
-
-
 subprocess.run([sys.executable, GENERATOR, "fund", "8000"], check=True)
 names = sorted(glob.glob("fund/*.csv"))
-run(names, "roomy", "1G", cores=4)
+run(names, "roomy", "1G", cores=4, exit_code=1)
 
 expected = {name: [] for name in RESULTS}
 for member, entries in sorted(read_sample(names).items()):
@@ -99,5 +91,5 @@ for name, rows in expected.items():
     with open(f"roomy/{name}") as file:
         assert rows and [row for row in file if is_sampled(row.partition(",")[0])] == rows, name
 
-run(names, "tight", "1M", cores=1)
-assert filecmp.cmpfiles("roomy", "tight", RESULTS, shallow=False)[0] == RESULTS
+run(names, "tight", "1M", cores=1, exit_code=1)
+assert equal_results("roomy", "tight") == RESULTS

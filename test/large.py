@@ -3,16 +3,13 @@
 # disk, and checks every period against a day-by-day painting of the same entries.
 import datetime
 import decimal
-import filecmp
 import itertools
 import os
 import random
 import subprocess
 
-PROGRAM = os.environ["PROGRAM"]
-HEADER = "member,field,from,to,value,recorded\n"
-FIELDS = ["salary", "hours", "membership"]
-RESULTS = ["periods.csv", "sources.csv", "issues.csv"]
+from lineup import FIELDS, HEADER, RESULTS, TIMEOUT, equal_results, run, write_input
+
 FEEDS = [
     '"$PROGRAM" cut.csv',
     '"$PROGRAM" - < cut.csv',
@@ -23,18 +20,13 @@ DATES = [str(datetime.date(1900, 1, 1) + datetime.timedelta(day)) for day in ran
 
 
 # An entry with an empty value is a withdrawal, whose field may be "all".
-def write_input(name, entries):
-    with open(name, "w") as file:
-        file.write(HEADER)
-        for member, field, first, last, value, recorded in entries:
-            field, value = ("withdraw", field) if value == "" else (field, value)
-            file.write(f"{member},{field},{DATES[first]},{DATES[last]},{value},{DATES[recorded]}\n")
+def line_of(member, field, first, last, value, recorded):
+    field, value = ("withdraw", field) if value == "" else (field, value)
+    return f"{member},{field},{DATES[first]},{DATES[last]},{value},{DATES[recorded]}\n"
 
 
-def run(name, out, memory, cores, exit_code, options=()):
-    command = [PROGRAM, name, "--out", out, "--memory", memory, *options]
-    done = subprocess.run(command, env={**os.environ, "STET_CORES": str(cores)}, timeout=120)
-    assert done.returncode == exit_code, (command, done.returncode)
+def write_entries(name, entries):
+    write_input(name, itertools.starmap(line_of, entries))
 
 
 def periods_in(out):
@@ -106,27 +98,27 @@ def check_shuffled_fund(random_row, places=None):
     members["NL-5x"] = [random_row(rng, "NL-5x", 200_000) for _ in range(100_000)]
     entries = [entry for history in members.values() for entry in history]
     rng.shuffle(entries)
-    write_input("fund.csv", entries)
+    write_entries("fund.csv", entries)
 
-    run("fund.csv", "roomy", "1G", cores=1, exit_code=1, options=options)
+    run(["fund.csv", *options], "roomy", "1G", cores=1, exit_code=1)
     expected = [row for m in sorted(members) for row in painted_periods(m, members[m], places)]
     assert periods_in("roomy") == expected
 
     for memory in ["16M", "4M"]:
-        run("fund.csv", memory, memory, cores=4, exit_code=1, options=options)
-        assert filecmp.cmpfiles("roomy", memory, RESULTS, shallow=False)[0] == RESULTS
+        run(["fund.csv", *options], memory, memory, cores=4, exit_code=1)
+        assert equal_results("roomy", memory) == RESULTS
 
     if options:
-        run("fund.csv", "unrounded", "1G", cores=4, exit_code=1)
-        assert filecmp.cmpfiles("roomy", "unrounded", RESULTS, shallow=False)[0] == RESULTS[1:]
+        run(["fund.csv"], "unrounded", "1G", cores=4, exit_code=1)
+        assert equal_results("roomy", "unrounded") == RESULTS[1:]
 
 
 # One salary carries through a million digits. Another has a million places, and is in many periods.
 def check_long_salaries():
     nines = "9" * 1_000_000
     salaries = [("a", "salary", 0, 0, f"{nines}.995", 0), ("b", "salary", 0, 99_999, f"1.004{nines}", 0)]
-    write_input("long.csv", salaries + [("b", "hours", day, day, day, 0) for day in range(100_000)])
-    run("long.csv", "long", "16M", cores=4, exit_code=0, options=["--round-salary", "2"])
+    write_entries("long.csv", salaries + [("b", "hours", day, day, day, 0) for day in range(100_000)])
+    run(["long.csv", "--round-salary", "2"], "long", "16M", cores=4, exit_code=0)
     assert periods_in("long") == [f"a,{DATES[0]},{DATES[0]},1{'0' * len(nines)},,,"] + [
         f"b,{DATES[day]},{DATES[day]},1,{day},," for day in range(100_000)
     ]
@@ -134,15 +126,15 @@ def check_long_salaries():
 
 # This would take hours if each day looked at every entry in force.
 def check_deep_overlap():
-    write_input("deep.csv", (("m", "hours", day, 299_999, 40, 0) for day in range(300_000)))
-    run("deep.csv", "deep", "16M", cores=4, exit_code=0)
+    write_entries("deep.csv", (("m", "hours", day, 299_999, 40, 0) for day in range(300_000)))
+    run(["deep.csv"], "deep", "16M", cores=4, exit_code=0)
     assert periods_in("deep") == [f"m,{DATES[0]},{DATES[-1]},,40,,"]
 
 
 # The same goes for entries that all disagree, and that each outlast the one before.
 def check_deep_conflict():
-    write_input("tied.csv", (("m", "hours", day, 150_000 + day, day, 0) for day in range(150_000)))
-    run("tied.csv", "tied", "16M", cores=4, exit_code=1)
+    write_entries("tied.csv", (("m", "hours", day, 150_000 + day, day, 0) for day in range(150_000)))
+    run(["tied.csv"], "tied", "16M", cores=4, exit_code=1)
     assert periods_in("tied") == [
         f"m,{DATES[0]},{DATES[0]},,0,,",
         f"m,{DATES[1]},{DATES[-2]},,,,hours",
@@ -154,9 +146,9 @@ def check_deep_conflict():
 def check_one_sided_conflict():
     for step in [1, -1]:
         entries = (("m", "hours", day, 299_999, 500_000 + step * day, 0) for day in range(300_000))
-        write_input("sided.csv", entries)
+        write_entries("sided.csv", entries)
         before = os.times().children_user
-        run("sided.csv", "sided", "16M", cores=4, exit_code=1)
+        run(["sided.csv"], "sided", "16M", cores=4, exit_code=1)
 
         # This takes a tenth of a second, or most of a minute if each day passes over that heap.
         assert os.times().children_user - before < 10
@@ -174,10 +166,10 @@ def check_grouped_members():
     names = [f"employer-{number}.csv" for number in range(2000)]
     for number, name in enumerate(names):
         staff = shuffled[number :: len(names)]
-        write_input(name, ((m, "hours", day, day, 40, 0) for m in staff for day in range(100)))
+        write_entries(name, ((m, "hours", day, day, 40, 0) for m in staff for day in range(100)))
 
     before = sum(os.times()[2:4])
-    subprocess.run([PROGRAM, *names, "--out", "grouped"], check=True, timeout=120)
+    run(names, "grouped")
 
     # This takes about a second, or most of a minute if each member needs a read of every run.
     seconds = sum(os.times()[2:4]) - before
@@ -195,7 +187,7 @@ def check_cut_inputs():
         with open("cut.csv", "w") as file:
             file.write(text[:size])
         command = f"{feed} --out cut --memory {memory}"
-        done = subprocess.run(command, shell=True, capture_output=True, text=True, timeout=120)
+        done = subprocess.run(command, shell=True, capture_output=True, text=True, timeout=TIMEOUT)
         line_count = text.count("\n", 0, size)
         if text[size - 1] == "\n":
             assert done.returncode == 0 and len(periods_in("cut")) == line_count - 1, (size, done)

@@ -7,7 +7,7 @@ import random
 import subprocess
 import sys
 
-PROGRAM = os.environ["PROGRAM"]
+from lineup import start, write_input
 
 # README.md allows this much on top of --memory.
 EXTRA_MB = 32
@@ -25,16 +25,8 @@ def row(member, first, last, value):
 
 
 # A child's peak starts from its parent's, so this script never holds an input.
-def write_input(name, rows):
-    with open(name, "w") as file:
-        file.write("member,field,from,to,value,recorded\n")
-        file.writelines(rows)
-    return name
-
-
 def check_peak(title, names, exit_code, stdin=None, memory=8 << 20):
-    command = [PROGRAM, *names, "--out", "out", "--memory", str(memory)]
-    child = subprocess.Popen(command, stdin=stdin, env={**os.environ, "STET_CORES": "4"})
+    child = start(names, "out", memory, cores=4, stdin=stdin)
     _, status, usage = os.wait4(child.pid, 0)
     peak_mb = usage.ru_maxrss >> (20 if sys.platform == "darwin" else 10)
     print(f"{title}: {peak_mb} MB")

@@ -6,9 +6,10 @@ import struct
 import subprocess
 import time
 
-PROGRAM = os.environ["PROGRAM"]
-INPUT = b"member,field,from,to,value,recorded\nm,salary,2020-01-01,,100,2020-01-01\n"
-RESULTS = PERIODS, SOURCES, ISSUES = ["out/periods.csv", "out/sources.csv", "out/issues.csv"]
+from lineup import HEADER, RESULTS, TIMEOUT, start
+
+INPUT = HEADER + "m,salary,2020-01-01,,100,2020-01-01\n"
+PATHS = PERIODS, SOURCES, ISSUES = [f"out/{name}" for name in RESULTS]
 ACL = "system.posix_acl_access"
 
 
@@ -19,27 +20,26 @@ def has_begun_writing():
         return False
 
 
-# Returns the modes of the new result.
-def run(umask=0o022, meanwhile=lambda: None):
-    process = subprocess.Popen([PROGRAM, "-", "--out", "out"], stdin=subprocess.PIPE, umask=umask)
-    deadline = time.monotonic() + 120
+def modes_after_run(umask=0o022, meanwhile=lambda: None):
+    process = start(["-"], "out", stdin=subprocess.PIPE, text=True, umask=umask)
+    deadline = time.monotonic() + TIMEOUT
     while not has_begun_writing():
         assert process.poll() is None and time.monotonic() < deadline
         time.sleep(0.01)
     meanwhile()
-    process.communicate(INPUT, timeout=120)
+    process.communicate(INPUT, timeout=TIMEOUT)
     assert process.returncode == 0
-    return [os.stat(path).st_mode & 0o777 for path in RESULTS]
+    return [os.stat(path).st_mode & 0o777 for path in PATHS]
 
 
 def check_modes():
-    assert run(umask=0o002) == [0o664] * 3
-    assert run(umask=0o077) == [0o664] * 3
+    assert modes_after_run(umask=0o002) == [0o664] * 3
+    assert modes_after_run(umask=0o077) == [0o664] * 3
     os.remove(PERIODS)
-    assert run(umask=0o027) == [0o640, 0o664, 0o664]
-    assert run(meanwhile=lambda: os.chmod(ISSUES, 0o600)) == [0o640, 0o664, 0o600]
+    assert modes_after_run(umask=0o027) == [0o640, 0o664, 0o664]
+    assert modes_after_run(meanwhile=lambda: os.chmod(ISSUES, 0o600)) == [0o640, 0o664, 0o600]
     os.remove(PERIODS)
-    assert run() == [0o600, 0o664, 0o600]
+    assert modes_after_run() == [0o600, 0o664, 0o600]
 
 
 # The mode then shows as 640, though the file's group can't read it.
@@ -49,19 +49,19 @@ def acl_for_reader(user):
 
 
 def share_with(user):
-    for path in RESULTS:
+    for path in PATHS:
         os.setxattr(path, ACL, acl_for_reader(user))
 
 
 def check_acls():
-    assert run(meanwhile=lambda: share_with(77)) == [0o640] * 3
+    assert modes_after_run(meanwhile=lambda: share_with(77)) == [0o640] * 3
     os.remove(PERIODS)
-    assert run() == [0o640] * 3
-    assert all(os.getxattr(path, ACL) == acl_for_reader(77) for path in RESULTS)
+    assert modes_after_run() == [0o640] * 3
+    assert all(os.getxattr(path, ACL) == acl_for_reader(77) for path in PATHS)
 
     os.remove(PERIODS)
     os.setxattr(ISSUES, ACL, acl_for_reader(78))
-    assert run() == [0o600, 0o640, 0o640]
+    assert modes_after_run() == [0o600, 0o640, 0o640]
 
 
 check_modes()

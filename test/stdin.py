@@ -5,20 +5,20 @@ import pathlib
 import signal
 import subprocess
 
-PROGRAM = os.environ["PROGRAM"]
-HEADER = b"member,field,from,to,value,recorded\n"
+from lineup import HEADER, TIMEOUT, start
+
 INPUT = pathlib.Path("in.csv")
 
 
 def export(title, salary, member_count):
     row = b"m%08d,salary,2020-01-01,,%d,2020-01-01\n"
-    return title + HEADER + b"".join(row % (member, salary) for member in range(member_count))
+    rows = b"".join(row % (member, salary) for member in range(member_count))
+    return title + HEADER.encode() + rows
 
 
-def start(file, title):
+def start_after_title(file, title):
     assert file.read(len(title)) == title
-    command = [PROGRAM, "-", "--out", "out", "--memory", "4M"]
-    return subprocess.Popen(command, stdin=file, stderr=subprocess.PIPE, text=True)
+    return start(["-"], "out", "4M", stdin=file, stderr=subprocess.PIPE, text=True)
 
 
 def result():
@@ -28,8 +28,8 @@ def result():
 def check_unchanged(title, mode):
     INPUT.write_bytes(export(title, 11111, 1))
     with open(INPUT, mode, buffering=0) as file:
-        process = start(file, title)
-        assert process.communicate(timeout=120)[1] == "" and process.returncode == 0
+        process = start_after_title(file, title)
+        assert process.communicate(timeout=TIMEOUT)[1] == "" and process.returncode == 0
     assert result()["sources.csv"].endswith("\nm00000000,2020-01-01,,salary,11111,-,2\n")
 
 
@@ -49,12 +49,12 @@ def check_rewritten(title, mode):
         INPUT.write_bytes(old)
         before = result()
         with open(INPUT, mode, buffering=0) as file:
-            process = start(file, title)
+            process = start_after_title(file, title)
             is_midway = stop_midway(process, file, title)
             if is_midway:
                 INPUT.write_bytes(new)
             process.send_signal(signal.SIGCONT)
-            _, message = process.communicate(timeout=120)
+            _, message = process.communicate(timeout=TIMEOUT)
         if is_midway:
             assert process.returncode == 2 and "changed" in message, (process.returncode, message)
             assert result() == before
