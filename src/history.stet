@@ -1,8 +1,13 @@
 // What a member's rows have to say, in the words that the claims use. Like `rules`, this isn't
 // compiled, and calls none of the program's code. `all` is always the entries of one member.
+//
+// Each `proof fn` here is a promise to the user, and has to stay even if nothing calls it.
+// The lemmas that are only steps of a proof are in proofs/history.stet.
 import ./entries { Field }
 import ./rounding { Places }
 import ./rules { Content, Fact, Ruling, is_any_in_force, is_any_standing }
+
+part proofs/history
 
 // What's said of some days. The first three are for periods, and the others for one field.
 // `outside` and `uncovered` are the days for which no row is written.
@@ -64,92 +69,6 @@ pub spec fn are_joined(rows: [Row]) -> Bool {
   every i in 1..rows.size { rows[i - 1].finding != rows[i].finding }
 }
 
-// A history that has been swept up to `open.stop`. That row hasn't ended, and may have no days yet.
-pub spec fn is_history_so_far(rows: [Row], open: Row, all: [Fact]) -> Bool {
-  opaque
-
-  claim if result { open.start <= open.stop }
-
-  first = if rows.size > 0 { rows[0].start } else { open.start }
-  are_right(rows, all)
-    and (rows.size == 0 or rows[rows.size - 1].stop == open.start)
-    and first <= open.start <= open.stop
-    and open.is_right(all)
-    and every fact in all { first <= fact.start }
-}
-
-pub proof fn history_begins(open: Row) {
-  require open.start <= open.stop, open.finding is :outside | :uncovered(_)
-  claim is_history_so_far([], open, [])
-}
-
-pub proof fn days_pass(rows: [Row], open: Row, all: [Fact], stop: Int) {
-  require is_history_so_far(rows, open, all), open.stop <= stop
-  require every day in open.stop..stop { open.finding.is_right(all, day) }
-  claim is_history_so_far(rows, Row { ..open, stop }, all)
-}
-
-pub proof fn row_ends(rows: [Row], open: Row, all: [Fact], finding: Finding) {
-  require is_history_so_far(rows, open, all), open.start < open.stop
-  claim is_history_so_far(rows + [open], Row { start: open.stop, stop: open.stop, finding }, all)
-}
-
-// An entry changes nothing about the days before its first.
-proof fn past_is_kept(finding: Finding, all: [Fact], day: Int, fact: Fact) {
-  require finding.is_right(all, day), day < fact.start
-  claim finding.is_right(all + [fact], day)
-
-  rules.later_entry_changes_no_standing(of_field(all, :salary), day, fact)
-  rules.later_entry_changes_no_standing(of_field(all, :hours), day, fact)
-  rules.later_entry_changes_no_standing(of_field(all, :membership), day, fact)
-  if finding is :field(field, ruling) {
-    rules.loser_changes_no_ruling(ruling, of_field(all, field), day, fact)
-  }
-
-  // A period stays right because each of its cells does.
-  if finding is :period(salary, hours, membership, places) {
-    rules.later_entry_changes_no_content(salary, of_field(all, :salary), day, fact, places)
-    rules.later_entry_changes_no_content(hours, of_field(all, :hours), day, fact, none)
-    rules.later_entry_changes_no_content(membership, of_field(all, :membership), day, fact, none)
-  }
-}
-
-pub proof fn entry_starts(rows: [Row], open: Row, all: [Fact], fact: Fact) {
-  require is_history_so_far(rows, open, all), fact.start == open.stop
-  claim is_history_so_far(rows, open, all + [fact])
-
-  prove every row in rows { row.is_right(all + [fact]) } by { row_is_kept(row, all, fact) }
-}
-
-proof fn row_is_kept(row: Row, all: [Fact], fact: Fact) {
-  require row.is_right(all), row.stop <= fact.start
-  claim every day in row.start..row.stop { row.finding.is_right(all + [fact], day) } by {
-    past_is_kept(row.finding, all, day, fact)
-  }
-}
-
-pub proof fn history_ends(rows: [Row], open: Row, elsewhere: Finding, all: [Fact]) {
-  require is_history_so_far(rows, open, all), elsewhere is :outside | :uncovered(_)
-  require open.finding == elsewhere or (open.finding is :gap and elsewhere is :outside)
-  require every fact in all { fact.stop <= open.stop }
-  claim is_whole_history(rows, elsewhere, all)
-}
-
-// No day is in two rows, so none is paid for twice.
-pub proof fn rows_never_overlap(rows: [Row], all: [Fact]) {
-  require are_right(rows, all)
-  claim every j in 0..rows.size {
-    every i in 0..j { rows[i].stop <= rows[j].start }
-  }
-}
-
-proof fn rows_skip_no_day(rows: [Row], all: [Fact], day: Int) {
-  require are_right(rows, all), rows.size > 0, rows[0].start <= day < rows[rows.size - 1].stop
-  claim any row in rows { row.start <= day < row.stop }
-
-  if day < rows[rows.size - 1].start { rows_skip_no_day(rows[..rows.size - 1], all, day) }
-}
-
 pub spec fn Row.is_period(self) -> Bool { @finding is :period(_, _, _, _) }
 
 // Whether the rows are periods, but for the days before the first and a gap after any of them.
@@ -185,6 +104,19 @@ pub spec fn are_about(rows: [Row], field: Field) -> Bool {
   }
 }
 
+// Whether the member has withdrawals, and no entry.
+pub spec fn is_unmatched(all: [Fact]) -> Bool {
+  all.size > 0 and every fact in all { fact.is_withdrawal() }
+}
+
+// No day is in two rows, so none is paid for twice.
+pub proof fn rows_never_overlap(rows: [Row], all: [Fact]) {
+  require are_right(rows, all)
+  claim every j in 0..rows.size {
+    every i in 0..j { rows[i].stop <= rows[j].start }
+  }
+}
+
 // A member loses no day on which an entry has no later withdrawal, and gains none.
 pub proof fn periods_cover_exactly_the_entries(rows: [Row], all: [Fact], day: Int) {
   require is_whole_history(rows, :outside, all), are_periods(rows)
@@ -193,6 +125,7 @@ pub proof fn periods_cover_exactly_the_entries(rows: [Row], all: [Fact], day: In
   }
 }
 
+// A withdrawal can only take days away.
 pub proof fn withdrawal_adds_no_day(all: [Fact], withdrawal: Fact, day: Int) {
   require withdrawal.is_withdrawal(), is_covered(all + [withdrawal], day)
   claim is_covered(all, day)
@@ -217,9 +150,4 @@ pub proof fn every_gap_is_whole(rows: [Row], all: [Fact], i: Int) {
   // Both of its neighbors are periods.
   prove rows[i - 1].is_period() and rows[i - 1].finding.is_right(all, rows[i].start - 1)
   prove rows[i + 1].is_period() and rows[i + 1].finding.is_right(all, rows[i].stop)
-}
-
-// Whether the member has withdrawals, and no entry.
-pub spec fn is_unmatched(all: [Fact]) -> Bool {
-  all.size > 0 and every fact in all { fact.is_withdrawal() }
 }

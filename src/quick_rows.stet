@@ -7,6 +7,8 @@ import ./dates
 import ./entries { Column, Day, Field, Source, micros_per_day, open_end }
 import ./records
 
+part proofs/quick_rows
+
 // A cell is read through a window of this size, so the last row or so of a text is never usual.
 const window_bytes = 32
 
@@ -232,13 +234,6 @@ inline fn read_number(window: [u8], edit row: Row) -> Int? {
   prove every k in kept..size { window[k] == '0' }
   proof fraction_loses_its_zeros(window[..size], whole_size, kept)
   size
-}
-
-proof fn fraction_loses_its_zeros(cell: [u8], point: Int, kept: Int) {
-  require 0 < point < kept <= cell.size, point + 1 < cell.size, cell[point] == '.'
-  require point == 1 or cell[0] != '0', every k, byte in cell { k == point or byte.is_digit() }
-  require cell[kept - 1] != '0', every k in kept..cell.size { cell[k] == '0' }
-  claim entries.shortest_number(cell) == cell[..if kept == point + 1 { point } else { kept }]
 }
 
 inline fn read_field(window: [u8], edit row: Row) -> Int? {

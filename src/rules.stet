@@ -1,8 +1,13 @@
 // The rules of SPEC.md, in the words that the claims use. Nothing here is compiled, and nothing
 // here calls the program's code.
+//
+// Each `proof fn` here is a promise to the user, and has to stay even if nothing calls it.
+// The lemmas that are only steps of a proof are in proofs/rules.stet.
 import ./decimals
 import ./entries { Entry, Field, Source }
 import ./rounding { Places }
+
+part proofs/rules
 
 // An entry with the line that gave it, wherever its record is.
 pub spec data Fact {
@@ -134,13 +139,6 @@ pub spec fn Ruling.content(self, places: Places?) -> Content {
   }
 }
 
-pub proof fn ruling_gives_content(ruling: Ruling, all: [Fact], day: Int, places: Places?) {
-  require ruling.is_right(all, day)
-  claim ruling.content(places).is_right(all, day, places)
-    and (ruling is :missing) == not is_any_in_force(all, day)
-  claim (ruling.content(none) is :blank) == not is_any_standing(all, day)
-}
-
 // A value that was withdrawn doesn't show: some entry gives it that no later withdrawal covers.
 pub proof fn withdrawn_value_never_shows(value: List<u8>, all: [Fact], day: Int, places: Places?) {
   require Content.value(value).is_right(all, day, places)
@@ -162,25 +160,4 @@ pub proof fn only_one_content_is_right(
   require every fact in all { shuffled.has(fact) }, every fact in shuffled { all.has(fact) }
   require a.is_right(all, day, places), b.is_right(shuffled, day, places)
   claim a == b
-}
-
-pub proof fn loser_changes_no_ruling(ruling: Ruling, all: [Fact], day: Int, loser: Fact) {
-  require ruling.is_right(all, day), day < loser.start or is_overruled(loser, all)
-  claim ruling.is_right(all + [loser], day)
-}
-
-pub proof fn later_entry_changes_no_content(
-  content: Content,
-  all: [Fact],
-  day: Int,
-  later: Fact,
-  places: Places?,
-) {
-  require content.is_right(all, day, places), day < later.start
-  claim content.is_right(all + [later], day, places)
-}
-
-pub proof fn later_entry_changes_no_standing(all: [Fact], day: Int, later: Fact) {
-  require day < later.start
-  claim is_any_standing(all + [later], day) == is_any_standing(all, day)
 }
