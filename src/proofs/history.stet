@@ -14,22 +14,6 @@ pub spec fn is_history_so_far(rows: [Row], open: Row, all: [Fact]) -> Bool {
     and every fact in all { first <= fact.start }
 }
 
-pub proof fn history_begins(open: Row) {
-  require open.start <= open.stop, open.finding is :outside | :uncovered(_)
-  claim is_history_so_far([], open, [])
-}
-
-pub proof fn days_pass(rows: [Row], open: Row, all: [Fact], stop: Int) {
-  require is_history_so_far(rows, open, all), open.stop <= stop
-  require every day in open.stop..stop { open.finding.is_right(all, day) }
-  claim is_history_so_far(rows, Row { ..open, stop }, all)
-}
-
-pub proof fn row_ends(rows: [Row], open: Row, all: [Fact], finding: Finding) {
-  require is_history_so_far(rows, open, all), open.start < open.stop
-  claim is_history_so_far(rows + [open], Row { start: open.stop, stop: open.stop, finding }, all)
-}
-
 // An entry changes nothing about the days before its first.
 proof fn past_is_kept(finding: Finding, all: [Fact], day: Int, fact: Fact) {
   require finding.is_right(all, day), day < fact.start

@@ -260,8 +260,3 @@ pub proof fn stays_sound(held: InForce, packed: [u8], other: [u8]) {
   unfold held.is_sound(packed)
   stays_ranked(held.lowest.items(), :lowest, packed, other)
 }
-
-pub proof fn empty_is_sound(held: InForce, packed: [u8]) {
-  require held.is_empty(), held.started == []
-  claim held.is_sound(packed)
-}

@@ -196,11 +196,6 @@ pub spec fn Move.is_from(self, packed: [u8]) -> Bool {
   every position, moved in @positions { is_copy(packed, position, @kept, moved) }
 }
 
-pub proof fn within_is_transitive(a: [u8], b: [u8], c: [u8]) {
-  require is_within(a, b), is_within(b, c)
-  claim is_within(a, c)
-}
-
 pub spec fn facts_at(packed: [u8], positions: [Int]) -> [Fact] {
   positions.map(position => fact_at(packed, position))
 }
