@@ -12,7 +12,7 @@ const step_records = 256
 
 // A batch, swept as far as it can be without the others. Its first member may have records in
 // earlier ones, so it's left as sorted records.
-pub data SweptBatch { first_member: List<u8>, later_members: Swept?, entry_count: Size }
+pub data SweptBatch { first_member: List<u8>, later_members: Swept?, record_count: Size }
 
 // A sweep that has made `rows`, and has yet to take the sorted records in `rest`.
 pub data Swept { rows: Report, edges: Edges, rest: List<u8> }
@@ -28,7 +28,7 @@ pub fn SweptBatch.of(
   SweptBatch {
     first_member: records.gather(packed, order[..start]),
     later_members: Swept.of(packed, order[start..], origins, salary_places, row_limit),
-    entry_count: order.size,
+    record_count: order.size,
   }
 }
 

@@ -17,7 +17,7 @@ pub type Lines = in_memory(List<u8>) | in_file(feed: Feed, start: Size, end: Siz
 // Whole lines of one file. Only a file's first chunk knows its `first` line's place.
 pub data Chunk { number: u32, lines: Lines, layout: Layout, began: Moment, first: Place? }
 
-// Adds the records of the chunk's entries, in the order of its lines.
+// Adds the records of the chunk's rows, in the order of its lines.
 pub fn Chunk.pack(self, edit packed: Buffer) -> Tally {
   var source = Source { chunk: @number, line: 0 }, problem: Problem? = none
   {

@@ -43,7 +43,7 @@ fn check_name(name: [u8], is_member: Bool, is_quoted: Bool, blank_lines: Size) {
     return
   }
 
-  entry = entries.Entry {
+  row = entries.InputRow {
     member: if is_member { label[..] } else { "m" },
     field: :membership,
     start: 0,
@@ -52,7 +52,7 @@ fn check_name(name: [u8], is_member: Bool, is_quoted: Bool, blank_lines: Size) {
     recorded: 0,
   }
 
-  records.add(edit expected, entry, Source { chunk: 0, line: 0 })
+  records.add(edit expected, row, Source { chunk: 0, line: 0 })
   expect ends.is_empty() and packed.contents() == expected.contents()
 }
 

@@ -1,4 +1,4 @@
-// Reads the rows of an input file as dated entries.
+// Reads the rows of an input file as dated entries and withdrawals.
 import time
 import ./cells
 
@@ -25,9 +25,9 @@ pub data Source { chunk: u32, line: u32 }
 
 Source is Ordered
 
-// Says that a member's field had a value from `start` up to, but not including, `stop`.
-// A withdrawal is kept as an entry whose value is empty, so it competes with the others as they do.
-pub data Entry {
+// A row is about the days from `start` up to, but not including, `stop`. An *entry* gives a field a
+// value on them. A *withdrawal* has an empty value, and competes with entries as they do.
+pub data InputRow {
   member: [u8],
   field: Field?,  // None is for a withdrawal of all three.
   start: Day,
@@ -119,7 +119,7 @@ pub fn latest_recorded(began: Moment) -> Int { began.micros() + future_margin.mi
 
 // `latest` comes from `latest_recorded`. `spans` is scratch space, which saves an allocation for
 // each row.
-pub fn Layout.read_row(self, line: [u8], latest: Int, edit spans: List<cells.Span>) -> Entry {
+pub fn Layout.read_row(self, line: [u8], latest: Int, edit spans: List<cells.Span>) -> InputRow {
   cells.split(line, edit spans) catch _ { fail Problem.bad_quote }
   if spans.size != @width { fail Problem.wrong_cell_count }
 
@@ -134,7 +134,7 @@ pub fn Layout.read_row(self, line: [u8], latest: Int, edit spans: List<cells.Spa
   (field, value) = parse_change(kind, cell(line, spans[@value]))
   recorded = parse_recorded(cell(line, spans[@recorded])) else fail Problem.bad_recorded
   if recorded > latest { fail Problem.future }
-  Entry { member, field, start, stop, value, recorded }
+  InputRow { member, field, start, stop, value, recorded }
 }
 
 fn cell(line: [u8], span: cells.Span) -> [u8] { line[span.start..span.end] }
@@ -146,7 +146,7 @@ fn parse_kind(text: [u8]) -> Kind? {
   if text == "withdraw" { :withdrawal } else { :entry(try parse_field(text)) }
 }
 
-// Reads a row's `value` cell, and returns its entry's field and value.
+// Reads a row's `value` cell, and returns the row's field and value.
 fn parse_change(kind: Kind, text: [u8]) -> (Field?, [u8]) {
   // An entry is never taken for a withdrawal, nor a withdrawal for an entry.
   claim if succeeds { result.1.is_empty() == (kind is :withdrawal) }

@@ -1,11 +1,11 @@
-pub fn entry_of(row: Str, header: Str = "member,field,from,to,value,recorded") -> Entry {
+pub fn row_of(line: Str, header: Str = "member,field,from,to,value,recorded") -> InputRow {
   var spans = List<cells.Span>()
-  Layout.of_header(header).read_row(row, Int.max_value(), edit spans)
+  Layout.of_header(header).read_row(line, Int.max_value(), edit spans)
 }
 
 test "columns are found by name, and the last day is included" {
   row = `x,1970-01-02,37.50,1970-01-05,1970-01-03,hours,"Lee, A"`
-  expect entry_of(row, "note,recorded,value,to,from,field,member") == Entry {
+  expect row_of(row, "note,recorded,value,to,from,field,member") == InputRow {
     member: `"Lee, A"`,
     field: :hours,
     start: 2,
@@ -16,18 +16,18 @@ test "columns are found by name, and the last day is included" {
 }
 
 test "an entry with no end lasts to the end of the calendar" {
-  entry = entry_of("m,salary,0000-01-01,{each("", "9999-12-31")},1,2020-01-01")
+  entry = row_of("m,salary,0000-01-01,{each("", "9999-12-31")},1,2020-01-01")
   expect entry.start == earliest_day and entry.stop == open_end
 }
 
 test "the same instant is equally recent however it's written" {
   recorded = each("1970-01-02", "1970-01-02T00:00:00.000Z", "1970-01-01 23:00:00-01:00")
-  expect entry_of("m,salary,2020-01-01,,1,{recorded}").recorded == 86_400_000_000
+  expect row_of("m,salary,2020-01-01,,1,{recorded}").recorded == 86_400_000_000
 }
 
 test "a withdrawal gives an empty value to the field that it names, or to all three" {
   name = each("salary", "hours", "membership", "all")
-  expect entry_of("m,withdraw,1970-01-02,1970-01-03,{name},1970-01-01") == Entry {
+  expect row_of("m,withdraw,1970-01-02,1970-01-03,{name},1970-01-01") == InputRow {
     member: "m",
     field: Field.from_name(name),
     start: 1,
@@ -43,7 +43,7 @@ test "a header needs each column once" {
 }
 
 fn problem_of(row: Str) -> Problem? {
-  _ = entry_of(row) catch problem { return problem }
+  _ = row_of(row) catch problem { return problem }
   none
 }
 

@@ -1,5 +1,5 @@
 // What a member's rows have to say, in the words that the claims use. Like `rules`, this isn't
-// compiled, and calls none of the program's code. `all` is always the entries of one member.
+// compiled, and calls none of the program's code. `all` is always the facts of one member.
 //
 // Each `proof fn` here is a promise to the user, and has to stay even if nothing calls it.
 // The lemmas that are only steps of a proof are in proofs/history.stet.

@@ -1,6 +1,7 @@
-// Holds the entries in force for one field of one member, and says which of them wins.
+// Holds the records in force for one field of one member, and says which of them wins.
+// Records and withdrawals compete alike.
 //
-// An entry is known by its record's position in `packed`, which is read only to settle a tie.
+// A record is known by its position in `packed`, which is read only to settle a tie.
 import ./entries { open_end }
 import ./records { Record, fact_at, is_whole, is_within }
 import ./rules { Fact, Ruling }
@@ -44,16 +45,16 @@ pub spec fn Verdict.meaning(self, packed: [u8]) -> Ruling {
   }
 }
 
-// The `leader` was recorded later than every other entry that's held. An entry that a later one
+// The `leader` was recorded later than every other record that's held. A record that a later one
 // outlasts can never win and isn't kept, so the leader is usually alone.
 //
 // The others go in both heaps, with the latest recorded on top. One breaks ties by the lowest
 // value and the other by the highest, so the latest of them all agree exactly when the two tops do.
 //
-// An entry that has ended stays until it reaches the top, or until the heaps are over twice their
-// `tidy_size`. So each entry takes logarithmic time, however many overlap.
+// A record that has ended stays until it reaches the top, or until the heaps are over twice their
+// `tidy_size`. So each record takes logarithmic time, however many overlap.
 //
-// For proofs, `started` is every entry that was given, kept or not, and `today` the latest day.
+// For proofs, `started` is every record that was given, kept or not, and `today` the latest day.
 pub type InForce {
   pub readonly leader: Candidate? = none,
   lowest: Heap<Candidate> = Heap(),
@@ -71,20 +72,20 @@ pub inline fn InForce.restart(edit self, _day: Int) {
   @today = proof_only(_day)
 }
 
-// Adds an entry whose first day is `day`. Days have to come in order, here and in `move_to`.
-// Returns false if the entry can never win, and so changes nothing.
+// Adds a record whose first day is `day`. Days have to come in order, here and in `move_to`.
+// Returns false if the record can never win, and so changes nothing.
 pub inline fn InForce.start(edit self, day: Int, candidate: Candidate, packed: [u8]) -> Bool {
   spec fact = fact_at(packed, candidate.position)
   proved require @is_sound(packed), @can_start(day, candidate, packed)
   claim @is_sound(packed) and @started == old @started + [fact] and @today == day
   claim if result and @leader is some(leader) { leader.stop > day }
 
-  // An entry is dropped only if one that was recorded later covers all of its days.
+  // A record is dropped only if one that was recorded later covers all of its days.
   claim if not result {
     rules.is_overruled(fact, old @started) and @leader == old @leader
   }
 
-  // A candidate that was recorded after the top of a heap is later than every entry in force.
+  // A candidate that was recorded after the top of a heap is later than every record in force.
   proof later_outranks(:lowest)
   proof top_matches_all(@lowest.items(), :lowest, packed)
   if @leader is some(leader) and leader.stop > day {
@@ -104,13 +105,13 @@ pub inline fn InForce.start(edit self, day: Int, candidate: Candidate, packed: [
   true
 }
 
-// Adds the entry to the proofs' history.
+// Adds the record to the proofs' history.
 inline fn InForce.note(edit self, _day: Int, _candidate: Candidate, _packed: [u8]) {
   @started = proof_only(@started + [fact_at(_packed, _candidate.position)])
   @today = proof_only(_day)
 }
 
-// If only one entry is held and it stops on `day`, this puts the candidate in its place, and
+// If only one record is held and it stops on `day`, this puts the candidate in its place, and
 // returns true.
 pub inline fn InForce.hand_over(edit self, day: Int, candidate: Candidate, packed: [u8]) -> Bool {
   spec fact = fact_at(packed, candidate.position)
@@ -122,7 +123,7 @@ pub inline fn InForce.hand_over(edit self, day: Int, candidate: Candidate, packe
 
   claim if result { (old @leader) is some(ended) and ended.stop == day }
 
-  // The candidate then wins on each of its days, as far as the entries so far go.
+  // The candidate then wins on each of its days, as far as the records so far go.
   claim if result {
     every later in day..candidate.stop { Ruling.settled(fact).is_right(@started, later) }
   }
@@ -152,7 +153,7 @@ inline fn InForce.challenge(
 
   proof unfold @is_sound(packed)
 
-  // Whatever the leader stood for ranks below it, and so below an entry that beats or matches it.
+  // Whatever the leader stood for ranks below it, and so below a record that beats or matches it.
   proof {
     later_outranks(:lowest)
     later_outranks(:highest)
@@ -241,11 +242,11 @@ inline fn pop(edit heap: Heap<Candidate>, tie: Tie, packed: [u8]) {
   proof heap_order_is_rank(heap.items(), tie, packed)
 }
 
-// About how many entries are held, and at least half as many.
+// About how many records are held, and at least half as many.
 pub fn InForce.size(self) -> Int { Int(@leader is not none) + max(@lowest.size, @highest.size) }
 
-// Drops the entries that have ended by `day`. Returns the next end point at which the verdict may
-// change, or `no_day` if no entry is left. Call this once all of the day's entries have started.
+// Drops the records that have ended by `day`. Returns the next end point at which the verdict may
+// change, or `no_day` if no record is left. Call this once all of the day's records have started.
 pub inline fn InForce.move_to(edit self, day: Int, packed: [u8]) -> Int {
   proved require @is_sound(packed), @today <= day < no_day
   claim @is_sound(packed) and @started == old @started and @today == day
@@ -254,7 +255,7 @@ pub inline fn InForce.move_to(edit self, day: Int, packed: [u8]) -> Int {
   // The verdict is right on every day before the one that's returned.
   claim every later in day..result { @ruling(packed).is_right(@started, later) }
 
-  // There's no such day, and no value, exactly when every entry has ended.
+  // There's no such day, and no value, exactly when every record has ended.
   claim (result == no_day) == every fact in @started { fact.stop <= day }
   claim day < result <= no_day and (result == no_day) == (@ruling(packed) is :missing)
 
@@ -273,7 +274,7 @@ fn InForce.tidy(edit self, day: Int, packed: [u8]) -> Int {
   proved require @is_sound(packed), @today <= day
   claim @is_sound(packed) and @is_tidy_until(result) and @today == day
 
-  // Ended entries don't pile up. The limit only ever becomes twice a count of entries in force.
+  // Ended records don't pile up. The limit only ever becomes twice a count of records in force.
   claim max(@lowest.size, @highest.size) <= 2 * @tidy_size
   claim @tidy_size == old @tidy_size
     or @tidy_size
@@ -300,7 +301,7 @@ fn InForce.tidy(edit self, day: Int, packed: [u8]) -> Int {
 }
 
 fn InForce.top_of_highest(self) -> Candidate {
-  @highest.peek() else panic("both heaps have an entry that ends last")
+  @highest.peek() else panic("both heaps have a record that ends last")
 }
 
 // The verdict on the day that `move_to` was last given.
@@ -402,7 +403,7 @@ inline fn drop_ended(
   proof heap_order_is_rank(heap.items(), tie, packed)
 }
 
-// Which value wins among entries that are equally recent.
+// Which value wins among records that are equally recent.
 type Tie = lowest | highest
 
 inline fn comes_first(a: Candidate, b: Candidate, tie: Tie, packed: [u8]) -> Bool {

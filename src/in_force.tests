@@ -1,4 +1,4 @@
-import ./entries { Entry }
+import ./entries { InputRow }
 
 type Few = Int where 0 <= it < 3
 type Early = Int where 0 <= it < 8
@@ -10,9 +10,9 @@ fn Row.stop(self) -> Int { @start + 1 + @extra_days }
 // Every row's record has this size.
 const record_bytes = 26
 
-fn Row.entry(self) -> Entry {
+fn Row.input_row(self) -> InputRow {
   value = ["0", "1", "2"][@value]
-  Entry { member: "m", field: :hours, start: @start, stop: @stop(), value, recorded: @recorded }
+  InputRow { member: "m", field: :hours, start: @start, stop: @stop(), value, recorded: @recorded }
 }
 
 fn plain_verdict(rows: [Row], day: Int) -> Verdict {
@@ -25,8 +25,8 @@ fn plain_verdict(rows: [Row], day: Int) -> Verdict {
   :disputed(low * record_bytes, high * record_bytes)
 }
 
-test "each day's verdict is that of looking at every entry" (rows: List<Row>) {
-  packed = records.pack_all(rows.map(row => row.entry()))
+test "each day's verdict is that of looking at every record" (rows: List<Row>) {
+  packed = records.pack_all(rows.map(row => row.input_row()))
   var held = InForce.new(), most_in_force = 0
   for day in 0..16 {
     for line, row in rows {
@@ -41,7 +41,7 @@ test "each day's verdict is that of looking at every entry" (rows: List<Row>) {
       expect held.verdict(packed) == plain_verdict(rows, day + 1)
     }
 
-    // Entries that have ended don't pile up below a later one.
+    // Records that have ended don't pile up below a later one.
     in_force = rows.count(row => row.start <= day < row.stop())
     most_in_force = max(most_in_force, in_force)
     expect next_end > day and (next_end == no_day) == (in_force == 0)

@@ -1,5 +1,5 @@
 import system { FakeDisk }
-import ./entries { Entry }
+import ./entries { InputRow }
 import ./record_sort
 import ./records { Record, pack_all, split_all }
 import ./spill { Space, Spill }
@@ -14,9 +14,9 @@ data Row { member: Small, day: Small }
 
 const longest_member = "m".repeat(151)
 
-fn Row.entry(self) -> Entry {
+fn Row.input_row(self) -> InputRow {
   member = longest_member[..1 + @member * 50]
-  Entry { member, field: :hours, start: @day, stop: 4, value: "1", recorded: 0 }
+  InputRow { member, field: :hours, start: @day, stop: 4, value: "1", recorded: 0 }
 }
 
 // Spills each chunk of records as a run.
@@ -34,7 +34,7 @@ test "a merge gives every record once, in order" (
   batch_bytes: BatchBytes,
   extra_files: Small,
 ) {
-  chunks = List.filled_by(runs.size, i => pack_all(runs[i].map(row => row.entry()), u32(i)))
+  chunks = List.filled_by(runs.size, i => pack_all(runs[i].map(row => row.input_row()), u32(i)))
   var merge = merge_of(chunks, batch_bytes, 1 + extra_files), merged = List<u8>()
   while merge.next_batch() is some(batch) {
     order = batch.positions.sorted_by(at => Record.at(batch.packed, at).key(batch.packed))
@@ -55,7 +55,7 @@ fn runs_of_clumps(clumps: [Clump]) -> List<List<u8>> {
   for i, clump in clumps {
     member = i.zero_pad(6) + "m".repeat(clump.padding * 100)
     runs[clump.run - 1].append(pack_all(List.filled_by(clump.size, day => {
-      Entry { member, field: :hours, start: day, stop: 24, value: "1", recorded: 0 }
+      InputRow { member, field: :hours, start: day, stop: 24, value: "1", recorded: 0 }
     })))
   }
 

@@ -1,5 +1,6 @@
-// Packs the usual kind of row in one pass: one with no quotes, and no zeros before a number.
-// It stops at any other row, good or bad, and leaves that to `entries`, which has the last word.
+// Packs the usual kind of row in one pass: an entry with no quotes, and no zeros before a number.
+// It stops at any other row, good or bad, including every withdrawal, and leaves that to `entries`,
+// which has the last word.
 import masks
 import time
 import ./buffer { Buffer }

@@ -18,8 +18,8 @@ fn is_packed(header: Str, line: [u8], ending: Str = "\n") -> Bool {
 
   (whole, _) = text.cut('\n')
   var spans = List<cells.Span>(), expected = Buffer.new()
-  entry = layout.read_row(whole.strip_suffix("\r") else whole, Int.max_value(), edit spans)
-  records.add(edit expected, entry, first)
+  row = layout.read_row(whole.strip_suffix("\r") else whole, Int.max_value(), edit spans)
+  records.add(edit expected, row, first)
   expect packed.contents() == expected.contents()
   expect end == whole.size + 1 and source.line == first.line + 1
   true

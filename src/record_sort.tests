@@ -1,5 +1,5 @@
 import random
-import ./entries { Entry }
+import ./entries { InputRow }
 import ./records { pack_all, split_all }
 
 // Members made of these often tie for a whole window or more.
@@ -11,7 +11,7 @@ table Piece | text: Str {
   word      | "aaaaaaa"
 }
 
-fn expect_like_plain_sort(rows: [Entry]) {
+fn expect_like_plain_sort(rows: [InputRow]) {
   packed = pack_all(rows)
   expect split_all(records.gather(packed, order(packed)))
     == split_all(packed).sorted_by(record => Record.at(record, 0).key(record))
@@ -20,7 +20,7 @@ fn expect_like_plain_sort(rows: [Entry]) {
 fn expect_plain_order(rows: [(Text, u8)]) {
   expect_like_plain_sort(rows.map(((member, day)) => {
     start = Int(day) - 3
-    Entry { member, field: :hours, start, stop: start + 2, value: "1", recorded: 0 }
+    InputRow { member, field: :hours, start, stop: start + 2, value: "1", recorded: 0 }
   }))
 }
 
@@ -45,6 +45,6 @@ test "so do records whose members and days are too varied for one key" (seed: u6
   expect_like_plain_sort(List.filled_by(200, _ => {
     member = members[rng.below(members.size)]
     start = earliest_day + rng.below(open_end - earliest_day)
-    Entry { member, field: :hours, start, stop: open_end, value: "1", recorded: 0 }
+    InputRow { member, field: :hours, start, stop: open_end, value: "1", recorded: 0 }
   }))
 }

@@ -1,4 +1,4 @@
-// Entries in the form that's sorted and spilled. One record has an entry's start and end points.
+// Input rows in the form that's sorted and spilled. One record has a row's start and end points.
 //
 // Records are packed one after another in a list of bytes. Each has:
 //   u64      its head: from the lowest bits up, the size of its *text* (the member and the value),
@@ -12,7 +12,7 @@
 // So 16 bytes can be loaded from anywhere in a member or a value, without leaving the record.
 import masks
 import ./buffer { Buffer }
-import ./entries { Day, Entry, Field, Source, earliest_day, open_end }
+import ./entries { Day, InputRow, Field, Source, earliest_day, open_end }
 import ./rules { Fact }
 
 part proofs/records
@@ -47,11 +47,11 @@ pub inline fn head_of(field: Field?, start: Day, stop: Day) -> u64 {
     | (u64(code) << field_shift)
 }
 
-pub fn add(edit packed: Buffer, entry: Entry, source: Source) {
-  claim adds_record((old packed).contents(), packed.contents(), Fact.of(entry, source))
+pub fn add(edit packed: Buffer, row: InputRow, source: Source) {
+  claim adds_record((old packed).contents(), packed.contents(), Fact.of(row, source))
 
-  head = head_of(entry.field, entry.start, entry.stop)
-  add_parts(edit packed, head, entry.member, entry.value, entry.recorded, source)
+  head = head_of(row.field, row.start, row.stop)
+  add_parts(edit packed, head, row.member, row.value, row.recorded, source)
 }
 
 fn add_parts(

@@ -1,5 +1,5 @@
 // Packs these as the lines of one chunk. Other modules' tests use this and `split_all`.
-pub fn pack_all(rows: [Entry], chunk: u32 = 0) -> List<u8> {
+pub fn pack_all(rows: [InputRow], chunk: u32 = 0) -> List<u8> {
   var packed = Buffer.new()
   for line, row in rows { add(edit packed, row, Source { chunk, line: u32(line) }) }
   packed.contents()
@@ -13,14 +13,14 @@ pub fn split_all(packed: [u8]) -> List<[u8]> {
   positions.map(at => packed[at..Record.at(packed, at).end()])
 }
 
-fn expect_round_trip(entry: Entry, source: Source) {
+fn expect_round_trip(row: InputRow, source: Source) {
   var buffer = Buffer.new()
-  add(edit buffer, entry, source)
+  add(edit buffer, row, source)
   packed = buffer.contents()
 
   record = Record.at(packed, 0)
   expect record.source(packed) == source
-  expect entry == Entry {
+  expect row == InputRow {
     member: record.member(packed),
     field: record.field(),
     start: record.start(),
@@ -33,7 +33,7 @@ fn expect_round_trip(entry: Entry, source: Source) {
   for size in 0..packed.size { expect end_of(packed[..size], 0) is none }
 }
 
-test "an entry comes back from its record" (
+test "a row comes back from its record" (
   member: List<u8>,
   field: Field?,
   days: (Day, Day),
@@ -45,11 +45,11 @@ test "an entry comes back from its record" (
   (start, stop) = (min(days.0, days.1), max(days.0, days.1))
   if start == stop { return }
   long_member = member.repeat(repeats)  // Often long enough for a long record.
-  expect_round_trip(Entry { member: long_member, field, start, stop, value, recorded }, source)
+  expect_round_trip(InputRow { member: long_member, field, start, stop, value, recorded }, source)
 }
 
 test "so does one on either side of the longest short record" {
   member = "m".repeat(each(251..258))
-  entry = Entry { member, field: :membership, start: 0, stop: 1, value: "v", recorded: -1 }
-  expect_round_trip(entry, Source { chunk: 1, line: 2 })
+  row = InputRow { member, field: :membership, start: 0, stop: 1, value: "v", recorded: -1 }
+  expect_round_trip(row, Source { chunk: 1, line: 2 })
 }

@@ -117,7 +117,7 @@ pub data Report {
   counts: Counts = Counts {},
 }
 
-// Most entries make one row of sources.csv, of about their record's size with a file's name.
+// Most records make one row of sources.csv, of about their own size with a file's name.
 pub fn Report.for_records(count: Size, byte_count: Size, origins: Origins, limit: Size) -> Report {
   var rows = Report {}
   rows.sources.reserve(min(byte_count + count * (20 + origins.longest_name), limit))

@@ -4,12 +4,12 @@
 // Each `proof fn` here is a promise to the user, and has to stay even if nothing calls it.
 // The lemmas that are only steps of a proof are in proofs/rules.stet.
 import ./decimals
-import ./entries { Entry, Field, Source }
+import ./entries { InputRow, Field, Source }
 import ./rounding { Places }
 
 part proofs/rules
 
-// An entry with the line that gave it, wherever its record is.
+// An entry or a withdrawal, with the line that gave it, wherever its record is.
 pub spec data Fact {
   member: List<u8>,
   field: Field?,
@@ -20,8 +20,8 @@ pub spec data Fact {
   source: Source,
 }
 
-pub spec fn Fact.of(entry: Entry, source: Source) -> Fact {
-  Entry { member, field, start, stop, value, recorded } = entry
+pub spec fn Fact.of(row: InputRow, source: Source) -> Fact {
+  InputRow { member, field, start, stop, value, recorded } = row
   Fact { member, field, start, stop, value, recorded, source }
 }
 
@@ -59,14 +59,14 @@ pub spec fn is_latest(fact: Fact, all: [Fact], day: Int) -> Bool {
     and every other in all { not other.covers(day) or other.recorded <= fact.recorded }
 }
 
-// Whether an entry that was recorded later covers all of this one's days.
+// Whether a fact that was recorded later covers all of this one's days.
 pub spec fn is_overruled(fact: Fact, all: [Fact]) -> Bool {
   any other in all {
     other.recorded > fact.recorded and other.start <= fact.start and fact.stop <= other.stop
   }
 }
 
-// Whether `fact` is the first line to give its value, of the latest entries.
+// Whether `fact` is the first line to give its value, of the latest facts.
 pub spec fn is_witness(fact: Fact, all: [Fact], day: Int) -> Bool {
   is_latest(fact, all, day) and every other in all {
     if is_latest(other, all, day) and other.value == fact.value { fact.source <= other.source }
@@ -83,7 +83,7 @@ pub spec fn is_agreed(winner: Fact, all: [Fact], day: Int) -> Bool {
 // What sources.csv or issues.csv says of a field. It's withdrawn if a withdrawal settles it.
 pub spec type Ruling = missing | settled(Fact) | disputed(Fact, Fact)
 
-// `all` is the entries for one field of one member.
+// `all` is the facts for one field of one member.
 pub spec fn Ruling.is_right(self, all: [Fact], day: Int) -> Bool {
   opaque
 
@@ -110,7 +110,7 @@ pub spec fn shown(value: [u8], places: Places?) -> [u8] {
   if places is some(count) { decimals.rounded(value, count) } else { value }
 }
 
-// A value is rounded to any `places`, but only once the latest entries agree on it exactly.
+// A value is rounded to any `places`, but only once the latest facts agree on it exactly.
 pub spec fn Content.is_right(self, all: [Fact], day: Int, places: Places?) -> Bool {
   opaque
 
@@ -147,7 +147,7 @@ pub proof fn withdrawn_value_never_shows(value: List<u8>, all: [Fact], day: Int,
   }
 }
 
-// Only one answer is right, whatever order the entries come in, and however often each does.
+// Only one answer is right, whatever order the facts come in, and however often each does.
 // So a disagreement can't pass for a value, nor a value for a conflict.
 pub proof fn only_one_content_is_right(
   a: Content,

@@ -15,9 +15,9 @@ import ./report { Origins }
 import ./rounding { Places }
 import ./spill { Run, Space, Spill, Spilled }
 
-pub data Sorted { spilled: Spilled, runs: List<Run>, lines: Numbering, entry_count: Int }
+pub data Sorted { spilled: Spilled, runs: List<Run>, lines: Numbering, record_count: Int }
 
-// Returns the record of every entry, in few enough runs to merge at once.
+// Returns the record of every row, in few enough runs to merge at once.
 pub fn sort_input(take feeds: List<Feed>, began: Moment, temp: Path, budget: Budget) -> Sorted {
   var sorted = spill_runs(Input.new(feeds, began, budget), temp)
   while sorted.runs.size > budget.fan_in() { sorted = merge_round(sorted, temp, budget) }
@@ -27,7 +27,7 @@ pub fn sort_input(take feeds: List<Feed>, began: Moment, temp: Path, budget: Bud
 // Sorts each chunk into a run.
 fn spill_runs(take chunks: Input, temp: Path) -> Sorted {
   to = Spill.new(temp, spill_file_count(chunks.known_bytes))
-  ((runs, lines, entry_count), _) = with Space = to.empty_space() {
+  ((runs, lines, record_count), _) = with Space = to.empty_space() {
     cores.fold_stream(
       chunks,
       Input.next_chunk,
@@ -47,7 +47,7 @@ fn spill_runs(take chunks: Input, temp: Path) -> Sorted {
     )
   }
 
-  Sorted { spilled: to.finish(runs), runs, lines, entry_count }
+  Sorted { spilled: to.finish(runs), runs, lines, record_count }
 }
 
 // Merges each group of runs into one run of a new file.
@@ -73,17 +73,17 @@ fn merge_round(take sorted: Sorted, temp: Path, budget: Budget) -> Sorted {
     }
   }
 
-  Sorted { spilled: to.finish(runs), runs, lines: sorted.lines, entry_count: sorted.entry_count }
+  Sorted { spilled: to.finish(runs), runs, lines: sorted.lines, record_count: sorted.record_count }
 }
 
 fn merge_of(take spilled: Spilled, runs: [Run], budget: Budget) -> Merge {
   Merge.new(spilled, runs, budget.batch_bytes(runs.size, runs.sum(run => run.byte_count)))
 }
 
-type Progress { edges: Edges, out: Output, entry_count: Int = 0 }
+type Progress { edges: Edges, out: Output, record_count: Int = 0 }
 
 fn Progress.add(edit self, take batch: SweptBatch, origins: Origins, row_limit: Size) {
-  @entry_count += batch.entry_count
+  @record_count += batch.record_count
   @edges.add(batch.first_member, origins, row_limit, rows => @out.add(rows))
 
   later = take batch.later_members else return
@@ -112,7 +112,7 @@ pub fn sweep_runs(
     (edit progress, take batch) => progress.add(batch, origins, budget.row_limit()),
   )
 
-  if swept.entry_count != sorted.entry_count { panic("every entry that's spilled is swept") }
+  if swept.record_count != sorted.record_count { panic("every record that's spilled is swept") }
 
   var progress = swept
   progress.out.add(progress.edges.finish_member(origins))

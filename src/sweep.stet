@@ -1,5 +1,5 @@
 // Sweeps through the start and end points of sorted records, and reports each stretch of a member's
-// history as it ends. The start points come in order, and the entries in force give the end points.
+// history as it ends. The start points come in order, and the records in force give the end points.
 import ./entries { Field }
 import ./history { Finding, Row, is_history_so_far, is_whole_history, of_field }
 import ./in_force { Candidate, InForce, Verdict, no_day }
@@ -27,7 +27,7 @@ type Track {
 
 // A sweep holds positions, so each call's `packed` has to begin with that of the last call.
 // `member` is the position of the current member's first record, and `today` is the day of its
-// latest point. For proofs, `entries` is all of the member's entries so far, and `earlier` those of
+// latest point. For proofs, `facts` is all of the member's records so far, and `earlier` those of
 // the members before it.
 pub type Sweep {
   pub readonly member: Int? = none,
@@ -36,7 +36,7 @@ pub type Sweep {
   periods: Timeline<Period> = Timeline.new(0, :outside),
   matching: Matching = :no_records,
   period_rows: Reported = proof_only([]),
-  entries: ProofOnly<List<Fact>> = proof_only([]),
+  facts: ProofOnly<List<Fact>> = proof_only([]),
   earlier: ProofOnly<List<Fact>> = proof_only([]),
 }
 
@@ -63,13 +63,13 @@ pub simd fn Sweep.add_records(
   claim @salary_places() == (old self).salary_places()
 
   // Each record goes into one history, and if they're sorted, that's its own member's.
-  claim @earlier + @entries == old @earlier + old @entries + facts_at(packed, order)
+  claim @earlier + @facts == old @earlier + old @facts + facts_at(packed, order)
   claim if is_sorted { @has_one_member(packed) }
 
   var taken = 0
   while taken < order.size {
     invariant @is_sound(packed) and @has_right_matching() and 0 <= taken <= order.size
-    invariant @earlier + @entries == old @earlier + old @entries + facts_at(packed, order[..taken])
+    invariant @earlier + @facts == old @earlier + old @facts + facts_at(packed, order[..taken])
     invariant if is_sorted { @has_one_member(packed) }
 
     first = Record.checked_at(packed, order[taken])
@@ -89,11 +89,11 @@ pub simd fn Sweep.add_records(
 
 pub spec fn Sweep.has_one_member(self, packed: [u8]) -> Bool {
   if @member is some(position) {
-    every fact in @entries { fact.member == fact_at(packed, position).member }
+    every fact in @facts { fact.member == fact_at(packed, position).member }
   }
 }
 
-pub spec fn Sweep.has_right_matching(self) -> Bool { @matching.is_right(@entries) }
+pub spec fn Sweep.has_right_matching(self) -> Bool { @matching.is_right(@facts) }
 
 // A member that came round again would get a second history, so this checks their order.
 inline fn Sweep.is_new_member(self, position: Int, packed: [u8]) -> Bool {
@@ -158,10 +158,10 @@ simd fn Sweep.add_member_records(
 ) {
   proved require @is_sound(packed), @has_right_matching()
   claim @is_sound(packed) and @has_right_matching()
-  claim @entries == old @entries + facts_at(packed, order[..count])
+  claim @facts == old @facts + facts_at(packed, order[..count])
 
   for i, position in order[..count] {
-    invariant @entries == old @entries + facts_at(packed, order[..i])
+    invariant @facts == old @facts + facts_at(packed, order[..i])
 
     records.prefetch_ahead(packed, order, i)
     @add_record(position, order.get(i + 1), packed, origins, edit out)
@@ -179,7 +179,7 @@ inline fn Sweep.add_record(
 ) {
   proved require @is_sound(packed), @has_right_matching()
   claim @is_sound(packed) and @has_right_matching()
-  claim @entries == old @entries + [fact_at(packed, position)]
+  claim @facts == old @facts + [fact_at(packed, position)]
 
   record = Record.checked_at(packed, position)
   start = record.start()
@@ -190,7 +190,7 @@ inline fn Sweep.add_record(
   while @next_due() < start { @close_day(packed, origins, edit out) }
 
   @skip_to(start, packed)
-  @matching.add(position, @entries, packed)
+  @matching.add(position, @facts, packed)
 
   candidate = Candidate { position, recorded: record.recorded(packed), stop: record.stop() }
   field = record.field() else return @start_in_all(candidate, packed)
@@ -215,9 +215,9 @@ inline fn Sweep.skip_to(edit self, day: Int, _packed: [u8]) {
 inline fn Sweep.start(edit self, field: Field, candidate: Candidate, packed: [u8]) {
   spec fact = fact_at(packed, candidate.position)
   proved require @is_sound(packed), @can_start(field, candidate, packed)
-  claim @is_sound(packed) and @entries == old @entries + [fact]
+  claim @is_sound(packed) and @facts == old @facts + [fact]
 
-  @entries = proof_only(@entries + [fact])
+  @facts = proof_only(@facts + [fact])
   @tracks[Int(field)].start(@today, candidate, packed)
   proof start_keeps_past(old self, self, fact, packed)
 }
@@ -226,9 +226,9 @@ inline fn Sweep.start(edit self, field: Field, candidate: Candidate, packed: [u8
 fn Sweep.start_in_all(edit self, candidate: Candidate, packed: [u8]) {
   spec fact = fact_at(packed, candidate.position)
   proved require @is_sound(packed), @can_start(none, candidate, packed)
-  claim @is_sound(packed) and @entries == old @entries + [fact]
+  claim @is_sound(packed) and @facts == old @facts + [fact]
 
-  @entries = proof_only(@entries + [fact])
+  @facts = proof_only(@facts + [fact])
   for edit track in @tracks { track.start(@today, candidate, packed) }
   proof start_keeps_past(old self, self, fact, packed)
 }
@@ -244,7 +244,7 @@ inline fn Track.start(edit self, today: Int, candidate: Candidate, packed: [u8])
 
   if @held.start(today, candidate, packed) { @due = today }
 
-  // An entry that was dropped needn't make the field due.
+  // A record that was dropped needn't make the field due.
   prove every day in today..@due { @ruling(packed).is_right(@held.started, day) } by {
     rules.loser_changes_no_ruling(@ruling(packed), old @held.started, day, fact)
   }
@@ -266,7 +266,7 @@ inline fn Sweep.hand_over(
 ) -> Bool {
   spec fact = fact_at(packed, candidate.position)
   proved require @is_sound(packed), @can_start(field, candidate, packed)
-  claim @is_sound(packed) and @entries == old @entries + if result { [fact] } else { [] }
+  claim @is_sound(packed) and @facts == old @facts + if result { [fact] } else { [] }
 
   if @periods.state is not :covered(_) or records.is_withdrawal(packed, candidate.position) {
     return false
@@ -276,7 +276,7 @@ inline fn Sweep.hand_over(
   edit track = @tracks[Int(field)]
   if not track.held.hand_over(@today, candidate, packed) { return false }
   track.due = candidate.stop
-  @entries = proof_only(@entries + [fact])
+  @facts = proof_only(@facts + [fact])
   proof start_keeps_past(old self, self, fact, packed)
   if @judge(field, :settled(candidate.position), packed, origins, edit out) {
     @begin_period(true, packed, edit out)
@@ -292,13 +292,13 @@ inline fn Sweep.is_only_one_due(self, day: Int) -> Bool {
 // Reports the rest of the current member, whose records must all have been added.
 pub simd fn Sweep.finish_member(edit self, packed: [u8], origins: Origins, edit out: Report) {
   proved require @is_sound(packed), @has_right_matching()
-  claim @is_sound(packed) and @holds_nothing() and @entries == old @entries
+  claim @is_sound(packed) and @holds_nothing() and @facts == old @facts
   claim @has_reported_all() and @salary_places() == (old self).salary_places()
 
   // A member with withdrawals and no entry is flagged once, and no other is.
   claim Report.add_unmatched.calls.size
-    == Int((old @member) is not none and history.is_unmatched(@entries))
-  claim before Report.add_unmatched(withdrawals: flagged) { flagged.are_right(old @entries) }
+    == Int((old @member) is not none and history.is_unmatched(@facts))
+  claim before Report.add_unmatched(withdrawals: flagged) { flagged.are_right(old @facts) }
 
   while @next_due() < no_day { @close_day(packed, origins, edit out) }
 
@@ -314,30 +314,30 @@ pub simd fn Sweep.finish_member(edit self, packed: [u8], origins: Origins, edit 
 // leave out no day that needs one, and are right on every day. No two periods in a row are equal,
 // even once their salaries are rounded. Nothing else is rounded.
 pub spec fn Sweep.has_reported_all(self) -> Bool {
-  is_whole_history(@period_rows, :outside, @entries)
+  is_whole_history(@period_rows, :outside, @facts)
     and history.are_periods(@period_rows)
     and history.are_joined(@period_rows)
     and history.are_rounded_to(@period_rows, @salary_places())
     and history.are_about(@tracks[0].rows, :salary)
     and history.are_about(@tracks[1].rows, :hours)
     and history.are_about(@tracks[2].rows, :membership)
-    and is_whole_history(@tracks[0].rows, :uncovered(:salary), @entries)
-    and is_whole_history(@tracks[1].rows, :uncovered(:hours), @entries)
-    and is_whole_history(@tracks[2].rows, :uncovered(:membership), @entries)
+    and is_whole_history(@tracks[0].rows, :uncovered(:salary), @facts)
+    and is_whole_history(@tracks[1].rows, :uncovered(:hours), @facts)
+    and is_whole_history(@tracks[2].rows, :uncovered(:membership), @facts)
 }
 
 inline fn Sweep.current_member(self) -> Int { @member else panic("only a member has days") }
 
 fn Sweep.begin_member(edit self, position: Int, first_day: Int) {
   proved require @holds_nothing(), first_day < no_day
-  claim @is_fresh() and @member == position and @earlier == old @earlier + old @entries
+  claim @is_fresh() and @member == position and @earlier == old @earlier + old @facts
 
   @member = position
   @today = first_day
   @periods = Timeline.new(first_day - 1, :outside)
   @matching = :no_records
-  @earlier = proof_only(@earlier + @entries)
-  @entries = proof_only([])
+  @earlier = proof_only(@earlier + @facts)
+  @facts = proof_only([])
   @period_rows = proof_only([])
   for edit track in @tracks {
     track.verdicts = Timeline.new(first_day - 1, none)
@@ -365,7 +365,7 @@ simd fn Sweep.close_day(edit self, packed: [u8], origins: Origins, edit out: Rep
   if is_turn or has_new_cell { @begin_period(is_covered, packed, edit out) }
 }
 
-// Drops the entries that have ended, and returns a bit for each field that was due today.
+// Drops the records that have ended, and returns a bit for each field that was due today.
 inline fn Sweep.move_due_fields(edit self, packed: [u8]) -> u32 {
   proved require @has_right_past(packed), @are_fields_judged(@is_covered(), packed)
   claim @has_right_past(packed) and result < 8
@@ -376,13 +376,13 @@ inline fn Sweep.move_due_fields(edit self, packed: [u8]) -> u32 {
       and if has_bit(result, i) or @tracks[i].due == no_day { @tracks[i].is_ready(@today, packed) }
   }
 
-  salary = @tracks[0].move_to(@today, :salary, @entries, packed)
-  hours = @tracks[1].move_to(@today, :hours, @entries, packed)
-  membership = @tracks[2].move_to(@today, :membership, @entries, packed)
+  salary = @tracks[0].move_to(@today, :salary, @facts, packed)
+  hours = @tracks[1].move_to(@today, :hours, @facts, packed)
+  membership = @tracks[2].move_to(@today, :membership, @facts, packed)
   bits_of(salary, hours, membership)
 }
 
-// Returns whether the track was due. The field and the member's entries are only for the proof.
+// Returns whether the track was due. The field and the member's facts are only for the proof.
 inline fn Track.move_to(
   edit self,
   today: Int,
@@ -501,7 +501,7 @@ inline fn Sweep.judge(
   ended = track.verdicts.advance(@today, verdict) else return false
   out.add_verdict(member, field, ended, packed, origins, edit track.rows)
   is_new_cell = track.show(verdict else :missing, packed)
-  prove track.is_sound(field, @entries, @today, packed)
+  prove track.is_sound(field, @facts, @today, packed)
   is_new_cell
 }
 

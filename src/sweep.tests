@@ -4,7 +4,7 @@ import ./entries { Place }
 import ./record_sort
 
 fn records_of(lines: [Text]) -> List<u8> {
-  records.pack_all(lines.map(line => entries.entry_of(line)))
+  records.pack_all(lines.map(line => entries.row_of(line)))
 }
 
 // Sweeps rows that are given from line 1 of a file called f.

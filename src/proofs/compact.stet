@@ -50,9 +50,9 @@ proof fn like_track_is_sound(
   field: Field,
   sweep: Sweep,
 ) {
-  require track.is_like(other, was, packed), was.is_sound(field, sweep.entries, sweep.today, packed)
+  require track.is_like(other, was, packed), was.is_sound(field, sweep.facts, sweep.today, packed)
   require was.is_judged(sweep.is_covered(), sweep.today, packed)
-  claim track.is_sound(field, sweep.entries, sweep.today, other)
+  claim track.is_sound(field, sweep.facts, sweep.today, other)
   claim track.is_judged(sweep.is_covered(), sweep.today, other)
 }
 

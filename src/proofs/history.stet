@@ -14,23 +14,23 @@ pub spec fn is_history_so_far(rows: [Row], open: Row, all: [Fact]) -> Bool {
     and every fact in all { first <= fact.start }
 }
 
-// An entry changes nothing about the days before its first.
+// A fact changes nothing about the days before its first.
 proof fn past_is_kept(finding: Finding, all: [Fact], day: Int, fact: Fact) {
   require finding.is_right(all, day), day < fact.start
   claim finding.is_right(all + [fact], day)
 
-  rules.later_entry_changes_no_standing(of_field(all, :salary), day, fact)
-  rules.later_entry_changes_no_standing(of_field(all, :hours), day, fact)
-  rules.later_entry_changes_no_standing(of_field(all, :membership), day, fact)
+  rules.later_fact_changes_no_standing(of_field(all, :salary), day, fact)
+  rules.later_fact_changes_no_standing(of_field(all, :hours), day, fact)
+  rules.later_fact_changes_no_standing(of_field(all, :membership), day, fact)
   if finding is :field(field, ruling) {
     rules.loser_changes_no_ruling(ruling, of_field(all, field), day, fact)
   }
 
   // A period stays right because each of its cells does.
   if finding is :period(salary, hours, membership, places) {
-    rules.later_entry_changes_no_content(salary, of_field(all, :salary), day, fact, places)
-    rules.later_entry_changes_no_content(hours, of_field(all, :hours), day, fact, none)
-    rules.later_entry_changes_no_content(membership, of_field(all, :membership), day, fact, none)
+    rules.later_fact_changes_no_content(salary, of_field(all, :salary), day, fact, places)
+    rules.later_fact_changes_no_content(hours, of_field(all, :hours), day, fact, none)
+    rules.later_fact_changes_no_content(membership, of_field(all, :membership), day, fact, none)
   }
 }
 
@@ -41,7 +41,7 @@ proof fn row_is_kept(row: Row, all: [Fact], fact: Fact) {
   }
 }
 
-pub proof fn entry_starts(rows: [Row], open: Row, all: [Fact], fact: Fact) {
+pub proof fn fact_starts(rows: [Row], open: Row, all: [Fact], fact: Fact) {
   require is_history_so_far(rows, open, all), fact.start == open.stop
   claim is_history_so_far(rows, open, all + [fact])
 

@@ -113,7 +113,7 @@ pub spec fn InForce.is_sound(self, packed: [u8]) -> Bool {
     and @stands_for_all(@highest.items(), :highest, packed)
 }
 
-// No entry in force outranks the leader, and each that outlasts it is matched in the heap.
+// No record in force outranks the leader, and each that outlasts it is matched in the heap.
 spec fn InForce.stands_for_all(self, rivals: [Candidate], tie: Tie, packed: [u8]) -> Bool {
   is_ranked(rivals, tie, packed)
     and (every rival in rivals { @started.has(fact_at(packed, rival.position)) })
@@ -161,7 +161,7 @@ spec fn is_top(top: Fact, all: [Fact], day: Int, tie: Tie) -> Bool {
     and every fact in all { not (fact.covers(day) and outranks(fact, top, tie)) }
 }
 
-// Both tops are among the latest entries, and every other's value is between theirs.
+// Both tops are among the latest facts, and every other's value is between theirs.
 proof fn tops_decide(low: Fact, high: Fact, all: [Fact], day: Int) {
   require is_top(low, all, day, :lowest), is_top(high, all, day, :highest)
   claim ruling_of_tops(low, high).is_right(all, day)
@@ -206,7 +206,7 @@ spec fn takes_in(
     }
 }
 
-// Whether the entries that give the verdict are in force, and `due` is when the first of them ends.
+// Whether the records that give the verdict are in force, and `due` is when the first of them ends.
 pub spec fn InForce.is_tidy_until(self, due: Int) -> Bool {
   if @leader is some(leader) { return @today < due and due == leader.stop }
   if @lowest.size == 0 or @highest.size == 0 { return @is_empty() and due == no_day }
@@ -243,7 +243,7 @@ proof fn stays_ranked(rivals: [Candidate], tie: Tie, packed: [u8], other: [u8]) 
   }
 }
 
-// Whether two heaps have the same entries, each in its own list of records.
+// Whether two heaps have the same facts, each in its own list of records.
 spec fn are_alike(rivals: [Candidate], packed: [u8], moved: [Candidate], other: [u8]) -> Bool {
   (every a in rivals {
     any b in moved { fact_at(other, b.position) == fact_at(packed, a.position) }

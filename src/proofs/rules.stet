@@ -12,7 +12,7 @@ pub proof fn loser_changes_no_ruling(ruling: Ruling, all: [Fact], day: Int, lose
   claim ruling.is_right(all + [loser], day)
 }
 
-pub proof fn later_entry_changes_no_content(
+pub proof fn later_fact_changes_no_content(
   content: Content,
   all: [Fact],
   day: Int,
@@ -23,7 +23,7 @@ pub proof fn later_entry_changes_no_content(
   claim content.is_right(all + [later], day, places)
 }
 
-pub proof fn later_entry_changes_no_standing(all: [Fact], day: Int, later: Fact) {
+pub proof fn later_fact_changes_no_standing(all: [Fact], day: Int, later: Fact) {
   require day < later.start
   claim is_any_standing(all + [later], day) == is_any_standing(all, day)
 }

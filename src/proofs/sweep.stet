@@ -14,7 +14,7 @@ spec fn Track.open_row(self, field: Field, today: Int, packed: [u8]) -> Row {
   }
 }
 
-// Whether the track has the field's entries out of `all`, and its rows are right up to `today`.
+// Whether the track has the field's facts out of `all`, and its rows are right up to `today`.
 spec fn Track.is_sound(self, field: Field, all: [Fact], today: Int, packed: [u8]) -> Bool {
   opaque
 
@@ -57,7 +57,7 @@ spec fn Track.is_right_until_due(self, ruling: Ruling, today: Int) -> Bool {
     and every day in today..@due { ruling.is_right(@held.started, day) }
 }
 
-// Whether the entries in force would give such a verdict now.
+// Whether the records in force would give such a verdict now.
 spec fn Track.is_ready(self, today: Int, packed: [u8]) -> Bool {
   @is_right_until_due(@held.ruling(packed), today)
 }
@@ -113,11 +113,11 @@ spec fn Sweep.open_period(self, packed: [u8]) -> Row {
 spec fn Sweep.has_right_past(self, packed: [u8]) -> Bool {
   @today < no_day
     and (if @member is some(position) { is_whole(packed, position) })
-    and (every fact in @entries { fact.start <= @today and fact.start < fact.stop })
-    and @tracks[0].is_sound(:salary, @entries, @today, packed)
-    and @tracks[1].is_sound(:hours, @entries, @today, packed)
-    and @tracks[2].is_sound(:membership, @entries, @today, packed)
-    and is_history_so_far(@period_rows, @open_period(packed), @entries)
+    and (every fact in @facts { fact.start <= @today and fact.start < fact.stop })
+    and @tracks[0].is_sound(:salary, @facts, @today, packed)
+    and @tracks[1].is_sound(:hours, @facts, @today, packed)
+    and @tracks[2].is_sound(:membership, @facts, @today, packed)
+    and is_history_so_far(@period_rows, @open_period(packed), @facts)
     and are_joined_periods(@period_rows, @open_period(packed).finding, @salary_places())
 }
 
@@ -162,8 +162,8 @@ spec fn Track.is_told_from(self, other: Cell, packed: [u8]) -> Bool {
 // Nothing changes before the next day that's due, so all four open rows are right until then.
 proof fn open_rows_are_right(sweep: Sweep, day: Int, packed: [u8]) {
   require sweep.is_sound(packed), sweep.today <= day < sweep.next_due()
-  claim sweep.is_covered() == history.is_covered(sweep.entries, day)
-  claim sweep.open_period(packed).finding.is_right(sweep.entries, day)
+  claim sweep.is_covered() == history.is_covered(sweep.facts, day)
+  claim sweep.open_period(packed).finding.is_right(sweep.facts, day)
 
   track_is_right(sweep.tracks[0], :salary, sweep, day, packed)
   track_is_right(sweep.tracks[1], :hours, sweep, day, packed)
@@ -171,9 +171,9 @@ proof fn open_rows_are_right(sweep: Sweep, day: Int, packed: [u8]) {
 }
 
 proof fn track_is_right(track: Track, field: Field, sweep: Sweep, day: Int, packed: [u8]) {
-  spec own = of_field(sweep.entries, field)
+  spec own = of_field(sweep.facts, field)
 
-  require track.is_sound(field, sweep.entries, sweep.today, packed)
+  require track.is_sound(field, sweep.facts, sweep.today, packed)
   require track.is_judged(sweep.is_covered(), sweep.today, packed), sweep.today <= day < track.due
 
   claim track.ruling(packed).is_right(own, day)
@@ -186,13 +186,13 @@ proof fn track_is_right(track: Track, field: Field, sweep: Sweep, day: Int, pack
 
 proof fn track_can_skip(track: Track, field: Field, sweep: Sweep, until: Int, packed: [u8]) {
   require sweep.is_sound(packed), sweep.today <= until <= sweep.next_due() <= track.due
-  require track.is_sound(field, sweep.entries, sweep.today, packed)
+  require track.is_sound(field, sweep.facts, sweep.today, packed)
   require track.is_judged(sweep.is_covered(), sweep.today, packed)
-  claim track.is_sound(field, sweep.entries, until, packed)
+  claim track.is_sound(field, sweep.facts, until, packed)
   claim track.is_judged(sweep.is_covered(), until, packed)
 
   open = track.open_row(field, sweep.today, packed)
-  prove every day in sweep.today..until { open.finding.is_right(sweep.entries, day) } by {
+  prove every day in sweep.today..until { open.finding.is_right(sweep.facts, day) } by {
     open_rows_are_right(sweep, day, packed)
     track_is_right(track, field, sweep, day, packed)
   }
@@ -210,12 +210,12 @@ proof fn sweep_can_skip(sweep: Sweep, later: Sweep, packed: [u8]) {
   track_can_skip(sweep.tracks[1], :hours, sweep, later.today, packed)
   track_can_skip(sweep.tracks[2], :membership, sweep, later.today, packed)
   open = sweep.open_period(packed)
-  prove every day in sweep.today..later.today { open.finding.is_right(sweep.entries, day) } by {
+  prove every day in sweep.today..later.today { open.finding.is_right(sweep.facts, day) } by {
     open_rows_are_right(sweep, day, packed)
   }
 }
 
-// Whether only the entries in force and the due day differ, as they should for `fact`.
+// Whether only the records in force and the due day differ, as they should for `fact`.
 spec fn Track.has_started(self, was: Track, field: Field, fact: Fact, packed: [u8]) -> Bool {
   if not fact.is_for(field) { return identical(self, was) }
   identical(self, Track { ..was, held: @held, due: @due })
@@ -225,8 +225,8 @@ spec fn Track.has_started(self, was: Track, field: Field, fact: Fact, packed: [u
 }
 
 spec fn Sweep.has_started(self, before: Sweep, fact: Fact, packed: [u8]) -> Bool {
-  identical(self, Sweep { ..before, tracks: @tracks, entries: @entries })
-    and @entries == before.entries + [fact]
+  identical(self, Sweep { ..before, tracks: @tracks, facts: @facts })
+    and @facts == before.facts + [fact]
     and @tracks[0].has_started(before.tracks[0], :salary, fact, packed)
     and @tracks[1].has_started(before.tracks[1], :hours, fact, packed)
     and @tracks[2].has_started(before.tracks[2], :membership, fact, packed)
@@ -251,19 +251,19 @@ proof fn track_keeps_past(
   require was.is_sound(field, all, fact.start, packed), track.has_started(was, field, fact, packed)
   claim track.is_sound(field, all + [fact], fact.start, packed)
 
-  history.entry_starts(was.rows, was.open_row(field, fact.start, packed), all, fact)
+  history.fact_starts(was.rows, was.open_row(field, fact.start, packed), all, fact)
 }
 
 proof fn start_keeps_past(before: Sweep, after: Sweep, fact: Fact, packed: [u8]) {
   require before.has_right_past(packed), after.has_started(before, fact, packed)
   claim after.has_right_past(packed)
 
-  // Each field's rows stay right, whether the entry is for that field or not.
-  all = before.entries
+  // Each field's rows stay right, whether the record is for that field or not.
+  all = before.facts
   track_keeps_past(before.tracks[0], after.tracks[0], :salary, all, fact, packed)
   track_keeps_past(before.tracks[1], after.tracks[1], :hours, all, fact, packed)
   track_keeps_past(before.tracks[2], after.tracks[2], :membership, all, fact, packed)
-  history.entry_starts(before.period_rows, before.open_period(packed), all, fact)
+  history.fact_starts(before.period_rows, before.open_period(packed), all, fact)
 }
 
 // What a sound sweep knows of one field.
@@ -272,7 +272,7 @@ proof fn field_is_sound(sweep: Sweep, field: Field, packed: [u8]) {
 
   require sweep.has_right_past(packed)
 
-  claim track.is_sound(field, sweep.entries, sweep.today, packed)
+  claim track.is_sound(field, sweep.facts, sweep.today, packed)
   claim track.held.is_sound(packed) and track.held.today <= sweep.today
   claim track.due < no_day or track.held.is_empty()
 }
@@ -290,7 +290,7 @@ proof fn sweep_ends(sweep: Sweep, packed: [u8]) {
   require sweep.is_sound(packed), sweep.next_due() == no_day
   claim sweep.has_reported_all() and sweep.holds_nothing()
 
-  (all, today, tracks) = (sweep.entries, sweep.today, sweep.tracks)
+  (all, today, tracks) = (sweep.facts, sweep.today, sweep.tracks)
   track_ends(tracks[0], :salary, all, today, packed)
   track_ends(tracks[1], :hours, all, today, packed)
   track_ends(tracks[2], :membership, all, today, packed)
@@ -323,9 +323,9 @@ proof fn fresh_track_is_sound(track: Track, field: Field, today: Int, packed: [u
   claim track.is_sound(field, [], today, packed) and track.is_judged(false, today, packed)
 }
 
-// Whether the sweep is ready for a member's first entry.
+// Whether the sweep is ready for a member's first record.
 pub spec fn Sweep.is_fresh(self) -> Bool {
-  @entries == []
+  @facts == []
     and @rounds_only_salaries()
     and @period_rows == []
     and @periods.state is :outside
