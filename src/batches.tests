@@ -8,7 +8,7 @@ test "a long history is swept with only the records in force" {
   var edges = Edges.new(none), period_count = 0
   packed = pack_all(List.filled_by(500, day => {
     value = ["0", "1"][day % 2]
-    InputRow { member: "m", field: :hours, start: day, stop: day + 3, value, recorded: -day }
+    InputRow { member: "m", scope: :only(:hours), start: day, stop: day + 3, value, recorded: -day }
   }))
 
   for record in split_all(packed) {
@@ -30,7 +30,7 @@ fn crowded_records(member_count: MemberCount, seed: u64) -> List<u8> {
     value = ["0", "1", "1.25"][rng.below(3)]
     stop = start + 1 + rng.below(9)
     field = Field.all[rng.below(3)]
-    InputRow { member, field, start, stop, value, recorded: rng.below(2) }
+    InputRow { member, scope: :only(field), start, stop, value, recorded: rng.below(2) }
   }))
 }
 

@@ -45,7 +45,7 @@ fn check_name(name: [u8], is_member: Bool, is_quoted: Bool, blank_lines: Size) {
 
   row = entries.InputRow {
     member: if is_member { label[..] } else { "m" },
-    field: :membership,
+    scope: :only(:membership),
     start: 0,
     stop: entries.open_end,
     value: if is_member { "m" } else { label[..] },

@@ -4,6 +4,9 @@ import ./cells
 
 pub type Field = salary | hours | membership
 
+// The fields that a row is for. Only a withdrawal can be for all of them.
+pub type Scope = only(Field) | all_fields
+
 // A count of days from 1970-01-01. The last one is the day after 9999-12-31.
 pub type Day = Int where earliest_day <= it <= open_end
 
@@ -29,7 +32,7 @@ Source is Ordered
 // value on them. A *withdrawal* has an empty value, and competes with entries as they do.
 pub data InputRow {
   member: [u8],
-  field: Field?,  // None is for a withdrawal of all three.
+  scope: Scope,
   start: Day,
   stop: Day,
   value: [u8],
@@ -131,10 +134,10 @@ pub fn Layout.read_row(self, line: [u8], latest: Int, edit spans: List<cells.Spa
   stop = if to.is_empty() { open_end } else { 1 + (parse_day(to) else fail Problem.bad_to) }
   if stop <= start { fail Problem.backward }
 
-  (field, value) = parse_change(kind, cell(line, spans[@value]))
+  (scope, value) = parse_change(kind, cell(line, spans[@value]))
   recorded = parse_recorded(cell(line, spans[@recorded])) else fail Problem.bad_recorded
   if recorded > latest { fail Problem.future }
-  InputRow { member, field, start, stop, value, recorded }
+  InputRow { member, scope, start, stop, value, recorded }
 }
 
 fn cell(line: [u8], span: cells.Span) -> [u8] { line[span.start..span.end] }
@@ -146,15 +149,15 @@ fn parse_kind(text: [u8]) -> Kind? {
   if text == "withdraw" { :withdrawal } else { :entry(try parse_field(text)) }
 }
 
-// Reads a row's `value` cell, and returns the row's field and value.
-fn parse_change(kind: Kind, text: [u8]) -> (Field?, [u8]) {
+// Reads a row's `value` cell, and returns the row's scope and value.
+fn parse_change(kind: Kind, text: [u8]) -> (Scope, [u8]) {
   // An entry is never taken for a withdrawal, nor a withdrawal for an entry.
   claim if succeeds { result.1.is_empty() == (kind is :withdrawal) }
 
   match kind {
-    :entry(field) => (field, parse_value(field, text))
-    :withdrawal if text == "all" => (none, "")
-    :withdrawal => (parse_field(text) else fail Problem.bad_withdrawal, "")
+    :entry(field) => (:only(field), parse_value(field, text))
+    :withdrawal if text == "all" => (:all_fields, "")
+    :withdrawal => (:only(parse_field(text) else fail Problem.bad_withdrawal), "")
   }
 }
 

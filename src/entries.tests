@@ -7,7 +7,7 @@ test "columns are found by name, and the last day is included" {
   row = `x,1970-01-02,37.50,1970-01-05,1970-01-03,hours,"Lee, A"`
   expect row_of(row, "note,recorded,value,to,from,field,member") == InputRow {
     member: `"Lee, A"`,
-    field: :hours,
+    scope: :only(:hours),
     start: 2,
     stop: 5,
     value: "37.5",
@@ -29,7 +29,7 @@ test "a withdrawal gives an empty value to the field that it names, or to all th
   name = each("salary", "hours", "membership", "all")
   expect row_of("m,withdraw,1970-01-02,1970-01-03,{name},1970-01-01") == InputRow {
     member: "m",
-    field: Field.from_name(name),
+    scope: if Field.from_name(name) is some(field) { :only(field) } else { :all_fields },
     start: 1,
     stop: 3,
     value: "",

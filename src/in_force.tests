@@ -12,7 +12,14 @@ const record_bytes = 26
 
 fn Row.input_row(self) -> InputRow {
   value = ["0", "1", "2"][@value]
-  InputRow { member: "m", field: :hours, start: @start, stop: @stop(), value, recorded: @recorded }
+  InputRow {
+    member: "m",
+    scope: :only(:hours),
+    start: @start,
+    stop: @stop(),
+    value,
+    recorded: @recorded,
+  }
 }
 
 fn plain_verdict(rows: [Row], day: Int) -> Verdict {

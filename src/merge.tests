@@ -16,7 +16,7 @@ const longest_member = "m".repeat(151)
 
 fn Row.input_row(self) -> InputRow {
   member = longest_member[..1 + @member * 50]
-  InputRow { member, field: :hours, start: @day, stop: 4, value: "1", recorded: 0 }
+  InputRow { member, scope: :only(:hours), start: @day, stop: 4, value: "1", recorded: 0 }
 }
 
 // Spills each chunk of records as a run.
@@ -55,7 +55,7 @@ fn runs_of_clumps(clumps: [Clump]) -> List<List<u8>> {
   for i, clump in clumps {
     member = i.zero_pad(6) + "m".repeat(clump.padding * 100)
     runs[clump.run - 1].append(pack_all(List.filled_by(clump.size, day => {
-      InputRow { member, field: :hours, start: day, stop: 24, value: "1", recorded: 0 }
+      InputRow { member, scope: :only(:hours), start: day, stop: 24, value: "1", recorded: 0 }
     })))
   }
 

@@ -20,7 +20,7 @@ fn expect_like_plain_sort(rows: [InputRow]) {
 fn expect_plain_order(rows: [(Text, u8)]) {
   expect_like_plain_sort(rows.map(((member, day)) => {
     start = Int(day) - 3
-    InputRow { member, field: :hours, start, stop: start + 2, value: "1", recorded: 0 }
+    InputRow { member, scope: :only(:hours), start, stop: start + 2, value: "1", recorded: 0 }
   }))
 }
 
@@ -45,6 +45,6 @@ test "so do records whose members and days are too varied for one key" (seed: u6
   expect_like_plain_sort(List.filled_by(200, _ => {
     member = members[rng.below(members.size)]
     start = earliest_day + rng.below(open_end - earliest_day)
-    InputRow { member, field: :hours, start, stop: open_end, value: "1", recorded: 0 }
+    InputRow { member, scope: :only(:hours), start, stop: open_end, value: "1", recorded: 0 }
   }))
 }

@@ -2,7 +2,7 @@
 //
 // Records are packed one after another in a list of bytes. Each has:
 //   u64      its head: from the lowest bits up, the size of its *text* (the member and the value),
-//            the size of the member, two days and the field, which is 3 for all of them
+//            the size of the member, two days and the scope's code
 //   2 u64s   only in a long record, whose head has `long_mark` for the member's size: the two sizes
 //   bytes    the member
 //   bytes    the value
@@ -12,7 +12,7 @@
 // So 16 bytes can be loaded from anywhere in a member or a value, without leaving the record.
 import masks
 import ./buffer { Buffer }
-import ./entries { Day, InputRow, Field, Source, earliest_day, open_end }
+import ./entries { Day, InputRow, Scope, Source, earliest_day, open_end }
 import ./rules { Fact }
 
 part proofs/records
@@ -29,7 +29,10 @@ const prefetch_distance = 32
 const day_bits = 22
 const start_shift = 16
 const stop_shift = start_shift + day_bits
-const field_shift = 62
+const scope_shift = 62
+
+// One field's code is its position in `Field`, and this comes after those.
+const all_fields_code = 3
 
 // Records are in order of member, and then of first day. Their order within a day doesn't matter.
 pub data Key { member: [u8], start: Int }
@@ -37,20 +40,20 @@ pub data Key { member: [u8], start: Int }
 Key is Ordered
 
 // A head without its sizes.
-pub inline fn head_of(field: Field?, start: Day, stop: Day) -> u64 {
-  claim is_bare(result) and field_in(result) == field
+pub inline fn head_of(scope: Scope, start: Day, stop: Day) -> u64 {
+  claim is_bare(result) and scope_in(result) == scope
   claim day_in(result >> start_shift) == start and day_in(result >> stop_shift) == stop
 
-  code = if field is some(one) { Int(one) } else { 3 }
+  code = if scope is :only(field) { Int(field) } else { all_fields_code }
   (u64(start - earliest_day) << start_shift)
     | (u64(stop - earliest_day) << stop_shift)
-    | (u64(code) << field_shift)
+    | (u64(code) << scope_shift)
 }
 
 pub fn add(edit packed: Buffer, row: InputRow, source: Source) {
   claim adds_record((old packed).contents(), packed.contents(), Fact.of(row, source))
 
-  head = head_of(row.field, row.start, row.stop)
+  head = head_of(row.scope, row.start, row.stop)
   add_parts(edit packed, head, row.member, row.value, row.recorded, source)
 }
 
@@ -266,14 +269,14 @@ pub inline fn Record.stop(self) -> Int { day_in(@head >> stop_shift) }
 
 inline fn day_in(bits: u64) -> Int { Int(bits & ((1 << day_bits) - 1)) + earliest_day }
 
-pub inline fn Record.field(self) -> Field? { field_in(@head) }
+pub inline fn Record.scope(self) -> Scope { scope_in(@head) }
 
-inline fn field_in(head: u64) -> Field? {
-  match head >> field_shift {
-    0 => :salary
-    1 => :hours
-    2 => :membership
-    else => none
+inline fn scope_in(head: u64) -> Scope {
+  match head >> scope_shift {
+    0 => :only(:salary)
+    1 => :only(:hours)
+    2 => :only(:membership)
+    else => :all_fields
   }
 }
 

@@ -22,7 +22,7 @@ fn expect_round_trip(row: InputRow, source: Source) {
   expect record.source(packed) == source
   expect row == InputRow {
     member: record.member(packed),
-    field: record.field(),
+    scope: record.scope(),
     start: record.start(),
     stop: record.stop(),
     value: record.value(packed),
@@ -35,7 +35,7 @@ fn expect_round_trip(row: InputRow, source: Source) {
 
 test "a row comes back from its record" (
   member: List<u8>,
-  field: Field?,
+  scope: Scope,
   days: (Day, Day),
   value: List<u8>,
   recorded: Int,
@@ -45,11 +45,11 @@ test "a row comes back from its record" (
   (start, stop) = (min(days.0, days.1), max(days.0, days.1))
   if start == stop { return }
   long_member = member.repeat(repeats)  // Often long enough for a long record.
-  expect_round_trip(InputRow { member: long_member, field, start, stop, value, recorded }, source)
+  expect_round_trip(InputRow { member: long_member, scope, start, stop, value, recorded }, source)
 }
 
 test "so does one on either side of the longest short record" {
   member = "m".repeat(each(251..258))
-  row = InputRow { member, field: :membership, start: 0, stop: 1, value: "v", recorded: -1 }
+  row = InputRow { member, scope: :only(:membership), start: 0, stop: 1, value: "v", recorded: -1 }
   expect_round_trip(row, Source { chunk: 1, line: 2 })
 }

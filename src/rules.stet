@@ -4,7 +4,7 @@
 // Each `proof fn` here is a promise to the user, and has to stay even if nothing calls it.
 // The lemmas that are only steps of a proof are in proofs/rules.stet.
 import ./decimals
-import ./entries { InputRow, Field, Source }
+import ./entries { InputRow, Field, Scope, Source }
 import ./rounding { Places }
 
 part proofs/rules
@@ -12,7 +12,7 @@ part proofs/rules
 // An entry or a withdrawal, with the line that gave it, wherever its record is.
 pub spec data Fact {
   member: List<u8>,
-  field: Field?,
+  scope: Scope,
   start: Int,
   stop: Int,
   value: List<u8>,
@@ -21,15 +21,17 @@ pub spec data Fact {
 }
 
 pub spec fn Fact.of(row: InputRow, source: Source) -> Fact {
-  InputRow { member, field, start, stop, value, recorded } = row
-  Fact { member, field, start, stop, value, recorded, source }
+  InputRow { member, scope, start, stop, value, recorded } = row
+  Fact { member, scope, start, stop, value, recorded, source }
 }
 
 pub spec fn Fact.sorts_before(self, other: Fact) -> Bool {
   @member.less(other.member) or (@member == other.member and @start < other.start)
 }
 
-pub spec fn Fact.is_for(self, field: Field) -> Bool { @field is none or @field == field }
+pub spec fn Fact.is_for(self, field: Field) -> Bool {
+  @scope is :all_fields or @scope == :only(field)
+}
 
 pub spec fn Fact.covers(self, day: Int) -> Bool { @start <= day < @stop }
 

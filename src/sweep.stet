@@ -1,6 +1,6 @@
 // Sweeps through the start and end points of sorted records, and reports each stretch of a member's
 // history as it ends. The start points come in order, and the records in force give the end points.
-import ./entries { Field }
+import ./entries { Field, Scope }
 import ./history { Finding, Row, is_history_so_far, is_whole_history, of_field }
 import ./in_force { Candidate, InForce, Verdict, no_day }
 import ./matching { Matching }
@@ -193,13 +193,16 @@ inline fn Sweep.add_record(
   @matching.add(position, @facts, packed)
 
   candidate = Candidate { position, recorded: record.recorded(packed), stop: record.stop() }
-  field = record.field() else return @start_in_all(candidate, packed)
-
-  // On most days, all that happens is that one entry follows another. That needs no `close_day`.
-  is_whole_day =
-    @is_only_one_due(start) and next is some(later) and records.start_at(packed, later) != start
-  if not (is_whole_day and @hand_over(field, candidate, packed, origins, edit out)) {
-    @start(field, candidate, packed)
+  match record.scope() {
+    :all_fields => @start_in_all(candidate, packed)
+    :only(field) => {
+      // On most days, one entry just follows another. That needs no `close_day`.
+      is_whole_day =
+        @is_only_one_due(start) and next is some(later) and records.start_at(packed, later) != start
+      if not (is_whole_day and @hand_over(field, candidate, packed, origins, edit out)) {
+        @start(field, candidate, packed)
+      }
+    }
   }
 }
 
@@ -214,7 +217,7 @@ inline fn Sweep.skip_to(edit self, day: Int, _packed: [u8]) {
 
 inline fn Sweep.start(edit self, field: Field, candidate: Candidate, packed: [u8]) {
   spec fact = fact_at(packed, candidate.position)
-  proved require @is_sound(packed), @can_start(field, candidate, packed)
+  proved require @is_sound(packed), @can_start(:only(field), candidate, packed)
   claim @is_sound(packed) and @facts == old @facts + [fact]
 
   @facts = proof_only(@facts + [fact])
@@ -225,7 +228,7 @@ inline fn Sweep.start(edit self, field: Field, candidate: Candidate, packed: [u8
 // The same for a withdrawal of all the fields, which share its one record.
 fn Sweep.start_in_all(edit self, candidate: Candidate, packed: [u8]) {
   spec fact = fact_at(packed, candidate.position)
-  proved require @is_sound(packed), @can_start(none, candidate, packed)
+  proved require @is_sound(packed), @can_start(:all_fields, candidate, packed)
   claim @is_sound(packed) and @facts == old @facts + [fact]
 
   @facts = proof_only(@facts + [fact])
@@ -265,7 +268,7 @@ inline fn Sweep.hand_over(
   edit out: Report,
 ) -> Bool {
   spec fact = fact_at(packed, candidate.position)
-  proved require @is_sound(packed), @can_start(field, candidate, packed)
+  proved require @is_sound(packed), @can_start(:only(field), candidate, packed)
   claim @is_sound(packed) and @facts == old @facts + if result { [fact] } else { [] }
 
   if @periods.state is not :covered(_) or records.is_withdrawal(packed, candidate.position) {

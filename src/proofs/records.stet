@@ -49,14 +49,22 @@ pub spec fn fact_at(packed: [u8], position: Int) -> Fact {
 
   if not is_whole(packed, position) {
     source = Source { chunk: 0, line: 0 }
-    return Fact { member: [], field: :salary, start: 0, stop: 0, value: [], recorded: 0, source }
+    return Fact {
+      member: [],
+      scope: :all_fields,
+      start: 0,
+      stop: 0,
+      value: [],
+      recorded: 0,
+      source,
+    }
   }
 
   head = packed.load_le64(position)
   parts = parts_at(packed, position)
   Fact {
     member: packed[parts.member..parts.value],
-    field: field_in(head),
+    scope: scope_in(head),
     start: day_in(head >> start_shift),
     stop: day_in(head >> stop_shift),
     value: packed[parts.value..parts.trailer],
@@ -78,7 +86,7 @@ pub spec fn Record.is_at(self, packed: [u8], position: Int) -> Bool {
     and trailer + trailer_bytes == position + size_at(packed, position)
     and fact.member == packed[@member_at..@member_at + @member_size]
     and fact.value == packed[@member_at + @member_size..trailer]
-    and fact.field == @field()
+    and fact.scope == @scope()
     and fact.start == @start()
     and fact.stop == @stop()
     and fact.recorded == @recorded(packed)
@@ -135,7 +143,7 @@ spec fn is_bare(head: u64) -> Bool { head & 0xffff == 0 }
 
 spec fn fact_of(head: u64, member: [u8], value: [u8], recorded: Int, source: Source) -> Fact {
   (start, stop) = (day_in(head >> start_shift), day_in(head >> stop_shift))
-  Fact { member, field: field_in(head), start, stop, value, recorded, source }
+  Fact { member, scope: scope_in(head), start, stop, value, recorded, source }
 }
 
 proof fn sizes_fit_head(head: u64, member_size: u8, text_size: u8) {
@@ -146,7 +154,7 @@ proof fn sizes_fit_head(head: u64, member_size: u8, text_size: u8) {
   claim u8.wrap(sized) == text_size and u8.wrap(sized >> 8) == member_size by bits
   claim sized >> start_shift == head >> start_shift by bits
   claim sized >> stop_shift == head >> stop_shift by bits
-  claim sized >> field_shift == head >> field_shift by bits
+  claim sized >> scope_shift == head >> scope_shift by bits
 }
 
 // Whether `room` begins with a record of `size` bytes that means `fact`.
@@ -181,7 +189,7 @@ proof fn parts_give_fact(
   require long_head_bytes <= size <= room.size, size < 1 << 41, parts_at(room, 0) == parts
   require room.load_le64(0) >> start_shift == head >> start_shift
   require room.load_le64(0) >> stop_shift == head >> stop_shift
-  require room.load_le64(0) >> field_shift == head >> field_shift
+  require room.load_le64(0) >> scope_shift == head >> scope_shift
   require room[parts.member..parts.value] == member, room[parts.value..trailer] == value
   require Int.wrap(room.load_le64(trailer)) == recorded
   require room.load_le32(trailer + 8) == source.chunk, room.load_le32(trailer + 12) == source.line

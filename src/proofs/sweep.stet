@@ -91,10 +91,10 @@ spec fn Sweep.has_left(self, fields: u32, is_covered: Bool, packed: [u8]) -> Boo
     }
 }
 
-spec fn Sweep.can_start(self, field: Field?, candidate: Candidate, packed: [u8]) -> Bool {
+spec fn Sweep.can_start(self, scope: Scope, candidate: Candidate, packed: [u8]) -> Bool {
   fact = fact_at(packed, candidate.position)
   candidate.is_in(packed)
-    and fact.field == field
+    and fact.scope == scope
     and fact.start == @today
     and @today < fact.stop < no_day
 }
