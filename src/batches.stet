@@ -62,8 +62,8 @@ fn fill_rows(
   row_limit: Size,
   edit rows: Report,
 ) -> Int {
-  proved require sweep.is_sound(packed), sweep.has_right_matching()
-  claim sweep.is_sound(packed) and sweep.has_right_matching() and 0 <= result <= order.size
+  proved require sweep.is_sound(packed)
+  claim sweep.is_sound(packed) and 0 <= result <= order.size
 
   var count = 0
   while count < order.size and rows.byte_count() <= row_limit {
@@ -78,7 +78,7 @@ fn fill_rows(
 // Sweeps what the batches leave. `packed` has the records that its sweep needs, and is cut down to
 // those whenever they're under half of it. So a member of any size takes little memory.
 pub type Edges { sweep: Sweep, packed: List<u8> = [], record_count: Int = 0 }
-  claim @sweep.is_sound(@packed) and @sweep.has_right_matching()
+  claim @sweep.is_sound(@packed)
 
 pub fn Edges.new(salary_places: Places?) -> Edges {
   sweep = Sweep.new(salary_places)

@@ -58,8 +58,8 @@ pub simd fn Sweep.add_records(
   edit out: Report,
 ) {
   spec is_sorted = are_in_order(packed, order) and (old self).has_one_member(packed)
-  proved require @is_sound(packed), @has_right_matching()
-  claim @is_sound(packed) and @has_right_matching()
+  proved require @is_sound(packed)
+  claim @is_sound(packed)
   claim @salary_places() == (old self).salary_places()
 
   // Each record goes into one history, and if they're sorted, that's its own member's.
@@ -68,7 +68,7 @@ pub simd fn Sweep.add_records(
 
   var taken = 0
   while taken < order.size {
-    invariant @is_sound(packed) and @has_right_matching() and 0 <= taken <= order.size
+    invariant @is_sound(packed) and 0 <= taken <= order.size
     invariant @earlier + @facts == old @earlier + old @facts + facts_at(packed, order[..taken])
     invariant if is_sorted { @has_one_member(packed) }
 
@@ -92,8 +92,6 @@ pub spec fn Sweep.has_one_member(self, packed: [u8]) -> Bool {
     every fact in @facts { fact.member == fact_at(packed, position).member }
   }
 }
-
-pub spec fn Sweep.has_right_matching(self) -> Bool { @matching.is_right(@facts) }
 
 // A member that came round again would get a second history, so this checks their order.
 inline fn Sweep.is_new_member(self, position: Int, packed: [u8]) -> Bool {
@@ -156,8 +154,8 @@ simd fn Sweep.add_member_records(
   origins: Origins,
   edit out: Report,
 ) {
-  proved require @is_sound(packed), @has_right_matching()
-  claim @is_sound(packed) and @has_right_matching()
+  proved require @is_sound(packed)
+  claim @is_sound(packed)
   claim @facts == old @facts + facts_at(packed, order[..count])
 
   for i, position in order[..count] {
@@ -177,8 +175,8 @@ inline fn Sweep.add_record(
   origins: Origins,
   edit out: Report,
 ) {
-  proved require @is_sound(packed), @has_right_matching()
-  claim @is_sound(packed) and @has_right_matching()
+  proved require @is_sound(packed)
+  claim @is_sound(packed)
   claim @facts == old @facts + [fact_at(packed, position)]
 
   record = Record.checked_at(packed, position)
@@ -190,7 +188,6 @@ inline fn Sweep.add_record(
   while @next_due() < start { @close_day(packed, origins, edit out) }
 
   @skip_to(start, packed)
-  @matching.add(position, @facts, packed)
 
   candidate = Candidate { position, recorded: record.recorded(packed), stop: record.stop() }
   match record.scope() {
@@ -215,12 +212,21 @@ inline fn Sweep.skip_to(edit self, day: Int, _packed: [u8]) {
   proof sweep_can_skip(old self, self, _packed)
 }
 
+// Counts the record as one of the member's.
+inline fn Sweep.note(edit self, position: Int, packed: [u8]) {
+  proved require @matching.is_right(@facts), is_whole(packed, position)
+  claim @matching.is_right(@facts) and @facts == old @facts + [fact_at(packed, position)]
+
+  @matching.add(position, @facts, packed)
+  @facts = proof_only(@facts + [fact_at(packed, position)])
+}
+
 inline fn Sweep.start(edit self, field: Field, candidate: Candidate, packed: [u8]) {
   spec fact = fact_at(packed, candidate.position)
   proved require @is_sound(packed), @can_start(:only(field), candidate, packed)
   claim @is_sound(packed) and @facts == old @facts + [fact]
 
-  @facts = proof_only(@facts + [fact])
+  @note(candidate.position, packed)
   @tracks[Int(field)].start(@today, candidate, packed)
   proof start_keeps_past(old self, self, fact, packed)
 }
@@ -231,7 +237,7 @@ fn Sweep.start_in_all(edit self, candidate: Candidate, packed: [u8]) {
   proved require @is_sound(packed), @can_start(:all_fields, candidate, packed)
   claim @is_sound(packed) and @facts == old @facts + [fact]
 
-  @facts = proof_only(@facts + [fact])
+  @note(candidate.position, packed)
   for edit track in @tracks { track.start(@today, candidate, packed) }
   proof start_keeps_past(old self, self, fact, packed)
 }
@@ -279,7 +285,7 @@ inline fn Sweep.hand_over(
   edit track = @tracks[Int(field)]
   if not track.held.hand_over(@today, candidate, packed) { return false }
   track.due = candidate.stop
-  @facts = proof_only(@facts + [fact])
+  @note(candidate.position, packed)
   proof start_keeps_past(old self, self, fact, packed)
   if @judge(field, :settled(candidate.position), packed, origins, edit out) {
     @begin_period(true, packed, edit out)
@@ -294,7 +300,7 @@ inline fn Sweep.is_only_one_due(self, day: Int) -> Bool {
 
 // Reports the rest of the current member, whose records must all have been added.
 pub simd fn Sweep.finish_member(edit self, packed: [u8], origins: Origins, edit out: Report) {
-  proved require @is_sound(packed), @has_right_matching()
+  proved require @is_sound(packed)
   claim @is_sound(packed) and @holds_nothing() and @facts == old @facts
   claim @has_reported_all() and @salary_places() == (old self).salary_places()
 

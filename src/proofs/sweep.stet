@@ -114,6 +114,7 @@ spec fn Sweep.has_right_past(self, packed: [u8]) -> Bool {
   @today < no_day
     and (if @member is some(position) { is_whole(packed, position) })
     and (every fact in @facts { fact.start <= @today and fact.start < fact.stop })
+    and @matching.is_right(@facts)
     and @tracks[0].is_sound(:salary, @facts, @today, packed)
     and @tracks[1].is_sound(:hours, @facts, @today, packed)
     and @tracks[2].is_sound(:membership, @facts, @today, packed)
@@ -225,8 +226,9 @@ spec fn Track.has_started(self, was: Track, field: Field, fact: Fact, packed: [u
 }
 
 spec fn Sweep.has_started(self, before: Sweep, fact: Fact, packed: [u8]) -> Bool {
-  identical(self, Sweep { ..before, tracks: @tracks, facts: @facts })
+  identical(self, Sweep { ..before, tracks: @tracks, matching: @matching, facts: @facts })
     and @facts == before.facts + [fact]
+    and @matching.is_right(@facts)
     and @tracks[0].has_started(before.tracks[0], :salary, fact, packed)
     and @tracks[1].has_started(before.tracks[1], :hours, fact, packed)
     and @tracks[2].has_started(before.tracks[2], :membership, fact, packed)
@@ -326,6 +328,7 @@ proof fn fresh_track_is_sound(track: Track, field: Field, today: Int, packed: [u
 // Whether the sweep is ready for a member's first record.
 pub spec fn Sweep.is_fresh(self) -> Bool {
   @facts == []
+    and @matching is :no_records
     and @rounds_only_salaries()
     and @period_rows == []
     and @periods.state is :outside
