@@ -14,10 +14,8 @@ part proofs/compact, proofs/sweep
 
 // One field of the current member. Outside a period, its verdict is none unless it's withdrawn.
 // `due` is the day of its next point that hasn't been judged. `cell` keeps its position for as long
-// as the value is the same once it's rounded to any `places`, so that periods which show the same
-// are equal.
+// as the value is the same after any rounding, so that periods which show the same are equal.
 type Track {
-  places: Places? = none,
   held: InForce = InForce.new(),
   due: Int = no_day,
   verdicts: Timeline<Verdict?> = Timeline.new(0, none),
@@ -30,6 +28,7 @@ type Track {
 // latest point. For proofs, `facts` is all of the member's records so far, and `earlier` those of
 // the members before it.
 pub type Sweep {
+  pub readonly salary_places: Places?,
   pub readonly member: Int? = none,
   today: Int = 0,
   tracks: [Track; 3] = [Track {}, Track {}, Track {}],
@@ -41,12 +40,15 @@ pub type Sweep {
 }
 
 pub fn Sweep.new(salary_places: Places?) -> Sweep {
-  claim result.is_fresh() and result.salary_places() == salary_places
+  claim result.is_fresh() and result.salary_places == salary_places
 
-  Sweep { tracks: [Track { places: salary_places }, Track {}, Track {}] }
+  Sweep { salary_places }
 }
 
-pub inline fn Sweep.salary_places(self) -> Places? { @tracks[0].places }
+// Only salaries are rounded.
+inline fn Sweep.places_of(self, field: Field) -> Places? {
+  if field is :salary { @salary_places } else { none }
+}
 
 // Takes the next records, by their sorted positions. A member's records, or a day's, may span
 // several calls.
@@ -60,7 +62,7 @@ pub simd fn Sweep.add_records(
   spec is_sorted = are_in_order(packed, order) and (old self).has_one_member(packed)
   proved require @is_sound(packed)
   claim @is_sound(packed)
-  claim @salary_places() == (old self).salary_places()
+  claim @salary_places == old @salary_places
 
   // Each record goes into one history, and if they're sorted, that's its own member's.
   claim @earlier + @facts == old @earlier + old @facts + facts_at(packed, order)
@@ -259,7 +261,7 @@ inline fn Track.start(edit self, today: Int, candidate: Candidate, packed: [u8])
   }
 
   proof if today < @due {
-    rules.ruling_gives_content(@ruling(packed), @held.started, today, @places)
+    rules.ruling_gives_content(@ruling(packed), @held.started, today, none)
   }
 }
 
@@ -302,7 +304,7 @@ inline fn Sweep.is_only_one_due(self, day: Int) -> Bool {
 pub simd fn Sweep.finish_member(edit self, packed: [u8], origins: Origins, edit out: Report) {
   proved require @is_sound(packed)
   claim @is_sound(packed) and @holds_nothing() and @facts == old @facts
-  claim @has_reported_all() and @salary_places() == (old self).salary_places()
+  claim @has_reported_all() and @salary_places == old @salary_places
 
   // A member with withdrawals and no entry is flagged once, and no other is.
   claim Report.add_unmatched.calls.size
@@ -326,7 +328,7 @@ pub spec fn Sweep.has_reported_all(self) -> Bool {
   is_whole_history(@period_rows, :outside, @facts)
     and history.are_periods(@period_rows)
     and history.are_joined(@period_rows)
-    and history.are_rounded_to(@period_rows, @salary_places())
+    and history.are_rounded_to(@period_rows, @salary_places)
     and history.are_about(@tracks[0].rows, :salary)
     and history.are_about(@tracks[1].rows, :hours)
     and history.are_about(@tracks[2].rows, :membership)
@@ -385,22 +387,23 @@ inline fn Sweep.move_due_fields(edit self, packed: [u8]) -> u32 {
       and if has_bit(result, i) or @tracks[i].due == no_day { @tracks[i].is_ready(@today, packed) }
   }
 
-  salary = @tracks[0].move_to(@today, :salary, @facts, packed)
-  hours = @tracks[1].move_to(@today, :hours, @facts, packed)
-  membership = @tracks[2].move_to(@today, :membership, @facts, packed)
+  salary = @tracks[0].move_to(@today, :salary, @salary_places, @facts, packed)
+  hours = @tracks[1].move_to(@today, :hours, none, @facts, packed)
+  membership = @tracks[2].move_to(@today, :membership, none, @facts, packed)
   bits_of(salary, hours, membership)
 }
 
-// Returns whether the track was due. The field and the member's facts are only for the proof.
+// Returns whether the track was due. The field, its rounding and the facts are only for the proof.
 inline fn Track.move_to(
   edit self,
   today: Int,
   _field: Field,
+  _places: Places?,
   _all: ProofOnly<List<Fact>>,
   packed: [u8],
 ) -> Bool {
-  proved require @is_sound(_field, _all, today, packed), today < no_day
-  claim @is_sound(_field, _all, today, packed) and today < @due
+  proved require @is_sound(_field, _places, _all, today, packed), today < no_day
+  claim @is_sound(_field, _places, _all, today, packed) and today < @due
   claim result or identical(self, old self)
   claim if result or @due == no_day { @is_ready(today, packed) }
 
@@ -454,7 +457,7 @@ inline fn Sweep.judge_fields(
 ) -> Bool {
   proved require @has_right_past(packed), @has_left(fields, is_covered, packed)
   claim @has_right_past(packed) and @are_fields_judged(is_covered, packed) and @today < @next_due()
-  claim every i in 0..3 { @tracks[i].is_told_from(old @tracks[i].cell, packed) }
+  claim every i in 0..3 { @is_told_from(Field.all[i], old @tracks[i].cell, packed) }
   claim result == any i in 0..3 { @tracks[i].cell != old @tracks[i].cell }
 
   var left = fields, has_new_cell = false
@@ -502,15 +505,15 @@ inline fn Sweep.judge(
   claim @tracks[Int(field)].is_up_to_date(@today, packed)
   claim @tracks[Int(field)].verdicts.state == verdict
   claim @tracks[Int(field)].due == was.due and result == (@tracks[Int(field)].cell != was.cell)
-  claim @tracks[Int(field)].is_told_from(was.cell, packed)
+  claim @is_told_from(field, was.cell, packed)
 
   proof field_is_sound(self, field, packed)
-  member = @current_member()
+  (member, places) = (@current_member(), @places_of(field))
   edit track = @tracks[Int(field)]
   ended = track.verdicts.advance(@today, verdict) else return false
   out.add_verdict(member, field, ended, packed, origins, edit track.rows)
-  is_new_cell = track.show(verdict else :missing, packed)
-  prove track.is_sound(field, @facts, @today, packed)
+  is_new_cell = track.show(verdict else :missing, places, packed)
+  prove track.is_sound(field, places, @facts, @today, packed)
   is_new_cell
 }
 
@@ -518,28 +521,29 @@ simd fn Sweep.begin_period(edit self, is_covered: Bool, packed: [u8], edit out: 
   proved require @has_right_past(packed), @are_fields_judged(is_covered, packed)
   proved require is_covered or @is_covered()
   proved require if @periods.state is :covered(cells) {
-    every i in 0..3 { @tracks[i].is_told_from(cells[i], packed) }
+    every i in 0..3 { @is_told_from(Field.all[i], cells[i], packed) }
   }
 
   claim @is_sound(packed)
 
   period: Period = if is_covered { :covered(@cells()) } else { :gap }
   if @periods.advance(@today, period) is some(ended) {
-    out.add_period(@current_member(), ended, @salary_places(), packed, edit @period_rows)
+    out.add_period(@current_member(), ended, @salary_places, packed, edit @period_rows)
   }
 }
 
 inline fn Sweep.cells(self) -> [Cell; 3] { [@tracks[0].cell, @tracks[1].cell, @tracks[2].cell] }
 
 // Makes the cell show the verdict, and returns whether that's a change.
-inline fn Track.show(edit self, verdict: Verdict, packed: [u8]) -> Bool {
+inline fn Track.show(edit self, verdict: Verdict, places: Places?, packed: [u8]) -> Bool {
   proved require @cell.is_in(packed), verdict.is_in(packed)
-  claim @cell.is_in(packed) and @content(packed) == verdict.meaning(packed).content(@places)
-  claim result == (@cell != old @cell) and @is_told_from(old @cell, packed)
+  claim @cell.is_in(packed)
+    and @cell.meaning(packed, places) == verdict.meaning(packed).content(places)
+  claim result == (@cell != old @cell) and @is_told_from(old @cell, places, packed)
 
   cell: Cell = match verdict {
     :settled(winner) => {
-      if @cell is :value(shown) and @shows_alike(shown, winner, packed) { return false }
+      if @cell is :value(shown) and show_alike(shown, winner, places, packed) { return false }
       if records.is_withdrawal(packed, winner) { :blank } else { :value(winner) }
     }
     :missing => :blank
@@ -549,10 +553,10 @@ inline fn Track.show(edit self, verdict: Verdict, packed: [u8]) -> Bool {
   replace(edit @cell, cell) != cell
 }
 
-inline fn Track.shows_alike(self, shown: Int, winner: Int, packed: [u8]) -> Bool {
+inline fn show_alike(shown: Int, winner: Int, places: Places?, packed: [u8]) -> Bool {
   if records.have_same_value(packed, shown, winner) { return true }
-  places = @places else return false
-  not records.is_withdrawal(packed, winner) and round_alike(shown, winner, places, packed)
+  count = places else return false
+  not records.is_withdrawal(packed, winner) and round_alike(shown, winner, count, packed)
 }
 
 fn round_alike(position: Int, other_position: Int, places: Places, packed: [u8]) -> Bool {

@@ -4,9 +4,9 @@ part of sweep
 spec fn Track.is_like(self, other: [u8], was: Track, packed: [u8]) -> Bool {
   opaque
 
-  claim if result { @places == was.places }
   claim if result {
-    @content(other) == was.content(packed) and @ruling(other) == was.ruling(packed)
+    @cell.meaning(other, none) == was.cell.meaning(packed, none)
+      and @ruling(other) == was.ruling(packed)
   }
 
   @held.is_sound(other)
@@ -14,7 +14,6 @@ spec fn Track.is_like(self, other: [u8], was: Track, packed: [u8]) -> Bool {
     and @held.today == was.held.today
     and @held.leader?.stop == was.held.leader?.stop
     and @held.is_empty() == was.held.is_empty()
-    and @places == was.places
     and @due == was.due
     and @rows == was.rows
     and @verdicts.since == was.verdicts.since
@@ -22,7 +21,7 @@ spec fn Track.is_like(self, other: [u8], was: Track, packed: [u8]) -> Bool {
     and (@verdicts.state else :missing).is_in(other)
     and @ruling(other) == was.ruling(packed)
     and @cell.is_in(other)
-    and @content(other) == was.content(packed)
+    and @cell.meaning(other, none) == was.cell.meaning(packed, none)
 }
 
 // The same for a whole sweep.
@@ -50,9 +49,10 @@ proof fn like_track_is_sound(
   field: Field,
   sweep: Sweep,
 ) {
-  require track.is_like(other, was, packed), was.is_sound(field, sweep.facts, sweep.today, packed)
+  require track.is_like(other, was, packed),
+    was.is_sound(field, sweep.places_of(field), sweep.facts, sweep.today, packed)
   require was.is_judged(sweep.is_covered(), sweep.today, packed)
-  claim track.is_sound(field, sweep.facts, sweep.today, other)
+  claim track.is_sound(field, sweep.places_of(field), sweep.facts, sweep.today, other)
   claim track.is_judged(sweep.is_covered(), sweep.today, other)
 }
 

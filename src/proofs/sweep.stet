@@ -4,8 +4,6 @@ spec fn Track.ruling(self, packed: [u8]) -> Ruling {
   (@verdicts.state else :missing).meaning(packed)
 }
 
-spec fn Track.content(self, packed: [u8]) -> Content { @cell.meaning(packed, @places) }
-
 spec fn Track.open_row(self, field: Field, today: Int, packed: [u8]) -> Row {
   Row {
     start: @verdicts.since,
@@ -15,23 +13,28 @@ spec fn Track.open_row(self, field: Field, today: Int, packed: [u8]) -> Row {
 }
 
 // Whether the track has the field's facts out of `all`, and its rows are right up to `today`.
-spec fn Track.is_sound(self, field: Field, all: [Fact], today: Int, packed: [u8]) -> Bool {
+spec fn Track.is_sound(
+  self,
+  field: Field,
+  places: Places?,
+  all: [Fact],
+  today: Int,
+  packed: [u8],
+) -> Bool {
   opaque
 
   claim if result { today <= @due <= no_day and (@due == no_day or all.size > 0) }
-  claim if result { field is :salary or @places is none }
   claim if result {
-    @cell.is_in(packed) and @content(packed) == @ruling(packed).content(@places)
+    @cell.is_in(packed) and @cell.meaning(packed, places) == @ruling(packed).content(places)
   }
 
   @held.is_sound(packed)
-    and (field is :salary or @places is none)
     and @held.started == of_field(all, field)
     and @held.today <= today <= @due <= no_day
     and (if @due == no_day { @held.is_empty() } else { all.size > 0 })
     and (@verdicts.state else :missing).is_in(packed)
     and @cell.is_in(packed)
-    and @content(packed) == @ruling(packed).content(@places)
+    and @cell.meaning(packed, places) == @ruling(packed).content(places)
     and is_history_so_far(@rows, @open_row(field, today, packed), all)
     and history.are_about(@rows, field)
 }
@@ -105,7 +108,7 @@ spec fn Sweep.open_period(self, packed: [u8]) -> Row {
   Row {
     start: @periods.since,
     stop: @today,
-    finding: @periods.state.meaning(packed, @salary_places()),
+    finding: @periods.state.meaning(packed, @salary_places),
   }
 }
 
@@ -115,11 +118,11 @@ spec fn Sweep.has_right_past(self, packed: [u8]) -> Bool {
     and (if @member is some(position) { is_whole(packed, position) })
     and (every fact in @facts { fact.start <= @today and fact.start < fact.stop })
     and @matching.is_right(@facts)
-    and @tracks[0].is_sound(:salary, @facts, @today, packed)
-    and @tracks[1].is_sound(:hours, @facts, @today, packed)
-    and @tracks[2].is_sound(:membership, @facts, @today, packed)
+    and @tracks[0].is_sound(:salary, @salary_places, @facts, @today, packed)
+    and @tracks[1].is_sound(:hours, none, @facts, @today, packed)
+    and @tracks[2].is_sound(:membership, none, @facts, @today, packed)
     and is_history_so_far(@period_rows, @open_period(packed), @facts)
-    and are_joined_periods(@period_rows, @open_period(packed).finding, @salary_places())
+    and are_joined_periods(@period_rows, @open_period(packed).finding, @salary_places)
 }
 
 spec fn are_joined_periods(rows: [Row], next: Finding, salary_places: Places?) -> Bool {
@@ -156,8 +159,12 @@ pub spec fn Sweep.is_sound(self, packed: [u8]) -> Bool {
 }
 
 // Whether comparing its cell with the other tells if they show the same.
-spec fn Track.is_told_from(self, other: Cell, packed: [u8]) -> Bool {
-  @cell == other or @content(packed) != other.meaning(packed, @places)
+spec fn Track.is_told_from(self, other: Cell, places: Places?, packed: [u8]) -> Bool {
+  @cell == other or @cell.meaning(packed, places) != other.meaning(packed, places)
+}
+
+spec fn Sweep.is_told_from(self, field: Field, other: Cell, packed: [u8]) -> Bool {
+  @tracks[Int(field)].is_told_from(other, @places_of(field), packed)
 }
 
 // Nothing changes before the next day that's due, so all four open rows are right until then.
@@ -173,23 +180,24 @@ proof fn open_rows_are_right(sweep: Sweep, day: Int, packed: [u8]) {
 
 proof fn track_is_right(track: Track, field: Field, sweep: Sweep, day: Int, packed: [u8]) {
   spec own = of_field(sweep.facts, field)
+  spec places = sweep.places_of(field)
 
-  require track.is_sound(field, sweep.facts, sweep.today, packed)
+  require track.is_sound(field, places, sweep.facts, sweep.today, packed)
   require track.is_judged(sweep.is_covered(), sweep.today, packed), sweep.today <= day < track.due
 
   claim track.ruling(packed).is_right(own, day)
-    and track.content(packed).is_right(own, day, track.places)
+    and track.cell.meaning(packed, places).is_right(own, day, places)
   claim (track.ruling(packed) is :missing) == not rules.is_any_in_force(own, day)
   claim (track.cell is :blank) == not rules.is_any_standing(own, day)
 
-  rules.ruling_gives_content(track.ruling(packed), own, day, track.places)
+  rules.ruling_gives_content(track.ruling(packed), own, day, places)
 }
 
 proof fn track_can_skip(track: Track, field: Field, sweep: Sweep, until: Int, packed: [u8]) {
   require sweep.is_sound(packed), sweep.today <= until <= sweep.next_due() <= track.due
-  require track.is_sound(field, sweep.facts, sweep.today, packed)
+  require track.is_sound(field, sweep.places_of(field), sweep.facts, sweep.today, packed)
   require track.is_judged(sweep.is_covered(), sweep.today, packed)
-  claim track.is_sound(field, sweep.facts, until, packed)
+  claim track.is_sound(field, sweep.places_of(field), sweep.facts, until, packed)
   claim track.is_judged(sweep.is_covered(), until, packed)
 
   open = track.open_row(field, sweep.today, packed)
@@ -246,12 +254,14 @@ proof fn track_keeps_past(
   was: Track,
   track: Track,
   field: Field,
+  places: Places?,
   all: [Fact],
   fact: Fact,
   packed: [u8],
 ) {
-  require was.is_sound(field, all, fact.start, packed), track.has_started(was, field, fact, packed)
-  claim track.is_sound(field, all + [fact], fact.start, packed)
+  require was.is_sound(field, places, all, fact.start, packed),
+    track.has_started(was, field, fact, packed)
+  claim track.is_sound(field, places, all + [fact], fact.start, packed)
 
   history.fact_starts(was.rows, was.open_row(field, fact.start, packed), all, fact)
 }
@@ -262,9 +272,17 @@ proof fn start_keeps_past(before: Sweep, after: Sweep, fact: Fact, packed: [u8])
 
   // Each field's rows stay right, whether the record is for that field or not.
   all = before.facts
-  track_keeps_past(before.tracks[0], after.tracks[0], :salary, all, fact, packed)
-  track_keeps_past(before.tracks[1], after.tracks[1], :hours, all, fact, packed)
-  track_keeps_past(before.tracks[2], after.tracks[2], :membership, all, fact, packed)
+  track_keeps_past(
+    before.tracks[0],
+    after.tracks[0],
+    :salary,
+    before.salary_places,
+    all,
+    fact,
+    packed,
+  )
+  track_keeps_past(before.tracks[1], after.tracks[1], :hours, none, all, fact, packed)
+  track_keeps_past(before.tracks[2], after.tracks[2], :membership, none, all, fact, packed)
   history.fact_starts(before.period_rows, before.open_period(packed), all, fact)
 }
 
@@ -274,18 +292,25 @@ proof fn field_is_sound(sweep: Sweep, field: Field, packed: [u8]) {
 
   require sweep.has_right_past(packed)
 
-  claim track.is_sound(field, sweep.facts, sweep.today, packed)
+  claim track.is_sound(field, sweep.places_of(field), sweep.facts, sweep.today, packed)
   claim track.held.is_sound(packed) and track.held.today <= sweep.today
   claim track.due < no_day or track.held.is_empty()
 }
 
-proof fn track_ends(track: Track, field: Field, all: [Fact], today: Int, packed: [u8]) {
-  require track.is_sound(field, all, today, packed), track.due == no_day, today < no_day
+proof fn track_ends(
+  track: Track,
+  field: Field,
+  places: Places?,
+  all: [Fact],
+  today: Int,
+  packed: [u8],
+) {
+  require track.is_sound(field, places, all, today, packed), track.due == no_day, today < no_day
   claim track.held.is_empty() and every fact in all { not fact.is_for(field) or fact.stop <= today }
   claim is_history_so_far(track.rows, track.open_row(field, today, packed), all)
   claim history.are_about(track.rows, field)
 
-  unfold track.is_sound(field, all, today, packed)
+  unfold track.is_sound(field, places, all, today, packed)
 }
 
 proof fn sweep_ends(sweep: Sweep, packed: [u8]) {
@@ -293,18 +318,14 @@ proof fn sweep_ends(sweep: Sweep, packed: [u8]) {
   claim sweep.has_reported_all() and sweep.holds_nothing()
 
   (all, today, tracks) = (sweep.facts, sweep.today, sweep.tracks)
-  track_ends(tracks[0], :salary, all, today, packed)
-  track_ends(tracks[1], :hours, all, today, packed)
-  track_ends(tracks[2], :membership, all, today, packed)
+  track_ends(tracks[0], :salary, sweep.salary_places, all, today, packed)
+  track_ends(tracks[1], :hours, none, all, today, packed)
+  track_ends(tracks[2], :membership, none, all, today, packed)
   history.history_ends(sweep.period_rows, sweep.open_period(packed), :outside, all)
 }
 
-spec fn Sweep.rounds_only_salaries(self) -> Bool {
-  @tracks[1].places is none and @tracks[2].places is none
-}
-
 spec fn Sweep.holds_nothing(self) -> Bool {
-  @rounds_only_salaries() and every i in 0..3 {
+  every i in 0..3 {
     @tracks[i].held.is_empty() and @tracks[i].due == no_day and @tracks[i].cell is :blank
   }
 }
@@ -320,16 +341,21 @@ spec fn Track.is_fresh(self, today: Int) -> Bool {
     and @rows == []
 }
 
-proof fn fresh_track_is_sound(track: Track, field: Field, today: Int, packed: [u8]) {
-  require track.is_fresh(today), today < no_day, field is :salary or track.places is none
-  claim track.is_sound(field, [], today, packed) and track.is_judged(false, today, packed)
+proof fn fresh_track_is_sound(
+  track: Track,
+  field: Field,
+  places: Places?,
+  today: Int,
+  packed: [u8],
+) {
+  require track.is_fresh(today), today < no_day
+  claim track.is_sound(field, places, [], today, packed) and track.is_judged(false, today, packed)
 }
 
 // Whether the sweep is ready for a member's first record.
 pub spec fn Sweep.is_fresh(self) -> Bool {
   @facts == []
     and @matching is :no_records
-    and @rounds_only_salaries()
     and @period_rows == []
     and @periods.state is :outside
     and @periods.since <= @today < no_day
@@ -340,5 +366,5 @@ pub proof fn fresh_is_sound(sweep: Sweep, packed: [u8]) {
   require sweep.is_fresh(), if sweep.member is some(position) { is_whole(packed, position) }
   claim sweep.is_sound(packed)
 
-  fresh_track_is_sound(sweep.tracks[2], :membership, sweep.today, packed)
+  fresh_track_is_sound(sweep.tracks[2], :membership, none, sweep.today, packed)
 }
