@@ -4,7 +4,7 @@
 // `row_limit` bytes of them before they're written.
 import ./records { Record }
 import ./report { Origins, Report }
-import ./rounding { Places }
+import ./rounding { Precision }
 import ./sweep { Sweep, appending_keeps_it_sound, count_member, fresh_is_sound }
 
 // How many records are swept between two looks at the size of the rows.
@@ -21,13 +21,13 @@ pub fn SweptBatch.of(
   packed: [u8],
   order: [Int],
   origins: Origins,
-  salary_places: Places?,
+  salary_precision: Precision?,
   row_limit: Size,
 ) -> SweptBatch {
   start = count_member(packed, order)
   SweptBatch {
     first_member: records.gather(packed, order[..start]),
-    later_members: Swept.of(packed, order[start..], origins, salary_places, row_limit),
+    later_members: Swept.of(packed, order[start..], origins, salary_precision, row_limit),
     record_count: order.size,
   }
 }
@@ -36,12 +36,12 @@ fn Swept.of(
   packed: [u8],
   order: [Int],
   origins: Origins,
-  salary_places: Places?,
+  salary_precision: Precision?,
   row_limit: Size,
 ) -> Swept? {
   if order.is_empty() { return none }
 
-  var sweep = Sweep.new(salary_places)
+  var sweep = Sweep.new(salary_precision)
   var rows = Report.for_records(order.size, packed.size, origins, row_limit)
   count = fill_rows(edit sweep, packed, order, origins, row_limit, edit rows)
   kept = sweep.compact(packed)
@@ -80,8 +80,8 @@ fn fill_rows(
 pub type Edges { sweep: Sweep, packed: List<u8> = [], record_count: Int = 0 }
   claim @sweep.is_sound(@packed)
 
-pub fn Edges.new(salary_places: Places?) -> Edges {
-  sweep = Sweep.new(salary_places)
+pub fn Edges.new(salary_precision: Precision?) -> Edges {
+  sweep = Sweep.new(salary_precision)
   Edges { sweep }
 }
 

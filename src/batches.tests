@@ -51,12 +51,12 @@ test "wherever a batch's sweep stops, the rest goes on from there" (
   origins = Origins.new(["f"], [Place { file: 0, line: 1 }])
   packed = crowded_records(member_count, seed)
   order = record_sort.order(packed)
-  places: Places? = if is_rounded { 0 } else { none }
-  var sweep = Sweep.new(places), expected = Report {}
+  precision: Precision? = if is_rounded { 0 } else { none }
+  var sweep = Sweep.new(precision), expected = Report {}
   sweep.add_records(packed, order, origins, edit expected)
   sweep.finish_member(packed, origins, edit expected)
 
-  var swept = Swept.of(packed, order, origins, places, row_limit) else panic("there are records")
+  var swept = Swept.of(packed, order, origins, precision, row_limit) else panic("there are records")
   var reports: List<Report> = [swept.rows]
   swept.edges.add(swept.rest, origins, row_limit, rows => reports.push(rows))
   reports.push(swept.edges.finish_member(origins))

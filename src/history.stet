@@ -4,7 +4,7 @@
 // Each `proof fn` here is a promise to the user, and has to stay even if nothing calls it.
 // The lemmas that are only steps of a proof are in proofs/history.stet.
 import ./entries { Field }
-import ./rounding { Places }
+import ./rounding { Precision }
 import ./rules { Content, Fact, Ruling, is_any_in_force, is_any_standing }
 
 part proofs/history
@@ -14,7 +14,7 @@ part proofs/history
 pub spec type Finding =
   | outside
   | gap
-  | period(salary: Content, hours: Content, membership: Content, salary_places: Places?)
+  | period(salary: Content, hours: Content, membership: Content, salary_precision: Precision?)
   | uncovered(Field)
   | field(Field, Ruling)
 
@@ -32,8 +32,8 @@ pub spec fn Finding.is_right(self, all: [Fact], day: Int) -> Bool {
 
   match self {
     :outside | :gap => not is_covered(all, day)
-    :period(salary, hours, membership, places) => is_covered(all, day)
-      and salary.is_right(of_field(all, :salary), day, places)
+    :period(salary, hours, membership, precision) => is_covered(all, day)
+      and salary.is_right(of_field(all, :salary), day, precision)
       and hours.is_right(of_field(all, :hours), day, none)
       and membership.is_right(of_field(all, :membership), day, none)
     :uncovered(field) => not is_covered(all, day) and not is_any_in_force(of_field(all, field), day)
@@ -88,13 +88,13 @@ pub spec fn are_periods(rows: [Row]) -> Bool {
   are_periods_so_far(rows) and (rows.size == 0 or rows[rows.size - 1].is_period())
 }
 
-pub spec fn Finding.is_rounded_to(self, places: Places?) -> Bool {
-  if self is :period(_, _, _, own) { own == places }
+pub spec fn Finding.is_rounded_to(self, precision: Precision?) -> Bool {
+  if self is :period(_, _, _, own) { own == precision }
 }
 
-// Whether every period has its salary rounded to these places, or for none, as it was entered.
-pub spec fn are_rounded_to(rows: [Row], places: Places?) -> Bool {
-  every row in rows { row.finding.is_rounded_to(places) }
+// Whether every period has its salary rounded to this precision, or for none, as it was entered.
+pub spec fn are_rounded_to(rows: [Row], precision: Precision?) -> Bool {
+  every row in rows { row.finding.is_rounded_to(precision) }
 }
 
 // Whether each row gives this field's ruling, or is for days on which it needs none.

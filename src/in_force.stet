@@ -11,8 +11,8 @@ part proofs/in_force
 // Later than any day.
 pub const no_day = open_end + 1
 
-// In a heap, `value_head` is the value's first eight bytes, which settle most ties.
-pub data Candidate { position: Int, recorded: Int, stop: Int, value_head: u64 = 0 }
+// In a heap, `value_prefix` is the value's first eight bytes, which settle most ties.
+pub data Candidate { position: Int, recorded: Int, stop: Int, value_prefix: u64 = 0 }
 
 // These hold positions. A dispute's are those of its lowest value and its highest. A field is
 // withdrawn if it's settled by a withdrawal.
@@ -189,13 +189,13 @@ fn InForce.set_aside(edit self, candidate: Candidate, packed: [u8]) {
   claim takes_in(old @highest.items(), @highest.items(), fact, :highest, packed)
 
   value = Record.at(packed, candidate.position).value(packed)
-  rival = Candidate { ..candidate, value_head: head_of(value) }
+  rival = Candidate { ..candidate, value_prefix: packed_prefix(value) }
   offer(edit @lowest, rival, :lowest, packed)
   offer(edit @highest, rival, :highest, packed)
 }
 
-inline fn head_of(value: [u8]) -> u64 {
-  claim is_head_of(result, value)
+inline fn packed_prefix(value: [u8]) -> u64 {
+  claim is_packed_prefix(result, value)
 
   value.load_le64_padded().swap_bytes()
 }
@@ -413,12 +413,15 @@ inline fn comes_first(a: Candidate, b: Candidate, tie: Tie, packed: [u8]) -> Boo
 
   proof if a.is_rival_in(packed) and b.is_rival_in(packed) {
     (value, other) = (fact_at(packed, a.position).value, fact_at(packed, b.position).value)
-    heads_sort_as_values(a.value_head, value, b.value_head, other)
-    heads_sort_as_values(b.value_head, other, a.value_head, value)
+    prefixes_sort_as_values(a.value_prefix, value, b.value_prefix, other)
+    prefixes_sort_as_values(b.value_prefix, other, a.value_prefix, value)
   }
 
   if a.recorded != b.recorded { return a.recorded > b.recorded }
-  if a.value_head != b.value_head { return (a.value_head < b.value_head) == (tie is :lowest) }
+  if a.value_prefix != b.value_prefix {
+    return (a.value_prefix < b.value_prefix) == (tie is :lowest)
+  }
+
   wins_tie(a.position, b.position, tie, packed)
 }
 

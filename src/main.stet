@@ -12,7 +12,7 @@ import ./entries { BadLine }
 import ./feeds { Feed }
 import ./output
 import ./report { Counts, Origins }
-import ./rounding { Places }
+import ./rounding { Precision }
 import ./stages
 
 // Merging and writing take one core each, so more cores than this would only divide the memory.
@@ -30,7 +30,8 @@ data Options {
   out: cli.File,  // the folder for periods.csv, sources.csv and issues.csv
   temp: cli.File?,  // the folder to sort in (default: the --out folder)
   memory: Memory = Memory { bytes: 1 << 30 },  // about how much memory to use, such as 256M
-  round_salary: Places?,  // round the salaries in periods.csv to N decimal places (0 to 9), half up
+  // round the salaries in periods.csv to N decimal places (0 to 9), half up
+  round_salary: Precision?,
 }
 
 data Memory { bytes: Size }

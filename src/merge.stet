@@ -96,13 +96,14 @@ fn Merge.read_block(self, cursor: Size, offset: Size, size: Size, edit batch: Ba
 // Whether the blocks divide up the positions, and each is in order, as a run is.
 spec fn Batch.has_sorted_blocks(self, blocks: [Block]) -> Bool {
   (every i, block in blocks {
-    block.start == end_of(blocks, i)
+    block.start == positions_before(blocks, i)
       and block.start < block.end <= @positions.size
       and are_in_order(@packed, @positions[block.start..block.end])
-  }) and end_of(blocks, blocks.size) == @positions.size
+  }) and positions_before(blocks, blocks.size) == @positions.size
 }
 
-spec fn end_of(blocks: [Block], count: Int) -> Int { blocks.get(count - 1)?.end else 0 }
+// How many of the batch's positions come before those of block `i`.
+spec fn positions_before(blocks: [Block], i: Int) -> Int { blocks.get(i - 1)?.end else 0 }
 
 // Whether no run has a record on disk that could come before this one.
 spec fn Batch.is_ready(self, position: Int, blocks: [Block]) -> Bool {
@@ -124,7 +125,7 @@ simd fn Batch.keep_ready(edit self, blocks: [Block]) -> List<Size> {
   limit = @lowest_last(blocks)
   var sizes = List<Size>(), kept = 0
   for i, block in blocks {
-    spec done = end_of(blocks, i)
+    spec done = positions_before(blocks, i)
 
     invariant if is_valid {
       0 <= kept <= done <= @positions.size

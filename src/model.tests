@@ -23,13 +23,13 @@ pub table Value | written: Str            | number: Str {
 }
 
 // No value has more than two places.
-pub type Places = Int where 0 <= it <= 2
+pub type Precision = Int where 0 <= it <= 2
 
 // Takes the nearer of the two candidates, or the higher if they're as near.
-fn rounded(number: Str, places: Places) -> Text {
+fn rounded(number: Str, precision: Precision) -> Text {
   (whole, fraction) = number.cut('.')
   cents = "{whole}{(fraction else "").pad_end(2, '0')}".to_int() else panic("that's a number")
-  unit = [100, 10, 1][places]
+  unit = [100, 10, 1][precision]
   below = cents - cents % unit
   nearest = if cents - below < below + unit - cents { below } else { below + unit }
   "{nearest / 100}.{(nearest % 100).zero_pad(2)}".trim_suffix("0").trim_suffix(".0")
@@ -96,7 +96,7 @@ fn latest_on(day: Int, kind: Kind, entries: [Placed]) -> List<Placed> {
 // What the three files say about one day. An empty text means that there's no row.
 data Facts { period: Text, sources: List<Text>, issues: List<Text> }
 
-fn facts_on(day: Int, entries: [Placed], salary_places: Places?) -> Facts {
+fn facts_on(day: Int, entries: [Placed], salary_precision: Precision?) -> Facts {
   latests = Kind.all.map(kind => latest_on(day, kind, entries))
   is_covered = latests.any(latest => latest.any(it => it.is_entry()))
   var facts = Facts { period: "", sources: ["", "", ""], issues: ["", "", ""] }
@@ -106,8 +106,8 @@ fn facts_on(day: Int, entries: [Placed], salary_places: Places?) -> Facts {
     if latest.is_empty() {
       if is_covered { facts.issues[i] = "missing,{kind},,,,,," }
     } else if latest.all(it => it.shown == latest[0].shown) {
-      if kind is :salary and latest[0].is_entry() and salary_places is some(places) {
-        facts.period += rounded(latest[0].shown, places)
+      if kind is :salary and latest[0].is_entry() and salary_precision is some(precision) {
+        facts.period += rounded(latest[0].shown, precision)
       } else {
         facts.period += latest[0].shown
       }
@@ -168,7 +168,7 @@ pub fn Expected.summary(self) -> Text {
 }
 
 // The files are called 0.csv, 1.csv and so on.
-pub fn expected(files: [[Row]], salary_places: Places? = none) -> Expected {
+pub fn expected(files: [[Row]], salary_precision: Precision? = none) -> Expected {
   var placed = List<Placed>(), rows = Expected {}
   for file, file_rows in files {
     for i, row in file_rows {
@@ -186,7 +186,7 @@ pub fn expected(files: [[Row]], salary_places: Places? = none) -> Expected {
 
   for member in Member.all {
     entries = placed.filter(it => it.row.member == member)
-    days = List.filled_by(dates.size, day => facts_on(day, entries, salary_places))
+    days = List.filled_by(dates.size, day => facts_on(day, entries, salary_precision))
     periods = days.map(it => it.period)
     gaps = List.filled_by(dates.size, day => gap_on(day, periods))
     for day in 0..dates.size {

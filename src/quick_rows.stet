@@ -76,7 +76,7 @@ inline fn pack_by(
     if row.stop <= row.start or row.recorded > latest { return at }
     records.add_from(
       edit packed,
-      records.head_of(:only(row.field), row.start, row.stop),
+      records.bare_head(:only(row.field), row.start, row.stop),
       text,
       (row.member_at, row.member_size),
       (row.value_at, row.value_size),

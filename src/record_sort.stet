@@ -28,7 +28,7 @@ pub fn order(packed: [u8], likely_count: Size = 0) -> List<Int> {
 
   var positions = List<Int>()
   positions.reserve_exact(likely_count)
-  spread = list_positions(packed, edit positions)
+  spread = list_with_spread(packed, edit positions)
   sort_within(spread, packed, edit positions)
   positions
 }
@@ -267,8 +267,9 @@ simd fn Spread.of(packed: [u8], positions: [Int], depth: Size) -> Spread {
   spread
 }
 
-// Returns the spread of all the records, which costs little while each position waits for the last.
-simd fn list_positions(packed: [u8], edit positions: List<Int>) -> Spread {
+// Lists the position of every record, and returns their spread. That costs little here, since each
+// position has to wait for the last.
+simd fn list_with_spread(packed: [u8], edit positions: List<Int>) -> Spread {
   proved require positions.is_empty()
   claim result.has_all(packed, positions, 0)
   claim if records.positions_from(packed, 0) is some(all) { positions == all }

@@ -40,7 +40,7 @@ pub data Key { member: [u8], start: Int }
 Key is Ordered
 
 // A head without its sizes.
-pub inline fn head_of(scope: Scope, start: Day, stop: Day) -> u64 {
+pub inline fn bare_head(scope: Scope, start: Day, stop: Day) -> u64 {
   claim is_bare(result) and scope_in(result) == scope
   claim day_in(result >> start_shift) == start and day_in(result >> stop_shift) == stop
 
@@ -53,7 +53,7 @@ pub inline fn head_of(scope: Scope, start: Day, stop: Day) -> u64 {
 pub fn add(edit packed: Buffer, row: InputRow, source: Source) {
   claim adds_record((old packed).contents(), packed.contents(), Fact.of(row, source))
 
-  head = head_of(row.scope, row.start, row.stop)
+  head = bare_head(row.scope, row.start, row.stop)
   add_parts(edit packed, head, row.member, row.value, row.recorded, source)
 }
 

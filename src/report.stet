@@ -10,7 +10,7 @@ import ./history { Finding, Row }
 import ./in_force { Verdict }
 import ./matching { Withdrawals }
 import ./records { Record, fact_at, is_whole }
-import ./rounding { Places }
+import ./rounding { Precision }
 import ./rules { Content }
 import ./timeline { Stretch }
 
@@ -36,23 +36,23 @@ pub spec fn Cell.is_in(self, packed: [u8]) -> Bool {
   }
 }
 
-pub spec fn Cell.meaning(self, packed: [u8], places: Places?) -> Content {
+pub spec fn Cell.meaning(self, packed: [u8], precision: Precision?) -> Content {
   match self {
     :blank => :blank
-    :value(position) => :value(rules.shown(fact_at(packed, position).value, places))
+    :value(position) => :value(rules.shown(fact_at(packed, position).value, precision))
     :conflict => :conflict
   }
 }
 
-pub spec fn Period.meaning(self, packed: [u8], salary_places: Places?) -> Finding {
+pub spec fn Period.meaning(self, packed: [u8], salary_precision: Precision?) -> Finding {
   match self {
     :outside => :outside
     :gap => :gap
     :covered(cells) => :period(
-      cells[0].meaning(packed, salary_places),
+      cells[0].meaning(packed, salary_precision),
       cells[1].meaning(packed, none),
       cells[2].meaning(packed, none),
-      salary_places,
+      salary_precision,
     )
   }
 }
@@ -133,14 +133,14 @@ pub inline fn Report.add_period(
   edit self,
   member: Int,
   stretch: Stretch<Period>,
-  salary_places: Places?,
+  salary_precision: Precision?,
   packed: [u8],
   edit reported: Reported,
 ) {
   spec row = Row {
     start: stretch.start,
     stop: stretch.stop,
-    finding: stretch.state.meaning(packed, salary_places),
+    finding: stretch.state.meaning(packed, salary_precision),
   }
 
   claim reported == old reported + [row]
@@ -156,24 +156,29 @@ pub inline fn Report.add_period(
     }
     :covered(cells) => {
       begin_row(edit @periods, member, days, packed)
-      add_cells(edit @periods, cells, salary_places, packed)
+      add_cells(edit @periods, cells, salary_precision, packed)
       @counts.periods += 1
     }
   }
 }
 
-inline fn add_cells(edit out: Buffer, cells: [Cell; 3], salary_places: Places?, packed: [u8]) {
-  add_cell(edit out, cells[0], salary_places, packed)
+inline fn add_cells(
+  edit out: Buffer,
+  cells: [Cell; 3],
+  salary_precision: Precision?,
+  packed: [u8],
+) {
+  add_cell(edit out, cells[0], salary_precision, packed)
   add_cell(edit out, cells[1], none, packed)
   add_cell(edit out, cells[2], none, packed)
   if cells.any(cell => cell is :conflict) { add_conflict_names(edit out, cells) }
   out.push('\n')
 }
 
-inline fn add_cell(edit out: Buffer, cell: Cell, places: Places?, packed: [u8]) {
+inline fn add_cell(edit out: Buffer, cell: Cell, precision: Precision?, packed: [u8]) {
   if cell is :value(position) {
     record = Record.at(packed, position)
-    if places is some(count) {
+    if precision is some(count) {
       out.add(rounding.round(record.value(packed), count))
     } else {
       add_value(edit out, record, packed)

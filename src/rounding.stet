@@ -1,14 +1,15 @@
 // Rounds a decimal of any length, by working on its digits.
 import ./decimals { plus_one, rounded, trimmed }
 
-pub type Places = Int where 0 <= it <= 9, "must be a whole number from 0 to 9"
+// How many decimal places a number is rounded to.
+pub type Precision = Int where 0 <= it <= 9, "must be a whole number from 0 to 9"
 
 // Rounds to the nearest, and exactly half goes up. The number and the result are both written as
 // `entries.shortest_number` writes them.
-pub fn round(number: [u8], places: Places) -> List<u8> {
-  claim result == rounded(number, places)
+pub fn round(number: [u8], precision: Precision) -> List<u8> {
+  claim result == rounded(number, precision)
 
-  end = number.find_or_end('.') + 1 + places
+  end = number.find_or_end('.') + 1 + precision
   if end >= number.size { return copy number }
 
   var kept = copy number[..end]

@@ -1,6 +1,6 @@
 import ./entries
 
-fn rounded_text(number: Str, places: Places) -> Text { round(number, places).utf8_lossy() }
+fn rounded_text(number: Str, precision: Precision) -> Text { round(number, precision).utf8_lossy() }
 
 test rounded_text {
   "52000.125", 2        => "52000.13"
@@ -35,15 +35,15 @@ table Digit | value: Int {
   nine      | 9
 }
 
-fn text_of(units: Int, places: Int) -> List<u8> {
-  unit = Int(10).pow(places)
-  text = "{units / unit}.{(units % unit).zero_pad(places)}0"
+fn text_of(units: Int, precision: Int) -> List<u8> {
+  unit = Int(10).pow(precision)
+  text = "{units / unit}.{(units % unit).zero_pad(precision)}0"
   copy (entries.shortest_number(text) else panic("that's a number"))
 }
 
-test "it agrees with arithmetic" (digits: [Digit; 15], places: Places) {
+test "it agrees with arithmetic" (digits: [Digit; 15], precision: Precision) {
   var units = 0
   for digit in digits { units = 10 * units + digit.value }
-  step = Int(10).pow(12 - places)
-  expect round(text_of(units, 12), places) == text_of((units + step / 2) / step, places)
+  step = Int(10).pow(12 - precision)
+  expect round(text_of(units, 12), precision) == text_of((units + step / 2) / step, precision)
 }

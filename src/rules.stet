@@ -5,7 +5,7 @@
 // The lemmas that are only steps of a proof are in proofs/rules.stet.
 import ./decimals
 import ./entries { InputRow, Field, Scope, Source }
-import ./rounding { Places }
+import ./rounding { Precision }
 
 part proofs/rules
 
@@ -108,18 +108,18 @@ pub spec fn Ruling.is_right(self, all: [Fact], day: Int) -> Bool {
 // What periods.csv says of a field.
 pub spec type Content = blank | value(List<u8>) | conflict
 
-pub spec fn shown(value: [u8], places: Places?) -> [u8] {
-  if places is some(count) { decimals.rounded(value, count) } else { value }
+pub spec fn shown(value: [u8], precision: Precision?) -> [u8] {
+  if precision is some(count) { decimals.rounded(value, count) } else { value }
 }
 
-// A value is rounded to any `places`, but only once the latest facts agree on it exactly.
-pub spec fn Content.is_right(self, all: [Fact], day: Int, places: Places?) -> Bool {
+// A value is rounded to any `precision`, but only once the latest facts agree on it exactly.
+pub spec fn Content.is_right(self, all: [Fact], day: Int, precision: Precision?) -> Bool {
   opaque
 
   match self {
     :blank => not is_any_standing(all, day)
     :value(value) => any winner in all {
-      is_agreed(winner, all, day) and value == shown(winner.value, places)
+      is_agreed(winner, all, day) and value == shown(winner.value, precision)
     }
     :conflict => any a in all {
       any b in all {
@@ -129,23 +129,28 @@ pub spec fn Content.is_right(self, all: [Fact], day: Int, places: Places?) -> Bo
   }
 }
 
-pub spec fn Ruling.content(self, places: Places?) -> Content {
+pub spec fn Ruling.content(self, precision: Precision?) -> Content {
   match self {
     :missing => :blank
     :settled(winner) => if winner.is_withdrawal() {
       :blank
     } else {
-      :value(shown(winner.value, places))
+      :value(shown(winner.value, precision))
     }
     :disputed(_, _) => :conflict
   }
 }
 
 // A value that was withdrawn doesn't show: some entry gives it that no later withdrawal covers.
-pub proof fn withdrawn_value_never_shows(value: List<u8>, all: [Fact], day: Int, places: Places?) {
-  require Content.value(value).is_right(all, day, places)
+pub proof fn withdrawn_value_never_shows(
+  value: List<u8>,
+  all: [Fact],
+  day: Int,
+  precision: Precision?,
+) {
+  require Content.value(value).is_right(all, day, precision)
   claim any fact in all {
-    shown(fact.value, places) == value and stands(fact, all, day)
+    shown(fact.value, precision) == value and stands(fact, all, day)
   }
 }
 
@@ -157,9 +162,9 @@ pub proof fn only_one_content_is_right(
   all: [Fact],
   shuffled: [Fact],
   day: Int,
-  places: Places?,
+  precision: Precision?,
 ) {
   require every fact in all { shuffled.has(fact) }, every fact in shuffled { all.has(fact) }
-  require a.is_right(all, day, places), b.is_right(shuffled, day, places)
+  require a.is_right(all, day, precision), b.is_right(shuffled, day, precision)
   claim a == b
 }

@@ -12,7 +12,7 @@ import ./output { Output }
 import ./record_sort
 import ./records
 import ./report { Origins }
-import ./rounding { Places }
+import ./rounding { Precision }
 import ./spill { Run, Space, Spill, Spilled }
 
 pub data Sorted { spilled: Spilled, runs: List<Run>, lines: Numbering, record_count: Int }
@@ -96,7 +96,7 @@ fn Progress.add(edit self, take batch: SweptBatch, origins: Origins, row_limit: 
 pub fn sweep_runs(
   take sorted: Sorted,
   origins: Origins,
-  salary_places: Places?,
+  salary_precision: Precision?,
   budget: Budget,
   take out: Output,
 ) -> Output {
@@ -104,10 +104,10 @@ pub fn sweep_runs(
     merge_of(take sorted.spilled, sorted.runs, budget),
     Merge.next_batch,
     :in_order,
-    Progress { edges: Edges.new(salary_places), out },
+    Progress { edges: Edges.new(salary_precision), out },
     (take batch) => {
       record_sort.sort(batch.packed, edit batch.positions)
-      SweptBatch.of(batch.packed, batch.positions, origins, salary_places, budget.row_limit())
+      SweptBatch.of(batch.packed, batch.positions, origins, salary_precision, budget.row_limit())
     },
     (edit progress, take batch) => progress.add(batch, origins, budget.row_limit()),
   )

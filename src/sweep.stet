@@ -6,7 +6,7 @@ import ./in_force { Candidate, InForce, Verdict, no_day }
 import ./matching { Matching }
 import ./records { Move, Record, are_in_order, fact_at, facts_at, is_whole, is_within }
 import ./report { Cell, Origins, Period, Report, Reported }
-import ./rounding { Places }
+import ./rounding { Precision }
 import ./rules { Content, Fact, Ruling }
 import ./timeline { Timeline }
 
@@ -28,7 +28,7 @@ type Track {
 // latest point. For proofs, `facts` is all of the member's records so far, and `earlier` those of
 // the members before it.
 pub type Sweep {
-  pub readonly salary_places: Places?,
+  pub readonly salary_precision: Precision?,
   pub readonly member: Int? = none,
   today: Int = 0,
   tracks: [Track; 3] = [Track {}, Track {}, Track {}],
@@ -39,15 +39,15 @@ pub type Sweep {
   earlier: ProofOnly<List<Fact>> = proof_only([]),
 }
 
-pub fn Sweep.new(salary_places: Places?) -> Sweep {
-  claim result.is_fresh() and result.salary_places == salary_places
+pub fn Sweep.new(salary_precision: Precision?) -> Sweep {
+  claim result.is_fresh() and result.salary_precision == salary_precision
 
-  Sweep { salary_places }
+  Sweep { salary_precision }
 }
 
 // Only salaries are rounded.
-inline fn Sweep.places_of(self, field: Field) -> Places? {
-  if field is :salary { @salary_places } else { none }
+inline fn Sweep.precision_of(self, field: Field) -> Precision? {
+  if field is :salary { @salary_precision } else { none }
 }
 
 // Takes the next records, by their sorted positions. A member's records, or a day's, may span
@@ -62,7 +62,7 @@ pub simd fn Sweep.add_records(
   spec is_sorted = are_in_order(packed, order) and (old self).has_one_member(packed)
   proved require @is_sound(packed)
   claim @is_sound(packed)
-  claim @salary_places == old @salary_places
+  claim @salary_precision == old @salary_precision
 
   // Each record goes into one history, and if they're sorted, that's its own member's.
   claim @earlier + @facts == old @earlier + old @facts + facts_at(packed, order)
@@ -304,7 +304,7 @@ inline fn Sweep.is_only_one_due(self, day: Int) -> Bool {
 pub simd fn Sweep.finish_member(edit self, packed: [u8], origins: Origins, edit out: Report) {
   proved require @is_sound(packed)
   claim @is_sound(packed) and @holds_nothing() and @facts == old @facts
-  claim @has_reported_all() and @salary_places == old @salary_places
+  claim @has_reported_all() and @salary_precision == old @salary_precision
 
   // A member with withdrawals and no entry is flagged once, and no other is.
   claim Report.add_unmatched.calls.size
@@ -328,7 +328,7 @@ pub spec fn Sweep.has_reported_all(self) -> Bool {
   is_whole_history(@period_rows, :outside, @facts)
     and history.are_periods(@period_rows)
     and history.are_joined(@period_rows)
-    and history.are_rounded_to(@period_rows, @salary_places)
+    and history.are_rounded_to(@period_rows, @salary_precision)
     and history.are_about(@tracks[0].rows, :salary)
     and history.are_about(@tracks[1].rows, :hours)
     and history.are_about(@tracks[2].rows, :membership)
@@ -387,7 +387,7 @@ inline fn Sweep.move_due_fields(edit self, packed: [u8]) -> u32 {
       and if has_bit(result, i) or @tracks[i].due == no_day { @tracks[i].is_ready(@today, packed) }
   }
 
-  salary = @tracks[0].move_to(@today, :salary, @salary_places, @facts, packed)
+  salary = @tracks[0].move_to(@today, :salary, @salary_precision, @facts, packed)
   hours = @tracks[1].move_to(@today, :hours, none, @facts, packed)
   membership = @tracks[2].move_to(@today, :membership, none, @facts, packed)
   bits_of(salary, hours, membership)
@@ -398,7 +398,7 @@ inline fn Track.move_to(
   edit self,
   today: Int,
   _field: Field,
-  _places: Places?,
+  _places: Precision?,
   _all: ProofOnly<List<Fact>>,
   packed: [u8],
 ) -> Bool {
@@ -508,12 +508,12 @@ inline fn Sweep.judge(
   claim @is_told_from(field, was.cell, packed)
 
   proof field_is_sound(self, field, packed)
-  (member, places) = (@current_member(), @places_of(field))
+  (member, precision) = (@current_member(), @precision_of(field))
   edit track = @tracks[Int(field)]
   ended = track.verdicts.advance(@today, verdict) else return false
   out.add_verdict(member, field, ended, packed, origins, edit track.rows)
-  is_new_cell = track.show(verdict else :missing, places, packed)
-  prove track.is_sound(field, places, @facts, @today, packed)
+  is_new_cell = track.show(verdict else :missing, precision, packed)
+  prove track.is_sound(field, precision, @facts, @today, packed)
   is_new_cell
 }
 
@@ -528,22 +528,22 @@ simd fn Sweep.begin_period(edit self, is_covered: Bool, packed: [u8], edit out: 
 
   period: Period = if is_covered { :covered(@cells()) } else { :gap }
   if @periods.advance(@today, period) is some(ended) {
-    out.add_period(@current_member(), ended, @salary_places, packed, edit @period_rows)
+    out.add_period(@current_member(), ended, @salary_precision, packed, edit @period_rows)
   }
 }
 
 inline fn Sweep.cells(self) -> [Cell; 3] { [@tracks[0].cell, @tracks[1].cell, @tracks[2].cell] }
 
 // Makes the cell show the verdict, and returns whether that's a change.
-inline fn Track.show(edit self, verdict: Verdict, places: Places?, packed: [u8]) -> Bool {
+inline fn Track.show(edit self, verdict: Verdict, precision: Precision?, packed: [u8]) -> Bool {
   proved require @cell.is_in(packed), verdict.is_in(packed)
   claim @cell.is_in(packed)
-    and @cell.meaning(packed, places) == verdict.meaning(packed).content(places)
-  claim result == (@cell != old @cell) and @is_told_from(old @cell, places, packed)
+    and @cell.meaning(packed, precision) == verdict.meaning(packed).content(precision)
+  claim result == (@cell != old @cell) and @is_told_from(old @cell, precision, packed)
 
   cell: Cell = match verdict {
     :settled(winner) => {
-      if @cell is :value(shown) and show_alike(shown, winner, places, packed) { return false }
+      if @cell is :value(shown) and show_alike(shown, winner, precision, packed) { return false }
       if records.is_withdrawal(packed, winner) { :blank } else { :value(winner) }
     }
     :missing => :blank
@@ -553,15 +553,15 @@ inline fn Track.show(edit self, verdict: Verdict, places: Places?, packed: [u8])
   replace(edit @cell, cell) != cell
 }
 
-inline fn show_alike(shown: Int, winner: Int, places: Places?, packed: [u8]) -> Bool {
+inline fn show_alike(shown: Int, winner: Int, precision: Precision?, packed: [u8]) -> Bool {
   if records.have_same_value(packed, shown, winner) { return true }
-  count = places else return false
+  count = precision else return false
   not records.is_withdrawal(packed, winner) and round_alike(shown, winner, count, packed)
 }
 
-fn round_alike(position: Int, other_position: Int, places: Places, packed: [u8]) -> Bool {
+fn round_alike(position: Int, other_position: Int, precision: Precision, packed: [u8]) -> Bool {
   (a, b) = (Record.at(packed, position), Record.at(packed, other_position))
-  rounding.round(a.value(packed), places) == rounding.round(b.value(packed), places)
+  rounding.round(a.value(packed), precision) == rounding.round(b.value(packed), precision)
 }
 
 // About how many records the sweep still needs.

@@ -4,12 +4,12 @@ import server/scenarios { CommandResult, run_command, write_file }
 import ../main { Allowance, rows_of, with_tool }
 import ../model
 
-fn expect_like_model(files: [[model.Row]], memory: Allowance, places: model.Places? = none) {
-  expected = model.expected(files, places)
+fn expect_like_model(files: [[model.Row]], memory: Allowance, precision: model.Precision? = none) {
+  expected = model.expected(files, precision)
   is_flagged = expected.issues.any(row => row.contains(",conflict,") or row.contains(",unmatched,"))
   with_tool(() => {
     var arguments = "--out out {memory.option()}"
-    if places is some(count) { arguments += " --round-salary {count}" }
+    if precision is some(count) { arguments += " --round-salary {count}" }
     for i, rows in files {
       write_file("{i}.csv", model.file_text(rows))
       arguments += " {i}.csv"
@@ -68,7 +68,7 @@ test "histories with a few withdrawals, or many, give the model's result" (
 
 test "histories whose salaries are rounded give the model's result" (
   count: u8,
-  places: model.Places,
+  precision: model.Precision,
   seed: u64,
   memory: Allowance,
 ) with scenarios {
@@ -81,5 +81,5 @@ test "histories whose salaries are rounded give the model's result" (
     }
   }
 
-  expect_like_model([rows[..rows.size / 2], rows[rows.size / 2..]], memory, places)
+  expect_like_model([rows[..rows.size / 2], rows[rows.size / 2..]], memory, precision)
 }

@@ -11,9 +11,9 @@ const ann_with_fractions: List<Text> = [
 
 // Runs the command on these files with --round-salary, and checks that sources.csv, issues.csv and
 // the exit code are as they are without it.
-fn run_rounded(names: Str, places: Int) -> CommandResult {
+fn run_rounded(names: Str, precision: Int) -> CommandResult {
   plain = run_command("{names} -o plain")
-  rounded = run_command("{names} -o out --round-salary {places} {each_memory()}")
+  rounded = run_command("{names} -o out --round-salary {precision} {each_memory()}")
   expect result_in("out")[1..] == result_in("plain")[1..] and rounded.exit_code == plain.exit_code
   rounded
 }

@@ -50,9 +50,9 @@ proof fn like_track_is_sound(
   sweep: Sweep,
 ) {
   require track.is_like(other, was, packed),
-    was.is_sound(field, sweep.places_of(field), sweep.facts, sweep.today, packed)
+    was.is_sound(field, sweep.precision_of(field), sweep.facts, sweep.today, packed)
   require was.is_judged(sweep.is_covered(), sweep.today, packed)
-  claim track.is_sound(field, sweep.places_of(field), sweep.facts, sweep.today, other)
+  claim track.is_sound(field, sweep.precision_of(field), sweep.facts, sweep.today, other)
   claim track.is_judged(sweep.is_covered(), sweep.today, other)
 }
 

@@ -27,8 +27,8 @@ proof fn past_is_kept(finding: Finding, all: [Fact], day: Int, fact: Fact) {
   }
 
   // A period stays right because each of its cells does.
-  if finding is :period(salary, hours, membership, places) {
-    rules.later_fact_changes_no_content(salary, of_field(all, :salary), day, fact, places)
+  if finding is :period(salary, hours, membership, precision) {
+    rules.later_fact_changes_no_content(salary, of_field(all, :salary), day, fact, precision)
     rules.later_fact_changes_no_content(hours, of_field(all, :hours), day, fact, none)
     rules.later_fact_changes_no_content(membership, of_field(all, :membership), day, fact, none)
   }

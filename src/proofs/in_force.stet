@@ -7,25 +7,25 @@ pub spec fn Candidate.is_in(self, packed: [u8]) -> Bool {
 }
 
 spec fn Candidate.is_rival_in(self, packed: [u8]) -> Bool {
-  @is_in(packed) and is_head_of(@value_head, fact_at(packed, @position).value)
+  @is_in(packed) and is_packed_prefix(@value_prefix, fact_at(packed, @position).value)
 }
 
-spec fn is_head_of(head: u64, value: [u8]) -> Bool {
+spec fn is_packed_prefix(prefix: u64, value: [u8]) -> Bool {
   opaque
 
-  every k in 0..8 { u8.wrap(head >> (56 - 8 * k)) == (value.get(k) else 0) }
+  every k in 0..8 { u8.wrap(prefix >> (56 - 8 * k)) == (value.get(k) else 0) }
 }
 
-proof fn heads_sort_as_values(head: u64, value: [u8], other_head: u64, other: [u8]) {
-  require is_head_of(head, value), is_head_of(other_head, other)
-  claim if head < other_head { value.less(other) }
+proof fn prefixes_sort_as_values(prefix: u64, value: [u8], other_prefix: u64, other: [u8]) {
+  require is_packed_prefix(prefix, value), is_packed_prefix(other_prefix, other)
+  claim if prefix < other_prefix { value.less(other) }
 
-  if head < other_head {
-    at = Int((head ^ other_head).leading_zeros()) / 8
-    prove u8.wrap(head >> (56 - 8 * at)) < u8.wrap(other_head >> (56 - 8 * at)) by bits
+  if prefix < other_prefix {
+    at = Int((prefix ^ other_prefix).leading_zeros()) / 8
+    prove u8.wrap(prefix >> (56 - 8 * at)) < u8.wrap(other_prefix >> (56 - 8 * at)) by bits
     prove every k in 0..8 {
       if k < at {
-        u8.wrap(head >> (56 - 8 * k)) == u8.wrap(other_head >> (56 - 8 * k))
+        u8.wrap(prefix >> (56 - 8 * k)) == u8.wrap(other_prefix >> (56 - 8 * k))
       }
     } by bits
 

@@ -1,8 +1,8 @@
 part of rules
 
-pub proof fn ruling_gives_content(ruling: Ruling, all: [Fact], day: Int, places: Places?) {
+pub proof fn ruling_gives_content(ruling: Ruling, all: [Fact], day: Int, precision: Precision?) {
   require ruling.is_right(all, day)
-  claim ruling.content(places).is_right(all, day, places)
+  claim ruling.content(precision).is_right(all, day, precision)
     and (ruling is :missing) == not is_any_in_force(all, day)
   claim (ruling.content(none) is :blank) == not is_any_standing(all, day)
 }
@@ -17,10 +17,10 @@ pub proof fn later_fact_changes_no_content(
   all: [Fact],
   day: Int,
   later: Fact,
-  places: Places?,
+  precision: Precision?,
 ) {
-  require content.is_right(all, day, places), day < later.start
-  claim content.is_right(all + [later], day, places)
+  require content.is_right(all, day, precision), day < later.start
+  claim content.is_right(all + [later], day, precision)
 }
 
 pub proof fn later_fact_changes_no_standing(all: [Fact], day: Int, later: Fact) {

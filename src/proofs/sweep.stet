@@ -16,7 +16,7 @@ spec fn Track.open_row(self, field: Field, today: Int, packed: [u8]) -> Row {
 spec fn Track.is_sound(
   self,
   field: Field,
-  places: Places?,
+  precision: Precision?,
   all: [Fact],
   today: Int,
   packed: [u8],
@@ -25,7 +25,7 @@ spec fn Track.is_sound(
 
   claim if result { today <= @due <= no_day and (@due == no_day or all.size > 0) }
   claim if result {
-    @cell.is_in(packed) and @cell.meaning(packed, places) == @ruling(packed).content(places)
+    @cell.is_in(packed) and @cell.meaning(packed, precision) == @ruling(packed).content(precision)
   }
 
   @held.is_sound(packed)
@@ -34,7 +34,7 @@ spec fn Track.is_sound(
     and (if @due == no_day { @held.is_empty() } else { all.size > 0 })
     and (@verdicts.state else :missing).is_in(packed)
     and @cell.is_in(packed)
-    and @cell.meaning(packed, places) == @ruling(packed).content(places)
+    and @cell.meaning(packed, precision) == @ruling(packed).content(precision)
     and is_history_so_far(@rows, @open_row(field, today, packed), all)
     and history.are_about(@rows, field)
 }
@@ -108,7 +108,7 @@ spec fn Sweep.open_period(self, packed: [u8]) -> Row {
   Row {
     start: @periods.since,
     stop: @today,
-    finding: @periods.state.meaning(packed, @salary_places),
+    finding: @periods.state.meaning(packed, @salary_precision),
   }
 }
 
@@ -118,19 +118,19 @@ spec fn Sweep.has_right_past(self, packed: [u8]) -> Bool {
     and (if @member is some(position) { is_whole(packed, position) })
     and (every fact in @facts { fact.start <= @today and fact.start < fact.stop })
     and @matching.is_right(@facts)
-    and @tracks[0].is_sound(:salary, @salary_places, @facts, @today, packed)
+    and @tracks[0].is_sound(:salary, @salary_precision, @facts, @today, packed)
     and @tracks[1].is_sound(:hours, none, @facts, @today, packed)
     and @tracks[2].is_sound(:membership, none, @facts, @today, packed)
     and is_history_so_far(@period_rows, @open_period(packed), @facts)
-    and are_joined_periods(@period_rows, @open_period(packed).finding, @salary_places)
+    and are_joined_periods(@period_rows, @open_period(packed).finding, @salary_precision)
 }
 
-spec fn are_joined_periods(rows: [Row], next: Finding, salary_places: Places?) -> Bool {
+spec fn are_joined_periods(rows: [Row], next: Finding, salary_precision: Precision?) -> Bool {
   opaque
 
   history.are_periods_so_far(rows)
     and history.are_joined(rows)
-    and history.are_rounded_to(rows, salary_places)
+    and history.are_rounded_to(rows, salary_precision)
     and (rows.size == 0 or rows[rows.size - 1].finding != next)
     and (rows.size == 0) == (next is :outside)
     and if next is :gap { rows[rows.size - 1].is_period() }
@@ -159,12 +159,12 @@ pub spec fn Sweep.is_sound(self, packed: [u8]) -> Bool {
 }
 
 // Whether comparing its cell with the other tells if they show the same.
-spec fn Track.is_told_from(self, other: Cell, places: Places?, packed: [u8]) -> Bool {
-  @cell == other or @cell.meaning(packed, places) != other.meaning(packed, places)
+spec fn Track.is_told_from(self, other: Cell, precision: Precision?, packed: [u8]) -> Bool {
+  @cell == other or @cell.meaning(packed, precision) != other.meaning(packed, precision)
 }
 
 spec fn Sweep.is_told_from(self, field: Field, other: Cell, packed: [u8]) -> Bool {
-  @tracks[Int(field)].is_told_from(other, @places_of(field), packed)
+  @tracks[Int(field)].is_told_from(other, @precision_of(field), packed)
 }
 
 // Nothing changes before the next day that's due, so all four open rows are right until then.
@@ -180,24 +180,24 @@ proof fn open_rows_are_right(sweep: Sweep, day: Int, packed: [u8]) {
 
 proof fn track_is_right(track: Track, field: Field, sweep: Sweep, day: Int, packed: [u8]) {
   spec own = of_field(sweep.facts, field)
-  spec places = sweep.places_of(field)
+  spec precision = sweep.precision_of(field)
 
-  require track.is_sound(field, places, sweep.facts, sweep.today, packed)
+  require track.is_sound(field, precision, sweep.facts, sweep.today, packed)
   require track.is_judged(sweep.is_covered(), sweep.today, packed), sweep.today <= day < track.due
 
   claim track.ruling(packed).is_right(own, day)
-    and track.cell.meaning(packed, places).is_right(own, day, places)
+    and track.cell.meaning(packed, precision).is_right(own, day, precision)
   claim (track.ruling(packed) is :missing) == not rules.is_any_in_force(own, day)
   claim (track.cell is :blank) == not rules.is_any_standing(own, day)
 
-  rules.ruling_gives_content(track.ruling(packed), own, day, places)
+  rules.ruling_gives_content(track.ruling(packed), own, day, precision)
 }
 
 proof fn track_can_skip(track: Track, field: Field, sweep: Sweep, until: Int, packed: [u8]) {
   require sweep.is_sound(packed), sweep.today <= until <= sweep.next_due() <= track.due
-  require track.is_sound(field, sweep.places_of(field), sweep.facts, sweep.today, packed)
+  require track.is_sound(field, sweep.precision_of(field), sweep.facts, sweep.today, packed)
   require track.is_judged(sweep.is_covered(), sweep.today, packed)
-  claim track.is_sound(field, sweep.places_of(field), sweep.facts, until, packed)
+  claim track.is_sound(field, sweep.precision_of(field), sweep.facts, until, packed)
   claim track.is_judged(sweep.is_covered(), until, packed)
 
   open = track.open_row(field, sweep.today, packed)
@@ -254,14 +254,14 @@ proof fn track_keeps_past(
   was: Track,
   track: Track,
   field: Field,
-  places: Places?,
+  precision: Precision?,
   all: [Fact],
   fact: Fact,
   packed: [u8],
 ) {
-  require was.is_sound(field, places, all, fact.start, packed),
+  require was.is_sound(field, precision, all, fact.start, packed),
     track.has_started(was, field, fact, packed)
-  claim track.is_sound(field, places, all + [fact], fact.start, packed)
+  claim track.is_sound(field, precision, all + [fact], fact.start, packed)
 
   history.fact_starts(was.rows, was.open_row(field, fact.start, packed), all, fact)
 }
@@ -276,7 +276,7 @@ proof fn start_keeps_past(before: Sweep, after: Sweep, fact: Fact, packed: [u8])
     before.tracks[0],
     after.tracks[0],
     :salary,
-    before.salary_places,
+    before.salary_precision,
     all,
     fact,
     packed,
@@ -292,7 +292,7 @@ proof fn field_is_sound(sweep: Sweep, field: Field, packed: [u8]) {
 
   require sweep.has_right_past(packed)
 
-  claim track.is_sound(field, sweep.places_of(field), sweep.facts, sweep.today, packed)
+  claim track.is_sound(field, sweep.precision_of(field), sweep.facts, sweep.today, packed)
   claim track.held.is_sound(packed) and track.held.today <= sweep.today
   claim track.due < no_day or track.held.is_empty()
 }
@@ -300,17 +300,17 @@ proof fn field_is_sound(sweep: Sweep, field: Field, packed: [u8]) {
 proof fn track_ends(
   track: Track,
   field: Field,
-  places: Places?,
+  precision: Precision?,
   all: [Fact],
   today: Int,
   packed: [u8],
 ) {
-  require track.is_sound(field, places, all, today, packed), track.due == no_day, today < no_day
+  require track.is_sound(field, precision, all, today, packed), track.due == no_day, today < no_day
   claim track.held.is_empty() and every fact in all { not fact.is_for(field) or fact.stop <= today }
   claim is_history_so_far(track.rows, track.open_row(field, today, packed), all)
   claim history.are_about(track.rows, field)
 
-  unfold track.is_sound(field, places, all, today, packed)
+  unfold track.is_sound(field, precision, all, today, packed)
 }
 
 proof fn sweep_ends(sweep: Sweep, packed: [u8]) {
@@ -318,7 +318,7 @@ proof fn sweep_ends(sweep: Sweep, packed: [u8]) {
   claim sweep.has_reported_all() and sweep.holds_nothing()
 
   (all, today, tracks) = (sweep.facts, sweep.today, sweep.tracks)
-  track_ends(tracks[0], :salary, sweep.salary_places, all, today, packed)
+  track_ends(tracks[0], :salary, sweep.salary_precision, all, today, packed)
   track_ends(tracks[1], :hours, none, all, today, packed)
   track_ends(tracks[2], :membership, none, all, today, packed)
   history.history_ends(sweep.period_rows, sweep.open_period(packed), :outside, all)
@@ -344,12 +344,13 @@ spec fn Track.is_fresh(self, today: Int) -> Bool {
 proof fn fresh_track_is_sound(
   track: Track,
   field: Field,
-  places: Places?,
+  precision: Precision?,
   today: Int,
   packed: [u8],
 ) {
   require track.is_fresh(today), today < no_day
-  claim track.is_sound(field, places, [], today, packed) and track.is_judged(false, today, packed)
+  claim track.is_sound(field, precision, [], today, packed)
+    and track.is_judged(false, today, packed)
 }
 
 // Whether the sweep is ready for a member's first record.
