@@ -26,10 +26,8 @@ pub fn Chunk.pack(self, edit packed: Buffer) -> Tally {
       :in_file(feed, start, end) => each_piece(feed.reopen(), start, end, piece_bytes, text => {
         is_first = source.line == 0
         pack_lines(text, @layout, @began, edit source, edit packed)
-
-        // The other pieces are likely to pack to about the same size.
         if is_first {
-          packed.reserve(packed.contents().size * ((end - start) / text.size) * 33 / 32)
+          reserve_for(edit packed, piece_count: (end - start) / text.size)
         }
       })
     }
@@ -40,6 +38,15 @@ pub fn Chunk.pack(self, edit packed: Buffer) -> Tally {
   // This comes before a bad line is reported, since a change could have made that.
   if @lines is :in_file(feed, _, _) { feed.check_unchanged() }
   Tally { first: @first, line_count: source.line, problem }
+}
+
+// Takes the memory for a chunk's other pieces, which are likely to pack much as its first did.
+fn reserve_for(edit packed: Buffer, piece_count: Int) {
+  estimate = packed.contents().size * piece_count
+
+  // Pieces vary a little, and a buffer that's outgrown has to be copied to a much larger one.
+  margin = estimate / 32
+  packed.reserve(estimate + margin)
 }
 
 // Passes on a range of the file in pieces of whole lines.

@@ -29,13 +29,17 @@ pub fn Merge.next_batch(edit self) -> Batch? {
   @cursors.retain(cursor => not cursor.rest.is_empty())
   if @cursors.is_empty() { return none }
 
-  least_share = @batch_bytes / @cursors.size / 32 + 1
+  // A run's share shrinks to nothing while its records aren't needed. So each also gets a little of
+  // an even share, which adds about 3% to the reads, and gives it a start when its turn comes.
+  even_share = @batch_bytes / @cursors.size
+  extra_bytes = even_share / 32 + 1
+
   var batch = Batch {}, blocks = List<Block>()
   batch.packed.reserve_exact(
-    @cursors.sum(cursor => min(cursor.share + least_share, cursor.rest.byte_count))
+    @cursors.sum(cursor => min(cursor.share + extra_bytes, cursor.rest.byte_count))
   )
   for i, cursor in @cursors {
-    blocks.push(@read_block(i, 0, cursor.share + least_share, edit batch))
+    blocks.push(@read_block(i, 0, cursor.share + extra_bytes, edit batch))
   }
 
   if not @is_enough(batch.ready_bytes(blocks), batch) { @read_on(edit batch, edit blocks) }

@@ -13,6 +13,9 @@ pub fn split_all(packed: [u8]) -> List<[u8]> {
   positions.map(at => packed[at..Record.at(packed, at).end()])
 }
 
+// Adds a day to a head's stop, which can take it past any that `bare_head` accepts.
+pub fn with_later_stop(head: u64) -> u64 { head + (1 << stop_shift) }
+
 fn expect_round_trip(row: InputRow, source: Source) {
   var buffer = Buffer.new()
   add(edit buffer, row, source)

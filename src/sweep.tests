@@ -142,7 +142,7 @@ test "so do members that are out of order" {
 test "so does a record that has no days, or runs past the calendar" {
   var packed = records_of(["m,hours,1970-01-01,,8,2020-01-01"])
   sizes = u64(packed.load_le16(0))
-  too_long = records.bare_head(:only(:hours), 0, entries.open_end) + (1 << 38)
+  too_long = records.with_later_stop(records.bare_head(:only(:hours), 0, entries.open_end))
   packed.store_le64(0, sizes | each(records.bare_head(:only(:hours), 0, 0), too_long))
   expect is_refused(packed)
 }
