@@ -53,7 +53,7 @@ pub inline fn put<n>(edit to: [u8], at: Int, from: [u8], start: Int, size: Int) 
   at + size
 }
 
-test "it holds just what was kept" (texts: List<List<u8>>) {
+test "a buffer holds just what was kept" (texts: List<List<u8>>) {
   var buffer = Buffer.new()
   for text in texts {
     buffer.add(text)

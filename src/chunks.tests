@@ -75,7 +75,7 @@ test "a name is refused just when it has an invisible end, however it's written"
   }
 }
 
-test "no other character of two or three bytes is taken for one" {
+test "no other character of two or three bytes is taken for an invisible one" {
   blank_lines = any_blank_lines()
   for code in 0x80..=0xffff {
     character = Char.of(u32(code)) else continue

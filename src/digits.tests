@@ -8,7 +8,7 @@ test "a number of any size is written as usual" (number: Int) {
   expect text_of(number) == "{number}"
 }
 
-test "so is every group of four digits, in each half" {
+test "every group of four digits is written as usual, in each half of a number" {
   for group in 0..=10_000 {
     for number in [group, group * 10_000, group * 10_001] { expect text_of(number) == "{number}" }
   }

@@ -40,7 +40,7 @@ test "usual rows are packed" {
   )
 }
 
-test "no change to one byte of them is misread" {
+test "no change to one byte of a usual row is misread" {
   row = usual_rows[each(0..4)].bytes
   for at in 0..row.size {
     _ = is_packed(columns_in_order, concat([row[..at], row[at + 1..]]))
@@ -62,7 +62,7 @@ table samples(column: Column) -> Str {
   :ignored  => `|note|"a,b"|a"b|a note that goes on for more than one window`
 }
 
-test "nor is any mix of good and bad cells, in any order" (seed: u64, is_shuffled: Bool) {
+test "no mix of good and bad cells is misread, in any order" (seed: u64, is_shuffled: Bool) {
   var rng = random.new(seed), columns = Column.all.filter(column => column is not :ignored)
   if is_shuffled {
     columns.grow_by(rng.below(3), :ignored)

@@ -92,7 +92,7 @@ simd fn sort_by_digit(from: [Int], edit to: [Int], edit counts: [u32], shift: Sh
   proof placing_sorts(from, to, shift, mask)
 }
 
-test "it's a stable sort by those bits" (drawn: List<u64>, skipped: u8, width: u8) {
+test "a radix sort is a stable sort by the chosen bits" (drawn: List<u64>, skipped: u8, width: u8) {
   skipped_bits = Int(skipped) % 41
   key_bits = Int(width) % (64 - skipped_bits)
   var numbers = drawn.map(number => Int(number >> 1 >> (63 - skipped_bits - key_bits)))

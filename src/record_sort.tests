@@ -28,7 +28,7 @@ test "records come out as from a plain stable sort" (rows: List<(List<Piece>, u8
   expect_plain_order(rows.map(((pieces, day)) => (pieces.map(piece => piece.text).join(""), day)))
 }
 
-test "so do thousands of records" {
+test "thousands of records come out as from a plain sort" {
   var rng = random.new(1)
   prefix = each("", "NL-FUND-")
   expect_plain_order(List.filled_by(3000, _ => {
@@ -36,7 +36,7 @@ test "so do thousands of records" {
   }))
 }
 
-test "so do records whose members and days are too varied for one key" (seed: u64, variety: u8) {
+test "records that are too varied for one key are sorted" (seed: u64, variety: u8) {
   var rng = random.new(seed)
   members = List.filled_by(1 + variety % 20, _ => {
     List.filled_by(rng.below(1 + variety / 20), _ => Piece.all[rng.below(5)].text).join("")

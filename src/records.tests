@@ -51,7 +51,7 @@ test "a row comes back from its record" (
   expect_round_trip(InputRow { member: long_member, scope, start, stop, value, recorded }, source)
 }
 
-test "so does one on either side of the longest short record" {
+test "a row comes back on either side of the longest short record" {
   member = "m".repeat(each(251..258))
   row = InputRow { member, scope: :only(:membership), start: 0, stop: 1, value: "v", recorded: -1 }
   expect_round_trip(row, Source { chunk: 1, line: 2 })

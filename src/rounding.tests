@@ -41,7 +41,7 @@ fn text_of(units: Int, precision: Int) -> List<u8> {
   copy (entries.shortest_number(text) else panic("that's a number"))
 }
 
-test "it agrees with arithmetic" (digits: [Digit; 15], precision: Precision) {
+test "rounding agrees with arithmetic" (digits: [Digit; 15], precision: Precision) {
   var units = 0
   for digit in digits { units = 10 * units + digit.value }
   step = Int(10).pow(12 - precision)

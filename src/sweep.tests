@@ -134,12 +134,12 @@ test "days that are out of order stop the sweep" {
   expect not is_refused(records_of(rows)) and is_refused(records_of(rows.reversed()))
 }
 
-test "so do members that are out of order" {
+test "members that are out of order stop the sweep" {
   rows: List<Text> = ["m,hours,2020-01-01,,8,2020-01-01", "m2,hours,2020-01-01,,8,2020-01-01"]
   expect not is_refused(records_of(rows)) and is_refused(records_of(rows.reversed()))
 }
 
-test "so does a record that has no days, or runs past the calendar" {
+test "a record that has no days, or runs past the calendar, stops the sweep" {
   var packed = records_of(["m,hours,1970-01-01,,8,2020-01-01"])
   sizes = u64(packed.load_le16(0))
   too_long = records.with_later_stop(records.bare_head(:only(:hours), 0, entries.open_end))
