@@ -1,5 +1,5 @@
 import random
-import ./entries { InputRow, Field, Place }
+import ./entries { Field, InputRow, Place }
 import ./record_sort
 import ./records { pack_all, split_all }
 

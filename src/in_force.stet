@@ -1,5 +1,5 @@
 // Holds the records in force for one field of one member, and says which of them wins.
-// Records and withdrawals compete alike.
+// Entries and withdrawals compete alike.
 //
 // A record is known by its position in `packed`, which is read only to settle a tie.
 import ./entries { open_end }

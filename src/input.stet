@@ -76,7 +76,6 @@ fn OpenFile.next_lines(edit self, size: Size) -> Lines {
   if @reader.size() is some(file_size) and take @feed.share() is some(feed) {
     start = @reader.position()
     if not @reader.seek(min(start + size, file_size) - 1) { fail feed.error(:busy) }
-
     _ = @reader.read_until('\n')
     return :in_file(feed, start, @reader.position())
   }

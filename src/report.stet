@@ -178,8 +178,8 @@ inline fn add_cells(
 inline fn add_cell(edit out: Buffer, cell: Cell, precision: Precision?, packed: [u8]) {
   if cell is :value(position) {
     record = Record.at(packed, position)
-    if precision is some(count) {
-      out.add(rounding.round(record.value(packed), count))
+    if precision is some(decimal_places) {
+      out.add(rounding.round(record.value(packed), decimal_places))
     } else {
       add_value(edit out, record, packed)
     }

@@ -4,7 +4,7 @@
 // Each `proof fn` here is a promise to the user, and has to stay even if nothing calls it.
 // The lemmas that are only steps of a proof are in proofs/rules.stet.
 import ./decimals
-import ./entries { InputRow, Field, Scope, Source }
+import ./entries { Field, InputRow, Scope, Source }
 import ./rounding { Precision }
 
 part proofs/rules
@@ -109,7 +109,7 @@ pub spec fn Ruling.is_right(self, all: [Fact], day: Int) -> Bool {
 pub spec type Content = blank | value(List<u8>) | conflict
 
 pub spec fn shown(value: [u8], precision: Precision?) -> [u8] {
-  if precision is some(count) { decimals.rounded(value, count) } else { value }
+  if precision is some(decimal_places) { decimals.rounded(value, decimal_places) } else { value }
 }
 
 // A value is rounded to any `precision`, but only once the latest facts agree on it exactly.

@@ -398,12 +398,12 @@ inline fn Track.move_to(
   edit self,
   today: Int,
   _field: Field,
-  _places: Precision?,
+  _precision: Precision?,
   _all: ProofOnly<List<Fact>>,
   packed: [u8],
 ) -> Bool {
-  proved require @is_sound(_field, _places, _all, today, packed), today < no_day
-  claim @is_sound(_field, _places, _all, today, packed) and today < @due
+  proved require @is_sound(_field, _precision, _all, today, packed), today < no_day
+  claim @is_sound(_field, _precision, _all, today, packed) and today < @due
   claim result or identical(self, old self)
   claim if result or @due == no_day { @is_ready(today, packed) }
 
@@ -555,8 +555,8 @@ inline fn Track.show(edit self, verdict: Verdict, precision: Precision?, packed:
 
 inline fn show_alike(shown: Int, winner: Int, precision: Precision?, packed: [u8]) -> Bool {
   if records.have_same_value(packed, shown, winner) { return true }
-  count = precision else return false
-  not records.is_withdrawal(packed, winner) and round_alike(shown, winner, count, packed)
+  decimal_places = precision else return false
+  not records.is_withdrawal(packed, winner) and round_alike(shown, winner, decimal_places, packed)
 }
 
 fn round_alike(position: Int, other_position: Int, precision: Precision, packed: [u8]) -> Bool {
