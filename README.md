@@ -1,15 +1,33 @@
 # lineup
 
-Lines up dated salaries, working hours and memberships into one history for each member of a pension fund. The input can be unsorted, and far larger than memory.
+A pension fund's calculations need periods in which nothing about a member changed. `lineup` makes them from CSV files of dated salaries, working hours and memberships, which can be unsorted and far larger than memory. It also says where each value came from, and lists the gaps and conflicts.
 
-On any day, the latest recorded entry or withdrawal that covers it wins. If the latest ones disagree, the day gets no value and is flagged. Periods never overlap, they cover exactly the days on which some entry has no later withdrawal, and neighbors with the same values are joined.
+On any day, the entry that was recorded last wins, so a correction is just a later entry. If the latest entries disagree, the field gets no value on that day and is flagged.
 
-## Running it
+## An example
+
+example/payroll.csv has Ann's entries:
+
+    member,field,from,to,value,recorded
+    ann,salary,2020-01-01,2020-12-31,50000,2020-01-05
+    ann,salary,2021-01-01,2021-12-31,50000.00,2021-01-05
+    ann,hours,2020-01-01,2021-12-31,37.5,2020-01-05
+    ann,membership,2020-01-01,2021-12-31,active,2020-01-05
+    ann,membership,2022-03-01,,deferred,2022-03-01
+
+example/corrections.csv raises her salary, and disagrees with itself about her hours in December:
+
+    member,field,from,to,value,recorded
+    ann,salary,2021-07-01,2021-12-31,52000,2022-02-01
+    ann,hours,2021-12-01,2021-12-31,30,2022-02-01
+    ann,hours,2021-12-01,2021-12-31,32,2022-02-01
+
+Build the program, and run it on both:
 
     stet build -o tmp/lineup
     tmp/lineup example/payroll.csv example/corrections.csv --out tmp/result
 
-That prints `4 periods, 1 gap, 2 missing values, 1 conflict`, and tmp/result/periods.csv has:
+It prints `4 periods, 1 gap, 2 missing values, 1 conflict`, and exits with 1 because of the conflict. tmp/result/periods.csv then has:
 
     member,from,to,salary,hours,membership,conflicts
     ann,2020-01-01,2021-06-30,50000,37.5,active,
@@ -17,42 +35,7 @@ That prints `4 periods, 1 gap, 2 missing values, 1 conflict`, and tmp/result/per
     ann,2021-12-01,2021-12-31,52000,,active,hours
     ann,2022-03-01,,,,deferred,
 
-It exits with 1 if the result has conflicts or unmatched members, and with 0 if it has neither. It exits with 2 if it failed, as it does at the first bad row, whose file and line it names.
-
-| Option | Meaning |
-|-|-|
-| `--out FOLDER` | Where the result goes. It replaces an earlier one there. If the name comes to mean another folder during the run, the run still saves in the one that it began with, or exits with 2. |
-| `--temp FOLDER` | Where to sort, if not in the `--out` folder. That takes about two thirds of the size of the input, or up to twice that if the input is over about 200 GB or 3,000 files (with four cores and the default memory). |
-| `--memory SIZE` | About the most memory to use, 1G by default. Anything under 4M counts as 4M. It uses less where that's as fast. Up to about 32 MB comes on top of that. So do the most entries that a member has in force on one day, any very long lines or file names, and a list of the sorted runs. With four cores, that list takes about 1 KB for each file, and 3 MB for each GB of input at 4M, or a tenth of that at 40M. |
-| `--round-salary N` | Rounds each salary in periods.csv to N decimal places. N is a whole number from 0 to 9, and anything else is refused. See [Rounding salaries](#rounding-salaries). |
-
-On four cores, ten years of a fund with 200,000 members (27 million shuffled entries, 1.8 GB in and 2.2 GB out) take about 1.2 seconds and 80 MB of memory, if the disk keeps up. `bench/make_fund.py FOLDER` writes that input.
-
-## Input
-
-Each file is CSV with one entry or withdrawal on each line, and `-` is standard input. The header names these columns in any order. Other columns are ignored.
-
-| Column | Holds |
-|-|-|
-| `member` | Any text with no ASCII control characters, and no ASCII space, no-break space (U+00A0), zero-width space (U+200B) or byte-order mark (U+FEFF) at either end. |
-| `field` | `salary`, `hours` or `membership`, or `withdraw` for a withdrawal. |
-| `from`, `to` | The first and last day, as YYYY-MM-DD. An empty `to`, or 9999-12-31, means that there's no end. |
-| `value` | For salary and hours, a decimal with no sign, where `40` and `40.00` are the same. For membership, text as for `member`. For a withdrawal, `salary`, `hours`, `membership` or `all`. It's never empty. |
-| `recorded` | When the entry was made: a date, or a time with its offset, such as `2024-05-01T09:30:00Z`. A correction is just an entry that was recorded later. |
-
-A member or a membership with one of those at an end is a bad row, quoted or not, and nothing is trimmed. Other look-alikes are still different members.
-
-An entry or a withdrawal is a bad row if its `recorded` is more than 24 hours after the run began, by the machine's clock, since a time in the future would beat every correction. Exactly 24 hours passes, and that margin allows for time zones. A date with no time counts as 00:00 UTC. `from` and `to` may lie in the future. A date that's mistyped into the past can't be known.
-
-Every input has to end with a newline (LF or CR LF), even a pipe or a file with only a header. Otherwise it may have been cut short, and it's refused. A cut that falls exactly between lines can't be known.
-
-If an input file changes while it's being read, the run exits with 2 and the old result stays. That goes for a file on standard input too, even one that's open for writing, or partly read as in `{ read title; lineup - --out result; } < in.csv`. Such a file is read from where it stood, and its lines are numbered from there. It's told from a pipe by /dev/stdin. On a system where that can't be done, such as Linux without /proc, it's read as a pipe, and a change isn't noticed.
-
-A run whose result would overwrite one of its inputs is refused. That isn't checked for a pipe, or for a standard input that's partly read or open for writing. So `cat result/sources.csv | lineup - --out result` loses that input.
-
-### Recording a leaver
-
-Sending an entry again with an earlier end doesn't shorten the old one. To take days back, as for a leaver or a row that was filed under the wrong member, withdraw them. example/leavers.csv says that Ann left on 2021-06-30:
+Sending an entry again with an earlier end doesn't shorten the old one. To take days back, you withdraw them. example/leavers.csv says that Ann left on 2021-06-30:
 
     member,field,from,to,value,recorded
     ann,withdraw,2021-07-01,,all,2022-04-01
@@ -61,95 +44,76 @@ Give it along with her entries:
 
     tmp/lineup example/payroll.csv example/leavers.csv --out tmp/result
 
-That prints `1 period, 0 gaps, 0 missing values, 0 conflicts, 3 withdrawn values`, and periods.csv has:
+That prints `1 period, 0 gaps, 0 missing values, 0 conflicts, 3 withdrawn values`, and leaves only her first period. A withdrawal takes days only from entries that were recorded before it, so Ann can rejoin.
 
-    member,from,to,salary,hours,membership,conflicts
-    ann,2020-01-01,2021-06-30,50000,37.5,active,
+## The input
 
-A withdrawal only takes days from entries that were recorded before it. An entry that was recorded at the same time is in conflict with it. A later entry wins on its own days, as when Ann rejoins, and where that ends the withdrawal holds again.
+Each file has one entry or withdrawal on each line, and `-` is standard input. Its header names these columns in any order, and other columns are ignored.
 
-## Output
+- `member` is any text without control characters, and without a space at either end.
+- `field` is `salary`, `hours` or `membership`, or `withdraw` for a withdrawal.
+- `from` and `to` are the first and last day, as YYYY-MM-DD. An empty `to`, or 9999-12-31, means that there's no end.
+- `value` is a decimal with no sign for a salary or hours, and text like a member's for a membership. A withdrawal's value is the name of a field, or `all`.
+- `recorded` is when the row was made, as a date or as a time with its offset, such as `2024-05-01T09:30:00Z`. It can't be more than 24 hours after the run began.
 
-Rows are in byte order of member, as it's written in the CSV, and then in order of their last day. An empty `to` means that there's no end.
+A bare `recorded` date counts as 00:00 UTC. So it can lose to a timed entry of that day, or of the evening before in a western time zone: `2021-07-06` loses to `2021-07-05T17:30:00-07:00`.
 
-- **periods.csv** has the periods in which nothing about a member changed. A day is in one if some field has a value or a conflict. A field is empty if it has no entry, if it's withdrawn, or if `conflicts` names it.
-- **sources.csv** has the `file` and `line` that gave each field's value, for each stretch of days. A stretch in which a field is withdrawn has an empty value and the withdrawal's line, inside a period or not, even if there was nothing to withdraw.
-- **issues.csv** has four kinds of `issue`. A `gap` is all the days between two of a member's periods. `missing` is days in a period with no entry or withdrawal for one field. A `conflict` gives two of the values that disagree, with their files and lines, and a withdrawal's is empty. An `unmatched` member has withdrawals and no entry at all, and so may be mistyped. That row runs from their first withdrawn day to the last, and names their first withdrawal.
+The run stops at the first bad row, and names its file and line. It also stops if a file changes while it's being read, or if an input doesn't end with a newline, since it may have been cut short. A cut that falls exactly between lines can't be noticed.
 
-The summary ends with counts of `withdrawn values`, which are the rows of sources.csv with an empty value, and of `unmatched members`. Each is left out if it's zero.
+## The result
 
-If periods.csv is there, all three files are whole and come from one run. A failure or a crash leaves the old result, the new one, or no periods.csv. It may also leave hidden files, which the same user's next run removes.
+The `--out` folder gets three files, which replace any earlier result there.
 
-The temporary files have no checksums, and nor has the result. If the disk changes a digit in one, that isn't noticed.
+- **periods.csv** has the periods in which nothing about a member changed. A field is empty if it has no entry, if it's withdrawn, or if `conflicts` names it.
+- **sources.csv** has the file and line that gave each value, or that withdrew it.
+- **issues.csv** lists what may need a look. A `gap` is the days between two periods, and a `missing` field has neither an entry nor a withdrawal during a period. A `conflict` names two of the rows that disagree. An `unmatched` member has withdrawals and no entry, and so may be mistyped.
 
-### Permissions
+The printed summary writes a thousand as `1,000`, so a script shouldn't split it at every comma. The exit code is 1 if there are conflicts or unmatched members, 0 if there are neither, and 2 if the run failed.
 
-A result file gets no permission that the file it replaces lacked when the new result was ready. So a `chmod` during a run is kept. If it can't be, the run exits with 2 and the old result stays. One that comes in the last moment, while the three files are getting their names, can be lost.
+If periods.csv is there, all three files are whole and come from one run. A failure or a crash leaves the old result, the new one, or no periods.csv. It may leave hidden files, which the same user's next run removes. A crash can also leave an empty, visible `tmp-…` file, which no run removes.
 
-Where a result file is missing, as periods.csv can be after an interrupted run, the new one gets no permission that either remaining result file lacks, nor any that the umask forbids. So to keep a result private, make all three files private. In a folder with none of the three, they get the permissions of any new file.
+A new file gets no permission that the one it replaces lacked. To keep a result private, make all three files private.
 
-The hidden files are private until the new result is ready.
+A run is refused if its result would overwrite one of its inputs. That isn't checked for a pipe, or for a standard input that's partly read or open for writing. So both of these lose their input:
 
-### Rounding salaries
+    cat result/sources.csv | tmp/lineup - --out result
+    { read title; tmp/lineup - --out result; } < result/sources.csv
 
-With `--round-salary N`, a salary in periods.csv is rounded to the nearest number with N decimal places, and exactly half goes up. That's done once, on the decimal as it was entered, however long that is. As with any number, no zeros end a fraction. So with `--round-salary 2`, 52000.125 becomes `52000.13`, 1.0049999 becomes `1`, and 48000.5 stays `48000.5`.
+## Options
 
-Two periods that touch are joined if they show the same after rounding, and the summary counts them as one. An empty salary stays empty, and hours and memberships are never rounded.
+- `--round-salary N` rounds each salary in periods.csv to N decimal places, from 0 to 9, and exactly half goes up. Neighbors that then show the same are joined. The other two files keep the unrounded figures.
+- `--memory SIZE` is about the most memory to use, and is 1G by default. Allow about 32 MB on top of it, and more for the unusual inputs that NOTES.md lists.
+- `--temp FOLDER` is where to sort, if not in the `--out` folder. Allow about twice the input's size there. Sorting took about two thirds of it with short member numbers, 0.9 times with UUIDs for members, and 1.8 times with `--memory 4M`.
 
-sources.csv and issues.csv are the same as without the option. They keep the unrounded figures, and equally recent salaries that differ are in conflict even if they'd round alike.
+On four cores, ten years of a fund with 200,000 members took about 1.2 seconds and 80 MB of memory, with a disk that kept up. That's 27 million entries in 1.8 GB, which `python3 bench/make_fund.py FOLDER` writes. NOTES.md has the finer rules.
 
-## How it works
+## What's proved, and what's only tested
 
-Each core reads a chunk of lines (src/input.stet), and packs each entry's start and end points into one record (src/records.stet), which is sorted by its start. A withdrawal is an entry with an empty value, in one record even if it's for all fields. src/quick_rows.stet reads the usual rows, and src/entries.stet all the others. The records are sorted and spilled to disk as runs (src/record_sort.stet, src/spill.stet), which are merged in batches (src/merge.stet). Each member's points are then swept in order of day (src/batches.stet, src/sweep.stet), holding the entries in force (src/in_force.stet) and noting whether there are only withdrawals (src/matching.stet). A salary is rounded (src/rounding.stet) to see whether it begins a new period, and again as that's written. src/stages.stet spreads that work over the cores, and src/output.stet syncs the result as it's written.
+These rules are proved of the history that's worked out from any one member's rows.
 
-## What's proved, and what's tested
+- On each day, a field has the value that was recorded last, and never one that was withdrawn later, whatever the order of the rows. It's in conflict exactly when the latest rows disagree, as an entry and a withdrawal do.
+- Periods never overlap, and cover exactly the days on which some entry has no later withdrawal. So a withdrawal never adds a day.
+- Two periods that touch never show the same, and the gaps are exactly the stretches between periods.
+- On each day of a period, each field has just one source, conflict or missing value. Outside a period, it has a source just where it's withdrawn. A source or a conflict names only rows that are among the latest.
+- A member is unmatched exactly if they have withdrawals and no entry.
+- Only the winning salary is rounded. Conflicts and sources go by the unrounded figures.
 
-src/rules.stet, src/history.stet and src/decimals.stet state the rules that the claims use, and src/proofs/ has the lemmas. A proof is about runs that finish. None says that a run does finish, or how soon.
+**No proof covers the whole way from the input files to that history, or from there to the result's files.** Nor does any say that a run finishes. These steps along the way are proved, each by itself.
 
-Proved, of the history that's worked out from any one member's entries and withdrawals (`Sweep.finish_member`). No proof covers the whole way from the input files to that history, or from there to the result's files.
-- On each day, a field has the value of its latest recorded entry, and never one that was withdrawn later. It's in conflict exactly when the latest disagree, as an entry and a withdrawal do. It has neither only if each entry that covers the day has a later withdrawal. The order of the rows makes no difference to that.
-- Periods never overlap, and cover exactly the days on which some entry has no later withdrawal, so a withdrawal never adds a day. Two that touch never show the same, and the gaps are exactly the whole stretches between them.
-- With rounding, a period's salary is the winning one, rounded, and the rounded salaries decide whether two periods show the same. Hours and memberships aren't rounded. Conflicts and sources still go by the unrounded figures.
-- Each field has just one source, conflict or missing value on each day of a period. Outside one, it has a source just where it's withdrawn, and is never missing. A source is the first line of the latest entries or withdrawals, and a conflict names the first and last of their values in byte order, where `10000` comes before `9000`.
-- A member is flagged as unmatched just if they have withdrawals and no entry, with the first and last of their days and the first of their lines.
-- All of that holds with the short cuts that are taken for speed, such as dropping an entry that can never win.
+- Text that stops in the middle of a line is never accepted as rows. That every input's end reaches this check, and the same rule for a header, are only tested.
+- No row is accepted if it was recorded more than 24 hours after a given time. That this is when the run began, that such a row stops the run, and that an earlier row passes, are only tested.
+- Reading a row's value never turns an entry into a withdrawal, or the reverse. Telling which it is, and which fields it withdraws, are only tested.
+- The short cut for usual rows reads names, numbers and dates as the plain reader does, and a line number is written correctly. That takes two lookup tables to be right, and tests check all of both. The plain reader is only tested. So is working out a whole `recorded` time, though that decides which row wins.
+- A row is unchanged by being packed for sorting. Sorting a batch of whole rows puts them in order of member and first day, and loses or repeats none. Merging sorted batches passes on just the rows that nothing still on disk could come before.
+- Each sorted row goes into just one history, and no history mixes two members. That a member is never split into two histories, whose periods could overlap, is only tested.
+- Rounding gives the nearest number, however long the salary is, so it moves by at most half a unit in the last place. That assumes a decimal with no needless zeros, and that the readers give one is only tested.
 
-Proved, of the steps before and after that, each by itself:
-- Text that doesn't end in a newline is never accepted as rows (`pack_lines`). That every input's end gets there, and the same rule for a header, are only tested.
-- Neither reader ever packs a record whose time is more than 24 hours after the start that it's given (`pack_lines`). That this is when the run began, that such a row stops the run, and that an earlier one passes, are only tested.
-- Once a row is known to be an entry or a withdrawal, reading its `value` never turns it into the other. Telling which it is, and which fields a withdrawal names, are only tested.
-- A packed record reads back as its entry, and packing it changes no other.
-- Sorting puts a chunk or a batch in order of member and first day, and loses or repeats nothing. That's for whole records whose members have no zero byte.
-- A merge of sorted runs passes on exactly the records that nothing still on disk could come before.
-- Each record that's swept goes into just one history, and if the records are sorted, no history mixes two members. The checks for where a member ends are right too. That a member is never split into two histories, whose periods could overlap, is only tested.
-- The quick reader reads a member, a membership, a field's name, a number and a date as the plain one does. Both use the same search for an invisible end, which is only tested.
-- The quick reader turns HH:MM:SS into the right number of seconds. Making a whole `recorded` time from its date, time and offset is only tested, though that decides which entry wins.
-- A line number is written as its digits. This proof and the one for dates take a table to be right, and a test checks every item of both tables.
-- Rounding a decimal of any length gives the nearest number with that many places, with half going up, so it moves by at most half a unit in the last of them. The result has no bare point and no zero that doesn't count. The proof assumes that the readers have already dropped such zeros and refused anything but a decimal, which is only tested.
-- Each time that a field's ended entries are cleared away, each of its two heaps keeps at most twice as many entries as were once in force together. The program's use of memory is only tested.
+Every run checks that as many rows come back from its temporary files as went in, and that they're whole and in order. There are no checksums, there or in the result, so a digit that the disk changes isn't noticed.
 
-Checked on every run, since no proof follows the records to disk and back:
-- Each record that's swept is whole, and has at least one day.
-- A member's days come in order, and so do the members where two batches meet.
-- As many entries come out of the merges as were spilled.
+Everything else is only tested. That includes reading CSV, numbering lines, noticing a changed input, passing rows and options between the steps, writing and saving the result, its permissions, the summary, the exit code and the use of memory.
 
-Only tested: the rest.
-- Reading: dividing the files into chunks and the rows into cells, the plain reader, putting a quick row together from its cells, numbering lines, and noticing that an input has changed.
-- Sorting and sweeping: spilling, where a merge reads next, where a batch's sweep stops and is taken up again, passing each batch on and joining the results, and getting `--round-salary` to each sweep.
-- Writing: that each row of a history is written once, with the right member, days and text (such as its rounded salary), and that a field's equal rows in sources.csv and issues.csv are joined.
-- Finishing: saving the files in the right folder, their permissions, the summary and the exit code.
+## Working on it
 
-What the tests do:
-- The quick ways of reading a row, sorting, picking a day's entry, and writing a date or a number are each compared with a plain one.
-- All three files, the summary and the exit code are compared with a day-by-day model (src/model.tests) on generated entries and withdrawals, with `--memory` from one byte up, and with and without `--round-salary`.
-- A file and standard input are cut at every byte inside each kind of line. test/large.py cuts larger files and real pipes around the ends of reads and chunks.
-- Members and memberships are tried with the three invisible characters, and parts of them, at each end and inside, through both readers.
-- Crashes, power cuts, failing disks, two runs at once and an input that's rewritten during a run are simulated.
-- Before each file operation of a run, `--out` is made to name another folder. A run into a private result is killed at each one too, and then run again.
-- The old files' modes and groups are generated, before and during a run. test/permissions.py tries real umasks and ACLs.
-- A file on standard input is rewritten after each byte that's read. test/stdin.py rewrites real ones that are partly read or open for writing.
-- A `recorded` time is tried a microsecond either side of the 24 hours, in each spelling and through both readers.
-- A merge hands out at least half of what it reads, on generated runs.
-- test/large.py compares the periods of half a million entries with a second model, with and without withdrawals and rounding, and the results of one core with those of four. It checks that rounding leaves sources.csv and issues.csv the same, byte for byte. It also runs salaries of a million digits, members who have hundreds of thousands of entries in force, and 2,000 files that list one member after another.
-- test/fund.py runs a fund of a million entries, and compares some members' rows in all three files with a plain version.
-- test/memory.py measures the built program's peak against `--memory 8M`, on two million entries: in 2,000 files, for one member, from a pipe, and all in conflict. It also tries other settings from 0 to 80M, a million withdrawals of all fields, and results that are many times the size of their input.
+Start at src/stages.stet, which sorts the rows on disk and then sweeps through each member's days. The main claim is on `Sweep.finish_member` in src/sweep.stet. src/rules.stet, src/history.stet and src/decimals.stet state the rules and the promises that follow from them, and src/proofs/ has the steps of the proofs.
+
+`stet prove --thorough` checks the proofs, and `stet test --thorough --scripts` runs all the tests.
