@@ -279,9 +279,9 @@ inline fn Sweep.hand_over(
   proved require @is_sound(packed), @can_start(:only(field), candidate, packed)
   claim @is_sound(packed) and @facts == old @facts + if result { [fact] } else { [] }
 
-  if @periods.state is not :covered(_) or records.is_withdrawal(packed, candidate.position) {
-    return false
-  }
+  // A member in a period is always matched, but testing that here makes `note` cost nothing below.
+  if @periods.state is not :covered(_) or @matching is not :matched { return false }
+  if records.is_withdrawal(packed, candidate.position) { return false }
 
   proof field_is_sound(self, field, packed)
   edit track = @tracks[Int(field)]
@@ -508,12 +508,12 @@ inline fn Sweep.judge(
   claim @is_told_from(field, was.cell, packed)
 
   proof field_is_sound(self, field, packed)
-  (member, precision) = (@current_member(), @precision_of(field))
+  member = @current_member()
   edit track = @tracks[Int(field)]
   ended = track.verdicts.advance(@today, verdict) else return false
   out.add_verdict(member, field, ended, packed, origins, edit track.rows)
-  is_new_cell = track.show(verdict else :missing, precision, packed)
-  prove track.is_sound(field, precision, @facts, @today, packed)
+  is_new_cell = @show(field, verdict else :missing, packed)
+  prove @tracks[Int(field)].is_sound(field, @precision_of(field), @facts, @today, packed)
   is_new_cell
 }
 
@@ -534,29 +534,33 @@ simd fn Sweep.begin_period(edit self, is_covered: Bool, packed: [u8], edit out: 
 
 inline fn Sweep.cells(self) -> [Cell; 3] { [@tracks[0].cell, @tracks[1].cell, @tracks[2].cell] }
 
-// Makes the cell show the verdict, and returns whether that's a change.
-inline fn Track.show(edit self, verdict: Verdict, precision: Precision?, packed: [u8]) -> Bool {
-  proved require @cell.is_in(packed), verdict.is_in(packed)
-  claim @cell.is_in(packed)
-    and @cell.meaning(packed, precision) == verdict.meaning(packed).content(precision)
-  claim result == (@cell != old @cell) and @is_told_from(old @cell, precision, packed)
+// Makes the field's cell show the verdict, and returns whether that's a change.
+inline fn Sweep.show(edit self, field: Field, verdict: Verdict, packed: [u8]) -> Bool {
+  spec was = old @tracks[Int(field)].cell
+  spec precision = (old self).precision_of(field)
+  proved require was.is_in(packed), verdict.is_in(packed)
+  claim @tracks[Int(field)].cell.is_in(packed)
+  claim @tracks[Int(field)].cell.meaning(packed, precision)
+    == verdict.meaning(packed).content(precision)
+  claim result == (@tracks[Int(field)].cell != was) and @is_told_from(field, was, packed)
 
   cell: Cell = match verdict {
     :settled(winner) => {
-      if @cell is :value(shown) and show_alike(shown, winner, precision, packed) { return false }
+      if @already_shows(field, winner, packed) { return false }
       if records.is_withdrawal(packed, winner) { :blank } else { :value(winner) }
     }
     :missing => :blank
     :disputed(_, _) => :conflict
   }
 
-  replace(edit @cell, cell) != cell
+  replace(edit @tracks[Int(field)].cell, cell) != cell
 }
 
-inline fn show_alike(shown: Int, winner: Int, precision: Precision?, packed: [u8]) -> Bool {
+inline fn Sweep.already_shows(self, field: Field, winner: Int, packed: [u8]) -> Bool {
+  :value(shown) = @tracks[Int(field)].cell else return false
   if records.have_same_value(packed, shown, winner) { return true }
-  decimal_places = precision else return false
-  not records.is_withdrawal(packed, winner) and round_alike(shown, winner, decimal_places, packed)
+  precision = @precision_of(field) else return false
+  not records.is_withdrawal(packed, winner) and round_alike(shown, winner, precision, packed)
 }
 
 fn round_alike(position: Int, other_position: Int, precision: Precision, packed: [u8]) -> Bool {
