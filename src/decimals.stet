@@ -70,8 +70,6 @@ pub proof fn rounds_to_nearest(number: [u8], places: Int) {
   claim is_shortest(rounded(number, places)) and place_count(rounded(number, places)) <= places
   claim units(rounded(number, places), places) == (units(number, places + 1) + 5) / 10
 
-  unfold rounded(number, places)
-  prove units(number, places + 1) == 10 * units(number, places) + digit_in(number, places + 1)
   end = point_of(number) + 1 + places
   if end < number.size {
     cut = number[..end]

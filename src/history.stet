@@ -147,7 +147,9 @@ pub proof fn every_gap_is_whole(rows: [Row], all: [Fact], i: Int) {
   require are_right(rows, all), are_periods(rows), 0 <= i < rows.size, rows[i].finding is :gap
   claim is_covered(all, rows[i].start - 1) and is_covered(all, rows[i].stop)
 
-  // Both of its neighbors are periods.
+  // The row before it is a period.
   prove rows[i - 1].is_period() and rows[i - 1].finding.is_right(all, rows[i].start - 1)
+
+  // So is the row after it.
   prove rows[i + 1].is_period() and rows[i + 1].finding.is_right(all, rows[i].stop)
 }

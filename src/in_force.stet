@@ -151,8 +151,6 @@ inline fn InForce.challenge(
     rules.is_overruled(fact, old @started) and @leader == old @leader
   }
 
-  proof unfold @is_sound(packed)
-
   // Whatever the leader stood for ranks below it, and so below a record that beats or matches it.
   proof {
     later_outranks(:lowest)
@@ -212,7 +210,6 @@ inline fn offer(edit heap: Heap<Candidate>, candidate: Candidate, tie: Tie, pack
   }
 
   push(edit heap, candidate, tie, packed)
-  prove heap.items().has(candidate)
 }
 
 inline fn push(edit heap: Heap<Candidate>, candidate: Candidate, tie: Tie, packed: [u8]) {
@@ -325,7 +322,6 @@ pub fn InForce.relocate(edit self, edit move: records.Move, packed: [u8]) {
   claim @is_sound(move.kept) and @started == old @started and @today == old @today
   claim @leader?.stop == (old @leader)?.stop and @is_empty() == (old self).is_empty()
 
-  proof unfold @is_sound(packed)
   if edit @leader is some(leader) { leader.position = move.keep(packed, leader.position) }
   @lowest = relocated(@lowest, :lowest, edit move, packed)
   spec with_lowest = move.kept

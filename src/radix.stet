@@ -79,6 +79,8 @@ simd fn sort_by_digit(from: [Int], edit to: [Int], edit counts: [u32], shift: Sh
 
   for done, number in from {
     invariant every digit, count in counts { count == next_slot(digits, digit, done) }
+
+    // Each number that has been moved stays in its slot.
     invariant every i in 0..done { to.get(slot_of(digits, i)) == from[i] }
 
     edit next = counts[(number >> shift) & mask]

@@ -283,7 +283,6 @@ inline fn Sweep.hand_over(
   if @periods.state is not :covered(_) or @matching is not :matched { return false }
   if records.is_withdrawal(packed, candidate.position) { return false }
 
-  proof field_is_sound(self, field, packed)
   edit track = @tracks[Int(field)]
   if not track.held.hand_over(@today, candidate, packed) { return false }
   track.due = candidate.stop

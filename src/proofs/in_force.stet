@@ -219,7 +219,6 @@ pub proof fn ruling_lasts(held: InForce, due: Int, packed: [u8]) {
   claim (due == no_day) == every fact in held.started { fact.stop <= held.today }
   claim due <= no_day and (due == no_day) == (held.ruling(packed) is :missing)
 
-  unfold held.is_sound(packed)
   if held.leader is some(leader) {} else {
     if not held.is_empty() {
       low = fact_at(packed, held.lowest.items()[0].position)
@@ -257,6 +256,5 @@ pub proof fn stays_sound(held: InForce, packed: [u8], other: [u8]) {
   require held.is_sound(packed), is_within(packed, other)
   claim held.is_sound(other)
 
-  unfold held.is_sound(packed)
   stays_ranked(held.lowest.items(), :lowest, packed, other)
 }

@@ -110,10 +110,6 @@ proof fn copies_agree(packed: [u8], position: Int, other: [u8], other_position: 
   require size == size_at(packed, position), other_position + size <= other.size
   require every k in 0..size { other[other_position + k] == packed[position + k] }
   claim is_copy(packed, position, other, other_position) and size_at(other, other_position) == size
-
-  (a, b) = (parts_at(packed, position), parts_at(other, other_position))
-  prove is_whole(other, other_position)
-  prove other.load_le32(b.trailer + 8) == packed.load_le32(a.trailer + 8)
 }
 
 // Adding bytes to a list changes none of its records.

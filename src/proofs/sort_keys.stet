@@ -170,8 +170,9 @@ proof fn keys_sort_facts(scale: Scale, spread: Spread, depth: Size, a: Fact, b: 
   (a_window, b_window) = (window_at(a.member, depth), window_at(b.member, depth))
   (a_rank, b_rank) = (spread.rank(a_window, scale.width), spread.rank(b_window, scale.width))
   weights_give_rank(spread, scale.weights, scale.width, a_window, window_bytes)
+
+  // The other window's weighted sum gives its rank in the same way.
   weights_give_rank(spread, scale.weights, scale.width, b_window, window_bytes)
-  prove spread.span(scale.width, scale.width) == 1
   prove a_key
     == if scale.has_day { a_rank * scale.day_count + a.start - scale.first_day } else { a_rank }
   prove b_key
